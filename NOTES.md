@@ -1,0 +1,44 @@
+# Notes
+
+## Open questions
+The brief is silent on these. Each has the answer that the app gives today.
+
+- **Whose corrections page is "its designated corrections page"?** The edition's. Each has its own, or none, and a printing is judged by the one that was in force on the day it ran.
+- **What if a complaint is mistaken?** The standards editor can mark it "not upheld", with a reason, but only before any wording is approved. It's never called resolved.
+- **Does a small change of wording make every edition print again?** Yes. Only the current words count, letter for letter.
+- **What about a correction that ran before its wording was approved here?** It can't be recorded, so the edition still owes one.
+- **What if an edition closes while it owes a correction?** The complaint stays open until the editor takes that appearance off the list, with a reason.
+- **Should the screens be in Hindi?** They're in English. Whatever people type, such as headlines, names and wordings, can be in Hindi.
+
+## Rules that always hold
+
+### Who may see and do what
+- Nobody gets in without an invitation.
+- **Bureau staff** work at one bureau. They see every complaint, pass on new ones, and record printings. Until they're posted to a bureau, they see none.
+- **A standards editor** sees every complaint, and can enter one that came straight to the desk. Only an editor lists where a story ran (beyond where the reader saw it), joins duplicates, approves wording, turns a complaint down, sets up bureaus and editions, and posts people to bureaus.
+- **An admin** can do all that an editor can, and gives out roles.
+- A bureau records printings only for its own editions. An editor who isn't posted to that bureau can't do it for them.
+- A printing is struck out only by the edition's own bureau or by an editor.
+- A reader's name and contact details are seen only by the bureau that took the complaint, and by editors.
+
+### Complaints
+- A complaint is resolved only when every affected edition has printed the current wording, on a page no later than the error's or on its corrections page. Nobody can mark one resolved by hand.
+- A complaint always has at least one affected edition.
+- Joining duplicates never lets an edition off: wherever the duplicate ran is listed on the complaint that it joins.
+- Once a wording is approved, the complaint can't be turned down, and that wording is never rewritten. A change is a new wording.
+- No printing is dated in the future, or before its wording was approved.
+- No complaint is ever deleted. Every change to one is in its history, with who made it, and nobody can alter that.
+
+## Other rules that a user would notice
+- Days are India's, wherever the server or the reader is.
+- Pages run from 1 to 99.
+- Where the reader saw the story is the complaint's first appearance.
+- A story can have several appearances in one edition, and each needs a correction. One printing can answer them all.
+- A correction answers only errors from earlier days' papers.
+- A printing that's too far back is still recorded, and shown as buried. The edition owes the correction until it prints it again.
+- A new wording, or a newly listed appearance, reopens a resolved complaint. Going back to earlier words makes their printings count again.
+- Moving a corrections page doesn't change the verdict on printings that are already recorded.
+- If an edition moves to another bureau, what it owes goes with it.
+- A joined complaint shares the fate of the one that it joined. Its own wording and printings no longer count, and one that has a wording can't join one that has none.
+- Separating a duplicate leaves its appearances listed on both complaints.
+- Two bureaus can't have the same name, and nor can two editions. They can be renamed, but not deleted.
