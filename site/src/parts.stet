@@ -1,0 +1,17 @@
+// Small views that several screens use.
+import widgets/dialog
+
+// A dialog around a form. A click outside doesn't close it, since that would hide what was typed.
+pub view FormDialog(title: Str, on.close, children: view()) {
+  <dialog.AlertDialog class="form-dialog" aria-label={title} on.close={on.close()}>
+    <h2>{title}</h2>
+    children()
+  </dialog.AlertDialog>
+}
+
+pub view FormButtons(submit: Str, on.cancel) {
+  <footer>
+    <button type="button" on.click={on.cancel()}>"Cancel"</button>
+    <button class="primary">{submit}</button>
+  </footer>
+}

@@ -1,0 +1,59 @@
+// The frame around every screen that needs an account.
+import avatar { Avatar }
+import icons { Icon }
+import router
+import widgets/dialog
+import widgets/menus
+import widgets/toasts
+import ../../src/account { Me }
+import ../../src/roles { Role }
+import ./layout { Layout }
+
+pub view Shell(children: view()) in Layout {
+  live me = await Server.account.me()
+
+  // Shows what the other desks have done meanwhile.
+  task live { await Server.follow_changes() }
+
+  <div class="shell">
+    <header>
+      <a class="brand" href="/"><Icon name={icons.newspaper}/>"Corrections Desk"</a>
+      <nav>
+        <a href="/" aria-current={current_if("")}><Icon name={icons.inbox}/>"Desk"</a>
+        if @me.is_editor {
+          <a href="/bureaus" aria-current={current_if("bureaus")}>
+            <Icon name={icons.map_pin}/>"Bureaus"
+          </a>
+          <a href="/people" aria-current={current_if("people")}>
+            <Icon name={icons.users}/>"People"
+          </a>
+        }
+      </nav>
+      <AccountMenu me={@me}/>
+    </header>
+    <main class="flow">children()</main>
+  </div>
+  <dialog.ConfirmDialog/>
+  <toasts.ToastList/>
+}
+
+fn current_if(section: Str) -> Literal? {
+  if (router.segments().first() else "") == section { "page" } else { none }
+}
+
+view AccountMenu(me: Me) {
+  <menus.Menu class="ghost" aria-label="Account">
+    view label() {
+      <Avatar name={me.name}/>
+      <span class="wide-only">{me.name}</span>
+    }
+    <menus.MenuLink href="/account">"Change password"</menus.MenuLink>
+    <menus.MenuItem on.click={Server.sign_out("/")}>"Sign out"</menus.MenuItem>
+  </menus.Menu>
+}
+
+pub table role_title(role: Role) -> Str {
+  :bureau => "Bureau staff"
+  :editor => "Standards editor"
+  :admin  => "Admin"
+}
