@@ -2,7 +2,7 @@
 // the user is goes here.
 import calls
 import server/backend { User }
-import ./paper { Bureau }
+import ./paper { Bureau, Edition }
 import ./roles { Role }
 import ./state { State }
 
@@ -10,4 +10,8 @@ pub fn is_editor(user: User) -> Bool { user.role >= Role.editor.rank() }
 
 pub fn bureau(db: State, id: Str) -> Bureau {
   db.bureaus.get(id) else fail calls.not_found("There's no such bureau.")
+}
+
+pub fn edition(db: State, id: Str) -> Edition {
+  db.editions.get(id) else fail calls.not_found("There's no such edition.")
 }

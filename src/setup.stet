@@ -1,16 +1,33 @@
-// An editor sets up the paper's bureaus.
-import calls { Edit }
+// An editor sets up the paper's bureaus and editions.
+import calls { Edit, Seen }
 import unicode
 import server/backend { Staff, Tx }
+import ../share/pages { CorrectionsPage, Move, Page }
 import ./access
-import ./paper { Bureau, PlaceName }
+import ./paper { Bureau, Edition, PlaceName }
 import ./state { State }
 
-pub data ListedBureau { key id: Text, name: PlaceName }
+pub data EditionDetails { name: PlaceName, bureau_id: Text }
+pub data ListedEdition { key id: Text, details: EditionDetails, corrections_page: CorrectionsPage }
+pub data ListedBureau { key id: Text, name: PlaceName, editions: List<ListedEdition> }
 
+fn EditionDetails.new(edition: Edition) -> EditionDetails {
+  EditionDetails { name: edition.name, bureau_id: edition.bureau_id }
+}
+
+// Bureaus and their editions are in the order of their names.
 export query bureaus(_: Staff, db: State) -> List<ListedBureau> {
-  listed = db.bureaus.all().map(row => ListedBureau { id: row.key(), name: row.value().name })
-  listed.sorted_by(bureau => unicode.name_key(bureau.name))
+  editions = db.editions.all_by(it => it.name).map(row => ListedEdition {
+    id: row.key(),
+    details: EditionDetails(row.value()),
+    corrections_page: row.value().corrections_page,
+  })
+
+  db.bureaus.all_by(it => it.name).map(row => ListedBureau {
+    id: row.key(),
+    name: row.value().name,
+    editions: editions.filter(edition => edition.details.bureau_id == row.key()),
+  })
 }
 
 export mutation add_bureau(_: Staff, edit db: State, edit tx: Tx, name: PlaceName) -> Text {
@@ -37,4 +54,53 @@ fn save_bureau(edit db: State, id: Str, name: PlaceName) {
   }
 
   db.bureaus.put(id, Bureau { name })
+}
+
+export mutation add_edition(
+  _: Staff,
+  edit db: State,
+  edit tx: Tx,
+  bureau_id: Text,
+  name: PlaceName,
+  corrections_page: Page?,
+) -> Text {
+  id = tx.new_id()
+  page = CorrectionsPage { at_first: corrections_page }
+  save_edition(edit db, id, Edition { name, bureau_id, corrections_page: page })
+  id
+}
+
+export mutation edit_edition(
+  _: Staff,
+  edit db: State,
+  id: Text,
+  change: Edit<EditionDetails>,
+) -> EditionDetails {
+  saved = access.edition(db, id)
+  details = change.over(EditionDetails(saved))
+  save_edition(edit db, id, Edition { ..saved, name: details.name, bureau_id: details.bureau_id })
+  details
+}
+
+export mutation move_corrections_page(
+  _: Staff,
+  edit db: State,
+  id: Text,
+  seen: Seen<CorrectionsPage>,
+  move: Move,
+) {
+  var edition = access.edition(db, id)
+  seen.check_unchanged(edition.corrections_page)
+  edition.corrections_page.move(move)
+  db.editions.put(id, edition)
+}
+
+fn save_edition(edit db: State, id: Str, take edition: Edition) {
+  _ = access.bureau(db, edition.bureau_id)
+  namesake = db.editions.find(it => it.name, unicode.name_key(edition.name))
+  if namesake is some((other_id, _)) and other_id != id {
+    fail calls.invalid("There's already an edition with that name.")
+  }
+
+  db.editions.put(id, edition)
 }

@@ -21,3 +21,46 @@ test "an editor adds bureaus and renames one, but can't repeat a name" with scen
     expect tab.texts(css("article h2")) == ["Gaya", "Patna"]
   })
 }
+
+test "an editor adds an edition, moves its corrections page, and hands it to another bureau"
+    with scenarios, test_tabs {
+  play(() => {
+    admin = signed_in("admin")
+    for name in ["Gaya", "Patna"] { _ = admin.send(Server.setup.add_bureau(name)) }
+    tab = admin.open_tab("/bureaus")
+    tab.click("Add an edition to Gaya")
+    tab.type("Name", "Jehanabad")
+    tab.type("Corrections page, if it has one", "0")
+    tab.click("Add edition")
+    expect tab.is_visible("Enter a page from 1 to 99.")
+    tab.type("Corrections page, if it has one", "4")
+    tab.click("Add edition")
+
+    tab.click("Change Jehanabad")
+    tab.click("Move corrections page")
+    tab.type("New page, or blank for none", "6")
+    tab.type("From the paper of", "2027-03-08")
+    tab.click("Move page")
+    expect tab.texts(css("li small"))
+      == ["Corrections on page 4", "Corrections on page 6 from 8 Mar 2027"]
+
+    tab.click("Change Jehanabad")
+    tab.click("Edit name or bureau")
+    tab.type("Bureau", "Patna")
+    tab.click("Save")
+    expect tab.has_text(css("article", showing: "Patna"), "Jehanabad")
+    expect tab.has_text(css("article", showing: "Gaya"), "It has no editions yet.")
+  })
+}
+
+test "an edition needs a real bureau and a name of its own" with scenarios {
+  play(() => {
+    admin = signed_in("admin")
+    gaya = admin.send(Server.setup.add_bureau("Gaya"))
+    _ = admin.send(Server.setup.add_edition(gaya, "Nawada", none))
+    expect admin.send(Server.setup.add_edition(gaya, "NAWADA", none)) fails e
+      and e.message == "There's already an edition with that name."
+    expect admin.send(Server.setup.add_edition("nowhere", "Ara", none)) fails e
+      and e.message == "There's no such bureau."
+  })
+}

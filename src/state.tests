@@ -1,10 +1,19 @@
 // These tests break each rule in `State.rules` on purpose. The mutations never do, so nothing else
 // would notice if a rule were weakened or removed.
+import ../share/pages { CorrectionsPage }
 
 fn sample_state() -> State {
   var sample = State {}
-  for id in ["gaya", "patna"] { sample.bureaus.insert(id, Bureau { name: id }) }
+  for id in ["gaya", "patna"] {
+    sample.bureaus.insert(id, Bureau { name: id })
+    sample.editions.insert(id, edition_at(id, name: id))
+  }
+
   sample
+}
+
+fn edition_at(bureau_id: Str, name: Str = "New") -> Edition {
+  Edition { name, bureau_id, corrections_page: CorrectionsPage { at_first: none } }
 }
 
 // Meera is an editor, and everyone else is bureau staff.
@@ -28,4 +37,11 @@ test "only an editor can set someone else's name" {
 
 test "only an editor sets up the paper" {
   expect is_only_for_editors(db => db.bureaus.put("ara", Bureau { name: "Ara" }))
+  expect is_only_for_editors(db => db.editions.put("gaya", edition_at("patna")))
+}
+
+test "no bureau or edition is deleted, and an edition's bureau exists" {
+  expect not is_allowed("meera", db => db.bureaus.remove("gaya"))
+  expect not is_allowed("meera", db => db.editions.remove("gaya"))
+  expect not is_allowed("meera", db => db.editions.put("gaya", edition_at("nowhere")))
 }

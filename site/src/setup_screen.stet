@@ -1,8 +1,12 @@
-// The paper's bureaus, which an editor sets up.
+// The paper's bureaus and editions, which an editor sets up.
 import icons { Icon }
-import ../../src/setup { ListedBureau }
+import widgets/menus
+import ../../share/days
+import ../../src/setup { ListedBureau, ListedEdition }
 import ./bureau_dialogs { NewBureauDialog, RenameBureauDialog }
+import ./edition_dialogs { EditEditionDialog, MovePageDialog, NewEditionDialog }
 import ./shell { Shell }
+import ./words { corrections_page_text, date_text }
 
 view SetupScreen() at "/bureaus" in Shell {
   live bureaus = await Server.setup.bureaus()
@@ -22,13 +26,14 @@ view SetupScreen() at "/bureaus" in Shell {
     <p class="empty">"There are no bureaus yet. Add one for each district office."</p>
   }
   <div class="card-grid">
-    for bureau in @bureaus { <BureauCard bureau={bureau}/> }
+    for bureau in @bureaus { <BureauCard bureau={bureau} bureaus={@bureaus}/> }
   </div>
   if @is_adding { <NewBureauDialog on.close={@is_adding = false}/> }
 }
 
-view BureauCard(bureau: ListedBureau) {
+view BureauCard(bureau: ListedBureau, bureaus: [ListedBureau]) {
   var is_renaming = false
+  var is_adding = false
 
   <article class="card stack">
     <div class="row">
@@ -41,8 +46,45 @@ view BureauCard(bureau: ListedBureau) {
         "Rename"
       </button>
     </div>
+    if bureau.editions.is_empty() { <p class="muted">"It has no editions yet."</p> }
+    <ul class="list">
+      for edition in bureau.editions { <EditionRow edition={edition} bureaus={bureaus}/> }
+    </ul>
+    <button class="small" aria-label="Add an edition to {bureau.name}" on.click={@is_adding = true}>
+      <Icon name={icons.plus}/>"Add an edition"
+    </button>
+    if @is_adding {
+      <NewEditionDialog bureau={bureau} on.close={@is_adding = false}/>
+    }
     if @is_renaming {
       <RenameBureauDialog bureau={bureau} on.close={@is_renaming = false}/>
     }
   </article>
+}
+
+view EditionRow(edition: ListedEdition, bureaus: [ListedBureau]) {
+  var today = days.date_at(Clock.now())
+  var is_editing = false
+  var is_moving = false
+
+  <li>
+    <div>
+      {edition.details.name}
+      <small>{corrections_page_text(edition.corrections_page.on(@today))}</small>
+      for move in edition.corrections_page.moves.filter(it => it.since > @today) key move.since {
+        <small>"{corrections_page_text(move.page)} from {date_text(move.since)}"</small>
+      }
+    </div>
+    <menus.Menu class="ghost icon" aria-label="Change {edition.details.name}">
+      view label() { <Icon name={icons.ellipsis}/> }
+      <menus.MenuItem on.click={@is_editing = true}>"Edit name or bureau"</menus.MenuItem>
+      <menus.MenuItem on.click={@is_moving = true}>"Move corrections page"</menus.MenuItem>
+    </menus.Menu>
+    if @is_editing {
+      <EditEditionDialog edition={edition} bureaus={bureaus} on.close={@is_editing = false}/>
+    }
+    if @is_moving {
+      <MovePageDialog edition={edition} on.close={@is_moving = false}/>
+    }
+  </li>
 }

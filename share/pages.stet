@@ -1,0 +1,21 @@
+// Page numbers, and each edition's corrections page.
+import time { Date }
+
+pub type Page = Int where 1 <= it <= 99, "Enter a page from 1 to 99."
+
+// From the day `since`, corrections run on `page`. That's none if the edition has no such page.
+pub data Move { since: Date, page: Page? }
+
+// The earlier pages are kept, since a printing may be recorded after the page has moved.
+pub data CorrectionsPage { at_first: Page?, moves: List<Move> = [] }
+
+pub fn CorrectionsPage.on(self, day: Date) -> Page? {
+  move = @moves.last_where(move => move.since <= day) else return @at_first
+  move.page
+}
+
+// This replaces any move from that day on, which is how a mistaken one is put right.
+pub fn CorrectionsPage.move(edit self, move: Move) {
+  @moves.retain(earlier => earlier.since < move.since)
+  @moves.push(move)
+}
