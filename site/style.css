@@ -11,6 +11,8 @@
 }
 
 h1, h2, h3 { line-height: 1.35; overflow-wrap: anywhere }
+.two-lines { display: grid; text-align: start; line-height: 1.35 }
+.two-lines > small { color: var(--muted-foreground); font-weight: normal }
 
 /* The frame */
 .shell > header { border-bottom: 3px double var(--foreground) }

@@ -11,13 +11,18 @@ pub type UserName = state.UserName
 
 pub fn name_of(db: State, user_id: Str) -> Text { db.names.get(user_id) else "" }
 
-pub data Me { name: Text, role: Role, is_editor: Bool }
+pub fn bureau_name_of(db: State, user_id: Str) -> Text? {
+  db.bureaus.get(try db.postings.get(user_id))?.name
+}
+
+pub data Me { name: Text, role: Role, is_editor: Bool, bureau: Text? }
 
 export query me(user: User, db: State) -> Me {
   Me {
     name: name_of(db, user.id),
     role: roles.with_rank(user.role),
     is_editor: access.is_editor(user),
+    bureau: bureau_name_of(db, user.id),
   }
 }
 

@@ -1,12 +1,15 @@
-// What staff and admins do to other people's accounts. Each can change those of a lower rank, and
+// What editors and admins do to other people's accounts. Each can change those of a lower rank, and
 // admins can also demote or disable each other. Nobody can change their own, so an admin is always
 // left.
 //
 // Nothing here sets a password or an address, since whoever can do that can sign in as anyone, and
 // read what's private to them. People choose their own passwords, by a link that's mailed to them.
+import calls { Edit }
+import fields
 import server/backend { After, Staff, Tx }
 import server/members
 import server/password_reset
+import ./access
 import ./account
 import ./account { UserName }
 import ./account_mail
@@ -31,17 +34,24 @@ pub data Person {
   name: Text,
   email: Text,
   role: Role,
+  bureau_id: Text?,
+  bureau_name: Text,
   is_invited: Bool,
   is_disabled: Bool,
   may_change: Bool,
 }
 
+pub Person is fields.Fields
+
 export query list(staff: Staff) -> List<Person> {
+  db = database.state()
   database.members().list().items.map(member => Person {
     id: member.id,
-    name: account.name_of(database.state(), member.id),
+    name: account.name_of(db, member.id),
     email: member.name,
     role: roles.with_rank(member.role),
+    bureau_id: db.postings.get(member.id),
+    bureau_name: account.bureau_name_of(db, member.id) else "",
     is_invited: member.invited,
     is_disabled: member.disabled,
     may_change: member.role < staff.role
@@ -52,12 +62,18 @@ export query list(staff: Staff) -> List<Person> {
 // Adds a member, and mails them a link. Until they've used it, inviting them again sends a new one.
 // Checking the mail settings needs a port, which a transaction can't use. So this returns `After`,
 // and Invitation's `save` is the transaction.
-export mutation invite(_: Staff, name: UserName, email: Text, role: Role) -> After<Invitation, ()> {
+export mutation invite(
+  _: Staff,
+  name: UserName,
+  email: Text,
+  role: Role,
+  bureau_id: Text? = none,
+) -> After<Invitation, ()> {
   account_mail.check_can_send()
-  After(Invitation { name, email, role })
+  After(Invitation { name, email, role, bureau_id })
 }
 
-data Invitation { name: UserName, email: Text, role: Role }
+data Invitation { name: UserName, email: Text, role: Role, bureau_id: Text? }
 
 Invitation is backend.Change {
   fn save(self, staff: Staff, edit db: State, edit tx: Tx) {
@@ -65,6 +81,27 @@ Invitation is backend.Change {
     member = password_reset.invite(edit tx, @email, members.as_staff(staff), database)
     members.set_role(edit tx, member.id, @role.rank(), members.as_staff(staff), database)
     db.names.put(member.id, @name)
+    save_posting(edit db, member.id, @bureau_id)
+  }
+}
+
+// An editor can post anyone, whatever their rank.
+export mutation post(_: Staff, edit db: State, id: Text, change: Edit<Text?>) -> Text? {
+  if not db.names.has(id) {
+    fail calls.not_found("That person's invitation has been withdrawn.")
+  }
+
+  bureau_id = change.over(db.postings.get(id))
+  save_posting(edit db, id, bureau_id)
+  bureau_id
+}
+
+fn save_posting(edit db: State, user_id: Str, bureau_id: Text?) {
+  if bureau_id is some(id) {
+    _ = access.bureau(db, id)
+    db.postings.put(user_id, id)
+  } else {
+    db.postings.remove(user_id)
   }
 }
 
@@ -72,6 +109,7 @@ Invitation is backend.Change {
 export mutation withdraw(staff: Staff, edit db: State, edit tx: Tx, id: Text) {
   members.withdraw_invitation(edit tx, id, members.as_staff(staff), database)
   db.names.remove(id)
+  db.postings.remove(id)
 }
 
 export mutation set_role(staff: Staff, edit _db: State, edit tx: Tx, id: Text, role: Role) {

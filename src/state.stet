@@ -15,6 +15,9 @@ pub type State {
   pub names: store.Table<Text, UserName> = store.Table(),
   pub bureaus: store.Table<Text, Bureau, store.InMemory, BureauIndexes> = store.Table(),
   pub editions: store.Table<Text, Edition, store.InMemory, EditionIndexes> = store.Table(),
+
+  // The id of the bureau that each person works at, by user id.
+  pub postings: store.Table<Text, Text> = store.Table(),
 }
 
 pub State is store.Tables
@@ -39,7 +42,7 @@ pub State is saved_state.Stored {
   // This runs after every change, whichever mutation or job made it. If a rule is broken, nothing
   // is saved. `stet prove` shows that no change breaks a rule that has a `proved require`.
   fn rules(before: State, after: State, edit tx: saved_state.Tx) {
-    State { names, bureaus, editions } = after
+    State { names, bureaus, editions, postings } = after
     is_editor = tx.role >= Role.editor.rank()
 
     only_own_name = names.all_changes(before.names, (member_id, _, _) => member_id == tx.user_id)
@@ -47,20 +50,24 @@ pub State is saved_state.Stored {
 
     same_setup = bureaus.all_changes(before.bureaus, (_, _, _) => false)
       and editions.all_changes(before.editions, (_, _, _) => false)
+      and postings.all_changes(before.postings, (_, _, _) => false)
     kept_setup = tx.keeps_rule("only an editor sets up the paper", is_editor or same_setup)
     proved require kept_setup
   }
 
   // These also run on every saved row when a new release starts.
   fn invariants(before: State, after: State, edit checks: saved_state.Checks) {
-    State { bureaus, editions, .. } = after
+    State { bureaus, editions, postings, .. } = after
 
     places_stay = bureaus.all_changes(before.bureaus, (_, _, bureau) => bureau is not none)
       and editions.all_changes(before.editions, (_, _, edition) => edition is not none)
     checks.guard_rule("no bureau or edition is deleted", places_stay)
 
-    bureaus_exist =
-      editions.all_new_values(before.editions, edition => edition.bureau_id, id => bureaus.has(id))
-    checks.guard_rule("an edition's bureau exists", bureaus_exist)
+    bureaus_exist = editions.all_new_values(
+      before.editions,
+      edition => edition.bureau_id,
+      id => bureaus.has(id),
+    ) and postings.all_new_values(before.postings, id => id, id => bureaus.has(id))
+    checks.guard_rule("an edition's or a person's bureau exists", bureaus_exist)
   }
 }

@@ -9,6 +9,8 @@ fn sample_state() -> State {
     sample.editions.insert(id, edition_at(id, name: id))
   }
 
+  sample.postings.insert("ravi", "gaya")
+  sample.postings.insert("sunita", "patna")
   sample
 }
 
@@ -38,10 +40,12 @@ test "only an editor can set someone else's name" {
 test "only an editor sets up the paper" {
   expect is_only_for_editors(db => db.bureaus.put("ara", Bureau { name: "Ara" }))
   expect is_only_for_editors(db => db.editions.put("gaya", edition_at("patna")))
+  expect is_only_for_editors(db => db.postings.put("ravi", "patna"))
 }
 
-test "no bureau or edition is deleted, and an edition's bureau exists" {
+test "no bureau or edition is deleted, and an edition's or a person's bureau exists" {
   expect not is_allowed("meera", db => db.bureaus.remove("gaya"))
   expect not is_allowed("meera", db => db.editions.remove("gaya"))
   expect not is_allowed("meera", db => db.editions.put("gaya", edition_at("nowhere")))
+  expect not is_allowed("meera", db => db.postings.put("ravi", "nowhere"))
 }

@@ -1,78 +1,89 @@
-// The staff's list of accounts. For anyone else the query is refused, and they get the error page.
+// The editors' list of accounts. For anyone else the query is refused, and they get the error page.
+import icons { Icon }
+import extra/data_table { DataTable }
+import widgets/menus
 import ../../src/account
 import ../../src/people { Person }
 import ../../src/roles { Role }
-import ./layout { Field }
+import ../../src/setup { ListedBureau }
+import ./people_dialogs { InviteDialog, PostingDialog }
 import ./shell { Shell, role_title }
 
 view PeopleScreen() at "/people" in Shell {
   live everyone = await Server.people.list()
+  live bureaus = await Server.setup.bureaus()
   live me = await Server.account.me()
   live is_admin = @me.role is :admin
+  var is_inviting = false
+  var posting_id: Text? = none
+
+  live columns = [
+    data_table.column("name", "Name", also_shows: ["email"]),
+    data_table.column("role", "Role"),
+    data_table.column("bureau_name", "Bureau", filter: true),
+    data_table.actions_column("Change"),
+  ]
+  live table = data_table.table(@everyone, person => person.id, @columns, default_sort: "name")
 
   <title>"People"</title>
-  <h1>"People"</h1>
-  <ul class="list">
-    for person in @everyone { <PersonRow person={person} is_admin={@is_admin}/> }
-  </ul>
-  <h2>"Invite someone"</h2>
-  <form
-    class="card"
-    on.submit={
-      await Server.people.invite(form)
-      form.reset()
+  <header>
+    <hgroup>
+      <h1>"People"</h1>
+      <p>"Each person records printings for the bureau that they're posted to."</p>
+    </hgroup>
+    <button class="primary" on.click={@is_inviting = true}>
+      <Icon name={icons.user_plus}/>"Invite someone"
+    </button>
+  </header>
+  <DataTable table={@table} label="People">
+    view cell(person, field) {
+      match field {
+        "name" => <PersonName person={person}/>
+        "role" => "{role_title(person.role)}"
+        "bureau_name" => "{person.bureau_name}"
+        else => <PersonMenu person={person} is_admin={@is_admin} on.post={@posting_id = person.id}/>
+      }
     }
-  >
-    <Field label="Their name" name="name" required autocomplete="off"/>
-    <Field label="Their email" name="email" type="email" required autocomplete="off"/>
-    <label>
-      "Their role"
-      <select name="role">
-        for role in Role.all.filter(it => @is_admin or it is :bureau) key role {
-          <option value={role}>{role_title(role)}</option>
-        }
-      </select>
-    </label>
-    if @is_admin {
-      <p class="muted">"An admin can demote or disable any other admin, including you."</p>
-    }
-    <button class="primary">"Invite"</button>
-  </form>
+  </DataTable>
+  if @is_inviting {
+    <InviteDialog bureaus={@bureaus} is_admin={@is_admin} on.close={@is_inviting = false}/>
+  }
+  if @everyone.first_where(person => person.id == @posting_id) is some(person) {
+    <PostingDialog person={person} bureaus={@bureaus} on.close={@posting_id = none}/>
+  }
 }
 
-view PersonRow(person: Person, is_admin: Bool) {
-  <li tabindex="-1">
-    <div>
-      "{person.name} ({person.email})"
-      <small>
-        {role_title(person.role)}
-        if person.is_invited { ", invited" }
-      </small>
-    </div>
+view PersonName(person: Person) {
+  <div class="two-lines">
+    <span>
+      "{person.name} "
+      if person.is_invited { <span class="badge">"Invited"</span> }
+      if person.is_disabled { <span class="badge danger">"Disabled"</span> }
+    </span>
+    <small>{person.email}</small>
+  </div>
+}
+
+view PersonMenu(person: Person, is_admin: Bool, on.post) {
+  <menus.Menu class="ghost icon" aria-label="Change {person.email}">
+    view label() { <Icon name={icons.ellipsis}/> }
+    <menus.MenuItem on.click={on.post()}>"Post to a bureau"</menus.MenuItem>
     if person.may_change {
       for role in Role.all.filter(it => is_admin and it != person.role) key role {
-        <button
-          aria-label="Make {person.email} {role_title(role)}"
-          on.click={await Server.people.set_role(person.id, role)}
-        >
-          "Make {role_title(role)}"
-        </button>
+        <menus.MenuItem on.click={await Server.people.set_role(person.id, role)}>
+          "Make {role_title(role).lower_ascii()}"
+        </menus.MenuItem>
       }
-      verb = if person.is_disabled { "Enable" } else { "Disable" }
-      <button
-        aria-label="{verb} {person.email}"
+      <menus.MenuItem
         on.click={await Server.people.set_disabled(person.id, not person.is_disabled)}
       >
-        {verb}
-      </button>
+        if person.is_disabled { "Enable account" } else { "Disable account" }
+      </menus.MenuItem>
       if person.is_invited {
-        <button
-          aria-label="Delete {person.email}"
-          on.click={await Server.people.withdraw(person.id)}
-        >
-          "Delete"
-        </button>
+        <menus.MenuItem on.click={await Server.people.withdraw(person.id)}>
+          "Withdraw invitation"
+        </menus.MenuItem>
       }
     }
-  </li>
+  </menus.Menu>
 }
