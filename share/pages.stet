@@ -1,7 +1,11 @@
-// Page numbers, and each edition's corrections page.
+// Page numbers, and which pages a correction may run on.
 import time { Date }
 
 pub type Page = Int where 1 <= it <= 99, "Enter a page from 1 to 99."
+
+pub fn is_allowed(page: Page, error_page: Page, corrections_page: Page?) -> Bool {
+  page <= error_page or page == corrections_page
+}
 
 // From the day `since`, corrections run on `page`. That's none if the edition has no such page.
 pub data Move { since: Date, page: Page? }

@@ -1,0 +1,60 @@
+// A complaint as it's saved: the error, where it ran, and what has been done about it. Whether it's
+// resolved isn't saved, but is worked out from these facts in progress.stet, so it's never stale.
+part progress
+
+import time { Date }
+import ../share/pages { Page }
+
+pub type Headline = Text
+  where not it.is_blank() and it.char_count() <= 200, "Enter the headline, in up to 200 characters."
+
+pub type Passage = Text
+  where not it.is_blank() and it.char_count() <= 2_000, "Write up to 2,000 characters here."
+
+// One place where the story ran.
+pub data Appearance { edition_id: Text, date: Date, page: Page }
+
+pub data Wording { text: Passage, approved_by: Text, approved_on: Date }
+
+// `version` counts the complaint's wordings from 1. `corrections_page` is the one that the edition
+// had on `date`.
+pub data Printing {
+  edition_id: Text,
+  date: Date,
+  page: Page,
+  version: Int,
+  corrections_page: Page?,
+}
+
+// A duplicate holds the number of the complaint that it has joined.
+pub type Handling = active | dismissed(Passage) | joined(Int)
+
+// `bureau_id` is none if the reader wrote straight to the standards desk.
+pub data Report { headline: Headline, problem: Passage, bureau_id: Text?, received_on: Date }
+
+// The last wording is the current one.
+pub data Complaint {
+  report: Report,
+  appearances: List<Appearance>,
+  wordings: List<Wording> = [],
+  printings: List<Printing> = [],
+  handling: Handling = :active,
+} where not appearances.is_empty()
+
+pub fn Complaint.wording(self, version: Int) -> Wording? {
+  if 1 <= version <= @wordings.size { @wordings[version - 1] } else { none }
+}
+
+pub fn Complaint.ran_in(self, edition_id: Str) -> Bool {
+  @appearances.any(appearance => appearance.edition_id == edition_id)
+}
+
+// The ids of the affected editions, each once.
+pub fn Complaint.editions(self) -> List<Text> {
+  var ids = List<Text>()
+  for appearance in @appearances {
+    if not ids.has(appearance.edition_id) { ids.push(appearance.edition_id) }
+  }
+
+  ids
+}

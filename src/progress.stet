@@ -1,0 +1,87 @@
+// The paper's policy: which printings count, which editions still owe one, and when a complaint is
+// resolved.
+part of complaint
+
+pub type Stage = awaiting_wording | being_corrected | resolved | not_upheld | joined
+
+// Where one edition stands. It still owes the correction unless it's `corrected`.
+pub type Standing = owed | old_wording | buried | corrected
+
+// The brief's rule, written out apart from the code below, which is proved to agree with it.
+spec fn Complaint.has_carried(self, error: Appearance) -> Bool {
+  any printing in @printings {
+    printing.edition_id == error.edition_id
+      and error.date < printing.date
+      and 1 <= printing.version <= @wordings.size
+      and @wordings[printing.version - 1].text == @wordings[@wordings.size - 1].text
+      and (printing.page <= error.page or printing.corrections_page == some(printing.page))
+  }
+}
+
+pub fn Complaint.stage(self) -> Stage {
+  claim (result is :resolved)
+    == (@handling is :active and every error in @appearances { @has_carried(error) })
+
+  // No reader is told that it's settled when nothing has been printed.
+  claim if result is :resolved { @wordings.size > 0 and @printings.size > 0 }
+
+  match @handling {
+    :dismissed(_) => :not_upheld
+    :joined(_) => :joined
+    :active if @wordings.is_empty() => :awaiting_wording
+    :active if @appearances.all(error => @is_answered(error)) => :resolved
+    :active => :being_corrected
+  }
+}
+
+pub fn Complaint.standing(self, edition_id: Str) -> Standing {
+  claim (result is :corrected) == every error in @appearances {
+    if error.edition_id == edition_id { @has_carried(error) }
+  }
+
+  // No bureau is blamed for burying a correction unless it ran behind the error, on an ordinary
+  // page.
+  claim if result is :buried {
+    any error in @appearances {
+      any printing in @printings {
+        error.edition_id == edition_id
+          and printing.edition_id == edition_id
+          and printing.page > error.page
+          and printing.corrections_page != some(printing.page)
+      }
+    }
+  }
+
+  errors = @unanswered_in(edition_id)
+  if errors.is_empty() { return :corrected }
+
+  attempts = @printings.filter(printing => errors.any(error => printing.follows(error)))
+  if attempts.is_empty() { return :owed }
+  if attempts.any(printing => @has_current_words(printing)) { :buried } else { :old_wording }
+}
+
+// The appearances in this edition that no printing has put right.
+pub fn Complaint.unanswered_in(self, edition_id: Str) -> List<Appearance> {
+  @appearances.filter(error => error.edition_id == edition_id and not @is_answered(error))
+}
+
+fn Complaint.is_answered(self, error: Appearance) -> Bool {
+  claim result == @has_carried(error)
+
+  @printings.any(printing => {
+    printing.follows(error) and @has_current_words(printing) and printing.is_prominent_for(error)
+  })
+}
+
+// This compares words and not versions, so that going back to an earlier wording costs no reprints.
+fn Complaint.has_current_words(self, printing: Printing) -> Bool {
+  @wording(printing.version) is some(printed) and printed.text == @wordings.last()?.text
+}
+
+pub fn Printing.follows(self, error: Appearance) -> Bool {
+  @edition_id == error.edition_id and @date > error.date
+}
+
+fn Printing.is_prominent_for(self, error: Appearance) -> Bool {
+  pages.is_allowed(@page, error.page, @corrections_page)
+}
