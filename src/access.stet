@@ -1,12 +1,31 @@
 // Who may see and do what. An export that's only for editors takes `Staff`. Every other test of who
 // the user is goes here.
 import calls
-import server/backend { User }
+import server/backend { Tx, User }
+import server/private_rows { Private }
+import ./complaint { Complaint, Reader }
 import ./paper { Bureau, Edition }
 import ./roles { Role }
 import ./state { State }
 
-pub fn is_editor(user: User) -> Bool { user.role >= Role.editor.rank() }
+// An editor, or someone who is posted to a bureau. Only this module can make one.
+pub check Viewer { pub readonly is_editor: Bool, pub readonly bureau_id: Text? }
+
+pub fn is_editor(rank: Int) -> Bool { rank >= Role.editor.rank() }
+
+pub fn viewer(db: State, user: User) -> Viewer { admit(db, user.id, user.role) }
+
+// A mutation asks by its `tx`, since that's who the rules are proved about.
+pub fn actor(db: State, tx: Tx) -> Viewer { admit(db, tx.user_id, tx.role) }
+
+fn admit(db: State, user_id: Str, rank: Int) -> Viewer {
+  bureau_id = db.postings.get(user_id)
+  if bureau_id is none and not is_editor(rank) {
+    fail calls.forbidden("You aren't posted to a bureau yet. Ask the standards editor to post you.")
+  }
+
+  Viewer { is_editor: is_editor(rank), bureau_id }
+}
 
 pub fn bureau(db: State, id: Str) -> Bureau {
   db.bureaus.get(id) else fail calls.not_found("There's no such bureau.")
@@ -14,4 +33,21 @@ pub fn bureau(db: State, id: Str) -> Bureau {
 
 pub fn edition(db: State, id: Str) -> Edition {
   db.editions.get(id) else fail calls.not_found("There's no such edition.")
+}
+
+// Every viewer may see every complaint, since another bureau's may be about the same story.
+pub fn complaint(db: State, _viewer: Viewer, number: Int) -> Complaint {
+  db.complaints.get(number) else fail calls.not_found("There's no complaint #{number}.")
+}
+
+pub fn Viewer.runs(self, edition: Edition) -> Bool { @bureau_id == edition.bureau_id }
+
+// Returns none unless the viewer is an editor, or works at the bureau that took the complaint.
+pub fn reader(viewer: Viewer, stored: Private<Reader>) -> read Reader? {
+  from stored
+
+  claim if result is not none { viewer.is_editor or viewer.bureau_id == some(stored.owner) }
+
+  if not viewer.is_editor and viewer.bureau_id != stored.owner { return none }
+  stored.read(private_rows.read_as(stored.owner))
 }

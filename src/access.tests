@@ -1,53 +1,81 @@
 import server/access_test { Customer }
 import server/scenarios { anonymous }
 import server/two_worlds
-import ./account { joined, signed_in }
+import ./account { signed_in }
+import ./helpers { details, pass_on, ran_in, small_paper }
 import ./main { play }
 import ./people { invited }
+import ./intake
+import ./setup
 
-// This fails if a user can see or change what's another's, or use what's only for editors. It finds
+// Everyone works on the same complaints, so this tests only what each role is refused. It finds
 // each export by itself.
-test "each route keeps users apart" with scenarios {
+test "each role is refused what isn't for it" with scenarios {
   set_time_limit(5m)
-  access_test.run(play, set_up_users, [
-    :shared("/_calls/account/join"),
-    :shared("/_calls/reset/*"),
-  ])
+  access_test.run(play, set_up_users, [:shared("/*")])
 }
 
-// The test above lets a `:shared` route send anything. This one plays a scene twice, changing only
-// a secret, and fails if any route then sends an outsider something different.
-test "only editors can tell what a member's email address is" with scenarios {
+// Each of the next two plays a scene twice, changing only a secret, and fails if any route then
+// sends an outsider something different.
+test "only editors can tell what a colleague's email address is" with scenarios {
   set_time_limit(5m)
   two_worlds.run(play, worlds => {
-    (admin, (bo, _)) = (signed_in("admin"), invited("bo"))
+    paper = small_paper()
     _ = worlds.secretly_either(
-      owner: admin,
-      outsiders: [bo, anonymous()],
-      () => admin.post_call(Server.people.invite("Ann", "ann@example.com", :bureau)),
-      () => admin.post_call(Server.people.invite("Ann", "amy@example.com", :bureau)),
+      owner: paper.meera,
+      outsiders: [paper.ravi, anonymous()],
+      () => paper.meera.post_call(Server.people.invite("Ann", "ann@example.com", :bureau)),
+      () => paper.meera.post_call(Server.people.invite("Ann", "amy@example.com", :bureau)),
     )
   })
 }
 
-// List what a lower role may use after `except`, so that a route that's added later is refused too.
+test "another bureau can't tell how to reach a reader, even for its own edition" with scenarios {
+  set_time_limit(5m)
+  two_worlds.run(play, worlds => {
+    paper = small_paper()
+    seen = ran_in(paper.patna, 3)
+    _ = worlds.secretly_either(
+      owner: paper.ravi,
+      outsiders: [paper.sunita, anonymous()],
+      () => paper.ravi.post_call(Server.intake.pass_on(details("Bridge", "98350 11111"), seen)),
+      () => paper.ravi.post_call(Server.intake.pass_on(details("Bridge", "98350 22222"), seen)),
+    )
+  })
+}
+
+// Each of these lists what a role may use after `except`, so that a route that's added later is
+// refused too.
 const only_for_admins = """
   /_calls/people/* except /_calls/people/list /_calls/people/invite /_calls/people/withdraw
   /_calls/people/set_disabled /_calls/people/post
   """
 
-// This is called for each of two users, on one server. If the test can't make an export work, it
-// prints a line to add here, and a release waits for that.
+const open_to_all =
+  "/_calls/account/* /_calls/reset/* /_calls/session /_calls/sign_out /_calls/live"
+
+const open_to_bureaus = "/_calls/intake/* /_calls/files/*"
+
+// This is called for each of two bureaus, on one server.
 fn set_up_users(name: Str) -> Customer {
-  (user, signed_out, admin) = (joined(name), joined("old-{name}"), signed_in("admin"))
-  expect signed_out.post("/_calls/sign_out", "").status() == 204
-  ((clerk, _), (leaver, leaver_id)) =
-    (invited("clerk-{name}", :editor), invited("left-{name}", :editor))
+  admin = signed_in("admin")
+  bureau_id = admin.send(Server.setup.add_bureau(name))
+  edition_id = admin.send(Server.setup.add_edition(bureau_id, name, 2))
+  (reporter, _) = invited(name, bureau_id: bureau_id)
+  ((editor, _), (unposted, _)) = (invited("editor-{name}", :editor), invited("new-{name}"))
+  (leaver, leaver_id) = invited("left-{name}", :editor)
+  admin.send(Server.people.set_disabled(leaver_id, true))
+  _ = pass_on(reporter, "Bridge", ran_in(edition_id, 3))
+
   Customer {
-    people: [user],
-    staff: [copy admin, copy clerk],  // They may see every user's data.
+    people: [copy reporter],
+    staff: [admin, copy editor],
     staff_only: ["/_calls/people/*", "/_calls/setup/*"],
-    refused: [(signed_out, "/_calls/account/me"), (clerk, only_for_admins)],
-    leavers: [(leaver, admin.new_call(Server.people.set_disabled(leaver_id, true)))],
+    refused: [
+      (leaver, "/_calls/* except {open_to_all}"),
+      (unposted, "/_calls/* except {open_to_all}"),
+      (reporter, "/_calls/* except {open_to_all} {open_to_bureaus}"),
+      (editor, only_for_admins),
+    ],
   }
 }

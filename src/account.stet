@@ -21,7 +21,7 @@ export query me(user: User, db: State) -> Me {
   Me {
     name: name_of(db, user.id),
     role: roles.with_rank(user.role),
-    is_editor: access.is_editor(user),
+    is_editor: access.is_editor(user.role),
     bureau: bureau_name_of(db, user.id),
   }
 }

@@ -11,6 +11,11 @@ pub type Headline = Text
 pub type Passage = Text
   where not it.is_blank() and it.char_count() <= 2_000, "Write up to 2,000 characters here."
 
+pub type ReaderDetail = Text where it.char_count() <= 200, "Keep this to 200 characters."
+
+// Both may be blank, since a reader needn't say who they are.
+pub data Reader { name: ReaderDetail, contact: ReaderDetail }
+
 // One place where the story ran.
 pub data Appearance { edition_id: Text, date: Date, page: Page }
 

@@ -1,8 +1,13 @@
 // What the server saves. Rows are held in memory, and each change is synced to a log on disk before
 // the reply is sent.
+part rules
+
 import server/members
+import server/private_rows { Private }
 import server/saved_state
 import server/store
+import ./complaint { Complaint, Reader, Report }
+import ./history { Deed, Event }
 import ./paper { Bureau, BureauIndexes, Edition, EditionIndexes }
 import ./roles { Role }
 
@@ -18,6 +23,14 @@ pub type State {
 
   // The id of the bureau that each person works at, by user id.
   pub postings: store.Table<Text, Text> = store.Table(),
+
+  pub complaints: store.Table<Int, Complaint> = store.Table(),  // by number, from 1
+
+  // By complaint. The owner is the bureau that took it, or "" for the standards desk.
+  pub readers: store.Table<Int, Private<Reader>> = store.Table(),
+
+  // By complaint, and then in the order that things happened.
+  pub history: store.Table<(Int, Int), Event> = store.Table(),
 }
 
 pub State is store.Tables
@@ -34,40 +47,29 @@ pub const store_options: saved_state.Options = saved_state.Options {
   },
 }
 
-pub State is saved_state.Stored {
-  keeps_members = true
-  keeps_jobs = true
-  staff_role = Role.editor.rank()  // The lowest rank for an export that takes `Staff`.
+// Adds a line to a complaint's history.
+pub fn State.log(edit self, tx: saved_state.Tx, number: Int, take deed: Deed) {
+  @history.insert((number, @history.count_under(number)), Event {
+    by: tx.user_id,
+    at: tx.now,
+    deed,
+  })
+}
 
-  // This runs after every change, whichever mutation or job made it. If a rule is broken, nothing
-  // is saved. `stet prove` shows that no change breaks a rule that has a `proved require`.
-  fn rules(before: State, after: State, edit tx: saved_state.Tx) {
-    State { names, bureaus, editions, postings } = after
-    is_editor = tx.role >= Role.editor.rank()
+// These look up what a saved row refers to, which is always there.
 
-    only_own_name = names.all_changes(before.names, (member_id, _, _) => member_id == tx.user_id)
-    tx.guard_rule("only an editor can set someone else's name", only_own_name or is_editor)
+pub fn State.edition(self, id: Str) -> Edition {
+  @editions.get(id) else panic("no edition is deleted")
+}
 
-    same_setup = bureaus.all_changes(before.bureaus, (_, _, _) => false)
-      and editions.all_changes(before.editions, (_, _, _) => false)
-      and postings.all_changes(before.postings, (_, _, _) => false)
-    kept_setup = tx.keeps_rule("only an editor sets up the paper", is_editor or same_setup)
-    proved require kept_setup
-  }
+pub fn State.bureau_name(self, id: Str) -> Text {
+  @bureaus.get(id)?.name else panic("no bureau is deleted")
+}
 
-  // These also run on every saved row when a new release starts.
-  fn invariants(before: State, after: State, edit checks: saved_state.Checks) {
-    State { bureaus, editions, postings, .. } = after
+pub fn State.source_name(self, report: Report) -> Text {
+  if report.bureau_id is some(id) { "{@bureau_name(id)} bureau" } else { "Standards desk" }
+}
 
-    places_stay = bureaus.all_changes(before.bureaus, (_, _, bureau) => bureau is not none)
-      and editions.all_changes(before.editions, (_, _, edition) => edition is not none)
-    checks.guard_rule("no bureau or edition is deleted", places_stay)
-
-    bureaus_exist = editions.all_new_values(
-      before.editions,
-      edition => edition.bureau_id,
-      id => bureaus.has(id),
-    ) and postings.all_new_values(before.postings, id => id, id => bureaus.has(id))
-    checks.guard_rule("an edition's or a person's bureau exists", bureaus_exist)
-  }
+pub fn State.stored_reader(self, number: Int) -> Private<Reader> {
+  @readers.get(number) else panic("each complaint is saved with its reader")
 }

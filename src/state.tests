@@ -1,7 +1,9 @@
 // These tests break each rule in `State.rules` on purpose. The mutations never do, so nothing else
 // would notice if a rule were weakened or removed.
 import ../share/pages { CorrectionsPage }
+import ./complaint { complaint_with, ran, worded }
 
+// Complaint 1 came from Ravi's bureau, Gaya, and has one wording. Each bureau has one edition.
 fn sample_state() -> State {
   var sample = State {}
   for id in ["gaya", "patna"] {
@@ -11,11 +13,22 @@ fn sample_state() -> State {
 
   sample.postings.insert("ravi", "gaya")
   sample.postings.insert("sunita", "patna")
+  sample.complaints.insert(1, complaint_with([ran("gaya", 3), ran("patna", 1)]))
+  sample.readers.insert(1, reader_of("gaya"))
+  sample.history.insert((1, 0), event_by("ravi"))
   sample
 }
 
 fn edition_at(bureau_id: Str, name: Str = "New") -> Edition {
   Edition { name, bureau_id, corrections_page: CorrectionsPage { at_first: none } }
+}
+
+fn reader_of(bureau_id: Str, name: Str = "Asha") -> Private<Reader> {
+  Private(bureau_id, Reader { name, contact: "" })
+}
+
+fn event_by(user_id: Str) -> Event {
+  Event { by: user_id, at: Moment.epoch(), deed: :passed_on(ran("gaya", 3)) }
 }
 
 // Meera is an editor, and everyone else is bureau staff.
@@ -26,6 +39,21 @@ fn is_allowed(user_id: Str, make_edit: fn(edit State)) -> Bool {
   make_edit(edit after)
   saved_state.run_rules(before, after, edit tx)
   tx.broken_rule is none
+}
+
+// Edits complaint 1, and writes that in its history.
+fn may_edit(user_id: Str, make_edit: fn(edit Complaint)) -> Bool {
+  is_allowed(user_id, db => {
+    _ = db.complaints.update(1, make_edit)
+    db.history.insert((1, 1), event_by(user_id))
+  })
+}
+
+fn may_add(user_id: Str, complaint: Complaint) -> Bool {
+  is_allowed(user_id, db => {
+    db.complaints.insert(2, complaint)
+    db.history.insert((2, 0), event_by(user_id))
+  })
 }
 
 fn is_only_for_editors(make_edit: fn(edit State)) -> Bool {
@@ -48,4 +76,45 @@ test "no bureau or edition is deleted, and an edition's or a person's bureau exi
   expect not is_allowed("meera", db => db.editions.remove("gaya"))
   expect not is_allowed("meera", db => db.editions.put("gaya", edition_at("nowhere")))
   expect not is_allowed("meera", db => db.postings.put("ravi", "nowhere"))
+}
+
+test "a bureau writes only its own readers' complaints" {
+  from_gaya = complaint_with([ran("patna", 1)], wordings: [])
+  expect may_add("ravi", from_gaya) and not may_add(each("sunita", "unposted"), from_gaya)
+  expect may_edit("ravi", it => it.report.headline = "Exam")
+  expect not may_edit("sunita", it => it.report.headline = "Exam")
+  expect not may_edit(each("ravi", "sunita"), it => it.report.bureau_id = "patna")
+
+  expect is_allowed("ravi", db => db.readers.put(1, reader_of("gaya", "Usha")))
+  expect not is_allowed("sunita", db => db.readers.put(1, reader_of(each("gaya", "patna"), "Usha")))
+}
+
+fn is_a_ruling(make_edit: fn(edit Complaint)) -> Bool {
+  may_edit("meera", make_edit) and not may_edit("ravi", make_edit)
+}
+
+test "only an editor rules on a complaint" {
+  expect is_a_ruling(it => it.appearances = [ran("gaya", 3)])
+  expect is_a_ruling(it => it.wordings.push(worded("Second")))
+  expect not may_edit("ravi", it => it.handling = :dismissed("No error"))
+  expect not may_add("ravi", complaint_with([ran("gaya", 3)]))
+  expect not may_add("ravi", complaint_with([ran("gaya", 3), ran("patna", 1)], wordings: []))
+}
+
+test "no complaint is deleted, or changed without a line of history" {
+  expect not is_allowed("meera", db => _ = db.complaints.update(1, it => it.report.problem = "?"))
+  expect not is_allowed("meera", db => {
+    db.complaints.remove(1)
+    db.history.insert((1, 1), event_by("meera"))
+  })
+}
+
+test "history is never altered, or put in another's name" {
+  expect not is_allowed("meera", db => db.history.put((1, 0), event_by("meera")))
+  expect not is_allowed("meera", db => db.history.remove((1, 0)))
+  expect not is_allowed("meera", db => db.history.put((1, 1), event_by("ravi")))
+}
+
+test "a story ran only in editions that exist" {
+  expect not may_edit("meera", it => it.appearances.push(ran("nowhere", 1)))
 }

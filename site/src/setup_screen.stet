@@ -1,12 +1,12 @@
 // The paper's bureaus and editions, which an editor sets up.
 import icons { Icon }
 import widgets/menus
-import ../../share/days
+import ../../share/days { date_text }
 import ../../src/setup { ListedBureau, ListedEdition }
 import ./bureau_dialogs { NewBureauDialog, RenameBureauDialog }
 import ./edition_dialogs { EditEditionDialog, MovePageDialog, NewEditionDialog }
 import ./shell { Shell }
-import ./words { corrections_page_text, date_text }
+import ./words { corrections_page_text }
 
 view SetupScreen() at "/bureaus" in Shell {
   live bureaus = await Server.setup.bureaus()

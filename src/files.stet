@@ -1,0 +1,43 @@
+// A complaint's file, which is all that its screen shows.
+import time { Date }
+import server/backend { User }
+import ./access { Viewer }
+import ./complaint { Complaint, Stage }
+import ./history { Entry }
+import ./intake { ReaderDetails }
+import ./state { State }
+
+// What one reader said. `reader` is none if this viewer may not know who that was.
+pub data Letter {
+  key number: Int,
+  headline: Text,
+  problem: Text,
+  source: Text,
+  received_on: Date,
+  reader: ReaderDetails?,
+}
+
+pub data ComplaintFile { number: Int, stage: Stage, letter: Letter, history: List<Entry> }
+
+export query open(user: User, db: State, number: Int) -> ComplaintFile {
+  viewer = access.viewer(db, user)
+  complaint = access.complaint(db, viewer, number)
+  ComplaintFile {
+    number,
+    stage: complaint.stage(),
+    letter: letter(db, viewer, number, complaint),
+    history: history.entries(db, number),
+  }
+}
+
+fn letter(db: State, viewer: Viewer, number: Int, complaint: Complaint) -> Letter {
+  report = complaint.report
+  Letter {
+    number,
+    headline: report.headline,
+    problem: report.problem,
+    source: db.source_name(report),
+    received_on: report.received_on,
+    reader: access.reader(viewer, db.stored_reader(number)).map(it => ReaderDetails(it)),
+  }
+}

@@ -1,0 +1,58 @@
+// A small paper for scenes to use. A scene starts on 1 March 2027, at 14:30 in India.
+import time { Date }
+import server/scenarios { TestClient }
+import ../share/pages { Page }
+import ./complaint { Appearance, Headline }
+import ./files { ComplaintFile }
+import ./intake { Details, ReaderDetails }
+import ./people { invited }
+import ./setup
+
+// Meera is the standards editor. Ravi's bureau, Magadh, has the Gaya and Nawada editions, and
+// Sunita's, Capital, has Patna. Gaya's corrections page is 6, Patna's is 2, and Nawada has none.
+pub data Paper {
+  meera: TestClient,
+  ravi: TestClient,
+  sunita: TestClient,
+  magadh: Text,
+  capital: Text,
+  gaya: Text,
+  nawada: Text,
+  patna: Text,
+}
+
+pub fn small_paper() -> Paper {
+  (meera, _) = invited("Meera", :editor)
+  magadh = meera.send(Server.setup.add_bureau("Magadh"))
+  capital = meera.send(Server.setup.add_bureau("Capital"))
+  Paper {
+    ravi: invited("Ravi", bureau_id: magadh).0,
+    sunita: invited("Sunita", bureau_id: capital).0,
+    gaya: meera.send(Server.setup.add_edition(magadh, "Gaya", 6)),
+    nawada: meera.send(Server.setup.add_edition(magadh, "Nawada", none)),
+    patna: meera.send(Server.setup.add_edition(capital, "Patna", 2)),
+    meera,
+    magadh,
+    capital,
+  }
+}
+
+pub fn february(day: Int) -> Date { Date.of(2027, 2, day) else never }
+pub fn march(day: Int) -> Date { Date.of(2027, 3, day) else never }
+
+pub fn ran_in(edition_id: Str, page: Page, date: Date = february(27)) -> Appearance {
+  Appearance { edition_id, date, page }
+}
+
+pub fn details(headline: Headline, contact: Str = "98350 12345") -> Details {
+  reader = ReaderDetails { name: "Asha", contact }
+  Details { headline, problem: "The figure is wrong.", reader }
+}
+
+pub fn pass_on(client: TestClient, headline: Headline, seen: Appearance) -> Int {
+  client.send(Server.intake.pass_on(details(headline), seen))
+}
+
+pub fn file(client: TestClient, number: Int) -> ComplaintFile {
+  client.send(Server.files.open(number))
+}

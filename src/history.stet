@@ -1,0 +1,33 @@
+// What has been done to each complaint, and how that's put into words.
+import ../share/days { date_text }
+import ./account
+import ./complaint { Appearance }
+import ./state { State }
+
+pub type Deed = | passed_on(Appearance)
+
+pub data Event { by: Text, at: Moment, deed: Deed }
+
+// An event as it's shown. `quote` is whatever the person wrote, such as a reason.
+pub data Entry { who: Text, at: Moment, what: Text, quote: Text? }
+
+// Oldest first.
+pub fn entries(db: State, number: Int) -> List<Entry> {
+  db.history.all().under(number).values().map(event => Entry {
+    who: account.name_of(db, event.by),
+    at: event.at,
+    what: sentence(db, event.deed),
+    quote: none,
+  })
+}
+
+fn sentence(db: State, deed: Deed) -> Text {
+  match deed {
+    :passed_on(seen) => "passed it on. The reader saw it in {place(db, seen)}"
+  }
+}
+
+fn place(db: State, appearance: Appearance) -> Text {
+  Appearance { edition_id, date, page } = appearance
+  "{db.edition(edition_id).name}, page {page}, {date_text(date)}"
+}

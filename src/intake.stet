@@ -1,0 +1,57 @@
+// Taking a reader's complaint.
+import calls
+import time { Date }
+import server/backend { Tx, User }
+import server/private_rows { Private }
+import ../share/days
+import ./access
+import ./complaint { Appearance, Complaint, Headline, Passage, Reader, ReaderDetail, Report }
+import ./state { State }
+
+pub data ReaderDetails { name: ReaderDetail, contact: ReaderDetail }
+pub data Details { headline: Headline, problem: Passage, reader: ReaderDetails }
+
+pub fn ReaderDetails.new(reader: Reader) -> ReaderDetails {
+  ReaderDetails { name: reader.name, contact: reader.contact }
+}
+
+fn ReaderDetails.saved_for(self, report: Report) -> Private<Reader> {
+  Private(report.bureau_id else "", Reader { name: @name, contact: @contact })
+}
+
+pub data EditionChoice { key id: Text, name: Text, bureau: Text, is_mine: Bool }
+
+// Every edition, by bureau and then by name.
+export query editions(user: User, db: State) -> List<EditionChoice> {
+  viewer = access.viewer(db, user)
+  choices = db.editions.all_by(it => it.name).map(row => EditionChoice {
+    id: row.key(),
+    name: row.value().name,
+    bureau: db.bureau_name(row.value().bureau_id),
+    is_mine: viewer.runs(row.value()),
+  })
+
+  choices.sorted_by(choice => choice.bureau[..])
+}
+
+// Returns the new complaint's number. `seen` is where the reader saw the story.
+export mutation pass_on(edit db: State, edit tx: Tx, details: Details, seen: Appearance) -> Int {
+  bureau_id = access.actor(db, tx).bureau_id
+  today = days.date_at(tx.now)
+  check_appearance(db, seen, today)
+
+  Details { headline, problem, reader } = details
+  report = Report { headline, problem, bureau_id, received_on: today }
+  number = db.complaints.size() + 1
+  db.complaints.insert(number, Complaint { report, appearances: [seen] })
+  db.readers.insert(number, reader.saved_for(report))
+  db.log(tx, number, :passed_on(seen))
+  number
+}
+
+pub fn check_appearance(db: State, appearance: Appearance, today: Date) {
+  _ = access.edition(db, appearance.edition_id)
+  if appearance.date > today {
+    fail calls.invalid("That day's paper hasn't come out yet.", field: "date")
+  }
+}

@@ -1,0 +1,96 @@
+// The rules that every change has to follow, whichever mutation or job made it. If one is broken,
+// nothing is saved. `stet prove` shows that no change breaks a rule that has a `proved require`.
+part of state
+
+pub State is saved_state.Stored {
+  keeps_members = true
+  keeps_jobs = true
+  staff_role = Role.editor.rank()  // The lowest rank for an export that takes `Staff`.
+
+  fn rules(before: State, after: State, edit tx: saved_state.Tx) {
+    State { names, bureaus, editions, postings, complaints, readers, history } = after
+    is_editor = tx.role >= Role.editor.rank()
+    own_bureau = before.postings.get(tx.user_id)
+
+    only_own_name = names.all_changes(before.names, (member_id, _, _) => member_id == tx.user_id)
+    tx.guard_rule("only an editor can set someone else's name", only_own_name or is_editor)
+
+    same_setup = bureaus.all_changes(before.bureaus, (_, _, _) => false)
+      and editions.all_changes(before.editions, (_, _, _) => false)
+      and postings.all_changes(before.postings, (_, _, _) => false)
+    kept_setup = tx.keeps_rule("only an editor sets up the paper", is_editor or same_setup)
+    proved require kept_setup
+
+    own_reports = complaints.all_changes(before.complaints, (_, was, now) => {
+      was?.report == now?.report or is_from(own_bureau, was, now)
+    })
+
+    own_readers = readers.all_old_rows(before.readers, reader => reader.owner == own_bureau)
+      and readers.all_new_values(before.readers, reader => reader.owner, id => id == own_bureau)
+    kept_reports = tx.keeps_rule(
+      "a bureau writes only its own readers' complaints",
+      is_editor or (own_reports and own_readers),
+    )
+    proved require kept_reports
+
+    no_rulings = complaints.all_changes(before.complaints, (_, was, now) => has_no_ruling(was, now))
+    kept_rulings = tx.keeps_rule("only an editor rules on a complaint", is_editor or no_rulings)
+    proved require kept_rulings
+
+    is_recorded = complaints.all_changes(before.complaints, (number, _, now) => {
+      now is not none and history.count_under(number) > before.history.count_under(number)
+    })
+
+    kept_record =
+      tx.keeps_rule("no complaint is deleted, or changed without a line of history", is_recorded)
+    proved require kept_record
+
+    is_honest = history.all_old_rows(before.history, _ => false)
+      and history.all_new_values(before.history, event => event.by, id => id == tx.user_id)
+    kept_history = tx.keeps_rule("history is never altered, or put in another's name", is_honest)
+    proved require kept_history
+  }
+
+  // These also run on every saved row when a new release starts.
+  fn invariants(before: State, after: State, edit checks: saved_state.Checks) {
+    State { bureaus, editions, postings, complaints, .. } = after
+
+    places_stay = bureaus.all_changes(before.bureaus, (_, _, bureau) => bureau is not none)
+      and editions.all_changes(before.editions, (_, _, edition) => edition is not none)
+    checks.guard_rule("no bureau or edition is deleted", places_stay)
+
+    bureaus_exist = editions.all_new_values(
+      before.editions,
+      edition => edition.bureau_id,
+      id => bureaus.has(id),
+    ) and postings.all_new_values(before.postings, id => id, id => bureaus.has(id))
+    checks.guard_rule("an edition's or a person's bureau exists", bureaus_exist)
+
+    editions_exist = complaints.all_new_values(
+      before.complaints,
+      complaint => complaint.appearances,
+      appearances => appearances.all(appearance => editions.has(appearance.edition_id)),
+    )
+    checks.guard_rule("a story ran only in editions that exist", editions_exist)
+  }
+}
+
+// In each function below, `was` and `now` are one complaint before and after a change.
+
+fn is_from(bureau_id: Text?, was: Complaint?, now: Complaint?) -> Bool {
+  bureau_id is not none
+    and (was is none or was?.report.bureau_id == bureau_id)
+    and now?.report.bureau_id == bureau_id
+}
+
+// A new complaint may list only the place where its reader saw the story.
+fn has_no_ruling(was: Complaint?, now: Complaint?) -> Bool {
+  after = now else return false
+  before = was
+    else return after.appearances.size == 1
+      and after.wordings.is_empty()
+      and after.handling is :active
+  after.appearances == before.appearances
+    and after.wordings == before.wordings
+    and after.handling == before.handling
+}
