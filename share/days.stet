@@ -1,12 +1,19 @@
 // The paper's calendar.
 import time { Date }
 
-// The date in India, which has one time zone and no summer time.
-pub fn date_at(moment: Moment) -> Date { time.date(moment + 330m) }
+// India has one time zone, and no summer time.
+const ahead_of_utc = 330m
+
+pub fn date_at(moment: Moment) -> Date { time.date(moment + ahead_of_utc) }
 
 // Day first, as in India, whatever the browser's language.
 pub fn date_text(day: Date) -> Text {
   "{day.day} {time.month_names[day.month - 1].first_bytes(3)} {day.year}"
+}
+
+pub fn moment_text(moment: Moment) -> Text {
+  clock = time.time_of_day(moment + ahead_of_utc)
+  "{date_text(date_at(moment))}, {clock.hour.zero_pad(2)}:{clock.minute.zero_pad(2)}"
 }
 
 expect "{date_at(time.parse("2027-03-01T18:29:59Z") else never)}" == "2027-03-01"

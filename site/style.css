@@ -30,6 +30,25 @@ h1, h2, h3 { line-height: 1.35; overflow-wrap: anywhere }
 .form-dialog { width: 34rem }
 .form-dialog > h2 { margin-bottom: 1rem }
 
+/* Forms */
+.intake { max-width: 46rem }
+.intake h2:not(:first-child) { padding-top: 1rem; border-top: 1px solid var(--border) }
+.field-row { display: flex; flex-wrap: wrap; gap: 1rem; align-items: start }
+.field-row > * { flex: 1 1 9rem; min-width: 0 }
+
+/* A complaint's file */
+.with-sidebar { display: grid; gap: 2rem 2.5rem; align-items: start }
+.with-sidebar > * { --gap: 2rem; min-width: 0 }
+.with-sidebar section { --gap: .75rem }
+@media (min-width: 62rem) { .with-sidebar { grid-template-columns: 1fr 20rem } }
+.typed { white-space: pre-line; overflow-wrap: anywhere; line-height: 1.6 }
+.letter { display: grid; gap: .375rem; padding: .875rem 1rem; border-radius: var(--radius); background: var(--muted) }
+.letter .reader { font-weight: 600; overflow-wrap: anywhere }
+.history { margin: 0; padding: 0; list-style: none }
+.history li { position: relative; margin: 0 0 0 .25rem; padding: 0 0 1rem 1rem; border-left: 1px solid var(--border) }
+.history li::before { content: ""; position: absolute; top: .45rem; left: -4px; width: 7px; height: 7px; border-radius: 50%; background: var(--muted-foreground) }
+.history blockquote { margin: .25rem 0 }
+
 /* Signing in */
 .sign-in { width: 100%; max-width: 24rem; margin-inline: auto }
 .signed-out { visibility: hidden }

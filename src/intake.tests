@@ -1,9 +1,38 @@
+import test_tabs { css }
 import server/scenarios { anonymous }
 import ./helpers { details, file, march, pass_on, ran_in, small_paper }
 import ./main { play }
 import ./people { invited }
 
 with scenarios
+
+test "a bureau passes on a complaint in Hindi, after fixing its date" with test_tabs {
+  play(() => {
+    paper = small_paper()
+    tab = paper.ravi.open_tab("/")
+    tab.click("New complaint")
+    expect tab.texts(css("option")) == ["Gaya", "Nawada", "Patna"]
+    tab.type("Headline, as printed", "पुल पर 120 करोड़ खर्च")
+    tab.type("Edition", "Nawada")
+    tab.type("Date of the paper", "2027-03-02")
+    tab.type("Page", "3")
+    tab.type("What the reader says is wrong", "लागत 12 करोड़ है।")
+    tab.type("Name", "आशा देवी")
+    tab.click("Pass it on")
+    expect tab.is_visible("That day's paper hasn't come out yet.")
+
+    tab.type("Date of the paper", "2027-02-27")
+    tab.click("Pass it on")
+    expect tab.address() == "/complaints/1" and tab.is_visible("Awaiting wording")
+    expect tab.texts(css("h1[lang=hi]")) == ["पुल पर 120 करोड़ खर्च"]
+    expect tab.texts(css(".letter")) == ["लागत 12 करोड़ है। आशा देवी Magadh bureau, 1 Mar 2027"]
+    expect tab.texts(css(".history li"))
+      == ["Ravi passed it on. The reader saw it in Nawada, page 3, 27 Feb 2027. 1 Mar 2027, 14:30"]
+
+    other_bureau = paper.sunita.open_tab("/complaints/1")
+    expect other_bureau.texts(css(".letter")) == ["लागत 12 करोड़ है। Magadh bureau, 1 Mar 2027"]
+  })
+}
 
 test "complaints are numbered in turn, and only their own bureau and editors see the reader" {
   play(() => {

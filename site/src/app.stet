@@ -3,7 +3,9 @@ import calls { CallError }
 import site
 import ./layout { Doorway }
 import ./account_screen
+import ./complaint_screen
 import ./desk_screen
+import ./intake_screen
 import ./people_screen
 import ./reset_screens
 import ./setup_screen

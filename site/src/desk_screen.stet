@@ -2,6 +2,9 @@
 import ./shell { Shell }
 
 view DeskScreen() at "/" in Shell {
-  <h1>"Your desk"</h1>
+  <header>
+    <h1>"Your desk"</h1>
+    <a class="button primary" href="/new-complaint">"New complaint"</a>
+  </header>
   <p class="empty">"Nothing is waiting for you."</p>
 }

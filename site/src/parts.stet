@@ -1,5 +1,7 @@
 // Small views that several screens use.
 import widgets/dialog
+import ../../src/complaint { Stage }
+import ./words { stage_title }
 
 // A dialog around a form. A click outside doesn't close it, since that would hide what was typed.
 pub view FormDialog(title: Str, on.close, children: view()) {
@@ -14,4 +16,19 @@ pub view FormButtons(submit: Str, on.cancel) {
     <button type="button" on.click={on.cancel()}>"Cancel"</button>
     <button class="primary">{submit}</button>
   </footer>
+}
+
+pub view TextArea(label: Str, ...textarea) {
+  <div><label>{label} <textarea ...></textarea></label></div>
+}
+
+pub view StageBadge(stage: Stage) {
+  <span class="badge {stage_tone(stage)}">{stage_title(stage)}</span>
+}
+
+table stage_tone(stage: Stage) -> Literal {
+  :awaiting_wording => "primary"
+  :being_corrected  => "warning"
+  :resolved         => "success"
+  else              => "neutral"
 }

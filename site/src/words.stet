@@ -1,6 +1,26 @@
-// How pages are put into words.
+// How things are put into words.
 import ../../share/pages { Page }
+import ../../src/complaint { Stage }
 
 pub fn corrections_page_text(page: Page?) -> Text {
   if page is some(number) { "Corrections on page {number}" } else { "No corrections page" }
 }
+
+pub table stage_title(stage: Stage) -> Str {
+  :awaiting_wording => "Awaiting wording"
+  :being_corrected  => "Being corrected"
+  :resolved         => "Resolved"
+  :not_upheld       => "Not upheld"
+  :joined           => "Joined"
+}
+
+// Marking Hindi as Hindi lets a screen reader pronounce it.
+pub fn language_of(text: Str) -> Literal {
+  for letter in text.chars {
+    if letter is '\u{0900}'..='\u{097f}' { return "hi" }
+  }
+
+  "en"
+}
+
+expect language_of("₹12 करोड़") == "hi" and language_of("₹12 crore") == "en"
