@@ -49,6 +49,17 @@ h1, h2, h3 { line-height: 1.35; overflow-wrap: anywhere }
 .history li::before { content: ""; position: absolute; top: .45rem; left: -4px; width: 7px; height: 7px; border-radius: 50%; background: var(--muted-foreground) }
 .history blockquote { margin: .25rem 0 }
 
+/* Where a story ran */
+.ledger { margin: 0; padding: 0; border-top: 2px solid var(--foreground); list-style: none }
+.ledger > li { display: flex; flex-wrap: wrap; gap: .5rem 1rem; align-items: start; margin: 0; padding-block: .875rem; border-bottom: 1px solid var(--border) }
+.ledger > li > :first-child { width: 9rem }
+.facts { display: grid; flex: 1 1 18rem; gap: .25rem; min-width: 0 }
+.fact { display: flex; gap: .5rem; align-items: baseline }
+.fact > svg { flex: none; align-self: start; margin-top: .2rem }
+.fact > .link { flex: none; color: var(--muted-foreground); font-size: .85em; font-weight: normal }
+.page-entries { display: grid; gap: .5rem 2rem; grid-template-columns: repeat(auto-fill, minmax(12rem, 1fr)) }
+.page-entries label { grid-template-columns: 1fr 3.5rem; align-items: center }
+
 /* Signing in */
 .sign-in { width: 100%; max-width: 24rem; margin-inline: auto }
 .signed-out { visibility: hidden }

@@ -40,6 +40,16 @@ pub fn complaint(db: State, _viewer: Viewer, number: Int) -> Complaint {
   db.complaints.get(number) else fail calls.not_found("There's no complaint #{number}.")
 }
 
+// For a change that only makes sense while the complaint is being dealt with under its own number.
+pub fn active_complaint(db: State, viewer: Viewer, number: Int) -> Complaint {
+  saved = complaint(db, viewer, number)
+  match saved.handling {
+    :active => saved
+    :dismissed(_) => fail calls.invalid("Complaint #{number} wasn't upheld, and is closed.")
+    :joined(main) => fail calls.invalid("Complaint #{number} has been joined to #{main}.")
+  }
+}
+
 pub fn Viewer.runs(self, edition: Edition) -> Bool { @bureau_id == edition.bureau_id }
 
 // Returns none unless the viewer is an editor, or works at the bureau that took the complaint.

@@ -63,3 +63,14 @@ pub fn Complaint.editions(self) -> List<Text> {
 
   ids
 }
+
+// Adds, at the end, those that aren't listed yet.
+pub fn Complaint.add_appearances(edit self, more: [Appearance]) {
+  claim every listed in old @appearances { @appearances.has(listed) }
+  claim every given in more { @appearances.has(given) }
+  claim identical(self, Complaint { ..old self, appearances: @appearances })
+
+  for appearance in more {
+    if not @appearances.has(appearance) { @appearances.push(appearance) }
+  }
+}

@@ -5,6 +5,7 @@ import ./access { Viewer }
 import ./complaint { Complaint, Stage }
 import ./history { Entry }
 import ./intake { ReaderDetails }
+import ./ledger { EditionLine }
 import ./state { State }
 
 // What one reader said. `reader` is none if this viewer may not know who that was.
@@ -17,7 +18,16 @@ pub data Letter {
   reader: ReaderDetails?,
 }
 
-pub data ComplaintFile { number: Int, stage: Stage, letter: Letter, history: List<Entry> }
+pub data ComplaintFile {
+  number: Int,
+  stage: Stage,
+  letter: Letter,
+  editions: List<EditionLine>,
+  history: List<Entry>,
+
+  // Whether the viewer is an editor, and the complaint is neither joined nor turned down.
+  may_rule: Bool,
+}
 
 export query open(user: User, db: State, number: Int) -> ComplaintFile {
   viewer = access.viewer(db, user)
@@ -26,7 +36,9 @@ export query open(user: User, db: State, number: Int) -> ComplaintFile {
     number,
     stage: complaint.stage(),
     letter: letter(db, viewer, number, complaint),
+    editions: ledger.lines(db, complaint),
     history: history.entries(db, number),
+    may_rule: viewer.is_editor and complaint.handling is :active,
   }
 }
 

@@ -2,6 +2,7 @@
 import time { Date }
 import server/scenarios { TestClient }
 import ../share/pages { Page }
+import ./appearances { EditionPage }
 import ./complaint { Appearance, Headline }
 import ./files { ComplaintFile }
 import ./intake { Details, ReaderDetails }
@@ -51,6 +52,11 @@ pub fn details(headline: Headline, contact: Str = "98350 12345") -> Details {
 
 pub fn pass_on(client: TestClient, headline: Headline, seen: Appearance) -> Int {
   client.send(Server.intake.pass_on(details(headline), seen))
+}
+
+pub fn list(client: TestClient, number: Int, appearance: Appearance) {
+  line = EditionPage { edition_id: appearance.edition_id, page: appearance.page }
+  client.send(Server.appearances.list(number, appearance.date, [line]))
 }
 
 pub fn file(client: TestClient, number: Int) -> ComplaintFile {

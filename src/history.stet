@@ -1,10 +1,13 @@
 // What has been done to each complaint, and how that's put into words.
 import ../share/days { date_text }
 import ./account
-import ./complaint { Appearance }
+import ./complaint { Appearance, Passage }
 import ./state { State }
 
-pub type Deed = | passed_on(Appearance)
+pub type Deed =
+  | passed_on(Appearance)
+  | listed(List<Appearance>)
+  | unlisted(appearance: Appearance, reason: Passage)
 
 pub data Event { by: Text, at: Moment, deed: Deed }
 
@@ -17,13 +20,22 @@ pub fn entries(db: State, number: Int) -> List<Entry> {
     who: account.name_of(db, event.by),
     at: event.at,
     what: sentence(db, event.deed),
-    quote: none,
+    quote: quote(event.deed),
   })
 }
 
 fn sentence(db: State, deed: Deed) -> Text {
   match deed {
     :passed_on(seen) => "passed it on. The reader saw it in {place(db, seen)}"
+    :listed(added) => "listed {added.map(it => place(db, it)).join("; ")}"
+    :unlisted(appearance, _) => "took {place(db, appearance)} off the list"
+  }
+}
+
+fn quote(deed: Deed) -> Text? {
+  match deed {
+    :unlisted(_, reason) => reason
+    else => none
   }
 }
 

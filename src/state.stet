@@ -47,7 +47,18 @@ pub const store_options: saved_state.Options = saved_state.Options {
   },
 }
 
-// Adds a line to a complaint's history.
+// Saves a change to a complaint, along with the line of history that says what it was.
+pub fn State.save(
+  edit self,
+  tx: saved_state.Tx,
+  number: Int,
+  take complaint: Complaint,
+  take deed: Deed,
+) {
+  @complaints.put(number, complaint)
+  @log(tx, number, deed)
+}
+
 pub fn State.log(edit self, tx: saved_state.Tx, number: Int, take deed: Deed) {
   @history.insert((number, @history.count_under(number)), Event {
     by: tx.user_id,

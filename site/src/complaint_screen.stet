@@ -2,6 +2,7 @@
 import ../../share/days { date_text }
 import ../../src/files { Letter }
 import ./history_view { History }
+import ./ledger_view { Ledger }
 import ./parts { StageBadge }
 import ./shell { Shell }
 import ./words { language_of }
@@ -18,7 +19,9 @@ view ComplaintScreen(number: Int) at "/complaints/{number}" in Shell {
     </hgroup>
   </header>
   <div class="with-sidebar">
-    <div class="stack"></div>
+    <div class="stack">
+      <Ledger file={@file}/>
+    </div>
     <aside class="stack">
       <section class="stack" aria-label="What readers said">
         <h2>"What readers said"</h2>

@@ -26,6 +26,7 @@ view IntakeScreen() at "/new-complaint" in Shell {
 view IntakeForm(editions: [EditionChoice]) {
   var today = days.date_at(Clock.now())
 
+  // allow(unchecked-edit): It only adds a complaint, and suggests an edition and today's date.
   <form
     class="card intake"
     on.submit={

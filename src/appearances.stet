@@ -1,0 +1,64 @@
+// An editor lists where a story ran.
+import calls
+import time { Date }
+import server/backend { Staff, Tx }
+import ../share/days
+import ../share/pages { Page }
+import ./access
+import ./complaint { Appearance, Passage }
+import ./intake
+import ./state { State }
+
+// The form has a line for every edition. `page` is none for those that didn't run the story.
+pub data EditionPage { edition_id: Text, page: Page? }
+
+export mutation list(
+  _: Staff,
+  edit db: State,
+  edit tx: Tx,
+  number: Int,
+  date: Date,
+  lines: List<EditionPage>,
+) {
+  var complaint = access.active_complaint(db, access.actor(db, tx), number)
+  given = lines.filter_map(line => {
+    some(Appearance { edition_id: line.edition_id, date, page: try line.page })
+  })
+
+  if given.is_empty() {
+    fail calls.invalid("Enter the page for at least one edition.")
+  }
+
+  for appearance in given {
+    intake.check_appearance(db, appearance, days.date_at(tx.now))
+  }
+
+  listed_before = complaint.appearances.size
+  complaint.add_appearances(given)
+  added = copy complaint.appearances[listed_before..]
+  if added.is_empty() { fail calls.invalid("Those are on the list already.") }
+  db.save(tx, number, complaint, :listed(added))
+}
+
+// This can let an edition off, so the reason goes in the history.
+export mutation unlist(
+  _: Staff,
+  edit db: State,
+  edit tx: Tx,
+  number: Int,
+  appearance: Appearance,
+  reason: Passage,
+) {
+  var complaint = access.active_complaint(db, access.actor(db, tx), number)
+  if not complaint.appearances.has(appearance) {
+    fail calls.invalid("Someone has already taken that off the list.")
+  }
+
+  others = complaint.appearances.filter(other => other != appearance)
+  if others.is_empty() {
+    fail calls.invalid("This is the only appearance. List where the story really ran first.")
+  }
+
+  complaint.appearances = others
+  db.save(tx, number, complaint, :unlisted(appearance, reason))
+}
