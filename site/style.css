@@ -60,6 +60,11 @@ h1, h2, h3 { line-height: 1.35; overflow-wrap: anywhere }
 .page-entries { display: grid; gap: .5rem 2rem; grid-template-columns: repeat(auto-fill, minmax(12rem, 1fr)) }
 .page-entries label { grid-template-columns: 1fr 3.5rem; align-items: center }
 
+/* A correction's wording */
+.clipping { margin: 0; padding: 1rem 1.25rem .5rem; border: 1px solid var(--border); border-top: 4px solid var(--foreground); background: var(--card) }
+.clipping blockquote { margin: 0 0 .5rem; padding: 0; border: 0; color: inherit; font: 1.15rem / 1.7 var(--font-heading) }
+.revisions h3 { margin-block: .75rem .25rem }
+
 /* Signing in */
 .sign-in { width: 100%; max-width: 24rem; margin-inline: auto }
 .signed-out { visibility: hidden }

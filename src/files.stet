@@ -2,10 +2,12 @@
 import time { Date }
 import server/backend { User }
 import ./access { Viewer }
+import ./account
 import ./complaint { Complaint, Stage }
 import ./history { Entry }
 import ./intake { ReaderDetails }
 import ./ledger { EditionLine }
+import ./rulings { Basis }
 import ./state { State }
 
 // What one reader said. `reader` is none if this viewer may not know who that was.
@@ -18,10 +20,14 @@ pub data Letter {
   reader: ReaderDetails?,
 }
 
+pub data ListedWording { key version: Int, text: Text, approved_by: Text, approved_on: Date }
+
 pub data ComplaintFile {
   number: Int,
   stage: Stage,
   letter: Letter,
+  basis: Basis,
+  wordings: List<ListedWording>,
   editions: List<EditionLine>,
   history: List<Entry>,
 
@@ -36,6 +42,8 @@ export query open(user: User, db: State, number: Int) -> ComplaintFile {
     number,
     stage: complaint.stage(),
     letter: letter(db, viewer, number, complaint),
+    basis: rulings.basis(number, complaint),
+    wordings: wordings(db, complaint),
     editions: ledger.lines(db, complaint),
     history: history.entries(db, number),
     may_rule: viewer.is_editor and complaint.handling is :active,
@@ -52,4 +60,19 @@ fn letter(db: State, viewer: Viewer, number: Int, complaint: Complaint) -> Lette
     received_on: report.received_on,
     reader: access.reader(viewer, db.stored_reader(number)).map(it => ReaderDetails(it)),
   }
+}
+
+// Oldest first.
+pub fn wordings(db: State, complaint: Complaint) -> List<ListedWording> {
+  var listed = List<ListedWording>()
+  for i, wording in complaint.wordings {
+    listed.push(ListedWording {
+      version: i + 1,
+      text: wording.text,
+      approved_by: account.name_of(db, wording.approved_by),
+      approved_on: wording.approved_on,
+    })
+  }
+
+  listed
 }

@@ -1,13 +1,15 @@
 // A small paper for scenes to use. A scene starts on 1 March 2027, at 14:30 in India.
+import calls { Seen }
 import time { Date }
 import server/scenarios { TestClient }
 import ../share/pages { Page }
 import ./appearances { EditionPage }
-import ./complaint { Appearance, Headline }
+import ./complaint { Appearance, Headline, Passage }
 import ./files { ComplaintFile }
 import ./intake { Details, ReaderDetails }
 import ./people { invited }
 import ./setup
+import ./rulings
 
 // Meera is the standards editor. Ravi's bureau, Magadh, has the Gaya and Nawada editions, and
 // Sunita's, Capital, has Patna. Gaya's corrections page is 6, Patna's is 2, and Nawada has none.
@@ -57,6 +59,10 @@ pub fn pass_on(client: TestClient, headline: Headline, seen: Appearance) -> Int 
 pub fn list(client: TestClient, number: Int, appearance: Appearance) {
   line = EditionPage { edition_id: appearance.edition_id, page: appearance.page }
   client.send(Server.appearances.list(number, appearance.date, [line]))
+}
+
+pub fn approve(client: TestClient, number: Int, words: Passage = "The cost is ₹12 crore.") {
+  client.send(Server.rulings.approve(Seen.of(file(client, number).basis), words))
 }
 
 pub fn file(client: TestClient, number: Int) -> ComplaintFile {

@@ -8,6 +8,7 @@ pub type Deed =
   | passed_on(Appearance)
   | listed(List<Appearance>)
   | unlisted(appearance: Appearance, reason: Passage)
+  | approved(version: Int)
 
 pub data Event { by: Text, at: Moment, deed: Deed }
 
@@ -29,6 +30,7 @@ fn sentence(db: State, deed: Deed) -> Text {
     :passed_on(seen) => "passed it on. The reader saw it in {place(db, seen)}"
     :listed(added) => "listed {added.map(it => place(db, it)).join("; ")}"
     :unlisted(appearance, _) => "took {place(db, appearance)} off the list"
+    :approved(version) => "approved wording {version}"
   }
 }
 

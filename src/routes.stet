@@ -8,6 +8,7 @@ import ./files
 import ./intake
 import ./people
 import ./reset
+import ./rulings
 import ./setup
 import ./state { database }
 
@@ -26,6 +27,7 @@ pub fn add(edit router: backend.Router) {
   intake.add_routes(edit router)
   people.add_routes(edit router)
   reset.add_routes(edit router)
+  rulings.add_routes(edit router)
   setup.add_routes(edit router)
   backend.add_sign_out(edit router, database)
   router.background(() => account_mail.send_codes(database))

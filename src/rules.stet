@@ -37,6 +37,11 @@ pub State is saved_state.Stored {
     kept_rulings = tx.keeps_rule("only an editor rules on a complaint", is_editor or no_rulings)
     proved require kept_rulings
 
+    only_added =
+      complaints.all_changes(before.complaints, (_, was, now) => keeps_wordings(was, now))
+    kept_wordings = tx.keeps_rule("an approved wording is never rewritten", only_added)
+    proved require kept_wordings
+
     is_recorded = complaints.all_changes(before.complaints, (number, _, now) => {
       now is not none and history.count_under(number) > before.history.count_under(number)
     })
@@ -93,4 +98,11 @@ fn has_no_ruling(was: Complaint?, now: Complaint?) -> Bool {
   after.appearances == before.appearances
     and after.wordings == before.wordings
     and after.handling == before.handling
+}
+
+fn keeps_wordings(was: Complaint?, now: Complaint?) -> Bool {
+  before = was else return true
+  after = now else return false
+  count = before.wordings.size
+  count <= after.wordings.size and after.wordings[..count] == before.wordings
 }

@@ -101,6 +101,11 @@ test "only an editor rules on a complaint" {
   expect not may_add("ravi", complaint_with([ran("gaya", 3), ran("patna", 1)], wordings: []))
 }
 
+test "an approved wording is never rewritten" {
+  expect not may_edit("meera", it => it.wordings[0].text = "Second")
+  expect not may_edit("meera", it => it.wordings.clear())
+}
+
 test "no complaint is deleted, or changed without a line of history" {
   expect not is_allowed("meera", db => _ = db.complaints.update(1, it => it.report.problem = "?"))
   expect not is_allowed("meera", db => {

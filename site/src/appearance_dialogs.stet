@@ -13,6 +13,7 @@ pub view ListAppearancesDialog(file: ComplaintFile, on.close) {
   live first_date = @listed.map(error => error.date).min()
 
   <FormDialog title="Where else did it run?" on.close={on.close()}>
+    // allow(unchecked-edit): It only adds appearances, and suggests their date.
     <form
       on.submit={
         await Server.appearances.list(file.number, form)

@@ -5,6 +5,7 @@ import ./history_view { History }
 import ./ledger_view { Ledger }
 import ./parts { StageBadge }
 import ./shell { Shell }
+import ./wording_view { WordingSection }
 import ./words { language_of }
 
 view ComplaintScreen(number: Int) at "/complaints/{number}" in Shell {
@@ -20,6 +21,7 @@ view ComplaintScreen(number: Int) at "/complaints/{number}" in Shell {
   </header>
   <div class="with-sidebar">
     <div class="stack">
+      <WordingSection file={@file}/>
       <Ledger file={@file}/>
     </div>
     <aside class="stack">

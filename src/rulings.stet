@@ -1,0 +1,51 @@
+// An editor rules on a complaint by approving a correction's wording.
+import calls { Seen }
+import unicode
+import server/backend { Staff, Tx }
+import ../share/days
+import ./access
+import ./complaint { Complaint, Passage, Wording }
+import ./state { State }
+
+// What an editor had read when they ruled. If it has changed since, the ruling is refused. It
+// leaves out what the bureaus do meanwhile, so that their printings don't keep stopping the editor.
+pub data Basis { number: Int, headline: Text, problem: Text, version: Int }
+
+pub fn basis(number: Int, complaint: Complaint) -> Basis {
+  Basis {
+    number,
+    headline: complaint.report.headline,
+    problem: complaint.report.problem,
+    version: complaint.wordings.size,
+  }
+}
+
+pub fn complaint_as_seen(db: State, tx: Tx, seen: Seen<Basis>) -> Complaint {
+  number = seen.value.number
+  complaint = access.active_complaint(db, access.actor(db, tx), number)
+  seen.check_unchanged(basis(number, complaint))
+  complaint
+}
+
+export mutation approve(_: Staff, edit db: State, edit tx: Tx, seen: Seen<Basis>, words: Passage) {
+  var complaint = complaint_as_seen(db, tx, seen)
+  text = tidy(words)
+  if complaint.wordings.last()?.text == text {
+    fail calls.invalid("That's the approved wording already.", field: "words")
+  }
+
+  complaint.wordings.push(Wording {
+    text,
+    approved_by: tx.user_id,
+    approved_on: days.date_at(tx.now),
+  })
+
+  db.save(tx, seen.value.number, complaint, :approved(complaint.wordings.size))
+}
+
+// A difference that nobody can see mustn't make every edition print again. Hindi keyboards differ
+// in whether a letter such as ड़ is one character or two.
+fn tidy(words: Passage) -> Passage {
+  Passage.of(unicode.nfc(unicode.trim(words)))
+    else fail calls.invalid("Write up to 2,000 characters here.", field: "words")
+}

@@ -1,0 +1,62 @@
+import test_tabs { css }
+import server/scenarios { becomes_true }
+import ./account { signed_in }
+import ./helpers { approve, file, list, pass_on, ran_in, small_paper }
+import ./main { play }
+
+with scenarios
+
+const wording_field = "Wording, exactly as it should be printed"
+
+test "an editor approves a wording and revises it, and the bureau copies the latest"
+    with test_tabs {
+  play(() => {
+    paper = small_paper()
+    list(paper.meera, pass_on(paper.ravi, "Bridge", ran_in(paper.gaya, 3)), ran_in(paper.patna, 1))
+    (editor, bureau) = (paper.meera.open_tab("/complaints/1"), paper.ravi.open_tab("/complaints/1"))
+    expect bureau.has_text(css(".empty"), "There's nothing to print")
+    expect editor.has_text(css("form"), "2 editions will be asked to print it.")
+    editor.type(wording_field, "लागत 21 करोड़ है।")
+    editor.click("Approve wording")
+    expect editor.is_visible("Being corrected")
+
+    editor.click("Revise wording")
+    editor.type(wording_field, "लागत 12 करोड़ है।")
+    editor.click("Approve wording")
+    expect becomes_true(15s, () => bureau.is_visible("Wording 2, approved by Meera on 1 Mar 2027"))
+    bureau.click("Copy")
+    expect bureau.copied() == "लागत 12 करोड़ है।" and not bureau.is_visible("Revise wording")
+    bureau.click(css("summary"))
+    expect bureau.has_text(css("del"), "21") and bureau.has_text(css("ins"), "12")
+  })
+}
+
+test "a change that nobody could see isn't a new wording" {
+  play(() => {
+    paper = small_paper()
+    number = pass_on(paper.ravi, "Bridge", ran_in(paper.gaya, 3))
+    approve(paper.meera, number, "करो\u{095c}")
+    expect approve(paper.meera, number, each("करो\u{0921}\u{093c}", " करो\u{095c}\n")) fails e
+      and e.message == "That's the approved wording already."
+    expect approve(paper.ravi, number, "No error.") fails e and e.kind is :forbidden
+  })
+}
+
+test "an editor who is still typing is told that another has approved a wording" with test_tabs {
+  play(() => {
+    paper = small_paper()
+    number = pass_on(paper.ravi, "Bridge", ran_in(paper.gaya, 3))
+    stale = Seen.of(file(paper.meera, number).basis)
+    tab = paper.meera.open_tab("/complaints/1")
+    tab.type(wording_field, "Meera's words")
+    approve(signed_in("admin"), number, "The admin's words")
+    expect paper.meera.send(Server.rulings.approve(stale, "Late words")) fails e
+      and e.code == "changed_elsewhere"
+
+    expect becomes_true(15s, () => tab.is_visible("The admin's words"))
+    tab.click("Approve wording")
+    expect tab.has_text(css("form"), "changed since")
+      and tab.value(wording_field) == "Meera's words"
+    expect file(paper.meera, number).wordings.size == 1
+  })
+}
