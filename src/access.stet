@@ -52,6 +52,15 @@ pub fn active_complaint(db: State, viewer: Viewer, number: Int) -> Complaint {
 
 pub fn Viewer.runs(self, edition: Edition) -> Bool { @bureau_id == edition.bureau_id }
 
+pub fn Viewer.may_strike_out(self, edition: Edition) -> Bool { @is_editor or @runs(edition) }
+
+pub fn own_edition(db: State, viewer: Viewer, id: Str) -> Edition {
+  saved = edition(db, id)
+  if viewer.runs(saved) { return saved }
+  owner = db.bureau_name(saved.bureau_id)
+  fail calls.forbidden("Only {owner} bureau can record a printing for {saved.name}.")
+}
+
 // Returns none unless the viewer is an editor, or works at the bureau that took the complaint.
 pub fn reader(viewer: Viewer, stored: Private<Reader>) -> read Reader? {
   from stored

@@ -2,7 +2,7 @@ import server/access_test { Customer }
 import server/scenarios { anonymous }
 import server/two_worlds
 import ./account { signed_in }
-import ./helpers { details, pass_on, ran_in, small_paper }
+import ./helpers { approve, details, pass_on, ran_in, record, small_paper }
 import ./main { play }
 import ./people { invited }
 import ./intake
@@ -54,7 +54,7 @@ const only_for_admins = """
 const open_to_all =
   "/_calls/account/* /_calls/reset/* /_calls/session /_calls/sign_out /_calls/live"
 
-const open_to_bureaus = "/_calls/intake/* /_calls/files/*"
+const open_to_bureaus = "/_calls/intake/* /_calls/files/* /_calls/printings/*"
 
 // This is called for each of two bureaus, on one server.
 fn set_up_users(name: Str) -> Customer {
@@ -65,7 +65,9 @@ fn set_up_users(name: Str) -> Customer {
   ((editor, _), (unposted, _)) = (invited("editor-{name}", :editor), invited("new-{name}"))
   (leaver, leaver_id) = invited("left-{name}", :editor)
   admin.send(Server.people.set_disabled(leaver_id, true))
-  _ = pass_on(reporter, "Bridge", ran_in(edition_id, 3))
+  number = pass_on(reporter, "Bridge", ran_in(edition_id, 3))
+  approve(editor, number)
+  record(reporter, number, edition_id, 9)
 
   Customer {
     people: [copy reporter],

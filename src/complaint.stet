@@ -31,6 +31,10 @@ pub data Printing {
   corrections_page: Page?,
 }
 
+pub fn Printing.has_same_place(self, other: Printing) -> Bool {
+  @edition_id == other.edition_id and @date == other.date and @page == other.page
+}
+
 // A duplicate holds the number of the complaint that it has joined.
 pub type Handling = active | dismissed(Passage) | joined(Int)
 

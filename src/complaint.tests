@@ -74,3 +74,15 @@ test "a complaint is resolved by its last edition, each judged by its own page" 
 
   expect complaint.stage() is :resolved
 }
+
+test "each printing has its own verdict" {
+  printings = [printed("gaya", 1, day: 1), printed("gaya", 9), printed("gaya", 3, version: 2)]
+  revised = complaint_with([ran("gaya", 3)], ["First", "Second"], printings)
+  expect printings.map(it => revised.verdict(it)) == [:too_early, :old_wording, :counts]
+
+  twice = [ran("gaya", 1), ran("gaya", 8, day: 5)]
+  (early, late) = (printed("gaya", 1), printed("gaya", 8, day: 6))
+  expect complaint_with(twice, printings: [late]).verdict(late) is :buried
+  expect complaint_with(twice, printings: [early, late]).verdict(late) is :counts
+  expect complaint_with([ran("gaya", 1)], printings: [early, late]).verdict(late) is :buried
+}

@@ -44,7 +44,7 @@ export query open(user: User, db: State, number: Int) -> ComplaintFile {
     letter: letter(db, viewer, number, complaint),
     basis: rulings.basis(number, complaint),
     wordings: wordings(db, complaint),
-    editions: ledger.lines(db, complaint),
+    editions: ledger.lines(db, viewer, complaint),
     history: history.entries(db, number),
     may_rule: viewer.is_editor and complaint.handling is :active,
   }

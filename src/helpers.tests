@@ -9,6 +9,7 @@ import ./files { ComplaintFile }
 import ./intake { Details, ReaderDetails }
 import ./people { invited }
 import ./setup
+import ./printings { Run }
 import ./rulings
 
 // Meera is the standards editor. Ravi's bureau, Magadh, has the Gaya and Nawada editions, and
@@ -63,6 +64,26 @@ pub fn list(client: TestClient, number: Int, appearance: Appearance) {
 
 pub fn approve(client: TestClient, number: Int, words: Passage = "The cost is ₹12 crore.") {
   client.send(Server.rulings.approve(Seen.of(file(client, number).basis), words))
+}
+
+// A story that ran in Gaya on page 3, Nawada on 5 and Patna on 1, and has an approved wording.
+pub fn bridge_story(paper: Paper) -> Int {
+  number = pass_on(paper.ravi, "Bridge", ran_in(paper.gaya, 3))
+  list(paper.meera, number, ran_in(paper.nawada, 5))
+  list(paper.meera, number, ran_in(paper.patna, 1))
+  approve(paper.meera, number)
+  number
+}
+
+// Records a printing of the latest wording.
+pub fn record(client: TestClient, number: Int, edition_id: Str, page: Page, date: Date = march(1)) {
+  version = file(client, number).wordings.size
+  run = Run { date, page, version }
+  client.send(Server.printings.record(number, edition_id, Seen.of(version), run))
+}
+
+pub fn standings(paper: Paper, number: Int) -> List<Text> {
+  file(paper.meera, number).editions.map(line => "{line.name} {line.standing.name}")
 }
 
 pub fn file(client: TestClient, number: Int) -> ComplaintFile {

@@ -1,7 +1,7 @@
 // What has been done to each complaint, and how that's put into words.
 import ../share/days { date_text }
 import ./account
-import ./complaint { Appearance, Passage }
+import ./complaint { Appearance, Passage, Printing }
 import ./state { State }
 
 pub type Deed =
@@ -9,6 +9,8 @@ pub type Deed =
   | listed(List<Appearance>)
   | unlisted(appearance: Appearance, reason: Passage)
   | approved(version: Int)
+  | printed(Printing)
+  | struck_out(printing: Printing, reason: Passage)
 
 pub data Event { by: Text, at: Moment, deed: Deed }
 
@@ -31,12 +33,14 @@ fn sentence(db: State, deed: Deed) -> Text {
     :listed(added) => "listed {added.map(it => place(db, it)).join("; ")}"
     :unlisted(appearance, _) => "took {place(db, appearance)} off the list"
     :approved(version) => "approved wording {version}"
+    :printed(printing) => "recorded {printing_text(db, printing)}"
+    :struck_out(printing, _) => "struck out {printing_text(db, printing)}"
   }
 }
 
 fn quote(deed: Deed) -> Text? {
   match deed {
-    :unlisted(_, reason) => reason
+    :unlisted(_, reason) | :struck_out(_, reason) => reason
     else => none
   }
 }
@@ -44,4 +48,9 @@ fn quote(deed: Deed) -> Text? {
 fn place(db: State, appearance: Appearance) -> Text {
   Appearance { edition_id, date, page } = appearance
   "{db.edition(edition_id).name}, page {page}, {date_text(date)}"
+}
+
+fn printing_text(db: State, printing: Printing) -> Text {
+  Printing { edition_id, date, page, version, .. } = printing
+  "wording {version} in {place(db, Appearance { edition_id, date, page })}"
 }

@@ -7,6 +7,9 @@ pub type Stage = awaiting_wording | being_corrected | resolved | not_upheld | jo
 // Where one edition stands. It still owes the correction unless it's `corrected`.
 pub type Standing = owed | old_wording | buried | corrected
 
+// What became of one printing. It's `too_early` if the only errors still listed came after it.
+pub type Verdict = counts | buried | old_wording | too_early
+
 // The brief's rule, written out apart from the code below, which is proved to agree with it.
 spec fn Complaint.has_carried(self, error: Appearance) -> Bool {
   any printing in @printings {
@@ -58,6 +61,20 @@ pub fn Complaint.standing(self, edition_id: Str) -> Standing {
   attempts = @printings.filter(printing => errors.any(error => printing.follows(error)))
   if attempts.is_empty() { return :owed }
   if attempts.any(printing => @has_current_words(printing)) { :buried } else { :old_wording }
+}
+
+pub fn Complaint.verdict(self, printing: Printing) -> Verdict {
+  errors = @appearances.filter(error => printing.follows(error))
+  if errors.is_empty() { return :too_early }
+  if not @has_current_words(printing) { return :old_wording }
+
+  // It isn't held against a printing that it missed an error which another has put right.
+  missed = errors.filter(error => not printing.is_prominent_for(error))
+  if missed.size < errors.size and missed.all(error => @is_answered(error)) {
+    :counts
+  } else {
+    :buried
+  }
 }
 
 // The appearances in this edition that no printing has put right.

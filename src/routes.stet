@@ -7,6 +7,7 @@ import ./appearances
 import ./files
 import ./intake
 import ./people
+import ./printings
 import ./reset
 import ./rulings
 import ./setup
@@ -26,6 +27,7 @@ pub fn add(edit router: backend.Router) {
   files.add_routes(edit router)
   intake.add_routes(edit router)
   people.add_routes(edit router)
+  printings.add_routes(edit router)
   reset.add_routes(edit router)
   rulings.add_routes(edit router)
   setup.add_routes(edit router)

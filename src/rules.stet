@@ -42,6 +42,35 @@ pub State is saved_state.Stored {
     kept_wordings = tx.keeps_rule("an approved wording is never rewritten", only_added)
     proved require kept_wordings
 
+    own_printings = complaints.all_changes(before.complaints, (_, was, now) => {
+      all_new_printings(was, now, printing => before.is_run_by(own_bureau, printing.edition_id))
+    })
+
+    kept_printings =
+      tx.keeps_rule("a bureau records printings only for its own editions", own_printings)
+    proved require kept_printings
+
+    own_strikes = complaints.all_changes(before.complaints, (_, was, now) => {
+      all_new_printings(now, was, printing => before.is_run_by(own_bureau, printing.edition_id))
+    })
+
+    kept_strikes = tx.keeps_rule(
+      "only its own bureau or an editor strikes out a printing",
+      is_editor or own_strikes,
+    )
+    proved require kept_strikes
+
+    today = days.date_at(tx.now)
+    true_printings = complaints.all_changes(before.complaints, (_, was, now) => {
+      all_new_printings(was, now, printing => before.could_have_run(was, printing, today))
+    })
+
+    kept_true = tx.keeps_rule(
+      "a printing has a possible date, and its day's corrections page",
+      true_printings,
+    )
+    proved require kept_true
+
     is_recorded = complaints.all_changes(before.complaints, (number, _, now) => {
       now is not none and history.count_under(number) > before.history.count_under(number)
     })
@@ -105,4 +134,22 @@ fn keeps_wordings(was: Complaint?, now: Complaint?) -> Bool {
   after = now else return false
   count = before.wordings.size
   count <= after.wordings.size and after.wordings[..count] == before.wordings
+}
+
+// With `was` and `now` swapped, this tests the printings that were removed.
+fn all_new_printings(was: Complaint?, now: Complaint?, test: fn(Printing) -> Bool) -> Bool {
+  after = now else return true
+  after.printings.all(it => (was is some(before) and before.printings.has(it)) or test(it))
+}
+
+fn State.is_run_by(self, bureau_id: Text?, edition_id: Str) -> Bool {
+  @editions.get(edition_id) is some(edition) and bureau_id == some(edition.bureau_id)
+}
+
+fn State.could_have_run(self, was: Complaint?, printing: Printing, today: Date) -> Bool {
+  complaint = was else return false
+  wording = complaint.wording(printing.version) else return false
+  edition = @editions.get(printing.edition_id) else return false
+  wording.approved_on <= printing.date <= today
+    and printing.corrections_page == edition.corrections_page.on(printing.date)
 }

@@ -2,11 +2,13 @@
 // the reply is sent.
 part rules
 
+import time { Date }
 import server/members
 import server/private_rows { Private }
 import server/saved_state
 import server/store
-import ./complaint { Complaint, Reader, Report }
+import ../share/days
+import ./complaint { Complaint, Printing, Reader, Report }
 import ./history { Deed, Event }
 import ./paper { Bureau, BureauIndexes, Edition, EditionIndexes }
 import ./roles { Role }

@@ -1,7 +1,7 @@
 // These tests break each rule in `State.rules` on purpose. The mutations never do, so nothing else
 // would notice if a rule were weakened or removed.
 import ../share/pages { CorrectionsPage }
-import ./complaint { complaint_with, ran, worded }
+import ./complaint { complaint_with, printed, ran, worded }
 
 // Complaint 1 came from Ravi's bureau, Gaya, and has one wording. Each bureau has one edition.
 fn sample_state() -> State {
@@ -13,14 +13,16 @@ fn sample_state() -> State {
 
   sample.postings.insert("ravi", "gaya")
   sample.postings.insert("sunita", "patna")
-  sample.complaints.insert(1, complaint_with([ran("gaya", 3), ran("patna", 1)]))
+  sample.complaints.insert(1, complaint_with([ran("gaya", 3), ran("patna", 1)], printings: [
+    printed("gaya", 9),
+  ]))
   sample.readers.insert(1, reader_of("gaya"))
   sample.history.insert((1, 0), event_by("ravi"))
   sample
 }
 
 fn edition_at(bureau_id: Str, name: Str = "New") -> Edition {
-  Edition { name, bureau_id, corrections_page: CorrectionsPage { at_first: none } }
+  Edition { name, bureau_id, corrections_page: CorrectionsPage { at_first: 6 } }
 }
 
 fn reader_of(bureau_id: Str, name: Str = "Asha") -> Private<Reader> {
@@ -35,7 +37,8 @@ fn event_by(user_id: Str) -> Event {
 fn is_allowed(user_id: Str, make_edit: fn(edit State)) -> Bool {
   role: Role = if user_id == "meera" { :editor } else { :bureau }
   before = sample_state()
-  var after = copy before, tx = saved_state.fake_tx(user_id, Moment.epoch(), role.rank())
+  now = time.parse("2027-03-05T09:00:00Z") else never
+  var after = copy before, tx = saved_state.fake_tx(user_id, now, role.rank())
   make_edit(edit after)
   saved_state.run_rules(before, after, edit tx)
   tx.broken_rule is none
@@ -104,6 +107,27 @@ test "only an editor rules on a complaint" {
 test "an approved wording is never rewritten" {
   expect not may_edit("meera", it => it.wordings[0].text = "Second")
   expect not may_edit("meera", it => it.wordings.clear())
+}
+
+test "a bureau records printings only for its own editions" {
+  expect may_edit("ravi", it => it.printings.push(printed("gaya", 1)))
+  expect not may_edit(
+    each("sunita", "meera", "unposted"),
+    it => it.printings.push(printed("gaya", 1)),
+  )
+  expect not may_edit(each("sunita", "meera"), it => it.printings[0].page = 1)
+}
+
+test "only its own bureau or an editor strikes out a printing" {
+  expect may_edit(each("ravi", "meera"), it => it.printings.clear())
+  expect not may_edit(each("sunita", "unposted"), it => it.printings.clear())
+}
+
+test "a printing has a possible date, and its day's corrections page" {
+  expect may_edit("ravi", it => it.printings.push(printed("gaya", 1, day: each(2, 5))))
+  expect not may_edit("ravi", it => it.printings.push(printed("gaya", 1, day: each(1, 6))))
+  expect not may_edit("ravi", it => it.printings.push(printed("gaya", 1, version: 2)))
+  expect not may_edit("ravi", it => it.printings[0].corrections_page = 9)
 }
 
 test "no complaint is deleted, or changed without a line of history" {

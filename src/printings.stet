@@ -1,0 +1,96 @@
+// A bureau records where it printed a correction.
+import calls { Seen }
+import time { Date }
+import server/backend { Tx }
+import ../share/days { date_text }
+import ../share/pages { Page }
+import ./access
+import ./complaint { Complaint, Passage, Printing }
+import ./state { State }
+
+// What the bureau says that it printed, and where. The server looks up the corrections page itself.
+pub data Run { date: Date, page: Page, version: Int }
+
+// `latest` is the newest version that the person had seen. A printing that breaks the policy is
+// saved like any other, since it did happen, and the desk needs to know.
+export mutation record(
+  edit db: State,
+  edit tx: Tx,
+  number: Int,
+  edition_id: Text,
+  latest: Seen<Int>,
+  run: Run,
+) {
+  viewer = access.actor(db, tx)
+  edition = access.own_edition(db, viewer, edition_id)
+  var complaint = access.active_complaint(db, viewer, number)
+  latest.check_unchanged(complaint.wordings.size, message: wording_changed)
+
+  Run { date, page, version } = run
+  corrections_page = edition.corrections_page.on(date)
+  printing = Printing { edition_id, date, page, version, corrections_page }
+  check_printing(complaint, printing, days.date_at(tx.now))
+  complaint.printings.push(printing)
+  db.save(tx, number, complaint, :printed(printing))
+}
+
+const wording_changed = "The wording has changed. Check which one you printed, and try again."
+
+fn check_printing(complaint: Complaint, printing: Printing, today: Date) {
+  // The rules would all hold if every printing were refused, so this says exactly which are taken.
+  claim succeeds
+    == (complaint.wording(printing.version) is some(printed)
+      and printed.approved_on <= printing.date <= today
+      and (any error in complaint.appearances {
+        error.edition_id == printing.edition_id and error.date < printing.date
+      })
+      and every other in complaint.printings { not other.has_same_place(printing) })
+
+  if not complaint.ran_in(printing.edition_id) {
+    fail calls.invalid("That edition isn't on this complaint's list, so it owes nothing.")
+  }
+
+  wording = complaint.wording(printing.version)
+    else fail calls.invalid("That wording hasn't been approved.")
+  if printing.date > today {
+    fail calls.invalid(
+      "That day's paper hasn't come out yet. Record it once it has.",
+      field: "date",
+    )
+  }
+
+  if printing.date < wording.approved_on {
+    approved_on = date_text(wording.approved_on)
+    fail calls.invalid("That wording wasn't approved until {approved_on}.", field: "date")
+  }
+
+  if not complaint.appearances.any(error => printing.follows(error)) {
+    fail calls.invalid("A correction has to be in a later paper than the error.", field: "date")
+  }
+
+  if complaint.printings.any(other => other.has_same_place(printing)) {
+    fail calls.invalid("A printing on that date and page is recorded already.")
+  }
+}
+
+// For a printing that was recorded by mistake. It stays in the history.
+export mutation strike_out(
+  edit db: State,
+  edit tx: Tx,
+  number: Int,
+  printing: Printing,
+  reason: Passage,
+) {
+  viewer = access.actor(db, tx)
+  if not viewer.may_strike_out(access.edition(db, printing.edition_id)) {
+    fail calls.forbidden("Only that edition's bureau or an editor can strike out its printing.")
+  }
+
+  var complaint = access.active_complaint(db, viewer, number)
+  if not complaint.printings.has(printing) {
+    fail calls.invalid("Someone has already struck that out.")
+  }
+
+  complaint.printings.retain(other => other != printing)
+  db.save(tx, number, complaint, :struck_out(printing, reason))
+}

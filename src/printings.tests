@@ -1,0 +1,114 @@
+import server/scenarios { wait }
+import ../share/pages { CorrectionsPage, Move }
+import ./helpers {
+  Paper, approve, bridge_story, february, file, list, march, pass_on, ran_in, record, small_paper,
+  standings,
+}
+import ./main { play }
+import ./setup
+
+with scenarios
+
+test "a complaint stays open until every edition has printed it far enough forward" {
+  play(() => {
+    paper = small_paper()
+    number = bridge_story(paper)
+    record(paper.ravi, number, paper.gaya, 6)
+    record(paper.ravi, number, paper.nawada, 6)
+    record(paper.sunita, number, paper.patna, 1)
+    expect standings(paper, number) == ["Nawada buried", "Gaya corrected", "Patna corrected"]
+    expect file(paper.meera, number).stage is :being_corrected
+
+    wait(24h)
+    record(paper.ravi, number, paper.nawada, 5, march(2))
+    expect file(paper.meera, number).stage is :resolved
+  })
+}
+
+test "a new wording, or a newly listed edition, reopens a resolved complaint" {
+  play(() => {
+    paper = small_paper()
+    number = pass_on(paper.ravi, "Bridge", ran_in(paper.gaya, 3))
+    approve(paper.meera, number, "First")
+    record(paper.ravi, number, paper.gaya, 3)
+    approve(paper.meera, number, "Second")
+    expect standings(paper, number) == ["Gaya old_wording"]
+    approve(paper.meera, number, "First")
+    expect file(paper.meera, number).stage is :resolved
+    list(paper.meera, number, ran_in(paper.patna, 1))
+    expect file(paper.meera, number).stage is :being_corrected
+  })
+}
+
+test "neither another bureau nor an editor can record an edition's printing" {
+  play(() => {
+    paper = small_paper()
+    number = bridge_story(paper)
+    for client in [paper.sunita, paper.meera] {
+      expect record(client, number, paper.gaya, 1) fails e
+        and e.message == "Only Magadh bureau can record a printing for Gaya."
+    }
+  })
+}
+
+test "a printing that can't have happened is refused, with the reason" {
+  play(() => {
+    paper = small_paper()
+    number = pass_on(paper.ravi, "Bridge", ran_in(paper.gaya, 3))
+    list(paper.meera, number, ran_in(paper.patna, 1, march(1)))
+    expect record(paper.ravi, number, paper.gaya, 1) fails e and e.message.contains("been approved")
+    approve(paper.meera, number)
+    for (client, edition_id, date, reason) in [
+      (paper.ravi, paper.gaya, march(2), "hasn't come out yet"),
+      (paper.ravi, paper.gaya, february(28), "wasn't approved until 1 Mar 2027"),
+      (paper.ravi, paper.nawada, march(1), "owes nothing"),
+      (paper.sunita, paper.patna, march(1), "later paper than the error"),
+    ] {
+      expect record(client, number, edition_id, 1, date) fails e and e.message.contains(reason)
+    }
+
+    // It's now 00:30 on 2 March in India, and still 1 March in UTC.
+    wait(10h)
+    record(paper.ravi, number, paper.gaya, 1, march(2))
+  })
+}
+
+test "a printing is judged by the corrections page of its own day, and keeps that verdict" {
+  play(() => {
+    paper = small_paper()
+    number = bridge_story(paper)
+    record(paper.sunita, number, paper.patna, 9)
+    move_page(paper, paper.patna, 2, Move { since: march(1), page: 9 })
+    move_page(paper, paper.gaya, 6, Move { since: march(2), page: 8 })
+    wait(24h)
+    record(paper.ravi, number, paper.gaya, 8, march(1))
+    record(paper.ravi, number, paper.gaya, 6, march(2))
+    expect standings(paper, number) == ["Gaya buried", "Nawada owed", "Patna buried"]
+
+    record(paper.ravi, number, paper.gaya, 6, march(1))
+    record(paper.sunita, number, paper.patna, 9, march(2))
+    expect standings(paper, number) == ["Nawada owed", "Gaya corrected", "Patna corrected"]
+  })
+}
+
+fn move_page(paper: Paper, edition_id: Str, from: Page, move: Move) {
+  seen = Seen.of(CorrectionsPage { at_first: from })
+  paper.meera.send(Server.setup.move_corrections_page(edition_id, seen, move))
+}
+
+test "a printing is struck out by its own bureau or an editor, and is then owed again" {
+  play(() => {
+    paper = small_paper()
+    number = pass_on(paper.ravi, "Bridge", ran_in(paper.gaya, 3))
+    approve(paper.meera, number)
+    for client in [paper.ravi, paper.meera] {
+      record(paper.ravi, number, paper.gaya, 3)
+      printing = copy file(client, number).editions[0].printings[0].printing
+      striking = Server.printings.strike_out(number, printing, "It was dropped for an advert.")
+      expect paper.sunita.send(striking) fails e and e.kind is :forbidden
+      client.send(striking)
+      expect standings(paper, number) == ["Gaya owed"]
+      expect client.send(striking) fails e and e.message.contains("already struck")
+    }
+  })
+}
