@@ -57,13 +57,34 @@ h1, h2, h3 { line-height: 1.35; overflow-wrap: anywhere }
 .fact { display: flex; gap: .5rem; align-items: baseline }
 .fact > svg { flex: none; align-self: start; margin-top: .2rem }
 .fact > .link { flex: none; color: var(--muted-foreground); font-size: .85em; font-weight: normal }
+.requirement { font-weight: 600 }
+.outcome { display: flex; flex-direction: column; gap: .5rem; align-items: end; min-width: 7.5rem; margin-inline-start: auto }
 .page-entries { display: grid; gap: .5rem 2rem; grid-template-columns: repeat(auto-fill, minmax(12rem, 1fr)) }
 .page-entries label { grid-template-columns: 1fr 3.5rem; align-items: center }
 
 /* A correction's wording */
 .clipping { margin: 0; padding: 1rem 1.25rem .5rem; border: 1px solid var(--border); border-top: 4px solid var(--foreground); background: var(--card) }
 .clipping blockquote { margin: 0 0 .5rem; padding: 0; border: 0; color: inherit; font: 1.15rem / 1.7 var(--font-heading) }
+.wording-choice label { align-items: start; font-weight: normal }
 .revisions h3 { margin-block: .75rem .25rem }
+
+/* An edition's pages. One that had both the error and its correction is half of each. */
+.page-strip, .page-key {
+  --error: light-dark(#b3261e, #d9534b);
+  --counts: light-dark(#1d7044, #2f9360);
+  --buried: #f2b632;
+}
+.page-strip { display: flex; flex-wrap: wrap; gap: 3px; margin-bottom: .25rem }
+.page-strip span, .page-key span { border: 1px solid var(--border); border-radius: 2px; color: var(--muted-foreground) }
+.page-strip span { width: 1.4rem; font-size: .7rem; line-height: 1.75rem; text-align: center }
+:is(.page-strip, .page-key) .allowed { border-color: var(--counts); background: color-mix(in srgb, var(--counts) 14%, transparent); color: var(--foreground) }
+:is(.page-strip, .page-key) .buried { border-color: transparent; background: var(--buried); color: #000 }
+:is(.page-strip, .page-key) .error { border-color: transparent; background: var(--error); color: #fff }
+:is(.page-strip, .page-key) .counts { border-color: transparent; background: var(--counts); color: #fff }
+.page-strip .error.counts { background: linear-gradient(135deg, var(--error) 50%, var(--counts) 50%) border-box }
+.page-key { display: flex; flex-wrap: wrap; gap: .25rem 1rem; margin: 0; padding: 0; color: var(--muted-foreground); font-size: .8rem }
+.page-key li { display: flex; gap: .375rem; align-items: center; margin: 0 }
+.page-key span { width: .7rem; height: .9rem }
 
 /* Signing in */
 .sign-in { width: 100%; max-width: 24rem; margin-inline: auto }

@@ -54,6 +54,9 @@ pub fn Complaint.wording(self, version: Int) -> Wording? {
   if 1 <= version <= @wordings.size { @wordings[version - 1] } else { none }
 }
 
+// Whether its editions have been asked to print a wording.
+pub fn Complaint.is_due(self) -> Bool { @handling is :active and not @wordings.is_empty() }
+
 pub fn Complaint.ran_in(self, edition_id: Str) -> Bool {
   @appearances.any(appearance => appearance.edition_id == edition_id)
 }

@@ -31,6 +31,9 @@ pub data ComplaintFile {
   editions: List<EditionLine>,
   history: List<Entry>,
 
+  // Whether its editions have been asked to print a wording.
+  is_due: Bool,
+
   // Whether the viewer is an editor, and the complaint is neither joined nor turned down.
   may_rule: Bool,
 }
@@ -46,6 +49,7 @@ export query open(user: User, db: State, number: Int) -> ComplaintFile {
     wordings: wordings(db, complaint),
     editions: ledger.lines(db, viewer, complaint),
     history: history.entries(db, number),
+    is_due: complaint.is_due(),
     may_rule: viewer.is_editor and complaint.handling is :active,
   }
 }

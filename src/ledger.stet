@@ -30,7 +30,6 @@ pub fn lines(db: State, viewer: Viewer, complaint: Complaint) -> List<EditionLin
 pub fn line(db: State, viewer: Viewer, complaint: Complaint, id: Str) -> EditionLine {
   edition = db.edition(id)
   printings = complaint.printings.filter(it => it.edition_id == id).sorted_by(it => it.date)
-  is_active = complaint.handling is :active
   EditionLine {
     id,
     name: edition.name,
@@ -40,7 +39,7 @@ pub fn line(db: State, viewer: Viewer, complaint: Complaint, id: Str) -> Edition
     printings: printings.map(it => JudgedPrinting { printing: it, verdict: complaint.verdict(it) }),
     last_page: complaint.unanswered_in(id).map(error => error.page).min(),
     corrections_page: edition.corrections_page,
-    may_record: is_active and viewer.runs(edition) and not complaint.wordings.is_empty(),
-    may_strike_out: is_active and viewer.may_strike_out(edition),
+    may_record: complaint.is_due() and viewer.runs(edition),
+    may_strike_out: complaint.is_due() and viewer.may_strike_out(edition),
   }
 }

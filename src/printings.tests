@@ -1,3 +1,4 @@
+import test_tabs { css }
 import server/scenarios { wait }
 import ../share/pages { CorrectionsPage, Move }
 import ./helpers {
@@ -110,5 +111,79 @@ test "a printing is struck out by its own bureau or an editor, and is then owed 
       expect standings(paper, number) == ["Gaya owed"]
       expect client.send(striking) fails e and e.message.contains("already struck")
     }
+  })
+}
+
+// ## Through the page
+
+test "a bureau is warned of a page that's too far back, and puts it right" with test_tabs {
+  play(() => {
+    paper = small_paper()
+    record(paper.sunita, bridge_story(paper), paper.patna, 2)
+    tab = paper.ravi.open_tab("/complaints/1")
+    expect tab.texts(css(".requirement"))
+      == ["Has to run on pages 1–3, or the corrections page (6)", "Has to run on pages 1–5"]
+    expect tab.texts(css(".ledger li:first-child .allowed")) == ["1", "2", "3", "6"]
+
+    tab.click("Record #1 in Gaya")
+    tab.type("Page", "6")
+    expect tab.has_text(css("dialog .alert"), "To count, it has to be on pages 1–3, or")
+    tab.type("Page", "4")
+    expect tab.has_text(css("dialog .alert"), "Page 4 is too far back.")
+    tab.click("Record it")
+    expect tab.texts(css(".ledger .badge")) == ["Buried", "Owed", "Corrected"]
+    expect tab.texts(css(".tally")) == ["1 of 3 editions corrected"]
+    expect ["error", "buried", "counts"].map(mark => tab.texts(css(".page-strip .{mark}")))
+      == [["3", "5", "1"], ["4"], ["2"]]
+    expect tab.is_visible("Printed on page 4, 1 Mar 2027: too far back")
+    expect tab.is_visible("Printed on page 2 (corrections page), 1 Mar 2027")
+    expect not tab.is_visible("Strike out Patna, page 2")
+
+    tab.click("Strike out Gaya, page 4")
+    tab.type("Why", "I misread the folio.")
+    tab.click("Strike it out")
+    for (edition, page) in [("Gaya", "3"), ("Nawada", "1")] {
+      tab.click("Record #1 in {edition}")
+      tab.type("Page", page)
+      tab.click("Record it")
+    }
+
+    expect tab.is_visible("Resolved") and tab.is_visible("3 of 3 editions corrected")
+    expect tab.is_visible("Ravi struck out wording 1 in Gaya, page 4, 1 Mar 2027.")
+  })
+}
+
+test "a wording that changes under an open form isn't taken for the one that was printed"
+    with test_tabs {
+  play(() => {
+    paper = small_paper()
+    number = bridge_story(paper)
+    tab = paper.sunita.open_tab("/complaints/1")
+    expect not tab.is_visible("Record #1 in Gaya")
+    tab.click("Record #1 in Patna")
+    tab.type("Page", "1")
+    approve(paper.meera, number, "The cost is ₹12.4 crore.")
+    wait(each(0s, 15s))
+    tab.click("Record it")
+    expect tab.has_text(css("dialog"), "changed") and standings(paper, number)[2] == "Patna owed"
+
+    tab.click(css("input[type=radio][value='1']"))
+    tab.click("Record it")
+    expect tab.is_visible("Printed on page 1, 1 Mar 2027: an earlier wording")
+    expect tab.texts(css(".ledger .badge")) == ["Owed", "Owed", "Old wording"]
+  })
+}
+
+test "the form's advice goes by the corrections page of the day that's entered" with test_tabs {
+  play(() => {
+    paper = small_paper()
+    _ = bridge_story(paper)
+    move_page(paper, paper.patna, 2, Move { since: march(2), page: 8 })
+    wait(24h)
+    tab = paper.sunita.open_tab("/complaints/1")
+    tab.click("Record #1 in Patna")
+    expect tab.is_visible("To count, it has to be on page 1, or the corrections page (8).")
+    tab.type("Date of the paper", "2027-03-01")
+    expect tab.is_visible("To count, it has to be on page 1, or the corrections page (2).")
   })
 }

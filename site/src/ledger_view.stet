@@ -1,17 +1,24 @@
 // The editions that ran a story, and where each of them stands.
 import icons { Icon }
 import ../../share/days { date_text }
-import ../../src/complaint { Appearance }
+import ../../src/complaint { Appearance, Verdict }
 import ../../src/files { ComplaintFile }
-import ../../src/ledger { EditionLine }
+import ../../src/ledger { EditionLine, JudgedPrinting }
 import ./appearance_dialogs { ListAppearancesDialog, UnlistDialog }
+import ./edition_parts { PageStrip, PageStripKey, RecordButton, Requirement, StandingBadge }
+import ./printing_dialogs { StrikeOutDialog }
 
 pub view Ledger(file: ComplaintFile) {
   var is_listing = false
+  live corrected = file.editions.count(line => line.standing is :corrected)
+  live editions = file.editions.size.with_noun("edition", "editions")
 
   <section class="stack" aria-label="Where it ran">
     <div class="row">
       <h2>"Where it ran"</h2>
+      <p class="muted tally">
+        if file.is_due { "{@corrected} of {@editions} corrected" } else { "{@editions}" }
+      </p>
       if file.may_rule {
         <button class="small end" on.click={@is_listing = true}>
           <Icon name={icons.plus}/>"List more editions"
@@ -21,6 +28,7 @@ pub view Ledger(file: ComplaintFile) {
     <ul class="ledger" tabindex="-1">
       for line in file.editions { <LedgerRow file={file} line={line}/> }
     </ul>
+    <PageStripKey/>
     if @is_listing {
       <ListAppearancesDialog file={file} on.close={@is_listing = false}/>
     }
@@ -34,9 +42,18 @@ view LedgerRow(file: ComplaintFile, line: EditionLine) {
       <small>"{line.bureau} bureau"</small>
     </div>
     <div class="facts">
+      <PageStrip line={line}/>
       for error in line.errors key (error.date, error.page) {
         <ErrorFact file={file} edition_name={line.name} error={error}/>
       }
+      for judged in line.printings key (judged.printing.date, judged.printing.page) {
+        <PrintingFact number={file.number} line={line} judged={judged}/>
+      }
+      if file.is_due { <Requirement line={line}/> }
+    </div>
+    <div class="outcome">
+      if file.is_due { <StandingBadge standing={line.standing}/> }
+      <RecordButton number={file.number} wordings={file.wordings} line={line}/>
     </div>
   </li>
 }
@@ -61,6 +78,48 @@ view ErrorFact(file: ComplaintFile, edition_name: Str, error: Appearance) {
         number={file.number}
         edition_name={edition_name}
         error={error}
+        on.close={@is_asking = false}
+      />
+    }
+  </div>
+}
+
+table verdict_note(verdict: Verdict) -> Str {
+  :counts      => ""
+  :buried      => ": too far back"
+  :old_wording => ": an earlier wording"
+  :too_early   => ": before the error"
+}
+
+view PrintingFact(number: Int, line: EditionLine, judged: JudgedPrinting) {
+  live printing = judged.printing
+  var is_asking = false
+
+  <div class="fact">
+    match judged.verdict {
+      :counts => <Icon name={icons.circle_check} class="success"/>
+      :buried => <Icon name={icons.shovel} class="warning"/>
+      else => <Icon name={icons.circle_slash} class="muted"/>
+    }
+    <p>
+      "Printed on page {@printing.page}"
+      if @printing.page == @printing.corrections_page { " (corrections page)" }
+      ", {date_text(@printing.date)}{verdict_note(judged.verdict)}"
+    </p>
+    if line.may_strike_out {
+      <button
+        class="link"
+        aria-label="Strike out {line.name}, page {@printing.page}"
+        on.click={@is_asking = true}
+      >
+        "Strike out"
+      </button>
+    }
+    if @is_asking {
+      <StrikeOutDialog
+        number={number}
+        edition_name={line.name}
+        printing={@printing}
         on.close={@is_asking = false}
       />
     }

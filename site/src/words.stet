@@ -6,6 +6,15 @@ pub fn corrections_page_text(page: Page?) -> Text {
   if page is some(number) { "Corrections on page {number}" } else { "No corrections page" }
 }
 
+pub fn allowed_pages_text(last_page: Page, corrections_page: Page?) -> Text {
+  front: Text = if last_page == 1 { "page 1" } else { "pages 1–{last_page}" }
+  if corrections_page is some(page) and page > last_page {
+    return "{front}, or the corrections page ({page})"
+  }
+
+  front
+}
+
 pub table stage_title(stage: Stage) -> Str {
   :awaiting_wording => "Awaiting wording"
   :being_corrected  => "Being corrected"
