@@ -22,10 +22,16 @@ pub data Letter {
 
 pub data ListedWording { key version: Int, text: Text, approved_by: Text, approved_on: Date }
 
+// A duplicate was joined to `number`, which may since have been joined to another. `main_number` is
+// where that ends, and `stage` is that complaint's.
+pub data Join { number: Int, main_number: Int, stage: Stage }
+
 pub data ComplaintFile {
   number: Int,
   stage: Stage,
   letter: Letter,
+  duplicates: List<Letter>,
+  joined_to: Join?,
   basis: Basis,
   wordings: List<ListedWording>,
   editions: List<EditionLine>,
@@ -44,8 +50,10 @@ export query open(user: User, db: State, number: Int) -> ComplaintFile {
   ComplaintFile {
     number,
     stage: complaint.stage(),
-    letter: letter(db, viewer, number, complaint),
-    basis: rulings.basis(number, complaint),
+    letter: letter(db, viewer, number),
+    duplicates: db.duplicates_of(number).map(it => letter(db, viewer, it)),
+    joined_to: joined_to(db, complaint),
+    basis: rulings.basis(db, number, complaint),
     wordings: wordings(db, complaint),
     editions: ledger.lines(db, viewer, complaint),
     history: history.entries(db, number),
@@ -54,8 +62,8 @@ export query open(user: User, db: State, number: Int) -> ComplaintFile {
   }
 }
 
-fn letter(db: State, viewer: Viewer, number: Int, complaint: Complaint) -> Letter {
-  report = complaint.report
+fn letter(db: State, viewer: Viewer, number: Int) -> Letter {
+  report = access.complaint(db, viewer, number).report
   Letter {
     number,
     headline: report.headline,
@@ -64,6 +72,12 @@ fn letter(db: State, viewer: Viewer, number: Int, complaint: Complaint) -> Lette
     received_on: report.received_on,
     reader: access.reader(viewer, db.stored_reader(number)).map(it => ReaderDetails(it)),
   }
+}
+
+fn joined_to(db: State, complaint: Complaint) -> Join? {
+  :joined(number) = complaint.handling else return none
+  main_number = db.main_of(number)
+  Join { number, main_number, stage: db.complaint(main_number).stage() }
 }
 
 // Oldest first.

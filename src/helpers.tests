@@ -1,5 +1,5 @@
 // A small paper for scenes to use. A scene starts on 1 March 2027, at 14:30 in India.
-import calls { Seen }
+import calls { ExportCall, Seen }
 import time { Date }
 import server/scenarios { TestClient }
 import ../share/pages { Page }
@@ -11,6 +11,7 @@ import ./people { invited }
 import ./setup
 import ./printings { Run }
 import ./rulings
+import ./duplicates
 
 // Meera is the standards editor. Ravi's bureau, Magadh, has the Gaya and Nawada editions, and
 // Sunita's, Capital, has Patna. Gaya's corrections page is 6, Patna's is 2, and Nawada has none.
@@ -80,6 +81,14 @@ pub fn record(client: TestClient, number: Int, edition_id: Str, page: Page, date
   version = file(client, number).wordings.size
   run = Run { date, page, version }
   client.send(Server.printings.record(number, edition_id, Seen.of(version), run))
+}
+
+pub fn joining(client: TestClient, duplicate: Int, main: Int) -> ExportCall<()> {
+  Server.duplicates.join(Seen.of(file(client, duplicate).basis), Seen.of(file(client, main).basis))
+}
+
+pub fn join(client: TestClient, duplicate: Int, main: Int) {
+  client.send(joining(client, duplicate, main))
 }
 
 pub fn standings(paper: Paper, number: Int) -> List<Text> {

@@ -11,6 +11,9 @@ pub type Deed =
   | approved(version: Int)
   | printed(Printing)
   | struck_out(printing: Printing, reason: Passage)
+  | joined_to(main: Int)
+  | took_in(duplicate: Int)
+  | separated(duplicate: Int, main: Int)
 
 pub data Event { by: Text, at: Moment, deed: Deed }
 
@@ -35,6 +38,9 @@ fn sentence(db: State, deed: Deed) -> Text {
     :approved(version) => "approved wording {version}"
     :printed(printing) => "recorded {printing_text(db, printing)}"
     :struck_out(printing, _) => "struck out {printing_text(db, printing)}"
+    :joined_to(main) => "joined this to #{main}"
+    :took_in(duplicate) => "joined #{duplicate} to this"
+    :separated(duplicate, main) => "separated #{duplicate} from #{main}"
   }
 }
 

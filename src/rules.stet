@@ -71,6 +71,13 @@ pub State is saved_state.Stored {
     )
     proved require kept_true
 
+    whole_joins = complaints.all_changes(before.complaints, (_, was, now) => {
+      was?.handling == now?.handling or after.carries_on(now)
+    })
+
+    kept_joins = tx.keeps_rule("joining a duplicate never lets an edition off", whole_joins)
+    proved require kept_joins
+
     is_recorded = complaints.all_changes(before.complaints, (number, _, now) => {
       now is not none and history.count_under(number) > before.history.count_under(number)
     })
@@ -152,4 +159,14 @@ fn State.could_have_run(self, was: Complaint?, printing: Printing, today: Date) 
   edition = @editions.get(printing.edition_id) else return false
   wording.approved_on <= printing.date <= today
     and printing.corrections_page == edition.corrections_page.on(printing.date)
+}
+
+// Whether all that a duplicate owed is owed under the complaint that it has joined.
+fn State.carries_on(self, now: Complaint?) -> Bool {
+  duplicate = now else return true
+  :joined(number) = duplicate.handling else return true
+  main = @complaints.get(number) else return false
+  main.handling is :active
+    and duplicate.appearances.all(appearance => main.appearances.has(appearance))
+    and (duplicate.wordings.is_empty() or not main.wordings.is_empty())
 }

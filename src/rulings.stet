@@ -9,21 +9,22 @@ import ./state { State }
 
 // What an editor had read when they ruled. If it has changed since, the ruling is refused. It
 // leaves out what the bureaus do meanwhile, so that their printings don't keep stopping the editor.
-pub data Basis { number: Int, headline: Text, problem: Text, version: Int }
+pub data Basis { number: Int, headline: Text, problem: Text, version: Int, duplicates: List<Int> }
 
-pub fn basis(number: Int, complaint: Complaint) -> Basis {
+pub fn basis(db: State, number: Int, complaint: Complaint) -> Basis {
   Basis {
     number,
     headline: complaint.report.headline,
     problem: complaint.report.problem,
     version: complaint.wordings.size,
+    duplicates: db.duplicates_of(number),
   }
 }
 
 pub fn complaint_as_seen(db: State, tx: Tx, seen: Seen<Basis>) -> Complaint {
   number = seen.value.number
   complaint = access.active_complaint(db, access.actor(db, tx), number)
-  seen.check_unchanged(basis(number, complaint))
+  seen.check_unchanged(basis(db, number, complaint))
   complaint
 }
 

@@ -26,7 +26,8 @@ pub type State {
   // The id of the bureau that each person works at, by user id.
   pub postings: store.Table<Text, Text> = store.Table(),
 
-  pub complaints: store.Table<Int, Complaint> = store.Table(),  // by number, from 1
+  // By number, from 1.
+  pub complaints: store.Table<Int, Complaint, store.InMemory, ComplaintIndexes> = store.Table(),
 
   // By complaint. The owner is the bureau that took it, or "" for the standards desk.
   pub readers: store.Table<Int, Private<Reader>> = store.Table(),
@@ -36,6 +37,14 @@ pub type State {
 }
 
 pub State is store.Tables
+
+pub data ComplaintIndexes { joined_to: store.Index<Int> }
+
+pub ComplaintIndexes is store.Indexes<Int, Complaint> {
+  fn add_keys(edit self, _number: Int, complaint: Complaint) {
+    if complaint.handling is :joined(main) { @joined_to.add(main) }
+  }
+}
 
 pub const database = saved_state.Database<State>.new()
 
@@ -71,6 +80,10 @@ pub fn State.log(edit self, tx: saved_state.Tx, number: Int, take deed: Deed) {
 
 // These look up what a saved row refers to, which is always there.
 
+pub fn State.complaint(self, number: Int) -> Complaint {
+  @complaints.get(number) else panic("no complaint is deleted")
+}
+
 pub fn State.edition(self, id: Str) -> Edition {
   @editions.get(id) else panic("no edition is deleted")
 }
@@ -85,4 +98,24 @@ pub fn State.source_name(self, report: Report) -> Text {
 
 pub fn State.stored_reader(self, number: Int) -> Private<Reader> {
   @readers.get(number) else panic("each complaint is saved with its reader")
+}
+
+// A complaint that others have joined may itself be joined. The rules only let one join an active
+// complaint, so these two walks can't go round in a circle.
+
+pub fn State.main_of(self, number: Int) -> Int {
+  var main = number
+  while @complaint(main).handling is :joined(next) { main = next }
+  main
+}
+
+pub fn State.duplicates_of(self, number: Int) -> List<Int> {
+  var found = List<Int>(), waiting: List<Int> = [number]
+  while waiting.pop() is some(main) {
+    duplicates = @complaints.all_with_key(it => it.joined_to, main).keys()
+    found.extend(duplicates)
+    waiting.extend(duplicates)
+  }
+
+  found.sorted()
 }

@@ -130,6 +130,24 @@ test "a printing has a possible date, and its day's corrections page" {
   expect not may_edit("ravi", it => it.printings[0].corrections_page = 9)
 }
 
+// Whether an editor may add `main` as complaint 2, and join complaint 1 to it.
+fn may_join_to(main: Complaint) -> Bool {
+  is_allowed("meera", db => {
+    db.complaints.insert(2, main)
+    _ = db.complaints.update(1, it => it.handling = :joined(2))
+    for key in [(1, 1), (2, 0)] { db.history.insert(key, event_by("meera")) }
+  })
+}
+
+test "joining a duplicate never lets an edition off" {
+  both = [ran("gaya", 3), ran("patna", 1)]
+  expect may_join_to(complaint_with(both))
+  expect not may_join_to(complaint_with([ran("gaya", 3), ran("patna", 2)]))
+  expect not may_join_to(complaint_with(both, wordings: []))
+  expect not may_join_to(Complaint { ..complaint_with(both), handling: :joined(1) })
+  expect not may_edit("meera", it => it.handling = :joined(each(1, 7)))
+}
+
 test "no complaint is deleted, or changed without a line of history" {
   expect not is_allowed("meera", db => _ = db.complaints.update(1, it => it.report.problem = "?"))
   expect not is_allowed("meera", db => {

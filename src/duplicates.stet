@@ -1,0 +1,47 @@
+// An editor joins complaints that are about the same error, and separates them again.
+import calls { Seen }
+import server/backend { Staff, Tx }
+import ./access
+import ./rulings { Basis }
+import ./state { State }
+
+// The main complaint takes on every appearance of the duplicate, so it may be reopened.
+export mutation join(
+  _: Staff,
+  edit db: State,
+  edit tx: Tx,
+  seen_duplicate: Seen<Basis>,
+  seen_main: Seen<Basis>,
+) {
+  (duplicate_number, main_number) = (seen_duplicate.value.number, seen_main.value.number)
+  if duplicate_number == main_number {
+    fail calls.invalid("A complaint can't be joined to itself.")
+  }
+
+  var duplicate = rulings.complaint_as_seen(db, tx, seen_duplicate)
+  var main = rulings.complaint_as_seen(db, tx, seen_main)
+
+  // Otherwise an approved correction would stop being owed, and could then be turned down.
+  if main.wordings.is_empty() and not duplicate.wordings.is_empty() {
+    fail calls.invalid(
+      "Only #{duplicate_number} has an approved wording, so open #{main_number} and join it to this one."
+    )
+  }
+
+  main.add_appearances(duplicate.appearances)
+  duplicate.handling = :joined(main_number)
+  db.save(tx, main_number, main, :took_in(duplicate_number))
+  db.save(tx, duplicate_number, duplicate, :joined_to(main_number))
+}
+
+// The main complaint keeps the appearances that it gained, since the editor may have checked them.
+export mutation separate(_: Staff, edit db: State, edit tx: Tx, number: Int, main_number: Int) {
+  var duplicate = access.complaint(db, access.actor(db, tx), number)
+  if duplicate.handling != :joined(main_number) {
+    fail calls.invalid("Complaint #{number} is no longer joined to #{main_number}.")
+  }
+
+  duplicate.handling = :active
+  db.save(tx, number, duplicate, :separated(number, main_number))
+  db.log(tx, main_number, :separated(number, main_number))
+}

@@ -1,0 +1,88 @@
+import tasks
+import server/scenarios
+import ./account { signed_in }
+import ./helpers {
+  approve, bridge_story, file, join, joining, list, pass_on, ran_in, record, small_paper, standings,
+}
+import ./main { play }
+
+with scenarios
+
+test "a duplicate from another edition reopens a resolved complaint, and shares its fate" {
+  play(() => {
+    paper = small_paper()
+    main = pass_on(paper.ravi, "Bridge", ran_in(paper.gaya, 3))
+    approve(paper.meera, main)
+    record(paper.ravi, main, paper.gaya, 3)
+    duplicate = pass_on(paper.sunita, "Bridge cost", ran_in(paper.patna, 1))
+    list(paper.meera, duplicate, ran_in(paper.gaya, 3))
+    expect join(paper.sunita, duplicate, main) fails e and e.kind is :forbidden
+
+    join(paper.meera, duplicate, main)
+    expect standings(paper, main) == ["Patna owed", "Gaya corrected"]
+    expect file(paper.meera, main).editions[1].errors.size == 1
+    expect record(paper.sunita, duplicate, paper.patna, 1) fails e
+      and e.message == "Complaint #2 has been joined to #1."
+
+    record(paper.sunita, main, paper.patna, 1)
+    expect file(paper.sunita, duplicate).joined_to?.stage == :resolved
+  })
+}
+
+test "joining doesn't show one bureau's reader to another" {
+  play(() => {
+    paper = small_paper()
+    main = bridge_story(paper)
+    join(paper.meera, pass_on(paper.sunita, "Bridge cost", ran_in(paper.patna, 1)), main)
+    (ravi_sees, sunita_sees) = (file(paper.ravi, main), file(paper.sunita, main))
+    expect ravi_sees.letter.reader is not none and ravi_sees.duplicates[0].reader is none
+    expect sunita_sees.letter.reader is none and sunita_sees.duplicates[0].reader is not none
+  })
+}
+
+test "a join can't drop an approved correction, or go round in a circle" {
+  play(() => {
+    paper = small_paper()
+    (worded, unworded) = (bridge_story(paper), pass_on(paper.ravi, "Cost", ran_in(paper.gaya, 3)))
+    expect join(paper.meera, worded, worded) fails e and e.message.contains("joined to itself")
+    expect join(paper.meera, worded, unworded) fails e and e.message.contains("Only #1 has")
+    join(paper.meera, unworded, worded)
+    expect join(paper.meera, worded, unworded) fails e and e.message.contains("has been joined")
+  })
+}
+
+test "a duplicate's own duplicates follow it in, and out again" {
+  play(() => {
+    paper = small_paper()
+    for edition_id in [paper.gaya, paper.nawada, paper.patna] {
+      _ = pass_on(paper.ravi, "Bridge", ran_in(edition_id, 3))
+    }
+
+    join(paper.meera, 3, 2)
+    join(paper.meera, 2, 1)
+    expect file(paper.ravi, 1).duplicates.map(it => it.number) == [2, 3]
+    expect file(paper.ravi, 3).joined_to?.main_number == 1
+
+    paper.meera.send(Server.duplicates.separate(2, 1))
+    expect file(paper.ravi, 1).duplicates.is_empty() and file(paper.ravi, 1).editions.size == 3
+    expect file(paper.ravi, 3).joined_to?.main_number == 2
+    expect paper.meera.send(Server.duplicates.separate(2, 1)) fails e
+      and e.message == "Complaint #2 is no longer joined to #1."
+  })
+}
+
+test "two editors join a pair in opposite directions at once, and one complaint stays open" {
+  play(() => {
+    simulate(only: [], () => {
+      paper = small_paper()
+      for id in [paper.gaya, paper.patna] { _ = pass_on(paper.ravi, "Bridge", ran_in(id, 3)) }
+      editors = [copy paper.meera, signed_in("admin")]
+      joins = [joining(paper.meera, 1, 2), joining(paper.meera, 2, 1)]
+      replies = tasks.map_index(2, i => editors[i].post_call(joins[i]))
+      expect replies.count(reply => reply.status() == 200) == 1
+
+      open = [1, 2].map(number => file(paper.meera, number)).filter(it => it.stage is not :joined)
+      expect open.size == 1 and open[0].editions.size == 2
+    })
+  })
+}
