@@ -42,6 +42,9 @@ h1, h2, h3 { line-height: 1.35; overflow-wrap: anywhere }
 .with-sidebar section { --gap: .75rem }
 @media (min-width: 62rem) { .with-sidebar { grid-template-columns: 1fr 20rem } }
 .typed { white-space: pre-line; overflow-wrap: anywhere; line-height: 1.6 }
+.notice { display: flex; flex-wrap: wrap; gap: .5rem 1rem; align-items: center }
+.notice > p { flex: 1 1 16rem; overflow-wrap: anywhere }
+.form-dialog:has(.candidates, .page-entries) { width: 46rem }
 .letter { display: grid; gap: .375rem; padding: .875rem 1rem; border-radius: var(--radius); background: var(--muted) }
 .letter .reader { font-weight: 600; overflow-wrap: anywhere }
 .history { margin: 0; padding: 0; list-style: none }

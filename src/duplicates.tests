@@ -1,4 +1,5 @@
 import tasks
+import test_tabs { css }
 import server/scenarios
 import ./account { signed_in }
 import ./helpers {
@@ -84,5 +85,34 @@ test "two editors join a pair in opposite directions at once, and one complaint 
       open = [1, 2].map(number => file(paper.meera, number)).filter(it => it.stage is not :joined)
       expect open.size == 1 and open[0].editions.size == 2
     })
+  })
+}
+
+test "an editor is shown a likely duplicate, joins it, and separates it again" with test_tabs {
+  play(() => {
+    paper = small_paper()
+    _ = pass_on(paper.ravi, "फल्गु पुल पर 120 करोड़ खर्च", ran_in(paper.gaya, 3))
+    _ = pass_on(paper.ravi, "परीक्षा की तारीख बदली", ran_in(paper.patna, 1))
+    _ = pass_on(paper.sunita, "पुल पर 120 करोड़", ran_in(paper.patna, 1))
+    expect not paper.meera.open_tab("/complaints/2").is_visible("Compare")
+    expect not paper.sunita.open_tab("/complaints/3").is_visible("Join to another")
+
+    tab = paper.meera.open_tab("/complaints/3")
+    expect tab.has_text(css(".notice"), "This may be a duplicate of #1")
+    tab.click("Compare")
+    expect tab.texts(css(".candidates small"))
+      == ["Joining adds Patna, page 1, 27 Feb 2027.", "Joining adds nothing to its list."]
+    tab.type("Search complaints", "फल्गु")
+    expect tab.texts(css(".candidates button")) == ["Join to #1"]
+    tab.click("Join to #1")
+    expect tab.address() == "/complaints/1" and tab.texts(css(".ledger h3")) == ["Gaya", "Patna"]
+    expect tab.texts(css(".letter small"))
+      == ["Magadh bureau, 1 Mar 2027", "Capital bureau, 1 Mar 2027, as #3"]
+
+    tab.click("#3")
+    expect tab.has_text(css(".notice"), "It's being dealt with as complaint #1.")
+    tab.click("Separate it")
+    tab.click("Separate")
+    expect tab.has_text(css(".kicker"), "Awaiting wording")
   })
 }

@@ -51,7 +51,7 @@ fn quote(deed: Deed) -> Text? {
   }
 }
 
-fn place(db: State, appearance: Appearance) -> Text {
+pub fn place(db: State, appearance: Appearance) -> Text {
   Appearance { edition_id, date, page } = appearance
   "{db.edition(edition_id).name}, page {page}, {date_text(date)}"
 }

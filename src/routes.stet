@@ -7,6 +7,7 @@ import ./appearances
 import ./duplicates
 import ./files
 import ./intake
+import ./likeness
 import ./people
 import ./printings
 import ./reset
@@ -28,6 +29,7 @@ pub fn add(edit router: backend.Router) {
   duplicates.add_routes(edit router)
   files.add_routes(edit router)
   intake.add_routes(edit router)
+  likeness.add_routes(edit router)
   people.add_routes(edit router)
   printings.add_routes(edit router)
   reset.add_routes(edit router)

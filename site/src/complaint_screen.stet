@@ -1,7 +1,10 @@
 // One complaint's file.
+import icons { Icon }
 import ../../share/days { date_text }
+import ../../src/account
 import ../../src/files { Letter }
 import ./history_view { History }
+import ./joining_view { DuplicateHint, JoinDialog, JoinedNotice }
 import ./ledger_view { Ledger }
 import ./parts { StageBadge }
 import ./shell { Shell }
@@ -11,6 +14,8 @@ import ./words { language_of }
 view ComplaintScreen(number: Int) at "/complaints/{number}" in Shell {
   live file = await Server.files.open(number)
   live headline = @file.letter.headline
+  live me = await Server.account.me()
+  var is_joining = false
 
   <title>"#{number} {@headline}"</title>
   <header>
@@ -18,23 +23,35 @@ view ComplaintScreen(number: Int) at "/complaints/{number}" in Shell {
       <p class="row kicker">"Complaint #{number}" <StageBadge stage={@file.stage}/></p>
       <h1 lang={language_of(@headline)}>{@headline}</h1>
     </hgroup>
+    if @file.may_rule {
+      <button on.click={@is_joining = true}><Icon name={icons.merge}/>"Join to another"</button>
+    }
   </header>
+  if @file.joined_to is some(join) {
+    <JoinedNotice number={number} join={join} may_separate={@me.is_editor}/>
+  } else if @file.may_rule and @file.stage is :awaiting_wording {
+    <DuplicateHint number={number} on.compare={@is_joining = true}/>
+  }
+  if @is_joining {
+    <JoinDialog file={@file} on.close={@is_joining = false}/>
+  }
   <div class="with-sidebar">
     <div class="stack">
-      <WordingSection file={@file}/>
+      if @file.stage is not :joined { <WordingSection file={@file}/> }
       <Ledger file={@file}/>
     </div>
     <aside class="stack">
       <section class="stack" aria-label="What readers said">
         <h2>"What readers said"</h2>
         <LetterCard letter={@file.letter}/>
+        for letter in @file.duplicates { <LetterCard letter={letter} is_duplicate={true}/> }
       </section>
       <History file={@file}/>
     </aside>
   </div>
 }
 
-view LetterCard(letter: Letter) {
+view LetterCard(letter: Letter, is_duplicate: Bool = false) {
   <article class="letter">
     <p class="typed" lang={language_of(letter.problem)}>{letter.problem}</p>
     if letter.reader is some(reader) {
@@ -43,6 +60,12 @@ view LetterCard(letter: Letter) {
         {if given.is_empty() { "No name given" } else { given.join(", ") }}
       </p>
     }
-    <small class="muted">"{letter.source}, {date_text(letter.received_on)}"</small>
+    <small class="muted">
+      "{letter.source}, {date_text(letter.received_on)}"
+      if is_duplicate {
+        ", as "
+        <a href="/complaints/{letter.number}">"#{letter.number}"</a>
+      }
+    </small>
   </article>
 }

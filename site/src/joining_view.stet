@@ -1,0 +1,105 @@
+// Joining a complaint to the one that it duplicates, and what's shown once it has been.
+import calls
+import icons { Icon }
+import router
+import widgets/dialog
+import ../../src/duplicates
+import ../../src/files { ComplaintFile, Join }
+import ../../src/likeness { Candidate }
+import ../../src/rulings
+import ./parts { FormDialog, StageBadge }
+import ./words { language_of }
+
+pub view DuplicateHint(number: Int, on.compare) {
+  live candidates = Server.likeness.candidates(number, "")
+
+  likely = (@candidates else []).first_where(it => it.is_likely) else return
+
+  <div class="alert notice">
+    <p>"This may be a duplicate of #{likely.basis.number}, “{likely.basis.headline}”."</p>
+    <button class="small" on.click={on.compare()}>"Compare"</button>
+  </div>
+}
+
+pub view JoinDialog(file: ComplaintFile, on.close) {
+  var search = ""
+  live latest = Server.likeness.candidates(file.number, @search)
+  live found = calls.keep_previous(@latest)
+  live decision = calls.deciding_on(file.basis)
+
+  <FormDialog title="Which complaint does this duplicate?" on.close={on.close()}>
+    <div class="stack">
+      <p class="letter typed">{file.letter.problem}</p>
+      <input
+        type="search"
+        aria-label="Search complaints"
+        placeholder="Search by words, or by #number"
+        value={edit @search}
+      />
+      if @found.value is some(candidates) {
+        if candidates.is_empty() { <p class="empty">"No other complaint matches."</p> }
+        <ul class="list candidates">
+          for candidate in candidates key candidate.basis.number {
+            <CandidateRow candidate={candidate} duplicate={@decision.seen}/>
+          }
+        </ul>
+      }
+      <div class="row"><button class="end" on.click={on.close()}>"Cancel"</button></div>
+    </div>
+  </FormDialog>
+}
+
+view CandidateRow(candidate: Candidate, duplicate: calls.Seen<rulings.Basis>) {
+  live main = candidate.basis
+  live decision = calls.deciding_on(@main)
+
+  <li>
+    <div>
+      <b lang={language_of(@main.headline)}>"{@main.headline} "</b>
+      <StageBadge stage={candidate.stage}/>
+      <p class="typed">{@main.problem}</p>
+      <small>
+        if candidate.would_add.is_empty() {
+          "Joining adds nothing to its list."
+        } else {
+          "Joining adds {candidate.would_add.join("; ")}."
+        }
+      </small>
+    </div>
+    <button
+      class="small"
+      on.click={
+        await Server.duplicates.join(duplicate, @decision.seen)
+        router.push("/complaints/{@main.number}")
+      }
+    >
+      <Icon name={icons.merge}/>"Join to #{@main.number}"
+    </button>
+  </li>
+}
+
+pub view JoinedNotice(number: Int, join: Join, may_separate: Bool) {
+  fn separate() {
+    detail =
+      "#{join.number} keeps the appearances that it gained. Remove any that don't belong there."
+    if await dialog.confirm(
+      "Separate this from #{join.number}?",
+      detail: detail,
+      accept: "Separate",
+    ) {
+      await Server.duplicates.separate(number, join.number)
+    }
+  }
+
+  <div class="alert notice">
+    <p>
+      "This is a duplicate. It's being dealt with as "
+      <a href="/complaints/{join.main_number}">"complaint #{join.main_number}"</a>
+      ". "
+      <StageBadge stage={join.stage}/>
+    </p>
+    if may_separate {
+      <button class="small" on.click={await separate()}>"Separate it"</button>
+    }
+  </div>
+}

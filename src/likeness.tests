@@ -1,0 +1,19 @@
+import ./complaint { complaint_with, ran }
+
+fn likeness(first: Str, second: Str) -> Int {
+  percent_shared(headline_words(first), headline_words(second))
+}
+
+test "headlines are alike by the words that matter" {
+  expect likeness("फल्गु पुल पर 120 करोड़ खर्च, जांच होगी", "फल्गु पुल की जांच") == 100
+  expect likeness("Bridge cost doubles", "BRIDGE: cost of steel up") == 66
+  expect likeness("गया में बारिश की आशंका", "पटना में छात्रों की रैली") == 0
+  expect likeness("?", "?") == 0
+}
+
+test "a search goes by all its words, or by a number" {
+  var complaint = complaint_with([ran("gaya", 1)])
+  complaint.report.headline = "पुल पर 120 करोड़ खर्च"
+  expect matches(7, complaint, each("", "खर्च पुल", "wrong पुल", " #7", "120"))
+  expect not matches(7, complaint, each("पुल सड़क", "#120", "#", "पाल"))
+}
