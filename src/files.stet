@@ -32,6 +32,7 @@ pub data ComplaintFile {
   letter: Letter,
   duplicates: List<Letter>,
   joined_to: Join?,
+  reason_not_upheld: Text?,
   basis: Basis,
   wordings: List<ListedWording>,
   editions: List<EditionLine>,
@@ -53,6 +54,7 @@ export query open(user: User, db: State, number: Int) -> ComplaintFile {
     letter: letter(db, viewer, number),
     duplicates: db.duplicates_of(number).map(it => letter(db, viewer, it)),
     joined_to: joined_to(db, complaint),
+    reason_not_upheld: if complaint.handling is :dismissed(reason) { reason } else { none },
     basis: rulings.basis(db, number, complaint),
     wordings: wordings(db, complaint),
     editions: ledger.lines(db, viewer, complaint),

@@ -14,6 +14,8 @@ pub type Deed =
   | joined_to(main: Int)
   | took_in(duplicate: Int)
   | separated(duplicate: Int, main: Int)
+  | dismissed(reason: Passage)
+  | reopened
 
 pub data Event { by: Text, at: Moment, deed: Deed }
 
@@ -41,12 +43,14 @@ fn sentence(db: State, deed: Deed) -> Text {
     :joined_to(main) => "joined this to #{main}"
     :took_in(duplicate) => "joined #{duplicate} to this"
     :separated(duplicate, main) => "separated #{duplicate} from #{main}"
+    :dismissed(_) => "didn't uphold it"
+    :reopened => "reopened it"
   }
 }
 
 fn quote(deed: Deed) -> Text? {
   match deed {
-    :unlisted(_, reason) | :struck_out(_, reason) => reason
+    :unlisted(_, reason) | :struck_out(_, reason) | :dismissed(reason) => reason
     else => none
   }
 }

@@ -78,6 +78,15 @@ pub State is saved_state.Stored {
     kept_joins = tx.keeps_rule("joining a duplicate never lets an edition off", whole_joins)
     proved require kept_joins
 
+    no_late_dismissal = complaints.all_new_values(
+      before.complaints,
+      complaint => complaint.handling is :dismissed(_) and not complaint.wordings.is_empty(),
+      is_late => not is_late,
+    )
+    kept_upheld =
+      tx.keeps_rule("a complaint that has a wording isn't turned down", no_late_dismissal)
+    proved require kept_upheld
+
     is_recorded = complaints.all_changes(before.complaints, (number, _, now) => {
       now is not none and history.count_under(number) > before.history.count_under(number)
     })

@@ -1,4 +1,4 @@
-// An editor rules on a complaint by approving a correction's wording.
+// An editor rules on a complaint by approving a correction's wording, or by turning it down.
 import calls { Seen }
 import unicode
 import server/backend { Staff, Tx }
@@ -49,4 +49,24 @@ export mutation approve(_: Staff, edit db: State, edit tx: Tx, seen: Seen<Basis>
 fn tidy(words: Passage) -> Passage {
   Passage.of(unicode.nfc(unicode.trim(words)))
     else fail calls.invalid("Write up to 2,000 characters here.", field: "words")
+}
+
+export mutation dismiss(_: Staff, edit db: State, edit tx: Tx, seen: Seen<Basis>, reason: Passage) {
+  var complaint = complaint_as_seen(db, tx, seen)
+  if not complaint.wordings.is_empty() {
+    fail calls.invalid("A correction has been approved, so this stays open until it's printed.")
+  }
+
+  complaint.handling = :dismissed(reason)
+  db.save(tx, seen.value.number, complaint, :dismissed(reason))
+}
+
+export mutation reopen(_: Staff, edit db: State, edit tx: Tx, number: Int) {
+  var complaint = access.complaint(db, access.actor(db, tx), number)
+  if complaint.handling is not :dismissed(_) {
+    fail calls.invalid("Only a complaint that wasn't upheld can be reopened.")
+  }
+
+  complaint.handling = :active
+  db.save(tx, number, complaint, :reopened)
 }

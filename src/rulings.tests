@@ -1,7 +1,7 @@
 import test_tabs { css }
 import server/scenarios { becomes_true }
 import ./account { signed_in }
-import ./helpers { approve, file, list, pass_on, ran_in, small_paper }
+import ./helpers { Paper, approve, file, join, list, pass_on, ran_in, small_paper }
 import ./main { play }
 
 with scenarios
@@ -59,4 +59,40 @@ test "an editor who is still typing is told that another has approved a wording"
       and tab.value(wording_field) == "Meera's words"
     expect file(paper.meera, number).wordings.size == 1
   })
+}
+
+test "an editor turns a complaint down, the bureau sees why, and it's reopened" with test_tabs {
+  play(() => {
+    paper = small_paper()
+    number = pass_on(paper.ravi, "Bridge", ran_in(paper.gaya, 3))
+    tab = paper.meera.open_tab("/complaints/1")
+    tab.click("Turn down")
+    tab.type("Why, in words that a bureau can give the reader", "The tender confirms our figure.")
+    tab.click("Mark as not upheld")
+    expect paper.ravi.open_tab("/complaints/1").texts(css(".notice"))
+      == ["Not upheld. The tender confirms our figure."]
+    expect approve(paper.meera, number) fails e and e.message.contains("wasn't upheld")
+    expect paper.ravi.send(Server.rulings.reopen(number)) fails e and e.kind is :forbidden
+
+    tab.click("Reopen it")
+    expect tab.has_text(css(".kicker"), "Awaiting wording")
+    expect paper.meera.send(Server.rulings.reopen(number)) fails e and e.kind is :invalid
+  })
+}
+
+test "a complaint can't be turned down unread, by a bureau, or once it has a wording" {
+  play(() => {
+    paper = small_paper()
+    number = pass_on(paper.ravi, "Bridge", ran_in(paper.gaya, 3))
+    before_the_join = dismissal(paper, number)
+    join(paper.meera, pass_on(paper.sunita, "Bridge", ran_in(paper.patna, 1)), number)
+    expect paper.meera.send(before_the_join) fails e and e.code == "changed_elsewhere"
+    expect paper.ravi.send(dismissal(paper, number)) fails e and e.kind is :forbidden
+    approve(paper.meera, number)
+    expect paper.meera.send(dismissal(paper, number)) fails e and e.message.contains("stays open")
+  })
+}
+
+fn dismissal(paper: Paper, number: Int) -> calls.ExportCall<()> {
+  Server.rulings.dismiss(Seen.of(file(paper.meera, number).basis), "No error.")
 }

@@ -148,6 +148,10 @@ test "joining a duplicate never lets an edition off" {
   expect not may_edit("meera", it => it.handling = :joined(each(1, 7)))
 }
 
+test "a complaint that has a wording isn't turned down" {
+  expect not may_edit("meera", it => it.handling = :dismissed("No error"))
+}
+
 test "no complaint is deleted, or changed without a line of history" {
   expect not is_allowed("meera", db => _ = db.complaints.update(1, it => it.report.problem = "?"))
   expect not is_allowed("meera", db => {

@@ -3,6 +3,7 @@ import icons { Icon }
 import ../../share/days { date_text }
 import ../../src/account
 import ../../src/files { Letter }
+import ./dismissal_view { DismissDialog, DismissedNotice }
 import ./history_view { History }
 import ./joining_view { DuplicateHint, JoinDialog, JoinedNotice }
 import ./ledger_view { Ledger }
@@ -16,6 +17,7 @@ view ComplaintScreen(number: Int) at "/complaints/{number}" in Shell {
   live headline = @file.letter.headline
   live me = await Server.account.me()
   var is_joining = false
+  var is_dismissing = false
 
   <title>"#{number} {@headline}"</title>
   <header>
@@ -25,19 +27,27 @@ view ComplaintScreen(number: Int) at "/complaints/{number}" in Shell {
     </hgroup>
     if @file.may_rule {
       <button on.click={@is_joining = true}><Icon name={icons.merge}/>"Join to another"</button>
+      if @file.wordings.is_empty() {
+        <button on.click={@is_dismissing = true}><Icon name={icons.ban}/>"Turn down"</button>
+      }
     }
   </header>
   if @file.joined_to is some(join) {
     <JoinedNotice number={number} join={join} may_separate={@me.is_editor}/>
+  } else if @file.reason_not_upheld is some(reason) {
+    <DismissedNotice number={number} reason={reason} may_reopen={@me.is_editor}/>
   } else if @file.may_rule and @file.stage is :awaiting_wording {
     <DuplicateHint number={number} on.compare={@is_joining = true}/>
   }
   if @is_joining {
     <JoinDialog file={@file} on.close={@is_joining = false}/>
   }
+  if @is_dismissing {
+    <DismissDialog file={@file} on.close={@is_dismissing = false}/>
+  }
   <div class="with-sidebar">
     <div class="stack">
-      if @file.stage is not :joined { <WordingSection file={@file}/> }
+      if @file.stage is not (:joined | :not_upheld) { <WordingSection file={@file}/> }
       <Ledger file={@file}/>
     </div>
     <aside class="stack">
