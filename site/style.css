@@ -47,6 +47,9 @@ h1, h2, h3 { line-height: 1.35; overflow-wrap: anywhere }
 .form-dialog:has(.candidates, .page-entries) { width: 46rem }
 .letter { display: grid; gap: .375rem; padding: .875rem 1rem; border-radius: var(--radius); background: var(--muted) }
 .letter .reader { font-weight: 600; overflow-wrap: anywhere }
+.note-form { gap: .5rem; margin-bottom: .5rem }
+.note-form textarea { min-height: 2.5rem }
+.note-form button { justify-self: end }
 .history { margin: 0; padding: 0; list-style: none }
 .history li { position: relative; margin: 0 0 0 .25rem; padding: 0 0 1rem 1rem; border-left: 1px solid var(--border) }
 .history li::before { content: ""; position: absolute; top: .45rem; left: -4px; width: 7px; height: 7px; border-radius: 50%; background: var(--muted-foreground) }

@@ -50,6 +50,12 @@ pub fn active_complaint(db: State, viewer: Viewer, number: Int) -> Complaint {
   }
 }
 
+pub fn complaint_to_amend(db: State, viewer: Viewer, number: Int) -> Complaint {
+  saved = complaint(db, viewer, number)
+  if viewer.is_editor or viewer.bureau_id == saved.report.bureau_id { return saved }
+  fail calls.forbidden("Only the bureau that took this complaint, or an editor, can amend it.")
+}
+
 pub fn Viewer.runs(self, edition: Edition) -> Bool { @bureau_id == edition.bureau_id }
 
 pub fn Viewer.may_strike_out(self, edition: Edition) -> Bool { @is_editor or @runs(edition) }

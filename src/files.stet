@@ -3,18 +3,19 @@ import time { Date }
 import server/backend { User }
 import ./access { Viewer }
 import ./account
-import ./complaint { Complaint, Stage }
+import ./complaint { Complaint, Headline, Passage, Stage }
 import ./history { Entry }
 import ./intake { ReaderDetails }
 import ./ledger { EditionLine }
 import ./rulings { Basis }
 import ./state { State }
 
-// What one reader said. `reader` is none if this viewer may not know who that was.
+// What one reader said. `reader` is none if this viewer may not know who that was,
+// and then they may not amend it either.
 pub data Letter {
   key number: Int,
-  headline: Text,
-  problem: Text,
+  headline: Headline,
+  problem: Passage,
   source: Text,
   received_on: Date,
   reader: ReaderDetails?,

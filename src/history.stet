@@ -16,6 +16,8 @@ pub type Deed =
   | separated(duplicate: Int, main: Int)
   | dismissed(reason: Passage)
   | reopened
+  | amended
+  | noted(Passage)
 
 pub data Event { by: Text, at: Moment, deed: Deed }
 
@@ -45,12 +47,15 @@ fn sentence(db: State, deed: Deed) -> Text {
     :separated(duplicate, main) => "separated #{duplicate} from #{main}"
     :dismissed(_) => "didn't uphold it"
     :reopened => "reopened it"
+    :amended => "amended its details"
+    :noted(_) => "added a note"
   }
 }
 
 fn quote(deed: Deed) -> Text? {
   match deed {
     :unlisted(_, reason) | :struck_out(_, reason) | :dismissed(reason) => reason
+    :noted(note) => note
     else => none
   }
 }

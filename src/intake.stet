@@ -1,5 +1,5 @@
-// Taking a reader's complaint.
-import calls
+// Taking a reader's complaint, and what any bureau may add to it later.
+import calls { Edit }
 import time { Date }
 import server/backend { Tx, User }
 import server/private_rows { Private }
@@ -47,6 +47,33 @@ export mutation pass_on(edit db: State, edit tx: Tx, details: Details, seen: App
   db.readers.insert(number, reader.saved_for(report))
   db.log(tx, number, :passed_on(seen))
   number
+}
+
+export mutation amend(edit db: State, edit tx: Tx, number: Int, change: Edit<Details>) -> Details {
+  viewer = access.actor(db, tx)
+  var complaint = access.complaint_to_amend(db, viewer, number)
+  stored = db.stored_reader(number)
+  reader = access.reader(viewer, stored) else panic("whoever may amend it may see its reader")
+  Report { headline, problem, .. } = copy complaint.report
+  saved = Details { headline, problem, reader: ReaderDetails(reader) }
+  details = change.over(saved)
+  if details == saved { return details }
+
+  complaint.report = Report {
+    ..complaint.report,
+    headline: details.headline,
+    problem: details.problem,
+  }
+
+  db.readers.put(number, details.reader.saved_for(complaint.report))
+  db.save(tx, number, complaint, :amended)
+  details
+}
+
+// A note goes in the history, where every bureau can read it.
+export mutation add_note(edit db: State, edit tx: Tx, number: Int, note: Passage) {
+  _ = access.complaint(db, access.actor(db, tx), number)
+  db.log(tx, number, :noted(note))
 }
 
 pub fn check_appearance(db: State, appearance: Appearance, today: Date) {

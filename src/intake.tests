@@ -25,7 +25,7 @@ test "a bureau passes on a complaint in Hindi, after fixing its date" with test_
     tab.click("Pass it on")
     expect tab.address() == "/complaints/1" and tab.is_visible("Awaiting wording")
     expect tab.texts(css("h1[lang=hi]")) == ["पुल पर 120 करोड़ खर्च"]
-    expect tab.texts(css(".letter")) == ["लागत 12 करोड़ है। आशा देवी Magadh bureau, 1 Mar 2027"]
+    expect tab.texts(css(".letter")) == ["लागत 12 करोड़ है। आशा देवी Magadh bureau, 1 Mar 2027 Amend"]
     expect tab.texts(css(".history li"))
       == ["Ravi passed it on. The reader saw it in Nawada, page 3, 27 Feb 2027. 1 Mar 2027, 14:30"]
 
@@ -66,5 +66,28 @@ test "a visitor, or someone with no bureau, can't read a complaint or make one" 
     expect file(anonymous(), number) fails e and e.kind is :signed_out
     expect file(newcomer, number) fails e and e.message.contains("aren't posted to a bureau")
     expect pass_on(newcomer, "Exam", ran_in(paper.gaya, 3)) fails e and e.kind is :forbidden
+  })
+}
+
+test "the bureau that took a complaint amends it, and any bureau adds a note" with test_tabs {
+  play(() => {
+    paper = small_paper()
+    number = pass_on(paper.ravi, "Brigde", ran_in(paper.gaya, 3))
+    (ravi, sunita) = (paper.ravi.open_tab("/complaints/1"), paper.sunita.open_tab("/complaints/1"))
+    ravi.click("Amend #1")
+    ravi.type("Headline, as printed", "Bridge")
+    ravi.type("Phone or address", "98350 54321")
+    ravi.click("Save")
+    expect ravi.texts(css("h1, .reader")) == ["Bridge", "Asha, 98350 54321"]
+
+    sunita.type("Note", "We ran it too.")
+    sunita.click("Add note")
+    expect sunita.texts(css(".history p"))[..2]
+      == ["Sunita added a note.", "Ravi amended its details."]
+    expect sunita.is_visible("We ran it too.") and not sunita.received_text().contains("98350")
+
+    stale = Server.intake.amend(number, Edit.of(details("Brigde"), details("Tunnel")))
+    expect paper.sunita.send(stale) fails e and e.kind is :forbidden
+    expect paper.meera.send(stale) fails e and e.code == "changed_elsewhere"
   })
 }

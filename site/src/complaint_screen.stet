@@ -1,12 +1,12 @@
 // One complaint's file.
 import icons { Icon }
-import ../../share/days { date_text }
 import ../../src/account
-import ../../src/files { Letter }
+import ../../src/files
 import ./dismissal_view { DismissDialog, DismissedNotice }
 import ./history_view { History }
 import ./joining_view { DuplicateHint, JoinDialog, JoinedNotice }
 import ./ledger_view { Ledger }
+import ./letters_view { Letters }
 import ./parts { StageBadge }
 import ./shell { Shell }
 import ./wording_view { WordingSection }
@@ -51,31 +51,8 @@ view ComplaintScreen(number: Int) at "/complaints/{number}" in Shell {
       <Ledger file={@file}/>
     </div>
     <aside class="stack">
-      <section class="stack" aria-label="What readers said">
-        <h2>"What readers said"</h2>
-        <LetterCard letter={@file.letter}/>
-        for letter in @file.duplicates { <LetterCard letter={letter} is_duplicate={true}/> }
-      </section>
+      <Letters file={@file}/>
       <History file={@file}/>
     </aside>
   </div>
-}
-
-view LetterCard(letter: Letter, is_duplicate: Bool = false) {
-  <article class="letter">
-    <p class="typed" lang={language_of(letter.problem)}>{letter.problem}</p>
-    if letter.reader is some(reader) {
-      given = [copy reader.name, copy reader.contact].filter(it => not it.is_blank())
-      <p class="reader">
-        {if given.is_empty() { "No name given" } else { given.join(", ") }}
-      </p>
-    }
-    <small class="muted">
-      "{letter.source}, {date_text(letter.received_on)}"
-      if is_duplicate {
-        ", as "
-        <a href="/complaints/{letter.number}">"#{letter.number}"</a>
-      }
-    </small>
-  </article>
 }
