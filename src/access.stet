@@ -3,7 +3,7 @@
 import calls
 import server/backend { Tx, User }
 import server/private_rows { Private }
-import ./complaint { Complaint, Reader }
+import ./complaint { Complaint, Reader, Stage }
 import ./paper { Bureau, Edition }
 import ./roles { Role }
 import ./state { State }
@@ -38,6 +38,11 @@ pub fn edition(db: State, id: Str) -> Edition {
 // Every viewer may see every complaint, since another bureau's may be about the same story.
 pub fn complaint(db: State, _viewer: Viewer, number: Int) -> Complaint {
   db.complaints.get(number) else fail calls.not_found("There's no complaint #{number}.")
+}
+
+// Oldest first.
+pub fn numbers_at(db: State, _viewer: Viewer, stage: Stage) -> List<Int> {
+  db.complaints.all_with_key(it => it.stage, Int(stage)).keys()
 }
 
 // For a change that only makes sense while the complaint is being dealt with under its own number.

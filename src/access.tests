@@ -51,8 +51,7 @@ const only_for_admins = """
   /_calls/people/set_disabled /_calls/people/post
   """
 
-const open_to_all =
-  "/_calls/account/* /_calls/reset/* /_calls/session /_calls/sign_out /_calls/live"
+const open_to_all = "/_calls/account/* /_calls/desk/mine /_calls/reset/* /_calls/session /_calls/sign_out /_calls/live"
 
 const open_to_bureaus = "/_calls/intake/* /_calls/files/* /_calls/printings/*"
 

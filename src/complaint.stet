@@ -63,6 +63,8 @@ pub fn Complaint.ran_in(self, edition_id: Str) -> Bool {
 
 // The ids of the affected editions, each once.
 pub fn Complaint.editions(self) -> List<Text> {
+  claim every appearance in @appearances { result.has(appearance.edition_id) }
+
   var ids = List<Text>()
   for appearance in @appearances {
     if not ids.has(appearance.edition_id) { ids.push(appearance.edition_id) }

@@ -98,3 +98,30 @@ pub fn standings(paper: Paper, number: Int) -> List<Text> {
 pub fn file(client: TestClient, number: Int) -> ComplaintFile {
   client.send(Server.files.open(number))
 }
+
+// 1. Bridge: Gaya has buried it, Nawada owes it, and Patna has corrected it.
+// 2. Exam: Gaya owes it for two days' papers, and Patna printed the first of two wordings.
+// 3. Rally: resolved.
+// 4. Rally size: joined to 3.
+// 5. Flood: awaiting wording.
+pub fn busy_paper() -> Paper {
+  paper = small_paper()
+  Paper { meera, ravi, sunita, gaya, nawada, patna, .. } = paper
+  bridge = bridge_story(paper)
+  record(ravi, bridge, gaya, 9)
+  record(sunita, bridge, patna, 1)
+
+  exam = pass_on(sunita, "Exam", ran_in(patna, 4, february(25)))
+  for day in [20, 21] { list(meera, exam, ran_in(gaya, 2, february(day))) }
+  approve(meera, exam, "First")
+  record(sunita, exam, patna, 4)
+  approve(meera, exam, "Second")
+
+  rally = pass_on(sunita, "Rally", ran_in(patna, 1))
+  join(meera, pass_on(ravi, "Rally size", ran_in(patna, 1)), rally)
+  approve(meera, rally)
+  record(sunita, rally, patna, 2)
+
+  _ = pass_on(meera, "Flood", ran_in(nawada, 1))
+  paper
+}

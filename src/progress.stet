@@ -63,6 +63,19 @@ pub fn Complaint.standing(self, edition_id: Str) -> Standing {
   if attempts.any(printing => @has_current_words(printing)) { :buried } else { :old_wording }
 }
 
+// The ids of the editions that have been asked to print the correction, and still owe it.
+pub fn Complaint.debtors(self) -> List<Text> {
+  // No edition is forgotten, and none is chased for a correction that it has carried.
+  claim every id: Text {
+    result.has(id)
+      == (@is_due()
+        and any error in @appearances { error.edition_id == id and not @has_carried(error) })
+  }
+
+  if not @is_due() { return [] }
+  @editions().filter(id => @standing(id) is not :corrected)
+}
+
 pub fn Complaint.verdict(self, printing: Printing) -> Verdict {
   errors = @appearances.filter(error => printing.follows(error))
   if errors.is_empty() { return :too_early }

@@ -38,10 +38,16 @@ pub type State {
 
 pub State is store.Tables
 
-pub data ComplaintIndexes { joined_to: store.Index<Int> }
+pub data ComplaintIndexes {
+  stage: store.Index<Int>,
+  source: store.Index<Text>,
+  joined_to: store.Index<Int>,
+}
 
 pub ComplaintIndexes is store.Indexes<Int, Complaint> {
   fn add_keys(edit self, _number: Int, complaint: Complaint) {
+    @stage.add(Int(complaint.stage()))
+    if complaint.report.bureau_id is some(id) { @source.add(id) }
     if complaint.handling is :joined(main) { @joined_to.add(main) }
   }
 }

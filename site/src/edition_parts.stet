@@ -7,7 +7,7 @@ import ../../src/ledger { EditionLine }
 import ./printing_dialogs { RecordDialog }
 import ./words { allowed_pages_text }
 
-table standing_look(standing: Standing) -> (Str, Literal) {
+pub table standing_look(standing: Standing) -> (Str, Literal) {
   :owed        => ("Owed", "danger")
   :old_wording => ("Old wording", "danger")
   :buried      => ("Buried", "warning")

@@ -15,6 +15,12 @@ pub fn allowed_pages_text(last_page: Page, corrections_page: Page?) -> Text {
   front
 }
 
+pub table days_ago_text(days: Int) -> Text {
+  0    => "today"
+  1    => "yesterday"
+  else => "{days} days ago"
+}
+
 pub table stage_title(stage: Stage) -> Str {
   :awaiting_wording => "Awaiting wording"
   :being_corrected  => "Being corrected"

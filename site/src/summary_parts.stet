@@ -1,0 +1,55 @@
+// The pieces of a complaint's row in a list.
+import time { Date }
+import ../../src/summaries { Summary }
+import ./edition_parts { standing_look }
+import ./parts { StageBadge }
+import ./words { days_ago_text, language_of }
+
+pub view SummaryTitle(summary: Summary, today: Date) {
+  <div class="two-lines summary-title">
+    <a href="/complaints/{summary.number}" lang={language_of(summary.headline)}>
+      {summary.headline}
+    </a>
+    <small>
+      "#{summary.number} · {summary.source} · {days_ago_text(time.days_between(summary.received_on, today))}"
+    </small>
+  </div>
+}
+
+// How the complaint has turned out so far. A duplicate shares the outcome of the one that it
+// joined.
+pub view Outcome(summary: Summary) {
+  <p class="row">
+    if summary.main is some((number, stage)) {
+      <StageBadge stage={stage}/>
+      <small class="muted">"as #{number}"</small>
+    } else {
+      <StageBadge stage={summary.stage}/>
+    }
+  </p>
+}
+
+pub view Progress(summary: Summary) {
+  live corrected = summary.edition_count - summary.debtors.size
+
+  <p class="progress">
+    <progress
+      aria-label="Editions corrected"
+      value="{@corrected}"
+      max="{summary.edition_count}"
+    ></progress>
+    <small>"{@corrected} of {summary.edition_count}"</small>
+  </p>
+}
+
+pub view Debtors(summary: Summary) {
+  <p class="chips">
+    for debtor in summary.debtors {
+      (title, tone) = standing_look(debtor.standing)
+      <span class="badge {tone}">
+        {debtor.name}
+        if debtor.standing is not :owed { ": {title.lower_ascii()}" }
+      </span>
+    }
+  </p>
+}

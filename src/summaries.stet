@@ -1,0 +1,41 @@
+// A complaint in brief, as it's shown in a list.
+import fields
+import time { Date }
+import ./complaint { Stage, Standing }
+import ./state { State }
+
+pub data Debtor { key name: Text, standing: Standing }
+
+// `debtors` are the editions that have been asked to print the correction and still owe it.
+pub data Summary {
+  key number: Int,
+  headline: Text,
+  source: Text,
+  received_on: Date,
+  stage: Stage,
+  edition_count: Int,
+  debtors: List<Debtor>,
+
+  // For a duplicate, the number and the stage of the complaint that it's being dealt with as.
+  main: (Int, Stage)?,
+}
+
+pub Summary is fields.Fields
+
+pub fn summary(db: State, number: Int) -> Summary {
+  complaint = db.complaint(number)
+  main = db.main_of(number)
+  debtors = complaint.debtors()
+    .map(id => Debtor { name: db.edition(id).name, standing: complaint.standing(id) })
+
+  Summary {
+    number,
+    headline: complaint.report.headline,
+    source: db.source_name(complaint.report),
+    received_on: complaint.report.received_on,
+    stage: complaint.stage(),
+    edition_count: complaint.editions().size,
+    debtors: debtors.sorted_by(debtor => debtor.name[..]),
+    main: if main == number { none } else { (main, db.complaint(main).stage()) },
+  }
+}
