@@ -96,8 +96,8 @@ h1, h2, h3 { line-height: 1.35; overflow-wrap: anywhere }
 .summaries { margin: 0; padding: 0; border-top: 2px solid var(--foreground); list-style: none }
 .summaries > li { display: flex; flex-wrap: wrap; gap: .5rem 1rem; align-items: start; margin: 0; padding-block: .875rem; border-bottom: 1px solid var(--border) }
 .summary-title { flex: 1 1 16rem; gap: .125rem }
-.summary-title a, .job h3 a { color: inherit; font: bold 1.1rem / 1.4 var(--font-heading); text-decoration: none; overflow-wrap: anywhere }
-.summary-title a:hover, .job h3 a:hover { color: var(--primary-text); text-decoration: underline }
+.headline { color: inherit; font: bold 1.1rem / 1.4 var(--font-heading); text-decoration: none; overflow-wrap: anywhere }
+.headline:hover { color: var(--primary-text); text-decoration: underline }
 .chips { display: flex; flex-basis: 100%; flex-wrap: wrap; gap: .375rem }
 .progress { display: flex; gap: .5rem; align-items: center; white-space: nowrap }
 .progress progress { width: 5rem }

@@ -11,6 +11,7 @@ import ./intake
 import ./likeness
 import ./people
 import ./printings
+import ./register
 import ./reset
 import ./rulings
 import ./setup
@@ -34,6 +35,7 @@ pub fn add(edit router: backend.Router) {
   likeness.add_routes(edit router)
   people.add_routes(edit router)
   printings.add_routes(edit router)
+  register.add_routes(edit router)
   reset.add_routes(edit router)
   rulings.add_routes(edit router)
   setup.add_routes(edit router)

@@ -7,6 +7,7 @@ import ./complaint_screen
 import ./desk_screen
 import ./intake_screen
 import ./people_screen
+import ./register_screen
 import ./reset_screens
 import ./setup_screen
 import ./sign_in { SignInForm }

@@ -3,9 +3,8 @@ import time { Date }
 import ../../share/days { date_text }
 import ../../src/desk { BureauDesk, Job }
 import ./edition_parts { RecordButton, Requirement, StandingBadge }
-import ./summary_parts { Outcome, SummaryTitle }
+import ./summary_parts { HeadlineLink, Outcome, SummaryTitle }
 import ./wording_view { Clipping }
-import ./words { language_of }
 
 pub view BureauWork(desk: BureauDesk, today: Date) {
   live owed = desk.jobs.sum(job => job.lines.size)
@@ -39,7 +38,7 @@ pub view BureauWork(desk: BureauDesk, today: Date) {
 view JobCard(job: Job) {
   <article class="job">
     <h3>
-      <a href="/complaints/{job.number}" lang={language_of(job.headline)}>{job.headline}</a>
+      <HeadlineLink number={job.number} headline={job.headline}/>
       <small class="muted">" #{job.number}"</small>
     </h3>
     if job.wordings.last() is some(wording) { <Clipping wording={wording}/> }

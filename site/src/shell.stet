@@ -20,6 +20,11 @@ pub view Shell(children: view()) in Layout {
       <a class="brand" href="/"><Icon name={icons.newspaper}/>"Corrections Desk"</a>
       <nav>
         <a href="/" aria-current={current_if("")}><Icon name={icons.inbox}/>"Desk"</a>
+        if @me.is_editor or @me.bureau is not none {
+          <a href="/complaints" aria-current={current_if("complaints")}>
+            <Icon name={icons.files}/>"Complaints"
+          </a>
+        }
         if @me.is_editor {
           <a href="/bureaus" aria-current={current_if("bureaus")}>
             <Icon name={icons.map_pin}/>"Bureaus"

@@ -5,11 +5,13 @@ import ./edition_parts { standing_look }
 import ./parts { StageBadge }
 import ./words { days_ago_text, language_of }
 
+pub view HeadlineLink(number: Int, headline: Str) {
+  <a class="headline" href="/complaints/{number}" lang={language_of(headline)}>{headline}</a>
+}
+
 pub view SummaryTitle(summary: Summary, today: Date) {
   <div class="two-lines summary-title">
-    <a href="/complaints/{summary.number}" lang={language_of(summary.headline)}>
-      {summary.headline}
-    </a>
+    <HeadlineLink number={summary.number} headline={summary.headline}/>
     <small>
       "#{summary.number} · {summary.source} · {days_ago_text(time.days_between(summary.received_on, today))}"
     </small>

@@ -1,0 +1,34 @@
+import test_tabs { css }
+import server/scenarios { wait }
+import ./helpers { busy_paper, pass_on, ran_in, small_paper }
+import ./main { play }
+
+with scenarios
+
+test "the register lists every complaint, newest first, and can be narrowed" with test_tabs {
+  play(() => {
+    tab = busy_paper().sunita.open_tab("/complaints")
+    expect tab.texts(css("tbody tr")) == [
+      "Flood #5 Awaiting wording Standards desk 1 Mar 2027",
+      "Rally size #4 Resolved as #3 Magadh bureau 1 Mar 2027",
+      "Rally #3 Resolved 1 of 1 Capital bureau 1 Mar 2027",
+      "Exam #2 Being corrected 0 of 2 Capital bureau 1 Mar 2027",
+      "Bridge #1 Being corrected 1 of 3 Magadh bureau 1 Mar 2027",
+    ]
+
+    tab.type(css("input[type=search]"), "rally")
+    wait(1s)
+    expect tab.texts(css("tbody a")) == ["Rally size", "Rally"]
+    tab.visit("/complaints?filter=stage:being_corrected,stage:awaiting_wording&sort=number")
+    expect tab.texts(css("tbody a")) == ["Bridge", "Exam", "Flood"]
+  })
+}
+
+test "the second page starts where the first one ends" {
+  play(() => {
+    paper = small_paper()
+    for i in 1..=12 { _ = pass_on(paper.ravi, "Story {i}", ran_in(paper.gaya, 1)) }
+    second = paper.ravi.send(Server.register.list(Query { page: 2, page_size: 10 }))
+    expect second.total == 12 and second.rows.map(it => it.number) == [2, 1]
+  })
+}
