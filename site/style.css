@@ -101,6 +101,9 @@ h1, h2, h3 { line-height: 1.35; overflow-wrap: anywhere }
 .chips { display: flex; flex-basis: 100%; flex-wrap: wrap; gap: .375rem }
 .progress { display: flex; gap: .5rem; align-items: center; white-space: nowrap }
 .progress progress { width: 5rem }
+.debts { display: grid; gap: .375rem; padding-block: .25rem }
+.debts p { display: grid; grid-template-columns: 6.5rem 1fr; align-items: baseline; justify-items: start }
+td .headline { font-size: 1rem }
 .job { display: grid; gap: .5rem; margin-block: .5rem 1rem }
 .job .ledger { border-top: 0 }
 .job .ledger > li { align-items: center; padding-block: .625rem }

@@ -4,6 +4,7 @@ import server/http
 import ./account
 import ./account_mail
 import ./appearances
+import ./board
 import ./desk
 import ./duplicates
 import ./files
@@ -28,6 +29,7 @@ pub fn config() -> http.Config {
 pub fn add(edit router: backend.Router) {
   account.add_routes(edit router)
   appearances.add_routes(edit router)
+  board.add_routes(edit router)
   desk.add_routes(edit router)
   duplicates.add_routes(edit router)
   files.add_routes(edit router)

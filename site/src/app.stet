@@ -3,6 +3,7 @@ import calls { CallError }
 import site
 import ./layout { Doorway }
 import ./account_screen
+import ./board_screen
 import ./complaint_screen
 import ./desk_screen
 import ./intake_screen

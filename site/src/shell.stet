@@ -24,6 +24,9 @@ pub view Shell(children: view()) in Layout {
           <a href="/complaints" aria-current={current_if("complaints")}>
             <Icon name={icons.files}/>"Complaints"
           </a>
+          <a href="/editions" aria-current={current_if("editions")}>
+            <Icon name={icons.list_checks}/>"Editions"
+          </a>
         }
         if @me.is_editor {
           <a href="/bureaus" aria-current={current_if("bureaus")}>
