@@ -10,16 +10,19 @@
   --radius: 6px;
 }
 
-h1, h2, h3 { line-height: 1.35; overflow-wrap: anywhere }
+/* Devanagari needs tall lines, and any letter spacing breaks the stroke that joins a word. */
+h1, h2, h3 { line-height: 1.35; letter-spacing: normal; overflow-wrap: anywhere }
+:is(.ledger, .letter, .history, .summaries, .debts, form, td) :is(p, h3) { margin: 0 }
 .two-lines { display: grid; text-align: start; line-height: 1.35 }
 .two-lines > small { color: var(--muted-foreground); font-weight: normal }
 
 /* The frame */
 .shell > header { border-bottom: 3px double var(--foreground) }
-.brand { font-family: var(--font-heading); font-size: 1.2rem }
-.doorway { padding-top: 10vh }
+.brand { font-family: var(--font-heading); font-size: 1.2rem; white-space: nowrap }
+.doorway { display: grid; gap: 1.5rem; max-width: 30rem; margin-inline: auto; padding: 10vh 1rem 2rem }
+.doorway .sign-in { max-width: none }
 .masthead { padding-block: .75rem; border-block: 3px double var(--foreground); text-align: center }
-.masthead p { font: bold clamp(2rem, 8vw, 3rem) / 1.2 var(--font-heading) }
+.masthead p { margin: 0 0 .25rem; font: bold clamp(2rem, 8vw, 3rem) / 1.2 var(--font-heading) }
 .masthead small { letter-spacing: .2em; text-transform: uppercase }
 
 /* Cards and dialogs */
@@ -33,44 +36,52 @@ h1, h2, h3 { line-height: 1.35; overflow-wrap: anywhere }
 /* Forms */
 .intake { max-width: 46rem }
 .intake h2:not(:first-child) { padding-top: 1rem; border-top: 1px solid var(--border) }
+.date-field { max-width: 14rem }
 .field-row { display: flex; flex-wrap: wrap; gap: 1rem; align-items: start }
 .field-row > * { flex: 1 1 9rem; min-width: 0 }
 
 /* A complaint's file */
-.with-sidebar { display: grid; gap: 2rem 2.5rem; align-items: start }
+.with-sidebar { display: grid; margin-top: 2rem; gap: 2rem 2.5rem; align-items: start }
+.with-sidebar form { max-width: none }
 .with-sidebar > * { --gap: 2rem; min-width: 0 }
 .with-sidebar section { --gap: .75rem }
 @media (min-width: 62rem) { .with-sidebar { grid-template-columns: 1fr 20rem } }
 .typed { white-space: pre-line; overflow-wrap: anywhere; line-height: 1.6 }
 .notice { display: flex; flex-wrap: wrap; gap: .5rem 1rem; align-items: center }
-.notice > p { flex: 1 1 16rem; overflow-wrap: anywhere }
+.notice > p { flex: 1 1 16rem; max-width: none; overflow-wrap: anywhere }
 .form-dialog:has(.candidates, .page-entries) { width: 46rem }
-.letter { display: grid; gap: .375rem; padding: .875rem 1rem; border-radius: var(--radius); background: var(--muted) }
-.letter .reader { font-weight: 600; overflow-wrap: anywhere }
+.letter { display: grid; max-width: none; gap: .375rem; padding: .875rem 1rem; border-radius: var(--radius); background: var(--muted) }
+.letter .reader { font-weight: 500; overflow-wrap: anywhere }
 .note-form { gap: .5rem; margin-bottom: .5rem }
 .note-form textarea { min-height: 2.5rem }
 .note-form button { justify-self: end }
 .history { margin: 0; padding: 0; list-style: none }
 .history li { position: relative; margin: 0 0 0 .25rem; padding: 0 0 1rem 1rem; border-left: 1px solid var(--border) }
 .history li::before { content: ""; position: absolute; top: .45rem; left: -4px; width: 7px; height: 7px; border-radius: 50%; background: var(--muted-foreground) }
+.history li:last-child { padding-bottom: 0 }
 .history blockquote { margin: .25rem 0 }
 
 /* Where a story ran */
 .ledger { margin: 0; padding: 0; border-top: 2px solid var(--foreground); list-style: none }
 .ledger > li { display: flex; flex-wrap: wrap; gap: .5rem 1rem; align-items: start; margin: 0; padding-block: .875rem; border-bottom: 1px solid var(--border) }
-.ledger > li > :first-child { width: 9rem }
+.ledger > li > :first-child { width: 9rem; overflow-wrap: anywhere }
 .facts { display: grid; flex: 1 1 18rem; gap: .25rem; min-width: 0 }
 .fact { display: flex; gap: .5rem; align-items: baseline }
 .fact > svg { flex: none; align-self: start; margin-top: .2rem }
 .fact > .link { flex: none; color: var(--muted-foreground); font-size: .85em; font-weight: normal }
 .requirement { font-weight: 600 }
 .outcome { display: flex; flex-direction: column; gap: .5rem; align-items: end; min-width: 7.5rem; margin-inline-start: auto }
-.page-entries { display: grid; gap: .5rem 2rem; grid-template-columns: repeat(auto-fill, minmax(12rem, 1fr)) }
-.page-entries label { grid-template-columns: 1fr 3.5rem; align-items: center }
+@media (max-width: 40rem) {
+  .facts { order: 1; flex-basis: 100% }
+}
+.page-entries { display: grid; gap: .75rem 1rem; grid-template-columns: repeat(auto-fill, minmax(12rem, 1fr)) }
+.page-entries label { display: flex; flex-direction: row-reverse; gap: .625rem; justify-content: flex-end; align-items: center }
+.page-entries input { flex: none; width: 3.5rem; text-align: center }
 
 /* A correction's wording */
 .clipping { margin: 0; padding: 1rem 1.25rem .5rem; border: 1px solid var(--border); border-top: 4px solid var(--foreground); background: var(--card) }
 .clipping blockquote { margin: 0 0 .5rem; padding: 0; border: 0; color: inherit; font: 1.15rem / 1.7 var(--font-heading) }
+.wording-field { min-height: 6rem; font: 1.15rem / 1.7 var(--font-heading) }
 .wording-choice label { align-items: start; font-weight: normal }
 .revisions h3 { margin-block: .75rem .25rem }
 
@@ -102,12 +113,13 @@ h1, h2, h3 { line-height: 1.35; overflow-wrap: anywhere }
 .progress { display: flex; gap: .5rem; align-items: center; white-space: nowrap }
 .progress progress { width: 5rem }
 .debts { display: grid; gap: .375rem; padding-block: .25rem }
-.debts p { display: grid; grid-template-columns: 6.5rem 1fr; align-items: baseline; justify-items: start }
+.debts p { display: grid; gap: .125rem; align-items: baseline; justify-items: start }
+@media (min-width: 40rem) { .debts p { grid-template-columns: 6.5rem 1fr } }
 td .headline { font-size: 1rem }
 .job { display: grid; gap: .5rem; margin-block: .5rem 1rem }
 .job .ledger { border-top: 0 }
 .job .ledger > li { align-items: center; padding-block: .625rem }
-.job .ledger > li > :first-child { width: 13rem }
+.job .ledger > li > :first-child { width: 11rem }
 .job .facts { gap: 0 }
 
 /* Signing in */

@@ -113,6 +113,6 @@ test "an editor is shown a likely duplicate, joins it, and separates it again" w
     expect tab.has_text(css(".notice"), "It's being dealt with as complaint #1.")
     tab.click("Separate it")
     tab.click("Separate")
-    expect tab.has_text(css(".kicker"), "Awaiting wording")
+    expect tab.has_text(css(".stage-line"), "Awaiting wording")
   })
 }

@@ -75,7 +75,7 @@ test "an editor turns a complaint down, the bureau sees why, and it's reopened" 
     expect paper.ravi.send(Server.rulings.reopen(number)) fails e and e.kind is :forbidden
 
     tab.click("Reopen it")
-    expect tab.has_text(css(".kicker"), "Awaiting wording")
+    expect tab.has_text(css(".stage-line"), "Awaiting wording")
     expect paper.meera.send(Server.rulings.reopen(number)) fails e and e.kind is :invalid
   })
 }

@@ -20,7 +20,9 @@ pub view ListAppearancesDialog(file: ComplaintFile, on.close) {
         await on.close()
       }
     >
-      <Field label="Date of the paper" name="date" type="date" value={@first_date} required/>
+      <div class="date-field">
+        <Field label="Date of the paper" name="date" type="date" value={@first_date} required/>
+      </div>
       <p class="muted">"Enter the page for each edition that ran it. Leave the others blank."</p>
       <div class="page-entries">
         for i, edition in @editions else [] {
@@ -68,7 +70,7 @@ pub view UnlistDialog(number: Int, edition_name: Str, error: Appearance, on.clos
     >
       <p>
         "{edition_name} won't owe a correction for page {error.page} of {date_text(error.date)}. "
-        "If nothing else is owed, the complaint will be resolved."
+        "If it's the last correction owed, the complaint will be resolved."
       </p>
       <TextArea label="Why" name="reason" required/>
       <FormButtons submit="Take it off" on.cancel={on.close()}/>

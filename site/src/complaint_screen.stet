@@ -22,7 +22,7 @@ view ComplaintScreen(number: Int) at "/complaints/{number}" in Shell {
   <title>"#{number} {@headline}"</title>
   <header>
     <hgroup>
-      <p class="row kicker">"Complaint #{number}" <StageBadge stage={@file.stage}/></p>
+      <p class="row stage-line">"Complaint #{number}" <StageBadge stage={@file.stage}/></p>
       <h1 lang={language_of(@headline)}>{@headline}</h1>
     </hgroup>
     if @file.may_rule {

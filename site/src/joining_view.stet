@@ -15,7 +15,7 @@ pub view DuplicateHint(number: Int, on.compare) {
 
   likely = (@candidates else []).first_where(it => it.is_likely) else return
 
-  <div class="alert notice">
+  <div class="alert warning notice">
     <p>"This may be a duplicate of #{likely.basis.number}, “{likely.basis.headline}”."</p>
     <button class="small" on.click={on.compare()}>"Compare"</button>
   </div>

@@ -14,8 +14,10 @@ pub view Layout(children: view()) {
 }
 
 // Goes around the screens that need no account.
-pub view Doorway(children: view()) in Layout {
-  <main class="flow narrow doorway">
+pub view VisitorLayout(children: view()) in Layout { <Doorway>children()</Doorway> }
+
+pub view Doorway(children: view()) {
+  <main class="doorway">
     <div class="masthead">
       <p>"Corrections Desk"</p>
       <small>"Correct it where it ran"</small>

@@ -27,8 +27,8 @@ pub view StageBadge(stage: Stage) {
 }
 
 table stage_tone(stage: Stage) -> Literal {
-  :awaiting_wording => "primary"
-  :being_corrected  => "warning"
+  :awaiting_wording => "hue-4"
+  :being_corrected  => "primary"
   :resolved         => "success"
   else              => "neutral"
 }

@@ -53,12 +53,8 @@ view AccountMenu(me: Me) {
   <menus.Menu class="ghost" aria-label="Account">
     view label() {
       <Avatar name={me.name}/>
-      <span class="two-lines wide-only">
-        {me.name}
-        <small>
-          {if me.bureau is some(name) { "{name} bureau" } else { role_title(me.role) }}
-        </small>
-      </span>
+      post = if me.bureau is some(name) { "{name} bureau" } else { role_title(me.role) }
+      <span class="wide-only"><span class="two-lines">{me.name} <small>{post}</small></span></span>
     }
     <menus.MenuLink href="/account">"Change password"</menus.MenuLink>
     <menus.MenuItem on.click={Server.sign_out("/")}>"Sign out"</menus.MenuItem>

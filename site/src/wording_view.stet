@@ -70,6 +70,7 @@ view WordingForm(file: ComplaintFile, on.start, on.close) {
     }
   >
     <TextArea
+      class="wording-field"
       label="Wording, exactly as it should be printed"
       name="words"
       value={@current else ""}
