@@ -37,6 +37,7 @@ The brief is silent on these. Each has the answer that the app gives today.
 - A correction answers only errors from earlier days' papers.
 - A printing that's too far back is still recorded, and shown as buried. The edition owes the correction until it prints it again.
 - A new wording, or a newly listed appearance, reopens a resolved complaint. Going back to earlier words makes their printings count again.
+- A bureau is told the corrections page of tomorrow's paper, since today's has been printed.
 - Moving a corrections page doesn't change the verdict on printings that are already recorded.
 - If an edition moves to another bureau, what it owes goes with it.
 - A joined complaint shares the fate of the one that it joined. Its own wording and printings no longer count, and one that has a wording can't join one that has none.

@@ -35,21 +35,21 @@ const passed_on_shown = 8
 export query mine(user: User, db: State, now: Now) -> Desk {
   var desk = Desk { today: days.date_at(now) }
   viewer = access.viewer(db, user) catch _ { return desk }
-  if viewer.bureau_id is some(id) { desk.bureau = bureau_desk(db, viewer, id) }
+  if viewer.bureau_id is some(id) { desk.bureau = bureau_desk(db, viewer, id, now) }
   if viewer.is_editor { desk.standards = standards_desk(db, viewer) }
   desk
 }
 
-fn bureau_desk(db: State, viewer: Viewer, bureau_id: Str) -> BureauDesk {
+fn bureau_desk(db: State, viewer: Viewer, bureau_id: Str, now: Moment) -> BureauDesk {
   open = access.numbers_at(db, viewer, :being_corrected)
   latest = db.complaints.all_with_key(it => it.source, bureau_id).reversed().limit(passed_on_shown)
   BureauDesk {
-    jobs: open.filter_map(number => job(db, viewer, number)),
+    jobs: open.filter_map(number => job(db, viewer, number, now)),
     passed_on: latest.keys().map(number => summary(db, number)),
   }
 }
 
-fn job(db: State, viewer: Viewer, number: Int) -> Job? {
+fn job(db: State, viewer: Viewer, number: Int, now: Moment) -> Job? {
   complaint = db.complaint(number)
   own = complaint.debtors().filter(id => viewer.runs(db.edition(id)))
   if own.is_empty() { return none }
@@ -57,7 +57,9 @@ fn job(db: State, viewer: Viewer, number: Int) -> Job? {
     number,
     headline: complaint.report.headline,
     wordings: files.wordings(db, complaint),
-    lines: own.map(id => ledger.line(db, viewer, complaint, id)).sorted_by(line => line.name[..]),
+    lines: own
+      .map(id => ledger.line(db, viewer, complaint, id, now))
+      .sorted_by(line => line.name[..]),
   }
 }
 

@@ -116,3 +116,16 @@ test "an editor is shown a likely duplicate, joins it, and separates it again" w
     expect tab.has_text(css(".stage-line"), "Awaiting wording")
   })
 }
+
+test "a duplicate's own printings aren't shown as counting once it's joined" {
+  play(() => {
+    paper = small_paper()
+    (main, duplicate) = (bridge_story(paper), bridge_story(paper))
+    record(paper.ravi, duplicate, paper.gaya, 1)
+    join(paper.meera, duplicate, main)
+    expect standings(paper, main) == ["Gaya owed", "Nawada owed", "Patna owed"]
+    for line in file(paper.ravi, duplicate).editions {
+      expect line.printings.is_empty() and line.last_page is none and not line.may_record
+    }
+  })
+}

@@ -1,6 +1,6 @@
 // A complaint's file, which is all that its screen shows.
 import time { Date }
-import server/backend { User }
+import server/backend { Now, User }
 import ./access { Viewer }
 import ./account
 import ./complaint { Complaint, Headline, Passage, Stage }
@@ -46,7 +46,7 @@ pub data ComplaintFile {
   may_rule: Bool,
 }
 
-export query open(user: User, db: State, number: Int) -> ComplaintFile {
+export query open(user: User, db: State, now: Now, number: Int) -> ComplaintFile {
   viewer = access.viewer(db, user)
   complaint = access.complaint(db, viewer, number)
   ComplaintFile {
@@ -58,7 +58,7 @@ export query open(user: User, db: State, number: Int) -> ComplaintFile {
     reason_not_upheld: if complaint.handling is :dismissed(reason) { reason } else { none },
     basis: rulings.basis(db, number, complaint),
     wordings: wordings(db, complaint),
-    editions: ledger.lines(db, viewer, complaint),
+    editions: ledger.lines(db, viewer, complaint, now),
     history: history.entries(db, number),
     is_due: complaint.is_due(),
     may_rule: viewer.is_editor and complaint.handling is :active,

@@ -1,4 +1,5 @@
 // Where each affected edition stands on a complaint, as it's shown.
+import ../share/days
 import ../share/pages { CorrectionsPage, Page }
 import ./access { Viewer }
 import ./complaint { Appearance, Complaint, Printing, Standing, Verdict }
@@ -14,32 +15,42 @@ pub data EditionLine {
   errors: List<Appearance>,
   printings: List<JudgedPrinting>,
 
-  // The last ordinary page that would settle all that the edition owes. It's none once it has.
+  // The last ordinary page that would settle all that the edition owes. It's none if it owes
+  // nothing.
   last_page: Page?,
+
+  // The page that tomorrow's paper will have, since today's has been printed.
+  next_corrections_page: Page?,
   corrections_page: CorrectionsPage,
   may_record: Bool,
   may_strike_out: Bool,
 }
 
 // The editions that still owe the correction come first.
-pub fn lines(db: State, viewer: Viewer, complaint: Complaint) -> List<EditionLine> {
-  all_lines = complaint.editions().map(id => line(db, viewer, complaint, id))
+pub fn lines(db: State, viewer: Viewer, complaint: Complaint, now: Moment) -> List<EditionLine> {
+  all_lines = complaint.editions().map(id => line(db, viewer, complaint, id, now))
   all_lines.sorted_by(it => (it.standing is :corrected, it.name[..]))
 }
 
-pub fn line(db: State, viewer: Viewer, complaint: Complaint, id: Str) -> EditionLine {
+pub fn line(db: State, viewer: Viewer, complaint: Complaint, id: Str, now: Moment) -> EditionLine {
   edition = db.edition(id)
-  printings = complaint.printings.filter(it => it.edition_id == id).sorted_by(it => it.date)
+  is_due = complaint.is_due()
   EditionLine {
     id,
     name: edition.name,
     bureau: db.bureau_name(edition.bureau_id),
     standing: complaint.standing(id),
     errors: complaint.appearances.filter(it => it.edition_id == id).sorted_by(it => it.date),
-    printings: printings.map(it => JudgedPrinting { printing: it, verdict: complaint.verdict(it) }),
-    last_page: complaint.unanswered_in(id).map(error => error.page).min(),
+    printings: if is_due { judged_printings(complaint, id) } else { [] },
+    last_page: if is_due { complaint.unanswered_in(id).map(it => it.page).min() } else { none },
+    next_corrections_page: edition.corrections_page.on(days.date_at(now + 24h)),
     corrections_page: edition.corrections_page,
-    may_record: complaint.is_due() and viewer.runs(edition),
-    may_strike_out: complaint.is_due() and viewer.may_strike_out(edition),
+    may_record: is_due and viewer.runs(edition),
+    may_strike_out: is_due and viewer.may_strike_out(edition),
   }
+}
+
+fn judged_printings(complaint: Complaint, edition_id: Str) -> List<JudgedPrinting> {
+  own = complaint.printings.filter(it => it.edition_id == edition_id).sorted_by(it => it.date)
+  own.map(printing => JudgedPrinting { printing, verdict: complaint.verdict(printing) })
 }

@@ -187,3 +187,13 @@ test "the form's advice goes by the corrections page of the day that's entered" 
     expect tab.is_visible("To count, it has to be on page 1, or the corrections page (2).")
   })
 }
+
+test "a bureau is told of tomorrow's corrections page, and not today's" with test_tabs {
+  play(() => {
+    paper = small_paper()
+    _ = bridge_story(paper)
+    move_page(paper, paper.patna, 2, Move { since: march(2), page: 8 })
+    expect paper.sunita.open_tab("/")
+      .is_visible("Has to run on page 1, or the corrections page (8)")
+  })
+}

@@ -1,5 +1,4 @@
 // What's shown of one edition's part in a complaint, on its file and on the desk.
-import ../../share/days
 import ../../share/pages
 import ../../src/complaint { Standing }
 import ../../src/files { ListedWording }
@@ -22,12 +21,10 @@ pub view StandingBadge(standing: Standing) {
 
 // Where the correction has to go, unless the edition has already put it there.
 pub view Requirement(line: EditionLine) {
-  var today = days.date_at(Clock.now())
-
   last_page = line.last_page else return
 
   <p class="requirement">
-    "Has to run on {allowed_pages_text(last_page, line.corrections_page.on(@today))}"
+    "Has to run on {allowed_pages_text(last_page, line.next_corrections_page)}"
   </p>
 }
 
@@ -51,8 +48,7 @@ pub view RecordButton(number: Int, wordings: [ListedWording], line: EditionLine)
 // The edition's pages from front to back, so that a buried correction can be seen at a glance. The
 // words beside it say the same, so screen readers skip it.
 pub view PageStrip(line: EditionLine) {
-  var today = days.date_at(Clock.now())
-  live corrections_page = line.corrections_page.on(@today)
+  live corrections_page = line.next_corrections_page
   live marked = line.errors.map(it => it.page) + line.printings.map(it => it.printing.page)
   live page_count = max(12, max(@marked.max() else 1, @corrections_page else 1))
 

@@ -28,7 +28,7 @@ pub view Ledger(file: ComplaintFile) {
     <ul class="ledger" tabindex="-1">
       for line in file.editions { <LedgerRow file={file} line={line}/> }
     </ul>
-    <PageStripKey/>
+    if file.is_due { <PageStripKey/> }
     if @is_listing {
       <ListAppearancesDialog file={file} on.close={@is_listing = false}/>
     }
@@ -49,7 +49,7 @@ view LedgerRow(file: ComplaintFile, line: EditionLine) {
       for judged in line.printings key (judged.printing.date, judged.printing.page) {
         <PrintingFact number={file.number} line={line} judged={judged}/>
       }
-      if file.is_due { <Requirement line={line}/> }
+      <Requirement line={line}/>
     </div>
     <div class="outcome">
       if file.is_due { <StandingBadge standing={line.standing}/> }
