@@ -18,6 +18,7 @@ The brief is silent on these. Each has the answer that the app gives today.
 - **A standards editor** sees every complaint, and can enter one that came straight to the desk. Only an editor lists where a story ran (beyond where the reader saw it), joins duplicates, approves wording, turns a complaint down, sets up bureaus and editions, and posts people to bureaus.
 - **An admin** can do all that an editor can, and gives out roles.
 - A bureau records printings only for its own editions. An editor who isn't posted to that bureau can't do it for them.
+- A complaint's headline, text and reader are amended only by the bureau that took it or by an editor, and the history keeps the earlier headline and text. Any bureau can add a note.
 - A printing is struck out only by the edition's own bureau or by an editor.
 - A reader's name and contact details are seen only by the bureau that took the complaint, and by editors.
 

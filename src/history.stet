@@ -1,7 +1,7 @@
 // What has been done to each complaint, and how that's put into words.
 import ../share/days { date_text }
 import ./account
-import ./complaint { Appearance, Passage, Printing }
+import ./complaint { Appearance, Passage, Printing, Report }
 import ./state { State }
 
 pub type Deed =
@@ -16,7 +16,7 @@ pub type Deed =
   | separated(duplicate: Int, main: Int)
   | dismissed(reason: Passage)
   | reopened
-  | amended
+  | amended(earlier: Report)
   | noted(Passage)
 
 pub data Event { by: Text, at: Moment, deed: Deed }
@@ -47,7 +47,7 @@ fn sentence(db: State, deed: Deed) -> Text {
     :separated(duplicate, main) => "separated #{duplicate} from #{main}"
     :dismissed(_) => "didn't uphold it"
     :reopened => "reopened it"
-    :amended => "amended its details"
+    :amended(_) => "amended its details"
     :noted(_) => "added a note"
   }
 }
@@ -55,6 +55,7 @@ fn sentence(db: State, deed: Deed) -> Text {
 fn quote(deed: Deed) -> Text? {
   match deed {
     :unlisted(_, reason) | :struck_out(_, reason) | :dismissed(reason) => reason
+    :amended(earlier) => "It had read: {earlier.headline}\n{earlier.problem}"
     :noted(note) => note
     else => none
   }

@@ -49,24 +49,25 @@ export mutation pass_on(edit db: State, edit tx: Tx, details: Details, seen: App
   number
 }
 
+// The history keeps the earlier words, since a bureau may be amending a complaint about itself.
 export mutation amend(edit db: State, edit tx: Tx, number: Int, change: Edit<Details>) -> Details {
   viewer = access.actor(db, tx)
   var complaint = access.complaint_to_amend(db, viewer, number)
+  earlier = copy complaint.report
   stored = db.stored_reader(number)
   reader = access.reader(viewer, stored) else panic("whoever may amend it may see its reader")
-  Report { headline, problem, .. } = copy complaint.report
-  saved = Details { headline, problem, reader: ReaderDetails(reader) }
+  saved = Details {
+    headline: earlier.headline,
+    problem: earlier.problem,
+    reader: ReaderDetails(reader),
+  }
+
   details = change.over(saved)
   if details == saved { return details }
 
-  complaint.report = Report {
-    ..complaint.report,
-    headline: details.headline,
-    problem: details.problem,
-  }
-
-  db.readers.put(number, details.reader.saved_for(complaint.report))
-  db.save(tx, number, complaint, :amended)
+  complaint.report = Report { ..earlier, headline: details.headline, problem: details.problem }
+  db.readers.put(number, details.reader.saved_for(earlier))
+  db.save(tx, number, complaint, :amended(earlier))
   details
 }
 

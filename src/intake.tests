@@ -84,7 +84,9 @@ test "the bureau that took a complaint amends it, and any bureau adds a note" wi
     sunita.click("Add note")
     expect sunita.texts(css(".history p"))[..2]
       == ["Sunita added a note.", "Ravi amended its details."]
-    expect sunita.is_visible("We ran it too.") and not sunita.received_text().contains("98350")
+    expect sunita.texts(css(".history blockquote"))
+      == ["We ran it too.", "It had read: Brigde The figure is wrong."]
+    expect not sunita.received_text().contains("98350")
 
     stale = Server.intake.amend(number, Edit.of(details("Brigde"), details("Tunnel")))
     expect paper.sunita.send(stale) fails e and e.kind is :forbidden
