@@ -1,4 +1,5 @@
 import server/access_test { Customer }
+import server/request_search
 import server/scenarios { anonymous }
 import server/two_worlds
 import ./account { signed_in }
@@ -13,6 +14,11 @@ import ./setup
 test "each role is refused what isn't for it" with scenarios {
   set_time_limit(5m)
   access_test.run(play, set_up_users, [:shared("/*")])
+}
+
+test "no request breaks a rule, or gets a 500" (seed: request_search.Seed) with scenarios {
+  set_time_limit(5m)
+  request_search.run(play, seed, set_up_users)
 }
 
 // Each of the next two plays a scene twice, changing only a secret, and fails if any route then

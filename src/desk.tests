@@ -40,6 +40,7 @@ test "a bureau's desk has only what its own editions owe, until it's printed" wi
     tab.click("Record #2 in Gaya")
     tab.type("Page", "2")
     tab.click("Record it")
+    expect tab.has_text(css(".toast"), "Gaya's printing is recorded.")
     expect tab.texts(css(".job h3")) == ["Bridge #1"] and tab.is_visible("2 printings owed")
     expect becomes_true(15s, () => editor.texts(css(".stats dd")) == ["1", "3", "1", "1"])
   })

@@ -1,6 +1,14 @@
 // Scenes run the real main on a simulated network, disk and clock.
-import server/scenarios
+import calls { Seen }
+import tasks
+import test_tabs { css }
+import server/scenarios { kill, start, wait }
 import ./account { joined }  // so that stet eval has it
+import ./helpers { bridge_story, file, march, ran_in, record, small_paper, standings }
+import ./people { invited }
+import ./printings { Run }
+import ./rulings
+import ./desk
 
 // Starts the server and runs a scene. Put any settings that the server needs here, as in "LIMIT=5".
 pub fn play(scene: fn()) {
@@ -13,4 +21,113 @@ pub fn play(scene: fn()) {
   ]
 
   scenarios.run(main, settings: settings, scene)
+}
+
+// ## Between people, and when things go wrong
+
+fn recording(number: Int, edition_id: Str) -> calls.ExportCall<()> {
+  Server.printings.record(number, edition_id, Seen.of(1), Run {
+    date: march(1),
+    page: 1,
+    version: 1,
+  })
+}
+
+test "three editions' printings at once all count, and two colleagues' count once" with scenarios {
+  play(() => {
+    simulate(only: [], () => {
+      paper = small_paper()
+      (number, (colleague, _)) = (bridge_story(paper), invited("Kiran", bureau_id: paper.magadh))
+      senders = [
+        (paper.ravi, paper.gaya),
+        (colleague, paper.gaya),
+        (paper.ravi, paper.nawada),
+        (paper.sunita, paper.patna),
+      ]
+
+      replies = tasks.map_index(4, i => senders[i].0.post_call(recording(number, senders[i].1)))
+      expect replies.count(reply => reply.status() == 200) == 3
+      expect replies.count(reply => reply.contains("is recorded already")) == 1
+      expect file(paper.meera, number).stage is :resolved
+    })
+  })
+}
+
+test "a revision that races the last printing never leaves it resolved" with scenarios {
+  play(() => {
+    simulate(only: [], () => {
+      paper = small_paper()
+      number = bridge_story(paper)
+      for id in [paper.gaya, paper.nawada] { record(paper.ravi, number, id, 1) }
+      revising = Server.rulings.approve(Seen.of(file(paper.meera, number).basis), "New words")
+      sends = [(paper.meera, revising), (paper.sunita, recording(number, paper.patna))]
+      replies = tasks.map_index(2, i => sends[i].0.post_call(sends[i].1))
+      patna = if replies[1].status() == 200 { "Patna old_wording" } else { "Patna owed" }
+      expect standings(paper, number) == ["Gaya old_wording", "Nawada old_wording", patna]
+    })
+  })
+}
+
+test "bureaus that pass on complaints at once each get a number of their own" with scenarios {
+  play(() => {
+    simulate(only: [], () => {
+      paper = small_paper()
+      senders = [paper.ravi, paper.sunita, paper.meera]
+      numbers = tasks.map_index(3, i => helpers.pass_on(senders[i], "{i}", ran_in(paper.gaya, 1)))
+      expect numbers.map(number => file(paper.meera, number).letter.headline) == ["0", "1", "2"]
+    })
+  })
+}
+
+test "a printing is saved once, even if the server crashes or its disk fails" with scenarios {
+  play(() => {
+    paper = small_paper()
+    number = bridge_story(paper)
+    same_call = paper.sunita.with_header("idempotency-key", "first-printing")
+    _ = simulate(() => same_call.post_call(recording(number, paper.patna)))
+    same_call.send(recording(number, paper.patna))
+    expect file(paper.meera, number).history.count(it => it.what.starts_with("recorded")) == 1
+  })
+}
+
+test "a complaint is passed on once, whatever the network does" with scenarios, test_tabs {
+  play(() => {
+    paper = small_paper()
+    tab = paper.ravi.open_tab("/new-complaint")
+    tab.type("Headline, as printed", "Bridge")
+    tab.type("Page", "3")
+    tab.type("What the reader says is wrong", "The cost.")
+    tab.set_network(each(:lost_request(1), :lost_reply(1), :repeat(5s)))
+    tab.click("Pass it on")
+    wait(45s)
+    expect tab.address() == "/complaints/1"
+    expect file(paper.ravi, 2) fails e and e.message == "There's no complaint #2."
+  })
+}
+
+test "every desk is as it was after a restart" with scenarios {
+  play(() => {
+    paper = helpers.busy_paper()
+    people = [paper.meera, paper.ravi, paper.sunita]
+    before = people.map(person => person.send(Server.desk.mine()))
+    kill()
+    start([])
+    expect people.map(person => person.send(Server.desk.mine())) == before
+  })
+}
+
+test "someone who changes bureau with a form open is refused for their old one"
+    with scenarios, test_tabs {
+  play(() => {
+    paper = small_paper()
+    (number, (kiran, id)) = (bridge_story(paper), invited("Kiran", bureau_id: paper.magadh))
+    tab = kiran.open_tab("/complaints/1")
+    tab.click("Record #1 in Gaya")
+    tab.type("Page", "1")
+    posting = calls.Edit.of(some(paper.magadh), some(paper.capital))
+    _ = paper.meera.send(Server.people.post(id, posting))
+    tab.click("Record it")
+    expect tab.has_text(css("dialog"), "Only Magadh bureau can record a printing for Gaya.")
+    expect standings(paper, number)[0] == "Gaya owed" and file(kiran, number).letter.reader is none
+  })
 }

@@ -1,6 +1,7 @@
 // Recording where a correction was printed, and striking out a mistaken record.
 import calls
 import time { Date }
+import widgets/toasts
 import ../../share/days { date_text }
 import ../../share/pages { Page }
 import ../../src/complaint { Printing }
@@ -25,6 +26,7 @@ pub view RecordDialog(number: Int, wordings: [ListedWording], line: EditionLine,
       key={"{number} {line.id}"}
       on.submit={
         await Server.printings.record(number, line.id, @decision.seen, form)
+        toasts.show("{line.name}'s printing is recorded.")
         await on.close()
       }
     >
