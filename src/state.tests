@@ -3,7 +3,8 @@
 import ../share/pages { CorrectionsPage }
 import ./complaint { complaint_with, printed, ran, worded }
 
-// Complaint 1 came from Ravi's bureau, Gaya, and has one wording. Each bureau has one edition.
+// Complaint 1 came from Ravi's bureau, Gaya, and has one wording. Complaint 9 has none yet. Each
+// bureau has one edition.
 fn sample_state() -> State {
   var sample = State {}
   for id in ["gaya", "patna"] {
@@ -16,6 +17,7 @@ fn sample_state() -> State {
   sample.complaints.insert(1, complaint_with([ran("gaya", 3), ran("patna", 1)], printings: [
     printed("gaya", 9),
   ]))
+  sample.complaints.insert(9, complaint_with([ran("gaya", 3)], wordings: []))
   sample.readers.insert(1, reader_of("gaya"))
   sample.history.insert((1, 0), event_by("ravi"))
   sample
@@ -44,11 +46,11 @@ fn is_allowed(user_id: Str, make_edit: fn(edit State)) -> Bool {
   tx.broken_rule is none
 }
 
-// Edits complaint 1, and writes that in its history.
-fn may_edit(user_id: Str, make_edit: fn(edit Complaint)) -> Bool {
+// Edits a complaint, and writes that in its history.
+fn may_edit(user_id: Str, number: Int = 1, make_edit: fn(edit Complaint)) -> Bool {
   is_allowed(user_id, db => {
-    _ = db.complaints.update(1, make_edit)
-    db.history.insert((1, 1), event_by(user_id))
+    _ = db.complaints.update(number, make_edit)
+    db.history.insert((number, 1), event_by(user_id))
   })
 }
 
@@ -93,13 +95,14 @@ test "a bureau writes only its own readers' complaints" {
 }
 
 fn is_a_ruling(make_edit: fn(edit Complaint)) -> Bool {
-  may_edit("meera", make_edit) and not may_edit("ravi", make_edit)
+  may_edit("meera", 9, make_edit) and not may_edit("ravi", 9, make_edit)
 }
 
 test "only an editor rules on a complaint" {
-  expect is_a_ruling(it => it.appearances = [ran("gaya", 3)])
+  expect is_a_ruling(it => it.appearances = [ran("gaya", 9)])
+  expect is_a_ruling(it => it.handling = :dismissed("No error"))
+  expect is_a_ruling(it => it.handling = :joined(1))
   expect is_a_ruling(it => it.wordings.push(worded("Second")))
-  expect not may_edit("ravi", it => it.handling = :dismissed("No error"))
   expect not may_add("ravi", complaint_with([ran("gaya", 3)]))
   expect not may_add("ravi", complaint_with([ran("gaya", 3), ran("patna", 1)], wordings: []))
 }
