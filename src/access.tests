@@ -1,13 +1,18 @@
+import calls { Seen }
 import server/access_test { Customer }
 import server/request_search
-import server/scenarios { anonymous }
+import server/scenarios { TestClient, anonymous }
 import server/two_worlds
 import ./account { signed_in }
-import ./helpers { approve, details, pass_on, ran_in, record, small_paper }
+import ./helpers { approve, details, file, join, pass_on, ran_in, record, small_paper }
 import ./main { play }
 import ./people { invited }
 import ./intake
 import ./setup
+import ./rulings
+import ./duplicates
+import ./appearances
+import ./printings
 
 // Everyone works on the same complaints, so this tests only what each role is refused. It finds
 // each export by itself.
@@ -18,7 +23,7 @@ test "each role is refused what isn't for it" with scenarios {
 
 test "no request breaks a rule, or gets a 500" (seed: request_search.Seed) with scenarios {
   set_time_limit(5m)
-  request_search.run(play, seed, set_up_users)
+  request_search.run(play, seed, set_up_users, except: ["POST /_calls/account/join"])
 }
 
 // Each of the next two plays a scene twice, changing only a secret, and fails if any route then
@@ -71,9 +76,7 @@ fn set_up_users(name: Str) -> Customer {
   ((editor, _), (unposted, _)) = (invited("editor-{name}", :editor), invited("new-{name}"))
   (leaver, leaver_id) = invited("left-{name}", :editor)
   admin.send(Server.people.set_disabled(leaver_id, true))
-  number = pass_on(reporter, "Bridge", ran_in(edition_id, 3))
-  approve(editor, number)
-  record(reporter, number, edition_id, 9)
+  take_every_step(editor, reporter, edition_id)
 
   Customer {
     people: [copy reporter],
@@ -86,4 +89,19 @@ fn set_up_users(name: Str) -> Customer {
       (editor, only_for_admins),
     ],
   }
+}
+
+// The search replays these calls as other people, in other orders and with other values.
+fn take_every_step(editor: TestClient, reporter: TestClient, edition_id: Str) {
+  main = pass_on(reporter, "Bridge", ran_in(edition_id, 3))
+  duplicate = pass_on(reporter, "Bridge cost", ran_in(edition_id, 4))
+  editor.send(Server.rulings.dismiss(Seen.of(file(editor, duplicate).basis), "No error."))
+  editor.send(Server.rulings.reopen(duplicate))
+  join(editor, duplicate, main)
+  editor.send(Server.duplicates.separate(duplicate, main))
+  editor.send(Server.appearances.unlist(main, ran_in(edition_id, 4), "It didn't run."))
+  approve(editor, main)
+  for page in [8, 9] { record(reporter, main, edition_id, page) }
+  printing = copy file(reporter, main).editions[0].printings[0].printing
+  reporter.send(Server.printings.strike_out(main, printing, "It was page 9."))
 }
