@@ -6,6 +6,7 @@ import ./helpers {
   approve, bridge_story, file, join, joining, list, pass_on, ran_in, record, small_paper, standings,
 }
 import ./main { play }
+import ./likeness
 
 with scenarios
 
@@ -108,6 +109,9 @@ test "an editor is shown a likely duplicate, joins it, and separates it again" w
     expect tab.address() == "/complaints/1" and tab.texts(css(".ledger h3")) == ["Gaya", "Patna"]
     expect tab.texts(css(".letter small"))
       == ["Magadh bureau, 1 Mar 2027", "Capital bureau, 1 Mar 2027, as #3"]
+
+    expect paper.meera.send(Server.likeness.candidates(2, "")).map(it => it.basis.number) == [1]
+    expect not paper.sunita.open_tab("/complaints/3").is_visible("Separate it")
 
     tab.click("#3")
     expect tab.has_text(css(".notice"), "It's being dealt with as complaint #1.")

@@ -197,3 +197,17 @@ test "a bureau is told of tomorrow's corrections page, and not today's" with tes
       .is_visible("Has to run on page 1, or the corrections page (8)")
   })
 }
+
+test "an edition that ran a story twice is held to the nearer page, and every page is drawn"
+    with test_tabs {
+  play(() => {
+    paper = small_paper()
+    number = pass_on(paper.ravi, "Bridge", ran_in(paper.nawada, 14))
+    list(paper.meera, number, ran_in(paper.nawada, 2, february(28)))
+    approve(paper.meera, number)
+    record(paper.ravi, number, paper.nawada, 16)
+    tab = paper.ravi.open_tab("/complaints/1")
+    expect tab.texts(css(".requirement")) == ["Has to run on pages 1–2"]
+    expect tab.texts(css(".page-strip .error, .page-strip .buried")) == ["2", "14", "16"]
+  })
+}

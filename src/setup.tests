@@ -1,6 +1,7 @@
 import test_tabs { css }
 import server/scenarios
 import ./account { signed_in }
+import ./helpers { march, small_paper }
 import ./main { play }
 
 test "an editor adds bureaus and renames one, but can't repeat a name" with scenarios, test_tabs {
@@ -62,5 +63,15 @@ test "an edition needs a real bureau and a name of its own" with scenarios {
       and e.message == "There's already an edition with that name."
     expect admin.send(Server.setup.add_edition("nowhere", "Ara", none)) fails e
       and e.message == "There's no such bureau."
+  })
+}
+
+test "a corrections page isn't moved from a screen that's out of date" with scenarios {
+  play(() => {
+    paper = small_paper()
+    seen = Seen.of(CorrectionsPage { at_first: 6 })
+    moving = Server.setup.move_corrections_page(paper.gaya, seen, Move { since: march(2), page: 8 })
+    paper.meera.send(moving)
+    expect paper.meera.send(moving) fails e and e.code == "changed_elsewhere"
   })
 }
