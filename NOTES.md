@@ -5,9 +5,10 @@ The brief is silent on these. Each has the answer that the app gives today.
 
 - **Whose corrections page is "its designated corrections page"?** The edition's. Each has its own, or none, and a printing is judged by the one that was in force on the day it ran.
 - **What if a complaint is mistaken?** The standards editor can mark it "not upheld", with a reason, but only before any wording is approved. It's never called resolved.
-- **Does a small change of wording make every edition print again?** Yes. Only the current words count, letter for letter.
+- **Does a small change of wording make every edition print again?** Yes. Only the current words count, letter for letter, apart from spaces at either end and differences in how a keyboard encodes a letter.
 - **What about a correction that ran before its wording was approved here?** It can't be recorded, so the edition still owes one.
 - **What if an edition closes while it owes a correction?** The complaint stays open until the editor takes that appearance off the list, with a reason.
+- **May an editor also work for a bureau?** Yes. An editor can post anyone to a bureau, including themselves, and can then record its printings under their own name.
 - **Should the screens be in Hindi?** They're in English. Whatever people type, such as headlines, names and wordings, can be in Hindi.
 
 ## Rules that always hold
@@ -42,5 +43,7 @@ The brief is silent on these. Each has the answer that the app gives today.
 - Moving a corrections page doesn't change the verdict on printings that are already recorded.
 - If an edition moves to another bureau, what it owes goes with it.
 - A joined complaint shares the fate of the one that it joined. Its own wording and printings no longer count, and one that has a wording can't join one that has none.
-- Separating a duplicate leaves its appearances listed on both complaints.
+- Separating a duplicate leaves its appearances listed on both complaints, and takes its own duplicates with it.
+- Taking an appearance off the list, or striking out a printing, needs a reason, which stays in the history.
+- An edition can't have two printings of one correction on the same date and page.
 - Two bureaus can't have the same name, and nor can two editions. They can be renamed, but not deleted.
