@@ -1,15 +1,7 @@
 # Notes
 
 ## Open questions
-The brief is silent on these. Each has the answer that the app gives today.
-
-- **Whose corrections page is "its designated corrections page"?** The edition's. Each has its own, or none, and a printing is judged by the one that was in force on the day it ran.
-- **What if a complaint is mistaken?** The standards editor can mark it "not upheld", with a reason, but only before any wording is approved. It's never called resolved.
-- **Does a small change of wording make every edition print again?** Yes. Only the current words count, letter for letter, apart from spaces at either end and differences in how a keyboard encodes a letter.
-- **What about a correction that ran before its wording was approved here?** It can't be recorded, so the edition still owes one.
-- **What if an edition closes while it owes a correction?** The complaint stays open until the editor takes that appearance off the list, with a reason.
-- **May an editor also work for a bureau?** Yes. An editor can post anyone to a bureau, including themselves, and can then record its printings under their own name.
-- **Should the screens be in Hindi?** They're in English. Whatever people type, such as headlines, names and wordings, can be in Hindi.
+There are none.
 
 ## Rules that always hold
 
@@ -19,19 +11,25 @@ The brief is silent on these. Each has the answer that the app gives today.
 - **A standards editor** sees every complaint, and can enter one that came straight to the desk. Only an editor lists where a story ran (beyond where the reader saw it), joins duplicates, approves wording, turns a complaint down, sets up bureaus and editions, and posts people to bureaus.
 - **An admin** can do all that an editor can, and gives out roles.
 - A bureau records printings only for its own editions. An editor who isn't posted to that bureau can't do it for them.
+- An editor can post anyone to a bureau, including themselves, and can then record its printings under their own name.
 - A complaint's headline, text and reader are amended only by the bureau that took it or by an editor, and the history keeps the earlier headline and text. Any bureau can add a note.
 - A printing is struck out only by the edition's own bureau or by an editor.
 - A reader's name and contact details are seen only by the bureau that took the complaint, and by editors.
 
 ### Complaints
 - A complaint is resolved only when every affected edition has printed the current wording, on a page no later than the error's or on its corrections page. Nobody can mark one resolved by hand.
+- Each edition has its own corrections page, or none, and a printing is judged by the one that was in force on the day it ran.
+- Only the current words count, letter for letter, apart from spaces at either end and differences in how a keyboard encodes a letter. So even a small change of wording makes every edition print again.
+- If an edition closes while it owes a correction, the complaint stays open until an editor takes that appearance off the list, with a reason.
 - A complaint always has at least one affected edition.
 - Joining duplicates never lets an edition off: wherever the duplicate ran is listed on the complaint that it joins.
+- An editor can mark a mistaken complaint "not upheld", with a reason. It's never called resolved.
 - Once a wording is approved, the complaint can't be turned down, and that wording is never rewritten. A change is a new wording.
-- No printing is dated in the future, or before its wording was approved.
+- No printing is dated in the future, or before its wording was approved. A correction that ran before then can't be recorded, so the edition still owes one.
 - No complaint is ever deleted. Every change to one is in its history, with who made it, and nobody can alter that.
 
 ## Other rules that a user would notice
+- The screens are in English. Whatever people type, such as headlines, names and wordings, can be in Hindi.
 - Days are India's, wherever the server or the reader is.
 - Pages run from 1 to 99.
 - Where the reader saw the story is the complaint's first appearance.

@@ -2,7 +2,7 @@
 
 A complaints desk for a Hindi daily. It follows an error into every district edition that printed it, and stays open until each has carried the correction.
 
-A bureau passes on a reader's complaint. The standards editor lists where the story ran, joins duplicates and approves a wording. Each bureau then sees what its editions owe and which pages would count, and records the date and page where it printed the correction. The Editions screen shows who still owes one, and who buried it. NOTES.md has the rules, and the questions that the brief left open.
+A bureau passes on a reader's complaint. The standards editor lists where the story ran, joins duplicates and approves a wording. Each bureau then sees what its editions owe and which pages would count, and records the date and page where it printed the correction. The Editions screen shows who still owes one, and who buried it. NOTES.md has the rules.
 
 ## Starting it
 
