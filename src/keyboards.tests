@@ -1,9 +1,10 @@
 // It makes no difference which keyboard something was typed on.
 import test_tabs { BrowserTab, css }
 import server/scenarios { wait }
-import ./complaint { Headline, Passage }
+import ./complaint { Headline, Passage, complaint_with, ran }
 import ./helpers { Paper, details, pass_on, ran_in, small_paper }
 import ./intake { Details }
+import ./likeness
 import ./main { play }
 import ./people
 import ./setup
@@ -80,5 +81,99 @@ test "a person is found by their name, typed the other way" with test_tabs {
     paper = small_paper()
     paper.meera.send(Server.people.invite(saved, "arora@example.com", :bureau))
     expect found(paper.meera.open_tab("/people"), search, "tbody small") == ["arora@example.com"]
+  })
+}
+
+// Every letter that Unicode has both ways: without its dot, and with it as one character.
+const dotted: [(Str, Str)] = [
+  ("क", "\u{958}"), ("ख", "\u{959}"), ("ग", "\u{95a}"), ("ज", "\u{95b}"), ("ड", "\u{95c}"),
+  ("ढ", "\u{95d}"), ("फ", "\u{95e}"), ("य", "\u{95f}"), ("न", "\u{929}"), ("र", "\u{931}"),
+  ("ळ", "\u{934}"),
+]
+
+type Letter = Int where 0 <= it <= 10  // its place in `dotted`
+type Dot = no_dot | built_in | added
+
+fn typed(letter: Letter, word: [Dot]) -> Text {
+  (plain, with_dot) = dotted[letter]
+  word
+    .map(dot => match dot {
+      :no_dot => "{plain}"
+      :built_in => "{with_dot}"
+      :added => "{plain}\u{93c}"
+    })
+    .join("")
+}
+
+// What's right goes by what a reader sees, which is only whether each letter has a dot.
+fn is_seen_in(search: [Dot], text: [Dot]) -> Bool { look(text).contains(look(search)) }
+
+fn look(word: [Dot]) -> Text {
+  word.map(dot => if dot is :no_dot { "o" } else { "." }).join("")
+}
+
+test "a search matches a complaint exactly when a reader would see it there" (
+  letter: Letter,
+  text: List<Dot>,
+  search: List<Dot>,
+) {
+  var complaint = complaint_with([ran("gaya", 1)])
+  complaint.report.problem = "({typed(letter, text)})"
+  expect likeness.matches(1, complaint, typed(letter, search)) == is_seen_in(search, text)
+}
+
+// Each field is written in a letter of its own, so that one can't make up for another.
+table Searched     | letter: Letter | address: Str {
+  headline         | 0              | "/complaints"
+  problem          | 1              | "/complaints"
+  headline_to_join | 0              | "/complaints/10"
+  problem_to_join  | 1              | "/complaints/10"
+  edition          | 5              | "/editions"
+  edition_bureau   | 3              | "/editions"
+  person           | 4              | "/people"
+  person_bureau    | 3              | "/people"
+  email            | 8              | "/people"
+}
+
+// Saves a complaint, a bureau, an edition and a person, which all end with `number`.
+fn save_everywhere(paper: Paper, word: [Dot], number: Int) {
+  complain(paper, typed(Searched.headline.letter, word), typed(Searched.problem.letter, word))
+  bureau = "{typed(Searched.edition_bureau.letter, word)}{number}"
+  edition = "{typed(Searched.edition.letter, word)}{number}"
+  person = "{typed(Searched.person.letter, word)}{number}"
+  email = "{typed(Searched.email.letter, word)}@x.example{number}"
+  bureau_id = paper.meera.send(Server.setup.add_bureau(bureau))
+  _ = paper.meera.send(Server.setup.add_edition(bureau_id, edition, none))
+  paper.meera.send(Server.people.invite(person, email, :bureau, bureau_id))
+}
+
+test "every search box finds just the words that look like the search, in every field"
+    with test_tabs {
+  set_time_limit(2m)
+  field = each(Searched.all)
+  words = Dot.all.flat_map(first => Dot.all.map(second => [first, second]))
+  play(() => {
+    paper = small_paper()
+    for i, word in words { save_everywhere(paper, word, i + 1) }
+    complain(paper, "Flood")
+    tab = paper.meera.open_tab(field.address)
+    if field is :headline_to_join | :problem_to_join { tab.click("Join to another") }
+
+    for search in words {
+      text = typed(field.letter, search)
+      rows = match field {
+        :headline | :problem => complaints_found(tab, text)
+        :headline_to_join | :problem_to_join => joins_offered(tab, text)
+        :edition | :edition_bureau => found(tab, text, "tbody b")
+        else => found(tab, text, "tbody small")
+      }
+
+      var expected = List<Text>()
+      for i, word in words {
+        if is_seen_in(search, word) { expected.push("{i + 1}") }
+      }
+
+      expect rows.map(row => Text(row[row.size - 1..])).sorted() == expected
+    }
   })
 }
