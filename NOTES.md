@@ -28,8 +28,12 @@ There are none.
 - No printing is dated in the future, or before its wording was approved. A correction that ran before then can't be recorded, so the edition still owes one.
 - No complaint is ever deleted. Every change to one is in its history, with who made it, and nobody can alter that.
 
+### Keyboards
+- What a search finds never depends on how a keyboard encoded a letter, in the search or in the saved text.
+
 ## Other rules that a user would notice
 - The screens are in English. Whatever people type, such as headlines, names and wordings, can be in Hindi.
+- A search finds part of a word, but not part of a letter such as ज़ or ड़. So राज finds राजा, and doesn't find राज़.
 - Days are India's, wherever the server or the reader is.
 - Pages run from 1 to 99.
 - Where the reader saw the story is the complaint's first appearance.

@@ -4,6 +4,8 @@ A complaints desk for a Hindi daily. It follows an error into every district edi
 
 A bureau passes on a reader's complaint. The standards editor lists where the story ran, joins duplicates and approves a wording. Each bureau then sees what its editions owe and which pages would count, and records the date and page where it printed the correction. The Editions screen shows who still owes one, and who buried it. NOTES.md has the rules.
 
+Every search box treats a letter such as ड़ alike, whether it was typed as one character or as a letter and a dot. Spellings that look different, such as जिला and ज़िला, or गांव and गाँव, don't match each other. Nor does text that Unicode counts as different, such as a word with a zero-width joiner in it and the same word without.
+
 ## Starting it
 
     ADMIN_EMAIL=you@example.com ADMIN_PASSWORD=a-long-password stet run --watch
@@ -33,6 +35,7 @@ One function opens a reader's saved name and contact details, and it's proved to
 
 - That the server accepts what it should and saves what was entered, and the words of its refusals and its history.
 - Everything on the screens, with their counts, lists and page strips, the verdict beside each printing, search, and the suggested duplicates.
+- That no search depends on which way a letter was typed.
 - What each role may read, and that no reply gives a reader's contact details to another bureau.
 - Screens that are out of date, people acting at once, lost replies, crashes and restarts.
 
@@ -42,9 +45,10 @@ The app takes a bureau's word for what it printed. Hindi text is tested as data,
 
 Start with src/complaint.stet and src/progress.stet, which have the data and the policy. src/rules.stet has what no change may break, and src/access.stet says who may see and do what. Most other files in src/ export what the screens in site/src/ call. share/ has what both sides need.
 
-The page uses Stet's look, data tables, diff view, dialogs, menus, toasts, icons and avatars. It leaves out two parts that might have fitted:
+The page uses Stet's look, data tables, diff view, dialogs, menus, toasts, icons and avatars. It leaves out three parts that might have fitted:
 - **The combobox.** Editions are a plain select with the bureau's own first. A possible duplicate has to be read in full before it's joined, which an option in a list doesn't allow.
 - **A data table for a complaint's editions, and for the desk.** Each of those rows has its own list of facts and buttons, and there's nothing to sort.
+- **The data table's toolbar, on Editions and People.** Its box shows the very text that's searched for, so it would change a letter's encoding while someone was typing. site/src/searchable_table.stet draws the same toolbar around a box of its own.
 
 ## Putting it online
 Stet's pages are experimental.

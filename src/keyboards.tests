@@ -177,3 +177,26 @@ test "every search box finds just the words that look like the search, in every 
     }
   })
 }
+
+test "a table's search stays as it was typed, and works with the filter, Reset and Clear"
+    with test_tabs {
+  play(() => {
+    paper = small_paper()
+    for (bureau_id, name) in [(paper.magadh, "बाढ\u{93c}"), (paper.capital, "अलीग\u{95d}")] {
+      _ = paper.meera.send(Server.setup.add_edition(bureau_id, name, none))
+    }
+
+    (tab, box) = (paper.meera.open_tab("/editions"), css(search_box))
+    expect found(tab, "ढ\u{93c}", "tbody b").size == 2 and tab.value(box) == "ढ\u{93c}"
+    tab.click("Filter by Bureau")
+    expect tab.texts(css(".table-toolbar label")).has("Magadh 1")
+    tab.click(css("label", text: "Magadh 1"))
+    tab.press("escape")
+    expect tab.texts(css("tbody b")) == ["बाढ\u{93c}"]
+
+    tab.type(box, "Patna")
+    tab.click(each("Reset", "Clear filters"))
+    expect tab.count(css("tbody b")) == 5 and tab.value(box) == "" and tab.is_focused(box)
+    expect not tab.is_visible("Reset")
+  })
+}

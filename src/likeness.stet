@@ -1,7 +1,7 @@
 // Finding the complaint that a new one may be a duplicate of.
-import text_search
 import unicode
 import server/backend { Staff, User }
+import ../share/searching
 import ./access
 import ./complaint { Complaint, Stage }
 import ./history
@@ -42,8 +42,7 @@ export query candidates(staff: Staff, db: State, number: Int, search: Text) -> L
 // the headline or in what the reader said.
 pub fn matches(number: Int, complaint: Complaint, search: Str) -> Bool {
   if search.trim().strip_prefix("#") is some(digits) { return digits.to_int() == number }
-  text = "{complaint.report.headline} {complaint.report.problem}"
-  search.words().list().all(word => text_search.contains(text, word))
+  searching.has_all_words("{complaint.report.headline} {complaint.report.problem}", search)
 }
 
 // Nearly every headline has one of these, so they say nothing about which story it is.

@@ -1,7 +1,9 @@
 // Which editions still owe a correction, and which have buried one.
-import extra/data_table { DataTable }
+import extra/data_table
+import ../../share/searching { standard_form }
 import ../../src/board { Debt, EditionAccount }
 import ./edition_parts { StandingBadge }
+import ./searchable_table { SearchableTable }
 import ./shell { Shell }
 import ./summary_parts { HeadlineLink }
 import ./words { days_ago_text }
@@ -18,9 +20,6 @@ view BoardScreen() at "/editions" in Shell {
     data_table.column("stories", "Stories", cell_class: "wrap", has_data: false),
   ]
 
-  live table =
-    data_table.table(@accounts, account => account.id, @columns, default_sort: "-longest_days")
-
   <title>"Editions"</title>
   <header>
     <hgroup>
@@ -28,9 +27,25 @@ view BoardScreen() at "/editions" in Shell {
       <p>"Editions that owe a correction: {@owing} of {@accounts.size}."</p>
     </hgroup>
   </header>
-  <DataTable table={@table} label="Editions" empty="No editions have been set up yet.">
+  <SearchableTable
+    rows={@accounts}
+    id_of={account => account.id}
+    standardize={standardize}
+    columns={@columns}
+    default_sort="-longest_days"
+    label="Editions"
+    empty="No editions have been set up yet."
+  >
     view cell(account, field) { <AccountCell account={account} field={field}/> }
-  </DataTable>
+  </SearchableTable>
+}
+
+fn standardize(account: EditionAccount) -> EditionAccount {
+  EditionAccount {
+    ..account,
+    name: standard_form(account.name),
+    bureau: standard_form(account.bureau),
+  }
 }
 
 view AccountCell(account: EditionAccount, field: Str) {

@@ -1,12 +1,14 @@
 // The editors' list of accounts. For anyone else the query is refused, and they get the error page.
 import icons { Icon }
-import extra/data_table { DataTable }
+import extra/data_table
 import widgets/menus
+import ../../share/searching { standard_form }
 import ../../src/account
 import ../../src/people { Person }
 import ../../src/roles { Role }
 import ../../src/setup { ListedBureau }
 import ./people_dialogs { InviteDialog, PostingDialog }
+import ./searchable_table { SearchableTable }
 import ./shell { Shell, role_title }
 
 view PeopleScreen() at "/people" in Shell {
@@ -23,7 +25,6 @@ view PeopleScreen() at "/people" in Shell {
     data_table.column("bureau_name", "Bureau", filter: true),
     data_table.actions_column("Change"),
   ]
-  live table = data_table.table(@everyone, person => person.id, @columns, default_sort: "name")
 
   <title>"People"</title>
   <header>
@@ -35,7 +36,14 @@ view PeopleScreen() at "/people" in Shell {
       <Icon name={icons.user_plus}/>"Invite someone"
     </button>
   </header>
-  <DataTable table={@table} label="People">
+  <SearchableTable
+    rows={@everyone}
+    id_of={person => person.id}
+    standardize={standardize}
+    columns={@columns}
+    default_sort="name"
+    label="People"
+  >
     view cell(person, field) {
       match field {
         "name" => <PersonName person={person}/>
@@ -44,12 +52,21 @@ view PeopleScreen() at "/people" in Shell {
         else => <PersonMenu person={person} is_admin={@is_admin} on.post={@posting_id = person.id}/>
       }
     }
-  </DataTable>
+  </SearchableTable>
   if @is_inviting {
     <InviteDialog bureaus={@bureaus} is_admin={@is_admin} on.close={@is_inviting = false}/>
   }
   if @everyone.first_where(person => person.id == @posting_id) is some(person) {
     <PostingDialog person={person} bureaus={@bureaus} on.close={@posting_id = none}/>
+  }
+}
+
+fn standardize(person: Person) -> Person {
+  Person {
+    ..person,
+    name: standard_form(person.name),
+    email: standard_form(person.email),
+    bureau_name: standard_form(person.bureau_name),
   }
 }
 

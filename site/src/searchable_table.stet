@@ -1,0 +1,78 @@
+// A data table whose search doesn't depend on which way a letter was typed.
+import fields
+import extra/data_table { Column, Query, Row }
+import ../../share/searching
+
+// `standardize` puts each of a row's searched texts in `searching.standard_form`. The table only
+// searches those copies, and `cell` is given the row as it was saved.
+pub view SearchableTable<T: fields.Fields + Owned + Copy>(
+  rows: List<T>,
+  id_of: fn(T) -> Text,
+  standardize: fn(T) -> T,
+  columns: [Column],
+  default_sort: Str,
+  label: Str,
+  empty: Str = "",
+  cell: view(T, Text),
+) {
+  var query = Query {}
+  live saved = Map.of(rows, row => (id_of(row), copy row))
+  live standard_rows = rows.map(row => standardize(row))
+  live table = data_table.table(
+    @standard_rows,
+    id_of,
+    columns,
+    Query { ..@query, search: searching.standard_form(@query.search) },
+    default_sort: default_sort,
+    on.query: @query = value,
+  )
+
+  // The table's own toolbar would put the standard form in the search box in the middle of a word,
+  // which moves the caret and upsets an input method. So this one has a box of its own, with the id
+  // by which the table gives it the focus.
+  live search_id: HtmlName = "table-search-{@table.id}"
+
+  <div class="table-layout">
+    <div class="table-toolbar">
+      <input
+        id={@search_id}
+        type="search"
+        aria-label="Search"
+        placeholder="Search"
+        value={@query.search}
+        on.input={@table.show(@query.with_search(value))}
+      />
+      for column in columns.filter(it => it.filter) key column.field {
+        <data_table.Filter table={@table} field={column.field}/>
+      }
+      if @query.is_filtered() {
+        <button
+          type="button"
+          class="table-quiet-button"
+          on.click={
+            @table.show(@query.unfiltered())
+            Window.focus(@search_id)
+          }
+        >
+          "Reset"
+        </button>
+      }
+      <div class="table-toolbar-end"><data_table.ColumnChooser table={@table}/></div>
+    </div>
+    <data_table.Table table={@table} label={label} empty={empty}>
+      view body() {
+        <data_table.Rows table={@table}>
+          view row(index, row) {
+            <data_table.TableRow
+              table={@table}
+              index={index}
+              row={Row { ..row, record: @saved[row.id] }}
+              cell={cell}
+            />
+          }
+        </data_table.Rows>
+      }
+    </data_table.Table>
+    <data_table.Footer table={@table}/>
+  </div>
+}
