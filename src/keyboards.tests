@@ -2,7 +2,7 @@
 import test_tabs { BrowserTab, css }
 import server/scenarios { wait }
 import ./complaint { Headline, Passage, complaint_with, ran }
-import ./helpers { Paper, details, pass_on, ran_in, small_paper }
+import ./helpers { Paper, bridge_story, details, file, ran_in, small_paper, standings }
 import ./intake { Details }
 import ./likeness
 import ./main { play }
@@ -198,5 +198,54 @@ test "a table's search stays as it was typed, and works with the filter, Reset a
     tab.click(each("Reset", "Clear filters"))
     expect tab.count(css("tbody b")) == 5 and tab.value(box) == "" and tab.is_focused(box)
     expect not tab.is_visible("Reset")
+  })
+}
+
+// ## Digits
+
+test "a complaint is found by its number in Hindi digits" with test_tabs {
+  play(() => {
+    tab = five_complaints().meera.open_tab("/complaints")
+    expect complaints_found(tab, "#२") == ["#2"] and complaints_found(tab, "#९९") == []
+    tab.visit("/complaints/1")
+    tab.click("Join to another")
+    expect joins_offered(tab, "#२") == ["#2"] and joins_offered(tab, "#९९") == []
+  })
+}
+
+// Nawada has no corrections page, and ran the error on page 5.
+fn start_recording(paper: Paper) -> BrowserTab {
+  tab = paper.ravi.open_tab("/complaints/{bridge_story(paper)}")
+  tab.click("Record #1 in Nawada")
+  tab
+}
+
+test "a page in Hindi digits is warned of if it's too far back" with test_tabs {
+  (page, advice, standing) = each(
+    ("७", "Page 7 is too far back", "Nawada buried"),
+    ("५", "To count, it has to be on pages 1–5.", "Nawada corrected"),
+  )
+
+  play(() => {
+    paper = small_paper()
+    tab = start_recording(paper)
+    tab.type("Page", page)
+    expect tab.has_text(css("dialog .alert"), advice)
+    tab.click("Record it")
+    expect standings(paper, 1).has(standing)
+  })
+}
+
+fn pages_printed(paper: Paper) -> List<Int> {
+  file(paper.ravi, 1).editions.flat_map(line => line.printings.map(it => Int(it.printing.page)))
+}
+
+test "a page in Hindi digits is refused if there's no such page" with test_tabs {
+  play(() => {
+    paper = small_paper()
+    tab = start_recording(paper)
+    tab.type("Page", each("०", "१००"))
+    tab.click("Record it")
+    expect tab.is_visible("Enter a page from 1 to 99.") and pages_printed(paper) == []
   })
 }
