@@ -249,3 +249,77 @@ test "a page in Hindi digits is refused if there's no such page" with test_tabs 
     expect tab.is_visible("Enter a page from 1 to 99.") and pages_printed(paper) == []
   })
 }
+
+test "the warning is about the page that then gets saved, for any two keys" with test_tabs {
+  set_time_limit(2m)
+  keys: [Str] = ["", "0", "5", "7", "०", "५", "७", " ", "+", "."]
+  first = each(keys)
+  play(() => {
+    paper = small_paper()
+    tab = start_recording(paper)
+    for second in keys {
+      tab.type("Page", "9")  // so that a warning that's left over would show
+      tab.type("Page", "{first}{second}")
+      warnings = tab.texts(css("dialog .warning")).map(text => Text(text.cut('.').0))
+      tab.click("Record it")
+      saved = pages_printed(paper)
+      expect warnings == saved.filter(page => page > 5).map(page => "Page {page} is too far back")
+
+      for page in saved {
+        tab.click("Strike out Nawada, page {page}")
+        tab.type("Why", "To try again.")
+        tab.click("Strike it out")
+        tab.click("Record #1 in Nawada")
+      }
+    }
+  })
+}
+
+type Digit = Int where 0 <= it <= 9
+
+const hindi_digits: [Str] = ["०", "१", "२", "३", "४", "५", "६", "७", "८", "९"]
+
+test "a search for a number goes by its value, whichever way each digit is typed" (
+  digits: List<(Digit, Bool)>,
+) {
+  var number = 0, search = "#"
+  for (digit, is_hindi) in digits[..min(digits.size, 18)] {  // No more would fit in an Int.
+    number = number * 10 + digit
+    search.add(if is_hindi { "{hindi_digits[digit]}" } else { "{digit}" })
+  }
+
+  complaint = complaint_with([ran("gaya", 1)])
+  expect likeness.matches(number, complaint, search) == not digits.is_empty()
+  expect not likeness.matches(number + 1, complaint, search)
+}
+
+test "every other place that takes a page or a complaint's number reads Hindi digits"
+    with test_tabs {
+  play(() => {
+    tab = small_paper().meera.open_tab("/bureaus")
+    tab.click("Add an edition to Capital")
+    tab.type("Name", "Ara")
+    tab.type("Corrections page, if it has one", "१४")
+    tab.click("Add edition")
+    expect tab.is_visible("Corrections on page 14")
+    tab.click("Change Ara")
+    tab.click("Move corrections page")
+    tab.type("New page, or blank for none", "३८")
+    tab.click("Move page")
+    expect tab.is_visible("Corrections on page 38")
+
+    tab.visit("/new-complaint")
+    tab.type("Headline, as printed", "Flood")
+    tab.type("Page", "२०")
+    tab.type("What the reader says is wrong", "It's wrong.")
+    tab.click("Pass it on")
+    tab.click("List more editions")
+    tab.type("Page in Patna", "६९")
+    tab.click("Add to the list")
+    expect tab.texts(css(".fact p"))
+      == ["Error on page 20, 1 Mar 2027", "Error on page 69, 1 Mar 2027"]
+
+    tab.visit("/complaints/१")
+    expect tab.texts(css("h1")) == ["Flood"]
+  })
+}
