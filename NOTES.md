@@ -30,6 +30,8 @@ There are none.
 
 ### Keyboards
 - What a search finds never depends on how a keyboard encoded a letter, in the search or in the saved text.
+- Wherever someone types a page or a complaint's number, even in a complaint's address, the digits ० to ९ do just what 0 to 9 do.
+- The warning before a printing is saved is about the same page number that then gets saved, however it's typed.
 
 ## Other rules that a user would notice
 - The screens are in English. Whatever people type, such as headlines, names and wordings, can be in Hindi.

@@ -35,7 +35,7 @@ One function opens a reader's saved name and contact details, and it's proved to
 
 - That the server accepts what it should and saves what was entered, and the words of its refusals and its history.
 - Everything on the screens, with their counts, lists and page strips, the verdict beside each printing, search, and the suggested duplicates.
-- That no search depends on which way a letter was typed.
+- That no search depends on which way a letter was typed, that Hindi digits work as 0 to 9 do, and that the warning before a printing is about the page that gets saved.
 - What each role may read, and that no reply gives a reader's contact details to another bureau.
 - Screens that are out of date, people acting at once, lost replies, crashes and restarts.
 

@@ -1,6 +1,7 @@
 // Finding the complaint that a new one may be a duplicate of.
 import unicode
 import server/backend { Staff, User }
+import ../share/numbers { TypedNumber }
 import ../share/searching
 import ./access
 import ./complaint { Complaint, Stage }
@@ -41,7 +42,10 @@ export query candidates(staff: Staff, db: State, number: Int, search: Text) -> L
 // A search such as "#12" finds a complaint by its number. Any other has to have all its words in
 // the headline or in what the reader said.
 pub fn matches(number: Int, complaint: Complaint, search: Str) -> Bool {
-  if search.trim().strip_prefix("#") is some(digits) { return digits.to_int() == number }
+  if search.trim().strip_prefix("#") is some(digits) {
+    return TypedNumber.read(digits)?.value == number
+  }
+
   searching.has_all_words("{complaint.report.headline} {complaint.report.problem}", search)
 }
 

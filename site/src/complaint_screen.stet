@@ -1,5 +1,6 @@
 // One complaint's file.
 import icons { Icon }
+import ../../share/numbers { TypedNumber }
 import ../../src/account
 import ../../src/files
 import ./dismissal_view { DismissDialog, DismissedNotice }
@@ -12,12 +13,14 @@ import ./shell { Shell }
 import ./wording_view { WordingSection }
 import ./words { language_of }
 
-view ComplaintScreen(number: Int) at "/complaints/{number}" in Shell {
-  live file = await Server.files.open(number)
+view ComplaintScreen(typed: TypedNumber) at "/complaints/{typed}" in Shell {
+  live file = await Server.files.open(typed.value)
   live headline = @file.letter.headline
   live me = await Server.account.me()
   var is_joining = false
   var is_dismissing = false
+
+  number = typed.value
 
   <title>"#{number} {@headline}"</title>
   <header>

@@ -16,7 +16,8 @@ pub view RecordDialog(number: Int, wordings: [ListedWording], line: EditionLine,
   live decision = calls.deciding_on(wordings.size)
   var today = days.date_at(Clock.now())
 
-  // These follow the fields, to warn of a buried correction before it's saved.
+  // These follow the fields, to warn of a buried correction before it's saved. A tied field is read
+  // just as the form reads it, so the warning is about the page that will be sent.
   var typed_date = @today
   var typed_page: Page? = none
 
@@ -46,7 +47,7 @@ pub view RecordDialog(number: Int, wordings: [ListedWording], line: EditionLine,
           required
           autocomplete="off"
           autofocus
-          on.input={@typed_page = Page.of(value.to_int() else 0)}
+          value={edit @typed_page}
         />
       </div>
       <PageAdvice line={line} date={@typed_date} page={@typed_page}/>
