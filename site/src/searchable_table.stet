@@ -60,6 +60,8 @@ pub view SearchableTable<T: fields.Fields + Owned + Copy>(
       <div class="table-toolbar-end"><data_table.ColumnChooser table={@table}/></div>
     </div>
     <data_table.Table table={@table} label={label} empty={empty}>
+      // `stet build` refuses a `cell` or a `row` here that calls our `cell`, so this draws the
+      // body.
       view body() {
         <data_table.Rows table={@table}>
           view row(index, row) {
