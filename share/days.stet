@@ -4,7 +4,14 @@ import time { Date }
 // India has one time zone, and no summer time.
 const ahead_of_utc = 330m
 
-pub fn date_at(moment: Moment) -> Date { time.date(moment + ahead_of_utc) }
+pub fn date_at(moment: Moment) -> Date {
+  // A day begins at 18:30 UTC on the day before. A Date can't be outside the years 0 to 9999.
+  spec minutes = moment.micros().floor_div(60_000_000)
+  spec day_number = (minutes - (18 * 60 + 30)).floor_div(24 * 60) + 1
+  claim if -719_528 <= day_number <= 2_932_896 { result.day_number() == day_number }
+
+  time.date(moment + ahead_of_utc)
+}
 
 // Day first, as in India, whatever the browser's language.
 pub fn date_text(day: Date) -> Text {

@@ -14,12 +14,25 @@ pub data Move { since: Date, page: Page? }
 pub data CorrectionsPage { at_first: Page?, moves: List<Move> = [] }
 
 pub fn CorrectionsPage.on(self, day: Date) -> Page? {
+  // It's the page of the last move whose day has come, and the first page until there is one.
+  claim if every move in @moves { day < move.since } { result == @at_first }
+  claim every i, move in @moves {
+    if move.since <= day and every later in @moves[i + 1..] { day < later.since } {
+      result == move.page
+    }
+  }
+
   move = @moves.last_where(move => move.since <= day) else return @at_first
   move.page
 }
 
 // This replaces any move from that day on, which is how a mistaken one is put right.
 pub fn CorrectionsPage.move(edit self, move: Move) {
+  // The new page holds from its day on, and no earlier paper's page changes.
+  claim every day: Date {
+    @on(day) == if day < move.since { (old self).on(day) } else { move.page }
+  }
+
   @moves.retain(earlier => earlier.since < move.since)
   @moves.push(move)
 }

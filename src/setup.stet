@@ -1,5 +1,6 @@
 // An editor sets up the paper's bureaus and editions.
 import calls { Edit, Seen }
+import time { Date }
 import unicode
 import server/backend { Staff, Tx }
 import ../share/pages { CorrectionsPage, Move, Page }
@@ -64,6 +65,12 @@ export mutation add_edition(
   name: PlaceName,
   corrections_page: Page?,
 ) -> Text {
+  claim if succeeds {
+    db.editions.row(result) is some(added)
+      and added.bureau_id == bureau_id
+      and every day: Date { added.corrections_page.on(day) == corrections_page }
+  }
+
   id = tx.new_id()
   page = CorrectionsPage { at_first: corrections_page }
   save_edition(edit db, id, Edition { name, bureau_id, corrections_page: page })
@@ -76,6 +83,10 @@ export mutation edit_edition(
   id: Text,
   change: Edit<EditionDetails>,
 ) -> EditionDetails {
+  // A new name or bureau doesn't disturb the corrections page.
+  claim db.editions.row(id)?.corrections_page == (old db).editions.row(id)?.corrections_page
+  claim db.editions.differs_only_at((old db).editions, id)
+
   saved = access.edition(db, id)
   details = change.over(EditionDetails(saved))
   save_edition(edit db, id, Edition { ..saved, name: details.name, bureau_id: details.bureau_id })
@@ -89,6 +100,19 @@ export mutation move_corrections_page(
   seen: Seen<CorrectionsPage>,
   move: Move,
 ) {
+  claim if succeeds {
+    (old db).editions.row(id) is some(was)
+      and db.editions.row(id) is some(now)
+      and every day: Date {
+        now.corrections_page.on(day)
+          == if day < move.since { was.corrections_page.on(day) } else { move.page }
+      }
+  }
+
+  // It can't change the verdict on a printing that's already recorded, or on another edition's.
+  claim identical(db, State { ..old db, editions: db.editions })
+  claim db.editions.differs_only_at((old db).editions, id)
+
   var edition = access.edition(db, id)
   seen.check_unchanged(edition.corrections_page)
   edition.corrections_page.move(move)
