@@ -43,6 +43,7 @@ There are none.
 - A correction answers only errors from earlier days' papers.
 - A printing that's too far back is still recorded, and shown as buried. The edition owes the correction until it prints it again.
 - A new wording, or a newly listed appearance, reopens a resolved complaint. Going back to earlier words makes their printings count again.
+- The advice before a printing is saved goes by the date, page and wording that are entered, and so by the errors that came before that date. The wording that's chosen stays chosen if another is approved meanwhile.
 - A bureau is told the corrections page of tomorrow's paper, since today's has been printed.
 - Moving a corrections page doesn't change the verdict on printings that are already recorded.
 - If an edition moves to another bureau, what it owes goes with it.

@@ -3,7 +3,8 @@
 part progress
 
 import time { Date }
-import ../share/pages { Page }
+import ../share/advice { ErrorPage, Yardstick }
+import ../share/pages { CorrectionsPage, Page }
 
 pub type Headline = Text
   where not it.is_blank() and it.char_count() <= 200, "Enter the headline, in up to 200 characters."

@@ -1,6 +1,7 @@
 // Where each affected edition stands on a complaint, as it's shown.
+import ../share/advice { Yardstick }
 import ../share/days
-import ../share/pages { CorrectionsPage, Page }
+import ../share/pages { Page }
 import ./access { Viewer }
 import ./complaint { Appearance, Complaint, Printing, Standing, Verdict }
 import ./state { State }
@@ -21,7 +22,7 @@ pub data EditionLine {
 
   // The page that tomorrow's paper will have, since today's has been printed.
   next_corrections_page: Page?,
-  corrections_page: CorrectionsPage,
+  yardstick: Yardstick,
   may_record: Bool,
   may_strike_out: Bool,
 }
@@ -44,7 +45,7 @@ pub fn line(db: State, viewer: Viewer, complaint: Complaint, id: Str, now: Momen
     printings: if is_due { judged_printings(complaint, id) } else { [] },
     last_page: if is_due { complaint.unanswered_in(id).map(it => it.page).min() } else { none },
     next_corrections_page: edition.corrections_page.on(days.date_at(now + 24h)),
-    corrections_page: edition.corrections_page,
+    yardstick: complaint.yardstick(id, edition.corrections_page),
     may_record: is_due and viewer.runs(edition),
     may_strike_out: is_due and viewer.may_strike_out(edition),
   }

@@ -1,4 +1,4 @@
-import test_tabs { css }
+import test_tabs { BrowserTab, css }
 import server/scenarios { wait }
 import ../share/pages { CorrectionsPage, Move }
 import ./helpers {
@@ -167,7 +167,8 @@ test "a wording that changes under an open form isn't taken for the one that was
     tab.click("Record it")
     expect tab.has_text(css("dialog"), "changed") and standings(paper, number)[2] == "Patna owed"
 
-    tab.click(css("input[type=radio][value='1']"))
+    expect tab.is_checked(css("input[type=radio][value='1']"))
+    expect tab.is_visible("Those aren't the current words, so it won't count.")
     tab.click("Record it")
     expect tab.is_visible("Printed on page 1, 1 Mar 2027: an earlier wording")
     expect tab.texts(css(".ledger .badge")) == ["Owed", "Owed", "Old wording"]
@@ -209,5 +210,68 @@ test "an edition that ran a story twice is held to the nearer page, and every pa
     tab = paper.ravi.open_tab("/complaints/1")
     expect tab.texts(css(".requirement")) == ["Has to run on pages 1–2"]
     expect tab.texts(css(".page-strip .error, .page-strip .buried")) == ["2", "14", "16"]
+  })
+}
+
+// Opens the form for Nawada, which has no corrections page. It ran the story on page 8 of
+// 27 February, and on page 2 of today's paper, 3 March. The wording was approved on the 1st.
+fn recording_after_two_errors(paper: Paper) -> BrowserTab {
+  number = pass_on(paper.ravi, "Bridge", ran_in(paper.nawada, 8))
+  approve(paper.meera, number)
+  wait(48h)
+  list(paper.meera, number, ran_in(paper.nawada, 2, march(3)))
+  tab = paper.ravi.open_tab("/complaints/1")
+  tab.click("Record #1 in Nawada")
+  tab.type("Date of the paper", "2027-03-02")
+  tab
+}
+
+test "the warning goes by the errors that came before the printing" with test_tabs {
+  play(() => {
+    tab = recording_after_two_errors(small_paper())
+    tab.type("Page", "8")
+    expect tab.texts(css("dialog .alert")) == ["To count, it has to be on pages 1–8."]
+    tab.click("Record it")
+    expect tab.is_visible("Printed on page 8, 2 Mar 2027")
+
+    tab.click("Record #1 in Nawada")
+    tab.type("Date of the paper", "2027-02-27")
+    expect tab.texts(css("dialog .alert"))
+      == ["To count, it has to be in a later paper than the error."]
+  })
+}
+
+test "the warning says where to print it again in tomorrow's paper" with test_tabs {
+  play(() => {
+    paper = small_paper()
+    _ = bridge_story(paper)
+    move_page(paper, paper.patna, 2, Move { since: march(2), page: 8 })
+    tab = paper.sunita.open_tab("/complaints/1")
+    tab.click("Record #1 in Patna")
+    tab.type("Page", "8")
+    expect tab.texts(css("dialog .warning")) == [
+      "Page 8 is too far back. It will be recorded as buried, and Patna will have to print it again on page 1, or the corrections page (8).",
+    ]
+  })
+}
+
+test "a bureau is warned that an earlier wording won't count, on any page" with test_tabs {
+  play(() => {
+    paper = small_paper()
+    number = bridge_story(paper)
+    for words in ["Second", "Third", "Second"] { approve(paper.meera, number, words) }
+    tab = paper.sunita.open_tab("/complaints/1")
+    tab.click("Record #1 in Patna")
+    tab.click(css("input[type=radio][value='2']"))
+    expect tab.texts(css("dialog .alert"))
+      == ["To count, it has to be on page 1, or the corrections page (2)."]
+
+    page = each("1", "9")
+    tab.type("Page", page)
+    tab.click(css("input[type=radio][value='3']"))
+    expect tab.texts(css("dialog .warning"))
+      == ["Those aren't the current words, so it won't count."]
+    tab.click("Record it")
+    expect tab.is_visible("Printed on page {page}, 1 Mar 2027: an earlier wording")
   })
 }

@@ -90,6 +90,25 @@ pub fn Complaint.verdict(self, printing: Printing) -> Verdict {
   }
 }
 
+// This lets a bureau's page foretell the verdict on a printing.
+pub fn Complaint.yardstick(self, edition_id: Str, corrections_page: CorrectionsPage) -> Yardstick {
+  own = @appearances.filter(it => it.edition_id == edition_id)
+  var current_versions = List<Int>()
+  for i, wording in @wordings {
+    if wording.text == @wordings.last()?.text { current_versions.push(i + 1) }
+  }
+
+  Yardstick {
+    errors: own.map(it => ErrorPage {
+      date: it.date,
+      page: it.page,
+      is_answered: @is_answered(it),
+    }),
+    corrections_page,
+    current_versions,
+  }
+}
+
 // The appearances in this edition that no printing has put right.
 pub fn Complaint.unanswered_in(self, edition_id: Str) -> List<Appearance> {
   @appearances.filter(error => error.edition_id == edition_id and not @is_answered(error))

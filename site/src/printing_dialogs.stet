@@ -2,6 +2,7 @@
 import calls
 import time { Date }
 import widgets/toasts
+import ../../share/advice { Advice }
 import ../../share/days { date_text }
 import ../../share/pages { Page }
 import ../../src/complaint { Printing }
@@ -14,12 +15,12 @@ import ./words { allowed_pages_text, language_of }
 
 pub view RecordDialog(number: Int, wordings: [ListedWording], line: EditionLine, on.close) {
   live decision = calls.deciding_on(wordings.size)
-  var today = days.date_at(Clock.now())
 
-  // These follow the fields, to warn of a buried correction before it's saved. A tied field is read
-  // just as the form reads it, so the warning is about the page that will be sent.
-  var typed_date = @today
+  // These follow the fields. A tied field is read just as the form reads it, so the advice is about
+  // the printing that will be sent.
+  var typed_date: Date? = days.date_at(Clock.now())
   var typed_page: Page? = none
+  var chosen_version: Int = wordings.size
 
   <FormDialog title="Record a printing in {line.name}" on.close={on.close()}>
     // allow(unchecked-edit): It only adds a printing, and suggests today and the latest wording.
@@ -36,9 +37,8 @@ pub view RecordDialog(number: Int, wordings: [ListedWording], line: EditionLine,
           label="Date of the paper"
           name="date"
           type="date"
-          value={@today}
+          value={edit @typed_date}
           required
-          on.input={@typed_date = value}
         />
         <Field
           label="Page"
@@ -50,34 +50,44 @@ pub view RecordDialog(number: Int, wordings: [ListedWording], line: EditionLine,
           value={edit @typed_page}
         />
       </div>
-      <PageAdvice line={line} date={@typed_date} page={@typed_page}/>
-      <WordingChoice wordings={wordings}/>
+      if @typed_date is some(date) {
+        <PrintingAdvice line={line} advice={line.yardstick.advise(date, @typed_page, @chosen_version)}/>
+      }
+      <WordingChoice wordings={wordings} version={edit @chosen_version}/>
       <FormButtons submit="Record it" on.cancel={on.close()}/>
     </form>
   </FormDialog>
 }
 
-view PageAdvice(line: EditionLine, date: Date, page: Page?) {
-  last_page = line.last_page else return
-  corrections_page = line.corrections_page.on(date)
-  allowed = allowed_pages_text(last_page, corrections_page)
-
-  if page is some(typed) and not pages.is_allowed(typed, last_page, corrections_page) {
-    <p class="alert warning" role="status">
-      "Page {typed} is too far back. It will be recorded as buried, and {line.name} will have to print it again on {allowed}."
+view PrintingAdvice(line: EditionLine, advice: Advice) {
+  match advice {
+    :counts_on(last_page, corrections_page) => <p class="alert" role="status">
+      "To count, it has to be on {allowed_pages_text(last_page, corrections_page)}."
     </p>
-  } else {
-    <p class="alert" role="status">"To count, it has to be on {allowed}."</p>
+    :too_far_back(page) => <p class="alert warning" role="status">
+      "Page {page} is too far back. It will be recorded as buried"
+      if line.last_page is some(last_page) {
+        allowed = allowed_pages_text(last_page, line.next_corrections_page)
+        ", and {line.name} will have to print it again on {allowed}"
+      }
+      "."
+    </p>
+    :old_wording => <p class="alert warning" role="status">
+      "Those aren't the current words, so it won't count."
+    </p>
+    :too_early => <p class="alert warning" role="status">
+      "To count, it has to be in a later paper than the error."
+    </p>
   }
 }
 
-view WordingChoice(wordings: [ListedWording]) {
+view WordingChoice(wordings: [ListedWording], edit version: Int) {
   <fieldset class="wording-choice" name="version">
     <legend>"The words that were printed"</legend>
     for wording in wordings.reversed() {
       is_current = wording.version == wordings.size
       <label>
-        <input type="radio" name="version" value="{wording.version}" checked={is_current}/>
+        <input type="radio" name="version" value="{wording.version}" checked={@version == wording.version} on.change={@version = wording.version}/>
         <span class="two-lines">
           <small>
             "Wording {wording.version}" if is_current { ", the current one" }
