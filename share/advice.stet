@@ -32,8 +32,20 @@ pub fn Yardstick.advise(self, date: Date, page: Page?, version: Int) -> Advice {
   :counts_on(last_page, corrections_page)
 }
 
-// A printing has to suit every earlier error that's still owed. If none is, it's enough to suit one.
+// A printing has to suit every earlier error that's still owed. If none is, it's enough to suit
+// one.
 fn Yardstick.last_page_on(self, date: Date) -> Page? {
+  claim (result is none) == every error in @errors { error.date >= date }
+  claim if result is some(last_page) {
+    every page: Page {
+      (page <= last_page)
+        == ((any error in @errors { error.date < date and page <= error.page })
+          and every error in @errors {
+            error.date >= date or error.is_answered or page <= error.page
+          })
+    }
+  }
+
   earlier = @errors.filter(error => error.date < date)
   owed = earlier.filter(error => not error.is_answered)
   if owed.is_empty() { earlier.map(it => it.page).max() } else { owed.map(it => it.page).min() }

@@ -27,13 +27,44 @@ pub data EditionLine {
   may_strike_out: Bool,
 }
 
+// The line has its edition's standing and errors, and each of its printings with its verdict.
+pub spec fn EditionLine.is_true_of(self, complaint: Complaint) -> Bool {
+  @standing == complaint.standing(@id)
+    and is_permutation(@errors, complaint.appearances.filter(it => it.edition_id == @id))
+    and (every judged in @printings { judged.verdict == complaint.verdict(judged.printing) })
+    and if complaint.is_due() {
+      is_permutation(
+        @printings.map(it => it.printing),
+        complaint.printings.filter(it => it.edition_id == @id),
+      )
+    } else {
+      @printings.is_empty()
+    }
+}
+
 // The editions that still owe the correction come first.
 pub fn lines(db: State, viewer: Viewer, complaint: Complaint, now: Moment) -> List<EditionLine> {
+  claim every id: Text { result.any(it => it.id == id) == complaint.ran_in(id) }
+  claim every it in result { it.is_true_of(complaint) }
+
   all_lines = complaint.editions().map(id => line(db, viewer, complaint, id, now))
   all_lines.sorted_by(it => (it.standing is :corrected, it.name[..]))
 }
 
 pub fn line(db: State, viewer: Viewer, complaint: Complaint, id: Str, now: Moment) -> EditionLine {
+  claim result.id == id and result.is_true_of(complaint)
+  claim db.editions.row(id) is some(own)
+    and identical(result.yardstick, complaint.yardstick(id, own.corrections_page))
+    and result.next_corrections_page == own.corrections_page.on(days.date_at(now + 24h))
+  claim (result.last_page is not none) == complaint.is_owed_by(id)
+  claim if result.last_page is some(last_page) {
+    every page: Page {
+      (page <= last_page) == every error in complaint.appearances {
+        error.edition_id != id or complaint.has_carried(error) or page <= error.page
+      }
+    }
+  }
+
   edition = db.edition(id)
   is_due = complaint.is_due()
   EditionLine {

@@ -11,14 +11,30 @@ pub type Standing = owed | old_wording | buried | corrected
 pub type Verdict = counts | buried | old_wording | too_early
 
 // The brief's rule, written out apart from the code below, which is proved to agree with it.
-spec fn Complaint.has_carried(self, error: Appearance) -> Bool {
-  any printing in @printings {
-    printing.edition_id == error.edition_id
-      and error.date < printing.date
-      and 1 <= printing.version <= @wordings.size
-      and @wordings[printing.version - 1].text == @wordings[@wordings.size - 1].text
-      and (printing.page <= error.page or printing.corrections_page == some(printing.page))
-  }
+pub spec fn Complaint.puts_right(self, printing: Printing, error: Appearance) -> Bool {
+  comes_after(printing, error)
+    and @is_current(printing.version)
+    and (printing.page <= error.page or printing.corrections_page == some(printing.page))
+}
+
+pub spec fn comes_after(printing: Printing, error: Appearance) -> Bool {
+  printing.edition_id == error.edition_id and error.date < printing.date
+}
+
+pub spec fn Complaint.is_current(self, version: Int) -> Bool {
+  1 <= version <= @wordings.size
+    and @wordings[version - 1].text == @wordings[@wordings.size - 1].text
+}
+
+pub spec fn Complaint.has_carried(self, error: Appearance) -> Bool {
+  any printing in @printings { @puts_right(printing, error) }
+}
+
+// The edition has been asked to print the correction, and has an error that it hasn't put right.
+pub spec fn Complaint.is_owed_by(self, edition_id: Str) -> Bool {
+  @handling is :active
+    and @wordings.size > 0
+    and any error in @appearances { error.edition_id == edition_id and not @has_carried(error) }
 }
 
 pub fn Complaint.stage(self) -> Stage {
@@ -41,6 +57,22 @@ pub fn Complaint.standing(self, edition_id: Str) -> Standing {
   claim (result is :corrected) == every error in @appearances {
     if error.edition_id == edition_id { @has_carried(error) }
   }
+
+  // One that still owes is told what went wrong with its attempts, if it has made any.
+  spec has_tried = any error in @appearances {
+    error.edition_id == edition_id
+      and not @has_carried(error)
+      and any printing in @printings { comes_after(printing, error) }
+  }
+
+  spec has_tried_current_words = any error in @appearances {
+    error.edition_id == edition_id and not @has_carried(error) and any printing in @printings {
+      comes_after(printing, error) and @is_current(printing.version)
+    }
+  }
+
+  claim (result is :buried) == has_tried_current_words
+  claim (result is :old_wording) == (has_tried and not has_tried_current_words)
 
   // No bureau is blamed for burying a correction unless it ran behind the error, on an ordinary
   // page.
@@ -66,17 +98,30 @@ pub fn Complaint.standing(self, edition_id: Str) -> Standing {
 // The ids of the editions that have been asked to print the correction, and still owe it.
 pub fn Complaint.debtors(self) -> List<Text> {
   // No edition is forgotten, and none is chased for a correction that it has carried.
-  claim every id: Text {
-    result.has(id)
-      == (@is_due()
-        and any error in @appearances { error.edition_id == id and not @has_carried(error) })
-  }
+  claim every id: Text { result.has(id) == @is_owed_by(id) }
 
   if not @is_due() { return [] }
   @editions().filter(id => @standing(id) is not :corrected)
 }
 
 pub fn Complaint.verdict(self, printing: Printing) -> Verdict {
+  spec is_late_enough = any error in @appearances { comes_after(printing, error) }
+  claim (result is :too_early) == not is_late_enough
+  claim (result is :old_wording) == (is_late_enough and not @is_current(printing.version))
+
+  // It counts if it puts an error right, and leaves none from before it still owed.
+  claim (result is :counts)
+    == ((any error in @appearances { @puts_right(printing, error) })
+      and every error in @appearances {
+        if comes_after(printing, error) { @puts_right(printing, error) or @has_carried(error) }
+      })
+
+  // No printing is called buried unless it ran behind an error, on an ordinary page.
+  claim if result is :buried {
+    printing.corrections_page != some(printing.page)
+      and any error in @appearances { comes_after(printing, error) and printing.page > error.page }
+  }
+
   errors = @appearances.filter(error => printing.follows(error))
   if errors.is_empty() { return :too_early }
   if not @has_current_words(printing) { return :old_wording }
@@ -92,21 +137,31 @@ pub fn Complaint.verdict(self, printing: Printing) -> Verdict {
 
 // This lets a bureau's page foretell the verdict on a printing.
 pub fn Complaint.yardstick(self, edition_id: Str, corrections_page: CorrectionsPage) -> Yardstick {
+  claim result.corrections_page == corrections_page
+  claim every version: Int { result.current_versions.has(version) == @is_current(version) }
+  claim every error in @appearances {
+    if error.edition_id == edition_id { result.errors.has(@error_page(error)) }
+  }
+
+  claim every listed in result.errors {
+    any error in @appearances {
+      error.edition_id == edition_id and listed == @error_page(error)
+    }
+  }
+
   own = @appearances.filter(it => it.edition_id == edition_id)
   var current_versions = List<Int>()
   for i, wording in @wordings {
+    invariant every v: Int { current_versions.has(v) == (v <= i and @is_current(v)) }
+
     if wording.text == @wordings.last()?.text { current_versions.push(i + 1) }
   }
 
-  Yardstick {
-    errors: own.map(it => ErrorPage {
-      date: it.date,
-      page: it.page,
-      is_answered: @is_answered(it),
-    }),
-    corrections_page,
-    current_versions,
-  }
+  Yardstick { errors: own.map(it => @error_page(it)), corrections_page, current_versions }
+}
+
+fn Complaint.error_page(self, error: Appearance) -> ErrorPage {
+  ErrorPage { date: error.date, page: error.page, is_answered: @is_answered(error) }
 }
 
 // The appearances in this edition that no printing has put right.

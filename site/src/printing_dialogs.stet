@@ -33,13 +33,7 @@ pub view RecordDialog(number: Int, wordings: [ListedWording], line: EditionLine,
       }
     >
       <div class="field-row">
-        <Field
-          label="Date of the paper"
-          name="date"
-          type="date"
-          value={edit @typed_date}
-          required
-        />
+        <Field label="Date of the paper" name="date" type="date" value={edit @typed_date} required/>
         <Field
           label="Page"
           name="page"
@@ -51,7 +45,10 @@ pub view RecordDialog(number: Int, wordings: [ListedWording], line: EditionLine,
         />
       </div>
       if @typed_date is some(date) {
-        <PrintingAdvice line={line} advice={line.yardstick.advise(date, @typed_page, @chosen_version)}/>
+        <PrintingAdvice
+          line={line}
+          advice={line.yardstick.advise(date, @typed_page, @chosen_version)}
+        />
       }
       <WordingChoice wordings={wordings} version={edit @chosen_version}/>
       <FormButtons submit="Record it" on.cancel={on.close()}/>
@@ -87,7 +84,13 @@ view WordingChoice(wordings: [ListedWording], edit version: Int) {
     for wording in wordings.reversed() {
       is_current = wording.version == wordings.size
       <label>
-        <input type="radio" name="version" value="{wording.version}" checked={@version == wording.version} on.change={@version = wording.version}/>
+        <input
+          type="radio"
+          name="version"
+          value="{wording.version}"
+          checked={@version == wording.version}
+          on.change={@version = wording.version}
+        />
         <span class="two-lines">
           <small>
             "Wording {wording.version}" if is_current { ", the current one" }

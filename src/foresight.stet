@@ -1,0 +1,91 @@
+// Proves that what a bureau is told before it prints is borne out once the printing is recorded.
+// Nothing calls this code.
+import time { Date }
+import ../share/advice { Advice, Yardstick }
+import ../share/days
+import ../share/pages { CorrectionsPage, Page }
+import ./access { Viewer }
+import ./complaint { Complaint, Printing, Verdict }
+import ./ledger
+import ./state { State }
+
+table foretold(advice: Advice) -> Verdict {
+  :counts_on(_, _) => :counts
+  :too_far_back(_) => :buried
+  :old_wording     => :old_wording
+  :too_early       => :too_early
+}
+
+// `later` is `complaint` once the printing has been recorded.
+spec fn is_recorded(complaint: Complaint, printing: Printing, later: Complaint) -> Bool {
+  later.printings == complaint.printings + [printing]
+    and later.appearances == complaint.appearances
+    and later.wordings == complaint.wordings
+}
+
+// The form's advice is the verdict that the printing then gets.
+pub proof fn advice_is_the_verdict(
+  complaint: Complaint,
+  corrections_page: CorrectionsPage,
+  printing: Printing,
+  later: Complaint,
+) {
+  require printing.corrections_page == corrections_page.on(printing.date)
+  require is_recorded(complaint, printing, later)
+  claim if complaint.yardstick(printing.edition_id, corrections_page) returns yardstick {
+    if yardstick.advise(printing.date, printing.page, printing.version) returns advice {
+      foretold(advice) == later.verdict(printing)
+    }
+  }
+
+  recording_adds(complaint, printing, later)
+}
+
+// The pages that the form names are exactly those that it wouldn't warn of.
+pub proof fn named_pages_count(
+  yardstick: Yardstick,
+  date: Date,
+  typed: Page?,
+  version: Int,
+  page: Page,
+) {
+  claim if yardstick.advise(date, typed, version) returns :counts_on(last_page, corrections_page) {
+    if yardstick.advise(date, page, version) returns advice {
+      (advice is :counts_on(_, _)) == (page <= last_page or page == corrections_page)
+    }
+  }
+}
+
+// An edition that owes is told of exactly the pages in tomorrow's paper that would settle it.
+pub proof fn advised_pages_settle_it(
+  db: State,
+  viewer: Viewer,
+  complaint: Complaint,
+  now: Moment,
+  printing: Printing,
+  later: Complaint,
+) {
+  require printing.date == days.date_at(now + 24h) and complaint.is_current(printing.version)
+  require printing.corrections_page
+    == db.editions.row(printing.edition_id)?.corrections_page.on(printing.date)
+
+  // No error is listed before its paper has come out.
+  require every error in complaint.appearances { error.date < printing.date }
+  require is_recorded(complaint, printing, later)
+  claim if ledger.line(db, viewer, complaint, printing.edition_id, now) returns line {
+    if line.last_page is some(last_page) {
+      (printing.page <= last_page or printing.page == line.next_corrections_page)
+        == (later.standing(printing.edition_id) is :corrected)
+    }
+  }
+
+  recording_adds(complaint, printing, later)
+}
+
+proof fn recording_adds(complaint: Complaint, printing: Printing, later: Complaint) {
+  require is_recorded(complaint, printing, later)
+  claim every error in complaint.appearances {
+    later.has_carried(error)
+      == (complaint.has_carried(error) or complaint.puts_right(printing, error))
+  }
+}
