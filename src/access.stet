@@ -19,6 +19,12 @@ pub fn viewer(db: State, user: User) -> Viewer { admit(db, user.id, user.role) }
 pub fn actor(db: State, tx: Tx) -> Viewer { admit(db, tx.user_id, tx.role) }
 
 fn admit(db: State, user_id: Str, rank: Int) -> Viewer {
+  claim succeeds == (rank >= Role.editor.rank() or db.postings.row(user_id) is not none)
+  claim if succeeds {
+    result.is_editor == (rank >= Role.editor.rank())
+      and result.bureau_id == db.postings.row(user_id)
+  }
+
   bureau_id = db.postings.get(user_id)
   if bureau_id is none and not is_editor(rank) {
     fail calls.forbidden("You aren't posted to a bureau yet. Ask the standards editor to post you.")
@@ -42,6 +48,12 @@ pub fn complaint(db: State, _viewer: Viewer, number: Int) -> Complaint {
 
 // Oldest first.
 pub fn numbers_at(db: State, _viewer: Viewer, stage: Stage) -> List<Int> {
+  claim every number: Int {
+    result.has(number) == (db.complaints.row(number) is some(saved) and saved.stage() == stage)
+  }
+
+  claim result.all_distinct(it => it)
+
   db.complaints.all_with_key(it => it.stage, Int(stage)).keys()
 }
 

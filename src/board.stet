@@ -23,17 +23,69 @@ pub data EditionAccount {
 
 pub EditionAccount is fields.Fields
 
+// It lists and counts exactly the corrections that its edition owes, each once.
+spec fn EditionAccount.is_true_of(self, db: State) -> Bool {
+  numbers = @debts.map(it => it.number)
+  (every number: Int { numbers.has(number) == db.is_owed(number, @id) })
+    and numbers.all_distinct(it => it)
+    and have_true_standings(db, @id, @debts)
+    and @owed == @debts.size
+    and @buried == @debts.count(it => it.standing is :buried)
+}
+
+spec fn have_true_standings(db: State, edition_id: Str, debts: [Debt]) -> Bool {
+  every it in debts {
+    db.complaints.row(it.number)?.standing(edition_id) == it.standing
+  }
+}
+
 export query editions(user: User, db: State, now: Now) -> List<EditionAccount> {
+  claim if succeeds {
+    (every id: Text {
+      result.any(it => it.id == id) == (db.editions.row(id) is not none)
+    }) and every it in result { it.is_true_of(db) }
+  }
+
+  open = access.numbers_at(db, access.viewer(db, user), :being_corrected)
+  debts = debts_by_edition(db, open, days.date_at(now))
+  ids = db.editions.all_by(it => it.name).keys()
+  ids.map(id => account(db, id, debts.get(id) else []))
+}
+
+fn debts_by_edition(db: State, numbers: [Int], today: Date) -> Map<Text, List<Debt>> {
+  claim every id: Text { listed(result, id) == owed_among(db, numbers, id) }
+  claim every id, own in result { have_true_standings(db, id, own) }
+
   var debts = Map<Text, List<Debt>>()
-  for number in access.numbers_at(db, access.viewer(db, user), :being_corrected) {
+  for at, number in numbers {
+    invariant every id: Text { listed(debts, id) == owed_among(db, numbers[..at], id) }
+    invariant every id, own in debts { have_true_standings(db, id, own) }
+
     complaint = db.complaint(number)
-    for id in complaint.debtors() {
-      debts.get_or_insert(id, []).push(debt(number, complaint, id, days.date_at(now)))
+    debtors = complaint.debtors()
+    for done, debtor in debtors {
+      invariant every id: Text {
+        listed(debts, id)
+          == owed_among(db, numbers[..at], id) + if debtors[..done].has(id) { [number] } else { [] }
+      }
+
+      invariant every id, own in debts { have_true_standings(db, id, own) }
+
+      debts.get_or_insert(debtor, []).push(debt(number, complaint, debtor, today))
     }
   }
 
-  ids = db.editions.all_by(it => it.name).keys()
-  ids.map(id => account(db, id, debts.get(id) else []))
+  debts
+}
+
+spec fn listed(debts: Map<Text, List<Debt>>, edition_id: Text) -> [Int] {
+  (debts.get(edition_id) else []).map(it => it.number)
+}
+
+spec fn owed_among(db: State, numbers: [Int], edition_id: Str) -> [Int] {
+  claim if numbers.all_distinct(it => it) { result.all_distinct(it => it) }
+
+  numbers.filter(number => db.is_owed(number, edition_id))
 }
 
 fn debt(number: Int, complaint: Complaint, edition_id: Str, today: Date) -> Debt {

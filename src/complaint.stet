@@ -66,9 +66,7 @@ pub fn Complaint.ran_in(self, edition_id: Str) -> Bool {
 pub fn Complaint.editions(self) -> List<Text> {
   claim every appearance in @appearances { result.has(appearance.edition_id) }
   claim every id in result { @ran_in(id) }
-  claim every i in 0..result.size {
-    every j in 0..i { result[i] != result[j] }
-  }
+  claim result.all_distinct(it => it)
 
   var ids = List<Text>()
   for appearance in @appearances {

@@ -4,8 +4,10 @@ import time { Date }
 import server/backend { Now, User }
 import ../share/days
 import ./access { Viewer }
+import ./complaint { Stage }
 import ./files { ListedWording }
 import ./ledger { EditionLine }
+import ./roles { Role }
 import ./state { State }
 import ./summaries { Summary, summary }
 
@@ -30,9 +32,62 @@ pub data StandardsDesk {
 // An editor who is posted to a bureau has both desks, and someone who has yet to be has neither.
 pub data Desk { today: Date, bureau: BureauDesk? = none, standards: StandardsDesk? = none }
 
+// It has a line for exactly the corrections that the bureau's own editions owe.
+spec fn BureauDesk.is_true_of(self, db: State, bureau_id: Str) -> Bool {
+  @jobs.all_distinct(it => it.number)
+    and (every job in @jobs { job.is_true_of(db, bureau_id) })
+    and every number: Int {
+      every id: Text {
+        if is_due_from(db, bureau_id, number, id) {
+          any job in @jobs { job.number == number }
+        }
+      }
+    }
+}
+
+spec fn Job.is_true_of(self, db: State, bureau_id: Str) -> Bool {
+  (every id: Text {
+    @lines.any(it => it.id == id) == is_due_from(db, bureau_id, @number, id)
+  })
+    and @lines.all_distinct(it => it.id)
+    and not @lines.is_empty()
+    and db.complaints.row(@number) is some(complaint)
+    and every line in @lines { line.is_true_of(complaint) }
+}
+
+spec fn is_due_from(db: State, bureau_id: Str, number: Int, edition_id: Str) -> Bool {
+  db.is_owed(number, edition_id) and db.editions.row(edition_id)?.bureau_id == bureau_id
+}
+
+// It has exactly the complaints that are open, each with the editions that owe.
+spec fn StandardsDesk.is_true_of(self, db: State) -> Bool {
+  lists_all_at(db, :awaiting_wording, @awaiting_wording)
+    and lists_all_at(db, :being_corrected, @being_corrected)
+}
+
+spec fn lists_all_at(db: State, stage: Stage, summaries: [Summary]) -> Bool {
+  (every number: Int {
+    summaries.any(it => it.number == number) == (db.complaints.row(number)?.stage() == stage)
+  })
+    and summaries.all_distinct(it => it.number)
+    and every it in summaries { it.is_true_of(db) }
+}
+
 const passed_on_shown = 8
 
 export query mine(user: User, db: State, now: Now) -> Desk {
+  claim succeeds and match db.postings.row(user.id) {
+    some(id) => result.bureau is some(desk) and desk.is_true_of(db, id)
+    none => result.bureau is none
+  }
+
+  claim succeeds
+    and if user.role >= Role.editor.rank() {
+      result.standards is some(desk) and desk.is_true_of(db)
+    } else {
+      result.standards is none
+    }
+
   var desk = Desk { today: days.date_at(now) }
   viewer = access.viewer(db, user) catch _ { return desk }
   if viewer.bureau_id is some(id) { desk.bureau = bureau_desk(db, viewer, id, now) }
@@ -41,6 +96,8 @@ export query mine(user: User, db: State, now: Now) -> Desk {
 }
 
 fn bureau_desk(db: State, viewer: Viewer, bureau_id: Str, now: Moment) -> BureauDesk {
+  claim if viewer.bureau_id == bureau_id { result.is_true_of(db, bureau_id) }
+
   open = access.numbers_at(db, viewer, :being_corrected)
   latest = db.complaints.all_with_key(it => it.source, bureau_id).reversed().limit(passed_on_shown)
   BureauDesk {
@@ -50,20 +107,44 @@ fn bureau_desk(db: State, viewer: Viewer, bureau_id: Str, now: Moment) -> Bureau
 }
 
 fn job(db: State, viewer: Viewer, number: Int, now: Moment) -> Job? {
+  claim if viewer.bureau_id is some(bureau_id) {
+    if result is some(job) {
+      job.number == number and job.is_true_of(db, bureau_id)
+    } else {
+      every id: Text { not is_due_from(db, bureau_id, number, id) }
+    }
+  }
+
   complaint = db.complaint(number)
-  own = complaint.debtors().filter(id => viewer.runs(db.edition(id)))
-  if own.is_empty() { return none }
+  var lines = List<EditionLine>()
+  debtors = complaint.debtors()
+  for at, id in debtors {
+    invariant every it in lines {
+      it.is_true_of(complaint)
+        and debtors[..at].has(it.id)
+        and db.editions.row(it.id)?.bureau_id == viewer.bureau_id
+    }
+
+    invariant lines.all_distinct(it => it.id)
+    invariant every done in debtors[..at] {
+      if db.editions.row(done)?.bureau_id == viewer.bureau_id { lines.any(it => it.id == done) }
+    }
+
+    if viewer.runs(db.edition(id)) { lines.push(ledger.line(db, viewer, complaint, id, now)) }
+  }
+
+  if lines.is_empty() { return none }
   Job {
     number,
     headline: complaint.report.headline,
     wordings: files.wordings(db, complaint),
-    lines: own
-      .map(id => ledger.line(db, viewer, complaint, id, now))
-      .sorted_by(line => line.name[..]),
+    lines: lines.sorted_by(line => line.name[..]),
   }
 }
 
 fn standards_desk(db: State, viewer: Viewer) -> StandardsDesk {
+  claim result.is_true_of(db)
+
   StandardsDesk {
     awaiting_wording: access.numbers_at(db, viewer, :awaiting_wording).map(it => summary(db, it)),
     being_corrected: access.numbers_at(db, viewer, :being_corrected).map(it => summary(db, it)),

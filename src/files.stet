@@ -47,6 +47,13 @@ pub data ComplaintFile {
 }
 
 export query open(user: User, db: State, now: Now, number: Int) -> ComplaintFile {
+  claim if succeeds {
+    db.complaints.row(number) is some(saved)
+      and result.stage == saved.stage()
+      and (every id: Text { result.editions.any(it => it.id == id) == saved.ran_in(id) })
+      and every line in result.editions { line.is_true_of(saved) }
+  }
+
   viewer = access.viewer(db, user)
   complaint = access.complaint(db, viewer, number)
   ComplaintFile {

@@ -41,6 +41,9 @@ pub fn Complaint.stage(self) -> Stage {
   claim (result is :resolved)
     == (@handling is :active and every error in @appearances { @has_carried(error) })
 
+  claim (result is :being_corrected) == any error in @appearances { @is_owed_by(error.edition_id) }
+  claim (result is :awaiting_wording) == (@handling is :active and @wordings.size == 0)
+
   // No reader is told that it's settled when nothing has been printed.
   claim if result is :resolved { @wordings.size > 0 and @printings.size > 0 }
 
@@ -99,6 +102,7 @@ pub fn Complaint.standing(self, edition_id: Str) -> Standing {
 pub fn Complaint.debtors(self) -> List<Text> {
   // No edition is forgotten, and none is chased for a correction that it has carried.
   claim every id: Text { result.has(id) == @is_owed_by(id) }
+  claim result.all_distinct(it => it)
 
   if not @is_due() { return [] }
   @editions().filter(id => @standing(id) is not :corrected)

@@ -85,6 +85,10 @@ pub fn State.log(edit self, tx: saved_state.Tx, number: Int, take deed: Deed) {
   })
 }
 
+pub spec fn State.is_owed(self, number: Int, edition_id: Str) -> Bool {
+  @complaints.row(number) is some(complaint) and complaint.is_owed_by(edition_id)
+}
+
 // These look up what a saved row refers to, which is always there.
 
 pub fn State.complaint(self, number: Int) -> Complaint {

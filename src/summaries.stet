@@ -22,7 +22,19 @@ pub data Summary {
 
 pub Summary is fields.Fields
 
+// It has the complaint's stage, and the name and standing of exactly the editions that owe.
+pub spec fn Summary.is_true_of(self, db: State) -> Bool {
+  db.complaints.row(@number) is some(complaint)
+    and @stage == complaint.stage()
+    and is_permutation(@debtors, complaint.debtors().map(id => Debtor {
+      name: db.editions.row(id)?.name else "",
+      standing: complaint.standing(id),
+    }))
+}
+
 pub fn summary(db: State, number: Int) -> Summary {
+  claim result.number == number and result.is_true_of(db)
+
   complaint = db.complaint(number)
   main = db.main_of(number)
   debtors = complaint.debtors()
