@@ -8,6 +8,19 @@ import ./paper { Bureau, Edition }
 import ./roles { Role }
 import ./state { State }
 
+// The rules would all hold if every request were refused, so the mutations claim which ones they
+// take. They say who is asking in these words, and not by the code below.
+
+pub spec fn by_editor(tx: Tx) -> Bool { tx.role >= Role.editor.rank() }
+
+pub spec fn is_on_staff(db: State, tx: Tx) -> Bool {
+  by_editor(tx) or db.postings.row(tx.user_id) is not none
+}
+
+pub spec fn works_on(db: State, tx: Tx, edition_id: Str) -> Bool {
+  db.editions.row(edition_id) is some(edition) and db.postings.row(tx.user_id) == edition.bureau_id
+}
+
 // An editor, or someone who is posted to a bureau. Only this module can make one.
 pub check Viewer { pub readonly is_editor: Bool, pub readonly bureau_id: Text? }
 

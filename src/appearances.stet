@@ -5,7 +5,7 @@ import server/backend { Staff, Tx }
 import ../share/days
 import ../share/pages { Page }
 import ./access
-import ./complaint { Appearance, Passage }
+import ./complaint { Appearance, Complaint, Passage }
 import ./intake
 import ./state { State }
 
@@ -20,6 +20,26 @@ export mutation list(
   date: Date,
   lines: List<EditionPage>,
 ) {
+  spec saved = (old db).active(number)
+  spec entered = lines.filter_map(line => {
+    some(Appearance { edition_id: line.edition_id, date, page: try line.page })
+  })
+
+  claim if access.by_editor(tx) {
+    succeeds
+      == (saved is some(was)
+        and (every it in entered { intake.has_come_out(db, it, tx) })
+        and any it in entered { not was.appearances.has(it) })
+  }
+
+  claim if succeeds and saved is some(was) {
+    db.complaints.row(number)?.appearances is some(appearances)
+      and db.has_saved(old db, number, Complaint { ..was, appearances })
+      and every it: Appearance {
+        appearances.has(it) == (was.appearances.has(it) or entered.has(it))
+      }
+  }
+
   var complaint = access.active_complaint(db, access.actor(db, tx), number)
   given = lines.filter_map(line => {
     some(Appearance { edition_id: line.edition_id, date, page: try line.page })
@@ -49,6 +69,20 @@ export mutation unlist(
   appearance: Appearance,
   reason: Passage,
 ) {
+  spec saved = (old db).active(number)
+  claim if access.by_editor(tx) {
+    succeeds
+      == (saved is some(was)
+        and was.appearances.has(appearance)
+        and was.appearances.any(it => it != appearance))
+  }
+
+  claim if succeeds and saved is some(was) {
+    db.complaints.row(number)?.appearances is some(appearances)
+      and appearances == was.appearances.filter(it => it != appearance)
+      and db.has_saved(old db, number, Complaint { ..was, appearances })
+  }
+
   var complaint = access.active_complaint(db, access.actor(db, tx), number)
   if not complaint.appearances.has(appearance) {
     fail calls.invalid("Someone has already taken that off the list.")

@@ -80,6 +80,9 @@ pub fn Complaint.editions(self) -> List<Text> {
 pub fn Complaint.add_appearances(edit self, more: [Appearance]) {
   claim every listed in old @appearances { @appearances.has(listed) }
   claim every given in more { @appearances.has(given) }
+  claim every listed in @appearances { (old @appearances).has(listed) or more.has(listed) }
+  claim (@appearances.size > old @appearances.size)
+    == any given in more { not (old @appearances).has(given) }
   claim identical(self, Complaint { ..old self, appearances: @appearances })
 
   for appearance in more {

@@ -2,6 +2,7 @@
 import calls { Seen }
 import server/backend { Staff, Tx }
 import ./access
+import ./complaint { Complaint }
 import ./rulings { Basis }
 import ./state { State }
 
@@ -13,6 +14,18 @@ export mutation join(
   seen_duplicate: Seen<Basis>,
   seen_main: Seen<Basis>,
 ) {
+  claim if access.by_editor(tx) {
+    succeeds
+      == (seen_duplicate.value.number != seen_main.value.number
+        and rulings.as_seen(old db, seen_duplicate) is some(joining)
+        and rulings.as_seen(old db, seen_main) is some(joined)
+        and (joining.wordings.is_empty() or not joined.wordings.is_empty()))
+  }
+
+  claim if succeeds {
+    db.complaints.row(seen_duplicate.value.number)?.handling == :joined(seen_main.value.number)
+  }
+
   (duplicate_number, main_number) = (seen_duplicate.value.number, seen_main.value.number)
   if duplicate_number == main_number {
     fail calls.invalid("A complaint can't be joined to itself.")
@@ -36,6 +49,12 @@ export mutation join(
 
 // The main complaint keeps the appearances that it gained, since the editor may have checked them.
 export mutation separate(_: Staff, edit db: State, edit tx: Tx, number: Int, main_number: Int) {
+  spec saved = (old db).complaints.row(number)
+  claim if access.by_editor(tx) { succeeds == (saved?.handling == :joined(main_number)) }
+  claim if succeeds and saved is some(was) {
+    db.has_saved(old db, number, Complaint { ..was, handling: :active })
+  }
+
   var duplicate = access.complaint(db, access.actor(db, tx), number)
   if duplicate.handling != :joined(main_number) {
     fail calls.invalid("Complaint #{number} is no longer joined to #{main_number}.")

@@ -36,6 +36,19 @@ export query editions(user: User, db: State) -> List<EditionChoice> {
 
 // Returns the new complaint's number. `seen` is where the reader saw the story.
 export mutation pass_on(edit db: State, edit tx: Tx, details: Details, seen: Appearance) -> Int {
+  claim succeeds == (access.is_on_staff(old db, tx) and has_come_out(old db, seen, tx))
+  claim if succeeds {
+    (old db).complaints.row(result) is none and db.has_saved(old db, result, Complaint {
+      report: Report {
+        headline: details.headline,
+        problem: details.problem,
+        bureau_id: db.postings.row(tx.user_id),
+        received_on: days.date_at(tx.now),
+      },
+      appearances: [seen],
+    })
+  }
+
   bureau_id = access.actor(db, tx).bureau_id
   today = days.date_at(tx.now)
   check_appearance(db, seen, today)
@@ -73,8 +86,14 @@ export mutation amend(edit db: State, edit tx: Tx, number: Int, change: Edit<Det
 
 // A note goes in the history, where every bureau can read it.
 export mutation add_note(edit db: State, edit tx: Tx, number: Int, note: Passage) {
+  claim succeeds == (access.is_on_staff(old db, tx) and db.complaints.row(number) is not none)
+
   _ = access.complaint(db, access.actor(db, tx), number)
   db.log(tx, number, :noted(note))
+}
+
+pub spec fn has_come_out(db: State, appearance: Appearance, tx: Tx) -> Bool {
+  db.editions.row(appearance.edition_id) is not none and appearance.date <= days.date_at(tx.now)
 }
 
 pub fn check_appearance(db: State, appearance: Appearance, today: Date) {

@@ -21,6 +21,28 @@ export mutation record(
   latest: Seen<Int>,
   run: Run,
 ) {
+  spec saved = (old db).active(number)
+  claim succeeds
+    == (access.works_on(db, tx, edition_id)
+      and saved is some(was)
+      and latest.value == was.wordings.size
+      and could_have_run(was, edition_id, run, days.date_at(tx.now)))
+
+  // What's saved is what was entered, with the corrections page of that day.
+  spec entered = Printing {
+    edition_id,
+    date: run.date,
+    page: run.page,
+    version: run.version,
+    corrections_page: (old db).editions.row(edition_id)?.corrections_page.on(run.date),
+  }
+
+  claim if succeeds and saved is some(was) {
+    db.complaints.row(number)?.printings is some(printings)
+      and printings == was.printings + [entered]
+      and db.has_saved(old db, number, Complaint { ..was, printings })
+  }
+
   viewer = access.actor(db, tx)
   edition = access.own_edition(db, viewer, edition_id)
   var complaint = access.active_complaint(db, viewer, number)
@@ -34,18 +56,18 @@ export mutation record(
   db.save(tx, number, complaint, :printed(printing))
 }
 
+spec fn could_have_run(complaint: Complaint, edition_id: Str, run: Run, today: Date) -> Bool {
+  1 <= run.version <= complaint.wordings.size
+    and complaint.wordings[run.version - 1].approved_on <= run.date <= today
+    and complaint.appearances.any(error => error.edition_id == edition_id and error.date < run.date)
+    and every other in complaint.printings {
+      other.edition_id != edition_id or other.date != run.date or other.page != run.page
+    }
+}
+
 const wording_changed = "The wording has changed. Check which one you printed, and try again."
 
 fn check_printing(complaint: Complaint, printing: Printing, today: Date) {
-  // The rules would all hold if every printing were refused, so this says exactly which are taken.
-  claim succeeds
-    == (complaint.wording(printing.version) is some(printed)
-      and printed.approved_on <= printing.date <= today
-      and (any error in complaint.appearances {
-        error.edition_id == printing.edition_id and error.date < printing.date
-      })
-      and every other in complaint.printings { not other.has_same_place(printing) })
-
   if not complaint.ran_in(printing.edition_id) {
     fail calls.invalid("That edition isn't on this complaint's list, so it owes nothing.")
   }
@@ -81,6 +103,19 @@ export mutation strike_out(
   printing: Printing,
   reason: Passage,
 ) {
+  spec saved = (old db).active(number)
+  claim succeeds
+    == (db.editions.row(printing.edition_id) is not none
+      and (access.by_editor(tx) or access.works_on(db, tx, printing.edition_id))
+      and saved is some(was)
+      and was.printings.has(printing))
+  claim if succeeds and saved is some(was) {
+    db.has_saved(old db, number, Complaint {
+      ..was,
+      printings: was.printings.filter(it => it != printing),
+    })
+  }
+
   viewer = access.actor(db, tx)
   if not viewer.may_strike_out(access.edition(db, printing.edition_id)) {
     fail calls.forbidden("Only that edition's bureau or an editor can strike out its printing.")

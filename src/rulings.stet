@@ -21,7 +21,16 @@ pub fn basis(db: State, number: Int, complaint: Complaint) -> Basis {
   }
 }
 
+// None unless the complaint is active, and still as the editor saw it.
+pub spec fn as_seen(db: State, seen: Seen<Basis>) -> Complaint? {
+  complaint = try db.active(seen.value.number)
+  if seen.value == basis(db, seen.value.number, complaint) { complaint } else { none }
+}
+
 pub fn complaint_as_seen(db: State, tx: Tx, seen: Seen<Basis>) -> Complaint {
+  claim if access.by_editor(tx) { succeeds == (as_seen(db, seen) is not none) }
+  claim if succeeds { result == as_seen(db, seen) }
+
   number = seen.value.number
   complaint = access.active_complaint(db, access.actor(db, tx), number)
   seen.check_unchanged(basis(db, number, complaint))
@@ -29,6 +38,22 @@ pub fn complaint_as_seen(db: State, tx: Tx, seen: Seen<Basis>) -> Complaint {
 }
 
 export mutation approve(_: Staff, edit db: State, edit tx: Tx, seen: Seen<Basis>, words: Passage) {
+  spec saved = as_seen(old db, seen)
+  spec tidied = unicode.nfc(unicode.trim(words))
+  claim if access.by_editor(tx) {
+    succeeds
+      == (saved is some(was)
+        and Passage.of(tidied) is not none
+        and was.wordings.last()?.text != tidied)
+  }
+
+  claim if succeeds and saved is some(was) {
+    db.complaints.row(seen.value.number)?.wordings is some(wordings)
+      and wordings.size == was.wordings.size + 1
+      and wordings.last()?.text == tidied
+      and db.has_saved(old db, seen.value.number, Complaint { ..was, wordings })
+  }
+
   var complaint = complaint_as_seen(db, tx, seen)
   text = tidy(words)
   if complaint.wordings.last()?.text == text {
@@ -52,6 +77,12 @@ fn tidy(words: Passage) -> Passage {
 }
 
 export mutation dismiss(_: Staff, edit db: State, edit tx: Tx, seen: Seen<Basis>, reason: Passage) {
+  spec saved = as_seen(old db, seen)
+  claim if access.by_editor(tx) { succeeds == (saved is some(was) and was.wordings.is_empty()) }
+  claim if succeeds and saved is some(was) {
+    db.has_saved(old db, seen.value.number, Complaint { ..was, handling: :dismissed(reason) })
+  }
+
   var complaint = complaint_as_seen(db, tx, seen)
   if not complaint.wordings.is_empty() {
     fail calls.invalid("A correction has been approved, so this stays open until it's printed.")
@@ -62,6 +93,12 @@ export mutation dismiss(_: Staff, edit db: State, edit tx: Tx, seen: Seen<Basis>
 }
 
 export mutation reopen(_: Staff, edit db: State, edit tx: Tx, number: Int) {
+  spec saved = (old db).complaints.row(number)
+  claim if access.by_editor(tx) { succeeds == (saved?.handling is some(:dismissed(_))) }
+  claim if succeeds and saved is some(was) {
+    db.has_saved(old db, number, Complaint { ..was, handling: :active })
+  }
+
   var complaint = access.complaint(db, access.actor(db, tx), number)
   if complaint.handling is not :dismissed(_) {
     fail calls.invalid("Only a complaint that wasn't upheld can be reopened.")

@@ -85,8 +85,20 @@ pub fn State.log(edit self, tx: saved_state.Tx, number: Int, take deed: Deed) {
   })
 }
 
+// The claims use these.
+
 pub spec fn State.is_owed(self, number: Int, edition_id: Str) -> Bool {
   @complaints.row(number) is some(complaint) and complaint.is_owed_by(edition_id)
+}
+
+// None if it has been joined or turned down.
+pub spec fn State.active(self, number: Int) -> Complaint? {
+  if @complaints.row(number)?.handling == :active { @complaints.row(number) } else { none }
+}
+
+// Since `before`, this complaint has become `expected`, and no other has changed.
+pub spec fn State.has_saved(self, before: State, number: Int, expected: Complaint) -> Bool {
+  @complaints.row(number) == expected and @complaints.differs_only_at(before.complaints, number)
 }
 
 // These look up what a saved row refers to, which is always there.
