@@ -23,6 +23,7 @@ There are none.
 - If an edition closes while it owes a correction, the complaint stays open until an editor takes that appearance off the list, with a reason.
 - A complaint always has at least one affected edition.
 - Joining duplicates never lets an edition off: wherever the duplicate ran is listed on the complaint that it joins.
+- A join never names the complaint itself or forms a circle, so following joins always ends at a complaint that isn't joined. A release doesn't start on data that breaks this.
 - An editor can mark a mistaken complaint "not upheld", with a reason. It's never called resolved.
 - Once a wording is approved, the complaint can't be turned down, and that wording is never rewritten. A change is a new wording.
 - No printing is dated in the future, or before its wording was approved. A correction that ran before then can't be recorded, so the edition still owes one.

@@ -105,6 +105,16 @@ fn joins_carry_on(before: State, after: State) -> Bool {
   })
 }
 
+// Only a new join can close a circle, and it can't if the complaint that it joins isn't joined.
+fn joins_only_ends_of_chains(before: State, after: State) -> Bool {
+  after.complaints.all_changes(before.complaints, (_, was, now) => {
+    duplicate = now else return false
+    if was?.handling == duplicate.handling { return true }
+    :joined(number) = duplicate.handling else return true
+    after.complaints.get(number) is some(main) and main.handling is not :joined(_)
+  })
+}
+
 fn keeps_history(before: State, after: State, user_id: Str) -> Bool {
   is_recorded = after.complaints.all_changes(before.complaints, (number, _, now) => {
     now is not none and after.history.count_under(number) > before.history.count_under(number)

@@ -91,5 +91,18 @@ pub State is saved_state.Stored {
       appearances => appearances.all(appearance => editions.has(appearance.edition_id)),
     )
     checks.guard_rule("a story ran only in editions that exist", editions_exist)
+
+    // The first test settles any change. A start may need the second, which walks every chain.
+    joins_only_ends = joins_only_ends_of_chains(before, after)
+    chains_end = joins_only_ends or after.has_no_circle()
+    kept_chains =
+      checks.keeps_rule("a join never names the complaint itself, or forms a circle", chains_end)
+    proved require kept_chains
+
+    // The guard is enough: every chain ends, whatever rows the server started with.
+    proof all_chains_still_end(before, after)
+    proved require if before.all_chains_end() and checks.have_passed() {
+      (if joins_only_ends { altered_chains_end(before, after) }) and after.all_chains_end()
+    }
   }
 }

@@ -1,6 +1,8 @@
 // What the server saves. Rows are held in memory, and each change is synced to a log on disk before
 // the reply is sent.
 part changes
+part join_lemmas
+part joins
 part rules
 
 import time { Date }
@@ -121,24 +123,4 @@ pub fn State.source_name(self, report: Report) -> Text {
 
 pub fn State.stored_reader(self, number: Int) -> Private<Reader> {
   @readers.get(number) else panic("each complaint is saved with its reader")
-}
-
-// A complaint that others have joined may itself be joined. The rules only let one join an active
-// complaint, so these two walks can't go round in a circle.
-
-pub fn State.main_of(self, number: Int) -> Int {
-  var main = number
-  while @complaint(main).handling is :joined(next) { main = next }
-  main
-}
-
-pub fn State.duplicates_of(self, number: Int) -> List<Int> {
-  var found = List<Int>(), waiting: List<Int> = [number]
-  while waiting.pop() is some(main) {
-    duplicates = @complaints.all_with_key(it => it.joined_to, main).keys()
-    found.extend(duplicates)
-    waiting.extend(duplicates)
-  }
-
-  found.sorted()
 }

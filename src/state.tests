@@ -1,7 +1,7 @@
 // These tests break each rule in `State.rules` on purpose. The mutations never do, so nothing else
 // would notice if a rule were weakened or removed.
 import ../share/pages { CorrectionsPage }
-import ./complaint { complaint_with, printed, ran, worded }
+import ./complaint { Handling, complaint_with, printed, ran, worded }
 
 // Complaint 1 came from Ravi's bureau, Gaya, and has one wording. Complaint 9 has none yet. Each
 // bureau has one edition.
@@ -149,6 +149,48 @@ test "joining a duplicate never lets an edition off" {
   expect not may_join_to(complaint_with(both, wordings: []))
   expect not may_join_to(Complaint { ..complaint_with(both), handling: :joined(1) })
   expect not may_edit("meera", it => it.handling = :joined(each(1, 7)))
+}
+
+// Complaint i is joined to `mains[i]`, or is active if that's none.
+fn state_with_joins(mains: [Int?]) -> State {
+  var db = State {}
+  for number, main in mains {
+    handling: Handling = if main is some(other) { :joined(other) } else { :active }
+    db.complaints.insert(number, Complaint { ..complaint_with([ran("gaya", 3)]), handling })
+  }
+
+  db
+}
+
+test "a join never names the complaint itself or one that's missing, or forms a circle" {
+  expect state_with_joins([]).has_no_circle() and state_with_joins([1, 2, 3, none]).has_no_circle()
+  expect not state_with_joins([0]).has_no_circle()
+  expect not state_with_joins([none, 2, 3, 1]).has_no_circle()
+  expect not state_with_joins([none, 7]).has_no_circle()
+}
+
+test "for any joins among five complaints, the walks agree with following them by hand" {
+  for code in 0..6.pow(5) {
+    mains = List.filled_by(5, i => Five.of(code / 6.pow(i) % 6).map(it => Int(it)))
+    chains = List.filled_by(5, number => chain_from(mains, number))
+    db = state_with_joins(mains)
+    expect db.has_no_circle() == chains.all(chain => chain.size <= 5)
+    if not db.has_no_circle() { continue }
+
+    for number in 0..5 {
+      expect db.main_of(number) == chains[number].last()
+      expect db.duplicates_of(number) == chains.filter(it => it[1..].has(number)).map(it => it[0])
+    }
+  }
+}
+
+type Five = Int where 0 <= it < 5
+
+// It's cut off at six, which only a circle can reach.
+fn chain_from(mains: [Int?], number: Int) -> List<Int> {
+  var chain: List<Int> = [number]
+  while chain.size < 6 and mains[chain[chain.size - 1]] is some(main) { chain.push(main) }
+  chain
 }
 
 test "a complaint that has a wording isn't turned down" {

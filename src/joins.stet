@@ -1,0 +1,97 @@
+// A complaint that others have joined may itself be joined. `State.invariants` has it that such a
+// chain always ends, which the two walks below rely on.
+part of state
+
+pub fn State.main_of(self, number: Int) -> Int {
+  claim @complaints.row(result) is some(last) and last.handling is not :joined(_)
+
+  var main = number
+  while @complaint(main).handling is :joined(next) { main = next }
+  main
+}
+
+pub fn State.duplicates_of(self, number: Int) -> List<Int> {
+  var found = List<Int>(), waiting: List<Int> = [number]
+  while waiting.pop() is some(main) {
+    duplicates = @complaints.all_with_key(it => it.joined_to, main).keys()
+    found.extend(duplicates)
+    waiting.extend(duplicates)
+  }
+
+  found.sorted()
+}
+
+fn State.has_no_circle(self) -> Bool {
+  claim if result { @all_chains_end() }
+
+  numbers = @complaints.all().keys()
+  for at, number in numbers {
+    invariant every done in numbers[..at] { @chain_ends(done) }
+
+    if not @reaches_main(number) { return false }
+  }
+
+  true
+}
+
+// No chain is longer than the number of complaints, unless it goes round in a circle.
+fn State.reaches_main(self, number: Int) -> Bool {
+  claim if result { @chain_ends(number) }
+
+  var current = number
+  for _ in 0..@complaints.size() {
+    invariant if @chain_ends(current) { @chain_ends(number) }
+
+    proof chain_ends_if_the_rest_does(self, current)
+    complaint = @complaints.get(current) else return false
+    :joined(next) = complaint.handling else return true
+    current = next
+  }
+
+  false
+}
+
+spec fn State.joined_to(self, number: Int) -> Int? {
+  if @complaints.row(number)?.handling is some(:joined(main)) { main } else { none }
+}
+
+// Whether at most this many joins lead to a complaint that exists and isn't joined.
+spec fn State.ends_within(self, number: Int, steps: Int) -> Bool {
+  if steps < 0 or @complaints.row(number) is none { return false }
+  main = @joined_to(number) else return true
+  @ends_within(main, steps - 1)
+}
+
+spec data Steps { count: Int }
+
+spec fn State.chain_ends(self, number: Int) -> Bool {
+  any steps: Steps { @ends_within(number, steps.count) }
+}
+
+spec fn State.all_chains_end(self) -> Bool {
+  every number: Int {
+    if @complaints.row(number) is not none { @chain_ends(number) }
+  }
+}
+
+pub proof fn all_chains_end_at_first() { claim State {}.all_chains_end() }
+
+// Where a chain has got to after this many joins, or none if it doesn't have so many.
+spec fn State.after_joins(self, number: Int, steps: Int) -> Int? {
+  claim if result is some(reached) { Int.min_value() <= reached <= Int.max_value() }
+
+  if steps <= 0 { return number }
+  @after_joins(try @joined_to(number), steps - 1)
+}
+
+// A join never names the complaint itself, and no run of joins leads back to it.
+pub proof fn joins_form_no_circle(db: State, number: Int, length: Int) {
+  require db.all_chains_end() and length > 0
+  claim db.after_joins(number, length) != number
+
+  prove every steps: Steps {
+    if db.ends_within(number, steps.count) { db.after_joins(number, length) != number }
+  } by {
+    circle_never_ends(db, number, length, steps.count)
+  }
+}
