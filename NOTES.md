@@ -14,7 +14,7 @@ There are none.
 - An editor can post anyone to a bureau, including themselves, and can then record its printings under their own name.
 - A complaint's headline, text and reader are amended only by the bureau that took it or by an editor, and the history keeps the earlier headline and text. Any bureau can add a note.
 - A printing is struck out only by the edition's own bureau or by an editor.
-- A reader's name and contact details are seen only by the bureau that took the complaint, and by editors.
+- A reader's name and contact details are seen only by the bureau that took the complaint, and by editors. A complaint never passes to another bureau.
 
 ### Complaints
 - A complaint is resolved only when every affected edition has printed the current wording, on a page no later than the error's or on its corrections page. Nobody can mark one resolved by hand.

@@ -101,7 +101,7 @@ pub fn own_edition(db: State, viewer: Viewer, id: Str) -> Edition {
 pub fn reader(viewer: Viewer, stored: Private<Reader>) -> read Reader? {
   from stored
 
-  claim if result is not none { viewer.is_editor or viewer.bureau_id == some(stored.owner) }
+  claim (result is not none) == (viewer.is_editor or viewer.bureau_id == some(stored.owner))
 
   if not viewer.is_editor and viewer.bureau_id != stored.owner { return none }
   stored.read(private_rows.read_as(stored.owner))

@@ -1,13 +1,13 @@
-import calls { Seen }
+import calls { Edit, Seen }
 import server/access_test { Customer }
 import server/request_search
-import server/scenarios { TestClient, anonymous }
+import server/scenarios { Reply, TestClient, anonymous }
 import server/two_worlds
 import ./account { signed_in }
 import ./helpers { approve, details, file, join, pass_on, ran_in, record, small_paper }
 import ./main { play }
 import ./people { invited }
-import ./intake
+import ./intake { Details, ReaderDetails }
 import ./setup
 import ./rulings
 import ./duplicates
@@ -26,7 +26,7 @@ test "no request breaks a rule, or gets a 500" (seed: request_search.Seed) with 
   request_search.run(play, seed, set_up_users, except: ["POST /_calls/account/join"])
 }
 
-// Each of the next two plays a scene twice, changing only a secret, and fails if any route then
+// Each of the next three plays a scene twice, changing only a secret, and fails if any route then
 // sends an outsider something different.
 test "only editors can tell what a colleague's email address is" with scenarios {
   set_time_limit(5m)
@@ -41,18 +41,68 @@ test "only editors can tell what a colleague's email address is" with scenarios 
   })
 }
 
-test "another bureau can't tell how to reach a reader, even for its own edition" with scenarios {
+// Sunita's own edition ran the story, and her own reader's complaint is joined to it. It goes on to
+// be corrected, so that it's on every screen of hers.
+test "another bureau can't tell who a reader is, or how to reach them" with scenarios {
   set_time_limit(5m)
+  is_from_desk = each(false, true)
   two_worlds.run(play, worlds => {
     paper = small_paper()
-    seen = ran_in(paper.patna, 3)
+    (taker, seen) = (if is_from_desk { paper.meera } else { paper.ravi }, ran_in(paper.patna, 3))
     _ = worlds.secretly_either(
-      owner: paper.ravi,
+      owner: taker,
       outsiders: [paper.sunita, anonymous()],
-      () => paper.ravi.post_call(Server.intake.pass_on(details("Bridge", "98350 11111"), seen)),
-      () => paper.ravi.post_call(Server.intake.pass_on(details("Bridge", "98350 22222"), seen)),
+      () => taker.post_call(Server.intake.pass_on(from_reader("Usha", "98350 11111"), seen)),
+      () => taker.post_call(Server.intake.pass_on(from_reader("Bridget Lal", ""), seen)),
     )
+
+    join(paper.meera, pass_on(paper.sunita, "Bridge cost", seen), 1)
+    approve(paper.meera, 1)
+    for page in [8, 9] { record(paper.sunita, 1, paper.patna, page) }
+    printing = copy file(paper.sunita, 1).editions[0].printings[0].printing
+    paper.sunita.send(Server.printings.strike_out(1, printing, "It was page 9."))
+    guess_reader(paper.sunita, 1)
   })
+}
+
+// The secret is the reader that an amendment replaces, or else the one that it saves.
+test "an amendment doesn't tell another bureau who a duplicate's reader was, or is" with scenarios {
+  set_time_limit(5m)
+  is_replaced = each(false, true)
+  two_worlds.run(play, worlds => {
+    paper = small_paper()
+    (ravi, seen) = (paper.ravi, ran_in(paper.patna, 3))
+    (main, duplicate) = (pass_on(paper.sunita, "Bridge cost", seen), pass_on(ravi, "Bridge", seen))
+    join(paper.meera, duplicate, main)
+    _ = worlds.secretly_either(
+      owner: ravi,
+      outsiders: [paper.sunita, anonymous()],
+      () => change_reader(ravi, duplicate, from_reader("Usha", "98350 11111")),
+      () => change_reader(ravi, duplicate, from_reader("Bridget Lal", "")),
+    )
+
+    if is_replaced {
+      expect change_reader(ravi, duplicate, details("Bridge")).status() == 200
+    }
+
+    guess_reader(paper.sunita, duplicate)
+  })
+}
+
+fn from_reader(name: Str, contact: Str) -> Details {
+  Details { ..details("Bridge"), reader: ReaderDetails { name, contact } }
+}
+
+fn change_reader(client: TestClient, number: Int, changed: Details) -> Reply {
+  reader = file(client, number).letter.reader else panic("it's their own")
+  client.post_call(Server.intake.amend(number, Edit.of(Details { ..changed, reader }, changed)))
+}
+
+// This guess is right in only one of the worlds.
+fn guess_reader(outsider: TestClient, number: Int) {
+  guess = from_reader("Usha", "98350 11111")
+  expect outsider.send(Server.intake.amend(number, Edit.of(guess, guess))) fails e
+    and e.kind is :forbidden
 }
 
 // Each of these lists what a role may use after `except`, so that a route that's added later is

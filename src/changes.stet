@@ -21,6 +21,24 @@ fn writes_only_own_reports(before: State, after: State, own_bureau: Text?) -> Bo
     and after.readers.all_new_values(before.readers, reader => reader.owner, id => id == own_bureau)
 }
 
+// A reader's row says who may open it, so it has to name the bureau that the complaint does.
+fn keeps_readers_with_their_bureaus(before: State, after: State) -> Bool {
+  readers_match =
+    after.readers.all_changes(before.readers, (number, _, _) => after.has_own_reader(number))
+  readers_match and after.complaints.all_changes(before.complaints, (number, was, now) => {
+    if was is none {
+      after.has_own_reader(number)
+    } else {
+      was?.report.bureau_id == now?.report.bureau_id
+    }
+  })
+}
+
+fn State.has_own_reader(self, number: Int) -> Bool {
+  @complaints.get(number) is some(complaint)
+    and @readers.get(number)?.owner == (complaint.report.bureau_id else "")
+}
+
 fn makes_no_ruling(before: State, after: State) -> Bool {
   after.complaints.all_changes(before.complaints, (_, was, now) => {
     later = now else return false

@@ -73,7 +73,7 @@ export query open(user: User, db: State, now: Now, number: Int) -> ComplaintFile
 }
 
 fn letter(db: State, viewer: Viewer, number: Int) -> Letter {
-  report = access.complaint(db, viewer, number).report
+  report = db.complaint(number).report
   Letter {
     number,
     headline: report.headline,

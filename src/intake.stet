@@ -64,6 +64,25 @@ export mutation pass_on(edit db: State, edit tx: Tx, details: Details, seen: App
 
 // The history keeps the earlier words, since a bureau may be amending a complaint about itself.
 export mutation amend(edit db: State, edit tx: Tx, number: Int, change: Edit<Details>) -> Details {
+  // Outside the reader's private row, it saves only the headline and text, and what they were.
+  spec line = (number, (old db).history.count_under(number))
+  claim if succeeds and (old db).complaints.row(number) is some(was) {
+    db.has_saved(old db, number, Complaint {
+      ..was,
+      report: Report { ..was.report, headline: result.headline, problem: result.problem },
+    })
+      and (identical(db, old db) or db.history.row(line)?.deed == :amended(was.report))
+      and db.history.differs_only_at((old db).history, line)
+      and db.readers.differs_only_at((old db).readers, number)
+  }
+
+  claim identical(db, State {
+    ..old db,
+    complaints: db.complaints,
+    readers: db.readers,
+    history: db.history,
+  })
+
   viewer = access.actor(db, tx)
   var complaint = access.complaint_to_amend(db, viewer, number)
   earlier = copy complaint.report

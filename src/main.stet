@@ -13,13 +13,19 @@ import server/http
 import server/private_rows
 import server/saved_state
 import ./access
+import ./files
 import ./foresight
+import ./intake
 import ./people
+import ./privacy
 import ./routes
 import ./state { database }
 
 // Only access.reader can look at who made a complaint.
 claim never uses private_rows.read_as except [access.reader]
+
+// Only these two call it, and privacy.stet proves that neither tells another bureau.
+claim never uses access.reader except [files.open, intake.amend]
 
 fn main() {
   system.private_file_modes()  // so that this machine's other users can't read what it saves

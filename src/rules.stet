@@ -92,6 +92,12 @@ pub State is saved_state.Stored {
     )
     checks.guard_rule("a story ran only in editions that exist", editions_exist)
 
+    kept_readers = checks.keeps_rule(
+      "a complaint and its reader stay with the bureau that took it",
+      keeps_readers_with_their_bureaus(before, after),
+    )
+    proved require kept_readers
+
     // The first test settles any change. A start may need the second, which walks every chain.
     joins_only_ends = joins_only_ends_of_chains(before, after)
     chains_end = joins_only_ends or after.has_no_circle()

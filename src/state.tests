@@ -57,6 +57,7 @@ fn may_edit(user_id: Str, number: Int = 1, make_edit: fn(edit Complaint)) -> Boo
 fn may_add(user_id: Str, complaint: Complaint) -> Bool {
   is_allowed(user_id, db => {
     db.complaints.insert(2, complaint)
+    db.readers.insert(2, reader_of("gaya"))
     db.history.insert((2, 0), event_by(user_id))
   })
 }
@@ -92,6 +93,17 @@ test "a bureau writes only its own readers' complaints" {
 
   expect is_allowed("ravi", db => db.readers.put(1, reader_of("gaya", "Usha")))
   expect not is_allowed("sunita", db => db.readers.put(1, reader_of(each("gaya", "patna"), "Usha")))
+}
+
+test "a complaint and its reader stay with the bureau that took it" {
+  expect may_add("meera", complaint_with([ran("gaya", 3)]))
+  expect not may_edit("meera", it => it.report.bureau_id = each(some("patna"), none))
+  expect not is_allowed("meera", db => db.readers.put(1, reader_of(each("patna", ""))))
+  expect not is_allowed("meera", db => db.readers.remove(1))
+  expect not is_allowed("meera", db => {
+    db.complaints.insert(2, complaint_with([ran("gaya", 3)]))
+    db.history.insert((2, 0), event_by("meera"))
+  })
 }
 
 fn is_a_ruling(make_edit: fn(edit Complaint)) -> Bool {
@@ -137,6 +149,7 @@ test "a printing has a possible date, and its day's corrections page" {
 fn may_join_to(main: Complaint) -> Bool {
   is_allowed("meera", db => {
     db.complaints.insert(2, main)
+    db.readers.insert(2, reader_of("gaya"))
     _ = db.complaints.update(1, it => it.handling = :joined(2))
     for key in [(1, 1), (2, 0)] { db.history.insert(key, event_by("meera")) }
   })
