@@ -8,13 +8,17 @@ import ./paper { Bureau, Edition }
 import ./roles { Role }
 import ./state { State }
 
-// The rules would all hold if every request were refused, so the mutations claim which ones they
+// The rules would all hold if every request were refused, so the exports claim which ones they
 // take. They say who is asking in these words, and not by the code below.
 
 pub spec fn by_editor(tx: Tx) -> Bool { tx.role >= Role.editor.rank() }
 
 pub spec fn is_on_staff(db: State, tx: Tx) -> Bool {
   by_editor(tx) or db.postings.row(tx.user_id) is not none
+}
+
+pub spec fn may_read(db: State, user: User) -> Bool {
+  user.role >= Role.editor.rank() or db.postings.row(user.id) is not none
 }
 
 pub spec fn works_on(db: State, tx: Tx, edition_id: Str) -> Bool {

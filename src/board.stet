@@ -40,6 +40,7 @@ spec fn have_true_standings(db: State, edition_id: Str, debts: [Debt]) -> Bool {
 }
 
 export query editions(user: User, db: State, now: Now) -> List<EditionAccount> {
+  claim succeeds == access.may_read(db, user)
   claim if succeeds {
     (every id: Text {
       result.any(it => it.id == id) == (db.editions.row(id) is not none)

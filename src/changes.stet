@@ -73,6 +73,15 @@ fn keeps_wordings(before: State, after: State) -> Bool {
   only_added and none_turned_down
 }
 
+// A printing's date is judged by its wording's, and the file names who approved it.
+fn signs_new_wordings(before: State, after: State, user_id: Str, today: Date) -> Bool {
+  after.complaints.all_changes(before.complaints, (_, was, now) => {
+    later = now else return true
+    count = min(was?.wordings.size else 0, later.wordings.size)
+    later.wordings[count..].all(it => it.approved_by == user_id and it.approved_on == today)
+  })
+}
+
 fn records_only_own_printings(before: State, after: State, own_bureau: Text?) -> Bool {
   after.complaints.all_changes(before.complaints, (_, was, now) => {
     all_printings_only_in(now, was, printing => before.is_run_by(own_bureau, printing.edition_id))
@@ -141,4 +150,19 @@ fn keeps_history(before: State, after: State, user_id: Str) -> Bool {
   is_recorded
     and after.history.all_old_rows(before.history, _ => false)
     and after.history.all_new_values(before.history, event => event.by, id => id == user_id)
+}
+
+// Whatever a change takes from a complaint has to be in the first line that it adds to the history.
+fn history_keeps_what_goes(before: State, after: State) -> Bool {
+  after.complaints.all_changes(before.complaints, (number, was, now) => {
+    (some(earlier), some(later)) = (was, now) else return true
+    deed = after.history.get((number, before.history.count_under(number)))?.deed
+    (later.report == earlier.report or deed == :amended(earlier.report))
+      and earlier.appearances.all(
+        it => later.appearances.has(it) or (deed is some(:unlisted(gone, _)) and gone == it)
+      )
+      and earlier.printings.all(
+        it => later.printings.has(it) or (deed is some(:struck_out(gone, _)) and gone == it)
+      )
+  })
 }

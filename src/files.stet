@@ -47,6 +47,7 @@ pub data ComplaintFile {
 }
 
 export query open(user: User, db: State, now: Now, number: Int) -> ComplaintFile {
+  claim succeeds == (access.may_read(db, user) and db.complaints.row(number) is not none)
   claim if succeeds {
     db.complaints.row(number) is some(saved)
       and result.stage == saved.stage()

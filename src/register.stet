@@ -9,6 +9,11 @@ import ./summaries { Summary, summary }
 
 // The newest come first, unless the query sorts by "number".
 export query list(user: User, db: State, query: Query) -> ServerPage<Summary> {
+  claim succeeds == access.may_read(db, user)
+  claim if succeeds {
+    every row in result.rows { row.is_true_of(db) }
+  }
+
   viewer = access.viewer(db, user)
   chosen = query.filter_values("stage")
   stages = Stage.all.filter(stage => chosen.is_empty() or chosen.has(stage.name))

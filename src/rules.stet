@@ -15,7 +15,9 @@ pub State is saved_state.Stored {
     own_bureau = before.postings.get(tx.user_id)
 
     only_own_name = names.all_changes(before.names, (member_id, _, _) => member_id == tx.user_id)
-    tx.guard_rule("only an editor can set someone else's name", only_own_name or is_editor)
+    kept_names =
+      tx.keeps_rule("only an editor can set someone else's name", only_own_name or is_editor)
+    proved require kept_names
 
     kept_setup = tx.keeps_rule(
       "only an editor sets up the paper",
@@ -53,6 +55,12 @@ pub State is saved_state.Stored {
     )
     proved require kept_wordings
 
+    kept_approvals = tx.keeps_rule(
+      "a wording is saved with who approved it, and the day",
+      signs_new_wordings(before, after, tx.user_id, days.date_at(tx.now)),
+    )
+    proved require kept_approvals
+
     kept_dates = tx.keeps_rule(
       "a printing has a possible date, and its day's corrections page",
       records_only_possible_printings(before, after, days.date_at(tx.now)),
@@ -68,6 +76,12 @@ pub State is saved_state.Stored {
       keeps_history(before, after, tx.user_id),
     )
     proved require kept_history
+
+    kept_reasons = tx.keeps_rule(
+      "the history keeps earlier words, and why an appearance or a printing was taken off",
+      history_keeps_what_goes(before, after),
+    )
+    proved require kept_reasons
   }
 
   // These also run on every saved row when a new release starts.
@@ -76,14 +90,16 @@ pub State is saved_state.Stored {
 
     places_stay = bureaus.all_changes(before.bureaus, (_, _, bureau) => bureau is not none)
       and editions.all_changes(before.editions, (_, _, edition) => edition is not none)
-    checks.guard_rule("no bureau or edition is deleted", places_stay)
+    kept_places = checks.keeps_rule("no bureau or edition is deleted", places_stay)
+    proved require kept_places
 
     bureaus_exist = editions.all_new_values(
       before.editions,
       edition => edition.bureau_id,
       id => bureaus.has(id),
     ) and postings.all_new_values(before.postings, id => id, id => bureaus.has(id))
-    checks.guard_rule("an edition's or a person's bureau exists", bureaus_exist)
+    kept_bureaus = checks.keeps_rule("an edition's or a person's bureau exists", bureaus_exist)
+    proved require kept_bureaus
 
     editions_exist = complaints.all_new_values(
       before.complaints,

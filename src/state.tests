@@ -1,7 +1,9 @@
 // These tests break each rule in `State.rules` on purpose. The mutations never do, so nothing else
 // would notice if a rule were weakened or removed.
 import ../share/pages { CorrectionsPage }
-import ./complaint { Handling, complaint_with, printed, ran, worded }
+import ./complaint { Handling, Wording, complaint_with, printed, ran, worded }
+
+const today = Date.of(2027, 3, 5) else never
 
 // Complaint 1 came from Ravi's bureau, Gaya, and has one wording. Complaint 9 has none yet. Each
 // bureau has one edition.
@@ -46,13 +48,31 @@ fn is_allowed(user_id: Str, make_edit: fn(edit State)) -> Bool {
   tx.broken_rule is none
 }
 
-// Edits a complaint, and writes that in its history.
+// Edits a complaint, and writes that in its history, with whatever the edit took away.
 fn may_edit(user_id: Str, number: Int = 1, make_edit: fn(edit Complaint)) -> Bool {
+  was = sample_state().complaint(number)
+  var now = copy was
+  make_edit(edit now)
+  deed: Deed = if was.appearances.first_where(it => not now.appearances.has(it)) is some(gone) {
+    :unlisted(gone, "Why")
+  } else if was.printings.first_where(it => not now.printings.has(it)) is some(gone) {
+    :struck_out(gone, "Why")
+  } else {
+    :amended(was.report)
+  }
+
+  may_edit_as(user_id, deed, number, make_edit)
+}
+
+fn may_edit_as(user_id: Str, deed: Deed, number: Int = 1, make_edit: fn(edit Complaint)) -> Bool {
   is_allowed(user_id, db => {
     _ = db.complaints.update(number, make_edit)
-    db.history.insert((number, 1), event_by(user_id))
+    db.history.insert((number, db.history.count_under(number)), Event { ..event_by(user_id), deed })
   })
 }
+
+// Meera approves these words today.
+fn approved(text: Str) -> Wording { Wording { ..worded(text), approved_on: today } }
 
 fn may_add(user_id: Str, complaint: Complaint) -> Bool {
   is_allowed(user_id, db => {
@@ -96,12 +116,12 @@ test "a bureau writes only its own readers' complaints" {
 }
 
 test "a complaint and its reader stay with the bureau that took it" {
-  expect may_add("meera", complaint_with([ran("gaya", 3)]))
+  expect may_add("meera", complaint_with([ran("gaya", 3)], wordings: []))
   expect not may_edit("meera", it => it.report.bureau_id = each(some("patna"), none))
   expect not is_allowed("meera", db => db.readers.put(1, reader_of(each("patna", ""))))
   expect not is_allowed("meera", db => db.readers.remove(1))
   expect not is_allowed("meera", db => {
-    db.complaints.insert(2, complaint_with([ran("gaya", 3)]))
+    db.complaints.insert(2, complaint_with([ran("gaya", 3)], wordings: []))
     db.history.insert((2, 0), event_by("meera"))
   })
 }
@@ -114,14 +134,23 @@ test "only an editor rules on a complaint" {
   expect is_a_ruling(it => it.appearances = [ran("gaya", 9)])
   expect is_a_ruling(it => it.handling = :dismissed("No error"))
   expect is_a_ruling(it => it.handling = :joined(1))
-  expect is_a_ruling(it => it.wordings.push(worded("Second")))
-  expect not may_add("ravi", complaint_with([ran("gaya", 3)]))
+  expect may_edit("meera", 9, it => it.wordings.push(approved("Second")))
+  by_ravi = Wording { ..approved("First"), approved_by: "ravi" }
+  expect not may_edit("ravi", 9, it => it.wordings.push(by_ravi))
+  expect not may_add("ravi", Complaint { ..complaint_with([ran("gaya", 3)]), wordings: [by_ravi] })
   expect not may_add("ravi", complaint_with([ran("gaya", 3), ran("patna", 1)], wordings: []))
 }
 
 test "an approved wording is never rewritten" {
   expect not may_edit("meera", it => it.wordings[0].text = "Second")
   expect not may_edit("meera", it => it.wordings.clear())
+}
+
+test "a wording is saved with who approved it, and the day" {
+  expect may_edit("meera", it => it.wordings.push(approved("Second")))
+  expect not may_edit("meera", it => it.wordings.push(worded("Dated three days ago")))
+  in_his_name = Wording { ..approved("Second"), approved_by: "ravi" }
+  expect not may_edit("meera", it => it.wordings.push(in_his_name))
 }
 
 test "a bureau records printings only for its own editions" {
@@ -148,7 +177,11 @@ test "a printing has a possible date, and its day's corrections page" {
 // Whether an editor may add `main` as complaint 2, and join complaint 1 to it.
 fn may_join_to(main: Complaint) -> Bool {
   is_allowed("meera", db => {
-    db.complaints.insert(2, main)
+    db.complaints.insert(2, Complaint {
+      ..main,
+      wordings: main.wordings.map(it => approved(it.text)),
+    })
+
     db.readers.insert(2, reader_of("gaya"))
     _ = db.complaints.update(1, it => it.handling = :joined(2))
     for key in [(1, 1), (2, 0)] { db.history.insert(key, event_by("meera")) }
@@ -212,6 +245,7 @@ test "a complaint that has a wording isn't turned down" {
 
 test "no complaint is deleted, or changed without a line of history" {
   expect not is_allowed("meera", db => _ = db.complaints.update(1, it => it.report.problem = "?"))
+  expect not is_allowed("meera", db => _ = db.complaints.update(9, it => it.handling = :joined(1)))
   expect not is_allowed("meera", db => {
     db.complaints.remove(1)
     db.history.insert((1, 1), event_by("meera"))
@@ -222,6 +256,28 @@ test "history is never altered, or put in another's name" {
   expect not is_allowed("meera", db => db.history.put((1, 0), event_by("meera")))
   expect not is_allowed("meera", db => db.history.remove((1, 0)))
   expect not is_allowed("meera", db => db.history.put((1, 1), event_by("ravi")))
+}
+
+test "the history keeps earlier words, and why an appearance or a printing was taken off" {
+  was = sample_state().complaint(1)
+  (gaya, patna, printing) = (was.appearances[0], was.appearances[1], was.printings[0])
+  expect may_edit_as("meera", :unlisted(patna, "Why"), it => it.appearances = [gaya])
+  expect not may_edit_as(
+    "meera",
+    each(Deed.reopened, :unlisted(gaya, "Why")),
+    it => it.appearances = [gaya],
+  )
+
+  expect may_edit_as("meera", :struck_out(printing, "Why"), it => it.printings.clear())
+  expect not may_edit_as(
+    "meera",
+    :struck_out(printed("gaya", 1), "Why"),
+    it => it.printings.clear(),
+  )
+
+  changed = Report { ..was.report, problem: "Nothing" }
+  expect may_edit_as("meera", :amended(was.report), it => it.report = changed)
+  expect not may_edit_as("meera", :amended(changed), it => it.report = changed)
 }
 
 test "a story ran only in editions that exist" {
