@@ -174,8 +174,8 @@ test "a printing has a possible date, and its day's corrections page" {
   expect not may_edit("ravi", it => it.printings[0].corrections_page = 9)
 }
 
-// Whether an editor may add `main` as complaint 2, and join complaint 1 to it.
-fn may_join_to(main: Complaint) -> Bool {
+// Whether an editor may add `main` as complaint 2, and join another to it.
+fn may_join_to(main: Complaint, duplicate: Int = 1) -> Bool {
   is_allowed("meera", db => {
     db.complaints.insert(2, Complaint {
       ..main,
@@ -183,8 +183,8 @@ fn may_join_to(main: Complaint) -> Bool {
     })
 
     db.readers.insert(2, reader_of("gaya"))
-    _ = db.complaints.update(1, it => it.handling = :joined(2))
-    for key in [(1, 1), (2, 0)] { db.history.insert(key, event_by("meera")) }
+    _ = db.complaints.update(duplicate, it => it.handling = :joined(2))
+    for key in [(duplicate, 1), (2, 0)] { db.history.insert(key, event_by("meera")) }
   })
 }
 
@@ -195,6 +195,10 @@ test "joining a duplicate never lets an edition off" {
   expect not may_join_to(complaint_with(both, wordings: []))
   expect not may_join_to(Complaint { ..complaint_with(both), handling: :joined(1) })
   expect not may_edit("meera", it => it.handling = :joined(each(1, 7)))
+
+  unworded = complaint_with(both, wordings: [])
+  expect may_join_to(unworded, 9)
+  expect not may_join_to(Complaint { ..unworded, handling: :dismissed("No error") }, 9)
 }
 
 // Complaint i is joined to `mains[i]`, or is active if that's none.
