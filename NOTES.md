@@ -52,4 +52,5 @@ There are none.
 - Separating a duplicate leaves its appearances listed on both complaints, and takes its own duplicates with it.
 - Taking an appearance off the list, or striking out a printing, needs a reason, which stays in the history.
 - An edition can't have two printings of one correction on the same date and page.
+- Withdrawing an invitation ends its link, frees the address, and takes away the role and the posting. Inviting someone again replaces all three. Neither can be done once they've accepted, and only an admin can do either to an editor or an admin.
 - Two bureaus can't have the same name, and nor can two editions. They can be renamed, but not deleted.

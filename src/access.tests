@@ -6,7 +6,7 @@ import server/two_worlds
 import ./account { signed_in }
 import ./helpers { approve, details, file, join, pass_on, ran_in, record, small_paper }
 import ./main { play }
-import ./people { invited }
+import ./people { invited, send_invitation }
 import ./intake { Details, ReaderDetails }
 import ./setup
 import ./rulings
@@ -126,6 +126,9 @@ fn set_up_users(name: Str) -> Customer {
   ((editor, _), (unposted, _)) = (invited("editor-{name}", :editor), invited("new-{name}"))
   (leaver, leaver_id) = invited("left-{name}", :editor)
   admin.send(Server.people.set_disabled(leaver_id, true))
+  editor.send(
+    Server.people.withdraw(send_invitation(editor, "withdrawn-{name}", bureau_id: bureau_id).0)
+  )
   take_every_step(editor, reporter, edition_id)
 
   Customer {

@@ -107,6 +107,9 @@ fn save_posting(edit db: State, user_id: Str, bureau_id: Text?) {
 
 // Removes someone who hasn't accepted, which ends their link and frees their address.
 export mutation withdraw(staff: Staff, edit db: State, edit tx: Tx, id: Text) {
+  claim if succeeds { db.names.row(id) is none and db.postings.row(id) is none }
+  claim db.postings.differs_only_at((old db).postings, id)
+
   members.withdraw_invitation(edit tx, id, members.as_staff(staff), database)
   db.names.remove(id)
   db.postings.remove(id)

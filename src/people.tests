@@ -1,6 +1,7 @@
+import tasks
 import test_tabs { css }
-import server/scenarios { TestClient, anonymous, checkpoint }
-import ./account { mailed_code, signed_in }
+import server/scenarios { TestClient, anonymous, checkpoint, wait }
+import ./account { Me, mailed_code, signed_in }
 import ./main { play }
 import ./people
 import ./reset
@@ -84,5 +85,135 @@ test "an editor invites someone to a bureau, moves them, and takes their posting
       tab.click("Save")
       expect tab.texts(row)[0].ends_with(ending)
     }
+  })
+}
+
+// ## Invitations
+
+// Returns the id of someone who hasn't accepted yet, and the code in their link.
+pub fn send_invitation(
+  staff: TestClient,
+  name: Str,
+  role: Role = :bureau,
+  bureau_id: Text? = none,
+) -> (Text, Text) {
+  since = checkpoint()
+  staff.send(Server.people.invite(name, "{name.lower_ascii()}@example.com", role, bureau_id))
+  (id_of(staff, name), mailed_code(name, since))
+}
+
+fn accept(code: Str) {
+  anonymous().send(Server.reset.set_password(code, "a-password"))
+}
+
+fn can_sign_in(name: Str) -> Bool {
+  anonymous().post_call(Server.account.sign_in("{name}@example.com", "a-password")).status() == 200
+}
+
+fn emails(staff: TestClient) -> List<Text> {
+  staff.send(Server.people.list()).map(it => it.email).sorted()
+}
+
+test "withdrawing an invitation ends its link, and leaves other people's alone"
+    with scenarios, test_tabs {
+  play(() => {
+    (meera, _) = invited("Meera", :editor)
+    gaya = meera.send(Server.setup.add_bureau("Gaya"))
+    ((id, code), (_, other_code)) = (
+      send_invitation(meera, "ann", bureau_id: gaya),
+      send_invitation(meera, "bo", bureau_id: gaya),
+    )
+    tab = meera.open_tab("/people")
+    tab.click("Change ann@example.com")
+    tab.click("Withdraw invitation")
+    expect tab.texts(css("tbody small")).sorted()
+      == ["admin@example.com", "bo@example.com", "meera@example.com"]
+
+    expect accept(code) fails _
+    expect not can_sign_in("ann")
+    expect meera.send(Server.people.withdraw(id)) fails e and e.kind is :not_found
+    expect meera.send(Server.people.post(id, Edit.of(none, some(gaya)))) fails e
+      and e.message == "That person's invitation has been withdrawn."
+
+    accept(other_code)
+    expect signed_in("bo").send(Server.account.me()).bureau == "Gaya"
+  })
+}
+
+test "someone who is invited again gets neither the old link, role nor bureau" with scenarios {
+  play(() => {
+    admin = signed_in("admin")
+    gaya = admin.send(Server.setup.add_bureau("Gaya"))
+    (id, old_code) = send_invitation(admin, "ann", :editor, gaya)
+    if each(true, false) { admin.send(Server.people.withdraw(id)) }
+    (_, code) = send_invitation(admin, "ann")
+    expect accept(old_code) fails _
+    accept(code)
+    expect signed_in("ann").send(Server.account.me())
+      == Me { name: "ann", role: :bureau, is_editor: false, bureau: none }
+  })
+}
+
+test "someone who has accepted can't be withdrawn, or invited over" with scenarios {
+  play(() => {
+    admin = signed_in("admin")
+    gaya = admin.send(Server.setup.add_bureau("Gaya"))
+    (ann, id) = invited("ann", bureau_id: gaya)
+    expect admin.send(Server.people.withdraw(id)) fails e and e.code == "in_use"
+    expect admin.send(Server.people.invite("Amy", "ann@example.com", :editor)) fails e
+      and e.code == "taken"
+    expect ann.send(Server.account.me())
+      == Me { name: "ann", role: :bureau, is_editor: false, bureau: "Gaya" }
+  })
+}
+
+test "only someone of a higher rank withdraws an invitation, or replaces it" with scenarios {
+  role = each(Role.editor, :admin)
+  play(() => {
+    ((meera, _), (ravi, _)) = (invited("Meera", :editor), invited("Ravi"))
+    ((ann_id, code), (bo_id, _)) =
+      (send_invitation(signed_in("admin"), "ann", role), send_invitation(meera, "bo"))
+    before = emails(meera)
+    expect ravi.send(Server.people.withdraw(bo_id)) fails e and e.kind is :forbidden
+    expect meera.send(Server.people.withdraw(ann_id)) fails e and e.kind is :forbidden
+    expect meera.send(Server.people.invite("ann", "ann@example.com", :bureau)) fails e
+      and e.kind is :forbidden
+    expect emails(meera) == before
+    accept(code)
+    expect signed_in("ann").send(Server.account.me()).role == role
+  })
+}
+
+test "an invitation that's withdrawn just as it's accepted is one or the other" with scenarios {
+  play(() => {
+    simulate(only: [], () => {
+      admin = signed_in("admin")
+      (id, code) =
+        send_invitation(admin, "ann", bureau_id: admin.send(Server.setup.add_bureau("Gaya")))
+      sends = [
+        (admin, Server.people.withdraw(id)),
+        (anonymous(), Server.reset.set_password(code, "a-password")),
+      ]
+      replies = tasks.map_index(2, i => sends[i].0.post_call(sends[i].1))
+      is_accepted = replies[1].status() == 200
+      expect (replies[0].status() == 200) != is_accepted and can_sign_in("ann") == is_accepted
+      if is_accepted {
+        expect signed_in("ann").send(Server.account.me()).bureau == "Gaya"
+      }
+    })
+  })
+}
+
+// The starter's test of joining follows `anyone_may_join`, so it would pass if that were turned on.
+test "nobody gets in without an invitation" with scenarios {
+  play(() => {
+    expect anonymous()
+        .send(Server.account.join("ann", "ann@example.com", "a-password", none)) fails e
+      and e.message == "You need an invitation to join."
+    since = checkpoint()
+    anonymous().send(Server.reset.send_link("ann@example.com"))
+    wait(1m)
+    expect since.outgoing_calls("MAIL ann@example.com").is_empty()
+    expect emails(signed_in("admin")) == ["admin@example.com"]
   })
 }
