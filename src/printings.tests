@@ -275,3 +275,21 @@ test "a bureau is warned that an earlier wording won't count, on any page" with 
     expect tab.is_visible("Printed on page {page}, 1 Mar 2027: an earlier wording")
   })
 }
+
+test "the advice is about what the form holds after a reload" with test_tabs {
+  play(() => {
+    paper = small_paper()
+    approve(paper.meera, bridge_story(paper), "Second")
+    tab = paper.sunita.open_tab("/complaints/1")
+    tab.click("Record #1 in Patna")
+    tab.type("Page", "9")
+    tab.click(css("input[type=radio][value='1']"))
+    wait(5s)
+    tab.reload()
+    tab.click("Record #1 in Patna")
+    tab.type("Page", "1")
+    is_warned = tab.is_visible("Those aren't the current words, so it won't count.")
+    tab.click("Record it")
+    expect standings(paper, 1).has(if is_warned { "Patna old_wording" } else { "Patna corrected" })
+  })
+}
