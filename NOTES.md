@@ -27,6 +27,7 @@ There are none.
 - An editor can mark a mistaken complaint "not upheld", with a reason. It's never called resolved.
 - Once a wording is approved, the complaint can't be turned down, and that wording is never rewritten. A change is a new wording.
 - No printing is dated in the future, or before its wording was approved. A correction that ran before then can't be recorded, so the edition still owes one.
+- What a bureau is told before it saves a printing is the verdict that the printing then gets. So that advice goes by the date, page and wording that are entered.
 - No complaint is ever deleted. Every change to one is in its history, with who made it, and nobody can alter that.
 
 ### Keyboards
@@ -44,7 +45,7 @@ There are none.
 - A correction answers only errors from earlier days' papers.
 - A printing that's too far back is still recorded, and shown as buried. The edition owes the correction until it prints it again.
 - A new wording, or a newly listed appearance, reopens a resolved complaint. Going back to earlier words makes their printings count again.
-- The advice before a printing is saved goes by the date, page and wording that are entered, and so by the errors that came before that date. The wording that's chosen stays chosen if another is approved meanwhile.
+- In the form for a printing, the wording that's chosen stays chosen if another is approved meanwhile.
 - A bureau is told the corrections page of tomorrow's paper, since today's has been printed.
 - Moving a corrections page doesn't change the verdict on printings that are already recorded.
 - If an edition moves to another bureau, what it owes goes with it.

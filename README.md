@@ -16,34 +16,60 @@ Open http://127.0.0.1:8081 and sign in. Add bureaus and their editions under Bur
 
 ## What's proved
 
-For any saved complaint (src/progress.stet):
-- It's resolved exactly when it's neither joined nor turned down, and each listed appearance has a later printing in its edition, of the current words, on a page no later than the error's or on the corrections page that was saved with the printing.
+The proofs trust Stet's store, and that its sign-in says who is asking. They're about calls that return, so they don't rule out a panic or a full disk. They stop at what the server sends, and drawing that is only tested.
+
+**The policy** (src/progress.stet and share/):
+- A complaint is resolved exactly when it's neither joined nor turned down, and each listed appearance has a later printing in its edition, of the current words, on a page no later than the error's or on the corrections page that was saved with the printing.
 - Once it has a wording, and unless it's joined, the editions that owe are exactly those that lack such a printing.
-- An edition is only called buried if it printed behind an error, and off its corrections page.
+- A printing's verdict is "counts" exactly when it puts an error right and leaves none from before it still owed. An edition or a printing is only called buried if it ran behind an error, and off the corrections page.
+- A new edition has the corrections page that it was given. A move sets the page from its day on, and changes no earlier day, no other edition and no recorded printing. Renaming an edition or handing it to another bureau leaves its page alone.
+- A day begins at midnight in India.
 
-For every change that the server can make (src/rules.stet), trusting Stet's store and sign-in:
+**What people are told** (src/board.stet, src/desk.stet, src/files.stet and src/foresight.stet):
+- The board has every edition, and lists and counts exactly the corrections that each owes or has buried.
+- A bureau's desk has exactly what its own editions owe, each once. An editor's has exactly the open complaints, each with the editions that owe.
+- A complaint's file has its true stage and every affected edition, each with its standing. While a correction is due, it has every printing with its verdict.
+- The pages that an edition is told to use are exactly those where the current words would settle it in tomorrow's paper.
+- The advice before a printing is saved is the verdict that it then gets, unless the complaint or the corrections page changes meanwhile. That the form asks about what's in its fields is only tested.
+
+**Every change that the server can make** (src/rules.stet):
 - A printing is recorded only by someone posted to its edition's bureau, and struck out only by that bureau or an editor.
-- A printing isn't dated after today or before its wording's approval, and is saved with its edition's corrections page for that day. Working out India's date, and which page was in force, are only tested.
-- Only an editor or an admin sets up bureaus, editions and postings, approves wording, joins or turns down a complaint, or changes its appearances after the first. A bureau writes only the complaints and readers that it took.
+- A printing isn't dated after today or before its wording's approval, and is saved with the corrections page that its edition had that day.
+- Only an editor or an admin sets up bureaus, editions and postings, sets someone else's name, approves wording, joins or turns down a complaint, or changes its appearances after the first. A bureau writes only the complaints and readers that it took, and a complaint never passes to another bureau.
 - When a duplicate is joined, all its appearances are on the complaint that it joins.
-- An approved wording is never rewritten, and its complaint isn't turned down.
-- No complaint is deleted. Each change to one adds a line of history in the name of whoever made it, and no line is ever altered.
+- A join never names the complaint itself or forms a circle, and every chain of joins ends (src/joins.stet). That the two loops then find the right complaints is only tested, on every way of joining five.
+- A wording is saved with who approved it, and the day. It's never rewritten, and its complaint isn't turned down.
+- No complaint, bureau or edition is deleted. Each change to a complaint adds a line of history in the name of whoever made it, and no line is ever altered. That line has the earlier headline and text, or the appearance or printing that was taken off, with a reason.
 
-One function opens a reader's saved name and contact details, and it's proved to do so only for an editor or the bureau that took the complaint. Working out who is asking is only tested.
+**That valid requests are accepted** (the claims on each export):
+- A printing is taken exactly when it comes from its edition's bureau, the complaint is neither joined nor turned down, the sender had seen the latest wording, the wording was approved by its date, that date is after one of the edition's errors and not after today, and it isn't recorded already. It's saved as it was entered.
+- There's an exact condition of the same kind for passing on a complaint, adding a note, listing and unlisting an appearance, approving, turning down, reopening, joining, separating and striking out. An editor's "nothing has changed since I looked" shares its list of duplicates with the code.
+- The board, the register and a complaint's file open exactly for editors and for people who are posted to a bureau.
+
+**A reader's name and contact details** (src/privacy.stet and src/main.stet):
+- Changing them makes no difference to any reply or refusal that another bureau gets from a query that it may use, or from trying an amendment. Those queries are listed by hand, and the compiler checks that no other code opens a saved reader.
+- Passing on or amending a complaint saves them nowhere but in their private row.
+- This doesn't cover timing, or a name that someone types into a complaint's text or a note. Other bureaus do see that a complaint was amended.
+
+## What's checked as it runs
+
+- That a story ran only in editions that exist is checked at every change.
+- A new release checks the saved data for that, for circles of joins, for bureaus that don't exist and for readers filed under the wrong bureau. It doesn't start if it finds one.
 
 ## What's only tested
 
-- That the server accepts what it should and saves what was entered, and the words of its refusals and its history.
-- Everything on the screens, with their counts, lists and page strips, the verdict beside each printing, search, and the suggested duplicates.
-- That no search depends on which way a letter was typed, that Hindi digits work as 0 to 9 do, and that the warning before a printing is about the page that gets saved.
-- What each role may read, and that no reply gives a reader's contact details to another bureau.
+- That amendments, the paper's set-up and changes to people are accepted when they should be, and the words of refusals and of the history.
+- Invitations, withdrawing them, roles and signing in. Of withdrawing, it's only proved that the person's name and posting go.
+- That an export for editors is refused to everyone else, and that a colleague's email address reaches no bureau.
+- Everything on the screens, with their order, page strips, days overdue and other counts. So are which complaints the register and the search find, the suggested duplicates, and the outcome that a duplicate shows.
+- That no search depends on which way a letter was typed, and that Hindi digits work as 0 to 9 do.
 - Screens that are out of date, people acting at once, lost replies, crashes and restarts.
 
 The app takes a bureau's word for what it printed. Hindi text is tested as data, but hasn't been seen drawn, since the machine that this was built on has no Devanagari font.
 
 ## Reading the code
 
-Start with src/complaint.stet and src/progress.stet, which have the data and the policy. src/rules.stet has what no change may break, and src/access.stet says who may see and do what. Most other files in src/ export what the screens in site/src/ call. share/ has what both sides need.
+Start with src/complaint.stet and src/progress.stet, which have the data and the policy. src/rules.stet has what no change may break, and src/access.stet says who may see and do what. Most other files in src/ export what the screens in site/src/ call. share/ has what both sides need. src/foresight.stet, src/privacy.stet and src/join_lemmas.stet are only proofs.
 
 The page uses Stet's look, data tables, diff view, dialogs, menus, toasts, icons and avatars. It leaves out three parts that might have fitted:
 - **The combobox.** Editions are a plain select with the bureau's own first. A possible duplicate has to be read in full before it's joined, which an option in a list doesn't allow.
