@@ -43,7 +43,7 @@ The proofs trust Stet's store, and that its sign-in says who is asking. They're 
 
 **That valid requests are accepted** (the claims on each export):
 - A printing is taken exactly when it comes from its edition's bureau, the complaint is neither joined nor turned down, the sender had seen the latest wording, the wording was approved by its date, that date is after one of the edition's errors and not after today, and it isn't recorded already. It's saved as it was entered.
-- There's an exact condition of the same kind for passing on a complaint, adding a note, listing and unlisting an appearance, approving, turning down, reopening, joining, separating and striking out. An editor's "nothing has changed since I looked" shares its list of duplicates with the code.
+- There's an exact condition of the same kind for passing on a complaint, adding a note, listing and unlisting an appearance, approving, turning down, reopening, joining, separating and striking out. Noticing that a complaint has changed since an editor read it is only tested.
 - The board, the register and a complaint's file open exactly for editors and for people who are posted to a bureau.
 
 **A reader's name and contact details** (src/privacy.stet and src/main.stet):

@@ -185,6 +185,8 @@ test "only someone of a higher rank withdraws an invitation, or replaces it" wit
 }
 
 test "an invitation that's withdrawn just as it's accepted is one or the other" with scenarios {
+  // Accepting takes longer, so it only wins if it has a start.
+  head_start = each(0ms, 10ms, 100ms, 1s)
   play(() => {
     simulate(only: [], () => {
       admin = signed_in("admin")
@@ -194,7 +196,11 @@ test "an invitation that's withdrawn just as it's accepted is one or the other" 
         (admin, Server.people.withdraw(id)),
         (anonymous(), Server.reset.set_password(code, "a-password")),
       ]
-      replies = tasks.map_index(2, i => sends[i].0.post_call(sends[i].1))
+      replies = tasks.map_index(2, i => {
+        if i == 0 { wait(head_start) }
+        sends[i].0.post_call(sends[i].1)
+      })
+
       is_accepted = replies[1].status() == 200
       expect (replies[0].status() == 200) != is_accepted and can_sign_in("ann") == is_accepted
       if is_accepted {

@@ -97,6 +97,21 @@ pub fn no_amendment_tells(
   proof_only(identical(first, second))
 }
 
+// `amend` claims that it saves the headline and text that it returns. Those are the ones that were
+// entered, so no reader can get into them.
+pub fn amending_returns_what_was_entered(
+  edit db: State,
+  edit tx: Tx,
+  number: Int,
+  was: Details,
+  entered: Details,
+) -> Bool fails nothing {
+  claim result
+
+  saved = intake.amend(edit db, edit tx, number, Edit.of(was, entered)) catch _ { return true }
+  saved == entered
+}
+
 // Passing a complaint on saves its reader nowhere but in its own private row.
 pub fn passing_on_makes_no_copy(
   take db: State,
