@@ -49,6 +49,15 @@ test "complaints are numbered in turn, and only their own bureau and editors see
   })
 }
 
+test "a reader who writes to the standards desk isn't shown to the bureau where the editor is posted" {
+  play(() => {
+    paper = small_paper()
+    (kavya, _) = invited("Kavya", each(:editor, :admin), paper.magadh)
+    letter = file(paper.ravi, pass_on(kavya, "Bridge", ran_in(paper.gaya, 3))).letter
+    expect letter.reader is none and letter.source == "Standards desk"
+  })
+}
+
 test "a story can't have run tomorrow, or in an edition that doesn't exist" {
   play(() => {
     paper = small_paper()
