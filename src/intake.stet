@@ -34,8 +34,15 @@ export query editions(user: User, db: State) -> List<EditionChoice> {
   choices.sorted_by(choice => choice.bureau[..])
 }
 
-// Returns the new complaint's number. `seen` is where the reader saw the story.
-export mutation pass_on(edit db: State, edit tx: Tx, details: Details, seen: Appearance) -> Int {
+// Returns the new complaint's number. `seen` is where the reader saw the story. An editor's entry
+// is the standards desk's, unless they say that the bureau where they're posted took it.
+export mutation pass_on(
+  edit db: State,
+  edit tx: Tx,
+  details: Details,
+  seen: Appearance,
+  is_for_bureau: Bool = false,
+) -> Int {
   claim succeeds == (access.is_on_staff(old db, tx) and has_come_out(old db, seen, tx))
   claim if succeeds {
     (old db).complaints.row(result) is none and db.has_saved(old db, result, Complaint {
@@ -49,6 +56,12 @@ export mutation pass_on(edit db: State, edit tx: Tx, details: Details, seen: App
     })
   }
 
+  // No bureau can open a reader's details unless it was that bureau that the reader went to.
+  claim if succeeds and db.readers.row(result) is some(reader) and reader.owner != "" {
+    db.postings.row(tx.user_id) == reader.owner and (is_for_bureau or not access.by_editor(tx))
+  }
+
+  _ = is_for_bureau
   bureau_id = access.actor(db, tx).bureau_id
   today = days.date_at(tx.now)
   check_appearance(db, seen, today)

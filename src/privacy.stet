@@ -118,16 +118,17 @@ pub fn passing_on_makes_no_copy(
   edit tx: Tx,
   details: Details,
   seen: Appearance,
+  is_for_bureau: Bool,
   other: ReaderDetails,
 ) -> ProofOnly<Bool> fails nothing {
   claim result
 
   var swapped = copy db
   other_details = Details { ..details, reader: other }
-  first = outcome(() => intake.pass_on(edit db, edit tx, details, seen))
+  first = outcome(() => intake.pass_on(edit db, edit tx, details, seen, is_for_bureau))
 
   // allow(lost-edit): It's compared below.
-  second = outcome(() => intake.pass_on(edit swapped, edit tx, other_details, seen))
+  second = outcome(() => intake.pass_on(edit swapped, edit tx, other_details, seen, is_for_bureau))
   proof_only(
     identical(first, second)
       and identical(swapped, State { ..db, readers: swapped.readers })
