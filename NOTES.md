@@ -15,6 +15,7 @@ There are none.
 - A complaint's headline, text and reader are amended only by the bureau that took it or by an editor, and the history keeps the earlier headline and text. Any bureau can add a note.
 - A printing is struck out only by the edition's own bureau or by an editor.
 - A reader's name and contact details are seen only by the bureau that took the complaint, and by editors. A complaint never passes to another bureau.
+- A complaint that an editor enters is the standards desk's, even if they're posted to a bureau, unless they say that the reader went to that bureau.
 
 ### Complaints
 - A complaint is resolved only when every affected edition has printed the current wording, on a page no later than the error's or on its corrections page. Nobody can mark one resolved by hand.

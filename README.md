@@ -49,6 +49,7 @@ The proofs trust Stet's store, and that its sign-in says who is asking. They're 
 **A reader's name and contact details** (src/privacy.stet and src/main.stet):
 - Changing them makes no difference to any reply or refusal that another bureau gets from a query that it may use, or from trying an amendment. Those queries are listed by hand, and the compiler checks that no other code opens a saved reader.
 - Passing on or amending a complaint saves them nowhere but in their private row.
+- A new complaint's reader is open to no bureau but the sender's, and if the sender is an editor, to none unless they say so.
 - This doesn't cover timing, or a name that someone types into a complaint's text or a note. Other bureaus do see that a complaint was amended.
 
 ## What's checked as it runs

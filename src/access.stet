@@ -90,6 +90,11 @@ pub fn complaint_to_amend(db: State, viewer: Viewer, number: Int) -> Complaint {
   fail calls.forbidden("Only the bureau that took this complaint, or an editor, can amend it.")
 }
 
+// The bureau that a new complaint is filed under, or none for the standards desk.
+pub fn Viewer.taker(self, is_for_bureau: Bool) -> Text? {
+  if @is_editor and not is_for_bureau { none } else { @bureau_id }
+}
+
 pub fn Viewer.runs(self, edition: Edition) -> Bool { @bureau_id == edition.bureau_id }
 
 pub fn Viewer.may_strike_out(self, edition: Edition) -> Bool { @is_editor or @runs(edition) }

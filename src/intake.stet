@@ -43,13 +43,14 @@ export mutation pass_on(
   seen: Appearance,
   is_for_bureau: Bool = false,
 ) -> Int {
+  spec is_for_desk = access.by_editor(old tx) and not is_for_bureau
   claim succeeds == (access.is_on_staff(old db, tx) and has_come_out(old db, seen, tx))
   claim if succeeds {
     (old db).complaints.row(result) is none and db.has_saved(old db, result, Complaint {
       report: Report {
         headline: details.headline,
         problem: details.problem,
-        bureau_id: db.postings.row(tx.user_id),
+        bureau_id: if is_for_desk { none } else { db.postings.row(tx.user_id) },
         received_on: days.date_at(tx.now),
       },
       appearances: [seen],
@@ -61,8 +62,7 @@ export mutation pass_on(
     db.postings.row(tx.user_id) == reader.owner and (is_for_bureau or not access.by_editor(tx))
   }
 
-  _ = is_for_bureau
-  bureau_id = access.actor(db, tx).bureau_id
+  bureau_id = access.actor(db, tx).taker(is_for_bureau)
   today = days.date_at(tx.now)
   check_appearance(db, seen, today)
 

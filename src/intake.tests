@@ -58,6 +58,31 @@ test "a reader who writes to the standards desk isn't shown to the bureau where 
   })
 }
 
+test "an editor who is posted to a bureau says whether that bureau took the complaint"
+    with test_tabs {
+  is_for_bureau = each(false, true)
+  play(() => {
+    paper = small_paper()
+    tab = invited("Kavya", :editor, paper.magadh).0.open_tab("/new-complaint")
+    tab.type("Headline, as printed", "Bridge")
+    tab.type("Page", "3")
+    tab.type("What the reader says is wrong", "The cost.")
+    tab.type("Name", "Asha")
+    if is_for_bureau {
+      tab.click("The reader went to Magadh bureau, so let its staff see these too")
+    }
+
+    tab.click("Pass it on")
+    expect file(paper.ravi, 1).letter.reader?.name
+      == if is_for_bureau { some("Asha") } else { none }
+    expect file(paper.sunita, 1).letter.reader is none
+
+    for client in [paper.ravi, paper.meera] {
+      expect client.open_tab("/new-complaint").count(css("[type=checkbox]")) == 0
+    }
+  })
+}
+
 test "a story can't have run tomorrow, or in an edition that doesn't exist" {
   play(() => {
     paper = small_paper()

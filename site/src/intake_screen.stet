@@ -1,6 +1,7 @@
 // The form with which a bureau passes on a reader's complaint.
 import router
 import ../../share/days
+import ../../src/account { Me }
 import ../../src/intake { EditionChoice }
 import ./layout { Field }
 import ./parts { TextArea }
@@ -8,6 +9,7 @@ import ./shell { Shell }
 
 view IntakeScreen() at "/new-complaint" in Shell {
   live editions = await Server.intake.editions()
+  live me = await Server.account.me()
 
   <title>"New complaint"</title>
   <header>
@@ -19,11 +21,11 @@ view IntakeScreen() at "/new-complaint" in Shell {
   if @editions.is_empty() {
     <p class="empty">"The standards editor has to set up the paper's editions first."</p>
   } else {
-    <IntakeForm editions={@editions}/>
+    <IntakeForm editions={@editions} me={@me}/>
   }
 }
 
-view IntakeForm(editions: [EditionChoice]) {
+view IntakeForm(editions: [EditionChoice], me: Me) {
   var today = days.date_at(Clock.now())
 
   // allow(unchecked-edit): It only adds a complaint, and suggests an edition and today's date.
@@ -52,11 +54,20 @@ view IntakeForm(editions: [EditionChoice]) {
     <TextArea label="What the reader says is wrong" name="problem" required/>
 
     <h2>"The reader"</h2>
-    <p class="muted">"Only your bureau and the editors see these. Both may be left blank."</p>
+    <p class="muted">
+      if me.is_editor { "Only the editors" } else { "Only your bureau and the editors" }
+      " see these. Both may be left blank."
+    </p>
     <div class="field-row">
       <Field label="Name" name="reader.name" autocomplete="off" data-never-store=""/>
       <Field label="Phone or address" name="reader.contact" autocomplete="off" data-never-store=""/>
     </div>
+    if me.is_editor and me.bureau is some(name) {
+      <label>
+        <input type="checkbox" name="is_for_bureau"/>
+        "The reader went to {name} bureau, so let its staff see these too"
+      </label>
+    }
     <footer><button class="primary">"Pass it on"</button></footer>
   </form>
 }
