@@ -1,6 +1,7 @@
 import test_tabs { css }
 import server/scenarios { wait }
-import ./helpers { busy_paper, pass_on, ran_in, small_paper }
+import ./helpers { Paper, busy_paper, details, pass_on, ran_in, small_paper }
+import ./intake { Details }
 import ./main { play }
 
 with scenarios
@@ -30,5 +31,25 @@ test "the second page starts where the first one ends" {
     for i in 1..=12 { _ = pass_on(paper.ravi, "Story {i}", ran_in(paper.gaya, 1)) }
     second = paper.ravi.send(Server.register.list(Query { page: 2, page_size: 10 }))
     expect second.total == 12 and second.rows.map(it => it.number) == [2, 1]
+  })
+}
+
+// Every complaint is as long as it can be, and ends with the word that's searched for.
+fn paper_with_long_complaints(count: Int) -> Paper {
+  paper = small_paper()
+  long = Details { ..details("Bridge"), problem: "{"पाल ".repeat(498)}culvert" }
+  for _ in 0..count {
+    _ = paper.ravi.send(Server.intake.pass_on(long, ran_in(paper.gaya, 1)))
+  }
+
+  paper
+}
+
+// A scene stops a request that has used up its CPU time, which it measures in steps.
+test "a long search doesn't tie the server up" {
+  play(() => {
+    search = "culvert ".repeat(200_000)
+    found = paper_with_long_complaints(300).ravi.send(Server.register.list(Query { search }))
+    expect found.total == 300
   })
 }
