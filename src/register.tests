@@ -2,6 +2,7 @@ import test_tabs { css }
 import server/scenarios { wait }
 import ./helpers { Paper, busy_paper, details, pass_on, ran_in, small_paper }
 import ./intake { Details }
+import ./likeness
 import ./main { play }
 
 with scenarios
@@ -51,5 +52,26 @@ test "a long search doesn't tie the server up" {
     search = "culvert ".repeat(200_000)
     found = paper_with_long_complaints(300).ravi.send(Server.register.list(Query { search }))
     expect found.total == 300
+  })
+}
+
+// Each is about as long as a request can be.
+table long_search(kind: Int) -> Text {
+  0    => "culvert CULVERT पाल ".repeat(60_000)
+  1    => "\u{95b}".repeat(500_000)
+  else => "#{"०".repeat(500_000)}"
+}
+
+test "no kind of long search ties up either route that searches the complaints" {
+  (kind, is_for_joining) = (each(0..3), each(false, true))
+  play(() => {
+    (meera, search) = (paper_with_long_complaints(300).meera, long_search(kind))
+    is_found = if is_for_joining {
+      not meera.send(Server.likeness.candidates(1, search)).is_empty()
+    } else {
+      meera.send(Server.register.list(Query { search })).total > 0
+    }
+
+    expect is_found == (kind == 0)
   })
 }
