@@ -17,14 +17,31 @@ pub fn standard_form(text: Str) -> Text {
   standard
 }
 
-pub fn has_all_words(text: Str, search: Str) -> Bool {
-  if search.is_blank() { return true }
-  folded = text_search.fold(standard_form(text))
-  standard_form(search).words().list().all(word => folded.contains(text_search.fold(word)))
+// A search's words, each once. They're prepared apart from the texts that they're looked for in, so
+// that a long search isn't worked through again for every one.
+pub type Words { folded: List<Text> }
+
+pub fn Words.new(search: Str) -> Words {
+  var folded = List<Text>(), known = Set<Text>()
+  if search.is_blank() { return Words { folded } }
+
+  standard = standard_form(search)
+  for typed in standard.words() {
+    word = text_search.fold(typed)
+    if known.add(word) { folded.push(word) }
+  }
+
+  Words { folded }
 }
 
-expect not has_all_words("गांव", "गाँव") and not has_all_words("गाँव", "गांव")
-expect not has_all_words(each("रा\u{95b}", "राज\u{93c}"), "राज")
+pub fn Words.are_all_in(self, text: Str) -> Bool {
+  if @folded.is_empty() { return true }
+  folded_text = text_search.fold(standard_form(text))
+  @folded.all(word => folded_text.contains(word))
+}
+
+expect not Words("गाँव").are_all_in("गांव") and not Words("गांव").are_all_in("गाँव")
+expect not Words("राज").are_all_in(each("रा\u{95b}", "राज\u{93c}"))
 
 // Keyboards also differ in whether the dot comes before or after a halant.
-expect has_all_words("फ\u{94d}\u{93c}त", "\u{95e}\u{94d}त")
+expect Words("\u{95e}\u{94d}त").are_all_in("फ\u{94d}\u{93c}त")

@@ -119,7 +119,7 @@ test "a search matches a complaint exactly when a reader would see it there" (
 ) {
   var complaint = complaint_with([ran("gaya", 1)])
   complaint.report.problem = "({typed(letter, text)})"
-  expect likeness.matches(1, complaint, typed(letter, search)) == is_seen_in(search, text)
+  expect likeness.Search(typed(letter, search)).finds(1, complaint) == is_seen_in(search, text)
 }
 
 // Each field is written in a letter of its own, so that one can't make up for another.
@@ -289,8 +289,8 @@ test "a search for a number goes by its value, whichever way each digit is typed
   }
 
   complaint = complaint_with([ran("gaya", 1)])
-  expect likeness.matches(number, complaint, search) == not digits.is_empty()
-  expect not likeness.matches(number + 1, complaint, search)
+  expect likeness.Search(search).finds(number, complaint) == not digits.is_empty()
+  expect not likeness.Search(search).finds(number + 1, complaint)
 }
 
 test "every other place that takes a page or a complaint's number reads Hindi digits"

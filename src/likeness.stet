@@ -2,7 +2,7 @@
 import unicode
 import server/backend { Staff, User }
 import ../share/numbers { TypedNumber }
-import ../share/searching
+import ../share/searching { Words }
 import ./access
 import ./complaint { Complaint, Stage }
 import ./history
@@ -18,11 +18,12 @@ const candidates_shown = 5
 export query candidates(staff: Staff, db: State, number: Int, search: Text) -> List<Candidate> {
   duplicate = access.complaint(db, access.viewer(db, User.of_staff(staff)), number)
   words = headline_words(duplicate.report.headline)
+  wanted = Search(search)
   var ranked = List<(Int, Int)>()
   for row in db.complaints.all() {
     other = row.value()
     if row.key() == number or other.handling is not :active { continue }
-    if not matches(row.key(), other, search) { continue }
+    if not wanted.finds(row.key(), other) { continue }
     ranked.push((percent_shared(words, headline_words(other.report.headline)), row.key()))
   }
 
@@ -41,12 +42,21 @@ export query candidates(staff: Staff, db: State, number: Int, search: Text) -> L
 
 // A search such as "#12" finds a complaint by its number. Any other has to have all its words in
 // the headline or in what the reader said.
-pub fn matches(number: Int, complaint: Complaint, search: Str) -> Bool {
-  if search.trim().strip_prefix("#") is some(digits) {
-    return TypedNumber.read(digits)?.value == number
+pub type Search = by_number(Int?) | by_words(Words)
+
+pub fn Search.new(typed: Str) -> Search {
+  if typed.trim().strip_prefix("#") is some(digits) {
+    return :by_number(TypedNumber.read(digits)?.value)
   }
 
-  searching.has_all_words("{complaint.report.headline} {complaint.report.problem}", search)
+  :by_words(Words(typed))
+}
+
+pub fn Search.finds(self, number: Int, complaint: Complaint) -> Bool {
+  match self {
+    :by_number(wanted) => wanted == number
+    :by_words(words) => words.are_all_in("{complaint.report.headline} {complaint.report.problem}")
+  }
 }
 
 // Nearly every headline has one of these, so they say nothing about which story it is.

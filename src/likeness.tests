@@ -14,6 +14,6 @@ test "headlines are alike by the words that matter" {
 test "a search goes by all its words, or by a number" {
   var complaint = complaint_with([ran("gaya", 1)])
   complaint.report.headline = "पुल पर 120 करोड़ खर्च"
-  expect matches(7, complaint, each("", "खर्च पुल", "wrong पुल", " #7", "120"))
-  expect not matches(7, complaint, each("पुल सड़क", "#120", "#", "पाल"))
+  expect Search(each("", "खर्च पुल", "wrong पुल", " #7", "120")).finds(7, complaint)
+  expect not Search(each("पुल सड़क", "#120", "#", "पाल")).finds(7, complaint)
 }

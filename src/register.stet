@@ -3,7 +3,7 @@ import extra/data_table { Query, ServerPage }
 import server/backend { User }
 import ./access
 import ./complaint { Stage }
-import ./likeness
+import ./likeness { Search }
 import ./state { State }
 import ./summaries { Summary, summary }
 
@@ -19,7 +19,8 @@ export query list(user: User, db: State, query: Query) -> ServerPage<Summary> {
   stages = Stage.all.filter(stage => chosen.is_empty() or chosen.has(stage.name))
   var numbers = stages.flat_map(stage => access.numbers_at(db, viewer, stage)).sorted()
   if not query.search.is_blank() {
-    numbers.retain(number => likeness.matches(number, db.complaint(number), query.search))
+    search = Search(query.search)
+    numbers.retain(number => search.finds(number, db.complaint(number)))
   }
 
   if query.order("-number").is_descending { numbers.reverse() }
