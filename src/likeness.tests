@@ -1,4 +1,4 @@
-import ./complaint { complaint_with, ran }
+import ./complaint { Headline, complaint_with, ran }
 
 fn likeness(first: Str, second: Str) -> Int {
   percent_shared(headline_words(first), headline_words(second))
@@ -16,4 +16,14 @@ test "a search goes by all its words, or by a number" {
   complaint.report.headline = "पुल पर 120 करोड़ खर्च"
   expect Search(each("", "खर्च पुल", "wrong पुल", " #7", "120")).finds(7, complaint)
   expect not Search(each("पुल सड़क", "#120", "#", "पाल")).finds(7, complaint)
+}
+
+fn headed(headline: Headline) -> Complaint {
+  var complaint = complaint_with([ran("gaya", 1)])
+  complaint.report.headline = headline
+  complaint
+}
+
+test "a hashtag is searched for like any other word" {
+  expect Search("#MeToo").finds(7, headed("#MeToo rally fills the square"))
 }
