@@ -27,3 +27,9 @@ fn headed(headline: Headline) -> Complaint {
 test "a hashtag is searched for like any other word" {
   expect Search("#MeToo").finds(7, headed("#MeToo rally fills the square"))
 }
+
+test "a complaint is found by its own headline, whatever that begins with" (rest: Text) {
+  start = each("", "#", " #", "#1 ", "#१")
+  headline = Headline.of("{start}पुल{rest}") else return
+  expect Search(headline).finds(7, headed(headline))
+}
