@@ -42,11 +42,11 @@ export query candidates(staff: Staff, db: State, number: Int, search: Text) -> L
 
 // A search such as "#12" finds a complaint by its number. Any other has to have all its words in
 // the headline or in what the reader said.
-pub type Search = by_number(Int?) | by_words(Words)
+pub type Search = by_number(Int) | by_words(Words)
 
 pub fn Search.new(typed: Str) -> Search {
-  if typed.trim().strip_prefix("#") is some(digits) {
-    return :by_number(TypedNumber.read(digits)?.value)
+  if typed.trim().strip_prefix("#") is some(digits) and TypedNumber.read(digits) is some(number) {
+    return :by_number(number.value)
   }
 
   :by_words(Words(typed))
