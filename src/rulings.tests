@@ -1,7 +1,9 @@
+import calls { Edit }
 import test_tabs { css }
 import server/scenarios { becomes_true }
 import ./account { signed_in }
-import ./helpers { Paper, approve, file, join, list, pass_on, ran_in, small_paper }
+import ./helpers { Paper, approve, details, file, join, list, pass_on, ran_in, small_paper }
+import ./intake { Details }
 import ./main { play }
 
 with scenarios
@@ -95,4 +97,17 @@ test "a complaint can't be turned down unread, by a bureau, or once it has a wor
 
 fn dismissal(paper: Paper, number: Int) -> calls.ExportCall<()> {
   Server.rulings.dismiss(Seen.of(file(paper.meera, number).basis), "No error.")
+}
+
+test "a complaint isn't turned down if a duplicate has been amended since the editor read it" {
+  play(() => {
+    paper = small_paper()
+    number = pass_on(paper.ravi, "Bridge", ran_in(paper.gaya, 3))
+    duplicate = pass_on(paper.sunita, "Bridge", ran_in(paper.patna, 1))
+    join(paper.meera, duplicate, number)
+    before_the_amendment = dismissal(paper, number)
+    amended = Details { ..details("Bridge"), problem: "It also names the wrong contractor." }
+    _ = paper.sunita.send(Server.intake.amend(duplicate, Edit.of(details("Bridge"), amended)))
+    expect paper.meera.send(before_the_amendment) fails e and e.code == "changed_elsewhere"
+  })
 }
