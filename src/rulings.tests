@@ -2,7 +2,9 @@ import calls { Edit }
 import test_tabs { css }
 import server/scenarios { becomes_true }
 import ./account { signed_in }
-import ./helpers { Paper, approve, details, file, join, list, pass_on, ran_in, small_paper }
+import ./helpers {
+  Paper, approve, details, file, join, joining, list, pass_on, ran_in, small_paper,
+}
 import ./intake { Details }
 import ./main { play }
 
@@ -109,5 +111,41 @@ test "a complaint isn't turned down if a duplicate has been amended since the ed
     amended = Details { ..details("Bridge"), problem: "It also names the wrong contractor." }
     _ = paper.sunita.send(Server.intake.amend(duplicate, Edit.of(details("Bridge"), amended)))
     expect paper.meera.send(before_the_amendment) fails e and e.code == "changed_elsewhere"
+  })
+}
+
+type Ruling = approving | turning_down | joining_it | joining_to_it
+type Meanwhile = new_headline | new_text | new_reader | note
+
+// Complaint 3 is joined to 2, and 2 to 1, so 1's file shows all three letters. 4 stands apart.
+test "a ruling is stopped exactly when the words of a letter in its file have changed" {
+  play(() => {
+    paper = small_paper()
+    Paper { meera, ravi, .. } = paper
+    for _ in 1..=4 { _ = pass_on(ravi, "Bridge", ran_in(paper.gaya, 3)) }
+    join(meera, 3, 2)
+    join(meera, 2, 1)
+    ruling = match each(Ruling.all) {
+      :approving => Server.rulings.approve(Seen.of(file(meera, 1).basis), "Words")
+      :turning_down => dismissal(paper, 1)
+      :joining_it => joining(meera, 1, 4)
+      :joining_to_it => joining(meera, 4, 1)
+    }
+
+    (number, meanwhile) = (each(1..=3), each(Meanwhile.all))
+    var amended = details("Bridge")
+    match meanwhile {
+      :new_headline => amended.headline = "Tunnel"
+      :new_text => amended.problem = "The name is wrong."
+      :new_reader => amended.reader.name = "Usha"
+      :note => ravi.send(Server.intake.add_note(number, "The reader rang again."))
+    }
+
+    _ = ravi.send(Server.intake.amend(number, Edit.of(details("Bridge"), amended)))
+    if meanwhile is :new_headline | :new_text {
+      expect meera.send(ruling) fails e and e.code == "changed_elsewhere"
+    } else {
+      meera.send(ruling)
+    }
   })
 }
