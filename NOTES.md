@@ -52,6 +52,7 @@ There are none.
 - Moving a corrections page doesn't change the verdict on printings that are already recorded.
 - If an edition moves to another bureau, what it owes goes with it.
 - A joined complaint shares the fate of the one that it joined. Its own wording and printings no longer count, and one that has a wording can't join one that has none.
+- Approving, turning down or joining is refused if the headline or text of the complaint, or of any of its duplicates, has changed since the editor's screen showed it, or if it has a new wording or other duplicates. They can then press again.
 - Separating a duplicate leaves its appearances listed on both complaints, and takes its own duplicates with it.
 - Taking an appearance off the list, or striking out a printing, needs a reason, which stays in the history.
 - An edition can't have two printings of one correction on the same date and page.

@@ -1,15 +1,32 @@
 // An editor rules on a complaint by approving a correction's wording, or by turning it down.
 import calls { Seen }
+import codec
+import sha256
 import unicode
 import server/backend { Staff, Tx }
 import ../share/days
 import ./access
-import ./complaint { Complaint, Passage, Wording }
+import ./complaint { Complaint, Passage, Report, Wording }
 import ./state { State }
 
 // What an editor had read when they ruled. If it has changed since, the ruling is refused. It
 // leaves out what the bureaus do meanwhile, so that their printings don't keep stopping the editor.
-pub data Basis { number: Int, headline: Text, problem: Text, version: Int, duplicates: List<Int> }
+pub data Basis {
+  number: Int,
+  headline: Text,
+  problem: Text,
+  version: Int,
+  duplicates: List<Joined>,
+}
+
+// The page sends a Basis back, so a duplicate's words are only given as a hash. In full, those of a
+// few hundred wouldn't fit in a request.
+pub data Joined { number: Int, words_hash: Text }
+
+fn Joined.new(db: State, number: Int) -> Joined {
+  Report { headline, problem, .. } = db.complaint(number).report
+  Joined { number, words_hash: codec.hex(sha256.sha256("{headline.size} {headline}{problem}")) }
+}
 
 pub fn basis(db: State, number: Int, complaint: Complaint) -> Basis {
   Basis {
@@ -17,7 +34,7 @@ pub fn basis(db: State, number: Int, complaint: Complaint) -> Basis {
     headline: complaint.report.headline,
     problem: complaint.report.problem,
     version: complaint.wordings.size,
-    duplicates: db.duplicates_of(number),
+    duplicates: db.duplicates_of(number).map(it => Joined(db, it)),
   }
 }
 
