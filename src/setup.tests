@@ -1,7 +1,7 @@
 import test_tabs { css }
-import server/scenarios
+import server/scenarios { wait }
 import ./account { signed_in }
-import ./helpers { march, small_paper }
+import ./helpers { Paper, bridge_story, file, march, record, small_paper, standings }
 import ./main { play }
 
 test "an editor adds bureaus and renames one, but can't repeat a name" with scenarios, test_tabs {
@@ -73,5 +73,26 @@ test "a corrections page isn't moved from a screen that's out of date" with scen
     moving = Server.setup.move_corrections_page(paper.gaya, seen, Move { since: march(2), page: 8 })
     paper.meera.send(moving)
     expect paper.meera.send(moving) fails e and e.code == "changed_elsewhere"
+  })
+}
+
+fn move_gaya_from_suggested_day(paper: Paper) {
+  tab = paper.meera.open_tab("/bureaus")
+  tab.click("Change Gaya")
+  tab.click("Move corrections page")
+  tab.type("New page, or blank for none", "8")
+  tab.click("Move page")
+}
+
+test "a bureau that printed where it was told isn't blamed when the page moves that afternoon"
+    with scenarios, test_tabs {
+  play(() => {
+    paper = small_paper()
+    number = bridge_story(paper)
+    expect file(paper.ravi, number).editions[0].next_corrections_page == 6
+    wait(24h)
+    move_gaya_from_suggested_day(paper)
+    record(paper.ravi, number, paper.gaya, 6, march(2))
+    expect standings(paper, number).has("Gaya corrected")
   })
 }
