@@ -96,3 +96,17 @@ test "a bureau that printed where it was told isn't blamed when the page moves t
     expect standings(paper, number).has("Gaya corrected")
   })
 }
+
+// A scene starts at 14:30 in India, so these fall on each side of its midnight, and of UTC's.
+test "at any hour, the suggested move starts with the first paper that hasn't come out"
+    with scenarios, test_tabs {
+  (later, today) = each((0h, 1), (9h, 1), (10h, 2), (16h, 2))
+  play(() => {
+    paper = small_paper()
+    number = bridge_story(paper)
+    wait(later)
+    move_gaya_from_suggested_day(paper)
+    pages = file(paper.ravi, number).editions[0].yardstick.corrections_page
+    expect pages.on(march(today)) == 6 and pages.on(march(today + 1)) == 8
+  })
+}
