@@ -49,6 +49,7 @@ There are none.
 - A new wording, or a newly listed appearance, reopens a resolved complaint. Going back to earlier words makes their printings count again.
 - In the form for a printing, the wording that's chosen stays chosen if another is approved meanwhile.
 - A bureau is told the corrections page of tomorrow's paper, since today's has been printed.
+- A corrections page moves from tomorrow's paper, unless the editor enters another day. A move replaces any other from its day on.
 - Moving a corrections page doesn't change the verdict on printings that are already recorded.
 - If an edition moves to another bureau, what it owes goes with it.
 - A joined complaint shares the fate of the one that it joined. Its own wording and printings no longer count, and one that has a wording can't join one that has none.

@@ -47,7 +47,8 @@ pub view EditEditionDialog(edition: ListedEdition, bureaus: [ListedBureau], on.c
 }
 
 pub view MovePageDialog(edition: ListedEdition, on.close) {
-  var today = days.date_at(Clock.now())
+  // Today's paper has been printed, with the page that its bureau was told to use.
+  var tomorrow = days.date_at(Clock.now() + 24h)
   live decision = calls.deciding_on(edition.corrections_page)
 
   <FormDialog title="Move {edition.details.name}'s corrections page" on.close={on.close()}>
@@ -58,8 +59,10 @@ pub view MovePageDialog(edition: ListedEdition, on.close) {
       }
     >
       <Field label="New page, or blank for none" name="page" inputmode="numeric"/>
-      <Field label="From the paper of" name="since" type="date" value={@today} required/>
-      <p class="muted">"Printings that are already recorded keep their verdict."</p>
+      <Field label="From the paper of" name="since" type="date" value={@tomorrow} required/>
+      <p class="muted">
+        "This replaces any move from that day on. Printings that are already recorded keep their verdict."
+      </p>
       <FormButtons submit="Move page" on.cancel={on.close()}/>
     </form>
   </FormDialog>
