@@ -55,6 +55,9 @@ export query open(user: User, db: State, now: Now, number: Int) -> ComplaintFile
       and every line in result.editions { line.is_true_of(saved) }
   }
 
+  // Nothing that a bureau writes in the history can make the file too large to open.
+  claim if succeeds { result.history.size <= 100 }
+
   viewer = access.viewer(db, user)
   complaint = access.complaint(db, viewer, number)
   ComplaintFile {
