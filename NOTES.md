@@ -56,6 +56,7 @@ There are none.
 - Approving, turning down or joining is refused if the headline or text of the complaint, or of any of its duplicates, has changed since the editor's screen showed it, or if it has a new wording or other duplicates. They can then press again.
 - Separating a duplicate leaves its appearances listed on both complaints, and takes its own duplicates with it.
 - Taking an appearance off the list, or striking out a printing, needs a reason, which stays in the history.
+- A file shows the latest 100 lines of its history, and earlier ones on request.
 - An edition can't have two printings of one correction on the same date and page.
 - Withdrawing an invitation ends its link, frees the address, and takes away the role and the posting. Inviting someone again replaces all three. Neither can be done once they've accepted, and only an admin can do either to an editor or an admin.
 - Two bureaus can't have the same name, and nor can two editions. They can be renamed, but not deleted.

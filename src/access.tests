@@ -13,6 +13,7 @@ import ./rulings
 import ./duplicates
 import ./appearances
 import ./printings
+import ./files
 
 // Everyone works on the same complaints, so this tests only what each role is refused. It finds
 // each export by itself.
@@ -61,6 +62,7 @@ test "another bureau can't tell who a reader is, or how to reach them" with scen
     for page in [8, 9] { record(paper.sunita, 1, paper.patna, page) }
     printing = copy file(paper.sunita, 1).editions[0].printings[0].printing
     paper.sunita.send(Server.printings.strike_out(1, printing, "It was page 9."))
+    _ = paper.sunita.send(Server.files.earlier_history(1, 2))
     guess_reader(paper.sunita, 1)
   })
 }

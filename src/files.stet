@@ -4,7 +4,7 @@ import server/backend { Now, User }
 import ./access { Viewer }
 import ./account
 import ./complaint { Complaint, Headline, Passage, Stage }
-import ./history { Entry }
+import ./history { Entry, Stretch }
 import ./intake { ReaderDetails }
 import ./ledger { EditionLine }
 import ./rulings { Basis }
@@ -37,7 +37,10 @@ pub data ComplaintFile {
   basis: Basis,
   wordings: List<ListedWording>,
   editions: List<EditionLine>,
+
+  // The latest lines, oldest first, and how many come before them.
   history: List<Entry>,
+  earlier_lines: Int,
 
   // Whether its editions have been asked to print a wording.
   is_due: Bool,
@@ -60,6 +63,7 @@ export query open(user: User, db: State, now: Now, number: Int) -> ComplaintFile
 
   viewer = access.viewer(db, user)
   complaint = access.complaint(db, viewer, number)
+  Stretch { entries, earlier } = history.stretch(db, number)
   ComplaintFile {
     number,
     stage: complaint.stage(),
@@ -70,10 +74,19 @@ export query open(user: User, db: State, now: Now, number: Int) -> ComplaintFile
     basis: rulings.basis(db, number, complaint),
     wordings: wordings(db, complaint),
     editions: ledger.lines(db, viewer, complaint, now),
-    history: history.entries(db, number),
+    history: entries,
+    earlier_lines: earlier,
     is_due: complaint.is_due(),
     may_rule: viewer.is_editor and complaint.handling is :active,
   }
+}
+
+// `count` is how many lines come before those that have been read.
+export query earlier_history(user: User, db: State, number: Int, count: Int) -> Stretch {
+  claim succeeds == (access.may_read(db, user) and db.complaints.row(number) is not none)
+
+  _ = access.complaint(db, access.viewer(db, user), number)
+  history.stretch(db, number, count)
 }
 
 fn letter(db: State, viewer: Viewer, number: Int) -> Letter {

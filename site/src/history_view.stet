@@ -1,6 +1,8 @@
 // Everything that has been done to a complaint, newest first.
+import calls
 import ../../share/days { moment_text }
 import ../../src/files { ComplaintFile }
+import ../../src/history { Entry }
 import ../../src/intake
 
 pub view History(file: ComplaintFile) {
@@ -23,14 +25,41 @@ pub view History(file: ComplaintFile) {
       </div>
       <button class="small">"Add note"</button>
     </form>
-    <ol class="history">
-      for i, entry in file.history.reversed() key i {
-        <li>
-          <p><b>{entry.who}</b> " {entry.what}."</p>
-          if entry.quote is some(quote) { <blockquote class="typed">{quote}</blockquote> }
-          <small class="muted">{moment_text(entry.at)}</small>
-        </li>
-      }
-    </ol>
+    <Entries entries={file.history}/>
+    <EarlierHistory number={file.number} count={file.earlier_lines}/>
   </section>
+}
+
+view Entries(entries: [Entry]) {
+  <ol class="history">
+    for i, entry in entries.reversed() key i {
+      <li>
+        <p><b>{entry.who}</b> " {entry.what}."</p>
+        if entry.quote is some(quote) { <blockquote class="typed">{quote}</blockquote> }
+        <small class="muted">{moment_text(entry.at)}</small>
+      </li>
+    }
+  </ol>
+}
+
+// Offers the first `count` lines, a stretch at a time.
+view EarlierHistory(number: Int, count: Int) {
+  var is_open = false
+
+  if count > 0 {
+    <button class="small" aria-expanded={@is_open} on.click={@is_open = not @is_open}>
+      "{count.with_noun("earlier line", "earlier lines")}"
+    </button>
+    if @is_open { <EarlierStretch number={number} count={count}/> }
+  }
+}
+
+view EarlierStretch(number: Int, count: Int) {
+  live latest = Server.files.earlier_history(number, count)
+  live shown = calls.keep_previous(@latest)
+
+  if @shown.value is some(stretch) {
+    <Entries entries={stretch.entries}/>
+    <EarlierHistory number={number} count={stretch.earlier}/>
+  }
 }
