@@ -29,6 +29,7 @@ The proofs trust Stet's store, and that its sign-in says who is asking. They're 
 - The board has every edition, and lists and counts exactly the corrections that each owes or has buried.
 - A bureau's desk has exactly what its own editions owe, each once. An editor's has exactly the open complaints, each with the editions that owe.
 - A complaint's file has its true stage and every affected edition, each with its standing. While a correction is due, it has every printing with its verdict.
+- The wordings on a desk and in a file are the approved ones, each with its own number.
 - The pages that an edition is told to use are exactly those where the current words would settle it in tomorrow's paper.
 - The advice before a printing is saved is the verdict that it then gets, unless the complaint or the corrections page changes meanwhile. That the form asks about what's in its fields is only tested.
 

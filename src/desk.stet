@@ -52,6 +52,7 @@ spec fn Job.is_true_of(self, db: State, bureau_id: Str) -> Bool {
     and @lines.all_distinct(it => it.id)
     and not @lines.is_empty()
     and db.complaints.row(@number) is some(complaint)
+    and files.are_wordings_of(@wordings, complaint)
     and every line in @lines { line.is_true_of(complaint) }
 }
 

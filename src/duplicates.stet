@@ -2,7 +2,7 @@
 import calls { Seen }
 import server/backend { Staff, Tx }
 import ./access
-import ./complaint { Complaint }
+import ./complaint { Appearance, Complaint }
 import ./rulings { Basis }
 import ./state { State }
 
@@ -22,8 +22,20 @@ export mutation join(
         and (joining.wordings.is_empty() or not joined.wordings.is_empty()))
   }
 
-  claim if succeeds {
-    db.complaints.row(seen_duplicate.value.number)?.handling == :joined(seen_main.value.number)
+  claim if succeeds and (old db).complaints.row(seen_duplicate.value.number) is some(was) {
+    db.complaints.row(seen_duplicate.value.number)
+      == Complaint { ..was, handling: :joined(seen_main.value.number) }
+  }
+
+  // The main complaint gains the duplicate's appearances, and nothing else.
+  claim if succeeds
+      and (old db).complaints.row(seen_duplicate.value.number) is some(joining)
+      and (old db).complaints.row(seen_main.value.number) is some(was) {
+    db.complaints.row(seen_main.value.number) is some(now)
+      and now == Complaint { ..was, appearances: now.appearances }
+      and every it: Appearance {
+        now.appearances.has(it) == (was.appearances.has(it) or joining.appearances.has(it))
+      }
   }
 
   (duplicate_number, main_number) = (seen_duplicate.value.number, seen_main.value.number)

@@ -54,6 +54,7 @@ export query open(user: User, db: State, now: Now, number: Int) -> ComplaintFile
   claim if succeeds {
     db.complaints.row(number) is some(saved)
       and result.stage == saved.stage()
+      and are_wordings_of(result.wordings, saved)
       and (every id: Text { result.editions.any(it => it.id == id) == saved.ran_in(id) })
       and every line in result.editions { line.is_true_of(saved) }
   }
@@ -107,8 +108,17 @@ fn joined_to(db: State, complaint: Complaint) -> Join? {
   Join { number, main_number, stage: db.complaint(main_number).stage() }
 }
 
+// A bureau copies the last of these, and records its printing by that one's version.
+pub spec fn are_wordings_of(listed: [ListedWording], complaint: Complaint) -> Bool {
+  listed.size == complaint.wordings.size and every i, it in listed {
+    it.version == i + 1 and it.text == complaint.wordings[i].text
+  }
+}
+
 // Oldest first.
 pub fn wordings(db: State, complaint: Complaint) -> List<ListedWording> {
+  claim are_wordings_of(result, complaint)
+
   var listed = List<ListedWording>()
   for i, wording in complaint.wordings {
     listed.push(ListedWording {

@@ -119,6 +119,9 @@ export mutation amend(edit db: State, edit tx: Tx, number: Int, change: Edit<Det
 // A note goes in the history, where every bureau can read it.
 export mutation add_note(edit db: State, edit tx: Tx, number: Int, note: Passage) {
   claim succeeds == (access.is_on_staff(old db, tx) and db.complaints.row(number) is not none)
+  claim if succeeds {
+    db.history.row((number, (old db).history.count_under(number)))?.deed == :noted(note)
+  }
 
   _ = access.complaint(db, access.actor(db, tx), number)
   db.log(tx, number, :noted(note))

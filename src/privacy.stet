@@ -46,7 +46,13 @@ pub fn no_file_tells(db: State, user: User, now: Now, number: Int, swap: Swap) -
 }
 
 // The rest of the queries that a bureau may use. Add a case for each new one.
-pub type Question = me | desk | board | editions | register(Query) | history(number: Int, count: Int)
+pub type Question =
+  | me
+  | desk
+  | board
+  | editions
+  | register(Query)
+  | history(number: Int, count: Int)
 
 pub fn no_other_query_tells(
   db: State,
@@ -64,7 +70,8 @@ pub fn no_other_query_tells(
     :board => agree(db, swapped, it => board.editions(user, it, now))
     :editions => agree(db, swapped, it => intake.editions(user, it))
     :register(query) => agree(db, swapped, it => register.list(user, it, query))
-    :history(number, count) => agree(db, swapped, it => files.earlier_history(user, it, number, count))
+    :history(number, count) =>
+      agree(db, swapped, it => files.earlier_history(user, it, number, count))
   }
 }
 
