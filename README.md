@@ -29,6 +29,7 @@ The proofs trust Stet's store, and that its sign-in says who is asking. They're 
 - The board has every edition, and lists and counts exactly the corrections that each owes or has buried.
 - A bureau's desk has exactly what its own editions owe, each once. An editor's has exactly the open complaints, each with the editions that owe.
 - A complaint's file has its true stage and every affected edition, each with its standing. While a correction is due, it has every printing with its verdict.
+- A duplicate shows the stage of the complaint where its joins end, in its file and in every list. A file has the letters of exactly the complaints that are joined to it, directly or through others.
 - The wordings on a desk and in a file are the approved ones, each with its own number.
 - The pages that an edition is told to use are exactly those where the current words would settle it in tomorrow's paper.
 - The advice before a printing is saved is the verdict that it then gets, unless the complaint or the corrections page changes meanwhile. That the form asks about what's in its fields is only tested.
@@ -38,7 +39,7 @@ The proofs trust Stet's store, and that its sign-in says who is asking. They're 
 - A printing isn't dated after today or before its wording's approval, and is saved with the corrections page that its edition had that day.
 - Only an editor or an admin sets up bureaus, editions and postings, sets someone else's name, approves wording, joins or turns down a complaint, or changes its appearances after the first. A bureau writes only the complaints and readers that it took, and a complaint never passes to another bureau.
 - When a duplicate is joined, all its appearances are on the complaint that it joins.
-- A join never names the complaint itself or forms a circle, and every chain of joins ends (src/joins.stet). That the two loops then find the right complaints is only tested, on every way of joining five.
+- A join never names the complaint itself or forms a circle, and every chain of joins ends (src/joins.stet). That the two loops over joins then end, and list no complaint twice, is only tested, on every way of joining five.
 - A wording is saved with who approved it, and the day. It's never rewritten, and its complaint isn't turned down.
 - No complaint, bureau or edition is deleted. Each change to a complaint adds a line of history in the name of whoever made it, and no line is ever altered. That line has the earlier headline and text, or the appearance or printing that was taken off, with a reason.
 
@@ -63,7 +64,7 @@ The proofs trust Stet's store, and that its sign-in says who is asking. They're 
 - That amendments, the paper's set-up and changes to people are accepted when they should be, and the words of refusals and of the history.
 - Invitations, withdrawing them, roles and signing in. Of withdrawing, it's only proved that the person's name and posting go.
 - That an export for editors is refused to everyone else, and that a colleague's email address reaches no bureau.
-- Everything on the screens, with their order, page strips, days overdue and other counts. So are which complaints the register and the search find, the suggested duplicates, and the outcome that a duplicate shows.
+- Everything on the screens, with their order, page strips, days overdue and other counts. So are which complaints the register and the search find, and the suggested duplicates.
 - That no search depends on which way a letter was typed, and that Hindi digits work as 0 to 9 do.
 - Screens that are out of date, people acting at once, lost replies, crashes and restarts.
 

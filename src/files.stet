@@ -59,6 +59,18 @@ export query open(user: User, db: State, now: Now, number: Int) -> ComplaintFile
       and every line in result.editions { line.is_true_of(saved) }
   }
 
+  // A duplicate's reader is told the true outcome, and their letter is in the main complaint's
+  // file.
+  claim if succeeds {
+    (every other: Int {
+      result.duplicates.any(it => it.number == other) == db.is_under(other, number)
+    })
+      and match result.joined_to {
+        some(join) => db.shares_fate(number, join.main_number, join.stage)
+        none => result.stage is not :joined
+      }
+  }
+
   // Nothing that a bureau writes in the history can make the file too large to open.
   claim if succeeds { result.history.size <= 100 }
 
@@ -70,7 +82,7 @@ export query open(user: User, db: State, now: Now, number: Int) -> ComplaintFile
     stage: complaint.stage(),
     letter: letter(db, viewer, number),
     duplicates: db.duplicates_of(number).map(it => letter(db, viewer, it)),
-    joined_to: joined_to(db, complaint),
+    joined_to: joined_to(db, number),
     reason_not_upheld: if complaint.handling is :dismissed(reason) { reason } else { none },
     basis: rulings.basis(db, number, complaint),
     wordings: wordings(db, complaint),
@@ -102,9 +114,9 @@ fn letter(db: State, viewer: Viewer, number: Int) -> Letter {
   }
 }
 
-fn joined_to(db: State, complaint: Complaint) -> Join? {
-  :joined(number) = complaint.handling else return none
-  main_number = db.main_of(number)
+fn joined_to(db: State, duplicate: Int) -> Join? {
+  :joined(number) = db.complaint(duplicate).handling else return none
+  main_number = db.main_of(duplicate)
   Join { number, main_number, stage: db.complaint(main_number).stage() }
 }
 

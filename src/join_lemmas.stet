@@ -75,3 +75,75 @@ proof fn fewer_steps_are_left(db: State, number: Int, taken: Int, steps: Int) {
     fewer_steps_are_left(db, main, taken - 1, steps - 1)
   }
 }
+
+proof fn is_under_after(db: State, duplicate: Int, main: Int, steps: Steps) {
+  require steps.count > 0 and db.after_joins(duplicate, steps.count) == main
+  claim db.is_under(duplicate, main)
+}
+
+proof fn join_puts_under(db: State, duplicate: Int, main: Int) {
+  require db.joined_to(duplicate) == main
+  claim db.is_under(duplicate, main)
+
+  is_under_after(db, duplicate, main, Steps { count: 1 })
+}
+
+proof fn joins_add_up(db: State, number: Int, first: Int, second: Int) {
+  require first >= 0 and second >= 0
+  claim if db.after_joins(number, first) is some(reached) {
+    db.after_joins(number, first + second) == db.after_joins(reached, second)
+  }
+
+  if first > 0 and db.joined_to(number) is some(main) { joins_add_up(db, main, first - 1, second) }
+}
+
+proof fn under_carries_on(db: State, low: Int, middle: Int, high: Int) {
+  claim if db.is_under(low, middle) and db.is_under(middle, high) { db.is_under(low, high) }
+
+  prove every first: Steps {
+    every second: Steps {
+      if first.count > 0
+          and second.count > 0
+          and db.after_joins(low, first.count) == middle
+          and db.after_joins(middle, second.count) == high {
+        db.is_under(low, high)
+      }
+    }
+  } by {
+    joins_add_up(db, low, first.count, second.count)
+    is_under_after(db, low, high, Steps { count: first.count + second.count })
+  }
+}
+
+// `found` has whatever is joined to `main`, or to anything in `found`.
+spec fn is_closed_under(db: State, main: Int, found: [Int]) -> Bool {
+  every other: Int {
+    if db.joined_to(other) is some(its_main) and (its_main == main or found.has(its_main)) {
+      found.has(other)
+    }
+  }
+}
+
+proof fn none_under_is_missed(db: State, main: Int, found: [Int]) {
+  require is_closed_under(db, main, found)
+  claim every other: Int {
+    if db.is_under(other, main) { found.has(other) }
+  }
+
+  prove every other: Int {
+    every steps: Steps {
+      if steps.count > 0 and db.after_joins(other, steps.count) == main { found.has(other) }
+    }
+  } by {
+    chain_is_found(db, main, found, other, steps.count)
+  }
+}
+
+proof fn chain_is_found(db: State, main: Int, found: [Int], other: Int, steps: Int) {
+  require is_closed_under(db, main, found) and steps > 0 and db.after_joins(other, steps) == main
+  claim found.has(other)
+
+  if steps > 1 and db.joined_to(other) is some(next) {
+    chain_is_found(db, main, found, next, steps - 1)
+  }
+}

@@ -4,20 +4,45 @@ part of state
 
 pub fn State.main_of(self, number: Int) -> Int {
   claim @complaints.row(result) is some(last) and last.handling is not :joined(_)
+  claim result == number or @is_under(number, result)
 
   var main = number
-  while @complaint(main).handling is :joined(next) { main = next }
+  while @complaint(main).handling is :joined(next) {
+    invariant main == number or @is_under(number, main)
+
+    proof join_puts_under(self, main, next)
+    proof under_carries_on(self, number, main, next)
+    main = next
+  }
+
   main
 }
 
 pub fn State.duplicates_of(self, number: Int) -> List<Int> {
+  claim every other: Int { result.has(other) == @is_under(other, number) }
+
   var found = List<Int>(), waiting: List<Int> = [number]
   while waiting.pop() is some(main) {
+    invariant every it in found { @is_under(it, number) }
+    invariant every it in waiting { it == number or found.has(it) }
+    invariant every other: Int {
+      if @joined_to(other) is some(its_main) and (its_main == number or found.has(its_main)) {
+        found.has(other) or waiting.has(its_main)
+      }
+    }
+
     duplicates = @complaints.all_with_key(it => it.joined_to, main).keys()
+    prove every other: Int { duplicates.has(other) == (@joined_to(other) == main) }
+    prove every it in duplicates { @is_under(it, number) } by {
+      join_puts_under(self, it, main)
+      under_carries_on(self, it, main, number)
+    }
+
     found.extend(duplicates)
     waiting.extend(duplicates)
   }
 
+  proof none_under_is_missed(self, number, found)
   found.sorted()
 }
 
@@ -82,6 +107,18 @@ spec fn State.after_joins(self, number: Int, steps: Int) -> Int? {
 
   if steps <= 0 { return number }
   @after_joins(try @joined_to(number), steps - 1)
+}
+
+// One join or more lead from `duplicate` to `main`.
+pub spec fn State.is_under(self, duplicate: Int, main: Int) -> Bool {
+  any steps: Steps {
+    steps.count > 0 and @after_joins(duplicate, steps.count) == main
+  }
+}
+
+// `number`'s joins end at `main`, which is at this stage.
+pub spec fn State.shares_fate(self, number: Int, main: Int, stage: Stage) -> Bool {
+  @is_under(number, main) and @complaints.row(main)?.stage() == stage and stage is not :joined
 }
 
 // A join never names the complaint itself, and no run of joins leads back to it.

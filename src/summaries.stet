@@ -22,10 +22,15 @@ pub data Summary {
 
 pub Summary is fields.Fields
 
-// It has the complaint's stage, and the name and standing of exactly the editions that owe.
+// It has the complaint's stage and outcome, and the name and standing of exactly the editions that
+// owe.
 pub spec fn Summary.is_true_of(self, db: State) -> Bool {
   db.complaints.row(@number) is some(complaint)
     and @stage == complaint.stage()
+    and match @main {
+      some((main, stage)) => db.shares_fate(@number, main, stage)
+      none => @stage is not :joined
+    }
     and is_permutation(@debtors, complaint.debtors().map(id => Debtor {
       name: db.editions.row(id)?.name else "",
       standing: complaint.standing(id),
