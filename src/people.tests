@@ -210,6 +210,17 @@ test "an invitation that's withdrawn just as it's accepted is one or the other" 
   })
 }
 
+test "an invitation's link doesn't work once its account is disabled, or after a week"
+    with scenarios {
+  play(() => {
+    admin = signed_in("admin")
+    (id, code) = send_invitation(admin, "ann")
+    if each(true, false) { admin.send(Server.people.set_disabled(id, true)) } else { wait(169h) }
+    expect accept(code) fails e and e.code == "bad-link"
+    expect not can_sign_in("ann")
+  })
+}
+
 // The starter's test of joining follows `anyone_may_join`, so it would pass if that were turned on.
 test "nobody gets in without an invitation" with scenarios {
   play(() => {
