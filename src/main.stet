@@ -24,6 +24,9 @@ import ./state { database }
 // Only access.reader can look at who made a complaint.
 claim never uses private_rows.read_as except [access.reader]
 
+// Any query can read an index, so no part of a reader goes in one.
+claim never uses private_rows.Private.read_for_index
+
 // Only these two call it, and privacy.stet proves that neither tells another bureau.
 claim never uses access.reader except [files.open, intake.amend]
 
