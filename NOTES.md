@@ -1,7 +1,14 @@
 # Notes
 
 ## Open questions
-There are none.
+Each has what the app does today, and what it could do instead. Please settle the first three before the next release, since each can have a complaint called resolved when an edition hasn't carried the correction as the brief asks.
+
+1. **Can a correction have run on the day that its wording was approved?** Today it can, though that day's paper has usually been printed. Say that a bureau runs wording 1 in the morning, and the editor revises it at noon. The form then suggests today and wording 2, and accepting both resolves the complaint. Instead, a printing could have to be dated after the day of approval. That would shut out a wording that's approved after midnight for the same morning's paper.
+2. **May a corrections page be moved from a day that has passed?** Today it may, by any editor, and nothing records who did it. Printings that are already recorded keep their verdict, even if it's now wrong. But a bureau can strike out a buried one and record it again, and it then counts. A mistyped year also replaces every move since then. Instead, a move could start no sooner than tomorrow, or a backdated one could need a reason that's kept.
+3. **May an editor take off the main complaint an appearance that came from a duplicate?** Today they may, with a reason, which suits a reader who had the page wrong. The duplicate's file still lists that edition, shows "Resolved", and doesn't give the reason. Instead, the duplicate could have to be separated first, or its file could show the reason.
+4. **Should someone's invitations end when they're disabled or demoted?** Today they last their week, so an admin who is removed can come back by one that they sent to another address. It shows as Invited under People, where it can be withdrawn. Instead, the app could record who invited whom, and end those.
+5. **Should one account be limited in how much it adds?** Today it isn't. Someone at a bureau could fill the editor's desk with complaints, or the server's memory with notes, until they're disabled, and none of it can be deleted. Thousands of printings on one complaint also slow each save of it. A daily limit would stop that, and would need a number.
+6. **May other bureaus see that a complaint was amended when only its reader's details changed?** Today they do, as a line of history that quotes the unchanged text. They never see the details. Instead, that line could be shown only to those who may see the reader.
 
 ## Rules that always hold
 
@@ -23,7 +30,7 @@ There are none.
 - Only the current words count, letter for letter, apart from spaces at either end and differences in how a keyboard encodes a letter. So even a small change of wording makes every edition print again.
 - If an edition closes while it owes a correction, the complaint stays open until an editor takes that appearance off the list, with a reason.
 - A complaint always has at least one affected edition.
-- Joining duplicates never lets an edition off: wherever the duplicate ran is listed on the complaint that it joins.
+- Joining duplicates never lets an edition off: wherever the duplicate ran is listed on the complaint that it joins. An editor can later take it off that list like any other appearance (question 3).
 - A join never names the complaint itself or forms a circle, so following joins always ends at a complaint that isn't joined. A release doesn't start on data that breaks this.
 - An editor can mark a mistaken complaint "not upheld", with a reason. It's never called resolved.
 - Once a wording is approved, the complaint can't be turned down, and that wording is never rewritten. A change is a new wording.
@@ -57,6 +64,7 @@ There are none.
 - Separating a duplicate leaves its appearances listed on both complaints, and takes its own duplicates with it.
 - Taking an appearance off the list, or striking out a printing, needs a reason, which stays in the history.
 - A file shows the latest 100 lines of its history, and earlier ones on request.
+- Once an edition's last appearance is taken off the list, its printings show only in the history. They count again if it's listed again.
 - An edition can't have two printings of one correction on the same date and page.
 - Withdrawing an invitation ends its link, frees the address, and takes away the role and the posting. Inviting someone again replaces all three. Neither can be done once they've accepted, and only an admin can do either to an editor or an admin.
 - Two bureaus can't have the same name, and nor can two editions. They can be renamed, but not deleted.

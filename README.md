@@ -2,7 +2,7 @@
 
 A complaints desk for a Hindi daily. It follows an error into every district edition that printed it, and stays open until each has carried the correction.
 
-A bureau passes on a reader's complaint. The standards editor lists where the story ran, joins duplicates and approves a wording. Each bureau then sees what its editions owe and which pages would count, and records the date and page where it printed the correction. The Editions screen shows who still owes one, and who buried it. NOTES.md has the rules.
+A bureau passes on a reader's complaint. The standards editor lists where the story ran, joins duplicates and approves a wording. Each bureau then sees what its editions owe and which pages would count, and records the date and page where it printed the correction. The Editions screen shows who still owes one, and who buried it. NOTES.md has the rules, and the questions that are open.
 
 Every search box treats a letter such as ड़ alike, whether it was typed as one character or as a letter and a dot. Spellings that look different, such as जिला and ज़िला, or गांव and गाँव, don't match each other. Nor does text that Unicode counts as different, such as a word with a zero-width joiner in it and the same word without.
 
@@ -26,17 +26,18 @@ The proofs trust Stet's store, and that its sign-in says who is asking. They're 
 - A day begins at midnight in India.
 
 **What people are told** (src/board.stet, src/desk.stet, src/files.stet and src/foresight.stet):
-- The board has every edition, and lists and counts exactly the corrections that each owes or has buried.
+- The board has every edition, and lists and counts exactly the corrections that each owes, and which of those it has buried.
 - A bureau's desk has exactly what its own editions owe, each once. An editor's has exactly the open complaints, each with the editions that owe.
-- A complaint's file has its true stage and every affected edition, each with its standing. While a correction is due, it has every printing with its verdict.
+- A complaint's file has its true stage and every affected edition, each with its standing. While a correction is due, it has every printing of those editions, with its verdict.
 - A duplicate shows the stage of the complaint where its joins end, in its file and in every list. A file has the letters of exactly the complaints that are joined to it, directly or through others.
 - The wordings on a desk and in a file are the approved ones, each with its own number.
+- A file has at most 100 lines of history. That the rest can all be read is only tested.
 - The pages that an edition is told to use are exactly those where the current words would settle it in tomorrow's paper.
 - The advice before a printing is saved is the verdict that it then gets, unless the complaint or the corrections page changes meanwhile. That the form asks about what's in its fields is only tested.
 
 **Every change that the server can make** (src/rules.stet):
 - A printing is recorded only by someone posted to its edition's bureau, and struck out only by that bureau or an editor.
-- A printing isn't dated after today or before its wording's approval, and is saved with the corrections page that its edition had that day.
+- A printing isn't dated after today or before the day of its wording's approval. It's saved with the corrections page that the set-up then gives its edition for that day.
 - Only an editor or an admin sets up bureaus, editions and postings, sets someone else's name, approves wording, joins or turns down a complaint, or changes its appearances after the first. A bureau writes only the complaints and readers that it took, and a complaint never passes to another bureau.
 - When a duplicate is joined, all its appearances are on the complaint that it joins.
 - A join never names the complaint itself or forms a circle, and every chain of joins ends (src/joins.stet). That the two loops over joins then end, and list no complaint twice, is only tested, on every way of joining five.
@@ -49,7 +50,7 @@ The proofs trust Stet's store, and that its sign-in says who is asking. They're 
 - The board, the register and a complaint's file open exactly for editors and for people who are posted to a bureau.
 
 **A reader's name and contact details** (src/privacy.stet and src/main.stet):
-- Changing them makes no difference to any reply or refusal that another bureau gets from a query that it may use, or from trying an amendment. Those queries are listed by hand, and the compiler checks that no other code opens a saved reader.
+- Changing them makes no difference to any reply or refusal that another bureau gets from a query that it may use, or from trying an amendment. Those queries are listed by hand, and the compiler checks that no other code opens a saved reader or indexes one. It wouldn't stop new code from testing an exact guess at one with `==`, which only the tests could catch.
 - Passing on or amending a complaint saves them nowhere but in their private row.
 - A new complaint's reader is open to no bureau but the sender's, and if the sender is an editor, to none unless they say so.
 - This doesn't cover timing, or a name that someone types into a complaint's text or a note. Other bureaus do see that a complaint was amended.
@@ -65,6 +66,7 @@ The proofs trust Stet's store, and that its sign-in says who is asking. They're 
 - Invitations, withdrawing them, roles and signing in. Of withdrawing, it's only proved that the person's name and posting go.
 - That an export for editors is refused to everyone else, and that a colleague's email address reaches no bureau.
 - Everything on the screens, with their order, page strips, days overdue and other counts. So are which complaints the register and the search find, and the suggested duplicates.
+- That a long search doesn't tie the server up.
 - That no search depends on which way a letter was typed, and that Hindi digits work as 0 to 9 do.
 - Screens that are out of date, people acting at once, lost replies, crashes and restarts.
 
