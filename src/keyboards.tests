@@ -306,7 +306,7 @@ test "every other place that takes a page or a complaint's number reads Hindi di
     tab.click("Move corrections page")
     tab.type("New page, or blank for none", "३८")
     tab.click("Move page")
-    expect tab.is_visible("Corrections on page 38")
+    expect tab.is_visible("Corrections on page 38 from 2 Mar 2027")
 
     tab.visit("/new-complaint")
     tab.type("Headline, as printed", "Flood")
