@@ -1,8 +1,9 @@
 import calls { Edit, Seen }
 import server/access_test { Customer }
 import server/request_search
-import server/scenarios { Reply, TestClient, anonymous }
+import server/scenarios { Reply, TestClient, anonymous, wait }
 import server/two_worlds
+import ../share/days
 import ./account { signed_in }
 import ./helpers { approve, details, file, join, pass_on, ran_in, record, small_paper }
 import ./main { play }
@@ -59,6 +60,7 @@ test "another bureau can't tell who a reader is, or how to reach them" with scen
 
     join(paper.meera, pass_on(paper.sunita, "Bridge cost", seen), 1)
     approve(paper.meera, 1)
+    wait(24h)
     for page in [8, 9] { record(paper.sunita, 1, paper.patna, page) }
     printing = copy file(paper.sunita, 1).editions[0].printings[0].printing
     paper.sunita.send(Server.printings.strike_out(1, printing, "It was page 9."))
@@ -156,7 +158,11 @@ fn take_every_step(editor: TestClient, reporter: TestClient, edition_id: Str) {
   editor.send(Server.duplicates.separate(duplicate, main))
   editor.send(Server.appearances.unlist(main, ran_in(edition_id, 4), "It didn't run."))
   approve(editor, main)
-  for page in [8, 9] { record(reporter, main, edition_id, page) }
+  wait(24h)
+  for page in [8, 9] {
+    record(reporter, main, edition_id, page, days.date_at(Clock.now()))
+  }
+
   printing = copy file(reporter, main).editions[0].printings[0].printing
   reporter.send(Server.printings.strike_out(main, printing, "It was page 9."))
 }

@@ -10,7 +10,7 @@ with scenarios
 test "an editor's desk counts and names what's owed, buried and waiting" with test_tabs {
   play(() => {
     paper = busy_paper()
-    wait(48h)
+    wait(24h)
     tab = paper.meera.open_tab("/")
     expect tab.texts(css(".stats > div"))
       == ["Awaiting wording 1", "Printings owed 4", "Of those, buried 1", "Resolved 1"]
@@ -27,14 +27,15 @@ test "an editor's desk counts and names what's owed, buried and waiting" with te
 test "a bureau's desk has only what its own editions owe, until it's printed" with test_tabs {
   play(() => {
     paper = busy_paper()
+    wait(24h)
     (tab, editor) = (paper.ravi.open_tab("/"), paper.meera.open_tab("/"))
     expect tab.texts(css(".job h3")) == ["Bridge #1", "Exam #2"]
       and tab.is_visible("3 printings owed")
     expect tab.texts(css(".job blockquote")) == ["The cost is ₹12 crore.", "Second"]
     expect tab.texts(css(".job li > .row")) == ["Gaya Buried", "Nawada Owed", "Gaya Owed"]
     expect tab.texts(css(".summaries li")) == [
-      "Rally size #4 · Magadh bureau · today Resolved as #3",
-      "Bridge #1 · Magadh bureau · today Being corrected",
+      "Rally size #4 · Magadh bureau · 2 days ago Resolved as #3",
+      "Bridge #1 · Magadh bureau · 2 days ago Being corrected",
     ]
 
     tab.click("Record #2 in Gaya")

@@ -1,9 +1,10 @@
 import tasks
 import test_tabs { css }
-import server/scenarios
+import server/scenarios { wait }
 import ./account { signed_in }
 import ./helpers {
-  approve, bridge_story, file, join, joining, list, pass_on, ran_in, record, small_paper, standings,
+  march, approve, bridge_story, file, join, joining, list, pass_on, ran_in, record, small_paper,
+  standings,
 }
 import ./main { play }
 import ./likeness
@@ -15,6 +16,7 @@ test "a duplicate from another edition reopens a resolved complaint, and shares 
     paper = small_paper()
     main = pass_on(paper.ravi, "Bridge", ran_in(paper.gaya, 3))
     approve(paper.meera, main)
+    wait(24h)
     record(paper.ravi, main, paper.gaya, 3)
     duplicate = pass_on(paper.sunita, "Bridge cost", ran_in(paper.patna, 1))
     list(paper.meera, duplicate, ran_in(paper.gaya, 3))
@@ -125,7 +127,7 @@ test "a duplicate's own printings aren't shown as counting once it's joined" {
   play(() => {
     paper = small_paper()
     (main, duplicate) = (bridge_story(paper), bridge_story(paper))
-    record(paper.ravi, duplicate, paper.gaya, 1)
+    record(paper.ravi, duplicate, paper.gaya, 1, march(3))
     join(paper.meera, duplicate, main)
     expect standings(paper, main) == ["Gaya owed", "Nawada owed", "Patna owed"]
     for line in file(paper.ravi, duplicate).editions {

@@ -1,7 +1,7 @@
 // A small paper for scenes to use. A scene starts on 1 March 2027, at 14:30 in India.
 import calls { ExportCall, Seen }
 import time { Date }
-import server/scenarios { TestClient }
+import server/scenarios { TestClient, wait }
 import ../share/pages { Page }
 import ./appearances { EditionPage }
 import ./complaint { Appearance, Headline, Passage }
@@ -68,7 +68,7 @@ pub fn approve(client: TestClient, number: Int, words: Passage = "The cost is â‚
 }
 
 // A story that ran in Gaya on page 3, Nawada on 5 and Patna on 1, and has an approved wording.
-pub fn bridge_story(paper: Paper) -> Int {
+pub fn worded_bridge_story(paper: Paper) -> Int {
   number = pass_on(paper.ravi, "Bridge", ran_in(paper.gaya, 3))
   list(paper.meera, number, ran_in(paper.nawada, 5))
   list(paper.meera, number, ran_in(paper.patna, 1))
@@ -76,8 +76,15 @@ pub fn bridge_story(paper: Paper) -> Int {
   number
 }
 
+// The same a day later, when a paper has come out that could carry the correction.
+pub fn bridge_story(paper: Paper) -> Int {
+  number = worded_bridge_story(paper)
+  wait(24h)
+  number
+}
+
 // Records a printing of the latest wording.
-pub fn record(client: TestClient, number: Int, edition_id: Str, page: Page, date: Date = march(1)) {
+pub fn record(client: TestClient, number: Int, edition_id: Str, page: Page, date: Date = march(2)) {
   version = file(client, number).wordings.size
   run = Run { date, page, version }
   client.send(Server.printings.record(number, edition_id, Seen.of(version), run))
@@ -99,6 +106,7 @@ pub fn file(client: TestClient, number: Int) -> ComplaintFile {
   client.send(Server.files.open(number))
 }
 
+// These all came in on 1 March, and it's now the 2nd.
 // 1. Bridge: Gaya has buried it, Nawada owes it, and Patna has corrected it.
 // 2. Exam: Gaya owes it for two days' papers, and Patna printed the first of two wordings.
 // 3. Rally: resolved.
@@ -107,21 +115,21 @@ pub fn file(client: TestClient, number: Int) -> ComplaintFile {
 pub fn busy_paper() -> Paper {
   paper = small_paper()
   Paper { meera, ravi, sunita, gaya, nawada, patna, .. } = paper
-  bridge = bridge_story(paper)
-  record(ravi, bridge, gaya, 9)
-  record(sunita, bridge, patna, 1)
-
+  bridge = worded_bridge_story(paper)
   exam = pass_on(sunita, "Exam", ran_in(patna, 4, february(25)))
   for day in [20, 21] { list(meera, exam, ran_in(gaya, 2, february(day))) }
   approve(meera, exam, "First")
-  record(sunita, exam, patna, 4)
-  approve(meera, exam, "Second")
 
   rally = pass_on(sunita, "Rally", ran_in(patna, 1))
   join(meera, pass_on(ravi, "Rally size", ran_in(patna, 1)), rally)
   approve(meera, rally)
-  record(sunita, rally, patna, 2)
-
   _ = pass_on(meera, "Flood", ran_in(nawada, 1))
+
+  wait(24h)
+  record(ravi, bridge, gaya, 9)
+  record(sunita, bridge, patna, 1)
+  record(sunita, exam, patna, 4)
+  approve(meera, exam, "Second")
+  record(sunita, rally, patna, 2)
   paper
 }

@@ -27,7 +27,7 @@ pub fn play(scene: fn()) {
 
 fn recording(number: Int, edition_id: Str) -> calls.ExportCall<()> {
   Server.printings.record(number, edition_id, Seen.of(1), Run {
-    date: march(1),
+    date: march(2),
     page: 1,
     version: 1,
   })

@@ -3,7 +3,7 @@ import server/scenarios { wait }
 import ../share/pages { CorrectionsPage, Move }
 import ./helpers {
   Paper, approve, bridge_story, february, file, list, march, pass_on, ran_in, record, small_paper,
-  standings,
+  standings, worded_bridge_story,
 }
 import ./main { play }
 import ./setup
@@ -21,7 +21,7 @@ test "a complaint stays open until every edition has printed it far enough forwa
     expect file(paper.meera, number).stage is :being_corrected
 
     wait(24h)
-    record(paper.ravi, number, paper.nawada, 5, march(2))
+    record(paper.ravi, number, paper.nawada, 5, march(3))
     expect file(paper.meera, number).stage is :resolved
   })
 }
@@ -31,6 +31,7 @@ test "a new wording, or a newly listed edition, reopens a resolved complaint" {
     paper = small_paper()
     number = pass_on(paper.ravi, "Bridge", ran_in(paper.gaya, 3))
     approve(paper.meera, number, "First")
+    wait(24h)
     record(paper.ravi, number, paper.gaya, 3)
     approve(paper.meera, number, "Second")
     expect standings(paper, number) == ["Gaya old_wording"]
@@ -56,21 +57,22 @@ test "a printing that can't have happened is refused, with the reason" {
   play(() => {
     paper = small_paper()
     number = pass_on(paper.ravi, "Bridge", ran_in(paper.gaya, 3))
-    list(paper.meera, number, ran_in(paper.patna, 1, march(1)))
     expect record(paper.ravi, number, paper.gaya, 1) fails e and e.message.contains("been approved")
     approve(paper.meera, number)
+    wait(24h)
+    list(paper.meera, number, ran_in(paper.patna, 1, march(2)))
     for (client, edition_id, date, reason) in [
-      (paper.ravi, paper.gaya, march(2), "hasn't come out yet"),
+      (paper.ravi, paper.gaya, march(3), "hasn't come out yet"),
       (paper.ravi, paper.gaya, february(28), "wasn't approved until 1 Mar 2027"),
-      (paper.ravi, paper.nawada, march(1), "owes nothing"),
-      (paper.sunita, paper.patna, march(1), "later paper than the error"),
+      (paper.ravi, paper.nawada, march(2), "owes nothing"),
+      (paper.sunita, paper.patna, march(2), "later paper than the error"),
     ] {
       expect record(client, number, edition_id, 1, date) fails e and e.message.contains(reason)
     }
 
-    // It's now 00:30 on 2 March in India, and still 1 March in UTC.
+    // It's now 00:30 on 3 March in India, and still 2 March in UTC.
     wait(10h)
-    record(paper.ravi, number, paper.gaya, 1, march(2))
+    record(paper.ravi, number, paper.gaya, 1, march(3))
   })
 }
 
@@ -79,15 +81,15 @@ test "a printing is judged by the corrections page of its own day, and keeps tha
     paper = small_paper()
     number = bridge_story(paper)
     record(paper.sunita, number, paper.patna, 9)
-    move_page(paper, paper.patna, 2, Move { since: march(1), page: 9 })
-    move_page(paper, paper.gaya, 6, Move { since: march(2), page: 8 })
+    move_page(paper, paper.patna, 2, Move { since: march(2), page: 9 })
+    move_page(paper, paper.gaya, 6, Move { since: march(3), page: 8 })
     wait(24h)
-    record(paper.ravi, number, paper.gaya, 8, march(1))
-    record(paper.ravi, number, paper.gaya, 6, march(2))
+    record(paper.ravi, number, paper.gaya, 8, march(2))
+    record(paper.ravi, number, paper.gaya, 6, march(3))
     expect standings(paper, number) == ["Gaya buried", "Nawada owed", "Patna buried"]
 
-    record(paper.ravi, number, paper.gaya, 6, march(1))
-    record(paper.sunita, number, paper.patna, 9, march(2))
+    record(paper.ravi, number, paper.gaya, 6, march(2))
+    record(paper.sunita, number, paper.patna, 9, march(3))
     expect standings(paper, number) == ["Nawada owed", "Gaya corrected", "Patna corrected"]
   })
 }
@@ -102,6 +104,7 @@ test "a printing is struck out by its own bureau or an editor, and is then owed 
     paper = small_paper()
     number = pass_on(paper.ravi, "Bridge", ran_in(paper.gaya, 3))
     approve(paper.meera, number)
+    wait(24h)
     for client in [paper.ravi, paper.meera] {
       record(paper.ravi, number, paper.gaya, 3)
       printing = copy file(client, number).editions[0].printings[0].printing
@@ -135,8 +138,8 @@ test "a bureau is warned of a page that's too far back, and puts it right" with 
     expect tab.texts(css(".tally")) == ["1 of 3 editions corrected"]
     expect ["error", "buried", "counts"].map(mark => tab.texts(css(".page-strip .{mark}")))
       == [["3", "5", "1"], ["4"], ["2"]]
-    expect tab.is_visible("Printed on page 4, 1 Mar 2027: too far back")
-    expect tab.is_visible("Printed on page 2 (corrections page), 1 Mar 2027")
+    expect tab.is_visible("Printed on page 4, 2 Mar 2027: too far back")
+    expect tab.is_visible("Printed on page 2 (corrections page), 2 Mar 2027")
     expect not tab.is_visible("Strike out Patna, page 2")
 
     tab.click("Strike out Gaya, page 4")
@@ -149,7 +152,7 @@ test "a bureau is warned of a page that's too far back, and puts it right" with 
     }
 
     expect tab.is_visible("Resolved") and tab.is_visible("3 of 3 editions corrected")
-    expect tab.is_visible("Ravi struck out wording 1 in Gaya, page 4, 1 Mar 2027.")
+    expect tab.is_visible("Ravi struck out wording 1 in Gaya, page 4, 2 Mar 2027.")
   })
 }
 
@@ -170,7 +173,7 @@ test "a wording that changes under an open form isn't taken for the one that was
     expect tab.is_checked(css("input[type=radio][value='1']"))
     expect tab.is_visible("Those aren't the current words, so it won't count.")
     tab.click("Record it")
-    expect tab.is_visible("Printed on page 1, 1 Mar 2027: an earlier wording")
+    expect tab.is_visible("Printed on page 1, 2 Mar 2027: an earlier wording")
     expect tab.texts(css(".ledger .badge")) == ["Owed", "Owed", "Old wording"]
   })
 }
@@ -179,12 +182,12 @@ test "the form's advice goes by the corrections page of the day that's entered" 
   play(() => {
     paper = small_paper()
     _ = bridge_story(paper)
-    move_page(paper, paper.patna, 2, Move { since: march(2), page: 8 })
+    move_page(paper, paper.patna, 2, Move { since: march(3), page: 8 })
     wait(24h)
     tab = paper.sunita.open_tab("/complaints/1")
     tab.click("Record #1 in Patna")
     expect tab.is_visible("To count, it has to be on page 1, or the corrections page (8).")
-    tab.type("Date of the paper", "2027-03-01")
+    tab.type("Date of the paper", "2027-03-02")
     expect tab.is_visible("To count, it has to be on page 1, or the corrections page (2).")
   })
 }
@@ -193,7 +196,7 @@ test "a bureau is told of tomorrow's corrections page, and not today's" with tes
   play(() => {
     paper = small_paper()
     _ = bridge_story(paper)
-    move_page(paper, paper.patna, 2, Move { since: march(2), page: 8 })
+    move_page(paper, paper.patna, 2, Move { since: march(3), page: 8 })
     expect paper.sunita.open_tab("/")
       .is_visible("Has to run on page 1, or the corrections page (8)")
   })
@@ -206,6 +209,7 @@ test "an edition that ran a story twice is held to the nearer page, and every pa
     number = pass_on(paper.ravi, "Bridge", ran_in(paper.nawada, 14))
     list(paper.meera, number, ran_in(paper.nawada, 2, february(28)))
     approve(paper.meera, number)
+    wait(24h)
     record(paper.ravi, number, paper.nawada, 16)
     tab = paper.ravi.open_tab("/complaints/1")
     expect tab.texts(css(".requirement")) == ["Has to run on pages 1–2"]
@@ -228,14 +232,17 @@ fn recording_after_two_errors(paper: Paper) -> BrowserTab {
 
 test "the warning goes by the errors that came before the printing" with test_tabs {
   play(() => {
-    tab = recording_after_two_errors(small_paper())
+    paper = small_paper()
+    tab = recording_after_two_errors(paper)
     tab.type("Page", "8")
     expect tab.texts(css("dialog .alert")) == ["To count, it has to be on pages 1–8."]
     tab.click("Record it")
     expect tab.is_visible("Printed on page 8, 2 Mar 2027")
 
-    tab.click("Record #1 in Nawada")
-    tab.type("Date of the paper", "2027-02-27")
+    list(paper.meera, 1, ran_in(paper.gaya, 2, march(2)))
+    tab.reload()
+    tab.click("Record #1 in Gaya")
+    tab.type("Date of the paper", "2027-03-02")
     expect tab.texts(css("dialog .alert"))
       == ["To count, it has to be in a later paper than the error."]
   })
@@ -245,7 +252,7 @@ test "the warning says where to print it again in tomorrow's paper" with test_ta
   play(() => {
     paper = small_paper()
     _ = bridge_story(paper)
-    move_page(paper, paper.patna, 2, Move { since: march(2), page: 8 })
+    move_page(paper, paper.patna, 2, Move { since: march(3), page: 8 })
     tab = paper.sunita.open_tab("/complaints/1")
     tab.click("Record #1 in Patna")
     tab.type("Page", "8")
@@ -258,8 +265,9 @@ test "the warning says where to print it again in tomorrow's paper" with test_ta
 test "a bureau is warned that an earlier wording won't count, on any page" with test_tabs {
   play(() => {
     paper = small_paper()
-    number = bridge_story(paper)
+    number = worded_bridge_story(paper)
     for words in ["Second", "Third", "Second"] { approve(paper.meera, number, words) }
+    wait(24h)
     tab = paper.sunita.open_tab("/complaints/1")
     tab.click("Record #1 in Patna")
     tab.click(css("input[type=radio][value='2']"))
@@ -272,14 +280,15 @@ test "a bureau is warned that an earlier wording won't count, on any page" with 
     expect tab.texts(css("dialog .warning"))
       == ["Those aren't the current words, so it won't count."]
     tab.click("Record it")
-    expect tab.is_visible("Printed on page {page}, 1 Mar 2027: an earlier wording")
+    expect tab.is_visible("Printed on page {page}, 2 Mar 2027: an earlier wording")
   })
 }
 
 test "the advice is about what the form holds after a reload" with test_tabs {
   play(() => {
     paper = small_paper()
-    approve(paper.meera, bridge_story(paper), "Second")
+    approve(paper.meera, worded_bridge_story(paper), "Second")
+    wait(24h)
     tab = paper.sunita.open_tab("/complaints/1")
     tab.click("Record #1 in Patna")
     tab.type("Page", "9")

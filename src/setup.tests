@@ -1,7 +1,7 @@
 import test_tabs { css }
 import server/scenarios { wait }
 import ./account { signed_in }
-import ./helpers { Paper, bridge_story, file, march, record, small_paper, standings }
+import ./helpers { Paper, file, march, record, small_paper, standings, worded_bridge_story }
 import ./main { play }
 
 test "an editor adds bureaus and renames one, but can't repeat a name" with scenarios, test_tabs {
@@ -88,7 +88,7 @@ test "a bureau that printed where it was told isn't blamed when the page moves t
     with scenarios, test_tabs {
   play(() => {
     paper = small_paper()
-    number = bridge_story(paper)
+    number = worded_bridge_story(paper)
     expect file(paper.ravi, number).editions[0].next_corrections_page == 6
     wait(24h)
     move_gaya_from_suggested_day(paper)
@@ -103,7 +103,7 @@ test "at any hour, the suggested move starts with the first paper that hasn't co
   (later, today) = each((0h, 1), (9h, 1), (10h, 2), (16h, 2))
   play(() => {
     paper = small_paper()
-    number = bridge_story(paper)
+    number = worded_bridge_story(paper)
     wait(later)
     move_gaya_from_suggested_day(paper)
     pages = file(paper.ravi, number).editions[0].yardstick.corrections_page
