@@ -45,6 +45,11 @@ pub fn small_paper() -> Paper {
 pub fn february(day: Int) -> Date { Date.of(2027, 2, day) else never }
 pub fn march(day: Int) -> Date { Date.of(2027, 3, day) else never }
 
+// Waits until a clock in India shows this time, such as "23:59", on that day.
+pub fn wait_until(day: Date, clock: Str) {
+  wait((time.parse("{day}T{clock}:00+05:30") else never) - Clock.now())
+}
+
 pub fn ran_in(edition_id: Str, page: Page, date: Date = february(27)) -> Appearance {
   Appearance { edition_id, date, page }
 }

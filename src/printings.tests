@@ -3,7 +3,7 @@ import server/scenarios { wait }
 import ../share/pages { CorrectionsPage, Move }
 import ./helpers {
   Paper, approve, bridge_story, february, file, list, march, pass_on, ran_in, record, small_paper,
-  standings, worded_bridge_story,
+  standings, wait_until, worded_bridge_story,
 }
 import ./main { play }
 import ./setup
@@ -300,5 +300,74 @@ test "the advice is about what the form holds after a reload" with test_tabs {
     is_warned = tab.is_visible("Those aren't the current words, so it won't count.")
     tab.click("Record it")
     expect standings(paper, 1).has(if is_warned { "Patna old_wording" } else { "Patna corrected" })
+  })
+}
+
+// ## The first paper that can carry a wording
+
+test "a wording isn't recorded in a paper that came out before it was approved" with test_tabs {
+  play(() => {
+    paper = small_paper()
+    number = pass_on(paper.ravi, "Bridge", ran_in(paper.gaya, 3))
+    approve(paper.meera, number)
+    tab = paper.ravi.open_tab("/")
+    tab.click("Record #1 in Gaya")
+    tab.type("Page", "2")
+    for (date, warning, refusal) in [
+      (
+        march(1),
+        "That date is too early for wording 1, which was approved on 1 Mar 2027.",
+        "That wording wasn't approved until 1 Mar 2027, so it has to be in a later paper.",
+      ),
+      (
+        march(2),
+        "That day's paper hasn't come out yet.",
+        "That day's paper hasn't come out yet. Record it once it has.",
+      ),
+    ] {
+      tab.type("Date of the paper", "{date}")
+      expect tab.texts(css("dialog .alert")) == [warning]
+      tab.click("Record it")
+      expect tab.is_visible(refusal) and standings(paper, number) == ["Gaya owed"]
+    }
+
+    // The form has been open all night.
+    wait_until(march(2), "00:01")
+    expect tab.texts(css("dialog .alert"))
+      == ["To count, it has to be on pages 1–3, or the corrections page (6)."]
+    tab.click("Record it")
+    expect file(paper.meera, number).stage is :resolved
+  })
+}
+
+test "the morning's paper has the morning's words, though they're revised at noon" {
+  play(() => {
+    paper = small_paper()
+    number = pass_on(paper.ravi, "Bridge", ran_in(paper.gaya, 3))
+    approve(paper.meera, number, "First")
+    wait_until(march(2), "12:00")
+    approve(paper.meera, number, "Second")
+    wait(3h)
+    expect record(paper.ravi, number, paper.gaya, 2) fails e and e.field == "date"
+    as_first = Run { date: march(2), page: 2, version: 1 }
+    paper.ravi.send(Server.printings.record(number, paper.gaya, Seen.of(2), as_first))
+    expect standings(paper, number) == ["Gaya old_wording"]
+    approve(paper.meera, number, "First")
+    expect file(paper.meera, number).stage is :resolved
+  })
+}
+
+test "a wording has to be approved by midnight in India for the next morning's paper" {
+  (day, clock, first_paper) = each((1, "23:59", 2), (2, "00:00", 3))
+  play(() => {
+    paper = small_paper()
+    number = pass_on(paper.ravi, "Bridge", ran_in(paper.gaya, 3))
+    wait_until(march(day), clock)
+    approve(paper.meera, number)
+    wait_until(march(3), "10:00")
+    expect record(paper.ravi, number, paper.gaya, 2, march(first_paper - 1)) fails e
+      and e.field == "date"
+    record(paper.ravi, number, paper.gaya, 2, march(first_paper))
+    expect file(paper.meera, number).stage is :resolved
   })
 }
