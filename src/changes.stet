@@ -99,7 +99,7 @@ fn records_only_possible_printings(before: State, after: State, today: Date) -> 
     all_printings_only_in(now, was, printing => {
       wording = was?.wording(printing.version) else return false
       edition = before.editions.get(printing.edition_id) else return false
-      wording.approved_on <= printing.date <= today
+      wording.approved_on < printing.date <= today
         and printing.corrections_page == edition.corrections_page.on(printing.date)
     })
   })

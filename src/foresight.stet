@@ -7,6 +7,7 @@ import ../share/pages { CorrectionsPage, Page }
 import ./access { Viewer }
 import ./complaint { Complaint, Printing, Verdict }
 import ./ledger
+import ./printings { Run }
 import ./state { State }
 
 table foretold(advice: Advice) -> Verdict {
@@ -39,6 +40,28 @@ pub proof fn advice_is_the_verdict(
   }
 
   recording_adds(complaint, printing, later)
+}
+
+// The form objects to exactly the dates that saving refuses, so it advises no pages for those.
+pub proof fn advice_foretells_a_refusal(
+  complaint: Complaint,
+  corrections_page: CorrectionsPage,
+  edition_id: Str,
+  run: Run,
+  typed: Page?,
+  today: Date,
+) {
+  require 1 <= run.version <= complaint.wordings.size
+  require every other in complaint.printings {
+    other.edition_id != edition_id or other.date != run.date or other.page != run.page
+  }
+
+  claim if complaint.yardstick(edition_id, corrections_page) returns yardstick {
+    if yardstick.advise(run.date, typed, run.version) returns advice {
+      (advice is :counts_on(_, _) | :too_far_back(_) | :old_wording)
+        == printings.could_have_run(complaint, edition_id, run, today)
+    }
+  }
 }
 
 // The pages that the form names are exactly those that it wouldn't warn of.

@@ -56,9 +56,9 @@ export mutation record(
   db.save(tx, number, complaint, :printed(printing))
 }
 
-spec fn could_have_run(complaint: Complaint, edition_id: Str, run: Run, today: Date) -> Bool {
+pub spec fn could_have_run(complaint: Complaint, edition_id: Str, run: Run, today: Date) -> Bool {
   1 <= run.version <= complaint.wordings.size
-    and complaint.wordings[run.version - 1].approved_on <= run.date <= today
+    and complaint.wordings[run.version - 1].approved_on < run.date <= today
     and complaint.appearances.any(error => error.edition_id == edition_id and error.date < run.date)
     and every other in complaint.printings {
       other.edition_id != edition_id or other.date != run.date or other.page != run.page

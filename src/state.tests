@@ -168,8 +168,8 @@ test "only its own bureau or an editor strikes out a printing" {
 }
 
 test "a printing has a possible date, and its day's corrections page" {
-  expect may_edit("ravi", it => it.printings.push(printed("gaya", 1, day: each(2, 5))))
-  expect not may_edit("ravi", it => it.printings.push(printed("gaya", 1, day: each(1, 6))))
+  expect may_edit("ravi", it => it.printings.push(printed("gaya", 1, day: each(3, 5))))
+  expect not may_edit("ravi", it => it.printings.push(printed("gaya", 1, day: each(1, 2, 6))))
   expect not may_edit("ravi", it => it.printings.push(printed("gaya", 1, version: 2)))
   expect not may_edit("ravi", it => it.printings[0].corrections_page = 9)
 }
