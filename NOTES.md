@@ -1,9 +1,8 @@
 # Notes
 
 ## Open questions
-Each has what the app does today, and what it could do instead. Please settle the first three before the next release, since each can have a complaint called resolved when an edition hasn't carried the correction as the brief asks.
+Each has what the app does today, and what it could do instead. Please settle 2 and 3 before the next release, since each can have a complaint called resolved when an edition hasn't carried the correction as the brief asks.
 
-1. **Can a correction have run on the day that its wording was approved?** Today it can, though that day's paper has usually been printed. Say that a bureau runs wording 1 in the morning, and the editor revises it at noon. The form then suggests today and wording 2, and accepting both resolves the complaint. Instead, a printing could have to be dated after the day of approval. That would shut out a wording that's approved after midnight for the same morning's paper.
 2. **May a corrections page be moved from a day that has passed?** Today it may, by any editor, and nothing records who did it. Printings that are already recorded keep their verdict, even if it's now wrong. But a bureau can strike out a buried one and record it again, and it then counts. A mistyped year also replaces every move since then. Instead, a move could start no sooner than tomorrow, or a backdated one could need a reason that's kept.
 3. **May an editor take off the main complaint an appearance that came from a duplicate?** Today they may, with a reason, which suits a reader who had the page wrong. The duplicate's file still lists that edition, shows "Resolved", and doesn't give the reason. Instead, the duplicate could have to be separated first, or its file could show the reason.
 4. **Should someone's invitations end when they're disabled or demoted?** Today they last their week, so an admin who is removed can come back by one that they sent to another address. It shows as Invited under People, where it can be withdrawn. Instead, the app could record who invited whom, and end those.
@@ -34,8 +33,8 @@ Each has what the app does today, and what it could do instead. Please settle th
 - A join never names the complaint itself or forms a circle, so following joins always ends at a complaint that isn't joined. A release doesn't start on data that breaks this.
 - An editor can mark a mistaken complaint "not upheld", with a reason. It's never called resolved.
 - Once a wording is approved, the complaint can't be turned down, and that wording is never rewritten. A change is a new wording.
-- No printing is dated in the future, or before its wording was approved. A correction that ran before then can't be recorded, so the edition still owes one.
-- What a bureau is told before it saves a printing is the verdict that the printing then gets. So that advice goes by the date, page and wording that are entered.
+- No printing is accepted for a paper that's dated in the future, or on or before the day its wording was approved. A correction that ran by then can't be recorded, so the edition still owes one. A printing that's already saved with the day of approval keeps its verdict.
+- What a bureau is told before it saves a printing is the verdict that the printing then gets. So that advice goes by the date, page and wording that are entered, and names no pages for a date that saving would refuse.
 - No complaint is ever deleted. Every change to one is in its history, with who made it, and nobody can alter that.
 
 ### Keyboards

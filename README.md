@@ -4,6 +4,8 @@ A complaints desk for a Hindi daily. It follows an error into every district edi
 
 A bureau passes on a reader's complaint. The standards editor lists where the story ran, joins duplicates and approves a wording. Each bureau then sees what its editions owe and which pages would count, and records the date and page where it printed the correction. The Editions screen shows who still owes one, and who buried it. NOTES.md has the rules, and the questions that are open.
 
+A printing has to be dated after the day on which its wording was approved. So a wording that's approved after midnight can't be recorded in that same morning's paper, even if it did make the press. The edition has to print it again.
+
 Every search box treats a letter such as ड़ alike, whether it was typed as one character or as a letter and a dot. Spellings that look different, such as जिला and ज़िला, or गांव and गाँव, don't match each other. Nor does text that Unicode counts as different, such as a word with a zero-width joiner in it and the same word without.
 
 ## Starting it
@@ -30,14 +32,14 @@ The proofs trust Stet's store, and that its sign-in says who is asking. They're 
 - A bureau's desk has exactly what its own editions owe, each once. An editor's has exactly the open complaints, each with the editions that owe.
 - A complaint's file has its true stage and every affected edition, each with its standing. While a correction is due, it has every printing of those editions, with its verdict.
 - A duplicate shows the stage of the complaint where its joins end, in its file and in every list. A file has the letters of exactly the complaints that are joined to it, directly or through others.
-- The wordings on a desk and in a file are the approved ones, each with its own number.
+- The wordings on a desk and in a file are the approved ones, each with its own number and day of approval.
 - A file has at most 100 lines of history. That the rest can all be read is only tested.
 - The pages that an edition is told to use are exactly those where the current words would settle it in tomorrow's paper.
-- The advice before a printing is saved is the verdict that it then gets, unless the complaint or the corrections page changes meanwhile. That the form asks about what's in its fields is only tested.
+- The advice before a printing is saved is the verdict that it then gets, unless the complaint or the corrections page changes meanwhile. It objects to exactly the dates that saving would refuse, though it doesn't warn of a printing that's recorded already. That the form asks about what's in its fields is only tested, and it takes today's date from the device's clock.
 
 **Every change that the server can make** (src/rules.stet):
 - A printing is recorded only by someone posted to its edition's bureau, and struck out only by that bureau or an editor.
-- A printing isn't dated after today or before the day of its wording's approval. It's saved with the corrections page that the set-up then gives its edition for that day.
+- A new printing is dated after the day of its wording's approval, and not after today. It's saved with the corrections page that the set-up then gives its edition for that day.
 - Only an editor or an admin sets up bureaus, editions and postings, sets someone else's name, approves wording, joins or turns down a complaint, or changes its appearances after the first. A bureau writes only the complaints and readers that it took, and a complaint never passes to another bureau.
 - When a duplicate is joined, all its appearances are on the complaint that it joins.
 - A join never names the complaint itself or forms a circle, and every chain of joins ends (src/joins.stet). That the two loops over joins then end, and list no complaint twice, is only tested, on every way of joining five.
@@ -45,7 +47,7 @@ The proofs trust Stet's store, and that its sign-in says who is asking. They're 
 - No complaint, bureau or edition is deleted. Each change to a complaint adds a line of history in the name of whoever made it, and no line is ever altered. That line has the earlier headline and text, or the appearance or printing that was taken off, with a reason.
 
 **That valid requests are accepted** (the claims on each export):
-- A printing is taken exactly when it comes from its edition's bureau, the complaint is neither joined nor turned down, the sender had seen the latest wording, the wording was approved by its date, that date is after one of the edition's errors and not after today, and it isn't recorded already. It's saved as it was entered.
+- A printing is taken exactly when it comes from its edition's bureau, the complaint is neither joined nor turned down, the sender had seen the latest wording, the wording was approved on an earlier day than the printing's date, that date is after one of the edition's errors and not after today, and it isn't recorded already. It's saved as it was entered.
 - There's an exact condition of the same kind for passing on a complaint, adding a note, listing and unlisting an appearance, approving, turning down, reopening, joining, separating and striking out. Noticing that a complaint has changed since an editor read it is only tested.
 - The board, the register and a complaint's file open exactly for editors and for people who are posted to a bureau.
 

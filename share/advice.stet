@@ -19,8 +19,20 @@ pub type Advice =
   | too_far_back(Page)
   | old_wording
   | too_early
+  | before_wording
+  | not_out_yet
 
-pub fn Yardstick.advise(self, date: Date, page: Page?, version: Int) -> Advice {
+// `approved_on` is the day on which that version was approved.
+pub fn Yardstick.advise(
+  self,
+  date: Date,
+  page: Page?,
+  version: Int,
+  approved_on: Date,
+  today: Date,
+) -> Advice {
+  if date > today { return :not_out_yet }
+  if date <= approved_on { return :before_wording }
   last_page = @last_page_on(date) else return :too_early
   if not @current_versions.has(version) { return :old_wording }
 

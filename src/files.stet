@@ -123,7 +123,9 @@ fn joined_to(db: State, duplicate: Int) -> Join? {
 // A bureau copies the last of these, and records its printing by that one's version.
 pub spec fn are_wordings_of(listed: [ListedWording], complaint: Complaint) -> Bool {
   listed.size == complaint.wordings.size and every i, it in listed {
-    it.version == i + 1 and it.text == complaint.wordings[i].text
+    it.version == i + 1
+      and it.text == complaint.wordings[i].text
+      and it.approved_on == complaint.wordings[i].approved_on
   }
 }
 

@@ -10,11 +10,13 @@ import ./ledger
 import ./printings { Run }
 import ./state { State }
 
-table foretold(advice: Advice) -> Verdict {
-  :counts_on(_, _) => :counts
-  :too_far_back(_) => :buried
-  :old_wording     => :old_wording
-  :too_early       => :too_early
+// None if the form objects to the date before it looks at the errors.
+table foretold(advice: Advice) -> Verdict? {
+  :counts_on(_, _)                => :counts
+  :too_far_back(_)                => :buried
+  :old_wording                    => :old_wording
+  :too_early                      => :too_early
+  :before_wording or :not_out_yet => none
 }
 
 // `later` is `complaint` once the printing has been recorded.
@@ -29,12 +31,17 @@ pub proof fn advice_is_the_verdict(
   complaint: Complaint,
   corrections_page: CorrectionsPage,
   printing: Printing,
+  approved_on: Date,
+  today: Date,
   later: Complaint,
 ) {
+  require approved_on < printing.date <= today
   require printing.corrections_page == corrections_page.on(printing.date)
   require is_recorded(complaint, printing, later)
   claim if complaint.yardstick(printing.edition_id, corrections_page) returns yardstick {
-    if yardstick.advise(printing.date, printing.page, printing.version) returns advice {
+    if yardstick.advise(
+      printing.date, printing.page, printing.version, approved_on, today,
+    ) returns advice {
       foretold(advice) == later.verdict(printing)
     }
   }
@@ -56,8 +63,9 @@ pub proof fn advice_foretells_a_refusal(
     other.edition_id != edition_id or other.date != run.date or other.page != run.page
   }
 
+  spec approved_on = complaint.wordings[run.version - 1].approved_on
   claim if complaint.yardstick(edition_id, corrections_page) returns yardstick {
-    if yardstick.advise(run.date, typed, run.version) returns advice {
+    if yardstick.advise(run.date, typed, run.version, approved_on, today) returns advice {
       (advice is :counts_on(_, _) | :too_far_back(_) | :old_wording)
         == printings.could_have_run(complaint, edition_id, run, today)
     }
@@ -70,10 +78,14 @@ pub proof fn named_pages_count(
   date: Date,
   typed: Page?,
   version: Int,
+  approved_on: Date,
+  today: Date,
   page: Page,
 ) {
-  claim if yardstick.advise(date, typed, version) returns :counts_on(last_page, corrections_page) {
-    if yardstick.advise(date, page, version) returns advice {
+  claim if yardstick.advise(date, typed, version, approved_on, today) returns :counts_on(
+    last_page, corrections_page,
+  ) {
+    if yardstick.advise(date, page, version, approved_on, today) returns advice {
       (advice is :counts_on(_, _)) == (page <= last_page or page == corrections_page)
     }
   }

@@ -81,9 +81,12 @@ fn check_printing(complaint: Complaint, printing: Printing, today: Date) {
     )
   }
 
-  if printing.date < wording.approved_on {
+  if printing.date <= wording.approved_on {
     approved_on = date_text(wording.approved_on)
-    fail calls.invalid("That wording wasn't approved until {approved_on}.", field: "date")
+    fail calls.invalid(
+      "That wording wasn't approved until {approved_on}, so it has to be in a later paper.",
+      field: "date",
+    )
   }
 
   if not complaint.appearances.any(error => printing.follows(error)) {

@@ -1,6 +1,7 @@
 // These tests break each rule in `State.rules` on purpose. The mutations never do, so nothing else
 // would notice if a rule were weakened or removed.
 import ../share/pages { CorrectionsPage }
+import ./intake
 import ./complaint { Handling, Wording, complaint_with, printed, ran, worded }
 
 const today = Date.of(2027, 3, 5) else never
@@ -172,6 +173,15 @@ test "a printing has a possible date, and its day's corrections page" {
   expect not may_edit("ravi", it => it.printings.push(printed("gaya", 1, day: each(1, 2, 6))))
   expect not may_edit("ravi", it => it.printings.push(printed("gaya", 1, version: 2)))
   expect not may_edit("ravi", it => it.printings[0].corrections_page = 9)
+}
+
+test "a printing that was saved on its wording's own day still counts, and allows a note" {
+  var saved = sample_state()
+  saved.complaints.put(1, complaint_with([ran("gaya", 3)], printings: [printed("gaya", 2, day: 2)]))
+  var noted = copy saved, tx = saved_state.fake_tx("ravi", today.start_of_day())
+  intake.add_note(edit noted, edit tx, 1, "The reader has been told.")
+  saved_state.run_rules(saved, noted, edit tx)
+  expect tx.broken_rule is none and noted.complaint(1).stage() is :resolved
 }
 
 // Whether an editor may add `main` as complaint 2, and join another to it.

@@ -16,6 +16,15 @@ import ./words { allowed_pages_text, language_of }
 pub view RecordDialog(number: Int, wordings: [ListedWording], line: EditionLine, on.close) {
   live decision = calls.deciding_on(wordings.size)
 
+  // The form may be left open past midnight.
+  var today = days.date_at(Clock.now())
+  task follow_the_day {
+    loop {
+      await sleep(10s)
+      @today = days.date_at(Clock.now())
+    }
+  }
+
   // These follow the fields. A tied field is read just as the form reads it, so the advice is about
   // the printing that will be sent.
   var typed_date: Date? = days.date_at(Clock.now())
@@ -44,10 +53,13 @@ pub view RecordDialog(number: Int, wordings: [ListedWording], line: EditionLine,
           value={edit @typed_page}
         />
       </div>
-      if @typed_date is some(date) {
+      if @typed_date is some(date) and wordings.get(@chosen_version - 1) is some(wording) {
         <PrintingAdvice
           line={line}
-          advice={line.yardstick.advise(date, @typed_page, @chosen_version)}
+          wording={wording}
+          advice={line.yardstick.advise(
+            date, @typed_page, wording.version, wording.approved_on, @today,
+          )}
         />
       }
       <WordingChoice wordings={wordings} version={edit @chosen_version}/>
@@ -56,7 +68,7 @@ pub view RecordDialog(number: Int, wordings: [ListedWording], line: EditionLine,
   </FormDialog>
 }
 
-view PrintingAdvice(line: EditionLine, advice: Advice) {
+view PrintingAdvice(line: EditionLine, wording: ListedWording, advice: Advice) {
   match advice {
     :counts_on(last_page, corrections_page) => <p class="alert" role="status">
       "To count, it has to be on {allowed_pages_text(last_page, corrections_page)}."
@@ -74,6 +86,13 @@ view PrintingAdvice(line: EditionLine, advice: Advice) {
     </p>
     :too_early => <p class="alert warning" role="status">
       "To count, it has to be in a later paper than the error."
+    </p>
+    :before_wording => <p class="alert warning" role="status">
+      "That date is too early for wording {wording.version}, "
+      "which was approved on {date_text(wording.approved_on)}."
+    </p>
+    :not_out_yet => <p class="alert warning" role="status">
+      "That day's paper hasn't come out yet."
     </p>
   }
 }
