@@ -53,6 +53,7 @@ Each has what the app does today, and what it could do instead. Please settle 2 
 - A correction answers only errors from earlier days' papers.
 - A printing that's too far back is still recorded, and shown as buried. The edition owes the correction until it prints it again.
 - A new wording, or a newly listed appearance, reopens a resolved complaint. Going back to earlier words makes their printings count again.
+- On the day that a wording is approved, the bureau's desk and the file name the next day's paper as the first that can carry it. They don't if the complaint is resolved, as when the editor has gone back to words that every edition has printed.
 - In the form for a printing, the wording that's chosen stays chosen if another is approved meanwhile.
 - A bureau is told the corrections page of tomorrow's paper, since today's has been printed.
 - A corrections page moves from tomorrow's paper, unless the editor enters another day. A move replaces any other from its day on.

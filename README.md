@@ -33,6 +33,7 @@ The proofs trust Stet's store, and that its sign-in says who is asking. They're 
 - A complaint's file has its true stage and every affected edition, each with its standing. While a correction is due, it has every printing of those editions, with its verdict.
 - A duplicate shows the stage of the complaint where its joins end, in its file and in every list. A file has the letters of exactly the complaints that are joined to it, directly or through others.
 - The wordings on a desk and in a file are the approved ones, each with its own number and day of approval.
+- While an edition owes and the current wording can't have run yet, the file names the first paper that can carry it. That the desk does too is only tested.
 - A file has at most 100 lines of history. That the rest can all be read is only tested.
 - The pages that an edition is told to use are exactly those where the current words would settle it in tomorrow's paper.
 - The advice before a printing is saved is the verdict that it then gets, unless the complaint or the corrections page changes meanwhile. It objects to exactly the dates that saving would refuse, though it doesn't warn of a printing that's recorded already. That the form asks about what's in its fields is only tested, and it takes today's date from the device's clock.

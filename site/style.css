@@ -81,6 +81,7 @@ h1, h2, h3 { line-height: 1.35; letter-spacing: normal; overflow-wrap: anywhere 
 /* A correction's wording */
 .clipping { margin: 0; padding: 1rem 1.25rem .5rem; border: 1px solid var(--border); border-top: 4px solid var(--foreground); background: var(--card) }
 .clipping blockquote { margin: 0 0 .5rem; padding: 0; border: 0; color: inherit; font: 1.15rem / 1.7 var(--font-heading) }
+.first-paper { max-width: none; margin: 0 }
 .wording-field { min-height: 6rem; font: 1.15rem / 1.7 var(--font-heading) }
 .wording-choice label { align-items: start; font-weight: normal }
 .revisions h3 { margin-block: .75rem .25rem }

@@ -16,6 +16,7 @@ pub data Job {
   key number: Int,
   headline: Text,
   wordings: List<ListedWording>,
+  first_paper: Date?,
   lines: List<EditionLine>,
 }
 
@@ -139,6 +140,7 @@ fn job(db: State, viewer: Viewer, number: Int, now: Moment) -> Job? {
     number,
     headline: complaint.report.headline,
     wordings: files.wordings(db, complaint),
+    first_paper: complaint.first_paper(days.date_at(now)),
     lines: lines.sorted_by(line => line.name[..]),
   }
 }

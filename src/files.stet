@@ -1,6 +1,7 @@
 // A complaint's file, which is all that its screen shows.
 import time { Date }
 import server/backend { Now, User }
+import ../share/days
 import ./access { Viewer }
 import ./account
 import ./complaint { Complaint, Headline, Passage, Stage }
@@ -36,6 +37,7 @@ pub data ComplaintFile {
   reason_not_upheld: Text?,
   basis: Basis,
   wordings: List<ListedWording>,
+  first_paper: Date?,
   editions: List<EditionLine>,
 
   // The latest lines, oldest first, and how many come before them.
@@ -55,6 +57,7 @@ export query open(user: User, db: State, now: Now, number: Int) -> ComplaintFile
     db.complaints.row(number) is some(saved)
       and result.stage == saved.stage()
       and are_wordings_of(result.wordings, saved)
+      and result.first_paper == saved.first_paper(days.date_at(now))
       and (every id: Text { result.editions.any(it => it.id == id) == saved.ran_in(id) })
       and every line in result.editions { line.is_true_of(saved) }
   }
@@ -86,6 +89,7 @@ export query open(user: User, db: State, now: Now, number: Int) -> ComplaintFile
     reason_not_upheld: if complaint.handling is :dismissed(reason) { reason } else { none },
     basis: rulings.basis(db, number, complaint),
     wordings: wordings(db, complaint),
+    first_paper: complaint.first_paper(days.date_at(now)),
     editions: ledger.lines(db, viewer, complaint, now),
     history: entries,
     earlier_lines: earlier,

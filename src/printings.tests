@@ -310,6 +310,7 @@ test "a wording isn't recorded in a paper that came out before it was approved" 
     paper = small_paper()
     number = pass_on(paper.ravi, "Bridge", ran_in(paper.gaya, 3))
     approve(paper.meera, number)
+    wait_until(march(1), "23:55")
     tab = paper.ravi.open_tab("/")
     tab.click("Record #1 in Gaya")
     tab.type("Page", "2")
@@ -331,7 +332,7 @@ test "a wording isn't recorded in a paper that came out before it was approved" 
       expect tab.is_visible(refusal) and standings(paper, number) == ["Gaya owed"]
     }
 
-    // The form has been open all night.
+    // The form is still open after midnight.
     wait_until(march(2), "00:01")
     expect tab.texts(css("dialog .alert"))
       == ["To count, it has to be on pages 1–3, or the corrections page (6)."]
@@ -369,5 +370,52 @@ test "a wording has to be approved by midnight in India for the next morning's p
       and e.field == "date"
     record(paper.ravi, number, paper.gaya, 2, march(first_paper))
     expect file(paper.meera, number).stage is :resolved
+  })
+}
+
+// What Ravi's desk and the file of #1 say.
+fn first_paper_notices(paper: Paper) -> List<Text> {
+  ["/", "/complaints/1"].flat_map(path => {
+    tab = paper.ravi.open_tab(path)
+    notices = tab.texts(css(".first-paper"))
+    tab.close()
+    notices
+  })
+}
+
+fn on_both_screens(day: Int) -> List<Text> {
+  List.filled(2, Text("The paper of {day} Mar 2027 is the first that can carry it."))
+}
+
+test "the desk and the file name the current wording's first paper, until it's out" with test_tabs {
+  play(() => {
+    paper = small_paper()
+    number = pass_on(paper.ravi, "Bridge", ran_in(paper.gaya, 3))
+    expect first_paper_notices(paper) == []
+    approve(paper.meera, number, "First")
+    expect first_paper_notices(paper) == on_both_screens(2)
+    wait_until(march(1), "23:59")
+    expect first_paper_notices(paper) == on_both_screens(2)
+    wait_until(march(2), "00:00")
+    expect first_paper_notices(paper) == []
+
+    record(paper.ravi, number, paper.gaya, 2)
+    approve(paper.meera, number, "Second")
+    expect first_paper_notices(paper) == on_both_screens(3)
+    approve(paper.meera, number, "First")
+    expect first_paper_notices(paper) == []
+  })
+}
+
+test "the form judges the date by the wording that's chosen" with test_tabs {
+  play(() => {
+    paper = small_paper()
+    approve(paper.meera, bridge_story(paper), "Second")
+    tab = paper.ravi.open_tab("/complaints/1")
+    tab.click("Record #1 in Gaya")
+    expect tab.texts(css("dialog .alert"))
+      == ["That date is too early for wording 2, which was approved on 2 Mar 2027."]
+    tab.click(css("input[type=radio][value='1']"))
+    expect tab.texts(css("dialog .alert")) == ["Those aren't the current words, so it won't count."]
   })
 }

@@ -139,6 +139,20 @@ pub fn Complaint.verdict(self, printing: Printing) -> Verdict {
   }
 }
 
+// The first paper that can carry the current wording, until it comes out. It's none if no edition
+// owes, as when the editor has gone back to words that they've all printed.
+pub fn Complaint.first_paper(self, today: Date) -> Date? {
+  claim (result is not none)
+    == (@stage() is :being_corrected and @wordings.last() is some(it) and today <= it.approved_on)
+  claim if result is some(first) and @wordings.last() is some(current) {
+    every day: Date { (first <= day) == (current.approved_on < day) }
+  }
+
+  approved_on = try @wordings.last()?.approved_on
+  if today > approved_on or @stage() is not :being_corrected { return none }
+  approved_on.plus_days(1) else panic("nothing is approved on the calendar's last day")
+}
+
 // This lets a bureau's page foretell the verdict on a printing.
 pub fn Complaint.yardstick(self, edition_id: Str, corrections_page: CorrectionsPage) -> Yardstick {
   claim result.corrections_page == corrections_page

@@ -1,6 +1,7 @@
 // A correction's approved wording, and the editor's form for it.
 import calls
 import icons { Icon }
+import time { Date }
 import extra/diff_view
 import extra/prose_diff
 import widgets/toasts
@@ -23,7 +24,7 @@ pub view WordingSection(file: ComplaintFile) {
       }
     </div>
     if file.wordings.last() is some(current) {
-      <Clipping wording={current}/>
+      <Clipping wording={current} first_paper={file.first_paper}/>
     } else if not file.may_rule {
       <p class="empty">"There's nothing to print until the standards editor approves a wording."</p>
     }
@@ -35,7 +36,7 @@ pub view WordingSection(file: ComplaintFile) {
 }
 
 // The wording, set as it might be in the paper.
-pub view Clipping(wording: ListedWording) {
+pub view Clipping(wording: ListedWording, first_paper: Date?) {
   <figure class="clipping">
     <blockquote class="typed" lang={language_of(wording.text)}>{wording.text}</blockquote>
     <figcaption class="row">
@@ -47,6 +48,9 @@ pub view Clipping(wording: ListedWording) {
       </button>
     </figcaption>
   </figure>
+  if first_paper is some(date) {
+    <p class="alert first-paper">"The paper of {date_text(date)} is the first that can carry it."</p>
+  }
 }
 
 fn copy_wording(text: Str) {
