@@ -1,7 +1,11 @@
 import test_tabs { css }
 import server/scenarios { wait }
 import ./account { signed_in }
-import ./helpers { Paper, file, march, record, small_paper, standings, worded_bridge_story }
+import ./helpers {
+  Paper, approve, file, march, pass_on, ran_in, record, small_paper, standings, wait_until,
+  worded_bridge_story,
+}
+import ./printings
 import ./main { play }
 
 test "an editor adds bureaus and renames one, but can't repeat a name" with scenarios, test_tabs {
@@ -108,5 +112,57 @@ test "at any hour, the suggested move starts with the first paper that hasn't co
     move_gaya_from_suggested_day(paper)
     pages = file(paper.ravi, number).editions[0].yardstick.corrections_page
     expect pages.on(march(today)) == 6 and pages.on(march(today + 1)) == 8
+  })
+}
+
+test "a burial can't be made to count by moving the corrections page afterwards"
+    with scenarios, test_tabs {
+  play(() => {
+    paper = small_paper()
+    number = pass_on(paper.ravi, "Bridge", ran_in(paper.gaya, 3))
+    approve(paper.meera, number)
+    wait(24h)
+    record(paper.ravi, number, paper.gaya, 9)
+
+    tab = paper.meera.open_tab("/bureaus")
+    tab.click("Change Gaya")
+    tab.click("Move corrections page")
+    tab.type("New page, or blank for none", "9")
+    for since in ["2026-03-02", "2027-03-01", "2027-03-02"] {
+      tab.type("From the paper of", since)
+      tab.click("Move page")
+      expect tab.is_visible("A move has to start with tomorrow's paper, or a later one.")
+      expect tab.attribute("From the paper of", "aria-invalid") == "true"
+    }
+
+    tab.type("From the paper of", "2027-03-03")
+    tab.click("Move page")
+    expect tab.is_visible("Corrections on page 9 from 3 Mar 2027")
+    tab.close()
+
+    buried = copy file(paper.ravi, number).editions[0].printings[0].printing
+    paper.ravi.send(Server.printings.strike_out(number, buried, "To try again."))
+    record(paper.ravi, number, paper.gaya, 9)
+    expect standings(paper, number) == ["Gaya buried"]
+
+    wait(24h)
+    record(paper.ravi, number, paper.gaya, 9, march(3))
+    expect file(paper.meera, number).stage is :resolved
+  })
+}
+
+test "not even an admin can move a day's page once it has begun in India" with scenarios {
+  play(() => {
+    (paper, admin) = (small_paper(), signed_in("admin"))
+    first = Move { since: march(2), page: 8 }
+    wait_until(march(1), "23:59")
+    unmoved = Seen.of(CorrectionsPage { at_first: 6 })
+    admin.send(Server.setup.move_corrections_page(paper.gaya, unmoved, first))
+
+    wait_until(march(2), "00:00")
+    moved = Seen.of(CorrectionsPage { at_first: 6, moves: [first] })
+    second = Move { ..first, page: 9 }
+    expect admin.send(Server.setup.move_corrections_page(paper.gaya, moved, second)) fails e
+      and e.field == "since"
   })
 }
