@@ -26,6 +26,16 @@ pub fn CorrectionsPage.on(self, day: Date) -> Page? {
   move.page
 }
 
+// Whether both began on the same page, and had made the same moves by `last_day`.
+pub fn CorrectionsPage.has_same_past(self, other: CorrectionsPage, last_day: Date) -> Bool {
+  claim if result {
+    every day: Date { if day <= last_day { @on(day) == other.on(day) } }
+  }
+
+  @at_first == other.at_first
+    and @moves.filter(it => it.since <= last_day) == other.moves.filter(it => it.since <= last_day)
+}
+
 // This replaces any move from that day on, which is how a mistaken one is put right.
 pub fn CorrectionsPage.move(edit self, move: Move) {
   // The new page holds from its day on, and no earlier paper's page changes.

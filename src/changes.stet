@@ -8,6 +8,13 @@ fn leaves_setup_alone(before: State, after: State) -> Bool {
     and after.postings.all_changes(before.postings, (_, _, _) => false)
 }
 
+fn keeps_past_corrections_pages(before: State, after: State, today: Date) -> Bool {
+  after.editions.all_changes(before.editions, (_, was, now) => {
+    (some(earlier), some(later)) = (was, now) else return true
+    later.corrections_page.has_same_past(earlier.corrections_page, today)
+  })
+}
+
 fn writes_only_own_reports(before: State, after: State, own_bureau: Text?) -> Bool {
   own_reports = after.complaints.all_changes(before.complaints, (_, was, now) => {
     if was?.report == now?.report { return true }

@@ -25,6 +25,12 @@ pub State is saved_state.Stored {
     )
     proved require kept_setup
 
+    kept_pages = tx.keeps_rule(
+      "once a day has begun, no edition's corrections page for it changes",
+      keeps_past_corrections_pages(before, after, days.date_at(tx.now)),
+    )
+    proved require kept_pages
+
     kept_reports = tx.keeps_rule(
       "a bureau writes only its own readers' complaints",
       is_editor or writes_only_own_reports(before, after, own_bureau),

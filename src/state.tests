@@ -1,19 +1,24 @@
 // These tests break each rule in `State.rules` on purpose. The mutations never do, so nothing else
 // would notice if a rule were weakened or removed.
-import ../share/pages { CorrectionsPage }
+import ../share/pages { CorrectionsPage, Move }
 import ./intake
 import ./complaint { Handling, Wording, complaint_with, printed, ran, worded }
 
 const today = Date.of(2027, 3, 5) else never
 
 // Complaint 1 came from Ravi's bureau, Gaya, and has one wording. Complaint 9 has none yet. Each
-// bureau has one edition.
+// bureau has one edition, and Patna's corrections page has moved today.
 fn sample_state() -> State {
   var sample = State {}
   for id in ["gaya", "patna"] {
     sample.bureaus.insert(id, Bureau { name: id })
     sample.editions.insert(id, edition_at(id, name: id))
   }
+
+  _ = sample.editions.update("patna", it => it.corrections_page.move(Move {
+    since: today,
+    page: 2,
+  }))
 
   sample.postings.insert("ravi", "gaya")
   sample.postings.insert("sunita", "patna")
@@ -96,6 +101,22 @@ test "only an editor sets up the paper" {
   expect is_only_for_editors(db => db.bureaus.put("ara", Bureau { name: "Ara" }))
   expect is_only_for_editors(db => db.editions.put("gaya", edition_at("patna")))
   expect is_only_for_editors(db => db.postings.put("ravi", "patna"))
+}
+
+fn may_change_patnas_page(make_edit: fn(edit CorrectionsPage)) -> Bool {
+  is_allowed(
+    "meera",
+    db => _ = db.editions.update("patna", it => make_edit(edit it.corrections_page)),
+  )
+}
+
+test "once a day has begun, no edition's corrections page for it changes" {
+  days_ahead = each(-365, -1, 0, 1, 365)
+  move = Move { since: today.plus_days(days_ahead) else never, page: 9 }
+  expect may_change_patnas_page(it => it.move(move)) == (days_ahead > 0)
+  expect not may_change_patnas_page(it => it.at_first = 9)
+  expect not may_change_patnas_page(it => it.moves.clear())
+  expect is_allowed("meera", db => _ = db.editions.update("patna", it => it.name = "Patna City"))
 }
 
 test "no bureau or edition is deleted, and an edition's or a person's bureau exists" {
