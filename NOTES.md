@@ -1,9 +1,8 @@
 # Notes
 
 ## Open questions
-Each has what the app does today, and what it could do instead. Please settle 2 and 3 before the next release, since each can have a complaint called resolved when an edition hasn't carried the correction as the brief asks.
+Each has what the app does today, and what it could do instead. Please settle 3 before the next release, since it can have a complaint called resolved when an edition hasn't carried the correction as the brief asks.
 
-2. **May a corrections page be moved from a day that has passed?** Today it may, by any editor, and nothing records who did it. Printings that are already recorded keep their verdict, even if it's now wrong. But a bureau can strike out a buried one and record it again, and it then counts. A mistyped year also replaces every move since then. Instead, a move could start no sooner than tomorrow, or a backdated one could need a reason that's kept.
 3. **May an editor take off the main complaint an appearance that came from a duplicate?** Today they may, with a reason, which suits a reader who had the page wrong. The duplicate's file still lists that edition, shows "Resolved", and doesn't give the reason. Instead, the duplicate could have to be separated first, or its file could show the reason.
 4. **Should someone's invitations end when they're disabled or demoted?** Today they last their week, so an admin who is removed can come back by one that they sent to another address. It shows as Invited under People, where it can be withdrawn. Instead, the app could record who invited whom, and end those.
 5. **Should one account be limited in how much it adds?** Today it isn't. Someone at a bureau could fill the editor's desk with complaints, or the server's memory with notes, until they're disabled, and none of it can be deleted. Thousands of printings on one complaint also slow each save of it. A daily limit would stop that, and would need a number.
@@ -26,6 +25,7 @@ Each has what the app does today, and what it could do instead. Please settle 2 
 ### Complaints
 - A complaint is resolved only when every affected edition has printed the current wording, on a page no later than the error's or on its corrections page. Nobody can mark one resolved by hand.
 - Each edition has its own corrections page, or none, and a printing is judged by the one that was in force on the day it ran.
+- Once a day has begun, no edition's corrections page for that day changes, whoever asks. Moves that are already saved stand, even if they were backdated.
 - Only the current words count, letter for letter, apart from spaces at either end and differences in how a keyboard encodes a letter. So even a small change of wording makes every edition print again.
 - If an edition closes while it owes a correction, the complaint stays open until an editor takes that appearance off the list, with a reason.
 - A complaint always has at least one affected edition.
@@ -56,8 +56,7 @@ Each has what the app does today, and what it could do instead. Please settle 2 
 - On the day that a wording is approved, the bureau's desk and the file name the next day's paper as the first that can carry it. They don't if the complaint is resolved, as when the editor has gone back to words that every edition has printed.
 - In the form for a printing, the wording that's chosen stays chosen if another is approved meanwhile.
 - A bureau is told the corrections page of tomorrow's paper, since today's has been printed.
-- A corrections page moves from tomorrow's paper, unless the editor enters another day. A move replaces any other from its day on.
-- Moving a corrections page doesn't change the verdict on printings that are already recorded.
+- A corrections page moves from tomorrow's paper, unless the editor enters a later day. A move replaces any other from its day on.
 - If an edition moves to another bureau, what it owes goes with it.
 - A joined complaint shares the fate of the one that it joined. Its own wording and printings no longer count, and one that has a wording can't join one that has none.
 - Approving, turning down or joining is refused if the headline or text of the complaint, or of any of its duplicates, has changed since the editor's screen showed it, or if it has a new wording or other duplicates. They can then press again.

@@ -6,6 +6,8 @@ A bureau passes on a reader's complaint. The standards editor lists where the st
 
 A printing has to be dated after the day on which its wording was approved. So a wording that's approved after midnight can't be recorded in that same morning's paper, even if it did make the press. The edition has to print it again.
 
+A move of a corrections page starts with tomorrow's paper or a later one. So a page that was set up wrongly can only be put right from tomorrow, and papers up to today's are still judged by the wrong one.
+
 Every search box treats a letter such as ड़ alike, whether it was typed as one character or as a letter and a dot. Spellings that look different, such as जिला and ज़िला, or गांव and गाँव, don't match each other. Nor does text that Unicode counts as different, such as a word with a zero-width joiner in it and the same word without.
 
 ## Starting it
@@ -41,6 +43,7 @@ The proofs trust Stet's store, and that its sign-in says who is asking. They're 
 **Every change that the server can make** (src/rules.stet):
 - A printing is recorded only by someone posted to its edition's bureau, and struck out only by that bureau or an editor.
 - A new printing is dated after the day of its wording's approval, and not after today. It's saved with the corrections page that the set-up then gives its edition for that day.
+- Once a day has begun, no edition's corrections page for that day changes.
 - Only an editor or an admin sets up bureaus, editions and postings, sets someone else's name, approves wording, joins or turns down a complaint, or changes its appearances after the first. A bureau writes only the complaints and readers that it took, and a complaint never passes to another bureau.
 - When a duplicate is joined, all its appearances are on the complaint that it joins.
 - A join never names the complaint itself or forms a circle, and every chain of joins ends (src/joins.stet). That the two loops over joins then end, and list no complaint twice, is only tested, on every way of joining five.
@@ -49,7 +52,7 @@ The proofs trust Stet's store, and that its sign-in says who is asking. They're 
 
 **That valid requests are accepted** (the claims on each export):
 - A printing is taken exactly when it comes from its edition's bureau, the complaint is neither joined nor turned down, the sender had seen the latest wording, the wording was approved on an earlier day than the printing's date, that date is after one of the edition's errors and not after today, and it isn't recorded already. It's saved as it was entered.
-- There's an exact condition of the same kind for passing on a complaint, adding a note, listing and unlisting an appearance, approving, turning down, reopening, joining, separating and striking out. Noticing that a complaint has changed since an editor read it is only tested.
+- There's an exact condition of the same kind for passing on a complaint, adding a note, listing and unlisting an appearance, approving, turning down, reopening, joining, separating, striking out and moving a corrections page. Noticing that a complaint has changed since an editor read it is only tested.
 - The board, the register and a complaint's file open exactly for editors and for people who are posted to a bureau.
 
 **A reader's name and contact details** (src/privacy.stet and src/main.stet):
@@ -65,7 +68,7 @@ The proofs trust Stet's store, and that its sign-in says who is asking. They're 
 
 ## What's only tested
 
-- That amendments, the paper's set-up and changes to people are accepted when they should be, and the words of refusals and of the history.
+- That amendments, the rest of the paper's set-up and changes to people are accepted when they should be, and the words of refusals and of the history.
 - Invitations, withdrawing them, roles and signing in. Of withdrawing, it's only proved that the person's name and posting go.
 - That an export for editors is refused to everyone else, and that a colleague's email address reaches no bureau.
 - Everything on the screens, with their order, page strips, days overdue and other counts. So are which complaints the register and the search find, and the suggested duplicates.

@@ -29,7 +29,9 @@ pub fn CorrectionsPage.on(self, day: Date) -> Page? {
 // Whether both began on the same page, and had made the same moves by `last_day`.
 pub fn CorrectionsPage.has_same_past(self, other: CorrectionsPage, last_day: Date) -> Bool {
   claim if result {
-    every day: Date { if day <= last_day { @on(day) == other.on(day) } }
+    every day: Date {
+      if day <= last_day { @on(day) == other.on(day) }
+    }
   }
 
   @at_first == other.at_first
@@ -43,6 +45,23 @@ pub fn CorrectionsPage.move(edit self, move: Move) {
     @on(day) == if day < move.since { (old self).on(day) } else { move.page }
   }
 
+  claim every day: Date {
+    if day < move.since { @has_same_past(old self, day) }
+  }
+
   @moves.retain(earlier => earlier.since < move.since)
   @moves.push(move)
+  prove every day: Date {
+    if day < move.since { @has_same_past(old self, day) }
+  } by {
+    earlier_moves_stay(old @moves, move.since, day)
+  }
+}
+
+proof fn earlier_moves_stay(moves: [Move], since: Date, day: Date) {
+  require day < since
+  claim moves.filter(it => it.since < since).filter(it => it.since <= day)
+    == moves.filter(it => it.since <= day)
+
+  if moves.size > 0 { earlier_moves_stay(moves[..moves.size - 1], since, day) }
 }

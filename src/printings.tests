@@ -81,7 +81,7 @@ test "a printing is judged by the corrections page of its own day, and keeps tha
     paper = small_paper()
     number = bridge_story(paper)
     record(paper.sunita, number, paper.patna, 9)
-    move_page(paper, paper.patna, 2, Move { since: march(2), page: 9 })
+    move_page(paper, paper.patna, 2, Move { since: march(3), page: 9 })
     move_page(paper, paper.gaya, 6, Move { since: march(3), page: 8 })
     wait(24h)
     record(paper.ravi, number, paper.gaya, 8, march(2))

@@ -3,6 +3,7 @@ import calls { Edit, Seen }
 import time { Date }
 import unicode
 import server/backend { Staff, Tx }
+import ../share/days
 import ../share/pages { CorrectionsPage, Move, Page }
 import ./access
 import ./paper { Bureau, Edition, PlaceName }
@@ -73,7 +74,8 @@ export mutation add_edition(
 
   id = tx.new_id()
   page = CorrectionsPage { at_first: corrections_page }
-  save_edition(edit db, id, Edition { name, bureau_id, corrections_page: page })
+  check_edition(db, id, EditionDetails { name, bureau_id })
+  db.editions.insert(id, Edition { name, bureau_id, corrections_page: page })
   id
 }
 
@@ -89,17 +91,22 @@ export mutation edit_edition(
 
   saved = access.edition(db, id)
   details = change.over(EditionDetails(saved))
-  save_edition(edit db, id, Edition { ..saved, name: details.name, bureau_id: details.bureau_id })
+  check_edition(db, id, details)
+  db.editions.put(id, Edition { ..saved, name: details.name, bureau_id: details.bureau_id })
   details
 }
 
 export mutation move_corrections_page(
   _: Staff,
   edit db: State,
+  edit tx: Tx,
   id: Text,
   seen: Seen<CorrectionsPage>,
   move: Move,
 ) {
+  claim succeeds
+    == ((old db).editions.row(id)?.corrections_page == seen.value
+      and move.since > days.date_at(tx.now))
   claim if succeeds {
     (old db).editions.row(id) is some(was)
       and db.editions.row(id) is some(now)
@@ -115,16 +122,18 @@ export mutation move_corrections_page(
 
   var edition = access.edition(db, id)
   seen.check_unchanged(edition.corrections_page)
+  if move.since <= days.date_at(tx.now) {
+    fail calls.invalid("A move has to start with tomorrow's paper, or a later one.", field: "since")
+  }
+
   edition.corrections_page.move(move)
   db.editions.put(id, edition)
 }
 
-fn save_edition(edit db: State, id: Str, take edition: Edition) {
-  _ = access.bureau(db, edition.bureau_id)
-  namesake = db.editions.find(it => it.name, unicode.name_key(edition.name))
+fn check_edition(db: State, id: Str, details: EditionDetails) {
+  _ = access.bureau(db, details.bureau_id)
+  namesake = db.editions.find(it => it.name, unicode.name_key(details.name))
   if namesake is some((other_id, _)) and other_id != id {
     fail calls.invalid("There's already an edition with that name.")
   }
-
-  db.editions.put(id, edition)
 }

@@ -41,7 +41,9 @@ view JobCard(job: Job) {
       <HeadlineLink number={job.number} headline={job.headline}/>
       <small class="muted">" #{job.number}"</small>
     </h3>
-    if job.wordings.last() is some(wording) { <Clipping wording={wording} first_paper={job.first_paper}/> }
+    if job.wordings.last() is some(wording) {
+      <Clipping wording={wording} first_paper={job.first_paper}/>
+    }
     <ul class="ledger">
       for line in job.lines {
         <li>

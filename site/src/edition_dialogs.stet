@@ -61,7 +61,7 @@ pub view MovePageDialog(edition: ListedEdition, on.close) {
       <Field label="New page, or blank for none" name="page" inputmode="numeric"/>
       <Field label="From the paper of" name="since" type="date" value={@tomorrow} required/>
       <p class="muted">
-        "This replaces any move from that day on. Printings that are already recorded keep their verdict."
+        "A move can start no sooner than tomorrow. It replaces any other from that day on."
       </p>
       <FormButtons submit="Move page" on.cancel={on.close()}/>
     </form>

@@ -49,7 +49,9 @@ pub view Clipping(wording: ListedWording, first_paper: Date?) {
     </figcaption>
   </figure>
   if first_paper is some(date) {
-    <p class="alert first-paper">"The paper of {date_text(date)} is the first that can carry it."</p>
+    <p class="alert first-paper">
+      "The paper of {date_text(date)} is the first that can carry it."
+    </p>
   }
 }
 
