@@ -3,10 +3,11 @@ import test_tabs { css }
 import server/scenarios { wait }
 import ./account { signed_in }
 import ./helpers {
-  march, approve, bridge_story, file, join, joining, list, pass_on, ran_in, record, small_paper,
-  standings,
+  Paper, unlist, march, approve, bridge_story, file, join, joining, list, pass_on, ran_in, record,
+  small_paper, standings,
 }
 import ./main { play }
+import ./intake
 import ./likeness
 
 with scenarios
@@ -133,5 +134,64 @@ test "a duplicate's own printings aren't shown as counting once it's joined" {
     for line in file(paper.ravi, duplicate).editions {
       expect line.printings.is_empty() and line.last_page is none and not line.may_record
     }
+  })
+}
+
+// ## An appearance that's taken off the main complaint
+
+// Each error in a file, as Sunita sees it, with its mark if it has one.
+fn errors_shown(paper: Paper, number: Int) -> List<Text> {
+  tab = paper.sunita.open_tab("/complaints/{number}")
+  errors = tab.texts(css(".ledger .fact, .taken-off"))
+  tab.close()
+  errors
+}
+
+test "a duplicate's file says why its edition never had to print the correction" with test_tabs {
+  play(() => {
+    paper = small_paper()
+    in_patna = ran_in(paper.patna, 4)
+    main = pass_on(paper.ravi, "Bridge", ran_in(paper.gaya, 3))
+    duplicate = pass_on(paper.sunita, "Bridge cost", in_patna)
+    join(paper.meera, duplicate, main)
+    approve(paper.meera, main)
+    unlist(paper.meera, main, in_patna, "Patna ran a different story")
+    wait(24h)
+    record(paper.ravi, main, paper.gaya, 2)
+
+    marked: List<Text> = [
+      "Error on page 4, 27 Feb 2027",
+      "Taken off #1 by Meera on 1 Mar 2027, 14:30 Patna ran a different story",
+    ]
+    expect paper.sunita.open_tab("/complaints/2").has_text(css(".notice"), "complaint #1. Resolved")
+    expect errors_shown(paper, duplicate) == marked
+    for i in 0..150 { paper.ravi.send(Server.intake.add_note(main, "{i}")) }
+    expect errors_shown(paper, duplicate) == marked
+
+    list(paper.meera, main, in_patna)
+    expect errors_shown(paper, duplicate) == marked[..1]
+    expect standings(paper, main) == ["Patna owed", "Gaya corrected"]
+
+    unlist(signed_in("admin"), main, in_patna, "Meera was right")
+    expect errors_shown(paper, duplicate)[1..]
+      == ["Taken off #1 by Admin on 2 Mar 2027, 14:30 Meera was right"]
+  })
+}
+
+test "the mark names the complaint in a chain that it was taken off, until it's separated"
+    with test_tabs {
+  play(() => {
+    paper = small_paper()
+    for _ in 1..=2 { _ = pass_on(paper.ravi, "Bridge", ran_in(paper.gaya, 3)) }
+    _ = pass_on(paper.sunita, "Bridge", ran_in(paper.patna, 4))
+    join(paper.meera, 3, 2)
+    unlist(paper.meera, 2, ran_in(paper.patna, 4), "Wrong page")
+    join(paper.meera, 2, 1)
+    expect errors_shown(paper, 3)
+      == ["Error on page 4, 27 Feb 2027", "Taken off #2 by Meera on 1 Mar 2027, 14:30 Wrong page"]
+    expect errors_shown(paper, 2) == ["Error on page 3, 27 Feb 2027"]
+
+    paper.meera.send(Server.duplicates.separate(3, 2))
+    expect errors_shown(paper, 3) == ["Error on page 4, 27 Feb 2027"]
   })
 }

@@ -68,6 +68,10 @@ pub fn list(client: TestClient, number: Int, appearance: Appearance) {
   client.send(Server.appearances.list(number, appearance.date, [line]))
 }
 
+pub fn unlist(client: TestClient, number: Int, appearance: Appearance, reason: Passage) {
+  client.send(Server.appearances.unlist(number, appearance, reason))
+}
+
 pub fn approve(client: TestClient, number: Int, words: Passage = "The cost is ₹12 crore.") {
   client.send(Server.rulings.approve(Seen.of(file(client, number).basis), words))
 }
