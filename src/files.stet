@@ -8,6 +8,7 @@ import ./complaint { Complaint, Headline, Passage, Stage }
 import ./history { Entry, Stretch }
 import ./intake { ReaderDetails }
 import ./ledger { EditionLine }
+import ./removals { Removal }
 import ./rulings { Basis }
 import ./state { State }
 
@@ -39,6 +40,9 @@ pub data ComplaintFile {
   wordings: List<ListedWording>,
   first_paper: Date?,
   editions: List<EditionLine>,
+
+  // A duplicate's appearances that aren't listed where its joins end.
+  taken_off: List<Removal>,
 
   // The latest lines, oldest first, and how many come before them.
   history: List<Entry>,
@@ -74,6 +78,11 @@ export query open(user: User, db: State, now: Now, number: Int) -> ComplaintFile
       }
   }
 
+  // No reader is told "resolved" beside an error that was let off, without being told why.
+  claim if succeeds {
+    removals.are_all_of(result.taken_off, db, number, result.joined_to?.main_number else number)
+  }
+
   // Nothing that a bureau writes in the history can make the file too large to open.
   claim if succeeds { result.history.size <= 100 }
 
@@ -91,6 +100,7 @@ export query open(user: User, db: State, now: Now, number: Int) -> ComplaintFile
     wordings: wordings(db, complaint),
     first_paper: complaint.first_paper(days.date_at(now)),
     editions: ledger.lines(db, viewer, complaint, now),
+    taken_off: [],
     history: entries,
     earlier_lines: earlier,
     is_due: complaint.is_due(),
