@@ -1,9 +1,8 @@
 # Notes
 
 ## Open questions
-Each has what the app does today, and what it could do instead. Please settle 3 before the next release, since it can have a complaint called resolved when an edition hasn't carried the correction as the brief asks.
+Each has what the app does today, and what it could do instead.
 
-3. **May an editor take off the main complaint an appearance that came from a duplicate?** Today they may, with a reason, which suits a reader who had the page wrong. The duplicate's file still lists that edition, shows "Resolved", and doesn't give the reason. Instead, the duplicate could have to be separated first, or its file could show the reason.
 4. **Should someone's invitations end when they're disabled or demoted?** Today they last their week, so an admin who is removed can come back by one that they sent to another address. It shows as Invited under People, where it can be withdrawn. Instead, the app could record who invited whom, and end those.
 5. **Should one account be limited in how much it adds?** Today it isn't. Someone at a bureau could fill the editor's desk with complaints, or the server's memory with notes, until they're disabled, and none of it can be deleted. Thousands of printings on one complaint also slow each save of it. A daily limit would stop that, and would need a number.
 6. **May other bureaus see that a complaint was amended when only its reader's details changed?** Today they do, as a line of history that quotes the unchanged text. They never see the details. Instead, that line could be shown only to those who may see the reader.
@@ -29,7 +28,8 @@ Each has what the app does today, and what it could do instead. Please settle 3 
 - Only the current words count, letter for letter, apart from spaces at either end and differences in how a keyboard encodes a letter. So even a small change of wording makes every edition print again.
 - If an edition closes while it owes a correction, the complaint stays open until an editor takes that appearance off the list, with a reason.
 - A complaint always has at least one affected edition.
-- Joining duplicates never lets an edition off: wherever the duplicate ran is listed on the complaint that it joins. An editor can later take it off that list like any other appearance (question 3).
+- Joining duplicates never lets an edition off: wherever the duplicate ran is listed on the complaint that it joins. An editor can later take it off that list like any other appearance.
+- Every appearance in a duplicate's file is either listed where its joins end, or marked as taken off, with which complaint it was taken off, by whom, when and why. The mark doesn't change the outcome that the duplicate shows.
 - A join never names the complaint itself or forms a circle, so following joins always ends at a complaint that isn't joined. A release doesn't start on data that breaks this.
 - An editor can mark a mistaken complaint "not upheld", with a reason. It's never called resolved.
 - Once a wording is approved, the complaint can't be turned down, and that wording is never rewritten. A change is a new wording.
@@ -60,6 +60,7 @@ Each has what the app does today, and what it could do instead. Please settle 3 
 - If an edition moves to another bureau, what it owes goes with it.
 - A joined complaint shares the fate of the one that it joined. Its own wording and printings no longer count, and one that has a wording can't join one that has none.
 - Approving, turning down or joining is refused if the headline or text of the complaint, or of any of its duplicates, has changed since the editor's screen showed it, or if it has a new wording or other duplicates. They can then press again.
+- If a duplicate's appearance was taken off more than once, its mark gives the latest time, from any of the complaints that its joins now lead through.
 - Separating a duplicate leaves its appearances listed on both complaints, and takes its own duplicates with it.
 - Taking an appearance off the list, or striking out a printing, needs a reason, which stays in the history.
 - A file shows the latest 100 lines of its history, and earlier ones on request.

@@ -34,6 +34,7 @@ The proofs trust Stet's store, and that its sign-in says who is asking. They're 
 - A bureau's desk has exactly what its own editions owe, each once. An editor's has exactly the open complaints, each with the editions that owe.
 - A complaint's file has its true stage and every affected edition, each with its standing. While a correction is due, it has every printing of those editions, with its verdict.
 - A duplicate shows the stage of the complaint where its joins end, in its file and in every list. A file has the letters of exactly the complaints that are joined to it, directly or through others.
+- A duplicate's file marks exactly those of its appearances that aren't listed where its joins end. Each mark has who, when and why from the latest line that took it off a complaint in that chain. That there is such a line is checked each time the file is opened.
 - The wordings on a desk and in a file are the approved ones, each with its own number and day of approval.
 - While an edition owes and the current wording can't have run yet, the file names the first paper that can carry it. That the desk does too is only tested.
 - A file has at most 100 lines of history. That the rest can all be read is only tested.
@@ -46,7 +47,7 @@ The proofs trust Stet's store, and that its sign-in says who is asking. They're 
 - Once a day has begun, no edition's corrections page for that day changes.
 - Only an editor or an admin sets up bureaus, editions and postings, sets someone else's name, approves wording, joins or turns down a complaint, or changes its appearances after the first. A bureau writes only the complaints and readers that it took, and a complaint never passes to another bureau.
 - When a duplicate is joined, all its appearances are on the complaint that it joins.
-- A join never names the complaint itself or forms a circle, and every chain of joins ends (src/joins.stet). That the two loops over joins then end, and list no complaint twice, is only tested, on every way of joining five.
+- A join never names the complaint itself or forms a circle, and every chain of joins ends (src/joins.stet). That the loops over joins then end, and list no complaint twice, is only tested, on every way of joining five.
 - A wording is saved with who approved it, and the day. It's never rewritten, and its complaint isn't turned down.
 - No complaint, bureau or edition is deleted. Each change to a complaint adds a line of history in the name of whoever made it, and no line is ever altered. That line has the earlier headline and text, or the appearance or printing that was taken off, with a reason.
 

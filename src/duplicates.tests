@@ -7,6 +7,7 @@ import ./helpers {
   small_paper, standings,
 }
 import ./main { play }
+import ./complaint { Appearance }
 import ./intake
 import ./likeness
 
@@ -193,5 +194,67 @@ test "the mark names the complaint in a chain that it was taken off, until it's 
 
     paper.meera.send(Server.duplicates.separate(3, 2))
     expect errors_shown(paper, 3) == ["Error on page 4, 27 Feb 2027"]
+  })
+}
+
+type Number = Int where 1 <= it <= 4
+type ErrorPage = Int where 1 <= it <= 3
+
+type Step =
+  | join(Number, Number)
+  | separate(Number)
+  | list(Number, ErrorPage)
+  | unlist(Number, ErrorPage)
+
+type Steps = List<Step> where it.size <= 40
+
+// Each of four complaints starts on all three pages, and the drawn steps follow a chain of joins.
+// Steps that are refused change nothing. The reason for each removal is its place in `removed`.
+test "after any joins and removals, every file marks what a plain log says" (steps: Steps) {
+  set_time_limit(2m)
+  play(() => {
+    paper = small_paper()
+    (meera, gaya) = (paper.meera, paper.gaya)
+    for _ in 1..=4 {
+      number = pass_on(meera, "Bridge", ran_in(gaya, 1))
+      for page in [2, 3] { list(meera, number, ran_in(gaya, page)) }
+    }
+
+    var removed = List<(Int, Appearance)>()
+    opening: List<Step> = [:unlist(3, 1), :join(4, 3), :unlist(3, 2), :join(3, 2), :unlist(2, 1)]
+    for step in opening + steps {
+      {
+        match step {
+          :join(duplicate, main) => join(meera, duplicate, main)
+          :separate(number) => if file(meera, number).joined_to is some(joined) {
+            meera.send(Server.duplicates.separate(number, joined.number))
+          }
+          :list(number, page) => list(meera, number, ran_in(gaya, page))
+          :unlist(number, page) => {
+            wait(1s)
+            unlist(meera, number, ran_in(gaya, page), "{removed.size}")
+            removed.push((number, ran_in(gaya, page)))
+          }
+        }
+      } catch e {
+        expect e.kind is :invalid
+      }
+
+      files = List.filled_by(4, i => file(meera, i + 1))
+      for own in files {
+        var chain = List<Int>(), last = own.number
+        while files[last - 1].joined_to is some(joined) {
+          last = joined.number
+          chain.push(last)
+        }
+
+        gone = own.editions[0].errors.filter(it => not files[last - 1].editions[0].errors.has(it))
+        expect own.taken_off.map(it => it.appearance) == gone
+        for mark in own.taken_off {
+          latest = removed.find_last_where(it => chain.has(it.0) and it.1 == mark.appearance)
+          expect latest is some(i) and mark.number == removed[i].0 and mark.reason == "{i}"
+        }
+      }
+    }
   })
 }

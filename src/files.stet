@@ -100,7 +100,7 @@ export query open(user: User, db: State, now: Now, number: Int) -> ComplaintFile
     wordings: wordings(db, complaint),
     first_paper: complaint.first_paper(days.date_at(now)),
     editions: ledger.lines(db, viewer, complaint, now),
-    taken_off: [],
+    taken_off: removals.of(db, number),
     history: entries,
     earlier_lines: earlier,
     is_due: complaint.is_due(),

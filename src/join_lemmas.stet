@@ -115,6 +115,31 @@ proof fn under_carries_on(db: State, low: Int, middle: Int, high: Int) {
   }
 }
 
+proof fn under_is_by_the_next_join(db: State, number: Int) {
+  claim every other: Int {
+    db.is_under(number, other)
+      == (db.joined_to(number) is some(next) and (next == other or db.is_under(next, other)))
+  }
+
+  next = db.joined_to(number) else return
+  join_puts_under(db, number, next)
+  prove every other: Int {
+    if db.is_under(next, other) { db.is_under(number, other) }
+  } by {
+    under_carries_on(db, number, next, other)
+  }
+
+  prove every other: Int {
+    every steps: Steps {
+      if steps.count > 1 and db.after_joins(number, steps.count) == other {
+        db.is_under(next, other)
+      }
+    }
+  } by {
+    is_under_after(db, next, other, Steps { count: steps.count - 1 })
+  }
+}
+
 // `found` has whatever is joined to `main`, or to anything in `found`.
 spec fn is_closed_under(db: State, main: Int, found: [Int]) -> Bool {
   every other: Int {

@@ -1,5 +1,5 @@
 // A complaint that others have joined may itself be joined. `State.invariants` has it that such a
-// chain always ends, which the two walks below rely on.
+// chain always ends, which the walks below rely on.
 part of state
 
 pub fn State.main_of(self, number: Int) -> Int {
@@ -16,6 +16,25 @@ pub fn State.main_of(self, number: Int) -> Int {
   }
 
   main
+}
+
+// The complaints that its joins lead through, with the nearest first.
+pub fn State.chain_above(self, number: Int) -> List<Int> {
+  claim every other: Int { result.has(other) == @is_under(number, other) }
+
+  var chain = List<Int>(), main = number
+  while @complaint(main).handling is :joined(next) {
+    invariant every other: Int {
+      @is_under(number, other) == (chain.has(other) or @is_under(main, other))
+    }
+
+    proof under_is_by_the_next_join(self, main)
+    chain.push(next)
+    main = next
+  }
+
+  proof under_is_by_the_next_join(self, main)
+  chain
 }
 
 pub fn State.duplicates_of(self, number: Int) -> List<Int> {

@@ -36,7 +36,7 @@ pub type State {
   pub readers: store.Table<Int, Private<Reader>> = store.Table(),
 
   // By complaint, and then in the order that things happened.
-  pub history: store.Table<(Int, Int), Event> = store.Table(),
+  pub history: store.Table<(Int, Int), Event, store.InMemory, HistoryIndexes> = store.Table(),
 }
 
 pub State is store.Tables
@@ -52,6 +52,15 @@ pub ComplaintIndexes is store.Indexes<Int, Complaint> {
     @stage.add(Int(complaint.stage()))
     if complaint.report.bureau_id is some(id) { @source.add(id) }
     if complaint.handling is :joined(main) { @joined_to.add(main) }
+  }
+}
+
+// So that an appearance's removal is found without reading through any number of notes.
+pub data HistoryIndexes { unlisted_from: store.Index<Int> }
+
+pub HistoryIndexes is store.Indexes<(Int, Int), Event> {
+  fn add_keys(edit self, key: (Int, Int), event: Event) {
+    if event.deed is :unlisted(_, _) { @unlisted_from.add(key.0) }
   }
 }
 

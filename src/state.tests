@@ -260,6 +260,7 @@ test "for any joins among five complaints, the walks agree with following them b
 
     for number in 0..5 {
       expect db.main_of(number) == chains[number].last()
+      expect db.chain_above(number) == chains[number][1..]
       expect db.duplicates_of(number) == chains.filter(it => it[1..].has(number)).map(it => it[0])
     }
   }

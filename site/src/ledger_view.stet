@@ -1,12 +1,14 @@
 // The editions that ran a story, and where each of them stands.
 import icons { Icon }
-import ../../share/days { date_text }
+import ../../share/days { date_text, moment_text }
 import ../../src/complaint { Appearance, Verdict }
 import ../../src/files { ComplaintFile }
 import ../../src/ledger { EditionLine, JudgedPrinting }
+import ../../src/removals { Removal }
 import ./appearance_dialogs { ListAppearancesDialog, UnlistDialog }
 import ./edition_parts { PageStrip, PageStripKey, RecordButton, Requirement, StandingBadge }
 import ./printing_dialogs { StrikeOutDialog }
+import ./words { language_of }
 
 pub view Ledger(file: ComplaintFile) {
   var is_listing = false
@@ -45,6 +47,9 @@ view LedgerRow(file: ComplaintFile, line: EditionLine) {
       <PageStrip line={line}/>
       for error in line.errors key (error.date, error.page) {
         <ErrorFact file={file} edition_name={line.name} error={error}/>
+        if file.taken_off.first_where(it => it.appearance == error) is some(removal) {
+          <TakenOff removal={removal}/>
+        }
       }
       for judged in line.printings key (judged.printing.date, judged.printing.page) {
         <PrintingFact number={file.number} line={line} judged={judged}/>
@@ -81,6 +86,16 @@ view ErrorFact(file: ComplaintFile, edition_name: Str, error: Appearance) {
         on.close={@is_asking = false}
       />
     }
+  </div>
+}
+
+view TakenOff(removal: Removal) {
+  <div class="alert warning taken-off">
+    <p>
+      "Taken off " <a href="/complaints/{removal.number}">"#{removal.number}"</a>
+      " by {removal.who} on {moment_text(removal.at)}"
+    </p>
+    <blockquote class="typed" lang={language_of(removal.reason)}>{removal.reason}</blockquote>
   </div>
 }
 
