@@ -34,7 +34,7 @@ The proofs trust Stet's store, and that its sign-in says who is asking. They're 
 - A bureau's desk has exactly what its own editions owe, each once. An editor's has exactly the open complaints, each with the editions that owe.
 - A complaint's file has its true stage and every affected edition, each with its standing. While a correction is due, it has every printing of those editions, with its verdict.
 - A duplicate shows the stage of the complaint where its joins end, in its file and in every list. A file has the letters of exactly the complaints that are joined to it, directly or through others.
-- A duplicate's file marks exactly those of its appearances that aren't listed where its joins end. Each mark has who, when and why from the latest line that took it off a complaint in that chain. That there is such a line is checked each time the file is opened.
+- A duplicate's file marks exactly those of its appearances that aren't listed where its joins end. Each mark has who, when and why from the latest line that took it off a complaint in that chain. No change can leave an appearance without such a line. For data from earlier releases, that's checked as the file is opened.
 - The wordings on a desk and in a file are the approved ones, each with its own number and day of approval.
 - While an edition owes and the current wording can't have run yet, the file names the first paper that can carry it. That the desk does too is only tested.
 - A file has at most 100 lines of history. That the rest can all be read is only tested.

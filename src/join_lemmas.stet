@@ -172,3 +172,14 @@ proof fn chain_is_found(db: State, main: Int, found: [Int], other: Int, steps: I
     chain_is_found(db, main, found, next, steps - 1)
   }
 }
+
+proof fn taken_off_within(db: State, number: Int, main: Int, error: Appearance, steps: Int) {
+  require db.accounts_for_joins() and db.after_joins(number, steps) == main
+  require db.lists(number, error) and not db.lists(main, error)
+  claim db.has_taken_off_above(number, error)
+
+  under_is_by_the_next_join(db, number)
+  if steps > 0 and db.joined_to(number) is some(next) and db.lists(next, error) {
+    taken_off_within(db, next, main, error, steps - 1)
+  }
+}

@@ -140,6 +140,52 @@ pub spec fn State.shares_fate(self, number: Int, main: Int, stage: Stage) -> Boo
   @is_under(number, main) and @complaints.row(main)?.stage() == stage and stage is not :joined
 }
 
+spec fn State.has_taken_off(self, number: Int, error: Appearance) -> Bool {
+  any line: Int {
+    @history.row((number, line))?.deed is some(:unlisted(gone, _)) and gone == error
+  }
+}
+
+spec fn State.lists(self, number: Int, error: Appearance) -> Bool {
+  @complaints.row(number) is some(complaint) and complaint.appearances.has(error)
+}
+
+// Whatever a duplicate lists is on the complaint that it joined, or in that one's history.
+pub spec fn State.accounts_for_joins(self) -> Bool {
+  every number: Int {
+    every error: Appearance {
+      if @joined_to(number) is some(main) and @lists(number, error) {
+        @lists(main, error) or @has_taken_off(main, error)
+      }
+    }
+  }
+}
+
+pub proof fn joins_are_accounted_for_at_first() { claim State {}.accounts_for_joins() }
+
+// It's in the history of a complaint that the duplicate's joins lead through.
+spec fn State.has_taken_off_above(self, duplicate: Int, error: Appearance) -> Bool {
+  any above: Int { @is_under(duplicate, above) and @has_taken_off(above, error) }
+}
+
+// However long the chain, an appearance that's missing at its end was taken off along the way.
+pub proof fn what_is_missing_was_taken_off(
+  db: State,
+  duplicate: Int,
+  main: Int,
+  error: Appearance,
+) {
+  require db.accounts_for_joins() and db.is_under(duplicate, main)
+  require db.lists(duplicate, error) and not db.lists(main, error)
+  claim db.has_taken_off_above(duplicate, error)
+
+  prove every steps: Steps {
+    if db.after_joins(duplicate, steps.count) == main { db.has_taken_off_above(duplicate, error) }
+  } by {
+    taken_off_within(db, duplicate, main, error, steps.count)
+  }
+}
+
 // A join never names the complaint itself, and no run of joins leads back to it.
 pub proof fn joins_form_no_circle(db: State, number: Int, length: Int) {
   require db.all_chains_end() and length > 0

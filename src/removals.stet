@@ -15,36 +15,42 @@ pub fn of(db: State, number: Int) -> List<Removal> {
 
   listed = db.complaint(main).appearances
   missing = db.complaint(number).appearances.filter(error => not listed.has(error))
-  candidates = lines_above(db, number).map(key => removal_at(db, key))
+  candidates = all_above(db, number)
+
+  // So `latest` doesn't panic.
+  prove every error in missing {
+    if db.accounts_for_joins() { candidates.any(it => it.appearance == error) }
+  } by {
+    state.what_is_missing_was_taken_off(db, number, main, error)
+  }
+
   missing.map(error => latest(candidates, error))
 }
 
-// The keys of the removals from the complaints that its joins lead through. The farthest complaint
-// and its last line come first, which settles a tie between two in the same millisecond.
-fn lines_above(db: State, number: Int) -> List<(Int, Int)> {
-  claim every key: (Int, Int) {
-    result.has(key)
-      == (db.is_under(number, key.0) and db.history.row(key)?.deed is some(:unlisted(_, _)))
+// Every removal from the complaints that its joins lead through. The farthest complaint and its
+// last line come first, which settles a tie between two in the same millisecond.
+fn all_above(db: State, number: Int) -> List<Removal> {
+  claim every it in result { db.is_under(number, it.number) and it.is_in_history(db) }
+  claim every above: Int {
+    if db.is_under(number, above) { miss_none_from(result, db, above) }
   }
 
-  chain = db.chain_above(number)
-  chain.flat_map(above => lines_of(db, above)).reversed()
+  db.chain_above(number).flat_map(above => all_from(db, above)).reversed()
 }
 
-fn lines_of(db: State, number: Int) -> List<(Int, Int)> {
-  claim every key: (Int, Int) {
-    result.has(key) == (key.0 == number and db.history.row(key)?.deed is some(:unlisted(_, _)))
+fn all_from(db: State, number: Int) -> List<Removal> {
+  claim every it in result { it.number == number and it.is_in_history(db) }
+  claim miss_none_from(result, db, number)
+
+  var removals = List<Removal>()
+  for key in db.history.all_with_key(it => it.unlisted_from, number).keys() {
+    event = db.history.get(key) else panic("the index has only saved lines")
+    :unlisted(appearance, reason) = event.deed else panic("the index has only removals")
+    who = account.name_of(db, event.by)
+    removals.push(Removal { appearance, number, who, at: event.at, reason })
   }
 
-  db.history.all_with_key(it => it.unlisted_from, number).keys()
-}
-
-fn removal_at(db: State, key: (Int, Int)) -> Removal {
-  claim result.number == key.0 and result.is_at(db, key.1)
-
-  event = db.history.get(key) else panic("the index has only saved lines")
-  :unlisted(appearance, reason) = event.deed else panic("the index has only removals")
-  Removal { appearance, number: key.0, who: account.name_of(db, event.by), at: event.at, reason }
+  removals
 }
 
 fn latest(candidates: [Removal], error: Appearance) -> Removal {
@@ -68,14 +74,12 @@ pub spec fn are_all_of(removals: [Removal], db: State, number: Int, main: Int) -
 }
 
 spec fn Removal.is_in_history(self, db: State) -> Bool {
-  any line: Int { @is_at(db, line) }
-}
-
-spec fn Removal.is_at(self, db: State, line: Int) -> Bool {
-  db.history.row((@number, line)) is some(event)
-    and event.deed == :unlisted(@appearance, @reason)
-    and event.at == @at
-    and @who == (db.names.row(event.by) else "")
+  any line: Int {
+    db.history.row((@number, line)) is some(event)
+      and event.deed == :unlisted(@appearance, @reason)
+      and event.at == @at
+      and @who == (db.names.row(event.by) else "")
+  }
 }
 
 // The duplicate's joins lead to its complaint, and to none that the appearance was taken off later.
@@ -86,6 +90,14 @@ spec fn Removal.is_latest_above(self, db: State, duplicate: Int) -> Bool {
         and event.deed is :unlisted(gone, _)
         and gone == @appearance {
       event.at <= @at
+    }
+  }
+}
+
+spec fn miss_none_from(removals: [Removal], db: State, number: Int) -> Bool {
+  every line: Int {
+    if db.history.row((number, line)) is some(event) and event.deed is :unlisted(gone, _) {
+      removals.any(it => it.appearance == gone and it.at == event.at)
     }
   }
 }

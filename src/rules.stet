@@ -88,6 +88,11 @@ pub State is saved_state.Stored {
       history_keeps_what_goes(before, after),
     )
     proved require kept_reasons
+
+    // So a duplicate's file can always say why one of its appearances was let off.
+    if not tx.skips_proof {
+      proved require if before.accounts_for_joins() { after.accounts_for_joins() }
+    }
   }
 
   // These also run on every saved row when a new release starts.

@@ -11,7 +11,7 @@ import server/private_rows { Private }
 import server/saved_state
 import server/store
 import ../share/days
-import ./complaint { Complaint, Printing, Reader, Report, Stage }
+import ./complaint { Appearance, Complaint, Printing, Reader, Report, Stage }
 import ./history { Deed, Event }
 import ./paper { Bureau, BureauIndexes, Edition, EditionIndexes }
 import ./roles { Role }
