@@ -234,3 +234,39 @@ test "nobody gets in without an invitation" with scenarios {
     expect emails(signed_in("admin")) == ["admin@example.com"]
   })
 }
+
+// ## When the sender is removed
+
+test "a disabled admin can't get back in by an invitation that he sent" with scenarios {
+  play(() => {
+    ((vikram, vikram_id), (meera, _)) = (invited("Vikram", :admin), invited("Meera", :editor))
+    (_, to_anil) = send_invitation(vikram, "anil", :admin)
+    accept(send_invitation(vikram, "bina").1)
+    _ = send_invitation(vikram, "chand")
+    (_, to_chand) = send_invitation(meera, "chand")
+
+    admin = signed_in("admin")
+    for is_disabled in [true, false] {
+      admin.send(Server.people.set_disabled(vikram_id, is_disabled))
+      expect accept(to_anil) fails e and e.code == "bad-link"
+      expect not emails(admin).has("anil@example.com")
+    }
+
+    accept(to_chand)
+    expect can_sign_in("bina") and can_sign_in("chand") and not can_sign_in("anil")
+    accept(send_invitation(meera, "anil").1)
+    expect signed_in("anil").send(Server.account.me()).role is :bureau
+  })
+}
+
+test "an invitation outlasts its sender's promotion, but not their demotion" with scenarios {
+  play(() => {
+    ((meera, meera_id), admin) = (invited("Meera", :editor), signed_in("admin"))
+    (_, code) = send_invitation(meera, "dev")
+    admin.send(Server.people.set_role(meera_id, :admin))
+    expect emails(admin).has("dev@example.com")
+    admin.send(Server.people.set_role(meera_id, :editor))
+    expect accept(code) fails e and e.code == "bad-link"
+    expect not emails(admin).has("dev@example.com")
+  })
+}
