@@ -270,3 +270,92 @@ test "an invitation outlasts its sender's promotion, but not their demotion" wit
     expect not emails(admin).has("dev@example.com")
   })
 }
+
+type Who = ann | bo | cy | di
+
+type Step =
+  | invite(sender: Who, invitee: Who, role: Role)
+  | accept(Who)
+  | withdraw(Who)
+  | set_role(Who, Role)
+  | set_disabled(Who, Bool)
+
+type Steps = List<Step> where it.size <= 16
+
+// `sender` is none once they've accepted.
+data Account {
+  id: Text,
+  role: Role,
+  sender: Who? = none,
+  code: Text = "",
+  is_disabled: Bool = false,
+}
+
+fn may_invite(sender: Account?, invitee: Account?, role: Role) -> Bool {
+  some(Account { role: own_role, sender: none, is_disabled: false, .. }) = sender else return false
+  if invitee is some(it) and (it.sender is none or it.is_disabled) { return false }
+  is_for_bureau = role is :bureau and (invitee is none or invitee?.role == :bureau)
+  own_role is :admin or (own_role is :editor and is_for_bureau)
+}
+
+// Takes the step on the server and in the model, if it's one that can be taken.
+fn take_step(admin: TestClient, edit accounts: Map<Who, Account>, step: Step) {
+  match step {
+    :invite(sender, invitee, role) => if may_invite(
+      accounts.get(sender),
+      accounts.get(invitee),
+      role,
+    ) {
+      (id, code) = send_invitation(signed_in(sender.name), invitee.name, role)
+      accounts[invitee] = Account { id, role, sender, code }
+    }
+    :accept(who) => if edit accounts.get(who) is some(it)
+        and it.sender is not none
+        and not it.is_disabled {
+      accept(it.code)
+      it.sender = none
+    }
+    :withdraw(who) => if accounts.get(who) is some(it) and it.sender is not none {
+      admin.send(Server.people.withdraw(it.id))
+      accounts.swap_remove(who)
+    }
+    :set_role(who, role) => if edit accounts.get(who) is some(it) {
+      admin.send(Server.people.set_role(it.id, role))
+      is_lowered = role.rank() < replace(edit it.role, role).rank()
+      if is_lowered { expect_links_to_end(edit accounts, who) }
+    }
+    :set_disabled(who, is_disabled) => if edit accounts.get(who) is some(it) {
+      admin.send(Server.people.set_disabled(it.id, is_disabled))
+      it.is_disabled = is_disabled
+      if is_disabled { expect_links_to_end(edit accounts, who) }
+    }
+  }
+}
+
+fn expect_links_to_end(edit accounts: Map<Who, Account>, sender: Who) {
+  for _, it in accounts {
+    if it.sender == sender { expect accept(it.code) fails e and e.code == "bad-link" }
+  }
+
+  accounts.retain((_, it) => it.sender != sender)
+}
+
+test "whatever is done to people, only the invitations of a removed sender end" (steps: Steps)
+    with scenarios {
+  set_time_limit(2m)
+  play(() => {
+    var accounts = Map<Who, Account>()
+    for who in [Who.ann, :bo] {
+      accounts[who] = Account { id: invited(who.name, :admin).1, role: :admin }
+    }
+
+    admin = signed_in("admin")
+    opening: List<Step> = [:invite(:ann, :cy, :admin), :invite(:bo, :di, :bureau)]
+    for step in opening + steps {
+      take_step(admin, edit accounts, step)
+      listed = admin.send(Server.people.list()).filter(it => it.name != "Admin")
+      expect listed.map(it => (copy it.id, it.is_invited)).sorted()
+        == accounts.values().map(it => (copy it.id, it.sender is not none)).sorted()
+    }
+  })
+}
