@@ -3,7 +3,6 @@
 ## Open questions
 Each has what the app does today, and what it could do instead.
 
-4. **Should someone's invitations end when they're disabled or demoted?** Today they last their week, so an admin who is removed can come back by one that they sent to another address. It shows as Invited under People, where it can be withdrawn. Instead, the app could record who invited whom, and end those.
 5. **Should one account be limited in how much it adds?** Today it isn't. Someone at a bureau could fill the editor's desk with complaints, or the server's memory with notes, until they're disabled, and none of it can be deleted. Thousands of printings on one complaint also slow each save of it. A daily limit would stop that, and would need a number.
 6. **May other bureaus see that a complaint was amended when only its reader's details changed?** Today they do, as a line of history that quotes the unchanged text. They never see the details. Instead, that line could be shown only to those who may see the reader.
 
@@ -11,6 +10,7 @@ Each has what the app does today, and what it could do instead.
 
 ### Who may see and do what
 - Nobody gets in without an invitation.
+- Disabling someone, or lowering their role, withdraws every invitation that they sent and that hasn't been accepted. An invitation belongs to whoever sent it last. Enabling or promoting them brings none back.
 - **Bureau staff** work at one bureau. They see every complaint, pass on new ones, and record printings. Until they're posted to a bureau, they see none.
 - **A standards editor** sees every complaint, and can enter one that came straight to the desk. Only an editor lists where a story ran (beyond where the reader saw it), joins duplicates, approves wording, turns a complaint down, sets up bureaus and editions, and posts people to bureaus.
 - **An admin** can do all that an editor can, and gives out roles.

@@ -16,6 +16,8 @@ Every search box treats a letter such as ड़ alike, whether it was typed as o
 
 Open http://127.0.0.1:8081 and sign in. Add bureaus and their editions under Bureaus, and invite people under People. Nobody can join uninvited, and with no mail settings each invitation's link is printed in the terminal. To try it alone, post yourself to a bureau, and complain about a paper from before today. Admins give roles, and any admin can demote or disable another.
 
+Disabling someone, or lowering their role, withdraws the invitations that they sent and that haven't been accepted. Invitations from before the app recorded their senders aren't withdrawn that way, and last their week. They show as Invited under People, where they can be withdrawn by hand.
+
 `stet prove` and `stet test` check it. The tests and `--watch` need Node 22.15 or later.
 
 ## What's proved
@@ -45,6 +47,7 @@ The proofs trust Stet's store, and that its sign-in says who is asking. They're 
 - A printing is recorded only by someone posted to its edition's bureau, and struck out only by that bureau or an editor.
 - A new printing is dated after the day of its wording's approval, and not after today. It's saved with the corrections page that the set-up then gives its edition for that day.
 - Once a day has begun, no edition's corrections page for that day changes.
+- Only an editor or an admin records who sent an invitation, and only in their own name.
 - Only an editor or an admin sets up bureaus, editions and postings, sets someone else's name, approves wording, joins or turns down a complaint, or changes its appearances after the first. A bureau writes only the complaints and readers that it took, and a complaint never passes to another bureau.
 - When a duplicate is joined, all its appearances are on the complaint that it joins.
 - A join never names the complaint itself or forms a circle, and every chain of joins ends (src/joins.stet). That the loops over joins then end, and list no complaint twice, is only tested, on every way of joining five.
@@ -71,6 +74,7 @@ The proofs trust Stet's store, and that its sign-in says who is asking. They're 
 
 - That amendments, the rest of the paper's set-up and changes to people are accepted when they should be, and the words of refusals and of the history.
 - Invitations, withdrawing them, roles and signing in. Of withdrawing, it's only proved that the person's name and posting go.
+- That disabling or demoting someone withdraws exactly their open invitations. The compiler checks that no other code disables anyone, or sets a role except in an invitation.
 - That an export for editors is refused to everyone else, and that a colleague's email address reaches no bureau.
 - Everything on the screens, with their order, page strips, days overdue and other counts. So are which complaints the register and the search find, and the suggested duplicates.
 - That a long search doesn't tie the server up.

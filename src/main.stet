@@ -10,6 +10,7 @@ import server/compression
 import server/config
 import server/earlier_pages
 import server/http
+import server/members
 import server/private_rows
 import server/saved_state
 import ./access
@@ -29,6 +30,10 @@ claim never uses private_rows.Private.read_for_index
 
 // Only these two call it, and privacy.stet proves that neither tells another bureau.
 claim never uses access.reader except [files.open, intake.amend]
+
+// Whatever disables or demotes someone has to end the invitations that they sent, as these do.
+claim never uses members.disable except [people.set_disabled]
+claim never uses members.set_role except [people.set_role, people.Invitation.save]
 
 fn main() {
   system.private_file_modes()  // so that this machine's other users can't read what it saves

@@ -81,6 +81,7 @@ Invitation is backend.Change {
     member = password_reset.invite(edit tx, @email, members.as_staff(staff), database)
     members.set_role(edit tx, member.id, @role.rank(), members.as_staff(staff), database)
     db.names.put(member.id, @name)
+    db.inviters.put(member.id, tx.user_id)
     save_posting(edit db, member.id, @bureau_id)
   }
 }
@@ -110,26 +111,41 @@ export mutation withdraw(staff: Staff, edit db: State, edit tx: Tx, id: Text) {
   claim if succeeds { db.names.row(id) is none and db.postings.row(id) is none }
   claim db.postings.differs_only_at((old db).postings, id)
 
+  end_invitation(staff, edit db, edit tx, id)
+}
+
+fn end_invitation(staff: Staff, edit db: State, edit tx: Tx, id: Str) {
   members.withdraw_invitation(edit tx, id, members.as_staff(staff), database)
   db.names.remove(id)
   db.postings.remove(id)
+  db.inviters.remove(id)
 }
 
-export mutation set_role(staff: Staff, edit _db: State, edit tx: Tx, id: Text, role: Role) {
+// Otherwise someone who is removed could come back, by a link that they sent to another address.
+fn end_invitations_from(staff: Staff, edit db: State, edit tx: Tx, sender_id: Str) {
+  for id in db.inviters.all_with_key(it => it.sender, sender_id).keys() {
+    if tx.members.get(id)?.invited == true { end_invitation(staff, edit db, edit tx, id) }
+  }
+}
+
+export mutation set_role(staff: Staff, edit db: State, edit tx: Tx, id: Text, role: Role) {
   roles.check_at_least(staff.role, :admin)
+  is_lowered = tx.members.get(id) is some(member) and role.rank() < member.role
   members.set_role(edit tx, id, role.rank(), members.as_staff(staff), database)
+  if is_lowered { end_invitations_from(staff, edit db, edit tx, id) }
 }
 
 // For someone who has left. They're signed out and can't sign in, and their rows stay.
 export mutation set_disabled(
   staff: Staff,
-  edit _db: State,
+  edit db: State,
   edit tx: Tx,
   id: Text,
   is_disabled: Bool,
 ) {
   if is_disabled {
     members.disable(edit tx, id, members.as_staff(staff), database)
+    end_invitations_from(staff, edit db, edit tx, id)
   } else {
     members.enable(edit tx, id, members.as_staff(staff), database)
   }

@@ -282,12 +282,12 @@ type Step =
 
 type Steps = List<Step> where it.size <= 16
 
-// `sender` is none once they've accepted.
+// `sender` is none once they've accepted. `code` is none once they've been disabled, which ends it.
 data Account {
   id: Text,
   role: Role,
   sender: Who? = none,
-  code: Text = "",
+  code: Text? = none,
   is_disabled: Bool = false,
 }
 
@@ -311,8 +311,8 @@ fn take_step(admin: TestClient, edit accounts: Map<Who, Account>, step: Step) {
     }
     :accept(who) => if edit accounts.get(who) is some(it)
         and it.sender is not none
-        and not it.is_disabled {
-      accept(it.code)
+        and it.code is some(code) {
+      accept(code)
       it.sender = none
     }
     :withdraw(who) => if accounts.get(who) is some(it) and it.sender is not none {
@@ -327,14 +327,19 @@ fn take_step(admin: TestClient, edit accounts: Map<Who, Account>, step: Step) {
     :set_disabled(who, is_disabled) => if edit accounts.get(who) is some(it) {
       admin.send(Server.people.set_disabled(it.id, is_disabled))
       it.is_disabled = is_disabled
-      if is_disabled { expect_links_to_end(edit accounts, who) }
+      if is_disabled {
+        it.code = none
+        expect_links_to_end(edit accounts, who)
+      }
     }
   }
 }
 
 fn expect_links_to_end(edit accounts: Map<Who, Account>, sender: Who) {
   for _, it in accounts {
-    if it.sender == sender { expect accept(it.code) fails e and e.code == "bad-link" }
+    if it.sender == sender and it.code is some(code) {
+      expect accept(code) fails e and e.code == "bad-link"
+    }
   }
 
   accounts.retain((_, it) => it.sender != sender)
@@ -357,5 +362,31 @@ test "whatever is done to people, only the invitations of a removed sender end" 
       expect listed.map(it => (copy it.id, it.is_invited)).sorted()
         == accounts.values().map(it => (copy it.id, it.sender is not none)).sorted()
     }
+  })
+}
+
+test "an invitation that's sent just as its sender is removed doesn't outlast them" with scenarios {
+  (head_start, is_demoted) = (each(0ms, 100ms), each(false, true))
+  play(() => {
+    simulate(only: [], () => {
+      ((vikram, id), admin) = (invited("Vikram", :admin), signed_in("admin"))
+      removing = if is_demoted {
+        Server.people.set_role(id, :editor)
+      } else {
+        Server.people.set_disabled(id, true)
+      }
+
+      sends = [
+        (copy admin, removing),
+        (vikram, Server.people.invite("Anil", "anil@example.com", :admin)),
+      ]
+      replies = tasks.map_index(2, i => {
+        if i == 0 { wait(head_start) }
+        sends[i].0.post_call(sends[i].1)
+      })
+
+      expect replies[0].status() == 200
+      expect emails(admin) == ["admin@example.com", "vikram@example.com"]
+    })
   })
 }

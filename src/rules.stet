@@ -9,8 +9,17 @@ pub State is saved_state.Stored {
 
   fn rules(before: State, after: State, edit tx: saved_state.Tx) {
     // A new table won't compile until it's listed here, so that it isn't left without a rule.
-    State { names, bureaus: _, editions: _, postings: _, complaints: _, readers: _, history: _ } =
-      after
+    State {
+      names,
+      bureaus: _,
+      editions: _,
+      postings: _,
+      inviters,
+      complaints: _,
+      readers: _,
+      history: _,
+    } = after
+
     is_editor = tx.role >= Role.editor.rank()
     own_bureau = before.postings.get(tx.user_id)
 
@@ -18,6 +27,14 @@ pub State is saved_state.Stored {
     kept_names =
       tx.keeps_rule("only an editor can set someone else's name", only_own_name or is_editor)
     proved require kept_names
+
+    kept_inviters = tx.keeps_rule(
+      "only an editor sends or withdraws an invitation, and sends it in their own name",
+      inviters.all_changes(before.inviters, (_, _, sender_id) => {
+        is_editor and (sender_id is none or sender_id == tx.user_id)
+      }),
+    )
+    proved require kept_inviters
 
     kept_setup = tx.keeps_rule(
       "only an editor sets up the paper",

@@ -29,6 +29,10 @@ pub type State {
   // The id of the bureau that each person works at, by user id.
   pub postings: store.Table<Text, Text> = store.Table(),
 
+  // The user id of whoever last sent each invitation, by the id of the person invited. A row may
+  // outlast its acceptance, and the earliest invitations have none.
+  pub inviters: store.Table<Text, Text, store.InMemory, InviterIndexes> = store.Table(),
+
   // By number, from 1.
   pub complaints: store.Table<Int, Complaint, store.InMemory, ComplaintIndexes> = store.Table(),
 
@@ -40,6 +44,12 @@ pub type State {
 }
 
 pub State is store.Tables
+
+pub data InviterIndexes { sender: store.Index<Text> }
+
+pub InviterIndexes is store.Indexes<Text, Text> {
+  fn add_keys(edit self, _invitee_id: Text, sender_id: Text) { @sender.add(sender_id) }
+}
 
 pub data ComplaintIndexes {
   stage: store.Index<Int>,

@@ -20,6 +20,7 @@ fn sample_state() -> State {
     page: 2,
   }))
 
+  sample.inviters.insert("anil", "vikram")
   sample.postings.insert("ravi", "gaya")
   sample.postings.insert("sunita", "patna")
   sample.complaints.insert(1, complaint_with([ran("gaya", 3), ran("patna", 1)], printings: [
@@ -95,6 +96,12 @@ fn is_only_for_editors(make_edit: fn(edit State)) -> Bool {
 test "only an editor can set someone else's name" {
   expect is_allowed("ravi", db => db.names.put("ravi", "Ravi"))
   expect is_only_for_editors(db => db.names.put("sunita", "Sunita"))
+}
+
+test "only an editor sends or withdraws an invitation, and sends it in their own name" {
+  expect is_allowed("meera", db => db.inviters.put(each("anil", "bina"), "meera"))
+  expect not is_allowed(each("meera", "ravi"), db => db.inviters.put("bina", "ravi"))
+  expect is_only_for_editors(db => db.inviters.remove("anil"))
 }
 
 test "only an editor sets up the paper" {
