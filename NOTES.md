@@ -1,10 +1,7 @@
 # Notes
 
 ## Open questions
-Each has what the app does today, and what it could do instead.
-
-5. **Should one account be limited in how much it adds?** Today it isn't. Someone at a bureau could fill the editor's desk with complaints, or the server's memory with notes, until they're disabled, and none of it can be deleted. Thousands of printings on one complaint also slow each save of it. A daily limit would stop that, and would need a number.
-6. **May other bureaus see that a complaint was amended when only its reader's details changed?** Today they do, as a line of history that quotes the unchanged text. They never see the details. Instead, that line could be shown only to those who may see the reader.
+There are none.
 
 ## Rules that always hold
 
@@ -19,6 +16,8 @@ Each has what the app does today, and what it could do instead.
 - A complaint's headline, text and reader are amended only by the bureau that took it or by an editor, and the history keeps the earlier headline and text. Any bureau can add a note.
 - A printing is struck out only by the edition's own bureau or by an editor.
 - A reader's name and contact details are seen only by the bureau that took the complaint, and by editors. A complaint never passes to another bureau.
+- Other bureaus may see that a complaint was amended, even if only its reader's details changed. They never see those details.
+- There's no limit on what an account adds, since staff can be disabled.
 - A complaint that an editor enters is the standards desk's, even if they're posted to a bureau, unless they say that the reader went to that bureau.
 
 ### Complaints

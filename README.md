@@ -2,7 +2,7 @@
 
 A complaints desk for a Hindi daily. It follows an error into every district edition that printed it, and stays open until each has carried the correction.
 
-A bureau passes on a reader's complaint. The standards editor lists where the story ran, joins duplicates and approves a wording. Each bureau then sees what its editions owe and which pages would count, and records the date and page where it printed the correction. The Editions screen shows who still owes one, and who buried it. NOTES.md has the rules, and the questions that are open.
+A bureau passes on a reader's complaint. The standards editor lists where the story ran, joins duplicates and approves a wording. Each bureau then sees what its editions owe and which pages would count, and records the date and page where it printed the correction. The Editions screen shows who still owes one, and who buried it. NOTES.md has the rules.
 
 A printing has to be dated after the day on which its wording was approved. So a wording that's approved after midnight can't be recorded in that same morning's paper, even if it did make the press. The edition has to print it again.
 
@@ -74,9 +74,10 @@ The proofs trust Stet's store, and that its sign-in says who is asking. They're 
 
 - That amendments, the rest of the paper's set-up and changes to people are accepted when they should be, and the words of refusals and of the history.
 - Invitations, withdrawing them, roles and signing in. Of withdrawing, it's only proved that the person's name and posting go.
-- That disabling or demoting someone withdraws exactly their open invitations. The compiler checks that no other code disables anyone, or sets a role except in an invitation.
+- That disabling or demoting someone withdraws exactly their open invitations. The compiler checks that no other export disables anyone or gives them a role, apart from inviting them.
 - That an export for editors is refused to everyone else, and that a colleague's email address reaches no bureau.
 - Everything on the screens, with their order, page strips, days overdue and other counts. So are which complaints the register and the search find, and the suggested duplicates.
+- That a printing which an earlier release saved on its wording's own day still counts.
 - That a long search doesn't tie the server up.
 - That no search depends on which way a letter was typed, and that Hindi digits work as 0 to 9 do.
 - Screens that are out of date, people acting at once, lost replies, crashes and restarts.
