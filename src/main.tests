@@ -2,9 +2,9 @@
 import calls { Seen }
 import tasks
 import test_tabs { css }
-import server/scenarios { kill, start, wait }
+import server/scenarios { kill, move_clock, start, wait }
 import ./account { joined }  // so that stet eval has it
-import ./helpers { bridge_story, file, march, ran_in, record, small_paper, standings }
+import ./helpers { Paper, bridge_story, file, march, ran_in, record, small_paper, standings }
 import ./people { invited }
 import ./printings { Run }
 import ./rulings
@@ -33,11 +33,18 @@ fn recording(number: Int, edition_id: Str) -> calls.ExportCall<()> {
   })
 }
 
+// Moving the clock is quicker than waiting a day, so a simulation has time for more orders.
+fn story_to_race(paper: Paper) -> Int {
+  number = helpers.worded_bridge_story(paper)
+  move_clock(24h)
+  number
+}
+
 test "three editions' printings at once all count, and two colleagues' count once" with scenarios {
   play(() => {
     simulate(only: [], () => {
       paper = small_paper()
-      (number, (colleague, _)) = (bridge_story(paper), invited("Kiran", bureau_id: paper.magadh))
+      (number, (colleague, _)) = (story_to_race(paper), invited("Kiran", bureau_id: paper.magadh))
       senders = [
         (paper.ravi, paper.gaya),
         (colleague, paper.gaya),
@@ -57,7 +64,7 @@ test "a revision that races the last printing never leaves it resolved" with sce
   play(() => {
     simulate(only: [], () => {
       paper = small_paper()
-      number = bridge_story(paper)
+      number = story_to_race(paper)
       for id in [paper.gaya, paper.nawada] { record(paper.ravi, number, id, 1) }
       revising = Server.rulings.approve(Seen.of(file(paper.meera, number).basis), "New words")
       sends = [(paper.meera, revising), (paper.sunita, recording(number, paper.patna))]
