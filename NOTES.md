@@ -1,7 +1,7 @@
 # Notes
 
 ## Open questions
-There are none.
+1. **Should a paper that ran in time still be recordable once its complaint is joined, or its appearance is off the list?** Recording one turns missed into met "however late it's recorded", but a joined complaint takes no printings or strikings out, and nor does an edition that's no longer listed take printings. Those refusals stand for now. So such an entry stays as it is until the editor separates the complaint or lists the appearance again, and a printing on the main complaint doesn't meet a duplicate's entry.
 
 ## Rules that always hold
 
@@ -9,7 +9,7 @@ There are none.
 - Nobody gets in without an invitation.
 - Disabling someone, or lowering their role, withdraws every invitation that they sent and that hasn't been accepted. An invitation belongs to whoever sent it last. Enabling or promoting them brings none back.
 - **Bureau staff** work at one bureau. They see every complaint, pass on new ones, and record printings. Until they're posted to a bureau, they see none.
-- **A standards editor** sees every complaint, and can enter one that came straight to the desk. Only an editor lists where a story ran (beyond where the reader saw it), joins duplicates, approves wording, turns a complaint down, sets up bureaus and editions, and posts people to bureaus.
+- **A standards editor** sees every complaint, and can enter one that came straight to the desk. Only an editor lists where a story ran (beyond where the reader saw it), joins duplicates, approves wording, extends deadlines, turns a complaint down, sets up bureaus and editions, and posts people to bureaus.
 - **An admin** can do all that an editor can, and gives out roles.
 - A bureau records printings only for its own editions. An editor who isn't posted to that bureau can't do it for them.
 - An editor can post anyone to a bureau, including themselves, and can then record its printings under their own name.
@@ -35,6 +35,20 @@ There are none.
 - No printing is accepted for a paper that's dated in the future, or on or before the day its wording was approved. A correction that ran by then can't be recorded, so the edition still owes one. A printing that's already saved with the day of approval keeps its verdict.
 - What a bureau is told before it saves a printing is the verdict that the printing then gets. So that advice goes by the date, page and wording that are entered, and names no pages for a date that saving would refuse.
 - No complaint is ever deleted. Every change to one is in its history, with who made it, and nobody can alter that.
+
+### Deadlines
+- A wording allows 1 to 14 days. Each appearance is due in the paper that many days after the approval, or after its listing if that's later, whether by hand or by a join. A deadline ends when its day does.
+- A new wording, even of earlier words, starts every deadline afresh, and separating a duplicate does the same for its own. A burial, a striking out or a change of bureau moves none.
+- No deadline is earlier than the first paper that could meet it.
+- An extension is for one edition on one complaint, to a day at most 30 days from today, with a reason that goes in the history. It moves the deadlines that are earlier than that day and haven't ended. It's refused if none would move, or if the complaint is joined.
+- An edition's deadline is the earliest among the appearances that it hasn't put right. It's shown as overdue exactly when it owes a correction for an appearance whose deadline has ended. A late printing still resolves a complaint.
+
+### Each bureau's record
+- Whoever can see Editions can see every bureau's record.
+- When a deadline ends, it's entered under its day, against the bureau that then has the edition, even if the server is stopped. One complaint's appearances in one edition make a single entry if they end together. There's none for a deadline that was replaced or moved before it ended, or whose appearance was then off the list, or whose complaint was then joined.
+- An entry is met if printings dated that day or earlier put all its appearances right, in the words that were current when it ended. Otherwise it's missed.
+- Once a deadline has ended, its entry never goes, and keeps its day and bureau. Only recording or striking out a printing changes whether it was met.
+- A burial is a printing whose verdict was buried when it was recorded. It's entered under its paper's date, against the bureau that recorded it, and stays whatever follows. If it's struck out, it's still listed, with who did that and why, but isn't counted.
 
 ### Keyboards
 - What a search finds never depends on how a keyboard encoded a letter, in the search or in the saved text.
@@ -62,6 +76,13 @@ There are none.
 - If a duplicate's appearance was taken off more than once, its mark gives the latest time, from any of the complaints that its joins now lead through.
 - Separating a duplicate leaves its appearances listed on both complaints, and takes its own duplicates with it.
 - Taking an appearance off the list, or striking out a printing, needs a reason, which stays in the history.
+- The form for a wording suggests 3 days, even if the last wording allowed another number.
+- An appearance that's on the main complaint already keeps its deadline when a duplicate joins. One that's taken off and listed again gets a new deadline.
+- An extension also moves the deadlines of that edition's appearances that are already put right. The file offers one only while the edition owes.
+- A bureau's desk is ordered by its own editions' earliest deadline, and then by number.
+- The editor's desk and Editions count an edition's overdue correction once for each complaint, however many appearances it has.
+- A bureau's entries are ordered by date, complaint number and edition name. Where those tie, burials come first, in the order that they were recorded.
+- A burial that's struck out and then recorded again is a second entry.
 - A file shows the latest 100 lines of its history, and earlier ones on request.
 - Once an edition's last appearance is taken off the list, its printings show only in the history. They count again if it's listed again.
 - An edition can't have two printings of one correction on the same date and page.
