@@ -71,6 +71,8 @@ h1, h2, h3 { line-height: 1.35; letter-spacing: normal; overflow-wrap: anywhere 
 .fact > .link { flex: none; color: var(--muted-foreground); font-size: .85em; font-weight: normal }
 .taken-off { display: grid; gap: .25rem; overflow-wrap: anywhere }
 .taken-off blockquote { margin: 0; color: inherit }
+.due { white-space: nowrap }
+.due.danger { font-weight: 600 }
 .requirement { font-weight: 600 }
 .outcome { display: flex; flex-direction: column; gap: .5rem; align-items: end; min-width: 7.5rem; margin-inline-start: auto }
 @media (max-width: 40rem) {

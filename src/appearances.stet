@@ -33,10 +33,14 @@ export mutation list(
   }
 
   claim if succeeds and saved is some(was) {
-    db.complaints.row(number)?.appearances is some(appearances)
-      and db.has_saved(old db, number, Complaint { ..was, appearances })
+    db.complaints.row(number) is some(now)
+      and db.has_saved(old db, number, Complaint {
+        ..was,
+        appearances: now.appearances,
+        deadlines: now.deadlines,
+      })
       and every it: Appearance {
-        appearances.has(it) == (was.appearances.has(it) or entered.has(it))
+        now.appearances.has(it) == (was.appearances.has(it) or entered.has(it))
       }
   }
 
@@ -49,12 +53,11 @@ export mutation list(
     fail calls.invalid("Enter the page for at least one edition.")
   }
 
-  for appearance in given {
-    intake.check_appearance(db, appearance, days.date_at(tx.now))
-  }
+  today = days.date_at(tx.now)
+  for appearance in given { intake.check_appearance(db, appearance, today) }
 
   listed_before = complaint.appearances.size
-  complaint.add_appearances(given)
+  complaint.add_appearances(given, today)
   added = copy complaint.appearances[listed_before..]
   if added.is_empty() { fail calls.invalid("Those are on the list already.") }
   db.save(tx, number, complaint, :listed(added))
@@ -78,9 +81,13 @@ export mutation unlist(
   }
 
   claim if succeeds and saved is some(was) {
-    db.complaints.row(number)?.appearances is some(appearances)
-      and appearances == was.appearances.filter(it => it != appearance)
-      and db.has_saved(old db, number, Complaint { ..was, appearances })
+    db.complaints.row(number) is some(now)
+      and now.appearances == was.appearances.filter(it => it != appearance)
+      and db.has_saved(old db, number, Complaint {
+        ..was,
+        appearances: now.appearances,
+        deadlines: now.deadlines,
+      })
   }
 
   var complaint = access.active_complaint(db, access.actor(db, tx), number)
@@ -94,5 +101,6 @@ export mutation unlist(
   }
 
   complaint.appearances = others
+  complaint.stop_deadline_of(appearance, days.date_at(tx.now))
   db.save(tx, number, complaint, :unlisted(appearance, reason))
 }

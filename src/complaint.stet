@@ -1,9 +1,11 @@
 // A complaint as it's saved: the error, where it ran, and what has been done about it. Whether it's
 // resolved isn't saved, but is worked out from these facts in progress.stet, so it's never stale.
+part deadlines
 part progress
 
 import time { Date }
 import ../share/advice { ErrorPage, Yardstick }
+import ../share/due { DaysAllowed, Due }
 import ../share/pages { CorrectionsPage, Page }
 
 pub type Headline = Text
@@ -20,7 +22,13 @@ pub data Reader { name: ReaderDetail, contact: ReaderDetail }
 // One place where the story ran.
 pub data Appearance { edition_id: Text, date: Date, page: Page }
 
-pub data Wording { text: Passage, approved_by: Text, approved_on: Date }
+// `days_allowed` is none if it was approved before there were deadlines.
+pub data Wording {
+  text: Passage,
+  approved_by: Text,
+  approved_on: Date,
+  days_allowed: DaysAllowed? = none,
+}
 
 // `version` counts the complaint's wordings from 1. `corrections_page` is the one that the edition
 // had on `date`.
@@ -49,6 +57,7 @@ pub data Complaint {
   wordings: List<Wording> = [],
   printings: List<Printing> = [],
   handling: Handling = :active,
+  deadlines: List<Deadline> = [],
 } where not appearances.is_empty()
 
 pub fn Complaint.wording(self, version: Int) -> Wording? {
@@ -76,16 +85,19 @@ pub fn Complaint.editions(self) -> List<Text> {
   ids
 }
 
-// Adds, at the end, those that aren't listed yet.
-pub fn Complaint.add_appearances(edit self, more: [Appearance]) {
+// Adds, at the end, those that aren't listed yet, and starts their deadlines.
+pub fn Complaint.add_appearances(edit self, more: [Appearance], today: Date) {
   claim every listed in old @appearances { @appearances.has(listed) }
   claim every given in more { @appearances.has(given) }
   claim every listed in @appearances { (old @appearances).has(listed) or more.has(listed) }
   claim (@appearances.size > old @appearances.size)
     == any given in more { not (old @appearances).has(given) }
-  claim identical(self, Complaint { ..old self, appearances: @appearances })
+  claim identical(self, Complaint { ..old self, appearances: @appearances, deadlines: @deadlines })
 
+  listed_before = @appearances.size
   for appearance in more {
     if not @appearances.has(appearance) { @appearances.push(appearance) }
   }
+
+  @start_deadlines(copy @appearances[listed_before..], today)
 }

@@ -1,6 +1,7 @@
 // An editor joins complaints that are about the same error, and separates them again.
 import calls { Seen }
 import server/backend { Staff, Tx }
+import ../share/days
 import ./access
 import ./complaint { Appearance, Complaint }
 import ./rulings { Basis }
@@ -23,16 +24,17 @@ export mutation join(
   }
 
   claim if succeeds and (old db).complaints.row(seen_duplicate.value.number) is some(was) {
-    db.complaints.row(seen_duplicate.value.number)
-      == Complaint { ..was, handling: :joined(seen_main.value.number) }
+    db.complaints.row(seen_duplicate.value.number) is some(now)
+      and now
+        == Complaint { ..was, handling: :joined(seen_main.value.number), deadlines: now.deadlines }
   }
 
-  // The main complaint gains the duplicate's appearances, and nothing else.
+  // The main complaint gains the duplicate's appearances, with deadlines, and nothing else.
   claim if succeeds
       and (old db).complaints.row(seen_duplicate.value.number) is some(joining)
       and (old db).complaints.row(seen_main.value.number) is some(was) {
     db.complaints.row(seen_main.value.number) is some(now)
-      and now == Complaint { ..was, appearances: now.appearances }
+      and now == Complaint { ..was, appearances: now.appearances, deadlines: now.deadlines }
       and every it: Appearance {
         now.appearances.has(it) == (was.appearances.has(it) or joining.appearances.has(it))
       }
@@ -53,7 +55,9 @@ export mutation join(
     )
   }
 
-  main.add_appearances(duplicate.appearances)
+  today = days.date_at(tx.now)
+  main.add_appearances(duplicate.appearances, today)
+  duplicate.stop_deadlines(today)
   duplicate.handling = :joined(main_number)
   db.save(tx, main_number, main, :took_in(duplicate_number))
   db.save(tx, duplicate_number, duplicate, :joined_to(main_number))
@@ -64,7 +68,11 @@ export mutation separate(_: Staff, edit db: State, edit tx: Tx, number: Int, mai
   spec saved = (old db).complaints.row(number)
   claim if access.by_editor(tx) { succeeds == (saved?.handling == :joined(main_number)) }
   claim if succeeds and saved is some(was) {
-    db.has_saved(old db, number, Complaint { ..was, handling: :active })
+    db.complaints.row(number) is some(now) and db.has_saved(old db, number, Complaint {
+      ..was,
+      handling: :active,
+      deadlines: now.deadlines,
+    })
   }
 
   var duplicate = access.complaint(db, access.actor(db, tx), number)
@@ -73,6 +81,7 @@ export mutation separate(_: Staff, edit db: State, edit tx: Tx, number: Int, mai
   }
 
   duplicate.handling = :active
+  duplicate.restart_deadlines(days.date_at(tx.now))
   db.save(tx, number, duplicate, :separated(number, main_number))
   db.log(tx, main_number, :separated(number, main_number))
 }

@@ -2,6 +2,7 @@
 import calls { ExportCall, Seen }
 import time { Date }
 import server/scenarios { TestClient, wait }
+import ../share/due { DaysAllowed }
 import ../share/pages { Page }
 import ./appearances { EditionPage }
 import ./complaint { Appearance, Headline, Passage }
@@ -72,8 +73,13 @@ pub fn unlist(client: TestClient, number: Int, appearance: Appearance, reason: P
   client.send(Server.appearances.unlist(number, appearance, reason))
 }
 
-pub fn approve(client: TestClient, number: Int, words: Passage = "The cost is ₹12 crore.") {
-  client.send(Server.rulings.approve(Seen.of(file(client, number).basis), words))
+pub fn approve(
+  client: TestClient,
+  number: Int,
+  words: Passage = "The cost is ₹12 crore.",
+  days: DaysAllowed = 3,
+) {
+  client.send(Server.rulings.approve(Seen.of(file(client, number).basis), words, days))
 }
 
 // A story that ran in Gaya on page 3, Nawada on 5 and Patna on 1, and has an approved wording.
@@ -109,6 +115,15 @@ pub fn join(client: TestClient, duplicate: Int, main: Int) {
 
 pub fn standings(paper: Paper, number: Int) -> List<Text> {
   file(paper.meera, number).editions.map(line => "{line.name} {line.standing.name}")
+}
+
+// Each edition that has a deadline, with its day, and how many days overdue it is.
+pub fn deadlines(paper: Paper, number: Int) -> List<Text> {
+  file(paper.meera, number).editions.filter_map(line => {
+    due = try line.due
+    late: Text = if due.days_overdue == 0 { "" } else { " +{due.days_overdue}" }
+    some("{line.name} {due.day.day}/{due.day.month}{late}")
+  })
 }
 
 pub fn file(client: TestClient, number: Int) -> ComplaintFile {

@@ -1,6 +1,7 @@
 // Where each affected edition stands on a complaint, as it's shown.
 import ../share/advice { Yardstick }
 import ../share/days
+import ../share/due { Due }
 import ../share/pages { Page }
 import ./access { Viewer }
 import ./complaint { Appearance, Complaint, Printing, Standing, Verdict }
@@ -13,6 +14,7 @@ pub data EditionLine {
   name: Text,
   bureau: Text,
   standing: Standing,
+  due: Due?,
   errors: List<Appearance>,
   printings: List<JudgedPrinting>,
 
@@ -72,6 +74,7 @@ pub fn line(db: State, viewer: Viewer, complaint: Complaint, id: Str, now: Momen
     name: edition.name,
     bureau: db.bureau_name(edition.bureau_id),
     standing: complaint.standing(id),
+    due: complaint.due(id, days.date_at(now)),
     errors: complaint.appearances.filter(it => it.edition_id == id).sorted_by(it => it.date),
     printings: if is_due { judged_printings(complaint, id) } else { [] },
     last_page: if is_due { complaint.unanswered_in(id).map(it => it.page).min() } else { none },

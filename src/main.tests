@@ -66,7 +66,7 @@ test "a revision that races the last printing never leaves it resolved" with sce
       paper = small_paper()
       number = story_to_race(paper)
       for id in [paper.gaya, paper.nawada] { record(paper.ravi, number, id, 1) }
-      revising = Server.rulings.approve(Seen.of(file(paper.meera, number).basis), "New words")
+      revising = Server.rulings.approve(Seen.of(file(paper.meera, number).basis), "New words", 3)
       sends = [(paper.meera, revising), (paper.sunita, recording(number, paper.patna))]
       replies = tasks.map_index(2, i => sends[i].0.post_call(sends[i].1))
       patna = if replies[1].status() == 200 { "Patna old_wording" } else { "Patna owed" }

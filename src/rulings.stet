@@ -5,6 +5,7 @@ import sha256
 import unicode
 import server/backend { Staff, Tx }
 import ../share/days
+import ../share/due { DaysAllowed }
 import ./access
 import ./complaint { Complaint, Passage, Report, Wording }
 import ./state { State }
@@ -54,7 +55,14 @@ pub fn complaint_as_seen(db: State, tx: Tx, seen: Seen<Basis>) -> Complaint {
   complaint
 }
 
-export mutation approve(_: Staff, edit db: State, edit tx: Tx, seen: Seen<Basis>, words: Passage) {
+export mutation approve(
+  _: Staff,
+  edit db: State,
+  edit tx: Tx,
+  seen: Seen<Basis>,
+  words: Passage,
+  days_allowed: DaysAllowed,
+) {
   spec saved = as_seen(old db, seen)
   spec tidied = unicode.nfc(unicode.trim(words))
   claim if access.by_editor(tx) {
@@ -65,10 +73,15 @@ export mutation approve(_: Staff, edit db: State, edit tx: Tx, seen: Seen<Basis>
   }
 
   claim if succeeds and saved is some(was) {
-    db.complaints.row(seen.value.number)?.wordings is some(wordings)
-      and wordings.size == was.wordings.size + 1
-      and wordings.last()?.text == tidied
-      and db.has_saved(old db, seen.value.number, Complaint { ..was, wordings })
+    db.complaints.row(seen.value.number) is some(now)
+      and now.wordings.size == was.wordings.size + 1
+      and now.wordings.last()?.text == tidied
+      and now.wordings.last()?.days_allowed == days_allowed
+      and db.has_saved(old db, seen.value.number, Complaint {
+        ..was,
+        wordings: now.wordings,
+        deadlines: now.deadlines,
+      })
   }
 
   var complaint = complaint_as_seen(db, tx, seen)
@@ -77,12 +90,15 @@ export mutation approve(_: Staff, edit db: State, edit tx: Tx, seen: Seen<Basis>
     fail calls.invalid("That's the approved wording already.", field: "words")
   }
 
+  today = days.date_at(tx.now)
   complaint.wordings.push(Wording {
     text,
     approved_by: tx.user_id,
-    approved_on: days.date_at(tx.now),
+    approved_on: today,
+    days_allowed,
   })
 
+  complaint.restart_deadlines(today)
   db.save(tx, seen.value.number, complaint, :approved(complaint.wordings.size))
 }
 

@@ -54,7 +54,7 @@ test "an editor who is still typing is told that another has approved a wording"
     tab = paper.meera.open_tab("/complaints/1")
     tab.type(wording_field, "Meera's words")
     approve(signed_in("admin"), number, "The admin's words")
-    expect paper.meera.send(Server.rulings.approve(stale, "Late words")) fails e
+    expect paper.meera.send(Server.rulings.approve(stale, "Late words", 3)) fails e
       and e.code == "changed_elsewhere"
 
     expect becomes_true(15s, () => tab.is_visible("The admin's words"))
@@ -126,7 +126,7 @@ test "a ruling is stopped exactly when the words of a letter in its file have ch
     join(meera, 3, 2)
     join(meera, 2, 1)
     ruling = match each(Ruling.all) {
-      :approving => Server.rulings.approve(Seen.of(file(meera, 1).basis), "Words")
+      :approving => Server.rulings.approve(Seen.of(file(meera, 1).basis), "Words", 3)
       :turning_down => dismissal(paper, 1)
       :joining_it => joining(meera, 1, 4)
       :joining_to_it => joining(meera, 4, 1)

@@ -1,10 +1,11 @@
 // What's shown of one edition's part in a complaint, on its file and on the desk.
+import ../../share/due { Due }
 import ../../share/pages
 import ../../src/complaint { Standing }
 import ../../src/files { ListedWording }
 import ../../src/ledger { EditionLine }
 import ./printing_dialogs { RecordDialog }
-import ./words { allowed_pages_text }
+import ./words { allowed_pages_text, due_text }
 
 pub table standing_look(standing: Standing) -> (Str, Literal) {
   :owed        => ("Owed", "danger")
@@ -17,6 +18,13 @@ pub view StandingBadge(standing: Standing) {
   (title, tone) = standing_look(standing)
 
   <span class="badge {tone}">{title}</span>
+}
+
+// Goes beside a standing. There's no deadline once it's corrected, or under the earliest wordings.
+pub view DueNote(due: Due?) {
+  shown = due else return
+
+  <small class="due" class.danger={shown.is_overdue()}>"{due_text(shown)}"</small>
 }
 
 // Where the correction has to go, unless the edition has already put it there.

@@ -6,7 +6,9 @@ import ../../src/files { ComplaintFile }
 import ../../src/ledger { EditionLine, JudgedPrinting }
 import ../../src/removals { Removal }
 import ./appearance_dialogs { ListAppearancesDialog, UnlistDialog }
-import ./edition_parts { PageStrip, PageStripKey, RecordButton, Requirement, StandingBadge }
+import ./edition_parts {
+  DueNote, PageStrip, PageStripKey, RecordButton, Requirement, StandingBadge,
+}
 import ./printing_dialogs { StrikeOutDialog }
 import ./words { language_of }
 
@@ -58,6 +60,7 @@ view LedgerRow(file: ComplaintFile, line: EditionLine) {
     </div>
     <div class="outcome">
       if file.is_due { <StandingBadge standing={line.standing}/> }
+      <DueNote due={line.due}/>
       <RecordButton number={file.number} wordings={file.wordings} line={line}/>
     </div>
   </li>

@@ -8,6 +8,7 @@ import widgets/toasts
 import ../../share/days { date_text }
 import ../../src/files { ComplaintFile, ListedWording }
 import ../../src/rulings
+import ./layout { Field }
 import ./parts { TextArea }
 import ./words { language_of }
 
@@ -83,6 +84,17 @@ view WordingForm(file: ComplaintFile, on.start, on.close) {
       required
       on.input={on.start()}
     />
+    <div class="date-field">
+      <Field
+        label="Days allowed, from 1 to 14"
+        name="days_allowed"
+        inputmode="numeric"
+        value="3"
+        required
+        autocomplete="off"
+        on.input={on.start()}
+      />
+    </div>
     if @current is none {
       <p class="muted">
         "{@editions} will be asked to print it. Check that the list below is complete."

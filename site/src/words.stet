@@ -1,4 +1,6 @@
 // How things are put into words.
+import ../../share/days { date_text }
+import ../../share/due { Due }
 import ../../share/pages { Page }
 import ../../src/complaint { Stage }
 
@@ -19,6 +21,14 @@ pub table days_ago_text(days: Int) -> Text {
   0    => "today"
   1    => "yesterday"
   else => "{days} days ago"
+}
+
+pub fn due_text(due: Due) -> Text {
+  if due.is_overdue() {
+    "{due.days_overdue.with_noun("day", "days")} overdue"
+  } else {
+    "Due {date_text(due.day)}"
+  }
 }
 
 pub table stage_title(stage: Stage) -> Str {

@@ -1,0 +1,52 @@
+// When each appearance's correction is due. Nothing has to run when a deadline ends. One that's
+// replaced or let off before then is removed, and one that has ended is kept for good.
+part of complaint
+
+// The appearance is due in the paper of `day`, in the words of wording `version`.
+pub data Deadline { appearance: Appearance, day: Date, version: Int }
+
+pub fn Deadline.has_ended(self, today: Date) -> Bool { @day < today }
+
+// A listed appearance's deadline is the last that it was given.
+pub fn Complaint.deadline_of(self, error: Appearance) -> Date? {
+  @deadlines.last_where(it => it.appearance == error)?.day
+}
+
+// The earliest among the appearances that the edition hasn't put right.
+pub fn Complaint.edition_deadline(self, edition_id: Str) -> Date? {
+  if not @is_due() { return none }
+  @unanswered_in(edition_id).filter_map(error => @deadline_of(error)).min()
+}
+
+pub fn Complaint.due(self, edition_id: Str, today: Date) -> Due? {
+  Due(try @edition_deadline(edition_id), today)
+}
+
+// Gives each of these appearances the days that the current wording allows, if it allows any.
+fn Complaint.start_deadlines(edit self, errors: [Appearance], today: Date) {
+  wording = @wordings.last() else return
+  allowed = wording.days_allowed else return
+
+  // Neither the approval nor an error is after today, unless the server's clock has been set back.
+  started = errors.map(error => Deadline {
+    appearance: error,
+    day: max(today, max(wording.approved_on, error.date)).plus_days(allowed)
+      else panic("nothing is approved in the calendar's last days"),
+    version: @wordings.size,
+  })
+
+  @deadlines.extend(started)
+}
+
+pub fn Complaint.stop_deadlines(edit self, today: Date) {
+  @deadlines.retain(it => it.has_ended(today))
+}
+
+pub fn Complaint.stop_deadline_of(edit self, error: Appearance, today: Date) {
+  @deadlines.retain(it => it.has_ended(today) or it.appearance != error)
+}
+
+pub fn Complaint.restart_deadlines(edit self, today: Date) {
+  @stop_deadlines(today)
+  @start_deadlines(copy @appearances, today)
+}
