@@ -71,6 +71,7 @@ h1, h2, h3 { line-height: 1.35; letter-spacing: normal; overflow-wrap: anywhere 
 .fact > .link { flex: none; color: var(--muted-foreground); font-size: .85em; font-weight: normal }
 .taken-off { display: grid; gap: .25rem; overflow-wrap: anywhere }
 .taken-off blockquote { margin: 0; color: inherit }
+.standing { display: flex; gap: .5rem; align-items: baseline }
 .due { white-space: nowrap }
 .due.danger { font-weight: 600 }
 .requirement { font-weight: 600 }
@@ -119,7 +120,7 @@ h1, h2, h3 { line-height: 1.35; letter-spacing: normal; overflow-wrap: anywhere 
 .progress progress { width: 5rem }
 .debts { display: grid; gap: .375rem; padding-block: .25rem }
 .debts p { display: grid; gap: .125rem; align-items: baseline; justify-items: start }
-@media (min-width: 40rem) { .debts p { grid-template-columns: 6.5rem 1fr } }
+@media (min-width: 40rem) { .debts p { grid-template-columns: 13rem 1fr } }
 td .headline { font-size: 1rem }
 .job { display: grid; gap: .5rem; margin-block: .5rem 1rem }
 .job .ledger { border-top: 0 }

@@ -3,20 +3,24 @@ import fields
 import time { Date }
 import server/backend { Now, User }
 import ../share/days
+import ../share/due { Due }
 import ./access
 import ./complaint { Complaint, Standing }
 import ./state { State }
 
 // `days` is how long ago the edition ran the earliest error that it hasn't put right.
-pub data Debt { key number: Int, headline: Text, standing: Standing, days: Int }
+pub data Debt { key number: Int, headline: Text, standing: Standing, due: Due?, days: Int }
 
-// `owed` includes `buried`, since a buried correction has to be printed again.
+fn Debt.is_overdue(self) -> Bool { @due is some(due) and due.is_overdue() }
+
+// `owed` includes `overdue` and `buried`, since a buried correction has to be printed again.
 pub data EditionAccount {
   key id: Text,
   name: Text,
   bureau: Text,
   owed: Int,
   buried: Int,
+  overdue: Int,
   longest_days: Int?,
   debts: List<Debt>,
 }
@@ -96,6 +100,7 @@ fn debt(number: Int, complaint: Complaint, edition_id: Str, today: Date) -> Debt
     number,
     headline: complaint.report.headline,
     standing: complaint.standing(edition_id),
+    due: complaint.due(edition_id, today),
     days: time.days_between(first_error, today),
   }
 }
@@ -108,6 +113,7 @@ fn account(db: State, id: Str, debts: [Debt]) -> EditionAccount {
     bureau: db.bureau_name(edition.bureau_id),
     owed: debts.size,
     buried: debts.count(it => it.standing is :buried),
+    overdue: debts.count(it => it.is_overdue()),
     longest_days: debts.map(it => it.days).max(),
     debts,
   }

@@ -14,10 +14,10 @@ test "the board shows what each edition owes, with the oldest error first" with 
     tab = paper.sunita.open_tab("/editions")
     expect tab.is_visible("Editions that owe a correction: 3 of 4.")
     expect tab.texts(css("tbody tr")) == [
-      "Gaya Magadh 2 1 10 days ago Buried Bridge Owed Exam",
-      "Patna Capital 1 0 5 days ago Old wording Exam",
-      "Nawada Magadh 1 0 3 days ago Owed Bridge",
-      "Ara Capital 0 0 Nothing owed",
+      "Gaya Magadh 2 1 0 10 days ago Buried Due 4 Mar 2027 Bridge Owed Due 5 Mar 2027 Exam",
+      "Patna Capital 1 0 0 5 days ago Old wording Due 5 Mar 2027 Exam",
+      "Nawada Magadh 1 0 0 3 days ago Owed Due 4 Mar 2027 Bridge",
+      "Ara Capital 0 0 0 Nothing owed",
     ]
   })
 }

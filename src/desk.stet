@@ -1,5 +1,6 @@
 // What's waiting for one person: a bureau's corrections to print, and an editor's complaints to
-// rule on or chase. Each list of work has the oldest complaint first.
+// rule on or chase. An editor's lists have the oldest complaint first, and a bureau's the most
+// urgent.
 import time { Date }
 import server/backend { Now, User }
 import ../share/days
@@ -18,6 +19,12 @@ pub data Job {
   wordings: List<ListedWording>,
   first_paper: Date?,
   lines: List<EditionLine>,
+}
+
+// By the earliest of its deadlines, and then by number. Those with no deadline come last.
+fn Job.rank(self) -> (Int, Int) {
+  earliest = @lines.filter_map(line => line.due?.day).min() else return (Int.max_value(), @number)
+  (Int(earliest.day_number()), @number)
 }
 
 // `passed_on` has the bureau's latest complaints, so that it can tell its readers how they ended.
@@ -103,7 +110,7 @@ fn bureau_desk(db: State, viewer: Viewer, bureau_id: Str, now: Moment) -> Bureau
   open = access.numbers_at(db, viewer, :being_corrected)
   latest = db.complaints.all_with_key(it => it.source, bureau_id).reversed().limit(passed_on_shown)
   BureauDesk {
-    jobs: open.filter_map(number => job(db, viewer, number, now)),
+    jobs: open.filter_map(number => job(db, viewer, number, now)).sorted_by(it => it.rank()),
     passed_on: latest.keys().map(number => summary(db, number)),
   }
 }

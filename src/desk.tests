@@ -1,7 +1,9 @@
 import test_tabs { css }
 import server/scenarios { becomes_true, wait }
 import ./account { signed_in }
-import ./helpers { busy_paper, small_paper }
+import ./helpers {
+  Paper, approve, busy_paper, list, march, pass_on, ran_in, record, small_paper, wait_until,
+}
 import ./main { play }
 import ./people { invited }
 
@@ -13,10 +15,10 @@ test "an editor's desk counts and names what's owed, buried and waiting" with te
     wait(24h)
     tab = paper.meera.open_tab("/")
     expect tab.texts(css(".stats > div"))
-      == ["Awaiting wording 1", "Printings owed 4", "Of those, buried 1", "Resolved 1"]
+      == ["Awaiting wording 1", "Printings owed 4", "Of those, buried 1", "Overdue 0", "Resolved 1"]
     expect tab.texts(css("[aria-label='Still to be printed'] li")) == [
-      "Bridge #1 · Magadh bureau · 2 days ago 1 of 3 Gaya: buried Nawada",
-      "Exam #2 · Capital bureau · 2 days ago 0 of 2 Gaya Patna: old wording",
+      "Bridge #1 · Magadh bureau · 2 days ago 1 of 3 Gaya: buried · Due 4 Mar 2027 Nawada · Due 4 Mar 2027",
+      "Exam #2 · Capital bureau · 2 days ago 0 of 2 Gaya · Due 5 Mar 2027 Patna: old wording · Due 5 Mar 2027",
     ]
     expect tab.attribute(css("li:first-child progress"), "value") == "1"
     expect tab.texts(css("[aria-label='Waiting for your ruling'] li"))
@@ -32,7 +34,8 @@ test "a bureau's desk has only what its own editions owe, until it's printed" wi
     expect tab.texts(css(".job h3")) == ["Bridge #1", "Exam #2"]
       and tab.is_visible("3 printings owed")
     expect tab.texts(css(".job blockquote")) == ["The cost is ₹12 crore.", "Second"]
-    expect tab.texts(css(".job li > .row")) == ["Gaya Buried", "Nawada Owed", "Gaya Owed"]
+    expect tab.texts(css(".job li > .row"))
+      == ["Gaya Buried Due 4 Mar 2027", "Nawada Owed Due 4 Mar 2027", "Gaya Owed Due 5 Mar 2027"]
     expect tab.texts(css(".summaries li")) == [
       "Rally size #4 · Magadh bureau · 2 days ago Resolved as #3",
       "Bridge #1 · Magadh bureau · 2 days ago Being corrected",
@@ -43,7 +46,48 @@ test "a bureau's desk has only what its own editions owe, until it's printed" wi
     tab.click("Record it")
     expect tab.has_text(css(".toast"), "Gaya's printing is recorded.")
     expect tab.texts(css(".job h3")) == ["Bridge #1"] and tab.is_visible("2 printings owed")
-    expect becomes_true(15s, () => editor.texts(css(".stats dd")) == ["1", "3", "1", "1"])
+    expect becomes_true(15s, () => editor.texts(css(".stats dd")) == ["1", "3", "1", "0", "1"])
+  })
+}
+
+test "both desks and the board say what's overdue, and count it" with test_tabs {
+  play(() => {
+    paper = busy_paper()
+    wait_until(march(5), "00:00")
+    editor = paper.meera.open_tab("/")
+    expect editor.texts(css(".stats > div"))[3] == "Overdue 2"
+    expect editor.texts(css(".chips .badge")) == [
+      "Gaya: buried · 1 day overdue",
+      "Nawada · 1 day overdue",
+      "Gaya · Due 5 Mar 2027",
+      "Patna: old wording · Due 5 Mar 2027",
+    ]
+
+    tab = paper.ravi.open_tab("/")
+    expect tab.texts(css(".job li > .row"))
+      == ["Gaya Buried 1 day overdue", "Nawada Owed 1 day overdue", "Gaya Owed Due 5 Mar 2027"]
+    tab.click("Editions")
+    expect tab.texts(css("tbody tr")) == [
+      "Gaya Magadh 2 1 1 13 days ago Buried 1 day overdue Bridge Owed Due 5 Mar 2027 Exam",
+      "Patna Capital 1 0 0 8 days ago Old wording Due 5 Mar 2027 Exam",
+      "Nawada Magadh 1 0 1 6 days ago Owed 1 day overdue Bridge",
+    ]
+  })
+}
+
+test "a bureau's desk goes by the earliest deadline that its own editions have yet to meet" {
+  play(() => {
+    paper = small_paper()
+    Paper { meera, ravi, gaya, nawada, patna, .. } = paper
+    for days in [5, 4, 5, 1, 1] {
+      approve(meera, pass_on(ravi, "Story", ran_in(gaya, 3)), days: days)
+    }
+
+    approve(meera, pass_on(ravi, "Story", ran_in(patna, 1)), days: 1)
+    wait_until(march(7), "10:00")
+    for number in [4, 5, 6] { list(meera, number, ran_in(nawada, 1)) }
+    record(ravi, 4, gaya, 3)
+    expect ravi.send(Server.desk.mine()).bureau?.jobs.map(it => it.number) == [5, 2, 1, 3, 4, 6]
   })
 }
 

@@ -4,7 +4,7 @@ import time { Date }
 import ./complaint { Stage, Standing }
 import ./state { State }
 
-pub data Debtor { key name: Text, standing: Standing }
+pub data Debtor { key name: Text, standing: Standing, deadline: Date? }
 
 // `debtors` are the editions that have been asked to print the correction and still owe it.
 pub data Summary {
@@ -22,7 +22,7 @@ pub data Summary {
 
 pub Summary is fields.Fields
 
-// It has the complaint's stage and outcome, and the name and standing of exactly the editions that
+// It has the complaint's stage and outcome, and the name, standing and deadline of exactly the editions that
 // owe.
 pub spec fn Summary.is_true_of(self, db: State) -> Bool {
   db.complaints.row(@number) is some(complaint)
@@ -34,6 +34,7 @@ pub spec fn Summary.is_true_of(self, db: State) -> Bool {
     and is_permutation(@debtors, complaint.debtors().map(id => Debtor {
       name: db.editions.row(id)?.name else "",
       standing: complaint.standing(id),
+      deadline: complaint.edition_deadline(id),
     }))
 }
 
@@ -42,8 +43,7 @@ pub fn summary(db: State, number: Int) -> Summary {
 
   complaint = db.complaint(number)
   main = db.main_of(number)
-  debtors = complaint.debtors()
-    .map(id => Debtor { name: db.edition(id).name, standing: complaint.standing(id) })
+  debtors = complaint.debtors().map(id => Debtor { name: db.edition(id).name, standing: complaint.standing(id), deadline: complaint.edition_deadline(id) })
 
   Summary {
     number,

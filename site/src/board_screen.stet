@@ -2,7 +2,7 @@
 import extra/data_table
 import ../../share/searching { standard_form }
 import ../../src/board { Debt, EditionAccount }
-import ./edition_parts { StandingBadge }
+import ./edition_parts { DueNote, StandingBadge }
 import ./searchable_table { SearchableTable }
 import ./shell { Shell }
 import ./summary_parts { HeadlineLink }
@@ -16,6 +16,7 @@ view BoardScreen() at "/editions" in Shell {
     data_table.column("bureau", "Bureau", filter: true),
     data_table.column("owed", "Owed"),
     data_table.column("buried", "Of those, buried"),
+    data_table.column("overdue", "Overdue"),
     data_table.column("longest_days", "Oldest error"),
     data_table.column("stories", "Stories", cell_class: "wrap", has_data: false),
   ]
@@ -54,6 +55,7 @@ view AccountCell(account: EditionAccount, field: Str) {
     "bureau" => "{account.bureau}"
     "owed" => <span class.muted={account.owed == 0}>"{account.owed}"</span>
     "buried" => <span class.muted={account.buried == 0}>"{account.buried}"</span>
+    "overdue" => <span class={if account.overdue == 0 { "muted" } else { "danger" }}>"{account.overdue}"</span>
     "longest_days" => if account.longest_days is some(days) { "{days_ago_text(days)}" }
     else => <Debts debts={account.debts}/>
   }
@@ -64,7 +66,7 @@ view Debts(debts: [Debt]) {
     if debts.is_empty() { <span class="status success">"Nothing owed"</span> }
     for debt in debts {
       <p>
-        <StandingBadge standing={debt.standing}/>
+        <span class="standing"><StandingBadge standing={debt.standing}/><DueNote due={debt.due}/></span>
         <HeadlineLink number={debt.number} headline={debt.headline}/>
       </p>
     }

@@ -2,7 +2,7 @@
 import time { Date }
 import ../../share/days { date_text }
 import ../../src/desk { BureauDesk, Job }
-import ./edition_parts { RecordButton, Requirement, StandingBadge }
+import ./edition_parts { DueNote, RecordButton, Requirement, StandingBadge }
 import ./summary_parts { HeadlineLink, Outcome, SummaryTitle }
 import ./wording_view { Clipping }
 
@@ -47,7 +47,7 @@ view JobCard(job: Job) {
     <ul class="ledger">
       for line in job.lines {
         <li>
-          <div class="row"><h4>{line.name}</h4><StandingBadge standing={line.standing}/></div>
+          <div class="row"><h4>{line.name}</h4><StandingBadge standing={line.standing}/><DueNote due={line.due}/></div>
           <div class="facts">
             <Requirement line={line}/>
             for error in line.errors key (error.date, error.page) {

@@ -1,11 +1,13 @@
 // An editor's work: complaints to rule on, and editions to chase.
 import time { Date }
+import ../../share/due { Due }
 import ../../src/desk { StandardsDesk }
 import ./summary_parts { Debtors, Progress, SummaryTitle }
 
 pub view StandardsWork(desk: StandardsDesk, today: Date) {
   live debtors = desk.being_corrected.flat_map(summary => copy summary.debtors)
   live buried = @debtors.count(debtor => debtor.standing is :buried)
+  live overdue = @debtors.count(debtor => debtor.deadline is some(day) and Due(day, today).is_overdue())
 
   if not desk.has_editions {
     <div class="alert notice">
@@ -19,6 +21,7 @@ pub view StandardsWork(desk: StandardsDesk, today: Date) {
     <div><dt>"Awaiting wording"</dt><dd>"{desk.awaiting_wording.size}"</dd></div>
     <div><dt>"Printings owed"</dt><dd>"{@debtors.size}"</dd></div>
     <div><dt>"Of those, buried"</dt><dd class.warning={@buried > 0}>"{@buried}"</dd></div>
+    <div><dt>"Overdue"</dt><dd class.danger={@overdue > 0}>"{@overdue}"</dd></div>
     <div><dt>"Resolved"</dt><dd>"{desk.resolved_count}"</dd></div>
   </dl>
   <div class="with-sidebar">
@@ -32,7 +35,7 @@ pub view StandardsWork(desk: StandardsDesk, today: Date) {
             <li>
               <SummaryTitle summary={summary} today={today}/>
               <Progress summary={summary}/>
-              <Debtors summary={summary}/>
+              <Debtors summary={summary} today={today}/>
             </li>
           }
         </ul>

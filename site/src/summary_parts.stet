@@ -1,9 +1,10 @@
 // The pieces of a complaint's row in a list.
 import time { Date }
+import ../../share/due { Due }
 import ../../src/summaries { Summary }
 import ./edition_parts { standing_look }
 import ./parts { StageBadge }
-import ./words { days_ago_text, language_of }
+import ./words { days_ago_text, due_text, language_of }
 
 pub view HeadlineLink(number: Int, headline: Str) {
   <a class="headline" href="/complaints/{number}" lang={language_of(headline)}>{headline}</a>
@@ -44,13 +45,14 @@ pub view Progress(summary: Summary) {
   </p>
 }
 
-pub view Debtors(summary: Summary) {
+pub view Debtors(summary: Summary, today: Date) {
   <p class="chips">
     for debtor in summary.debtors {
       (title, tone) = standing_look(debtor.standing)
       <span class="badge {tone}">
         {debtor.name}
         if debtor.standing is not :owed { ": {title.lower_ascii()}" }
+        if debtor.deadline is some(day) { " · {due_text(Due(day, today))}" }
       </span>
     }
   </p>
