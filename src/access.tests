@@ -5,7 +5,7 @@ import server/scenarios { Reply, TestClient, anonymous, wait }
 import server/two_worlds
 import ../share/days
 import ./account { signed_in }
-import ./helpers { approve, details, file, join, pass_on, ran_in, record, small_paper }
+import ./helpers { approve, details, extend, file, join, pass_on, ran_in, record, small_paper }
 import ./main { play }
 import ./people { invited, send_invitation }
 import ./intake { Details, ReaderDetails }
@@ -158,6 +158,7 @@ fn take_every_step(editor: TestClient, reporter: TestClient, edition_id: Str) {
   editor.send(Server.duplicates.separate(duplicate, main))
   editor.send(Server.appearances.unlist(main, ran_in(edition_id, 4), "It didn't run."))
   approve(editor, main)
+  extend(editor, main, edition_id, days.date_at(Clock.now() + 240h))
   wait(24h)
   for page in [8, 9] {
     record(reporter, main, edition_id, page, days.date_at(Clock.now()))

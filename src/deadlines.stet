@@ -50,3 +50,18 @@ pub fn Complaint.restart_deadlines(edit self, today: Date) {
   @stop_deadlines(today)
   @start_deadlines(copy @appearances, today)
 }
+
+fn Deadline.is_extended_by(self, edition_id: Str, until: Date, today: Date) -> Bool {
+  @appearance.edition_id == edition_id and not @has_ended(today) and @day < until
+}
+
+// Whether any deadline would move.
+pub fn Complaint.can_extend(self, edition_id: Str, until: Date, today: Date) -> Bool {
+  @deadlines.any(it => it.is_extended_by(edition_id, until, today))
+}
+
+pub fn Complaint.extend(edit self, edition_id: Str, until: Date, today: Date) {
+  for edit deadline in @deadlines {
+    if deadline.is_extended_by(edition_id, until, today) { deadline.day = until }
+  }
+}

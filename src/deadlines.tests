@@ -24,7 +24,8 @@ test "a wording allows 1 to 14 days, and the form suggests 3" with test_tabs {
       expect tab.is_visible("Allow from 1 to 14 days.") and file(paper.meera, 1).wordings.is_empty()
     }
 
-    (typed, shown) = each(("1", "Owed Due 2 Mar 2027"), ("१४", "Owed Due 15 Mar 2027"))
+    (typed, shown) =
+      each(("1", "Owed Due 2 Mar 2027 Extend"), ("१४", "Owed Due 15 Mar 2027 Extend"))
     tab.type(field, typed)
     tab.click("Approve wording")
     expect tab.texts(css(".outcome")) == [shown]

@@ -6,6 +6,7 @@ import ../share/due { DaysAllowed }
 import ../share/pages { Page }
 import ./appearances { EditionPage }
 import ./complaint { Appearance, Headline, Passage }
+import ./extensions
 import ./files { ComplaintFile }
 import ./intake { Details, ReaderDetails }
 import ./people { invited }
@@ -45,6 +46,7 @@ pub fn small_paper() -> Paper {
 
 pub fn february(day: Int) -> Date { Date.of(2027, 2, day) else never }
 pub fn march(day: Int) -> Date { Date.of(2027, 3, day) else never }
+pub fn april(day: Int) -> Date { Date.of(2027, 4, day) else never }
 
 // Waits until a clock in India shows this time, such as "23:59", on that day.
 pub fn wait_until(day: Date, clock: Str) {
@@ -80,6 +82,10 @@ pub fn approve(
   days: DaysAllowed = 3,
 ) {
   client.send(Server.rulings.approve(Seen.of(file(client, number).basis), words, days))
+}
+
+pub fn extend(client: TestClient, number: Int, edition_id: Str, until: Date) {
+  client.send(Server.extensions.extend(number, edition_id, until, "Press broke down"))
 }
 
 // A story that ran in Gaya on page 3, Nawada on 5 and Patna on 1, and has an approved wording.

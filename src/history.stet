@@ -1,4 +1,5 @@
 // What has been done to each complaint, and how that's put into words.
+import time { Date }
 import ../share/days { date_text }
 import ./account
 import ./complaint { Appearance, Passage, Printing, Report }
@@ -18,6 +19,7 @@ pub type Deed =
   | reopened
   | amended(earlier: Report)
   | noted(Passage)
+  | extended(edition_id: Text, until: Date, reason: Passage)
 
 pub data Event { by: Text, at: Moment, deed: Deed }
 
@@ -64,12 +66,14 @@ fn sentence(db: State, deed: Deed) -> Text {
     :reopened => "reopened it"
     :amended(_) => "amended its details"
     :noted(_) => "added a note"
+    :extended(id, until, _) => "gave {db.edition(id).name} until {date_text(until)}"
   }
 }
 
 fn quote(deed: Deed) -> Text? {
   match deed {
-    :unlisted(_, reason) | :struck_out(_, reason) | :dismissed(reason) => reason
+    :unlisted(_, reason) | :struck_out(_, reason) | :dismissed(reason) | :extended(_, _, reason) =>
+      reason
     :amended(earlier) => "It had read: {earlier.headline}\n{earlier.problem}"
     :noted(note) => note
     else => none

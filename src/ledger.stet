@@ -5,6 +5,7 @@ import ../share/due { Due }
 import ../share/pages { Page }
 import ./access { Viewer }
 import ./complaint { Appearance, Complaint, Printing, Standing, Verdict }
+import ./extensions
 import ./state { State }
 
 pub data JudgedPrinting { printing: Printing, verdict: Verdict }
@@ -27,6 +28,7 @@ pub data EditionLine {
   yardstick: Yardstick,
   may_record: Bool,
   may_strike_out: Bool,
+  may_extend: Bool,
 }
 
 // The line has its edition's standing and errors, and each of its printings with its verdict.
@@ -69,12 +71,13 @@ pub fn line(db: State, viewer: Viewer, complaint: Complaint, id: Str, now: Momen
 
   edition = db.edition(id)
   is_due = complaint.is_due()
+  today = days.date_at(now)
   EditionLine {
     id,
     name: edition.name,
     bureau: db.bureau_name(edition.bureau_id),
     standing: complaint.standing(id),
-    due: complaint.due(id, days.date_at(now)),
+    due: complaint.due(id, today),
     errors: complaint.appearances.filter(it => it.edition_id == id).sorted_by(it => it.date),
     printings: if is_due { judged_printings(complaint, id) } else { [] },
     last_page: if is_due { complaint.unanswered_in(id).map(it => it.page).min() } else { none },
@@ -82,6 +85,7 @@ pub fn line(db: State, viewer: Viewer, complaint: Complaint, id: Str, now: Momen
     yardstick: complaint.yardstick(id, edition.corrections_page),
     may_record: is_due and viewer.runs(edition),
     may_strike_out: is_due and viewer.may_strike_out(edition),
+    may_extend: is_due and viewer.is_editor and extensions.is_possible(complaint, id, today),
   }
 }
 

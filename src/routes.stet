@@ -7,6 +7,7 @@ import ./appearances
 import ./board
 import ./desk
 import ./duplicates
+import ./extensions
 import ./files
 import ./intake
 import ./likeness
@@ -32,6 +33,7 @@ pub fn add(edit router: backend.Router) {
   board.add_routes(edit router)
   desk.add_routes(edit router)
   duplicates.add_routes(edit router)
+  extensions.add_routes(edit router)
   files.add_routes(edit router)
   intake.add_routes(edit router)
   likeness.add_routes(edit router)

@@ -22,8 +22,8 @@ pub data Summary {
 
 pub Summary is fields.Fields
 
-// It has the complaint's stage and outcome, and the name, standing and deadline of exactly the editions that
-// owe.
+// It has the complaint's stage and outcome, and the name, standing and deadline of exactly the
+// editions that owe.
 pub spec fn Summary.is_true_of(self, db: State) -> Bool {
   db.complaints.row(@number) is some(complaint)
     and @stage == complaint.stage()
@@ -43,7 +43,11 @@ pub fn summary(db: State, number: Int) -> Summary {
 
   complaint = db.complaint(number)
   main = db.main_of(number)
-  debtors = complaint.debtors().map(id => Debtor { name: db.edition(id).name, standing: complaint.standing(id), deadline: complaint.edition_deadline(id) })
+  debtors = complaint.debtors().map(id => Debtor {
+    name: db.edition(id).name,
+    standing: complaint.standing(id),
+    deadline: complaint.edition_deadline(id),
+  })
 
   Summary {
     number,

@@ -55,7 +55,9 @@ view AccountCell(account: EditionAccount, field: Str) {
     "bureau" => "{account.bureau}"
     "owed" => <span class.muted={account.owed == 0}>"{account.owed}"</span>
     "buried" => <span class.muted={account.buried == 0}>"{account.buried}"</span>
-    "overdue" => <span class={if account.overdue == 0 { "muted" } else { "danger" }}>"{account.overdue}"</span>
+    "overdue" => <span class={if account.overdue == 0 { "muted" } else { "danger" }}>
+      "{account.overdue}"
+    </span>
     "longest_days" => if account.longest_days is some(days) { "{days_ago_text(days)}" }
     else => <Debts debts={account.debts}/>
   }
@@ -66,7 +68,9 @@ view Debts(debts: [Debt]) {
     if debts.is_empty() { <span class="status success">"Nothing owed"</span> }
     for debt in debts {
       <p>
-        <span class="standing"><StandingBadge standing={debt.standing}/><DueNote due={debt.due}/></span>
+        <span class="standing">
+          <StandingBadge standing={debt.standing}/><DueNote due={debt.due}/>
+        </span>
         <HeadlineLink number={debt.number} headline={debt.headline}/>
       </p>
     }

@@ -47,7 +47,9 @@ view JobCard(job: Job) {
     <ul class="ledger">
       for line in job.lines {
         <li>
-          <div class="row"><h4>{line.name}</h4><StandingBadge standing={line.standing}/><DueNote due={line.due}/></div>
+          <div class="row">
+            <h4>{line.name}</h4><StandingBadge standing={line.standing}/><DueNote due={line.due}/>
+          </div>
           <div class="facts">
             <Requirement line={line}/>
             for error in line.errors key (error.date, error.page) {

@@ -9,6 +9,7 @@ import ./appearance_dialogs { ListAppearancesDialog, UnlistDialog }
 import ./edition_parts {
   DueNote, PageStrip, PageStripKey, RecordButton, Requirement, StandingBadge,
 }
+import ./extension_view { ExtendButton }
 import ./printing_dialogs { StrikeOutDialog }
 import ./words { language_of }
 
@@ -62,6 +63,7 @@ view LedgerRow(file: ComplaintFile, line: EditionLine) {
       if file.is_due { <StandingBadge standing={line.standing}/> }
       <DueNote due={line.due}/>
       <RecordButton number={file.number} wordings={file.wordings} line={line}/>
+      <ExtendButton number={file.number} line={line}/>
     </div>
   </li>
 }

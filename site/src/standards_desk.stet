@@ -7,7 +7,8 @@ import ./summary_parts { Debtors, Progress, SummaryTitle }
 pub view StandardsWork(desk: StandardsDesk, today: Date) {
   live debtors = desk.being_corrected.flat_map(summary => copy summary.debtors)
   live buried = @debtors.count(debtor => debtor.standing is :buried)
-  live overdue = @debtors.count(debtor => debtor.deadline is some(day) and Due(day, today).is_overdue())
+  live overdue =
+    @debtors.count(debtor => debtor.deadline is some(day) and Due(day, today).is_overdue())
 
   if not desk.has_editions {
     <div class="alert notice">

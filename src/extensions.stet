@@ -1,0 +1,45 @@
+// An editor gives one edition longer to print a correction.
+import calls
+import time { Date }
+import server/backend { Staff, Tx }
+import ../share/days
+import ./access
+import ./complaint { Complaint, Passage }
+import ./state { State }
+
+const most_days_ahead = 30
+
+export mutation extend(
+  _: Staff,
+  edit db: State,
+  edit tx: Tx,
+  number: Int,
+  edition_id: Text,
+  until: Date,
+  reason: Passage,
+) {
+  var complaint = access.active_complaint(db, access.actor(db, tx), number)
+  today = days.date_at(tx.now)
+  if time.days_between(today, until) > most_days_ahead {
+    fail calls.invalid(
+      "Choose a day that's at most {most_days_ahead} days from today.",
+      field: "until",
+    )
+  }
+
+  if not complaint.can_extend(edition_id, until, today) {
+    fail calls.invalid(
+      "No deadline would move. Only one that's before that day, and hasn't ended, can be extended.",
+      field: "until",
+    )
+  }
+
+  complaint.extend(edition_id, until, today)
+  db.save(tx, number, complaint, :extended(edition_id, until, reason))
+}
+
+// Whether there's any day that this edition's deadlines could be extended to.
+pub fn is_possible(complaint: Complaint, edition_id: Str, today: Date) -> Bool {
+  today.plus_days(most_days_ahead) is some(last_day)
+    and complaint.can_extend(edition_id, last_day, today)
+}
