@@ -3,7 +3,7 @@
 part deadlines
 part progress
 
-import time { Date }
+import time { Date, YearMonth }
 import ../share/advice { ErrorPage, Yardstick }
 import ../share/due { DaysAllowed, Due }
 import ../share/pages { CorrectionsPage, Page }

@@ -1,5 +1,5 @@
 // A small paper for scenes to use. A scene starts on 1 March 2027, at 14:30 in India.
-import calls { ExportCall, Seen }
+import calls { Edit, ExportCall, Seen }
 import time { Date }
 import server/scenarios { TestClient, wait }
 import ../share/due { DaysAllowed }
@@ -10,7 +10,7 @@ import ./extensions
 import ./files { ComplaintFile }
 import ./intake { Details, ReaderDetails }
 import ./people { invited }
-import ./setup
+import ./setup { EditionDetails }
 import ./printings { Run }
 import ./rulings
 import ./duplicates
@@ -86,6 +86,12 @@ pub fn approve(
 
 pub fn extend(client: TestClient, number: Int, edition_id: Str, until: Date) {
   client.send(Server.extensions.extend(number, edition_id, until, "Press broke down"))
+}
+
+pub fn hand_over(client: TestClient, edition_id: Str, bureau_id: Str) {
+  editions = client.send(Server.setup.bureaus()).flat_map(it => copy it.editions)
+  was = editions.first_where(it => it.id == edition_id)?.details else panic("no such edition")
+  _ = client.send(Server.setup.edit_edition(edition_id, Edit.of(was, EditionDetails { ..was, bureau_id })))
 }
 
 // A story that ran in Gaya on page 3, Nawada on 5 and Patna on 1, and has an approved wording.

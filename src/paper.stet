@@ -1,4 +1,5 @@
 // How the paper is organized. Each district bureau brings out one or more local editions.
+import time { Date }
 import unicode
 import server/store
 import ../share/pages { CorrectionsPage }
@@ -16,7 +17,22 @@ pub BureauIndexes is store.Indexes<Text, Bureau> {
   }
 }
 
-pub data Edition { name: PlaceName, bureau_id: Text, corrections_page: CorrectionsPage }
+// On `day`, an edition left this bureau.
+pub data Handover { day: Date, bureau_id: Text }
+
+// `handovers` has none from before there were deadlines.
+pub data Edition { name: PlaceName, bureau_id: Text, corrections_page: CorrectionsPage, handovers: List<Handover> = [] }
+
+// The bureau that had it when this day ended.
+pub fn Edition.bureau_on(self, day: Date) -> Text {
+  @handovers.first_where(it => day < it.day)?.bureau_id else @bureau_id
+}
+
+pub fn Edition.hand_to(edit self, bureau_id: Str, today: Date) {
+  if bureau_id == @bureau_id { return }
+  @handovers.push(Handover { day: today, bureau_id: @bureau_id })
+  @bureau_id = bureau_id
+}
 
 pub data EditionIndexes { name: store.Index<Text> }
 

@@ -1,6 +1,7 @@
 // Proves that a reader's name and contact details reach no other bureau. Nothing calls this code.
 // main.stet claims that only a complaint's file and its amendment can look at a saved reader.
 import calls { Edit }
+import time { YearMonth }
 import extra/data_table { Query }
 import server/backend { Now, Tx, User }
 import server/private_rows { Private }
@@ -10,6 +11,7 @@ import ./complaint { Appearance, Reader }
 import ./desk
 import ./files
 import ./intake { Details, ReaderDetails }
+import ./records
 import ./register
 import ./roles { Role }
 import ./state { State }
@@ -53,6 +55,8 @@ pub type Question =
   | editions
   | register(Query)
   | history(number: Int, count: Int)
+  | record(YearMonth?)
+  | entries(bureau_id: Text, month: YearMonth?)
 
 pub fn no_other_query_tells(
   db: State,
@@ -72,6 +76,8 @@ pub fn no_other_query_tells(
     :register(query) => agree(db, swapped, it => register.list(user, it, query))
     :history(number, count) =>
       agree(db, swapped, it => files.earlier_history(user, it, number, count))
+    :record(month) => agree(db, swapped, it => records.bureaus(user, it, now, month))
+    :entries(id, month) => agree(db, swapped, it => records.entries(user, it, now, id, month))
   }
 }
 

@@ -197,7 +197,13 @@ fn Complaint.is_answered(self, error: Appearance) -> Bool {
 
 // This compares words and not versions, so that going back to an earlier wording costs no reprints.
 fn Complaint.has_current_words(self, printing: Printing) -> Bool {
-  @wording(printing.version) is some(printed) and printed.text == @wordings.last()?.text
+  @has_words_of(printing, @wordings.size)
+}
+
+fn Complaint.has_words_of(self, printing: Printing, version: Int) -> Bool {
+  @wording(printing.version) is some(printed)
+    and 1 <= version <= @wordings.size
+    and printed.text == @wordings[version - 1].text
 }
 
 pub fn Printing.follows(self, error: Appearance) -> Bool {

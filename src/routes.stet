@@ -13,6 +13,7 @@ import ./intake
 import ./likeness
 import ./people
 import ./printings
+import ./records
 import ./register
 import ./reset
 import ./rulings
@@ -39,6 +40,7 @@ pub fn add(edit router: backend.Router) {
   likeness.add_routes(edit router)
   people.add_routes(edit router)
   printings.add_routes(edit router)
+  records.add_routes(edit router)
   register.add_routes(edit router)
   reset.add_routes(edit router)
   rulings.add_routes(edit router)

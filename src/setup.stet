@@ -82,6 +82,7 @@ export mutation add_edition(
 export mutation edit_edition(
   _: Staff,
   edit db: State,
+  edit tx: Tx,
   id: Text,
   change: Edit<EditionDetails>,
 ) -> EditionDetails {
@@ -89,10 +90,12 @@ export mutation edit_edition(
   claim db.editions.row(id)?.corrections_page == (old db).editions.row(id)?.corrections_page
   claim db.editions.differs_only_at((old db).editions, id)
 
-  saved = access.edition(db, id)
-  details = change.over(EditionDetails(saved))
+  var edition = access.edition(db, id)
+  details = change.over(EditionDetails(edition))
   check_edition(db, id, details)
-  db.editions.put(id, Edition { ..saved, name: details.name, bureau_id: details.bureau_id })
+  edition.name = details.name
+  edition.hand_to(details.bureau_id, days.date_at(tx.now))
+  db.editions.put(id, edition)
   details
 }
 

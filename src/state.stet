@@ -55,6 +55,9 @@ pub data ComplaintIndexes {
   stage: store.Index<Int>,
   source: store.Index<Text>,
   joined_to: store.Index<Int>,
+
+  // The year and month of each of its deadlines.
+  due_in: store.Index<(Int, Int)>,
 }
 
 pub ComplaintIndexes is store.Indexes<Int, Complaint> {
@@ -62,6 +65,7 @@ pub ComplaintIndexes is store.Indexes<Int, Complaint> {
     @stage.add(Int(complaint.stage()))
     if complaint.report.bureau_id is some(id) { @source.add(id) }
     if complaint.handling is :joined(main) { @joined_to.add(main) }
+    for deadline in complaint.deadlines { @due_in.add((deadline.day.year, deadline.day.month)) }
   }
 }
 

@@ -1,0 +1,70 @@
+import server/scenarios { kill, move_clock, start }
+import ./helpers {
+  Paper, approve, deadlines, hand_over, join, list, march, pass_on, ran_in, record, small_paper,
+  unlist, wait_until, worded_bridge_story,
+}
+import ./main { play }
+
+with scenarios
+
+// A bureau's entries for March.
+fn entries_of(paper: Paper, bureau_id: Str) -> List<Text> {
+  found = paper.sunita.send(Server.records.entries(bureau_id, march(1).year_month()))
+  found.entries.map(it => "{it.date.day} #{it.number} {it.edition} {it.outcome.name}")
+}
+
+test "a deadline is entered against whoever had the edition when its day ended" {
+  play(() => {
+    paper = small_paper()
+    Paper { meera, magadh, capital, gaya, nawada, patna, .. } = paper
+    _ = worded_bridge_story(paper)
+    hand_over(meera, patna, magadh)
+    wait_until(march(4), "23:59")
+    hand_over(meera, nawada, capital)
+    hand_over(meera, patna, capital)
+    expect entries_of(paper, magadh) == [] and entries_of(paper, capital) == []
+    wait_until(march(5), "00:00")
+    hand_over(meera, gaya, capital)
+    hand_over(meera, nawada, magadh)
+    expect entries_of(paper, magadh) == ["4 #1 Gaya missed"]
+    expect entries_of(paper, capital) == ["4 #1 Nawada missed", "4 #1 Patna missed"]
+  })
+}
+
+test "there's no entry for a deadline that's replaced, moved, let off or joined on its last day" {
+  play(() => {
+    paper = small_paper()
+    Paper { meera, ravi, gaya, nawada, .. } = paper
+    for _ in 1..=4 { approve(meera, pass_on(ravi, "Story", ran_in(gaya, 3))) }
+    list(meera, 3, ran_in(nawada, 1))
+    wait_until(march(4), "23:59")
+    approve(meera, 1, "Second", days: 1)
+    helpers.extend(meera, 2, gaya, march(6))
+    unlist(meera, 3, ran_in(gaya, 3), "It didn't run.")
+    join(meera, 4, 1)
+    wait_until(march(9), "10:00")
+    expect entries_of(paper, paper.magadh)
+      == ["4 #3 Nawada missed", "5 #1 Gaya missed", "6 #2 Gaya missed"]
+  })
+}
+
+test "appearances that end together are met only if all are put right, in that day's words" {
+  play(() => {
+    paper = small_paper()
+    Paper { meera, ravi, gaya, magadh, .. } = paper
+    (first_page, second_page) = each((1, 3), (3, 1))
+    number = pass_on(ravi, "Bridge", ran_in(gaya, first_page))
+    list(meera, number, ran_in(gaya, second_page))
+    approve(meera, number, "First", days: 1)
+    wait_until(march(3), "10:00")
+    record(ravi, number, gaya, 3)
+    expect entries_of(paper, magadh) == ["2 #1 Gaya missed"]
+    record(ravi, number, gaya, 6)
+
+    approve(meera, number, "Second", days: 1)
+    wait_until(march(5), "10:00")
+    approve(meera, number, "First", days: 1)
+    wait_until(march(7), "10:00")
+    expect entries_of(paper, magadh) == ["2 #1 Gaya met", "4 #1 Gaya missed", "6 #1 Gaya met"]
+  })
+}
