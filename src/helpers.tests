@@ -117,6 +117,13 @@ pub fn record(client: TestClient, number: Int, edition_id: Str, page: Page, date
   client.send(Server.printings.record(number, edition_id, Seen.of(version), run))
 }
 
+// Strikes out the edition's printing on this page.
+pub fn strike_out(client: TestClient, number: Int, edition_id: Str, page: Page, reason: Passage = "Typing slip") {
+  printings = file(client, number).editions.flat_map(line => line.printings.map(it => it.printing))
+  printing = printings.first_where(it => it.edition_id == edition_id and it.page == page) else panic("no such printing")
+  client.send(Server.printings.strike_out(number, printing, reason))
+}
+
 pub fn joining(client: TestClient, duplicate: Int, main: Int) -> ExportCall<()> {
   Server.duplicates.join(Seen.of(file(client, duplicate).basis), Seen.of(file(client, main).basis))
 }

@@ -6,7 +6,7 @@ import ../share/days { date_text }
 import ../share/pages { Page }
 import ./access
 import ./complaint { Complaint, Passage, Printing }
-import ./state { State }
+import ./state { State, Strike }
 
 // What the bureau says that it printed, and where. The server looks up the corrections page itself.
 pub data Run { date: Date, page: Page, version: Int }
@@ -53,6 +53,7 @@ export mutation record(
   printing = Printing { edition_id, date, page, version, corrections_page }
   check_printing(complaint, printing, days.date_at(tx.now))
   complaint.printings.push(printing)
+  if complaint.verdict(printing) is :buried { db.add_burial(number, printing, edition.bureau_id) }
   db.save(tx, number, complaint, :printed(printing))
 }
 
@@ -130,5 +131,6 @@ export mutation strike_out(
   }
 
   complaint.printings.retain(other => other != printing)
+  db.strike_burial(number, printing, Strike { by: tx.user_id, reason })
   db.save(tx, number, complaint, :struck_out(printing, reason))
 }

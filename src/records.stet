@@ -1,18 +1,20 @@
-// Each bureau's record for a month: the deadlines that it met and missed.
+// Each bureau's record for a month: the deadlines that it met and missed, and what it buried.
 import fields
 import time { Date, YearMonth }
 import unicode
 import server/backend { Now, User }
 import ../share/days
 import ./access { Viewer }
+import ./account
 import ./state { State }
 
-pub type Outcome = met | missed
+// A burial that's struck out is listed, but isn't counted.
+pub type Outcome = met | missed | buried | struck_out(who: Text, reason: Text)
 
 // One entry in a bureau's record.
 data Mark { bureau_id: Text, date: Date, number: Int, edition_id: Text, outcome: Outcome }
 
-pub data Tally { key id: Text, name: Text, met: Int, missed: Int }
+pub data Tally { key id: Text, name: Text, met: Int, missed: Int, burials: Int }
 
 pub Tally is fields.Fields
 
@@ -36,6 +38,7 @@ fn tally(db: State, id: Str, marks: [Mark]) -> Tally {
     name: db.bureau_name(id),
     met: outcomes.count(it => it is :met),
     missed: outcomes.count(it => it is :missed),
+    burials: outcomes.count(it => it is :buried),
   }
 }
 
@@ -44,7 +47,7 @@ pub data RecordEntry { date: Date, number: Int, headline: Text, edition: Text, o
 
 pub data BureauRecord { month: YearMonth, name: Text, entries: List<RecordEntry> }
 
-// By date, complaint number and edition name.
+// By date, complaint number and edition name. A day's burials come before its deadline.
 export query entries(
   user: User,
   db: State,
@@ -74,7 +77,23 @@ fn entry(db: State, mark: Mark) -> RecordEntry {
 
 fn marks_in(db: State, _viewer: Viewer, month: YearMonth, today: Date) -> List<Mark> {
   numbers = db.complaints.all_with_key(it => it.due_in, (month.year, month.month)).keys()
-  numbers.flat_map(number => deadline_marks(db, number, month, today))
+  keys = db.burials.all_with_key(it => it.printed_in, (month.year, month.month)).keys()
+  keys.map(key => burial_mark(db, key))
+    + numbers.flat_map(number => deadline_marks(db, number, month, today))
+}
+
+fn burial_mark(db: State, key: (Int, Int)) -> Mark {
+  burial = db.burials.get(key) else panic("the index has only saved burials")
+  Mark {
+    bureau_id: burial.bureau_id,
+    date: burial.printing.date,
+    number: key.0,
+    edition_id: burial.printing.edition_id,
+    outcome: match burial.strike {
+      some(strike) => :struck_out(account.name_of(db, strike.by), strike.reason)
+      none => :buried
+    },
+  }
 }
 
 fn deadline_marks(db: State, number: Int, month: YearMonth, today: Date) -> List<Mark> {

@@ -1,16 +1,25 @@
+import calls { Seen }
 import server/scenarios { kill, move_clock, start }
 import ./helpers {
   Paper, approve, deadlines, hand_over, join, list, march, pass_on, ran_in, record, small_paper,
-  unlist, wait_until, worded_bridge_story,
+  strike_out, unlist, wait_until, worded_bridge_story,
 }
 import ./main { play }
+import ./printings { Run }
 
 with scenarios
 
 // A bureau's entries for March.
 fn entries_of(paper: Paper, bureau_id: Str) -> List<Text> {
   found = paper.sunita.send(Server.records.entries(bureau_id, march(1).year_month()))
-  found.entries.map(it => "{it.date.day} #{it.number} {it.edition} {it.outcome.name}")
+  found.entries.map(it => "{it.date.day} #{it.number} {it.edition} {outcome_word(it.outcome)}")
+}
+
+table outcome_word(outcome: Outcome) -> Text {
+  :met                     => "met"
+  :missed                  => "missed"
+  :buried                  => "buried"
+  :struck_out(who, reason) => "struck out by {who}: {reason}"
 }
 
 test "a deadline is entered against whoever had the edition when its day ended" {
@@ -58,13 +67,65 @@ test "appearances that end together are met only if all are put right, in that d
     approve(meera, number, "First", days: 1)
     wait_until(march(3), "10:00")
     record(ravi, number, gaya, 3)
-    expect entries_of(paper, magadh) == ["2 #1 Gaya missed"]
+    expect entries_of(paper, magadh) == ["2 #1 Gaya buried", "2 #1 Gaya missed"]
     record(ravi, number, gaya, 6)
 
     approve(meera, number, "Second", days: 1)
     wait_until(march(5), "10:00")
     approve(meera, number, "First", days: 1)
     wait_until(march(7), "10:00")
-    expect entries_of(paper, magadh) == ["2 #1 Gaya met", "4 #1 Gaya missed", "6 #1 Gaya met"]
+    expect entries_of(paper, magadh)
+      == ["2 #1 Gaya buried", "2 #1 Gaya met", "4 #1 Gaya missed", "6 #1 Gaya met"]
+  })
+}
+
+test "a burial goes by the verdict and the bureau when it was recorded, whatever follows" {
+  play(() => {
+    paper = small_paper()
+    Paper { meera, ravi, sunita, magadh, capital, gaya, nawada, .. } = paper
+    number = pass_on(ravi, "Bridge", ran_in(gaya, 3))
+    list(meera, number, ran_in(nawada, 5))
+    approve(meera, number, days: 14)
+    wait_until(march(3), "10:00")
+    hand_over(meera, gaya, capital)
+    record(sunita, number, gaya, 9)
+    record(ravi, number, nawada, 5)
+
+    // Gaya's printing now counts, and Nawada's is now too far back.
+    list(meera, number, ran_in(gaya, 9))
+    unlist(meera, number, ran_in(gaya, 3), "It was page 9.")
+    list(meera, number, ran_in(nawada, 1))
+    hand_over(meera, gaya, magadh)
+    approve(meera, number, "Second")
+    ravi.send(Server.printings.record(number, nawada, Seen.of(2), Run {
+      date: march(3),
+      page: 9,
+      version: 1,
+    }))
+
+    join(meera, number, worded_bridge_story(paper))
+    expect entries_of(paper, capital) == ["2 #1 Gaya buried"] and entries_of(paper, magadh) == []
+  })
+}
+
+test "striking out marks only that printing's burial, and one recorded again is counted once" {
+  play(() => {
+    paper = small_paper()
+    Paper { meera, ravi, magadh, gaya, .. } = paper
+    (first, second) = (worded_bridge_story(paper), helpers.bridge_story(paper))
+    for (number, page) in [(second, 9), (first, 9), (first, 8)] { record(ravi, number, gaya, page) }
+    strike_out(ravi, first, gaya, 9)
+    record(ravi, first, gaya, 9)
+    strike_out(meera, first, gaya, 9, "Not in my copy")
+    record(ravi, first, gaya, 9)
+    expect entries_of(paper, magadh) == [
+      "2 #1 Gaya struck out by Ravi: Typing slip",
+      "2 #1 Gaya buried",
+      "2 #1 Gaya struck out by Meera: Not in my copy",
+      "2 #1 Gaya buried",
+      "2 #2 Gaya buried",
+    ]
+
+    expect ravi.send(Server.records.bureaus(none)).bureaus.map(it => it.burials) == [0, 3]
   })
 }

@@ -18,6 +18,7 @@ pub State is saved_state.Stored {
       complaints: _,
       readers: _,
       history: _,
+      burials: _,
     } = after
 
     is_editor = tx.role >= Role.editor.rank()

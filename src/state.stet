@@ -1,5 +1,6 @@
 // What the server saves. Rows are held in memory, and each change is synced to a log on disk before
 // the reply is sent.
+part burials
 part changes
 part join_lemmas
 part joins
@@ -11,7 +12,7 @@ import server/private_rows { Private }
 import server/saved_state
 import server/store
 import ../share/days
-import ./complaint { Appearance, Complaint, Printing, Reader, Report, Stage }
+import ./complaint { Appearance, Complaint, Passage, Printing, Reader, Report, Stage }
 import ./history { Deed, Event }
 import ./paper { Bureau, BureauIndexes, Edition, EditionIndexes }
 import ./roles { Role }
@@ -41,6 +42,9 @@ pub type State {
 
   // By complaint, and then in the order that things happened.
   pub history: store.Table<(Int, Int), Event, store.InMemory, HistoryIndexes> = store.Table(),
+
+  // By complaint, and then in the order that they were recorded.
+  pub burials: store.Table<(Int, Int), Burial, store.InMemory, BurialIndexes> = store.Table(),
 }
 
 pub State is store.Tables
