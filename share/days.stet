@@ -1,5 +1,5 @@
 // The paper's calendar.
-import time { Date }
+import time { Date, YearMonth }
 
 // India has one time zone, and no summer time.
 const ahead_of_utc = 330m
@@ -17,6 +17,8 @@ pub fn date_at(moment: Moment) -> Date {
 pub fn date_text(day: Date) -> Text {
   "{day.day} {time.month_names[day.month - 1].first_bytes(3)} {day.year}"
 }
+
+pub fn month_text(month: YearMonth) -> Text { "{time.month_names[month.month - 1]} {month.year}" }
 
 pub fn moment_text(moment: Moment) -> Text {
   clock = time.time_of_day(moment + ahead_of_utc)

@@ -72,7 +72,7 @@ h1, h2, h3 { line-height: 1.35; letter-spacing: normal; overflow-wrap: anywhere 
 .taken-off { display: grid; gap: .25rem; overflow-wrap: anywhere }
 .taken-off blockquote { margin: 0; color: inherit }
 .standing { display: flex; gap: .5rem; align-items: baseline }
-.due { white-space: nowrap }
+.due { font-size: .875rem; white-space: nowrap }
 .due.danger { font-weight: 600 }
 .requirement { font-weight: 600 }
 .outcome { display: flex; flex-direction: column; gap: .5rem; align-items: end; min-width: 7.5rem; margin-inline-start: auto }
@@ -118,15 +118,19 @@ h1, h2, h3 { line-height: 1.35; letter-spacing: normal; overflow-wrap: anywhere 
 .chips { display: flex; flex-basis: 100%; flex-wrap: wrap; gap: .375rem }
 .progress { display: flex; gap: .5rem; align-items: center; white-space: nowrap }
 .progress progress { width: 5rem }
-.debts { display: grid; gap: .375rem; padding-block: .25rem }
+.debts { display: grid; gap: .625rem; padding-block: .25rem }
 .debts p { display: grid; gap: .125rem; align-items: baseline; justify-items: start }
-@media (min-width: 40rem) { .debts p { grid-template-columns: 13rem 1fr } }
 td .headline { font-size: 1rem }
 .job { display: grid; gap: .5rem; margin-block: .5rem 1rem }
 .job .ledger { border-top: 0 }
 .job .ledger > li { align-items: center; padding-block: .625rem }
 .job .ledger > li > :first-child { width: 11rem }
 .job .facts { gap: 0 }
+
+/* The record */
+.month-picker { --gap: .375rem; flex-wrap: nowrap }
+.struck-out { padding-block: .25rem }
+.struck-out blockquote { margin: .25rem 0 0 }
 
 /* Signing in */
 .sign-in { width: 100%; max-width: 24rem; margin-inline: auto }

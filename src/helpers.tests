@@ -4,6 +4,7 @@ import time { Date }
 import server/scenarios { TestClient, wait }
 import ../share/due { DaysAllowed }
 import ../share/pages { Page }
+import ./account { signed_in }
 import ./appearances { EditionPage }
 import ./complaint { Appearance, Headline, Passage }
 import ./extensions
@@ -42,6 +43,11 @@ pub fn small_paper() -> Paper {
     magadh,
     capital,
   }
+}
+
+// A session ends if it goes unused for weeks.
+pub fn signed_in_again(paper: Paper) -> Paper {
+  Paper { ..paper, meera: signed_in("meera"), ravi: signed_in("ravi"), sunita: signed_in("sunita") }
 }
 
 pub fn february(day: Int) -> Date { Date.of(2027, 2, day) else never }

@@ -75,6 +75,28 @@ test "an edition is found by its name, typed the other way" with test_tabs {
   })
 }
 
+test "the record finds a bureau, an edition or a headline, typed the other way" with test_tabs {
+  (saved, search) = each(("बा\u{95d}", "बाढ\u{93c}"), ("बाढ\u{93c}", "बा\u{95d}"))
+  play(() => {
+    paper = small_paper()
+    bureau = paper.meera.send(Server.setup.add_bureau(saved))
+    for (name, headline) in [(saved, "Bridge"), ("Ara", saved), ("Buxar", "Exam")] {
+      edition = paper.meera.send(Server.setup.add_edition(bureau, name, none))
+      helpers.approve(
+        paper.meera,
+        helpers.pass_on(paper.meera, headline, ran_in(edition, 1)),
+        days: 1,
+      )
+    }
+
+    wait(48h)
+    tab = paper.meera.open_tab("/record")
+    expect found(tab, search, "tbody a") == [saved]
+    tab.click(saved)
+    expect found(tab, search, "tbody small") == ["#1", "#2"]
+  })
+}
+
 test "a person is found by their name, typed the other way" with test_tabs {
   (saved, search) = each(("अरो\u{95c}ा", "अरोड\u{93c}ा"), ("अरोड\u{93c}ा", "अरो\u{95c}ा"))
   play(() => {

@@ -1,4 +1,5 @@
 import calls { Seen }
+import test_tabs { css }
 import server/scenarios { kill, move_clock, start }
 import ./helpers {
   Paper, approve, deadlines, hand_over, join, list, march, pass_on, ran_in, record, small_paper,
@@ -6,6 +7,7 @@ import ./helpers {
 }
 import ./main { play }
 import ./printings { Run }
+import ./setup
 
 with scenarios
 
@@ -127,5 +129,54 @@ test "striking out marks only that printing's burial, and one recorded again is 
     ]
 
     expect ravi.send(Server.records.bureaus(none)).bureaus.map(it => it.burials) == [0, 3]
+  })
+}
+
+test "the record opens on this month, and leads to any other, to entries and to their files"
+    with test_tabs {
+  play(() => {
+    var paper = helpers.busy_paper()
+    wait_until(march(6), "10:00")
+    record(paper.ravi, 1, paper.nawada, 7, march(3))
+    strike_out(paper.meera, 1, paper.nawada, 7)
+    wait_until(helpers.april(1), "00:00")
+    paper = helpers.signed_in_again(paper)
+    _ = paper.meera.send(Server.setup.add_bureau("ara"))
+    tab = paper.sunita.open_tab("/")
+    tab.click("Record")
+    expect tab.is_visible("Record for April 2027")
+    expect tab.texts(css("tbody tr")) == ["ara 0 0 0", "Capital 0 0 0", "Magadh 0 0 0"]
+    tab.click("Previous month")
+    expect tab.texts(css("tbody tr")) == ["ara 0 0 0", "Capital 2 1 0", "Magadh 0 3 1"]
+
+    tab.click("Magadh")
+    expect tab.is_visible("Magadh bureau, March 2027")
+    expect tab.texts(css("tbody tr")) == [
+      "2 Mar 2027 Bridge #1 Gaya Buried",
+      "3 Mar 2027 Bridge #1 Nawada Buried Struck out by Meera Typing slip",
+      "4 Mar 2027 Bridge #1 Gaya Missed",
+      "4 Mar 2027 Bridge #1 Nawada Missed",
+      "5 Mar 2027 Exam #2 Gaya Missed",
+    ]
+
+    tab.click("Exam")
+    expect tab.address() == "/complaints/2"
+    tab.back()
+    for _ in 1..=2 { tab.click("Next month") }
+    expect tab.is_visible("There are no entries for this month.")
+    tab.click("All bureaus")
+    expect tab.is_visible("Record for May 2027") and tab.address() == "/record?month=2027-05"
+  })
+}
+
+test "any month can be entered, and the same month of another year is another month"
+    with test_tabs {
+  play(() => {
+    paper = helpers.busy_paper()
+    tab = paper.ravi.open_tab("/record")
+    expect tab.texts(css("tbody tr")) == ["Capital 0 0 0", "Magadh 0 0 1"]
+    tab.type("Month", "2026-03")
+    expect tab.is_visible("Record for March 2026")
+    expect tab.texts(css("tbody tr")) == ["Capital 0 0 0", "Magadh 0 0 0"]
   })
 }

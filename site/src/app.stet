@@ -8,6 +8,7 @@ import ./complaint_screen
 import ./desk_screen
 import ./intake_screen
 import ./people_screen
+import ./record_screens
 import ./register_screen
 import ./reset_screens
 import ./setup_screen

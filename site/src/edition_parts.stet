@@ -24,7 +24,7 @@ pub view StandingBadge(standing: Standing) {
 pub view DueNote(due: Due?) {
   shown = due else return
 
-  <small class="due" class.danger={shown.is_overdue()}>"{due_text(shown)}"</small>
+  <span class="due" class.danger={shown.is_overdue()}>"{due_text(shown)}"</span>
 }
 
 // Where the correction has to go, unless the edition has already put it there.

@@ -27,6 +27,9 @@ pub view Shell(children: view()) in Layout {
           <a href="/editions" aria-current={current_if("editions")}>
             <Icon name={icons.list_checks}/>"Editions"
           </a>
+          <a href="/record" aria-current={current_if("record")}>
+            <Icon name={icons.calendar_check}/>"Record"
+          </a>
         }
         if @me.is_editor {
           <a href="/bureaus" aria-current={current_if("bureaus")}>
