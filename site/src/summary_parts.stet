@@ -50,8 +50,7 @@ pub view Debtors(summary: Summary, today: Date) {
     for debtor in summary.debtors {
       (title, tone) = standing_look(debtor.standing)
       <span class="badge {tone}">
-        {debtor.name}
-        if debtor.standing is not :owed { ": {title.lower_ascii()}" }
+        "{debtor.name}: {title.lower_ascii()}"
         if debtor.deadline is some(day) { " · {due_text(Due(day, today))}" }
       </span>
     }
