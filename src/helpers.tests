@@ -45,7 +45,7 @@ pub fn small_paper() -> Paper {
   }
 }
 
-// A session ends if it goes unused for weeks.
+// A session ends after 30 days.
 pub fn signed_in_again(paper: Paper) -> Paper {
   Paper { ..paper, meera: signed_in("meera"), ravi: signed_in("ravi"), sunita: signed_in("sunita") }
 }

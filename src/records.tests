@@ -12,12 +12,12 @@ import ./setup
 with scenarios
 
 // A bureau's entries for March.
-fn entries_of(paper: Paper, bureau_id: Str) -> List<Text> {
+pub fn entries_of(paper: Paper, bureau_id: Str) -> List<Text> {
   found = paper.sunita.send(Server.records.entries(bureau_id, march(1).year_month()))
   found.entries.map(it => "{it.date.day} #{it.number} {it.edition} {outcome_word(it.outcome)}")
 }
 
-table outcome_word(outcome: Outcome) -> Text {
+pub table outcome_word(outcome: Outcome) -> Text {
   :met                     => "met"
   :missed                  => "missed"
   :buried                  => "buried"
