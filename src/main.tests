@@ -9,6 +9,7 @@ import ./people { invited }
 import ./printings { Run }
 import ./rulings
 import ./desk
+import ./records
 
 // Starts the server and runs a scene. Put any settings that the server needs here, as in "LIMIT=5".
 pub fn play(scene: fn()) { play_from([], scene) }
@@ -74,6 +75,38 @@ test "a revision that races the last printing never leaves it resolved" with sce
       replies = tasks.map_index(2, i => sends[i].0.post_call(sends[i].1))
       patna = if replies[1].status() == 200 { "Patna old_wording" } else { "Patna owed" }
       expect standings(paper, number) == ["Gaya old_wording", "Nawada old_wording", patna]
+    })
+  })
+}
+
+test "a burial that races a change of bureau goes to the bureau that recorded it" with scenarios {
+  play(() => {
+    simulate(only: [], () => {
+      paper = small_paper()
+      number = story_to_race(paper)
+      burying = Server.printings.record(number, paper.gaya, Seen.of(1), Run {
+        date: march(2),
+        page: 9,
+        version: 1,
+      })
+
+      taken = tasks.map_index(4, i => match i {
+        0 => paper.ravi.post_call(burying).status() == 200
+        1 => paper.sunita.post_call(burying).status() == 200
+        2 => {
+          helpers.hand_over(paper.meera, paper.gaya, paper.capital)
+          true
+        }
+        else => {
+          helpers.extend(paper.meera, number, paper.gaya, march(9))
+          true
+        }
+      })
+
+      burials = paper.meera.send(Server.records.bureaus(none)).bureaus.map(it => it.burials)
+      expect burials == [taken[1], taken[0]].map(it => if it { 1 } else { 0 })
+        and burials.sum() <= 1
+      expect helpers.deadlines(paper, number) == ["Gaya 9/3", "Nawada 4/3", "Patna 4/3"]
     })
   })
 }

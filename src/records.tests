@@ -11,13 +11,13 @@ import ./setup
 
 with scenarios
 
-// A bureau's entries for March.
-pub fn entries_of(paper: Paper, bureau_id: Str) -> List<Text> {
-  found = paper.sunita.send(Server.records.entries(bureau_id, march(1).year_month()))
+// A bureau's entries for the month of this day.
+pub fn entries_of(paper: Paper, bureau_id: Str, day: Date = march(1)) -> List<Text> {
+  found = paper.sunita.send(Server.records.entries(bureau_id, day.year_month()))
   found.entries.map(it => "{it.date.day} #{it.number} {it.edition} {outcome_word(it.outcome)}")
 }
 
-pub table outcome_word(outcome: Outcome) -> Text {
+table outcome_word(outcome: Outcome) -> Text {
   :met                     => "met"
   :missed                  => "missed"
   :buried                  => "buried"
