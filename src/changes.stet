@@ -15,6 +15,40 @@ fn keeps_past_corrections_pages(before: State, after: State, today: Date) -> Boo
   })
 }
 
+fn keeps_past_bureaus(before: State, after: State, today: Date) -> Bool {
+  after.editions.all_changes(before.editions, (_, was, now) => {
+    earlier = was else return true
+    later = now else return false
+    later.has_same_past(earlier, today)
+  })
+}
+
+fn keeps_ended_deadlines(before: State, after: State, today: Date) -> Bool {
+  after.complaints.all_changes(before.complaints, (_, was, now) => {
+    later = now else return false
+    earlier = was else return later.ended_deadlines(today).is_empty()
+    later.ended_deadlines(today) == earlier.ended_deadlines(today)
+  })
+}
+
+// At a start, every complaint is new, so all of them are tested.
+fn sets_only_fair_deadlines(before: State, after: State) -> Bool {
+  after.complaints.all_changes(before.complaints, (_, was, now) => {
+    now?.has_fair_deadlines() != false or was?.has_fair_deadlines() == false
+  })
+}
+
+// A burial is added by its own bureau, and then can only be marked, once, by whoever strikes it
+// out.
+fn keeps_burials(before: State, after: State, user_id: Str, own_bureau: Text?) -> Bool {
+  after.burials.all_changes(before.burials, (_, was, now) => {
+    later = now else return false
+    earlier = was else return later.bureau_id == own_bureau and later.strike is none
+    later == earlier
+      or (Burial { ..later, strike: none } == earlier and later.strike?.by == user_id)
+  })
+}
+
 fn writes_only_own_reports(before: State, after: State, own_bureau: Text?) -> Bool {
   own_reports = after.complaints.all_changes(before.complaints, (_, was, now) => {
     if was?.report == now?.report { return true }
@@ -53,6 +87,7 @@ fn makes_no_ruling(before: State, after: State) -> Bool {
     later.appearances == earlier.appearances
       and later.wordings == earlier.wordings
       and later.handling == earlier.handling
+      and later.deadlines == earlier.deadlines
   })
 }
 
@@ -61,6 +96,7 @@ fn is_untouched(complaint: Complaint) -> Bool {
   complaint.appearances.size == 1
     and complaint.wordings.is_empty()
     and complaint.handling is :active
+    and complaint.deadlines.is_empty()
 }
 
 fn keeps_wordings(before: State, after: State) -> Bool {

@@ -7,6 +7,17 @@ pub data Deadline { appearance: Appearance, day: Date, version: Int }
 
 pub fn Deadline.has_ended(self, today: Date) -> Bool { @day < today }
 
+pub fn Complaint.ended_deadlines(self, today: Date) -> List<Deadline> {
+  @deadlines.filter(it => it.has_ended(today))
+}
+
+// Each is late enough for a paper that comes after both its error and its wording's approval.
+pub fn Complaint.has_fair_deadlines(self) -> Bool {
+  @deadlines.all(it => {
+    1 <= it.version <= @wordings.size and @wordings[it.version - 1].approved_on < it.day and it.appearance.date < it.day
+  })
+}
+
 // A listed appearance's deadline is the last that it was given.
 pub fn Complaint.deadline_of(self, error: Appearance) -> Date? {
   @deadlines.last_where(it => it.appearance == error)?.day

@@ -28,6 +28,14 @@ pub fn Edition.bureau_on(self, day: Date) -> Text {
   @handovers.first_where(it => day < it.day)?.bureau_id else @bureau_id
 }
 
+// Whether it's as `earlier` was, apart from a handover today.
+pub fn Edition.has_same_past(self, earlier: Edition, today: Date) -> Bool {
+  claim if result { every day: Date { if day < today { @bureau_on(day) == earlier.bureau_on(day) } } }
+
+  if @bureau_id == earlier.bureau_id { return @handovers == earlier.handovers }
+  @handovers == earlier.handovers + [Handover { day: today, bureau_id: earlier.bureau_id }]
+}
+
 pub fn Edition.hand_to(edit self, bureau_id: Str, today: Date) {
   if bureau_id == @bureau_id { return }
   @handovers.push(Handover { day: today, bureau_id: @bureau_id })

@@ -49,6 +49,24 @@ pub State is saved_state.Stored {
     )
     proved require kept_pages
 
+    kept_owners = tx.keeps_rule(
+      "once a day has ended, no edition's bureau for it changes",
+      keeps_past_bureaus(before, after, days.date_at(tx.now)),
+    )
+    proved require kept_owners
+
+    kept_deadlines = tx.keeps_rule(
+      "once a day has ended, its deadlines never change",
+      keeps_ended_deadlines(before, after, days.date_at(tx.now)),
+    )
+    proved require kept_deadlines
+
+    kept_burials = tx.keeps_rule(
+      "a burial stays against the bureau that recorded it, and can only be struck out",
+      keeps_burials(before, after, tx.user_id, own_bureau),
+    )
+    proved require kept_burials
+
     kept_reports = tx.keeps_rule(
       "a bureau writes only its own readers' complaints",
       is_editor or writes_only_own_reports(before, after, own_bureau),
@@ -136,6 +154,12 @@ pub State is saved_state.Stored {
       appearances => appearances.all(appearance => editions.has(appearance.edition_id)),
     )
     checks.guard_rule("a story ran only in editions that exist", editions_exist)
+
+    kept_first_papers = checks.keeps_rule(
+      "no deadline is earlier than the first paper that could meet it",
+      sets_only_fair_deadlines(before, after),
+    )
+    proved require kept_first_papers
 
     kept_readers = checks.keeps_rule(
       "a complaint and its reader stay with the bureau that took it",

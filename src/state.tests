@@ -1,13 +1,15 @@
 // These tests break each rule in `State.rules` on purpose. The mutations never do, so nothing else
 // would notice if a rule were weakened or removed.
-import ../share/pages { CorrectionsPage, Move }
+import ../share/pages { CorrectionsPage, Move, Page }
 import ./intake
-import ./complaint { Handling, Wording, complaint_with, printed, ran, worded }
+import ./paper { Handover }
+import ./complaint { Deadline, Handling, Wording, complaint_with, printed, ran, worded }
 
 const today = Date.of(2027, 3, 5) else never
 
 // Complaint 1 came from Ravi's bureau, Gaya, and has one wording. Complaint 9 has none yet. Each
-// bureau has one edition, and Patna's corrections page has moved today.
+// bureau has one edition, and Patna's corrections page has moved today. Gaya has buried its
+// correction, which was due yesterday, and Patna's is due today.
 fn sample_state() -> State {
   var sample = State {}
   for id in ["gaya", "patna"] {
@@ -26,11 +28,29 @@ fn sample_state() -> State {
   sample.complaints.insert(1, complaint_with([ran("gaya", 3), ran("patna", 1)], printings: [
     printed("gaya", 9),
   ]))
+  _ = sample.complaints.update(1, it => it.deadlines = [due("gaya", 3, -1), due("patna", 1, 0)])
+  sample.burials.insert((1, 0), Burial { printing: printed("gaya", 9), bureau_id: "gaya" })
+  sample.burials.insert((1, 1), Burial {
+    printing: printed("gaya", 8),
+    bureau_id: "gaya",
+    strike: strike_by("ravi"),
+  })
+
   sample.complaints.insert(9, complaint_with([ran("gaya", 3)], wordings: []))
   sample.readers.insert(1, reader_of("gaya"))
   sample.history.insert((1, 0), event_by("ravi"))
   sample
 }
+
+fn due(edition_id: Str, page: Page, days_ahead: Int) -> Deadline {
+  Deadline {
+    appearance: ran(edition_id, page),
+    day: today.plus_days(days_ahead) else never,
+    version: 1,
+  }
+}
+
+fn strike_by(user_id: Str) -> Strike { Strike { by: user_id, reason: "Why" } }
 
 fn edition_at(bureau_id: Str, name: Str = "New") -> Edition {
   Edition { name, bureau_id, corrections_page: CorrectionsPage { at_first: 6 } }
@@ -106,7 +126,7 @@ test "only an editor sends or withdraws an invitation, and sends it in their own
 
 test "only an editor sets up the paper" {
   expect is_only_for_editors(db => db.bureaus.put("ara", Bureau { name: "Ara" }))
-  expect is_only_for_editors(db => db.editions.put("gaya", edition_at("patna")))
+  expect is_only_for_editors(db => _ = db.editions.update("gaya", it => it.hand_to("patna", today)))
   expect is_only_for_editors(db => db.postings.put("ravi", "patna"))
 }
 
@@ -126,10 +146,61 @@ test "once a day has begun, no edition's corrections page for it changes" {
   expect is_allowed("meera", db => _ = db.editions.update("patna", it => it.name = "Patna City"))
 }
 
+test "once a day has ended, no edition's bureau for it changes" {
+  days_ahead = each(-1, 0)
+  day = today.plus_days(days_ahead) else never
+  expect is_allowed("meera", db => _ = db.editions.update("gaya", it => it.hand_to("patna", day)))
+    == (days_ahead == 0)
+  expect not is_allowed("meera", db => _ = db.editions.update("gaya", it => it.bureau_id = "patna"))
+  backdated = Handover { day, bureau_id: "patna" }
+  expect not is_allowed(
+    "meera",
+    db => _ = db.editions.update("gaya", it => it.handovers.push(backdated)),
+  )
+}
+
+test "once a day has ended, its deadlines never change, and only an editor moves the others" {
+  expect may_edit("meera", it => it.deadlines[1] = due("patna", 1, 1))
+  expect may_edit("meera", it => it.deadlines.truncate(1))
+  expect not may_edit("sunita", it => it.deadlines[1] = due("patna", 1, 1))
+  expect not may_edit("meera", it => it.deadlines.clear())
+  expect not may_edit("meera", it => it.deadlines[0] = each(due("gaya", 3, 1), due("gaya", 4, -1)))
+  expect not may_edit("meera", it => it.deadlines[1] = due("patna", 1, -1))
+}
+
+test "no deadline is earlier than the first paper that could meet it" {
+  days_ahead = each(0, 1)
+  expect (days_ahead == 1) == may_edit("meera", it => {
+    it.wordings.push(approved("Second"))
+    it.deadlines[1] = Deadline { ..due("patna", 1, days_ahead), version: 2 }
+  })
+
+  expect (days_ahead == 1) == may_edit("meera", it => {
+    it.appearances.push(ran("gaya", 1, day: 5))
+    it.deadlines.push(Deadline { ..due("gaya", 1, days_ahead), appearance: ran("gaya", 1, day: 5) })
+  })
+}
+
+test "a burial stays against the bureau that recorded it, and can only be struck out" {
+  expect is_allowed("ravi", db => db.add_burial(1, printed("gaya", 7), "gaya"))
+  expect not is_allowed("ravi", db => db.add_burial(1, printed("gaya", 7), "patna"))
+  expect is_allowed("meera", db => db.strike_burial(1, printed("gaya", 9), strike_by("meera")))
+  expect not is_allowed("meera", db => db.strike_burial(1, printed("gaya", 9), strike_by("ravi")))
+  expect not is_allowed("meera", db => db.burials.remove((1, each(0, 1))))
+  expect not is_allowed("meera", db => _ = db.burials.update((1, 0), it => it.bureau_id = "patna"))
+  expect not is_allowed(
+    "meera",
+    db => _ = db.burials.update((1, 1), it => it.strike = each(none, some(strike_by("meera")))),
+  )
+}
+
 test "no bureau or edition is deleted, and an edition's or a person's bureau exists" {
   expect not is_allowed("meera", db => db.bureaus.remove("gaya"))
   expect not is_allowed("meera", db => db.editions.remove("gaya"))
-  expect not is_allowed("meera", db => db.editions.put("gaya", edition_at("nowhere")))
+  expect not is_allowed(
+    "meera",
+    db => _ = db.editions.update("gaya", it => it.hand_to("nowhere", today)),
+  )
   expect not is_allowed("meera", db => db.postings.put("ravi", "nowhere"))
 }
 
