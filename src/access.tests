@@ -118,8 +118,7 @@ const only_for_admins = """
 
 const open_to_all = "/_calls/account/* /_calls/desk/mine /_calls/reset/* /_calls/session /_calls/sign_out /_calls/live"
 
-const open_to_bureaus =
-  "/_calls/board/* /_calls/intake/* /_calls/files/* /_calls/printings/* /_calls/records/* /_calls/register/*"
+const open_to_bureaus = "/_calls/board/* /_calls/intake/* /_calls/files/* /_calls/printings/* /_calls/records/* /_calls/register/*"
 
 // This is called for each of two bureaus, on one server.
 fn set_up_users(name: Str) -> Customer {

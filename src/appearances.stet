@@ -39,6 +39,8 @@ export mutation list(
         appearances: now.appearances,
         deadlines: now.deadlines,
       })
+      and now.has_started_only_new(was, days.date_at(tx.now))
+      and now.keeps_deadlines_of(was, days.date_at(tx.now))
       and every it: Appearance {
         now.appearances.has(it) == (was.appearances.has(it) or entered.has(it))
       }
@@ -83,6 +85,8 @@ export mutation unlist(
   claim if succeeds and saved is some(was) {
     db.complaints.row(number) is some(now)
       and now.appearances == was.appearances.filter(it => it != appearance)
+      and (every it in now.appearances { now.deadline_of(it) == was.deadline_of(it) })
+      and now.keeps_deadlines_of(was, days.date_at(tx.now))
       and db.has_saved(old db, number, Complaint {
         ..was,
         appearances: now.appearances,

@@ -31,6 +31,14 @@ fn keeps_ended_deadlines(before: State, after: State, today: Date) -> Bool {
   })
 }
 
+spec fn leaves_no_stray_deadline(before: State, after: State, today: Date) -> Bool {
+  every number: Int {
+    if before.complaints.row(number)?.has_no_stray_deadline(today) != false {
+      after.complaints.row(number)?.has_no_stray_deadline(today) != false
+    }
+  }
+}
+
 // At a start, every complaint is new, so all of them are tested.
 fn sets_only_fair_deadlines(before: State, after: State) -> Bool {
   after.complaints.all_changes(before.complaints, (_, was, now) => {

@@ -93,6 +93,8 @@ pub fn Complaint.add_appearances(edit self, more: [Appearance], today: Date) {
   claim (@appearances.size > old @appearances.size)
     == any given in more { not (old @appearances).has(given) }
   claim identical(self, Complaint { ..old self, appearances: @appearances, deadlines: @deadlines })
+  claim @has_started_only_new(old self, today)
+  claim if @handling is :active { @keeps_deadlines_of(old self, today) }
 
   listed_before = @appearances.size
   for appearance in more {

@@ -14,8 +14,47 @@ pub fn Complaint.ended_deadlines(self, today: Date) -> List<Deadline> {
 // Each is late enough for a paper that comes after both its error and its wording's approval.
 pub fn Complaint.has_fair_deadlines(self) -> Bool {
   @deadlines.all(it => {
-    1 <= it.version <= @wordings.size and @wordings[it.version - 1].approved_on < it.day and it.appearance.date < it.day
+    1 <= it.version <= @wordings.size
+      and @wordings[it.version - 1].approved_on < it.day
+      and it.appearance.date < it.day
   })
+}
+
+// No deadline is left to end for an earlier wording, an appearance that's off the list, or a
+// duplicate.
+pub spec fn Complaint.has_no_stray_deadline(self, today: Date) -> Bool {
+  every it in @deadlines {
+    it.day < today
+      or (@is_due() and it.version == @wordings.size and @appearances.has(it.appearance))
+  }
+}
+
+// What any change to its deadlines has to keep true.
+pub spec fn Complaint.keeps_deadlines_of(self, was: Complaint, today: Date) -> Bool {
+  @ended_deadlines(today) == was.ended_deadlines(today)
+    and (if was.has_fair_deadlines() { @has_fair_deadlines() })
+    and if was.has_no_stray_deadline(today) { @has_no_stray_deadline(today) }
+}
+
+// The appearance is due as many days from today as the current wording allows.
+pub spec fn Complaint.has_fresh_deadline(self, error: Appearance, today: Date) -> Bool {
+  if @wordings.last() is some(wording) and wording.days_allowed is some(allowed) {
+    @deadline_of(error) is some(day)
+      and if wording.approved_on <= today and error.date <= today {
+        today.plus_days(allowed) == day
+      }
+  }
+}
+
+// Each appearance that `was` listed too has kept its deadline, and the others have fresh ones.
+pub spec fn Complaint.has_started_only_new(self, was: Complaint, today: Date) -> Bool {
+  every error in @appearances {
+    if was.appearances.has(error) {
+      @deadline_of(error) == was.deadline_of(error)
+    } else {
+      @has_fresh_deadline(error, today)
+    }
+  }
 }
 
 // A listed appearance's deadline is the last that it was given.
@@ -23,18 +62,53 @@ pub fn Complaint.deadline_of(self, error: Appearance) -> Date? {
   @deadlines.last_where(it => it.appearance == error)?.day
 }
 
+// The edition owes a correction for an appearance whose deadline is this day, or an earlier one.
+spec fn Complaint.owes_by(self, edition_id: Str, last_day: Date) -> Bool {
+  @is_owed_by(edition_id) and any error in @appearances {
+    error.edition_id == edition_id
+      and not @has_carried(error)
+      and @deadline_of(error) is some(day)
+      and day <= last_day
+  }
+}
+
 // The earliest among the appearances that the edition hasn't put right.
 pub fn Complaint.edition_deadline(self, edition_id: Str) -> Date? {
+  claim every day: Date {
+    (result is some(earliest) and earliest <= day) == @owes_by(edition_id, day)
+  }
+
   if not @is_due() { return none }
   @unanswered_in(edition_id).filter_map(error => @deadline_of(error)).min()
 }
 
 pub fn Complaint.due(self, edition_id: Str, today: Date) -> Due? {
+  // It's overdue exactly when it owes a correction for an appearance whose deadline has ended.
+  claim (result is some(due) and due.is_overdue())
+    == (@is_owed_by(edition_id) and any error in @appearances {
+      error.edition_id == edition_id
+        and not @has_carried(error)
+        and @deadline_of(error) is some(day)
+        and day < today
+    })
+
   Due(try @edition_deadline(edition_id), today)
 }
 
 // Gives each of these appearances the days that the current wording allows, if it allows any.
 fn Complaint.start_deadlines(edit self, errors: [Appearance], today: Date) {
+  claim identical(self, Complaint { ..old self, deadlines: @deadlines })
+  claim @ended_deadlines(today) == (old self).ended_deadlines(today)
+  claim if (old self).has_fair_deadlines() { @has_fair_deadlines() }
+  claim every it in @deadlines {
+    (old @deadlines).has(it) or (errors.has(it.appearance) and 0 < it.version == @wordings.size)
+  }
+
+  claim every error in errors { @has_fresh_deadline(error, today) }
+  claim every error: Appearance {
+    errors.has(error) or @deadline_of(error) == (old self).deadline_of(error)
+  }
+
   wording = @wordings.last() else return
   allowed = wording.days_allowed else return
 
@@ -54,16 +128,66 @@ pub fn Complaint.stop_deadlines(edit self, today: Date) {
 }
 
 pub fn Complaint.stop_deadline_of(edit self, error: Appearance, today: Date) {
+  claim identical(self, Complaint { ..old self, deadlines: @deadlines })
+  claim @ended_deadlines(today) == (old self).ended_deadlines(today)
+  claim every it in @deadlines {
+    (old @deadlines).has(it) and (it.day < today or it.appearance != error)
+  }
+
+  claim every other: Appearance {
+    other == error or @deadline_of(other) == (old self).deadline_of(other)
+  }
+
   @deadlines.retain(it => it.has_ended(today) or it.appearance != error)
+  proof stopping_spares_the_ended(old @deadlines, error, today)
+}
+
+proof fn stopping_spares_the_ended(deadlines: [Deadline], error: Appearance, today: Date) {
+  claim deadlines
+      .filter(it => it.has_ended(today) or it.appearance != error)
+      .filter(it => it.has_ended(today))
+    == deadlines.filter(it => it.has_ended(today))
+
+  if deadlines.size > 0 {
+    stopping_spares_the_ended(deadlines[..deadlines.size - 1], error, today)
+  }
 }
 
 pub fn Complaint.restart_deadlines(edit self, today: Date) {
+  claim identical(self, Complaint { ..old self, deadlines: @deadlines })
+  claim every error in @appearances { @has_fresh_deadline(error, today) }
+  claim @ended_deadlines(today) == (old self).ended_deadlines(today)
+  claim if (old self).has_fair_deadlines() { @has_fair_deadlines() }
+  claim if @handling is :active { @has_no_stray_deadline(today) }
+
   @stop_deadlines(today)
   @start_deadlines(copy @appearances, today)
 }
 
+// Of the deadlines that `was` had, just this edition's from today until that day have moved to it.
+pub spec fn Complaint.has_extended(
+  self,
+  was: Complaint,
+  edition_id: Str,
+  until: Date,
+  today: Date,
+) -> Bool {
+  @deadlines.size == was.deadlines.size and every i, it in was.deadlines {
+    @deadlines[i]
+      == if it.appearance.edition_id == edition_id and today <= it.day < until {
+        Deadline { ..it, day: until }
+      } else {
+        it
+      }
+  }
+}
+
 fn Deadline.is_extended_by(self, edition_id: Str, until: Date, today: Date) -> Bool {
   @appearance.edition_id == edition_id and not @has_ended(today) and @day < until
+}
+
+fn Deadline.extended(self, edition_id: Str, until: Date, today: Date) -> Deadline {
+  Deadline { ..self, day: if @is_extended_by(edition_id, until, today) { until } else { @day } }
 }
 
 // Whether any deadline would move.
@@ -72,8 +196,25 @@ pub fn Complaint.can_extend(self, edition_id: Str, until: Date, today: Date) -> 
 }
 
 pub fn Complaint.extend(edit self, edition_id: Str, until: Date, today: Date) {
-  for edit deadline in @deadlines {
-    if deadline.is_extended_by(edition_id, until, today) { deadline.day = until }
+  claim identical(self, Complaint { ..old self, deadlines: @deadlines })
+  claim @keeps_deadlines_of(old self, today)
+  claim @has_extended(old self, edition_id, until, today)
+
+  @deadlines = @deadlines.map(it => it.extended(edition_id, until, today))
+  proof extending_spares_the_ended(old @deadlines, edition_id, until, today)
+}
+
+proof fn extending_spares_the_ended(
+  deadlines: [Deadline],
+  edition_id: Str,
+  until: Date,
+  today: Date,
+) {
+  claim deadlines.map(it => it.extended(edition_id, until, today)).filter(it => it.has_ended(today))
+    == deadlines.filter(it => it.has_ended(today))
+
+  if deadlines.size > 0 {
+    extending_spares_the_ended(deadlines[..deadlines.size - 1], edition_id, until, today)
   }
 }
 

@@ -109,8 +109,10 @@ fn bureau_desk(db: State, viewer: Viewer, bureau_id: Str, now: Moment) -> Bureau
 
   open = access.numbers_at(db, viewer, :being_corrected)
   latest = db.complaints.all_with_key(it => it.source, bureau_id).reversed().limit(passed_on_shown)
+  jobs = open.filter_map(number => job(db, viewer, number, now))
+  prove if viewer.bureau_id == bureau_id { jobs.all_distinct(it => it.number) }
   BureauDesk {
-    jobs: open.filter_map(number => job(db, viewer, number, now)).sorted_by(it => it.rank()),
+    jobs: jobs.sorted_by(it => it.rank()),
     passed_on: latest.keys().map(number => summary(db, number)),
   }
 }

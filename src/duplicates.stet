@@ -25,6 +25,7 @@ export mutation join(
 
   claim if succeeds and (old db).complaints.row(seen_duplicate.value.number) is some(was) {
     db.complaints.row(seen_duplicate.value.number) is some(now)
+      and now.keeps_deadlines_of(was, days.date_at(tx.now))
       and now
         == Complaint { ..was, handling: :joined(seen_main.value.number), deadlines: now.deadlines }
   }
@@ -35,6 +36,8 @@ export mutation join(
       and (old db).complaints.row(seen_main.value.number) is some(was) {
     db.complaints.row(seen_main.value.number) is some(now)
       and now == Complaint { ..was, appearances: now.appearances, deadlines: now.deadlines }
+      and now.has_started_only_new(was, days.date_at(tx.now))
+      and now.keeps_deadlines_of(was, days.date_at(tx.now))
       and every it: Appearance {
         now.appearances.has(it) == (was.appearances.has(it) or joining.appearances.has(it))
       }
@@ -68,11 +71,14 @@ export mutation separate(_: Staff, edit db: State, edit tx: Tx, number: Int, mai
   spec saved = (old db).complaints.row(number)
   claim if access.by_editor(tx) { succeeds == (saved?.handling == :joined(main_number)) }
   claim if succeeds and saved is some(was) {
-    db.complaints.row(number) is some(now) and db.has_saved(old db, number, Complaint {
-      ..was,
-      handling: :active,
-      deadlines: now.deadlines,
-    })
+    db.complaints.row(number) is some(now)
+      and (every error in now.appearances { now.has_fresh_deadline(error, days.date_at(tx.now)) })
+      and now.keeps_deadlines_of(was, days.date_at(tx.now))
+      and db.has_saved(old db, number, Complaint {
+        ..was,
+        handling: :active,
+        deadlines: now.deadlines,
+      })
   }
 
   var duplicate = access.complaint(db, access.actor(db, tx), number)

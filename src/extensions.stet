@@ -18,6 +18,26 @@ export mutation extend(
   until: Date,
   reason: Passage,
 ) {
+  spec saved = (old db).active(number)
+  spec day_now = days.date_at((old tx).now)
+  claim if access.by_editor(tx) {
+    succeeds
+      == (saved is some(was)
+        and until.day_number() <= day_now.day_number() + 30
+        and any it in was.deadlines {
+          it.appearance.edition_id == edition_id and day_now <= it.day < until
+        })
+  }
+
+  claim if succeeds and saved is some(was) {
+    db.complaints.row(number) is some(now)
+      and now.has_extended(was, edition_id, until, day_now)
+      and now.keeps_deadlines_of(was, day_now)
+      and db.has_saved(old db, number, Complaint { ..was, deadlines: now.deadlines })
+      and db.history.row((number, (old db).history.count_under(number)))?.deed
+        == :extended(edition_id, until, reason)
+  }
+
   var complaint = access.active_complaint(db, access.actor(db, tx), number)
   today = days.date_at(tx.now)
   if time.days_between(today, until) > most_days_ahead {

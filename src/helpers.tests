@@ -97,7 +97,10 @@ pub fn extend(client: TestClient, number: Int, edition_id: Str, until: Date) {
 pub fn hand_over(client: TestClient, edition_id: Str, bureau_id: Str) {
   editions = client.send(Server.setup.bureaus()).flat_map(it => copy it.editions)
   was = editions.first_where(it => it.id == edition_id)?.details else panic("no such edition")
-  _ = client.send(Server.setup.edit_edition(edition_id, Edit.of(was, EditionDetails { ..was, bureau_id })))
+  _ = client.send(Server.setup.edit_edition(edition_id, Edit.of(was, EditionDetails {
+    ..was,
+    bureau_id,
+  })))
 }
 
 // A story that ran in Gaya on page 3, Nawada on 5 and Patna on 1, and has an approved wording.
@@ -124,9 +127,16 @@ pub fn record(client: TestClient, number: Int, edition_id: Str, page: Page, date
 }
 
 // Strikes out the edition's printing on this page.
-pub fn strike_out(client: TestClient, number: Int, edition_id: Str, page: Page, reason: Passage = "Typing slip") {
+pub fn strike_out(
+  client: TestClient,
+  number: Int,
+  edition_id: Str,
+  page: Page,
+  reason: Passage = "Typing slip",
+) {
   printings = file(client, number).editions.flat_map(line => line.printings.map(it => it.printing))
-  printing = printings.first_where(it => it.edition_id == edition_id and it.page == page) else panic("no such printing")
+  printing = printings.first_where(it => it.edition_id == edition_id and it.page == page)
+    else panic("no such printing")
   client.send(Server.printings.strike_out(number, printing, reason))
 }
 

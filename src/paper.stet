@@ -21,7 +21,12 @@ pub BureauIndexes is store.Indexes<Text, Bureau> {
 pub data Handover { day: Date, bureau_id: Text }
 
 // `handovers` has none from before there were deadlines.
-pub data Edition { name: PlaceName, bureau_id: Text, corrections_page: CorrectionsPage, handovers: List<Handover> = [] }
+pub data Edition {
+  name: PlaceName,
+  bureau_id: Text,
+  corrections_page: CorrectionsPage,
+  handovers: List<Handover> = [],
+}
 
 // The bureau that had it when this day ended.
 pub fn Edition.bureau_on(self, day: Date) -> Text {
@@ -30,7 +35,11 @@ pub fn Edition.bureau_on(self, day: Date) -> Text {
 
 // Whether it's as `earlier` was, apart from a handover today.
 pub fn Edition.has_same_past(self, earlier: Edition, today: Date) -> Bool {
-  claim if result { every day: Date { if day < today { @bureau_on(day) == earlier.bureau_on(day) } } }
+  claim if result {
+    every day: Date {
+      if day < today { @bureau_on(day) == earlier.bureau_on(day) }
+    }
+  }
 
   if @bureau_id == earlier.bureau_id { return @handovers == earlier.handovers }
   @handovers == earlier.handovers + [Handover { day: today, bureau_id: earlier.bureau_id }]

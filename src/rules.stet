@@ -129,6 +129,11 @@ pub State is saved_state.Stored {
     if not tx.skips_proof {
       proved require if before.accounts_for_joins() { after.accounts_for_joins() }
     }
+
+    // So nothing is entered for a deadline that was replaced, let off or joined before it ended.
+    if not tx.skips_proof {
+      proved require leaves_no_stray_deadline(before, after, days.date_at(tx.now))
+    }
   }
 
   // These also run on every saved row when a new release starts.

@@ -66,9 +66,27 @@ pub data ComplaintIndexes {
 
 pub ComplaintIndexes is store.Indexes<Int, Complaint> {
   fn add_keys(edit self, _number: Int, complaint: Complaint) {
+    claim every key: Int {
+      @stage.has(key) == ((old @stage).has(key) or key == Int(complaint.stage()))
+    }
+
+    claim every id: Text {
+      @source.has(id) == ((old @source).has(id) or complaint.report.bureau_id == id)
+    }
+
+    claim every main: Int {
+      @joined_to.has(main) == ((old @joined_to).has(main) or complaint.handling == :joined(main))
+    }
+
+    claim every month: (Int, Int) {
+      @due_in.has(month)
+        == ((old @due_in).has(month)
+          or complaint.deadlines.any(it => it.day.year == month.0 and it.day.month == month.1))
+    }
+
     @stage.add(Int(complaint.stage()))
     if complaint.report.bureau_id is some(id) { @source.add(id) }
-    if complaint.handling is :joined(main) { @joined_to.add(main) }
+    if complaint.handling is :joined(number) { @joined_to.add(number) }
     for deadline in complaint.deadlines { @due_in.add((deadline.day.year, deadline.day.month)) }
   }
 }

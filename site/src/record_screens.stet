@@ -39,7 +39,9 @@ view RecordScreen(edit month: YearMonth? = none) at "/record" in Shell {
   >
     view cell(tally, field) {
       match field {
-        "name" => <a class="row-link" href="/record/{tally.id}?month={@record.month}">{tally.name}</a>
+        "name" => <a class="row-link" href="/record/{tally.id}?month={@record.month}">
+          {tally.name}
+        </a>
         "met" => <Count count={tally.met}/>
         "missed" => <Count count={tally.missed}/>
         else => <Count count={tally.burials}/>
@@ -53,16 +55,23 @@ view Count(count: Int) { <span class.muted={count == 0}>"{count}"</span> }
 view MonthPicker(month: YearMonth, on.choose: YearMonth) {
   <div class="row month-picker">
     if month.plus_months(-1) is some(earlier) {
-      <button class="icon" aria-label="Previous month" on.click={on.choose(earlier)}><Icon name={icons.chevron_left}/></button>
+      <button class="icon" aria-label="Previous month" on.click={on.choose(earlier)}>
+        <Icon name={icons.chevron_left}/>
+      </button>
     }
     <input type="month" aria-label="Month" value={month} on.change={on.choose(value)}/>
     if month.plus_months(1) is some(later) {
-      <button class="icon" aria-label="Next month" on.click={on.choose(later)}><Icon name={icons.chevron_right}/></button>
+      <button class="icon" aria-label="Next month" on.click={on.choose(later)}>
+        <Icon name={icons.chevron_right}/>
+      </button>
     }
   </div>
 }
 
-view EntriesScreen(bureau_id: Text, edit month: YearMonth? = none) at "/record/{bureau_id}" in Shell {
+view EntriesScreen(
+  bureau_id: Text,
+  edit month: YearMonth? = none,
+) at "/record/{bureau_id}" in Shell {
   live record = await Server.records.entries(bureau_id, @month)
   live columns = [
     data_table.column("date", "Date", searchable: false),
@@ -103,7 +112,14 @@ view EntriesScreen(bureau_id: Text, edit month: YearMonth? = none) at "/record/{
 }
 
 // Two entries can be alike in every part, so a row is known by its position.
-data EntryRow { position: Int, date: time.Date, number: Int, headline: Text, edition: Text, outcome: Outcome }
+data EntryRow {
+  position: Int,
+  date: time.Date,
+  number: Int,
+  headline: Text,
+  edition: Text,
+  outcome: Outcome,
+}
 
 EntryRow is fields.Fields
 
