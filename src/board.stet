@@ -28,18 +28,20 @@ pub data EditionAccount {
 pub EditionAccount is fields.Fields
 
 // It lists and counts exactly the corrections that its edition owes, each once.
-spec fn EditionAccount.is_true_of(self, db: State) -> Bool {
+spec fn EditionAccount.is_true_of(self, db: State, today: Date) -> Bool {
   numbers = @debts.map(it => it.number)
   (every number: Int { numbers.has(number) == db.is_owed(number, @id) })
     and numbers.all_distinct(it => it)
-    and have_true_standings(db, @id, @debts)
+    and have_true_standings(db, @id, @debts, today)
     and @owed == @debts.size
     and @buried == @debts.count(it => it.standing is :buried)
+    and @overdue == @debts.count(it => it.due is some(due) and due.days_overdue > 0)
 }
 
-spec fn have_true_standings(db: State, edition_id: Str, debts: [Debt]) -> Bool {
+spec fn have_true_standings(db: State, edition_id: Str, debts: [Debt], today: Date) -> Bool {
   every it in debts {
     db.complaints.row(it.number)?.standing(edition_id) == it.standing
+      and db.complaints.row(it.number)?.due(edition_id, today) == it.due
   }
 }
 
@@ -48,7 +50,7 @@ export query editions(user: User, db: State, now: Now) -> List<EditionAccount> {
   claim if succeeds {
     (every id: Text {
       result.any(it => it.id == id) == (db.editions.row(id) is not none)
-    }) and every it in result { it.is_true_of(db) }
+    }) and every it in result { it.is_true_of(db, days.date_at(now)) }
   }
 
   open = access.numbers_at(db, access.viewer(db, user), :being_corrected)
@@ -59,12 +61,12 @@ export query editions(user: User, db: State, now: Now) -> List<EditionAccount> {
 
 fn debts_by_edition(db: State, numbers: [Int], today: Date) -> Map<Text, List<Debt>> {
   claim every id: Text { listed(result, id) == owed_among(db, numbers, id) }
-  claim every id, own in result { have_true_standings(db, id, own) }
+  claim every id, own in result { have_true_standings(db, id, own, today) }
 
   var debts = Map<Text, List<Debt>>()
   for at, number in numbers {
     invariant every id: Text { listed(debts, id) == owed_among(db, numbers[..at], id) }
-    invariant every id, own in debts { have_true_standings(db, id, own) }
+    invariant every id, own in debts { have_true_standings(db, id, own, today) }
 
     complaint = db.complaint(number)
     debtors = complaint.debtors()
@@ -74,7 +76,7 @@ fn debts_by_edition(db: State, numbers: [Int], today: Date) -> Map<Text, List<De
           == owed_among(db, numbers[..at], id) + if debtors[..done].has(id) { [number] } else { [] }
       }
 
-      invariant every id, own in debts { have_true_standings(db, id, own) }
+      invariant every id, own in debts { have_true_standings(db, id, own, today) }
 
       debts.get_or_insert(debtor, []).push(debt(number, complaint, debtor, today))
     }

@@ -92,6 +92,9 @@ pub fn Complaint.due(self, edition_id: Str, today: Date) -> Due? {
         and day < today
     })
 
+  claim result?.day == @edition_deadline(edition_id)
+  claim if result is some(due) and due.is_overdue() { due.day.plus_days(due.days_overdue) == today }
+
   Due(try @edition_deadline(edition_id), today)
 }
 

@@ -41,9 +41,9 @@ pub data StandardsDesk {
 pub data Desk { today: Date, bureau: BureauDesk? = none, standards: StandardsDesk? = none }
 
 // It has a line for exactly the corrections that the bureau's own editions owe.
-spec fn BureauDesk.is_true_of(self, db: State, bureau_id: Str) -> Bool {
+spec fn BureauDesk.is_true_of(self, db: State, bureau_id: Str, today: Date) -> Bool {
   @jobs.all_distinct(it => it.number)
-    and (every job in @jobs { job.is_true_of(db, bureau_id) })
+    and (every job in @jobs { job.is_true_of(db, bureau_id, today) })
     and every number: Int {
       every id: Text {
         if is_due_from(db, bureau_id, number, id) {
@@ -53,7 +53,7 @@ spec fn BureauDesk.is_true_of(self, db: State, bureau_id: Str) -> Bool {
     }
 }
 
-spec fn Job.is_true_of(self, db: State, bureau_id: Str) -> Bool {
+spec fn Job.is_true_of(self, db: State, bureau_id: Str, today: Date) -> Bool {
   (every id: Text {
     @lines.any(it => it.id == id) == is_due_from(db, bureau_id, @number, id)
   })
@@ -61,7 +61,7 @@ spec fn Job.is_true_of(self, db: State, bureau_id: Str) -> Bool {
     and not @lines.is_empty()
     and db.complaints.row(@number) is some(complaint)
     and files.are_wordings_of(@wordings, complaint)
-    and every line in @lines { line.is_true_of(complaint) }
+    and every line in @lines { line.is_true_of(complaint, today) }
 }
 
 spec fn is_due_from(db: State, bureau_id: Str, number: Int, edition_id: Str) -> Bool {
@@ -85,8 +85,9 @@ spec fn lists_all_at(db: State, stage: Stage, summaries: [Summary]) -> Bool {
 const passed_on_shown = 8
 
 export query mine(user: User, db: State, now: Now) -> Desk {
+  claim succeeds and result.today == days.date_at(now)
   claim succeeds and match db.postings.row(user.id) {
-    some(id) => result.bureau is some(desk) and desk.is_true_of(db, id)
+    some(id) => result.bureau is some(desk) and desk.is_true_of(db, id, days.date_at(now))
     none => result.bureau is none
   }
 
@@ -105,7 +106,7 @@ export query mine(user: User, db: State, now: Now) -> Desk {
 }
 
 fn bureau_desk(db: State, viewer: Viewer, bureau_id: Str, now: Moment) -> BureauDesk {
-  claim if viewer.bureau_id == bureau_id { result.is_true_of(db, bureau_id) }
+  claim if viewer.bureau_id == bureau_id { result.is_true_of(db, bureau_id, days.date_at(now)) }
 
   open = access.numbers_at(db, viewer, :being_corrected)
   latest = db.complaints.all_with_key(it => it.source, bureau_id).reversed().limit(passed_on_shown)
@@ -120,7 +121,7 @@ fn bureau_desk(db: State, viewer: Viewer, bureau_id: Str, now: Moment) -> Bureau
 fn job(db: State, viewer: Viewer, number: Int, now: Moment) -> Job? {
   claim if viewer.bureau_id is some(bureau_id) {
     if result is some(job) {
-      job.number == number and job.is_true_of(db, bureau_id)
+      job.number == number and job.is_true_of(db, bureau_id, days.date_at(now))
     } else {
       every id: Text { not is_due_from(db, bureau_id, number, id) }
     }
@@ -131,7 +132,7 @@ fn job(db: State, viewer: Viewer, number: Int, now: Moment) -> Job? {
   debtors = complaint.debtors()
   for at, id in debtors {
     invariant every it in lines {
-      it.is_true_of(complaint)
+      it.is_true_of(complaint, days.date_at(now))
         and debtors[..at].has(it.id)
         and db.editions.row(it.id)?.bureau_id == viewer.bureau_id
     }

@@ -63,7 +63,7 @@ export query open(user: User, db: State, now: Now, number: Int) -> ComplaintFile
       and are_wordings_of(result.wordings, saved)
       and result.first_paper == saved.first_paper(days.date_at(now))
       and (every id: Text { result.editions.any(it => it.id == id) == saved.ran_in(id) })
-      and every line in result.editions { line.is_true_of(saved) }
+      and every line in result.editions { line.is_true_of(saved, days.date_at(now)) }
   }
 
   // A duplicate's reader is told the true outcome, and their letter is in the main complaint's

@@ -1,4 +1,5 @@
 // Where each affected edition stands on a complaint, as it's shown.
+import time { Date }
 import ../share/advice { Yardstick }
 import ../share/days
 import ../share/due { Due }
@@ -31,9 +32,11 @@ pub data EditionLine {
   may_extend: Bool,
 }
 
-// The line has its edition's standing and errors, and each of its printings with its verdict.
-pub spec fn EditionLine.is_true_of(self, complaint: Complaint) -> Bool {
+// The line has its edition's standing, deadline and errors, and each of its printings with its
+// verdict.
+pub spec fn EditionLine.is_true_of(self, complaint: Complaint, today: Date) -> Bool {
   @standing == complaint.standing(@id)
+    and @due == complaint.due(@id, today)
     and is_permutation(@errors, complaint.appearances.filter(it => it.edition_id == @id))
     and (every judged in @printings { judged.verdict == complaint.verdict(judged.printing) })
     and if complaint.is_due() {
@@ -49,14 +52,14 @@ pub spec fn EditionLine.is_true_of(self, complaint: Complaint) -> Bool {
 // The editions that still owe the correction come first.
 pub fn lines(db: State, viewer: Viewer, complaint: Complaint, now: Moment) -> List<EditionLine> {
   claim every id: Text { result.any(it => it.id == id) == complaint.ran_in(id) }
-  claim every it in result { it.is_true_of(complaint) }
+  claim every it in result { it.is_true_of(complaint, days.date_at(now)) }
 
   all_lines = complaint.editions().map(id => line(db, viewer, complaint, id, now))
   all_lines.sorted_by(it => (it.standing is :corrected, it.name[..]))
 }
 
 pub fn line(db: State, viewer: Viewer, complaint: Complaint, id: Str, now: Moment) -> EditionLine {
-  claim result.id == id and result.is_true_of(complaint)
+  claim result.id == id and result.is_true_of(complaint, days.date_at(now))
   claim db.editions.row(id) is some(own)
     and identical(result.yardstick, complaint.yardstick(id, own.corrections_page))
     and result.next_corrections_page == own.corrections_page.on(days.date_at(now + 24h))
