@@ -2,6 +2,7 @@
 // resolved isn't saved, but is worked out from these facts in progress.stet, so it's never stale.
 part deadlines
 part progress
+part results
 
 import time { Date, YearMonth }
 import ../share/advice { ErrorPage, Yardstick }

@@ -220,24 +220,3 @@ proof fn extending_spares_the_ended(
     extending_spares_the_ended(deadlines[..deadlines.size - 1], edition_id, until, today)
   }
 }
-
-// For each edition and day of this month on which deadlines ended, whether all of those were met.
-pub fn Complaint.results(self, month: YearMonth, today: Date) -> Map<(Text, Date), Bool> {
-  var results = Map<(Text, Date), Bool>()
-  for deadline in @deadlines {
-    if not deadline.has_ended(today) or deadline.day.year_month() != month { continue }
-    key = (copy deadline.appearance.edition_id, deadline.day)
-    results[key] = (results.get(key) else true) and @has_met(deadline)
-  }
-
-  results
-}
-
-fn Complaint.has_met(self, deadline: Deadline) -> Bool {
-  @printings.any(printing => {
-    printing.follows(deadline.appearance)
-      and printing.date <= deadline.day
-      and printing.is_prominent_for(deadline.appearance)
-      and @has_words_of(printing, deadline.version)
-  })
-}

@@ -30,6 +30,8 @@ pub data Edition {
 
 // The bureau that had it when this day ended.
 pub fn Edition.bureau_on(self, day: Date) -> Text {
+  claim if every it in @handovers { it.day <= day } { result == @bureau_id }
+
   @handovers.first_where(it => day < it.day)?.bureau_id else @bureau_id
 }
 

@@ -6,7 +6,7 @@ import ../share/days { date_text }
 import ../share/pages { Page }
 import ./access
 import ./complaint { Complaint, Passage, Printing }
-import ./state { State, Strike }
+import ./state { Burial, State, Strike }
 
 // What the bureau says that it printed, and where. The server looks up the corrections page itself.
 pub data Run { date: Date, page: Page, version: Int }
@@ -41,6 +41,16 @@ export mutation record(
     db.complaints.row(number)?.printings is some(printings)
       and printings == was.printings + [entered]
       and db.has_saved(old db, number, Complaint { ..was, printings })
+  }
+
+  // It's a burial, against the sender's bureau, exactly if that's its verdict now.
+  spec burial_key = (number, (old db).burials.count_under(number))
+  claim db.burials.differs_only_at((old db).burials, burial_key)
+  claim if succeeds and db.complaints.row(number)?.verdict(entered) == :buried {
+    db.postings.row(tx.user_id) is some(bureau_id)
+      and db.burials.row(burial_key) == Burial { printing: entered, bureau_id }
+  } else {
+    identical(db.burials, (old db).burials)
   }
 
   viewer = access.actor(db, tx)
@@ -118,6 +128,18 @@ export mutation strike_out(
       ..was,
       printings: was.printings.filter(it => it != printing),
     })
+  }
+
+  // It marks the burial that's standing on that date and page, and no other.
+  claim if succeeds {
+    every key: (Int, Int) {
+      db.burials.row(key) == match (old db).burials.row(key) {
+        some(it)
+          if key.0 == number and it.strike is none and it.printing.has_same_place(printing) =>
+            some(Burial { ..it, strike: Strike { by: tx.user_id, reason } })
+        other => other
+      }
+    }
   }
 
   viewer = access.actor(db, tx)

@@ -130,6 +130,11 @@ pub State is saved_state.Stored {
       proved require if before.accounts_for_joins() { after.accounts_for_joins() }
     }
 
+    // So an entry in a bureau's record lasts, as lasting.stet shows.
+    if not tx.skips_proof {
+      proved require keeps_the_past(before, after, days.date_at(tx.now))
+    }
+
     // So nothing is entered for a deadline that was replaced, let off or joined before it ended.
     if not tx.skips_proof {
       proved require leaves_no_stray_deadline(before, after, days.date_at(tx.now))

@@ -4,6 +4,7 @@ part burials
 part changes
 part join_lemmas
 part joins
+part lasting
 part rules
 
 import time { Date }
