@@ -1,7 +1,7 @@
 # Notes
 
 ## Open questions
-1. **Should a paper that ran in time still be recordable once its complaint is joined, or its appearance is off the list?** Recording one turns missed into met "however late it's recorded", but a joined complaint takes no printings or strikings out, and nor does an edition that's no longer listed take printings. Those refusals stand for now. So such an entry stays as it is until the editor separates the complaint or lists the appearance again, and a printing on the main complaint doesn't meet a duplicate's entry.
+1. **Should a paper that ran in time still be recordable once its complaint is joined, or its appearance is off the list?** Recording one turns missed into met "however late it's recorded", but a joined complaint takes no printings or strikings out, and an edition that's no longer listed takes no printings and has none shown to strike out. That stands for now. So such an entry, or a burial, stays as it is until the editor separates the complaint or lists the appearance again, and a printing on the main complaint doesn't meet a duplicate's entry.
 
 ## Rules that always hold
 
@@ -82,6 +82,7 @@
 - A bureau's desk is ordered by its own editions' earliest deadline, and then by number.
 - The editor's desk and Editions count an edition's overdue correction once for each complaint, however many appearances it has.
 - A bureau's entries are ordered by date, complaint number and edition name. Where those tie, burials come first, in the order that they were recorded.
+- The file goes on offering to record a printing for a corrected edition while it has a missed deadline on that complaint.
 - A burial that's struck out and then recorded again is a second entry.
 - A file shows the latest 100 lines of its history, and earlier ones on request.
 - Once an edition's last appearance is taken off the list, its printings show only in the history. They count again if it's listed again.

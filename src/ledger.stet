@@ -17,6 +17,9 @@ pub data EditionLine {
   bureau: Text,
   standing: Standing,
   due: Due?,
+
+  // Whether its record has a missed deadline on this complaint, even if it has since corrected it.
+  has_missed: Bool,
   errors: List<Appearance>,
   printings: List<JudgedPrinting>,
 
@@ -81,6 +84,7 @@ pub fn line(db: State, viewer: Viewer, complaint: Complaint, id: Str, now: Momen
     bureau: db.bureau_name(edition.bureau_id),
     standing: complaint.standing(id),
     due: complaint.due(id, today),
+    has_missed: complaint.has_missed(id, today),
     errors: complaint.appearances.filter(it => it.edition_id == id).sorted_by(it => it.date),
     printings: if is_due { judged_printings(complaint, id) } else { [] },
     last_page: if is_due { complaint.unanswered_in(id).map(it => it.page).min() } else { none },

@@ -180,3 +180,24 @@ test "any month can be entered, and the same month of another year is another mo
     expect tab.texts(css("tbody tr")) == ["Capital 0 0 0", "Magadh 0 0 0"]
   })
 }
+
+test "a paper that ran in time can still be recorded once a late one has settled it"
+    with test_tabs {
+  play(() => {
+    paper = small_paper()
+    number = worded_bridge_story(paper)
+    wait_until(march(6), "10:00")
+    record(paper.ravi, number, paper.gaya, 1, march(6))
+    record(paper.ravi, number, paper.nawada, 1, march(4))
+    tab = paper.ravi.open_tab("/complaints/1")
+    expect not tab.is_visible("Record #1 in Nawada")
+
+    tab.click("Record #1 in Gaya")
+    expect tab.has_text(css("dialog"), "Gaya missed a deadline.")
+    tab.type("Date of the paper", "2027-03-03")
+    tab.type("Page", "2")
+    tab.click("Record it")
+    expect entries_of(paper, paper.magadh) == ["4 #1 Gaya met", "4 #1 Nawada met"]
+    expect not tab.is_visible("Record #1 in Gaya")
+  })
+}

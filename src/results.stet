@@ -63,6 +63,12 @@ pub fn Complaint.results(self, month: YearMonth, today: Date) -> Map<(Text, Date
   results
 }
 
+pub fn Complaint.has_missed(self, edition_id: Str, today: Date) -> Bool {
+  @deadlines.any(
+    it => it.appearance.edition_id == edition_id and it.has_ended(today) and not @has_met(it)
+  )
+}
+
 fn Complaint.has_met(self, deadline: Deadline) -> Bool {
   claim result == @was_met(deadline)
 

@@ -39,9 +39,11 @@ pub view Requirement(line: EditionLine) {
 pub view RecordButton(number: Int, wordings: [ListedWording], line: EditionLine) {
   var is_recording = false
 
-  if line.may_record and line.standing is not :corrected {
+  // A paper that ran in time can be recorded after a later one has settled it.
+  if line.may_record and (line.standing is not :corrected or line.has_missed) {
     <button
-      class="small primary"
+      class="small"
+      class.primary={line.standing is not :corrected}
       aria-label="Record #{number} in {line.name}"
       on.click={@is_recording = true}
     >

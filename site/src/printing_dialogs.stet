@@ -62,6 +62,11 @@ pub view RecordDialog(number: Int, wordings: [ListedWording], line: EditionLine,
           )}
         />
       }
+      if line.has_missed {
+        <p class="muted">
+          "{line.name} missed a deadline. A paper that ran in time, in the words that were current then, can still meet it."
+        </p>
+      }
       <WordingChoice wordings={wordings} version={edit @chosen_version}/>
       <FormButtons submit="Record it" on.cancel={on.close()}/>
     </form>
