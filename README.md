@@ -2,7 +2,11 @@
 
 A complaints desk for a Hindi daily. It follows an error into every district edition that printed it, and stays open until each has carried the correction.
 
-A bureau passes on a reader's complaint. The standards editor lists where the story ran, joins duplicates and approves a wording. Each bureau then sees what its editions owe and which pages would count, and records the date and page where it printed the correction. The Editions screen shows who still owes one, and who buried it. NOTES.md has the rules.
+A bureau passes on a reader's complaint. The standards editor lists where the story ran, joins duplicates and approves a wording. Each bureau then sees what its editions owe and which pages would count, and records the date and page where it printed the correction. The Editions screen shows who still owes one, who buried it and who is overdue. The Record screen shows each bureau's deadlines met, deadlines missed and burials for any month. NOTES.md has the rules.
+
+Wordings that were approved before the app had deadlines have none, even for appearances that are listed later, and come last on a bureau's desk. To give such a complaint deadlines, approve a different wording. Printings that were recorded before then make no burials in the record.
+
+Deadlines end by the server's clock. If that's set back past a midnight, the deadlines that ended then are running again until it catches up.
 
 A printing has to be dated after the day on which its wording was approved. So a wording that's approved after midnight can't be recorded in that same morning's paper, even if it did make the press. The edition has to print it again.
 
@@ -18,7 +22,7 @@ Open http://127.0.0.1:8081 and sign in. Add bureaus and their editions under Bur
 
 Disabling someone, or lowering their role, withdraws the invitations that they sent and that haven't been accepted. Invitations from before the app recorded their senders aren't withdrawn that way, and last their week. They show as Invited under People, where they can be withdrawn by hand.
 
-`stet prove` and `stet test` check it. The tests and `--watch` need Node 22.15 or later.
+`stet prove` and `stet test` check it. The tests and `--watch` need Node 22.15 or later, and the test of the month field needs Chromium.
 
 ## What's proved
 
@@ -31,8 +35,22 @@ The proofs trust Stet's store, and that its sign-in says who is asking. They're 
 - A new edition has the corrections page that it was given. A move sets the page from its day on, and changes no earlier day, no other edition and no recorded printing. Renaming an edition or handing it to another bureau leaves its page alone.
 - A day begins at midnight in India.
 
+**Deadlines** (src/deadlines.stet, and the claims on each export):
+- Approving a wording makes every appearance due in the days that it allows, and separating a duplicate does the same for its own. Listing or joining gives those days to the new appearances, and moves no other. If the clock has been set back to before the approval or the error, it's only proved that there's a deadline, and that it isn't too early.
+- An extension moves exactly that edition's deadlines that are earlier than its day and haven't ended, and its reason is in the history. Recording or striking out a printing moves none.
+- An edition's deadline is the earliest among the appearances that it hasn't put right. It's overdue exactly when it owes a correction for an appearance whose deadline has ended, and by the days since then.
+- No change sets a deadline on or before the day of its error, or of its wording's approval.
+
+**Each bureau's record** (src/results.stet, src/records.stet and src/lasting.stet):
+- A month has exactly one entry for each complaint, edition and day on which deadlines ended. It's met exactly when printings dated by then put all its appearances right, in the words of the deadline's wording.
+- No change leaves a deadline running for an earlier wording, an appearance that's off the list or a joined complaint.
+- Once a deadline has ended, no change removes its entry, or alters its day or its bureau. Whether it was met only changes when that complaint's printings do. That the bureau is the one that had the edition that night is only tested.
+- Recording a printing saves a burial, against the sender's bureau, exactly when that's its verdict. Striking it out marks that burial with who and why, and no change removes a burial or alters the rest of it. A month lists all its burials and no others. That each is listed once is only tested.
+- The record has every bureau, and each one's counts are those of its entries, leaving out the burials that are struck out.
+
 **What people are told** (src/board.stet, src/desk.stet, src/files.stet and src/foresight.stet):
-- The board has every edition, and lists and counts exactly the corrections that each owes, and which of those it has buried.
+- The file, a bureau's desk and the board are sent each edition's true deadline and days overdue. The editor's desk is sent the deadlines and today's date, and that it works out and counts what's overdue is only tested.
+- The board has every edition, and lists and counts exactly the corrections that each owes, and which of those are buried or overdue.
 - A bureau's desk has exactly what its own editions owe, each once. An editor's has exactly the open complaints, each with the editions that owe.
 - A complaint's file has its true stage and every affected edition, each with its standing. While a correction is due, it has every printing of those editions, with its verdict.
 - A duplicate shows the stage of the complaint where its joins end, in its file and in every list. A file has the letters of exactly the complaints that are joined to it, directly or through others.
@@ -48,7 +66,7 @@ The proofs trust Stet's store, and that its sign-in says who is asking. They're 
 - A new printing is dated after the day of its wording's approval, and not after today. It's saved with the corrections page that the set-up then gives its edition for that day.
 - Once a day has begun, no edition's corrections page for that day changes.
 - Only an editor or an admin records who sent an invitation, and only in their own name.
-- Only an editor or an admin sets up bureaus, editions and postings, sets someone else's name, approves wording, joins or turns down a complaint, or changes its appearances after the first. A bureau writes only the complaints and readers that it took, and a complaint never passes to another bureau.
+- Only an editor or an admin sets up bureaus, editions and postings, sets someone else's name, approves wording, sets or moves a deadline, joins or turns down a complaint, or changes its appearances after the first. A bureau writes only the complaints and readers that it took, and a complaint never passes to another bureau.
 - When a duplicate is joined, all its appearances are on the complaint that it joins.
 - A join never names the complaint itself or forms a circle, and every chain of joins ends (src/joins.stet). That the loops over joins then end, and list no complaint twice, is only tested, on every way of joining five.
 - A wording is saved with who approved it, and the day. It's never rewritten, and its complaint isn't turned down.
@@ -56,8 +74,8 @@ The proofs trust Stet's store, and that its sign-in says who is asking. They're 
 
 **That valid requests are accepted** (the claims on each export):
 - A printing is taken exactly when it comes from its edition's bureau, the complaint is neither joined nor turned down, the sender had seen the latest wording, the wording was approved on an earlier day than the printing's date, that date is after one of the edition's errors and not after today, and it isn't recorded already. It's saved as it was entered.
-- There's an exact condition of the same kind for passing on a complaint, adding a note, listing and unlisting an appearance, approving, turning down, reopening, joining, separating, striking out and moving a corrections page. Noticing that a complaint has changed since an editor read it is only tested.
-- The board, the register and a complaint's file open exactly for editors and for people who are posted to a bureau.
+- There's an exact condition of the same kind for passing on a complaint, adding a note, listing and unlisting an appearance, approving, extending, turning down, reopening, joining, separating, striking out and moving a corrections page. Noticing that a complaint has changed since an editor read it is only tested.
+- The board, the record, the register and a complaint's file open exactly for editors and for people who are posted to a bureau.
 
 **A reader's name and contact details** (src/privacy.stet and src/main.stet):
 - Changing them makes no difference to any reply or refusal that another bureau gets from a query that it may use, or from trying an amendment. Those queries are listed by hand, and the compiler checks that no other code opens a saved reader or indexes one. It wouldn't stop new code from testing an exact guess at one with `==`, which only the tests could catch.
@@ -68,7 +86,7 @@ The proofs trust Stet's store, and that its sign-in says who is asking. They're 
 ## What's checked as it runs
 
 - That a story ran only in editions that exist is checked at every change.
-- A new release checks the saved data for that, for circles of joins, for bureaus that don't exist and for readers filed under the wrong bureau. It doesn't start if it finds one.
+- A new release checks the saved data for that, for circles of joins, for bureaus that don't exist, for deadlines that are too early and for readers filed under the wrong bureau. It doesn't start if it finds one.
 
 ## What's only tested
 
@@ -76,8 +94,10 @@ The proofs trust Stet's store, and that its sign-in says who is asking. They're 
 - Invitations, withdrawing them, roles and signing in. Of withdrawing, it's only proved that the person's name and posting go.
 - That disabling or demoting someone withdraws exactly their open invitations. The compiler checks that no other export disables anyone or gives them a role, apart from inviting them.
 - That an export for editors is refused to everyone else, and that a colleague's email address reaches no bureau.
-- Everything on the screens, with their order, page strips, days overdue and other counts. So are which complaints the register and the search find, and the suggested duplicates.
+- Everything on the screens, with their order, page strips, the ages of errors and other counts. So are which complaints the register and the search find, and the suggested duplicates.
 - That a printing which an earlier release saved on its wording's own day still counts.
+- Deadlines and the record from end to end, against a model that writes the record up each night, and across a stopped server.
+- That the wordings and printings in an earlier release's data make no deadlines or burials.
 - That a long search doesn't tie the server up.
 - That no search depends on which way a letter was typed, and that Hindi digits work as 0 to 9 do.
 - Screens that are out of date, people acting at once, lost replies, crashes and restarts.
@@ -86,12 +106,12 @@ The app takes a bureau's word for what it printed. Hindi text is tested as data,
 
 ## Reading the code
 
-Start with src/complaint.stet and src/progress.stet, which have the data and the policy. src/rules.stet has what no change may break, and src/access.stet says who may see and do what. Most other files in src/ export what the screens in site/src/ call. share/ has what both sides need. src/foresight.stet, src/privacy.stet and src/join_lemmas.stet are only proofs.
+Start with src/complaint.stet and src/progress.stet, which have the data and the policy. src/deadlines.stet and src/results.stet add when a correction is due, and whether it came in time. src/rules.stet has what no change may break, and src/access.stet says who may see and do what. Most other files in src/ export what the screens in site/src/ call. share/ has what both sides need. src/foresight.stet, src/lasting.stet, src/privacy.stet and src/join_lemmas.stet are only proofs.
 
 The page uses Stet's look, data tables, diff view, dialogs, menus, toasts, icons and avatars. It leaves out three parts that might have fitted:
 - **The combobox.** Editions are a plain select with the bureau's own first. A possible duplicate has to be read in full before it's joined, which an option in a list doesn't allow.
 - **A data table for a complaint's editions, and for the desk.** Each of those rows has its own list of facts and buttons, and there's nothing to sort.
-- **The data table's toolbar, on Editions and People.** Its box shows the very text that's searched for, so it would change a letter's encoding while someone was typing. site/src/searchable_table.stet draws the same toolbar around a box of its own.
+- **The data table's toolbar, on Editions, Record and People.** Its box shows the very text that's searched for, so it would change a letter's encoding while someone was typing. site/src/searchable_table.stet draws the same toolbar around a box of its own.
 
 ## Putting it online
 Stet's pages are experimental.

@@ -15,6 +15,7 @@ import ./duplicates
 import ./appearances
 import ./printings
 import ./files
+import ./records
 
 // Everyone works on the same complaints, so this tests only what each role is refused. It finds
 // each export by itself.
@@ -65,6 +66,7 @@ test "another bureau can't tell who a reader is, or how to reach them" with scen
     printing = copy file(paper.sunita, 1).editions[0].printings[0].printing
     paper.sunita.send(Server.printings.strike_out(1, printing, "It was page 9."))
     _ = paper.sunita.send(Server.files.earlier_history(1, 2))
+    _ = paper.sunita.send(Server.records.entries(paper.capital, none))
     guess_reader(paper.sunita, 1)
   })
 }
