@@ -43,6 +43,18 @@ export mutation join(
       }
   }
 
+  // Both files say so in their history, and no other complaint changes.
+  claim db.only_adds_lines(old db, tx.user_id)
+  claim if succeeds {
+    every number: Int {
+      if number == seen_duplicate.value.number or number == seen_main.value.number {
+        db.history.count_under(number) > (old db).history.count_under(number)
+      } else {
+        db.complaints.row(number) == (old db).complaints.row(number)
+      }
+    }
+  }
+
   (duplicate_number, main_number) = (seen_duplicate.value.number, seen_main.value.number)
   if duplicate_number == main_number {
     fail calls.invalid("A complaint can't be joined to itself.")

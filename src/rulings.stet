@@ -86,6 +86,8 @@ export mutation approve(
       })
   }
 
+  claim db.only_adds_lines(old db, tx.user_id)
+
   var complaint = complaint_as_seen(db, tx, seen)
   text = tidy(words)
   if complaint.wordings.last()?.text == text {

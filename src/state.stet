@@ -149,6 +149,14 @@ pub spec fn State.has_saved(self, before: State, number: Int, expected: Complain
   @complaints.row(number) == expected and @complaints.differs_only_at(before.complaints, number)
 }
 
+// The history has all that it had `before`, and each new line is this person's.
+pub spec fn State.only_adds_lines(self, before: State, user_id: Str) -> Bool {
+  every key: (Int, Int) {
+    @history.row(key) == before.history.row(key)
+      or (before.history.row(key) is none and @history.row(key)?.by == user_id)
+  }
+}
+
 // These look up what a saved row refers to, which is always there.
 
 pub fn State.complaint(self, number: Int) -> Complaint {
