@@ -135,6 +135,9 @@ fn set_up_users(name: Str) -> Customer {
     Server.people.withdraw(send_invitation(editor, "withdrawn-{name}", bureau_id: bureau_id).0)
   )
   take_every_step(editor, reporter, edition_id)
+  month = days.date_at(Clock.now()).year_month()
+  _ = reporter.send(Server.records.bureaus(month))
+  _ = reporter.send(Server.records.entries(bureau_id, month))
 
   Customer {
     people: [copy reporter],
