@@ -1,7 +1,8 @@
 # Notes
 
 ## Open questions
-1. **Should a paper that ran in time still be recordable once its complaint is joined, or its appearance is off the list?** Recording one turns missed into met "however late it's recorded", but a joined complaint takes no printings or strikings out, and an edition that's no longer listed takes no printings and has none shown to strike out. That stands for now. So such an entry, or a burial, stays as it is until the editor separates the complaint or lists the appearance again, and a printing on the main complaint doesn't meet a duplicate's entry.
+1. **Should a day with no paper that's entered after it's over excuse the deadlines that ended on it?** Any date can be entered, and a deadline on it is to move. But once a deadline has ended, its entry keeps its day, and the edition is shown as overdue. That rule stands for now. So a past day is accepted and listed, but those deadlines stay missed, and their days overdue still count from that day. A flood has to be entered by midnight.
+2. **Should removing a day that's over put its deadlines back on it?** They would end at once, and be entered under a day that they had been moved from in time. The rules below forbid that, so for now they stay where they are.
 
 ## Rules that always hold
 
@@ -10,6 +11,7 @@
 - Disabling someone, or lowering their role, withdraws every invitation that they sent and that hasn't been accepted. An invitation belongs to whoever sent it last. Enabling or promoting them brings none back.
 - **Bureau staff** work at one bureau. They see every complaint, pass on new ones, and record printings. Until they're posted to a bureau, they see none.
 - **A standards editor** sees every complaint, and can enter one that came straight to the desk. Only an editor lists where a story ran (beyond where the reader saw it), joins duplicates, approves wording, extends deadlines, turns a complaint down, sets up bureaus and editions, and posts people to bureaus.
+- Only an editor or an admin enters or removes a day with no paper.
 - **An admin** can do all that an editor can, and gives out roles.
 - A bureau records printings only for its own editions. An editor who isn't posted to that bureau can't do it for them.
 - An editor can post anyone to a bureau, including themselves, and can then record its printings under their own name.
@@ -34,6 +36,7 @@
 - Once a wording is approved, the complaint can't be turned down, and that wording is never rewritten. A change is a new wording.
 - No printing is accepted for a paper that's dated in the future, or on or before the day its wording was approved. A correction that ran by then can't be recorded, so the edition still owes one. A printing that's already saved with the day of approval keeps its verdict.
 - What a bureau is told before it saves a printing is the verdict that the printing then gets. So that advice goes by the date, page and wording that are entered, and names no pages for a date that saving would refuse.
+- A joined complaint takes no printings or strikings out, and nor does an edition that's off the list. A printing on the main complaint doesn't meet a duplicate's entry.
 - No complaint is ever deleted. Every change to one is in its history, with who made it, and nobody can alter that.
 
 ### Deadlines
@@ -42,6 +45,14 @@
 - No deadline is earlier than the first paper that could meet it.
 - An extension is for one edition on one complaint, to a day at most 30 days from today, with a reason that goes in the history. It moves the deadlines that are earlier than that day and haven't ended. It's refused if none would move, or if the complaint is joined.
 - An edition's deadline is the earliest among the appearances that it hasn't put right. It's shown as overdue exactly when it owes a correction for an appearance whose deadline has ended. A late printing still resolves a complaint.
+
+### Days with no paper
+- A day with no paper has a date and a name, and applies to every edition. Any date can be entered, but not the same one twice.
+- A deadline that falls on such a day moves to the next day that has a paper, whether it was set before or after the day was entered. Removing the day puts it back. Every screen, the record and extensions go by the moved deadline, but the limits of 14 and 30 days apply before the move.
+- No edition is shown as due on a day with no paper.
+- Entering a day with no paper never makes a deadline earlier.
+- Entering or removing a day that's over moves no deadline.
+- Otherwise they're ordinary days. They count among the days allowed and the days overdue, and a printing can be recorded for one.
 
 ### Each bureau's record
 - Whoever can see Editions can see every bureau's record.
@@ -66,7 +77,7 @@
 - A correction answers only errors from earlier days' papers.
 - A printing that's too far back is still recorded, and shown as buried. The edition owes the correction until it prints it again.
 - A new wording, or a newly listed appearance, reopens a resolved complaint. Going back to earlier words makes their printings count again.
-- On the day that a wording is approved, the bureau's desk and the file name the next day's paper as the first that can carry it. They don't if the complaint is resolved, as when the editor has gone back to words that every edition has printed.
+- On the day that a wording is approved, the bureau's desk and the file name the next day that has a paper as the first that can carry it. They don't if the complaint is resolved, as when the editor has gone back to words that every edition has printed.
 - In the form for a printing, the wording that's chosen stays chosen if another is approved meanwhile.
 - A bureau is told the corrections page of tomorrow's paper, since today's has been printed.
 - A corrections page moves from tomorrow's paper, unless the editor enters a later day. A move replaces any other from its day on.
@@ -79,6 +90,10 @@
 - The form for a wording suggests 3 days, even if the last wording allowed another number.
 - An appearance that's on the main complaint already keeps its deadline when a duplicate joins. One that's taken off and listed again gets a new deadline.
 - An extension also moves the deadlines of that edition's appearances that are already put right. The file offers one only while the edition owes.
+- When entering or removing a day with no paper moves a complaint's deadlines, that's a line in its history.
+- An extension replaces the day that a deadline was set for, so removing a day with no paper never takes it back before the day that the editor gave.
+- A day with no paper has a name of up to 60 characters, which other days may share. To rename one, remove it and enter it again.
+- On the editor's desk, an overdue edition's days overdue are in bold red, as they are on Editions.
 - A bureau's desk is ordered by its own editions' earliest deadline, and then by number.
 - The editor's desk and Editions count an edition's overdue correction once for each complaint, however many appearances it has.
 - A bureau's entries are ordered by date, complaint number and edition name. Where those tie, burials come first, in the order that they were recorded.
