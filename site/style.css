@@ -115,7 +115,8 @@ h1, h2, h3 { line-height: 1.35; letter-spacing: normal; overflow-wrap: anywhere 
 .summary-title { flex: 1 1 16rem; gap: .125rem }
 .headline { color: inherit; font: bold 1.1rem / 1.4 var(--font-heading); text-decoration: none; overflow-wrap: anywhere }
 .headline:hover { color: var(--primary-text); text-decoration: underline }
-.chips { display: flex; flex-basis: 100%; flex-wrap: wrap; gap: .375rem }
+.chips { display: flex; flex-basis: 100%; flex-wrap: wrap; gap: .375rem 1.25rem }
+.chips .standing { flex-wrap: wrap; row-gap: 0 }
 .progress { display: flex; gap: .5rem; align-items: center; white-space: nowrap }
 .progress progress { width: 5rem }
 .debts { display: grid; gap: .625rem; padding-block: .25rem }

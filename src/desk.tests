@@ -17,8 +17,8 @@ test "an editor's desk counts and names what's owed, buried and waiting" with te
     expect tab.texts(css(".stats > div"))
       == ["Awaiting wording 1", "Printings owed 4", "Of those, buried 1", "Overdue 0", "Resolved 1"]
     expect tab.texts(css("[aria-label='Still to be printed'] li")) == [
-      "Bridge #1 · Magadh bureau · 2 days ago 1 of 3 Gaya: buried · Due 4 Mar 2027 Nawada: owed · Due 4 Mar 2027",
-      "Exam #2 · Capital bureau · 2 days ago 0 of 2 Gaya: owed · Due 5 Mar 2027 Patna: old wording · Due 5 Mar 2027",
+      "Bridge #1 · Magadh bureau · 2 days ago 1 of 3 Gaya: buried Due 4 Mar 2027 Nawada: owed Due 4 Mar 2027",
+      "Exam #2 · Capital bureau · 2 days ago 0 of 2 Gaya: owed Due 5 Mar 2027 Patna: old wording Due 5 Mar 2027",
     ]
     expect tab.attribute(css("li:first-child progress"), "value") == "1"
     expect tab.texts(css("[aria-label='Waiting for your ruling'] li"))
@@ -56,12 +56,14 @@ test "both desks and the board say what's overdue, and count it" with test_tabs 
     wait_until(march(5), "00:00")
     editor = paper.meera.open_tab("/")
     expect editor.texts(css(".stats > div"))[3] == "Overdue 2"
-    expect editor.texts(css(".chips .badge")) == [
-      "Gaya: buried · 1 day overdue",
-      "Nawada: owed · 1 day overdue",
-      "Gaya: owed · Due 5 Mar 2027",
-      "Patna: old wording · Due 5 Mar 2027",
+    expect editor.texts(css(".chips .standing")) == [
+      "Gaya: buried 1 day overdue",
+      "Nawada: owed 1 day overdue",
+      "Gaya: owed Due 5 Mar 2027",
+      "Patna: old wording Due 5 Mar 2027",
     ]
+
+    expect editor.texts(css(".chips .due.danger")) == ["1 day overdue", "1 day overdue"]
 
     tab = paper.ravi.open_tab("/")
     expect tab.texts(css(".job li > .row"))

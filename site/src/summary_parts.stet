@@ -2,9 +2,9 @@
 import time { Date }
 import ../../share/due { Due }
 import ../../src/summaries { Summary }
-import ./edition_parts { standing_look }
+import ./edition_parts { DueNote, standing_look }
 import ./parts { StageBadge }
-import ./words { days_ago_text, due_text, language_of }
+import ./words { days_ago_text, language_of }
 
 pub view HeadlineLink(number: Int, headline: Str) {
   <a class="headline" href="/complaints/{number}" lang={language_of(headline)}>{headline}</a>
@@ -49,9 +49,9 @@ pub view Debtors(summary: Summary, today: Date) {
   <p class="chips">
     for debtor in summary.debtors {
       (title, tone) = standing_look(debtor.standing)
-      <span class="badge {tone}">
-        "{debtor.name}: {title.lower_ascii()}"
-        if debtor.deadline is some(day) { " · {due_text(Due(day, today))}" }
+      <span class="standing">
+        <span class="badge {tone}">"{debtor.name}: {title.lower_ascii()}"</span>
+        <DueNote due={debtor.deadline.map(day => Due(day, today))}/>
       </span>
     }
   </p>
