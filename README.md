@@ -14,6 +14,14 @@ A move of a corrections page starts with tomorrow's paper or a later one. So a p
 
 Every search box treats a letter such as ड़ alike, whether it was typed as one character or as a letter and a dot. Spellings that look different, such as जिला and ज़िला, or गांव and गाँव, don't match each other. Nor does text that Unicode counts as different, such as a word with a zero-width joiner in it and the same word without.
 
+## Recording a paper for a joined complaint, or an edition that's off the list
+
+Neither takes printings. If such a paper ran in time, an editor can still have it recorded, so that its missed deadline becomes met:
+- **A joined complaint.** Open the duplicate's file and separate it. Have the bureau record the printing there, and not on the main complaint. Then join it again. That lists all its appearances on the main complaint, so take off any that had been taken off before.
+- **An edition that's off the list.** Under "List more editions", list the appearance again, with the same date and page. Have the bureau record the printing, and then remove the appearance again.
+
+Separating and listing both start new deadlines. Finish before those end, or they're entered in the record too.
+
 ## Starting it
 
     ADMIN_EMAIL=you@example.com ADMIN_PASSWORD=a-long-password stet run --watch

@@ -5,6 +5,7 @@ import ./helpers {
   Paper, approve, deadlines, hand_over, join, list, march, pass_on, ran_in, record, small_paper,
   strike_out, unlist, wait_until, worded_bridge_story,
 }
+import ./duplicates
 import ./main { play }
 import ./printings { Run }
 import ./setup
@@ -199,5 +200,41 @@ test "a paper that ran in time can still be recorded once a late one has settled
     tab.click("Record it")
     expect entries_of(paper, paper.magadh) == ["4 #1 Gaya met", "4 #1 Nawada met"]
     expect not tab.is_visible("Record #1 in Gaya")
+  })
+}
+
+test "a joined complaint's paper can be recorded by separating it, and joining it again" {
+  play(() => {
+    paper = small_paper()
+    Paper { meera, ravi, magadh, gaya, .. } = paper
+    number = worded_bridge_story(paper)
+    wait_until(march(6), "10:00")
+    main = pass_on(ravi, "Bridge cost", ran_in(gaya, 3))
+    approve(meera, main, days: 14)
+    join(meera, number, main)
+    expect record(ravi, number, gaya, 1) fails e and e.kind is :invalid
+
+    meera.send(Server.duplicates.separate(number, main))
+    record(ravi, number, gaya, 1)
+    join(meera, number, main)
+    wait_until(march(12), "10:00")
+    expect entries_of(paper, magadh) == ["4 #1 Gaya met", "4 #1 Nawada missed"]
+  })
+}
+
+test "an unlisted edition's paper can be recorded by listing it, and taking it off again" {
+  play(() => {
+    paper = small_paper()
+    Paper { meera, ravi, magadh, gaya, .. } = paper
+    number = worded_bridge_story(paper)
+    wait_until(march(6), "10:00")
+    unlist(meera, number, ran_in(gaya, 3), "It closed.")
+    expect record(ravi, number, gaya, 1) fails e and e.kind is :invalid
+
+    list(meera, number, ran_in(gaya, 3))
+    record(ravi, number, gaya, 1)
+    unlist(meera, number, ran_in(gaya, 3), "It closed.")
+    wait_until(march(12), "10:00")
+    expect entries_of(paper, magadh) == ["4 #1 Gaya met", "4 #1 Nawada missed"]
   })
 }
