@@ -92,7 +92,7 @@
 - An extension also moves the deadlines of that edition's appearances that are already put right. The file offers one only while the edition owes.
 - When entering or removing a day with no paper moves a complaint's deadlines, that's a line in its history.
 - An extension replaces the day that a deadline was set for, so removing a day with no paper never takes it back before the day that the editor gave.
-- A day with no paper has a name of up to 60 characters, which other days may share. To rename one, remove it and enter it again.
+- A day with no paper may have the same name as another. To rename one, remove it and enter it again.
 - On the editor's desk, an overdue edition's days overdue are in bold red, as they are on Editions.
 - A bureau's desk is ordered by its own editions' earliest deadline, and then by number.
 - The editor's desk and Editions count an edition's overdue correction once for each complaint, however many appearances it has.

@@ -29,6 +29,7 @@ h1, h2, h3 { line-height: 1.35; letter-spacing: normal; overflow-wrap: anywhere 
 .card-grid { display: grid; gap: 1rem; grid-template-columns: repeat(auto-fill, minmax(min(22rem, 100%), 1fr)) }
 .card-grid > .card { align-content: start }
 .card-grid > .card > button { justify-self: start; align-self: start }
+.no-paper li > div { min-width: 0; overflow-wrap: anywhere }
 .form-card { max-width: 28rem }
 .form-dialog { width: 34rem }
 .form-dialog > h2 { margin-bottom: 1rem }

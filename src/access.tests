@@ -142,7 +142,7 @@ fn set_up_users(name: Str) -> Customer {
   Customer {
     people: [copy reporter],
     staff: [admin, copy editor],
-    staff_only: ["/_calls/people/*", "/_calls/setup/*"],
+    staff_only: ["/_calls/no_paper/*", "/_calls/people/*", "/_calls/setup/*"],
     refused: [
       (leaver, "/_calls/* except {open_to_all}"),
       (unposted, "/_calls/* except {open_to_all}"),
@@ -163,6 +163,8 @@ fn take_every_step(editor: TestClient, reporter: TestClient, edition_id: Str) {
   editor.send(Server.appearances.unlist(main, ran_in(edition_id, 4), "It didn't run."))
   approve(editor, main)
   extend(editor, main, edition_id, days.date_at(Clock.now() + 240h))
+  for hours in [240h, 264h] { helpers.enter_day(editor, days.date_at(Clock.now() + hours)) }
+  helpers.remove_day(editor, days.date_at(Clock.now() + 264h))
   wait(24h)
   for page in [8, 9] {
     record(reporter, main, edition_id, page, days.date_at(Clock.now()))

@@ -6,10 +6,12 @@ import ../share/due { DaysAllowed }
 import ../share/pages { Page }
 import ./account { signed_in }
 import ./appearances { EditionPage }
+import ./calendar { DayName }
 import ./complaint { Appearance, Headline, Passage }
 import ./extensions
 import ./files { ComplaintFile }
 import ./intake { Details, ReaderDetails }
+import ./no_paper { NoPaperDay }
 import ./people { invited }
 import ./setup { EditionDetails }
 import ./printings { Run }
@@ -92,6 +94,14 @@ pub fn approve(
 
 pub fn extend(client: TestClient, number: Int, edition_id: Str, until: Date) {
   client.send(Server.extensions.extend(number, edition_id, until, "Press broke down"))
+}
+
+pub fn enter_day(client: TestClient, date: Date, name: DayName = "Press holiday") {
+  client.send(Server.no_paper.enter(date, name))
+}
+
+pub fn remove_day(client: TestClient, date: Date, name: DayName = "Press holiday") {
+  client.send(Server.no_paper.remove(Seen.of(NoPaperDay { date, name })))
 }
 
 pub fn hand_over(client: TestClient, edition_id: Str, bureau_id: Str) {

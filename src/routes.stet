@@ -11,6 +11,7 @@ import ./extensions
 import ./files
 import ./intake
 import ./likeness
+import ./no_paper
 import ./people
 import ./printings
 import ./records
@@ -38,6 +39,7 @@ pub fn add(edit router: backend.Router) {
   files.add_routes(edit router)
   intake.add_routes(edit router)
   likeness.add_routes(edit router)
+  no_paper.add_routes(edit router)
   people.add_routes(edit router)
   printings.add_routes(edit router)
   records.add_routes(edit router)

@@ -19,6 +19,7 @@ pub State is saved_state.Stored {
       readers: _,
       history: _,
       burials: _,
+      no_paper_days,
     } = after
 
     is_editor = tx.role >= Role.editor.rank()
@@ -42,6 +43,12 @@ pub State is saved_state.Stored {
       is_editor or leaves_setup_alone(before, after),
     )
     proved require kept_setup
+
+    kept_days = tx.keeps_rule(
+      "only an editor enters or removes a day with no paper",
+      is_editor or no_paper_days.all_changes(before.no_paper_days, (_, _, _) => false),
+    )
+    proved require kept_days
 
     kept_pages = tx.keeps_rule(
       "once a day has begun, no edition's corrections page for it changes",

@@ -13,6 +13,7 @@ import server/private_rows { Private }
 import server/saved_state
 import server/store
 import ../share/days
+import ./calendar { NoPaperDays }
 import ./complaint { Appearance, Complaint, Passage, Printing, Reader, Report, Stage }
 import ./history { Deed, Event }
 import ./paper { Bureau, BureauIndexes, Edition, EditionIndexes }
@@ -46,6 +47,9 @@ pub type State {
 
   // By complaint, and then in the order that they were recorded.
   pub burials: store.Table<(Int, Int), Burial, store.InMemory, BurialIndexes> = store.Table(),
+
+  // The name of each day with no paper, by its date.
+  pub no_paper_days: NoPaperDays = store.Table(),
 }
 
 pub State is store.Tables

@@ -22,6 +22,7 @@ fn sample_state() -> State {
     page: 2,
   }))
 
+  sample.no_paper_days.insert(Date.of(2027, 3, 22) else never, "Holi")
   sample.inviters.insert("anil", "vikram")
   sample.postings.insert("ravi", "gaya")
   sample.postings.insert("sunita", "patna")
@@ -128,6 +129,12 @@ test "only an editor sets up the paper" {
   expect is_only_for_editors(db => db.bureaus.put("ara", Bureau { name: "Ara" }))
   expect is_only_for_editors(db => _ = db.editions.update("gaya", it => it.hand_to("patna", today)))
   expect is_only_for_editors(db => db.postings.put("ravi", "patna"))
+}
+
+test "only an editor enters or removes a day with no paper" {
+  holi = Date.of(2027, 3, 22) else never
+  expect is_only_for_editors(db => db.no_paper_days.put(holi.with_day(each(22, 23)), "Flood"))
+  expect is_only_for_editors(db => db.no_paper_days.remove(holi))
 }
 
 fn may_change_patnas_page(make_edit: fn(edit CorrectionsPage)) -> Bool {

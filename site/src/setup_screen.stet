@@ -1,15 +1,18 @@
-// The paper's bureaus and editions, which an editor sets up.
+// The paper's bureaus, editions and days with no paper, which an editor sets up.
 import icons { Icon }
 import widgets/menus
 import ../../share/days { date_text }
+import ../../src/no_paper
 import ../../src/setup { ListedBureau, ListedEdition }
 import ./bureau_dialogs { NewBureauDialog, RenameBureauDialog }
 import ./edition_dialogs { EditEditionDialog, MovePageDialog, NewEditionDialog }
+import ./no_paper_view { NoPaperSection }
 import ./shell { Shell }
 import ./words { corrections_page_text }
 
 view SetupScreen() at "/bureaus" in Shell {
   live bureaus = await Server.setup.bureaus()
+  live no_paper_days = await Server.no_paper.list()
   var is_adding = false
 
   <title>"Bureaus"</title>
@@ -28,6 +31,7 @@ view SetupScreen() at "/bureaus" in Shell {
   <div class="card-grid">
     for bureau in @bureaus { <BureauCard bureau={bureau} bureaus={@bureaus}/> }
   </div>
+  <NoPaperSection listed={@no_paper_days}/>
   if @is_adding { <NewBureauDialog on.close={@is_adding = false}/> }
 }
 
