@@ -39,7 +39,7 @@ export mutation list(
         appearances: now.appearances,
         deadlines: now.deadlines,
       })
-      and now.has_started_only_new(was, days.date_at(tx.now))
+      and now.has_started_only_new(was, db.no_paper_days, days.date_at(tx.now))
       and now.keeps_deadlines_of(was, days.date_at(tx.now))
       and every it: Appearance {
         now.appearances.has(it) == (was.appearances.has(it) or entered.has(it))
@@ -59,7 +59,7 @@ export mutation list(
   for appearance in given { intake.check_appearance(db, appearance, today) }
 
   listed_before = complaint.appearances.size
-  complaint.add_appearances(given, today)
+  complaint.add_appearances(given, db.no_paper_days, today)
   added = copy complaint.appearances[listed_before..]
   if added.is_empty() { fail calls.invalid("Those are on the list already.") }
   db.save(tx, number, complaint, :listed(added))

@@ -8,6 +8,7 @@ import time { Date, YearMonth }
 import ../share/advice { ErrorPage, Yardstick }
 import ../share/due { DaysAllowed, Due }
 import ../share/pages { CorrectionsPage, Page }
+import ./calendar { NoPaperDays }
 
 pub type Headline = Text
   where not it.is_blank() and it.char_count() <= 200, "Enter the headline, in up to 200 characters."
@@ -87,14 +88,19 @@ pub fn Complaint.editions(self) -> List<Text> {
 }
 
 // Adds, at the end, those that aren't listed yet, and starts their deadlines.
-pub fn Complaint.add_appearances(edit self, more: [Appearance], today: Date) {
+pub fn Complaint.add_appearances(
+  edit self,
+  more: [Appearance],
+  no_paper: NoPaperDays,
+  today: Date,
+) {
   claim every listed in old @appearances { @appearances.has(listed) }
   claim every given in more { @appearances.has(given) }
   claim every listed in @appearances { (old @appearances).has(listed) or more.has(listed) }
   claim (@appearances.size > old @appearances.size)
     == any given in more { not (old @appearances).has(given) }
   claim identical(self, Complaint { ..old self, appearances: @appearances, deadlines: @deadlines })
-  claim @has_started_only_new(old self, today)
+  claim @has_started_only_new(old self, no_paper, today)
   claim if @handling is :active { @keeps_deadlines_of(old self, today) }
 
   listed_before = @appearances.size
@@ -102,5 +108,5 @@ pub fn Complaint.add_appearances(edit self, more: [Appearance], today: Date) {
     if not @appearances.has(appearance) { @appearances.push(appearance) }
   }
 
-  @start_deadlines(copy @appearances[listed_before..], today)
+  @start_deadlines(copy @appearances[listed_before..], no_paper, today)
 }

@@ -2,8 +2,29 @@
 // replaced or let off before then is removed, and one that has ended is kept for good.
 part of complaint
 
-// The appearance is due in the paper of `day`, in the words of wording `version`.
-pub data Deadline { appearance: Appearance, day: Date, version: Int }
+// The appearance is due in the paper of `day`, in the words of wording `version`. `moved_from` is
+// the day that it was set for, if that had no paper.
+pub data Deadline { appearance: Appearance, day: Date, version: Int, moved_from: Date? = none }
+
+fn Deadline.new(
+  appearance: Appearance,
+  set_for: Date,
+  version: Int,
+  no_paper: NoPaperDays,
+) -> Deadline {
+  Deadline { appearance, day: set_for, version }.moved_to(calendar.next_paper(no_paper, set_for))
+}
+
+pub fn Deadline.set_for(self) -> Date { @moved_from else @day }
+
+fn Deadline.moved_to(self, day: Date) -> Deadline {
+  Deadline { ..self, day, moved_from: if day == @set_for() { none } else { @set_for() } }
+}
+
+// It was set for `start`, and is due in the first paper from then on.
+spec fn Deadline.is_set_for(self, start: Date, no_paper: NoPaperDays) -> Bool {
+  @set_for() == start and calendar.is_next_paper(no_paper, start, @day)
+}
 
 pub fn Deadline.has_ended(self, today: Date) -> Bool { @day < today }
 
@@ -15,8 +36,9 @@ pub fn Complaint.ended_deadlines(self, today: Date) -> List<Deadline> {
 pub fn Complaint.has_fair_deadlines(self) -> Bool {
   @deadlines.all(it => {
     1 <= it.version <= @wordings.size
-      and @wordings[it.version - 1].approved_on < it.day
-      and it.appearance.date < it.day
+      and @wordings[it.version - 1].approved_on < it.set_for()
+      and it.appearance.date < it.set_for()
+      and it.set_for() <= it.day
   })
 }
 
@@ -36,23 +58,33 @@ pub spec fn Complaint.keeps_deadlines_of(self, was: Complaint, today: Date) -> B
     and if was.has_no_stray_deadline(today) { @has_no_stray_deadline(today) }
 }
 
-// The appearance is due as many days from today as the current wording allows.
-pub spec fn Complaint.has_fresh_deadline(self, error: Appearance, today: Date) -> Bool {
+// The appearance's deadline is set as many days from today as the current wording allows.
+pub spec fn Complaint.has_fresh_deadline(
+  self,
+  error: Appearance,
+  no_paper: NoPaperDays,
+  today: Date,
+) -> Bool {
   if @wordings.last() is some(wording) and wording.days_allowed is some(allowed) {
-    @deadline_of(error) is some(day)
+    @deadlines.last_where(it => it.appearance == error) is some(deadline)
       and if wording.approved_on <= today and error.date <= today {
-        today.plus_days(allowed) == day
+        today.plus_days(allowed) is some(day) and deadline.is_set_for(day, no_paper)
       }
   }
 }
 
 // Each appearance that `was` listed too has kept its deadline, and the others have fresh ones.
-pub spec fn Complaint.has_started_only_new(self, was: Complaint, today: Date) -> Bool {
+pub spec fn Complaint.has_started_only_new(
+  self,
+  was: Complaint,
+  no_paper: NoPaperDays,
+  today: Date,
+) -> Bool {
   every error in @appearances {
     if was.appearances.has(error) {
       @deadline_of(error) == was.deadline_of(error)
     } else {
-      @has_fresh_deadline(error, today)
+      @has_fresh_deadline(error, no_paper, today)
     }
   }
 }
@@ -99,7 +131,7 @@ pub fn Complaint.due(self, edition_id: Str, today: Date) -> Due? {
 }
 
 // Gives each of these appearances the days that the current wording allows, if it allows any.
-fn Complaint.start_deadlines(edit self, errors: [Appearance], today: Date) {
+fn Complaint.start_deadlines(edit self, errors: [Appearance], no_paper: NoPaperDays, today: Date) {
   claim identical(self, Complaint { ..old self, deadlines: @deadlines })
   claim @ended_deadlines(today) == (old self).ended_deadlines(today)
   claim if (old self).has_fair_deadlines() { @has_fair_deadlines() }
@@ -107,7 +139,7 @@ fn Complaint.start_deadlines(edit self, errors: [Appearance], today: Date) {
     (old @deadlines).has(it) or (errors.has(it.appearance) and 0 < it.version == @wordings.size)
   }
 
-  claim every error in errors { @has_fresh_deadline(error, today) }
+  claim every error in errors { @has_fresh_deadline(error, no_paper, today) }
   claim every error: Appearance {
     errors.has(error) or @deadline_of(error) == (old self).deadline_of(error)
   }
@@ -116,11 +148,10 @@ fn Complaint.start_deadlines(edit self, errors: [Appearance], today: Date) {
   allowed = wording.days_allowed else return
 
   // Neither the approval nor an error is after today, unless the server's clock has been set back.
-  started = errors.map(error => Deadline {
-    appearance: error,
-    day: max(today, max(wording.approved_on, error.date)).plus_days(allowed)
-      else panic("nothing is approved in the calendar's last days"),
-    version: @wordings.size,
+  started = errors.map(error => {
+    day = max(today, max(wording.approved_on, error.date)).plus_days(allowed)
+      else panic("nothing is approved in the calendar's last days")
+    Deadline(error, day, @wordings.size, no_paper)
   })
 
   @deadlines.extend(started)
@@ -156,32 +187,35 @@ proof fn stopping_spares_the_ended(deadlines: [Deadline], error: Appearance, tod
   }
 }
 
-pub fn Complaint.restart_deadlines(edit self, today: Date) {
+pub fn Complaint.restart_deadlines(edit self, no_paper: NoPaperDays, today: Date) {
   claim identical(self, Complaint { ..old self, deadlines: @deadlines })
-  claim every error in @appearances { @has_fresh_deadline(error, today) }
+  claim every error in @appearances { @has_fresh_deadline(error, no_paper, today) }
   claim @ended_deadlines(today) == (old self).ended_deadlines(today)
   claim if (old self).has_fair_deadlines() { @has_fair_deadlines() }
   claim if @handling is :active { @has_no_stray_deadline(today) }
 
   @stop_deadlines(today)
-  @start_deadlines(copy @appearances, today)
+  @start_deadlines(copy @appearances, no_paper, today)
 }
 
-// Of the deadlines that `was` had, just this edition's from today until that day have moved to it.
+// Of the deadlines that `was` had, just this edition's from today until that day are now set for
+// it.
 pub spec fn Complaint.has_extended(
   self,
   was: Complaint,
   edition_id: Str,
   until: Date,
+  no_paper: NoPaperDays,
   today: Date,
 ) -> Bool {
   @deadlines.size == was.deadlines.size and every i, it in was.deadlines {
-    @deadlines[i]
-      == if it.appearance.edition_id == edition_id and today <= it.day < until {
-        Deadline { ..it, day: until }
-      } else {
-        it
-      }
+    if it.appearance.edition_id == edition_id and today <= it.day < until {
+      @deadlines[i].appearance == it.appearance
+        and @deadlines[i].version == it.version
+        and @deadlines[i].is_set_for(until, no_paper)
+    } else {
+      @deadlines[i] == it
+    }
   }
 }
 
@@ -189,8 +223,15 @@ fn Deadline.is_extended_by(self, edition_id: Str, until: Date, today: Date) -> B
   @appearance.edition_id == edition_id and not @has_ended(today) and @day < until
 }
 
-fn Deadline.extended(self, edition_id: Str, until: Date, today: Date) -> Deadline {
-  Deadline { ..self, day: if @is_extended_by(edition_id, until, today) { until } else { @day } }
+fn Deadline.extended(
+  self,
+  edition_id: Str,
+  until: Date,
+  no_paper: NoPaperDays,
+  today: Date,
+) -> Deadline {
+  if not @is_extended_by(edition_id, until, today) { return self }
+  Deadline(@appearance, until, @version, no_paper)
 }
 
 // Whether any deadline would move.
@@ -198,25 +239,34 @@ pub fn Complaint.can_extend(self, edition_id: Str, until: Date, today: Date) -> 
   @deadlines.any(it => it.is_extended_by(edition_id, until, today))
 }
 
-pub fn Complaint.extend(edit self, edition_id: Str, until: Date, today: Date) {
+pub fn Complaint.extend(
+  edit self,
+  edition_id: Str,
+  until: Date,
+  no_paper: NoPaperDays,
+  today: Date,
+) {
   claim identical(self, Complaint { ..old self, deadlines: @deadlines })
   claim @keeps_deadlines_of(old self, today)
-  claim @has_extended(old self, edition_id, until, today)
+  claim @has_extended(old self, edition_id, until, no_paper, today)
 
-  @deadlines = @deadlines.map(it => it.extended(edition_id, until, today))
-  proof extending_spares_the_ended(old @deadlines, edition_id, until, today)
+  @deadlines = @deadlines.map(it => it.extended(edition_id, until, no_paper, today))
+  proof extending_spares_the_ended(old @deadlines, edition_id, until, no_paper, today)
 }
 
 proof fn extending_spares_the_ended(
   deadlines: [Deadline],
   edition_id: Str,
   until: Date,
+  no_paper: NoPaperDays,
   today: Date,
 ) {
-  claim deadlines.map(it => it.extended(edition_id, until, today)).filter(it => it.has_ended(today))
+  claim deadlines
+      .map(it => it.extended(edition_id, until, no_paper, today))
+      .filter(it => it.has_ended(today))
     == deadlines.filter(it => it.has_ended(today))
 
   if deadlines.size > 0 {
-    extending_spares_the_ended(deadlines[..deadlines.size - 1], edition_id, until, today)
+    extending_spares_the_ended(deadlines[..deadlines.size - 1], edition_id, until, no_paper, today)
   }
 }

@@ -150,7 +150,7 @@ fn job(db: State, viewer: Viewer, number: Int, now: Moment) -> Job? {
     number,
     headline: complaint.report.headline,
     wordings: files.wordings(db, complaint),
-    first_paper: complaint.first_paper(days.date_at(now)),
+    first_paper: complaint.first_paper(db.no_paper_days, days.date_at(now)),
     lines: lines.sorted_by(line => line.name[..]),
   }
 }

@@ -36,7 +36,7 @@ export mutation join(
       and (old db).complaints.row(seen_main.value.number) is some(was) {
     db.complaints.row(seen_main.value.number) is some(now)
       and now == Complaint { ..was, appearances: now.appearances, deadlines: now.deadlines }
-      and now.has_started_only_new(was, days.date_at(tx.now))
+      and now.has_started_only_new(was, db.no_paper_days, days.date_at(tx.now))
       and now.keeps_deadlines_of(was, days.date_at(tx.now))
       and every it: Appearance {
         now.appearances.has(it) == (was.appearances.has(it) or joining.appearances.has(it))
@@ -71,7 +71,7 @@ export mutation join(
   }
 
   today = days.date_at(tx.now)
-  main.add_appearances(duplicate.appearances, today)
+  main.add_appearances(duplicate.appearances, db.no_paper_days, today)
   duplicate.stop_deadlines(today)
   duplicate.handling = :joined(main_number)
   db.save(tx, main_number, main, :took_in(duplicate_number))
@@ -84,7 +84,7 @@ export mutation separate(_: Staff, edit db: State, edit tx: Tx, number: Int, mai
   claim if access.by_editor(tx) { succeeds == (saved?.handling == :joined(main_number)) }
   claim if succeeds and saved is some(was) {
     db.complaints.row(number) is some(now)
-      and (every error in now.appearances { now.has_fresh_deadline(error, days.date_at(tx.now)) })
+      and (every error in now.appearances { now.has_fresh_deadline(error, db.no_paper_days, days.date_at(tx.now)) })
       and now.keeps_deadlines_of(was, days.date_at(tx.now))
       and db.has_saved(old db, number, Complaint {
         ..was,
@@ -99,7 +99,7 @@ export mutation separate(_: Staff, edit db: State, edit tx: Tx, number: Int, mai
   }
 
   duplicate.handling = :active
-  duplicate.restart_deadlines(days.date_at(tx.now))
+  duplicate.restart_deadlines(db.no_paper_days, days.date_at(tx.now))
   db.save(tx, number, duplicate, :separated(number, main_number))
   db.log(tx, main_number, :separated(number, main_number))
 }

@@ -61,7 +61,7 @@ export query open(user: User, db: State, now: Now, number: Int) -> ComplaintFile
     db.complaints.row(number) is some(saved)
       and result.stage == saved.stage()
       and are_wordings_of(result.wordings, saved)
-      and result.first_paper == saved.first_paper(days.date_at(now))
+      and result.first_paper == saved.first_paper(db.no_paper_days, days.date_at(now))
       and (every id: Text { result.editions.any(it => it.id == id) == saved.ran_in(id) })
       and every line in result.editions { line.is_true_of(saved, days.date_at(now)) }
   }
@@ -98,7 +98,7 @@ export query open(user: User, db: State, now: Now, number: Int) -> ComplaintFile
     reason_not_upheld: if complaint.handling is :dismissed(reason) { reason } else { none },
     basis: rulings.basis(db, number, complaint),
     wordings: wordings(db, complaint),
-    first_paper: complaint.first_paper(days.date_at(now)),
+    first_paper: complaint.first_paper(db.no_paper_days, days.date_at(now)),
     editions: ledger.lines(db, viewer, complaint, now),
     taken_off: removals.of(db, number),
     history: entries,

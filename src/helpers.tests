@@ -114,11 +114,11 @@ pub fn hand_over(client: TestClient, edition_id: Str, bureau_id: Str) {
 }
 
 // A story that ran in Gaya on page 3, Nawada on 5 and Patna on 1, and has an approved wording.
-pub fn worded_bridge_story(paper: Paper) -> Int {
+pub fn worded_bridge_story(paper: Paper, days: DaysAllowed = 3) -> Int {
   number = pass_on(paper.ravi, "Bridge", ran_in(paper.gaya, 3))
   list(paper.meera, number, ran_in(paper.nawada, 5))
   list(paper.meera, number, ran_in(paper.patna, 1))
-  approve(paper.meera, number)
+  approve(paper.meera, number, days: days)
   number
 }
 

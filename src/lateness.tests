@@ -25,16 +25,16 @@ fn with_bridge_story() -> Paper {
   paper
 }
 
-fn on_march(day: Int) { wait_until(march(day), "10:00") }
+pub fn on_march(day: Int) { wait_until(march(day), "10:00") }
 
 // Each bureau's deadlines met, deadlines missed and burials, in the month of this day.
-fn tallies(paper: Paper, day: Date = march(1)) -> List<Text> {
+pub fn tallies(paper: Paper, day: Date = march(1)) -> List<Text> {
   found = paper.meera.send(Server.records.bureaus(day.year_month()))
   found.bureaus.map(it => "{it.name} {it.met}, {it.missed}, {it.burials}")
 }
 
 // What Meera's desk counts, which Editions has to agree with.
-fn overdue_count(paper: Paper) -> Int {
+pub fn overdue_count(paper: Paper) -> Int {
   count = paper.meera.send(Server.board.editions()).sum(it => it.overdue)
   tab = paper.meera.open_tab("/")
   expect tab.texts(css(".stats > div"))[3] == "Overdue {count}"

@@ -1,7 +1,13 @@
 import test_tabs { css }
-import server/scenarios { kill, start }
+import server/scenarios { TestClient, kill, start }
+import ../share/due { DaysAllowed }
 import ./account { signed_in }
-import ./helpers { Paper, enter_day, march, remove_day, small_paper }
+import ./helpers {
+  Paper, april, approve, deadlines, enter_day, extend, february, march, pass_on, ran_in, record,
+  remove_day, small_paper, standings, wait_until, worded_bridge_story,
+}
+import ./lateness { on_march, overdue_count, tallies }
+import ./records { entries_of }
 import ./main { play }
 
 with scenarios
@@ -50,5 +56,97 @@ test "an admin enters any date, and removes the one that they were shown" with t
     expect tab.texts(css(rows)) == ["1 Jan 0 होली", "31 Dec 9999 होली"]
     expect remove_day(admin, march(1), "होली") fails e
       and e.message == "Someone has already removed that day."
+  })
+}
+
+// The bridge story, approved once these days of March have been entered.
+fn approved_after(entered: [Int], days_allowed: DaysAllowed = 3) -> Paper {
+  paper = small_paper()
+  for day in entered { enter_day(paper.meera, march(day)) }
+  _ = worded_bridge_story(paper, days_allowed)
+  paper
+}
+
+fn texts_at(client: TestClient, address: Str, selector: Str) -> List<Text> {
+  tab = client.open_tab(address)
+  texts = tab.texts(css(selector))
+  tab.close()
+  texts
+}
+
+test "every screen and the record go by a deadline that's set for a day with no paper"
+    with test_tabs {
+  play(() => {
+    paper = approved_after([4])
+    for address in ["/complaints/1", "/", "/editions"] {
+      expect texts_at(paper.meera, address, ".due") == List.filled(3, Text("Due 5 Mar 2027"))
+    }
+
+    expect texts_at(paper.ravi, "/", ".due") == ["Due 5 Mar 2027", "Due 5 Mar 2027"]
+    on_march(5)
+    record(paper.sunita, 1, paper.patna, 1, march(5))
+    wait_until(march(5), "23:59")
+    expect overdue_count(paper) == 0
+
+    on_march(6)
+    expect deadlines(paper, 1) == ["Gaya 5/3 +1", "Nawada 5/3 +1"]
+    expect tallies(paper) == ["Capital 1, 0, 0", "Magadh 0, 2, 0"]
+    expect entries_of(paper, paper.capital) == ["5 #1 Patna met"]
+    expect entries_of(paper, paper.magadh) == ["5 #1 Gaya missed", "5 #1 Nawada missed"]
+  })
+}
+
+test "an extension goes by the moved deadline, and the limit of 30 days applies before a move" {
+  play(() => {
+    paper = approved_after([4, 31])
+    expect extend(paper.meera, 1, paper.nawada, march(5)) fails e
+      and e.message.starts_with("No deadline would move.")
+    expect extend(paper.meera, 1, paper.nawada, april(1)) fails e
+      and e.message == "Choose a day that's at most 30 days from today."
+    extend(paper.meera, 1, paper.nawada, march(31))
+    expect deadlines(paper, 1) == ["Gaya 5/3", "Nawada 1/4", "Patna 5/3"]
+
+    wait_until(april(2), "10:00")
+    later = helpers.signed_in_again(paper)
+    expect tallies(later)[1] == "Magadh 0, 1, 0" and tallies(later, april(1))[1] == "Magadh 0, 1, 0"
+  })
+}
+
+test "the limit of 14 days applies before a move too" {
+  play(() => {
+    expect deadlines(approved_after([15, 16], 14), 1) == ["Gaya 17/3", "Nawada 17/3", "Patna 17/3"]
+  })
+}
+
+test "a deadline that moves to the day of another makes one entry with it" {
+  play(() => {
+    paper = approved_after([4])
+    on_march(2)
+    helpers.list(paper.meera, 1, ran_in(paper.gaya, 1, february(28)))
+    on_march(6)
+    expect tallies(paper)[1] == "Magadh 0, 2, 0"
+    expect entries_of(paper, paper.magadh) == ["5 #1 Gaya missed", "5 #1 Nawada missed"]
+  })
+}
+
+test "the first paper skips these days, but they take a special issue and count as overdue"
+    with test_tabs {
+  play(() => {
+    paper = approved_after([2, 6], 1)
+    expect deadlines(paper, 1) == ["Gaya 3/3", "Nawada 3/3", "Patna 3/3"]
+    for address in ["/complaints/1", "/"] {
+      expect texts_at(paper.ravi, address, ".first-paper")
+        == ["The paper of 3 Mar 2027 is the first that can carry it."]
+    }
+
+    on_march(2)
+    record(paper.ravi, 1, paper.gaya, 2)
+    expect standings(paper, 1).has("Gaya corrected")
+
+    on_march(7)
+    approve(paper.meera, pass_on(paper.ravi, "Exam", ran_in(paper.gaya, 3)))
+    expect texts_at(paper.meera, "/", ".chips .standing")
+      == ["Nawada: owed 4 days overdue", "Patna: owed 4 days overdue", "Gaya: owed Due 10 Mar 2027"]
+    expect texts_at(paper.meera, "/", ".chips .due.danger") == ["4 days overdue", "4 days overdue"]
   })
 }

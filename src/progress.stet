@@ -139,18 +139,19 @@ pub fn Complaint.verdict(self, printing: Printing) -> Verdict {
   }
 }
 
-// The first paper that can carry the current wording, until it comes out. It's none if no edition
-// owes, as when the editor has gone back to words that they've all printed.
-pub fn Complaint.first_paper(self, today: Date) -> Date? {
+// The first paper that can carry the current wording, on the day of its approval. It's none if no
+// edition owes, as when the editor has gone back to words that they've all printed.
+pub fn Complaint.first_paper(self, no_paper: NoPaperDays, today: Date) -> Date? {
   claim (result is not none)
     == (@stage() is :being_corrected and @wordings.last() is some(it) and today <= it.approved_on)
   claim if result is some(first) and @wordings.last() is some(current) {
-    every day: Date { (first <= day) == (current.approved_on < day) }
+    current.approved_on.plus_days(1) is some(day) and calendar.is_next_paper(no_paper, day, first)
   }
 
   approved_on = try @wordings.last()?.approved_on
   if today > approved_on or @stage() is not :being_corrected { return none }
-  approved_on.plus_days(1) else panic("nothing is approved on the calendar's last day")
+  day_after = approved_on.plus_days(1) else panic("nothing is approved on the calendar's last day")
+  calendar.next_paper(no_paper, day_after)
 }
 
 // This lets a bureau's page foretell the verdict on a printing.

@@ -77,7 +77,7 @@ export mutation approve(
       and now.wordings.size == was.wordings.size + 1
       and now.wordings.last()?.text == tidied
       and now.wordings.last()?.days_allowed == days_allowed
-      and (every error in now.appearances { now.has_fresh_deadline(error, days.date_at(tx.now)) })
+      and (every error in now.appearances { now.has_fresh_deadline(error, db.no_paper_days, days.date_at(tx.now)) })
       and now.keeps_deadlines_of(was, days.date_at(tx.now))
       and db.has_saved(old db, seen.value.number, Complaint {
         ..was,
@@ -102,7 +102,7 @@ export mutation approve(
     days_allowed,
   })
 
-  complaint.restart_deadlines(today)
+  complaint.restart_deadlines(db.no_paper_days, today)
   db.save(tx, seen.value.number, complaint, :approved(complaint.wordings.size))
 }
 

@@ -29,7 +29,8 @@ view ExtendDialog(number: Int, line: EditionLine, on.close) {
         <Field label="Due in the paper of" name="until" type="date" required/>
       </div>
       <p class="muted">
-        "Choose a day up to 30 days from today. A deadline that has ended won't move."
+        "Choose a day up to 30 days from today. If it has no paper, the next paper will do. "
+        "A deadline that has ended won't move."
       </p>
       <TextArea label="Why" name="reason" required/>
       <FormButtons submit="Extend it" on.cancel={on.close()}/>
