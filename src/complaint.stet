@@ -3,6 +3,7 @@
 part deadlines
 part progress
 part results
+part shifts
 
 import time { Date, YearMonth }
 import ../share/advice { ErrorPage, Yardstick }

@@ -2,7 +2,7 @@
 import time { Date }
 import ../share/days { date_text }
 import ./account
-import ./complaint { Appearance, Passage, Printing, Report }
+import ./complaint { Appearance, Passage, Printing, Report, Shift }
 import ./state { State }
 
 pub type Deed =
@@ -20,6 +20,7 @@ pub type Deed =
   | amended(earlier: Report)
   | noted(Passage)
   | extended(edition_id: Text, until: Date, reason: Passage)
+  | shifted(Shift)
 
 pub data Event { by: Text, at: Moment, deed: Deed }
 
@@ -67,6 +68,10 @@ fn sentence(db: State, deed: Deed) -> Text {
     :amended(_) => "amended its details"
     :noted(_) => "added a note"
     :extended(id, until, _) => "gave {db.edition(id).name} until {date_text(until)}"
+    :shifted(:off(date, next_paper)) =>
+      "entered {date_text(date)} as a day with no paper, which moved its deadlines to {date_text(next_paper)}"
+    :shifted(:back(date)) =>
+      "removed {date_text(date)} as a day with no paper, which put its deadlines back"
   }
 }
 

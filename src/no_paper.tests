@@ -16,7 +16,7 @@ const rows = "[aria-label='Days with no paper'] li > div"
 
 test "an editor enters each day once and with a name, and they outlast a restart" with test_tabs {
   play(() => {
-    paper = small_paper()
+    paper = approved_after([])
     tab = paper.meera.open_tab("/bureaus")
     expect tab.is_visible("No such day has been entered.")
     for date in ["2027-03-09", "2027-03-04", "2027-03-04"] {
@@ -39,6 +39,7 @@ test "an editor enters each day once and with a name, and they outlast a restart
     start([])
     expect paper.meera.open_tab("/bureaus").texts(css(rows))
       == ["4 Mar 2027 Press holiday", "9 Mar 2027 Press holiday"]
+    expect deadlines(paper, 1) == all_due("5/3")
   })
 }
 
@@ -148,5 +149,91 @@ test "the first paper skips these days, but they take a special issue and count 
     expect texts_at(paper.meera, "/", ".chips .standing")
       == ["Nawada: owed 4 days overdue", "Patna: owed 4 days overdue", "Gaya: owed Due 10 Mar 2027"]
     expect texts_at(paper.meera, "/", ".chips .due.danger") == ["4 days overdue", "4 days overdue"]
+  })
+}
+
+fn all_due(day: Str) -> List<Text> { ["Gaya {day}", "Nawada {day}", "Patna {day}"] }
+
+test "deadlines follow the days as they're entered and removed, and the history says so" {
+  play(() => {
+    paper = approved_after([])
+    for (day, due) in [(2, "4/3"), (5, "4/3"), (4, "6/3")] {
+      enter_day(paper.meera, march(day))
+      expect deadlines(paper, 1) == all_due(due)
+    }
+
+    for (day, due) in [(5, "5/3"), (4, "4/3"), (2, "4/3")] {
+      remove_day(paper.meera, march(day))
+      expect deadlines(paper, 1) == all_due(due)
+    }
+
+    expect helpers.file(paper.ravi, 1).history[3..].map(it => "{it.who} {it.what}") == [
+      "Meera approved wording 1",
+      "Meera entered 4 Mar 2027 as a day with no paper, which moved its deadlines to 6 Mar 2027",
+      "Meera removed 5 Mar 2027 as a day with no paper, which put its deadlines back",
+      "Meera removed 4 Mar 2027 as a day with no paper, which put its deadlines back",
+    ]
+  })
+}
+
+test "a flood that's entered on its own evening moves that day's deadlines" with test_tabs {
+  play(() => {
+    paper = approved_after([])
+    wait_until(march(4), each("21:00", "23:59"))
+    enter_day(paper.meera, march(4), "Flood")
+    on_march(5)
+    expect deadlines(paper, 1) == all_due("5/3") and overdue_count(paper) == 0
+    expect tallies(paper) == ["Capital 0, 0, 0", "Magadh 0, 0, 0"]
+  })
+}
+
+test "a day that's entered once it's over leaves the deadlines that ended on it" {
+  play(() => {
+    paper = approved_after([])
+    wait_until(march(5), "00:00")
+    enter_day(paper.meera, march(4), "Flood")
+    expect paper.meera.send(Server.no_paper.list()).map(it => it.date) == [march(4)]
+    expect deadlines(paper, 1) == all_due("4/3 +1")
+    expect entries_of(paper, paper.capital) == ["4 #1 Patna missed"]
+  })
+}
+
+test "removing a day that's over makes nobody late, and changes no entry" {
+  play(() => {
+    paper = approved_after([4, 5, 6])
+    on_march(5)
+    remove_day(paper.meera, march(4))
+    expect deadlines(paper, 1) == all_due("7/3") and entries_of(paper, paper.capital) == []
+    remove_day(paper.meera, march(6))
+    expect deadlines(paper, 1) == all_due("6/3")
+
+    on_march(7)
+    remove_day(paper.meera, march(5))
+    expect deadlines(paper, 1) == all_due("6/3 +1")
+    expect entries_of(paper, paper.capital) == ["6 #1 Patna missed"]
+  })
+}
+
+test "removing a day puts back only what it moved, even from another month" {
+  play(() => {
+    paper = approved_after([4, 31])
+    extend(paper.meera, 1, paper.nawada, march(31))
+    extend(paper.meera, 1, paper.patna, march(6))
+    approve(paper.meera, pass_on(paper.ravi, "Exam", ran_in(paper.gaya, 3)), days: 4)
+    for day in [4, 31] { remove_day(paper.meera, march(day)) }
+    expect deadlines(paper, 1) == ["Gaya 4/3", "Nawada 31/3", "Patna 6/3"]
+    expect deadlines(paper, 2) == ["Gaya 5/3"]
+  })
+}
+
+test "a resolved complaint's deadline moves too" {
+  play(() => {
+    paper = small_paper()
+    approve(paper.meera, pass_on(paper.ravi, "Exam", ran_in(paper.gaya, 3)))
+    on_march(2)
+    record(paper.ravi, 1, paper.gaya, 1)
+    enter_day(paper.meera, march(4))
+    on_march(6)
+    expect entries_of(paper, paper.magadh) == ["5 #1 Gaya met"]
   })
 }
