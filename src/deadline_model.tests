@@ -16,7 +16,8 @@ type Words = first | second
 
 data Print { edition_id: Text, date: Date, page: Page, words: Words }
 
-// `due` has each listed appearance, with its deadline once there's a wording.
+// `due` has each listed appearance, with its deadline once there's a wording. The clerk only moves
+// one off a day with no paper when that night comes.
 data Case {
   due: Map<Appearance, Date?>,
   wordings: List<Words> = [],
@@ -34,9 +35,15 @@ data Clerk {
   cases: Map<Int, Case>,
   bureau_of: Map<Text, Text>,
   lines: List<Line> = [],
+  no_paper: List<Date> = [],
 }
 
 fn Clerk.day(self, days_ahead: Int) -> Date { @today.plus_days(days_ahead) else never }
+
+// Where a deadline will end, unless the days with no paper change.
+fn Clerk.moved(self, due: Date) -> Date {
+  if due >= @today and @no_paper.has(due) { @moved(due.plus_days(1) else never) } else { due }
+}
 
 fn Clerk.name(self, id: Str) -> Text {
   if id == @paper.gaya { "Gaya" } else if id == @paper.nawada { "Nawada" } else { "Patna" }
@@ -74,6 +81,11 @@ fn Clerk.end_the_day(edit self) {
     for edition_id, bureau_id in copy @bureau_of {
       errors = case.due.keys().filter(it => it.edition_id == edition_id and case.due[it] == @today)
       if case.is_joined or errors.is_empty() { continue }
+      if @no_paper.has(@today) {
+        for error in errors { @cases[number].due[error] = @day(1) }
+        continue
+      }
+
       @lines.push(Line { bureau_id, date: @today, number, edition_id, note: :ended(errors, words) })
     }
   }
@@ -93,7 +105,7 @@ fn pick<T: Copy + Owned>(edit rng: random.Rng, choices: [T]) -> T {
 fn Clerk.take_a_step(edit self, edit rng: random.Rng) {
   (number, edition_id) = (1 + rng.below(2), pick(edit rng, @bureau_of.keys()))
   (meera, page) = (copy @paper.meera, Page(pick(edit rng, [1, 3, 6, 9])))
-  match rng.below(14) {
+  match rng.below(18) {
     0 | 1 => {
       (words, days) = (pick(edit rng, Words.all), 1 + rng.below(4))
       helpers.approve(meera, number, words.name, days) catch _ { return }
@@ -129,6 +141,7 @@ fn Clerk.take_a_step(edit self, edit rng: random.Rng) {
     }
     7 | 8 => @extend(number, edition_id, pick(edit rng, [-1, 0, 1, 2, 3, 4, 30, 31]))
     9 => @strike_out(number, edition_id)
+    10..=13 => @enter_or_remove(@day(pick(edit rng, [-2, -1, 0, 0, 1, 2, 3, 4, 30])))
     else => @record(number, edition_id, Run {
       date: @day(-rng.below(4)),
       page,
@@ -137,10 +150,22 @@ fn Clerk.take_a_step(edit self, edit rng: random.Rng) {
   }
 }
 
+fn Clerk.enter_or_remove(edit self, date: Date) {
+  if @no_paper.has(date) {
+    helpers.remove_day(@paper.meera, date)
+    @no_paper.retain(it => it != date)
+  } else {
+    helpers.enter_day(@paper.meera, date)
+    @no_paper.push(date)
+  }
+}
+
 fn Clerk.extend(edit self, number: Int, edition_id: Str, days_ahead: Int) {
   (case, until) = (copy @cases[number], @day(days_ahead))
   moving = case.due.keys().filter(
-    it => it.edition_id == edition_id and case.due[it] is some(day) and @today <= day < until
+    it => it.edition_id == edition_id
+      and case.due[it] is some(day)
+      and @today <= @moved(day) < until
   )
   if case.is_joined or days_ahead > 30 or moving.is_empty() {
     expect helpers.extend(@paper.meera, number, edition_id, until) fails e and e.kind is :invalid
@@ -200,7 +225,7 @@ fn Clerk.deadlines(self, number: Int) -> List<Text> {
   @bureau_of.keys().filter_map(id => {
     owed =
       case.due.keys().filter(it => it.edition_id == id and not @is_fixed(number, it, words, @today))
-    day = try owed.filter_map(it => case.due[it]).min()
+    day = @moved(try owed.filter_map(it => case.due[it]).min())
     late: Text = if day < @today { " +{time.days_between(day, @today)}" } else { "" }
     some("{@name(id)} {day.day}/{day.month}{late}")
   })
@@ -254,7 +279,7 @@ test "deadlines and the record agree with a clerk who writes them up each night"
     ]
     var clerk = Clerk { paper, today: march(22), cases, bureau_of: Map.of(owners, it => copy it) }
     for _ in 0..20 {
-      for _ in 0..6 { clerk.take_a_step(edit rng) }
+      for _ in 0..8 { clerk.take_a_step(edit rng) }
       clerk.end_the_day()
       clerk.check()
     }

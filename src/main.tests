@@ -5,6 +5,7 @@ import test_tabs { css }
 import server/scenarios { kill, move_clock, start, wait }
 import ./account { joined }  // so that stet eval has it
 import ./helpers { Paper, bridge_story, file, march, ran_in, record, small_paper, standings }
+import ./no_paper { NoPaperDay }
 import ./people { invited }
 import ./printings { Run }
 import ./rulings
@@ -107,6 +108,33 @@ test "a burial that races a change of bureau goes to the bureau that recorded it
       expect burials == [taken[1], taken[0]].map(it => if it { 1 } else { 0 })
         and burials.sum() <= 1
       expect helpers.deadlines(paper, number) == ["Gaya 9/3", "Nawada 4/3", "Patna 4/3"]
+    })
+  })
+}
+
+test "days that are entered and removed during an approval move its deadlines, in any order"
+    with scenarios {
+  play(() => {
+    simulate(only: [], () => {
+      paper = small_paper()
+      (number, admin) =
+        (helpers.pass_on(paper.ravi, "Bridge", ran_in(paper.gaya, 3)), account.signed_in("admin"))
+      helpers.enter_day(admin, march(6))
+      sends = [
+        (paper.meera, Server.rulings.approve(Seen.of(file(paper.meera, number).basis), "Words", 3)),
+        (paper.meera, Server.no_paper.enter(march(4), "Holi")),
+        (admin, Server.no_paper.enter(march(4), "Holi")),
+        (admin, Server.no_paper.enter(march(5), "Holi")),
+        (
+          admin,
+          Server.no_paper.remove(Seen.of(NoPaperDay { date: march(6), name: "Press holiday" })),
+        ),
+      ]
+
+      replies = tasks.map_index(5, i => sends[i].0.post_call(sends[i].1))
+      expect replies.count(reply => reply.status() == 200) == 4
+      expect replies.count(reply => reply.contains("is already a day with no paper")) == 1
+      expect helpers.deadlines(paper, number) == ["Gaya 6/3"]
     })
   })
 }
