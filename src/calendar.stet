@@ -18,6 +18,10 @@ pub fn next_paper(no_paper: NoPaperDays, start: Date) -> Date {
 
   var day = start
   while no_paper.has(day) {
+    invariant start <= day and every skipped: Date {
+      if start <= skipped < day { no_paper.row(skipped) is not none }
+    }
+
     day = day.plus_days(1) else panic("nobody enters every day until the calendar's last")
   }
 

@@ -39,6 +39,14 @@ spec fn leaves_no_stray_deadline(before: State, after: State, today: Date) -> Bo
   }
 }
 
+spec fn keeps_deadlines_in_papers(before: State, after: State, today: Date) -> Bool {
+  every number: Int {
+    if before.complaints.row(number)?.deadlines_fit(before.no_paper_days, today) != false {
+      after.complaints.row(number)?.deadlines_fit(after.no_paper_days, today) != false
+    }
+  }
+}
+
 // At a start, every complaint is new, so all of them are tested.
 fn sets_only_fair_deadlines(before: State, after: State) -> Bool {
   after.complaints.all_changes(before.complaints, (_, was, now) => {

@@ -102,7 +102,7 @@ pub fn Complaint.add_appearances(
     == any given in more { not (old @appearances).has(given) }
   claim identical(self, Complaint { ..old self, appearances: @appearances, deadlines: @deadlines })
   claim @has_started_only_new(old self, no_paper, today)
-  claim if @handling is :active { @keeps_deadlines_of(old self, today) }
+  claim if @handling is :active { @keeps_deadlines_of(old self, no_paper, today) }
 
   listed_before = @appearances.size
   for appearance in more {

@@ -51,10 +51,26 @@ pub spec fn Complaint.has_no_stray_deadline(self, today: Date) -> Bool {
   }
 }
 
-// What any change to its deadlines has to keep true.
-pub spec fn Complaint.keeps_deadlines_of(self, was: Complaint, today: Date) -> Bool {
+// Unless it has ended, it's due in the first paper from the day that it was set for. A day that's
+// over doesn't count, even if it has since been given its paper back.
+spec fn Deadline.fits(self, no_paper: NoPaperDays, today: Date) -> Bool {
+  @day < today or calendar.is_next_paper(no_paper, max(@set_for(), today), @day)
+}
+
+pub spec fn Complaint.deadlines_fit(self, no_paper: NoPaperDays, today: Date) -> Bool {
+  every it in @deadlines { it.fits(no_paper, today) }
+}
+
+// What any change to its deadlines has to keep true, while the days with no paper stay the same.
+pub spec fn Complaint.keeps_deadlines_of(
+  self,
+  was: Complaint,
+  no_paper: NoPaperDays,
+  today: Date,
+) -> Bool {
   @ended_deadlines(today) == was.ended_deadlines(today)
     and (if was.has_fair_deadlines() { @has_fair_deadlines() })
+    and (if was.deadlines_fit(no_paper, today) { @deadlines_fit(no_paper, today) })
     and if was.has_no_stray_deadline(today) { @has_no_stray_deadline(today) }
 }
 
@@ -136,7 +152,10 @@ fn Complaint.start_deadlines(edit self, errors: [Appearance], no_paper: NoPaperD
   claim @ended_deadlines(today) == (old self).ended_deadlines(today)
   claim if (old self).has_fair_deadlines() { @has_fair_deadlines() }
   claim every it in @deadlines {
-    (old @deadlines).has(it) or (errors.has(it.appearance) and 0 < it.version == @wordings.size)
+    (old @deadlines).has(it)
+      or (errors.has(it.appearance)
+        and 0 < it.version == @wordings.size
+        and it.fits(no_paper, today))
   }
 
   claim every error in errors { @has_fresh_deadline(error, no_paper, today) }
@@ -192,6 +211,7 @@ pub fn Complaint.restart_deadlines(edit self, no_paper: NoPaperDays, today: Date
   claim every error in @appearances { @has_fresh_deadline(error, no_paper, today) }
   claim @ended_deadlines(today) == (old self).ended_deadlines(today)
   claim if (old self).has_fair_deadlines() { @has_fair_deadlines() }
+  claim @deadlines_fit(no_paper, today)
   claim if @handling is :active { @has_no_stray_deadline(today) }
 
   @stop_deadlines(today)
@@ -223,15 +243,16 @@ fn Deadline.is_extended_by(self, edition_id: Str, until: Date, today: Date) -> B
   @appearance.edition_id == edition_id and not @has_ended(today) and @day < until
 }
 
+// `next_paper` is the first from `until` on.
 fn Deadline.extended(
   self,
   edition_id: Str,
   until: Date,
-  no_paper: NoPaperDays,
+  next_paper: Date,
   today: Date,
 ) -> Deadline {
   if not @is_extended_by(edition_id, until, today) { return self }
-  Deadline(@appearance, until, @version, no_paper)
+  Deadline { ..self, day: until, moved_from: none }.moved_to(next_paper)
 }
 
 // Whether any deadline would move.
@@ -247,26 +268,34 @@ pub fn Complaint.extend(
   today: Date,
 ) {
   claim identical(self, Complaint { ..old self, deadlines: @deadlines })
-  claim @keeps_deadlines_of(old self, today)
+  claim @keeps_deadlines_of(old self, no_paper, today)
   claim @has_extended(old self, edition_id, until, no_paper, today)
 
-  @deadlines = @deadlines.map(it => it.extended(edition_id, until, no_paper, today))
-  proof extending_spares_the_ended(old @deadlines, edition_id, until, no_paper, today)
+  next_paper = calendar.next_paper(no_paper, until)
+  @deadlines = @deadlines.map(it => it.extended(edition_id, until, next_paper, today))
+  proof extending_spares_the_ended(old @deadlines, edition_id, until, next_paper, today)
 }
 
 proof fn extending_spares_the_ended(
   deadlines: [Deadline],
   edition_id: Str,
   until: Date,
-  no_paper: NoPaperDays,
+  next_paper: Date,
   today: Date,
 ) {
+  require until <= next_paper
   claim deadlines
-      .map(it => it.extended(edition_id, until, no_paper, today))
+      .map(it => it.extended(edition_id, until, next_paper, today))
       .filter(it => it.has_ended(today))
     == deadlines.filter(it => it.has_ended(today))
 
   if deadlines.size > 0 {
-    extending_spares_the_ended(deadlines[..deadlines.size - 1], edition_id, until, no_paper, today)
+    extending_spares_the_ended(
+      deadlines[..deadlines.size - 1],
+      edition_id,
+      until,
+      next_paper,
+      today,
+    )
   }
 }

@@ -25,7 +25,7 @@ export mutation join(
 
   claim if succeeds and (old db).complaints.row(seen_duplicate.value.number) is some(was) {
     db.complaints.row(seen_duplicate.value.number) is some(now)
-      and now.keeps_deadlines_of(was, days.date_at(tx.now))
+      and now.keeps_deadlines_of(was, db.no_paper_days, days.date_at(tx.now))
       and now
         == Complaint { ..was, handling: :joined(seen_main.value.number), deadlines: now.deadlines }
   }
@@ -37,7 +37,7 @@ export mutation join(
     db.complaints.row(seen_main.value.number) is some(now)
       and now == Complaint { ..was, appearances: now.appearances, deadlines: now.deadlines }
       and now.has_started_only_new(was, db.no_paper_days, days.date_at(tx.now))
-      and now.keeps_deadlines_of(was, days.date_at(tx.now))
+      and now.keeps_deadlines_of(was, db.no_paper_days, days.date_at(tx.now))
       and every it: Appearance {
         now.appearances.has(it) == (was.appearances.has(it) or joining.appearances.has(it))
       }
@@ -84,8 +84,10 @@ export mutation separate(_: Staff, edit db: State, edit tx: Tx, number: Int, mai
   claim if access.by_editor(tx) { succeeds == (saved?.handling == :joined(main_number)) }
   claim if succeeds and saved is some(was) {
     db.complaints.row(number) is some(now)
-      and (every error in now.appearances { now.has_fresh_deadline(error, db.no_paper_days, days.date_at(tx.now)) })
-      and now.keeps_deadlines_of(was, days.date_at(tx.now))
+      and (every error in now.appearances {
+        now.has_fresh_deadline(error, db.no_paper_days, days.date_at(tx.now))
+      })
+      and now.keeps_deadlines_of(was, db.no_paper_days, days.date_at(tx.now))
       and db.has_saved(old db, number, Complaint {
         ..was,
         handling: :active,

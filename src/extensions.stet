@@ -32,11 +32,13 @@ export mutation extend(
   claim if succeeds and saved is some(was) {
     db.complaints.row(number) is some(now)
       and now.has_extended(was, edition_id, until, db.no_paper_days, day_now)
-      and now.keeps_deadlines_of(was, day_now)
+      and now.keeps_deadlines_of(was, db.no_paper_days, day_now)
       and db.has_saved(old db, number, Complaint { ..was, deadlines: now.deadlines })
       and db.history.row((number, (old db).history.count_under(number)))?.deed
         == :extended(edition_id, until, reason)
   }
+
+  claim db.only_adds_lines(old db, tx.user_id)
 
   var complaint = access.active_complaint(db, access.actor(db, tx), number)
   today = days.date_at(tx.now)

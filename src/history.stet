@@ -68,8 +68,7 @@ fn sentence(db: State, deed: Deed) -> Text {
     :amended(_) => "amended its details"
     :noted(_) => "added a note"
     :extended(id, until, _) => "gave {db.edition(id).name} until {date_text(until)}"
-    :shifted(:off(date, next_paper)) =>
-      "entered {date_text(date)} as a day with no paper, which moved its deadlines to {date_text(next_paper)}"
+    :shifted(:off(date, next_paper)) => "entered {date_text(date)} as a day with no paper, which moved its deadlines to {date_text(next_paper)}"
     :shifted(:back(date)) =>
       "removed {date_text(date)} as a day with no paper, which put its deadlines back"
   }

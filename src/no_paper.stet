@@ -18,6 +18,16 @@ export mutation enter(_: Staff, edit db: State, edit tx: Tx, date: Date, name: D
   claim succeeds == ((old db).no_paper_days.row(date) is none)
   claim if succeeds { db.no_paper_days.row(date) == name }
   claim db.no_paper_days.differs_only_at((old db).no_paper_days, date)
+  claim if succeeds { have_shifted(old db, db, date, days.date_at(tx.now)) }
+
+  // No bureau has less time than it had before.
+  claim every number: Int {
+    if (old db).complaints.row(number) is some(was) and db.complaints.row(number) is some(now) {
+      now.deadlines.size == was.deadlines.size and every i, it in was.deadlines {
+        now.deadlines[i].appearance == it.appearance and now.deadlines[i].day >= it.day
+      }
+    }
+  }
 
   if db.no_paper_days.has(date) {
     fail calls.invalid("{date_text(date)} is already a day with no paper.", field: "date")
@@ -31,6 +41,9 @@ export mutation remove(_: Staff, edit db: State, edit tx: Tx, seen: Seen<NoPaper
   claim succeeds == ((old db).no_paper_days.row(seen.value.date) == seen.value.name)
   claim if succeeds { db.no_paper_days.row(seen.value.date) is none }
   claim db.no_paper_days.differs_only_at((old db).no_paper_days, seen.value.date)
+  claim if succeeds {
+    have_shifted(old db, db, seen.value.date, days.date_at(tx.now))
+  }
 
   date = seen.value.date
   name = db.no_paper_days.get(date) else fail calls.invalid("Someone has already removed that day.")
@@ -39,13 +52,30 @@ export mutation remove(_: Staff, edit db: State, edit tx: Tx, seen: Seen<NoPaper
   shift_deadlines(edit db, tx, date)
 }
 
+// Exactly the deadlines that this day moves have moved, and each such complaint's history says so.
+spec fn have_shifted(before: State, after: State, date: Date, today: Date) -> Bool {
+  every number: Int { has_shifted(before, after, number, date, today) }
+}
+
+spec fn has_shifted(before: State, after: State, number: Int, date: Date, today: Date) -> Bool {
+  was = before.complaints.row(number) else return after.complaints.row(number) is none
+  after.complaints.row(number) is some(now)
+    and now.has_shifted(was, date, after.no_paper_days, today)
+    and (now == was
+      or after.history.count_in(:under(number)) > before.history.count_in(:under(number)))
+}
+
 // Call this once the day has been entered or removed.
 fn shift_deadlines(edit db: State, tx: Tx, date: Date) {
+  claim identical(db, State { ..old db, complaints: db.complaints, history: db.history })
+  claim have_shifted(old db, db, date, days.date_at(tx.now))
+  claim db.only_adds_lines(old db, tx.user_id)
+
   // The record for a day that's over is closed, so no deadline leaves it or goes back to it.
   if date < days.date_at(tx.now) { return }
 
   // A day that's beyond every deadline may have no next paper, as on 31 December 9999.
-  numbers = db.complaints.all_by(it => it.last_due).from(date).keys()
+  numbers = due_from(db, date)
   if numbers.is_empty() { return }
 
   shift: Shift = if db.no_paper_days.has(date) {
@@ -54,9 +84,48 @@ fn shift_deadlines(edit db: State, tx: Tx, date: Date) {
     :back(date)
   }
 
-  for number in numbers {
-    was = db.complaint(number)
-    now = was.shifted(shift)
-    if now != was { db.save(tx, number, now, :shifted(shift)) }
+  for at, number in numbers {
+    invariant identical(db, State { ..old db, complaints: db.complaints, history: db.history })
+    invariant db.only_adds_lines(old db, tx.user_id)
+    invariant every other: Int {
+      if numbers[..at].has(other) {
+        has_shifted(old db, db, other, date, days.date_at(tx.now))
+      } else {
+        db.complaints.row(other) == (old db).complaints.row(other)
+          and db.history.count_in(:under(other)) >= (old db).history.count_in(:under(other))
+      }
+    }
+
+    shift_complaint(edit db, tx, number, shift)
   }
+}
+
+fn shift_complaint(edit db: State, tx: Tx, number: Int, shift: Shift) {
+  proved require shift.suits(db.no_paper_days) and shift.date() >= days.date_at(tx.now)
+  claim identical(db, State { ..old db, complaints: db.complaints, history: db.history })
+  claim has_shifted(old db, db, number, shift.date(), days.date_at(tx.now))
+  claim db.complaints.differs_only_at((old db).complaints, number)
+  claim db.only_adds_lines(old db, tx.user_id)
+  claim every other: Int {
+    db.history.count_in(:under(other)) >= (old db).history.count_in(:under(other))
+  }
+
+  was = db.complaint(number)
+  now = was.shifted(shift)
+  proof complaint.shift_moves_its_own(was, shift, db.no_paper_days, days.date_at(tx.now))
+  if now != was { db.save(tx, number, now, :shifted(shift)) }
+}
+
+// The complaints that have a deadline on this day, or a later one.
+fn due_from(db: State, date: Date) -> List<Int> {
+  claim every number: Int {
+    result.has(number)
+      == (db.complaints.row(number) is some(saved) and saved.deadlines.any(it => it.day >= date))
+  }
+
+  claim result.all_distinct(it => it)
+
+  db.complaints.all().keys().filter(number => {
+    db.complaints.read(number, saved => saved.deadlines.any(it => it.day >= date)) == true
+  })
 }

@@ -146,6 +146,11 @@ pub State is saved_state.Stored {
     if not tx.skips_proof {
       proved require leaves_no_stray_deadline(before, after, days.date_at(tx.now))
     }
+
+    // So no edition is shown as due on a day with no paper, as shifts.stet shows.
+    if not tx.skips_proof {
+      proved require keeps_deadlines_in_papers(before, after, days.date_at(tx.now))
+    }
   }
 
   // These also run on every saved row when a new release starts.

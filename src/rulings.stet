@@ -77,8 +77,10 @@ export mutation approve(
       and now.wordings.size == was.wordings.size + 1
       and now.wordings.last()?.text == tidied
       and now.wordings.last()?.days_allowed == days_allowed
-      and (every error in now.appearances { now.has_fresh_deadline(error, db.no_paper_days, days.date_at(tx.now)) })
-      and now.keeps_deadlines_of(was, days.date_at(tx.now))
+      and (every error in now.appearances {
+        now.has_fresh_deadline(error, db.no_paper_days, days.date_at(tx.now))
+      })
+      and now.keeps_deadlines_of(was, db.no_paper_days, days.date_at(tx.now))
       and db.has_saved(old db, seen.value.number, Complaint {
         ..was,
         wordings: now.wordings,

@@ -67,9 +67,6 @@ pub data ComplaintIndexes {
 
   // The year and month of each of its deadlines.
   due_in: store.Index<(Int, Int)>,
-
-  // The day of its latest deadline.
-  last_due: store.Index<Date>,
 }
 
 pub ComplaintIndexes is store.Indexes<Int, Complaint> {
@@ -96,7 +93,6 @@ pub ComplaintIndexes is store.Indexes<Int, Complaint> {
     if complaint.report.bureau_id is some(id) { @source.add(id) }
     if complaint.handling is :joined(number) { @joined_to.add(number) }
     for deadline in complaint.deadlines { @due_in.add((deadline.day.year, deadline.day.month)) }
-    if complaint.deadlines.map(it => it.day).max() is some(day) { @last_due.add(day) }
   }
 }
 
