@@ -203,12 +203,14 @@ test "appearances that end together count once, and one that's taken off in time
 // story's wording of 1 March, and Gaya's printing of 2 March on page 9.
 const old_files = embed "before_deadlines/"
 
-fn play_on_old_data(scene: fn()) {
-  paths = old_files.map(it => "data/{it.0}")
-  play_from(List.filled_by(paths.size, i => (paths[i][..], old_files[i].1)), scene)
+fn play_on_old_data(scene: fn()) { play_on_data(old_files, scene) }
+
+pub fn play_on_data(files: [(Str, [u8])], scene: fn()) {
+  paths = files.map(it => "data/{it.0}")
+  play_from(List.filled_by(paths.size, i => (paths[i][..], files[i].1)), scene)
 }
 
-fn old_paper() -> Paper {
+pub fn old_paper() -> Paper {
   meera = signed_in("meera")
   [capital, magadh] = meera.send(Server.setup.bureaus()) else panic("it has two bureaus")
   Paper {

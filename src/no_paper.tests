@@ -237,3 +237,19 @@ test "a resolved complaint's deadline moves too" {
     expect entries_of(paper, paper.magadh) == ["5 #1 Gaya met"]
   })
 }
+
+// The last release before days with no paper wrote these in a scene. It had the small paper, with
+// the bridge story due on 4 March.
+const old_files = embed "before_no_paper/"
+
+test "an earlier release's deadlines move, and go back" {
+  lateness.play_on_data(old_files, () => {
+    on_march(2)
+    paper = lateness.old_paper()
+    expect deadlines(paper, 1) == all_due("4/3")
+    enter_day(paper.meera, march(4))
+    expect deadlines(paper, 1) == all_due("5/3")
+    remove_day(paper.meera, march(4))
+    expect deadlines(paper, 1) == all_due("4/3")
+  })
+}
