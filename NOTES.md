@@ -91,7 +91,7 @@
 - An appearance that's on the main complaint already keeps its deadline when a duplicate joins. One that's taken off and listed again gets a new deadline.
 - An extension also moves the deadlines of that edition's appearances that are already put right. The file offers one only while the edition owes.
 - When entering or removing a day with no paper moves a complaint's deadlines, that's a line in its history.
-- An extension replaces the day that a deadline was set for, so removing a day with no paper never takes it back before the day that the editor gave.
+- If an extension has moved a deadline, removing a day with no paper takes it back no farther than the day that the editor gave.
 - A day with no paper may have the same name as another. To rename one, remove it and enter it again.
 - On the editor's desk, an overdue edition's days overdue are in bold red, as they are on Editions.
 - A bureau's desk is ordered by its own editions' earliest deadline, and then by number.

@@ -6,7 +6,9 @@ A bureau passes on a reader's complaint. The standards editor lists where the st
 
 Wordings that were approved before the app had deadlines have none, even for appearances that are listed later, and come last on a bureau's desk. To give such a complaint deadlines, approve a different wording. Printings that were recorded before then make no burials in the record.
 
-Deadlines end by the server's clock. If that's set back past a midnight, the deadlines that ended then are running again until it catches up.
+Under Bureaus, an editor enters the days with no paper, such as the morning after Holi. A deadline that falls on one moves to the next day that has a paper, and goes back if the day is removed. **Enter a flood or a strike by midnight.** A day that's over can still be entered or removed, but that moves no deadline, since the record for that day is closed. Deadlines that were missed on it stay missed, and their editions stay overdue.
+
+Deadlines end by the server's clock. If that's set back past a midnight, the deadlines that ended then are running again until it catches up, even if their day has since been entered as having no paper.
 
 A printing has to be dated after the day on which its wording was approved. So a wording that's approved after midnight can't be recorded in that same morning's paper, even if it did make the press. The edition has to print it again.
 
@@ -44,10 +46,16 @@ The proofs trust Stet's store, and that its sign-in says who is asking. They're 
 - A day begins at midnight in India.
 
 **Deadlines** (src/deadlines.stet, and the claims on each export):
-- Approving a wording makes every appearance due in the days that it allows, and separating a duplicate does the same for its own. Listing or joining gives those days to the new appearances, and moves no other. If the clock has been set back to before the approval or the error, it's only proved that there's a deadline, and that it isn't too early.
-- An extension moves exactly that edition's deadlines that are earlier than its day and haven't ended, and its reason is in the history. Recording or striking out a printing moves none.
+- Approving a wording makes every appearance due in the days that it allows, or in the next paper if that day has none, and separating a duplicate does the same for its own. Listing or joining gives those days to the new appearances, and moves no other. If the clock has been set back to before the approval or the error, it's only proved that there's a deadline, and that it isn't too early.
+- An extension moves exactly that edition's deadlines that are earlier than its day and haven't ended. They go to that day, or to the next paper if it has none, and its reason is in the history. Recording or striking out a printing moves none.
 - An edition's deadline is the earliest among the appearances that it hasn't put right. It's overdue exactly when it owes a correction for an appearance whose deadline has ended, and by the days since then.
 - No change sets a deadline on or before the day of its error, or of its wording's approval.
+
+**Days with no paper** (src/calendar.stet, src/shifts.stet and src/no_paper.stet):
+- A date is entered exactly when it isn't there already, and removed exactly when it's there with the name that the editor saw. No other day changes.
+- Unless the day is over, entering it moves exactly the deadlines that fall on it, to the next day that has a paper. Removing it brings back exactly those that had been moved off it or past it. Nothing else in a complaint changes, and each one that's affected gets a line of history.
+- Entering a day makes no deadline earlier.
+- After any change, each deadline that hasn't ended is on the first day with a paper from the day that it was set for, leaving out days that are over. So an edition that isn't overdue is never due on a day with no paper. This assumes that the clock hasn't been set back past a midnight. That an overdue edition is shown with no date is only tested.
 
 **Each bureau's record** (src/results.stet, src/records.stet and src/lasting.stet):
 - A month has exactly one entry for each complaint, edition and day on which deadlines ended. It's met exactly when printings dated by then put all its appearances right, in the words of the deadline's wording.
@@ -64,7 +72,7 @@ The proofs trust Stet's store, and that its sign-in says who is asking. They're 
 - A duplicate shows the stage of the complaint where its joins end, in its file and in every list. A file has the letters of exactly the complaints that are joined to it, directly or through others.
 - A duplicate's file marks exactly those of its appearances that aren't listed where its joins end. Each mark has who, when and why from the latest line that took it off a complaint in that chain. No change can leave an appearance without such a line. For data from earlier releases, that's checked as the file is opened.
 - The wordings on a desk and in a file are the approved ones, each with its own number and day of approval.
-- While an edition owes and the current wording can't have run yet, the file names the first paper that can carry it. That the desk does too is only tested.
+- While an edition owes and the current wording can't have run yet, the file names the first paper that can carry it, skipping days with no paper. That the desk does too is only tested.
 - A file has at most 100 lines of history. That the rest can all be read is only tested.
 - The pages that an edition is told to use are exactly those where the current words would settle it in tomorrow's paper.
 - The advice before a printing is saved is the verdict that it then gets, unless the complaint or the corrections page changes meanwhile. It objects to exactly the dates that saving would refuse, though it doesn't warn of a printing that's recorded already. That the form asks about what's in its fields is only tested, and it takes today's date from the device's clock.
@@ -73,6 +81,7 @@ The proofs trust Stet's store, and that its sign-in says who is asking. They're 
 - A printing is recorded only by someone posted to its edition's bureau, and struck out only by that bureau or an editor.
 - A new printing is dated after the day of its wording's approval, and not after today. It's saved with the corrections page that the set-up then gives its edition for that day.
 - Once a day has begun, no edition's corrections page for that day changes.
+- Only an editor or an admin enters or removes a day with no paper.
 - Only an editor or an admin records who sent an invitation, and only in their own name.
 - Only an editor or an admin sets up bureaus, editions and postings, sets someone else's name, approves wording, sets or moves a deadline, joins or turns down a complaint, or changes its appearances after the first. A bureau writes only the complaints and readers that it took, and a complaint never passes to another bureau.
 - When a duplicate is joined, all its appearances are on the complaint that it joins.
@@ -104,8 +113,9 @@ The proofs trust Stet's store, and that its sign-in says who is asking. They're 
 - That an export for editors is refused to everyone else, and that a colleague's email address reaches no bureau.
 - Everything on the screens, with their order, page strips, the ages of errors and other counts. So are which complaints the register and the search find, and the suggested duplicates.
 - That a printing which an earlier release saved on its wording's own day still counts.
-- Deadlines and the record from end to end, against a model that writes the record up each night, and across a stopped server.
-- That the wordings and printings in an earlier release's data make no deadlines or burials.
+- That Bureaus lists every day with no paper, by date.
+- Deadlines, days with no paper and the record from end to end, against a model that writes the record up each night, and across a stopped server.
+- That the wordings and printings in an earlier release's data make no deadlines or burials, and that the deadlines in it move like any others.
 - That a long search doesn't tie the server up.
 - That no search depends on which way a letter was typed, and that Hindi digits work as 0 to 9 do.
 - Screens that are out of date, people acting at once, lost replies, crashes and restarts.
@@ -114,11 +124,11 @@ The app takes a bureau's word for what it printed. Hindi text is tested as data,
 
 ## Reading the code
 
-Start with src/complaint.stet and src/progress.stet, which have the data and the policy. src/deadlines.stet and src/results.stet add when a correction is due, and whether it came in time. src/rules.stet has what no change may break, and src/access.stet says who may see and do what. Most other files in src/ export what the screens in site/src/ call. share/ has what both sides need. src/foresight.stet, src/lasting.stet, src/privacy.stet and src/join_lemmas.stet are only proofs.
+Start with src/complaint.stet and src/progress.stet, which have the data and the policy. src/deadlines.stet and src/results.stet add when a correction is due, and whether it came in time, and src/shifts.stet moves it for a day with no paper. src/rules.stet has what no change may break, and src/access.stet says who may see and do what. Most other files in src/ export what the screens in site/src/ call. share/ has what both sides need. src/foresight.stet, src/lasting.stet, src/privacy.stet and src/join_lemmas.stet are only proofs.
 
 The page uses Stet's look, data tables, diff view, dialogs, menus, toasts, icons and avatars. It leaves out three parts that might have fitted:
 - **The combobox.** Editions are a plain select with the bureau's own first. A possible duplicate has to be read in full before it's joined, which an option in a list doesn't allow.
-- **A data table for a complaint's editions, and for the desk.** Each of those rows has its own list of facts and buttons, and there's nothing to sort.
+- **A data table for a complaint's editions, for the desk and for the days with no paper.** Each row of the first two has its own list of facts and buttons, and there's nothing to sort. The days are a short list that's always by date, like the editions above them.
 - **The data table's toolbar, on Editions, Record and People.** Its box shows the very text that's searched for, so it would change a letter's encoding while someone was typing. site/src/searchable_table.stet draws the same toolbar around a box of its own.
 
 ## Putting it online
