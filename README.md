@@ -8,7 +8,7 @@ Wordings that were approved before the app had deadlines have none, even for app
 
 Under Bureaus, an editor enters the days with no paper, such as the morning after Holi. A deadline that falls on one moves to the next day that has a paper, and goes back if the day is removed. **Enter a flood or a strike by midnight.** A day that's over can still be entered or removed, but that moves no deadline, since the record for that day is closed. Deadlines that were missed on it stay missed, and their editions stay overdue.
 
-Deadlines end by the server's clock. If that's set back past a midnight, the deadlines that ended then are running again until it catches up, even if their day has since been entered as having no paper.
+Deadlines end by the server's clock. If that's set back past a midnight, the deadlines that ended then are running again until it catches up, even if their day has since been entered as having no paper. One that's replaced or moved meanwhile loses that entry in the record for good.
 
 A printing has to be dated after the day on which its wording was approved. So a wording that's approved after midnight can't be recorded in that same morning's paper, even if it did make the press. The edition has to print it again.
 
@@ -36,74 +36,90 @@ Disabling someone, or lowering their role, withdraws the invitations that they s
 
 ## What's proved
 
-The proofs trust Stet's store, and that its sign-in says who is asking. They're about calls that return, so they don't rule out a panic or a full disk. They stop at what the server sends, and drawing that is only tested.
+Here an *appearance* is one place where the story ran, a *printing* is one place where its correction ran, and a complaint's *file* is its own screen. "An editor" includes an admin.
+
+These limits apply to every rule below:
+- The proofs trust Stet's store, and that its sign-in says who is asking. They don't rule out a call that fails by a panic or a full disk.
+- They stop at what the server sends. How the screens draw it is only tested, and so are the names, headlines and readers' words beside each result.
+- The rules about deadlines and past days assume that the server's clock is never set back past a midnight.
 
 **The policy** (src/progress.stet and share/):
-- A complaint is resolved exactly when it's neither joined nor turned down, and each listed appearance has a later printing in its edition, of the current words, on a page no later than the error's or on the corrections page that was saved with the printing.
-- Once it has a wording, and unless it's joined, the editions that owe are exactly those that lack such a printing.
-- A printing's verdict is "counts" exactly when it puts an error right and leaves none from before it still owed. An edition or a printing is only called buried if it ran behind an error, and off the corrections page.
+- A complaint that's neither joined nor turned down is resolved exactly when every listed appearance has been put right. That takes a printing of the current words in a later paper of the same edition, on a page no later than the error's or on that day's corrections page.
+- Once it has a wording, and unless it's joined, the editions that owe are exactly those with an appearance that hasn't been put right.
+- A printing counts exactly when it puts an error right, and leaves none from its edition's earlier papers still owed. Nothing is called buried unless it ran farther back than an error, and not on the corrections page.
 - A new edition has the corrections page that it was given. A move sets the page from its day on, and changes no earlier day, no other edition and no recorded printing. Renaming an edition or handing it to another bureau leaves its page alone.
 - A day begins at midnight in India.
 
 **Deadlines** (src/deadlines.stet, and the claims on each export):
-- Approving a wording makes every appearance due in the days that it allows, or in the next paper if that day has none, and separating a duplicate does the same for its own. Listing or joining gives those days to the new appearances, and moves no other. If the clock has been set back to before the approval or the error, it's only proved that there's a deadline, and that it isn't too early.
-- An extension moves exactly that edition's deadlines that are earlier than its day and haven't ended. They go to that day, or to the next paper if it has none, and its reason is in the history. Recording or striking out a printing moves none.
+- Approving a wording makes every appearance due in the days that it allows, or in the next paper if that day has none. Separating a duplicate does the same for its own. Listing or joining gives those days to the new appearances, and the others on the list keep theirs.
+- An extension moves exactly that edition's deadlines that are earlier than its day and haven't ended. They go to that day, or to the next paper if it has none, and its reason is in the history.
+- Recording or striking out a printing moves no deadline.
 - An edition's deadline is the earliest among the appearances that it hasn't put right. It's overdue exactly when it owes a correction for an appearance whose deadline has ended, and by the days since then.
-- No change sets a deadline on or before the day of its error, or of its wording's approval.
+- A deadline is always after the day of its error, and after the day of its wording's approval.
 
 **Days with no paper** (src/calendar.stet, src/shifts.stet and src/no_paper.stet):
-- A date is entered exactly when it isn't there already, and removed exactly when it's there with the name that the editor saw. No other day changes.
-- Unless the day is over, entering it moves exactly the deadlines that fall on it, to the next day that has a paper. Removing it brings back exactly those that had been moved off it or past it. Nothing else in a complaint changes, and each one that's affected gets a line of history.
+- An editor can enter any date that isn't listed, and remove any that's still listed as they saw it. No other day changes.
+- Entering today or a later day moves exactly the deadlines that fall on it, to the next day that has a paper. Removing such a day brings back exactly those that had been moved off it or past it. Nothing else in a complaint changes, and each one that's affected gets a line of history.
+- Entering or removing a day that's over moves nothing.
 - Entering a day makes no deadline earlier.
-- After any change, each deadline that hasn't ended is on the first day with a paper from the day that it was set for, leaving out days that are over. So an edition that isn't overdue is never due on a day with no paper. This assumes that the clock hasn't been set back past a midnight. That an overdue edition is shown with no date is only tested.
+- A deadline that hasn't ended is never on a day with no paper, and is moved no farther than it has to be. An overdue edition may have been due on such a day, and that it's shown with no date is only tested.
 
 **Each bureau's record** (src/results.stet, src/records.stet and src/lasting.stet):
-- A month has exactly one entry for each complaint, edition and day on which deadlines ended. It's met exactly when printings dated by then put all its appearances right, in the words of the deadline's wording.
-- No change leaves a deadline running for an earlier wording, an appearance that's off the list or a joined complaint.
+- Deadlines that ended in a month make exactly one entry for each complaint, edition and day. It's met exactly when printings dated by then put all its appearances right, in the words that were current then.
+- No deadline is left running for an earlier wording, an appearance that's off the list or a joined complaint.
 - Once a deadline has ended, no change removes its entry, or alters its day or its bureau. Whether it was met only changes when that complaint's printings do. That the bureau is the one that had the edition that night is only tested.
-- Recording a printing saves a burial, against the sender's bureau, exactly when that's its verdict. Striking it out marks that burial with who and why, and no change removes a burial or alters the rest of it. A month lists all its burials and no others. That each is listed once is only tested.
+- Recording a printing saves a burial, against the sender's bureau, exactly when the printing is buried. Striking it out marks that burial with who and why. Nothing else alters or removes a burial.
+- Every burial in a month makes an entry. Putting those and the deadlines' entries into one list, with each just once, is only tested.
 - The record has every bureau, and each one's counts are those of its entries, leaving out the burials that are struck out.
 
 **What people are told** (src/board.stet, src/desk.stet, src/files.stet and src/foresight.stet):
-- The file, a bureau's desk and the board are sent each edition's true deadline and days overdue. The editor's desk is sent the deadlines and today's date, and that it works out and counts what's overdue is only tested.
-- The board has every edition, and lists and counts exactly the corrections that each owes, and which of those are buried or overdue.
+- The file, a bureau's desk and Editions have each edition's true deadline and days overdue. The editor's desk has the true deadlines, but what it calls overdue is only tested.
+- Editions has every edition, and lists and counts exactly the corrections that each owes, and which of those are buried or overdue.
 - A bureau's desk has exactly what its own editions owe, each once. An editor's has exactly the open complaints, each with the editions that owe.
-- A complaint's file has its true stage and every affected edition, each with its standing. While a correction is due, it has every printing of those editions, with its verdict.
-- A duplicate shows the stage of the complaint where its joins end, in its file and in every list. A file has the letters of exactly the complaints that are joined to it, directly or through others.
-- A duplicate's file marks exactly those of its appearances that aren't listed where its joins end. Each mark has who, when and why from the latest line that took it off a complaint in that chain. No change can leave an appearance without such a line. For data from earlier releases, that's checked as the file is opened.
+- A file has the complaint's true stage, such as Resolved, and every affected edition, with whether it owes. Once there's a wording, and unless the complaint is joined, it has every printing of those editions, with whether it counts.
+- A duplicate shows the stage of its main complaint, which is the last in its chain of joins. A file lists exactly the complaints that are joined to it, directly or through others.
+- A duplicate's file marks exactly those of its appearances that aren't listed on its main complaint. Each mark has who last took it off, when and why, as the history has them. No change can leave a mark without those.
 - The wordings on a desk and in a file are the approved ones, each with its own number and day of approval.
-- While an edition owes and the current wording can't have run yet, the file names the first paper that can carry it, skipping days with no paper. That the desk does too is only tested.
+- On the day that a wording is approved, if any edition owes it, the file names the first paper that can carry it, skipping days with no paper. It names none on later days. That the desk does the same is only tested.
 - A file has at most 100 lines of history. That the rest can all be read is only tested.
-- The pages that an edition is told to use are exactly those where the current words would settle it in tomorrow's paper.
-- The advice before a printing is saved is the verdict that it then gets, unless the complaint or the corrections page changes meanwhile. It objects to exactly the dates that saving would refuse, though it doesn't warn of a printing that's recorded already. That the form asks about what's in its fields is only tested, and it takes today's date from the device's clock.
+- The pages that an edition is told to use are exactly those that would settle it in a paper dated tomorrow. **If tomorrow has no paper, the next paper's corrections page may be a different one.**
+- The advice in the form for a printing matches how the printing is then judged, unless the complaint or the corrections page changes meanwhile. It objects to exactly the dates that saving would refuse, but doesn't warn of a printing that's recorded already. That the form's advice follows its fields is only tested, and it takes today's date from the device's clock.
 
 **Every change that the server can make** (src/rules.stet):
-- A printing is recorded only by someone posted to its edition's bureau, and struck out only by that bureau or an editor.
-- A new printing is dated after the day of its wording's approval, and not after today. It's saved with the corrections page that the set-up then gives its edition for that day.
+- A printing is recorded only by someone posted to its edition's bureau, and struck out only by that bureau or an editor. An editor can post anyone, including themselves.
+- A new printing is dated after the day of its wording's approval, and not after today. It's saved with its edition's corrections page for that day.
 - Once a day has begun, no edition's corrections page for that day changes.
-- Only an editor or an admin enters or removes a day with no paper.
-- Only an editor or an admin records who sent an invitation, and only in their own name.
-- Only an editor or an admin sets up bureaus, editions and postings, sets someone else's name, approves wording, sets or moves a deadline, joins or turns down a complaint, or changes its appearances after the first. A bureau writes only the complaints and readers that it took, and a complaint never passes to another bureau.
-- When a duplicate is joined, all its appearances are on the complaint that it joins.
-- A join never names the complaint itself or forms a circle, and every chain of joins ends (src/joins.stet). That the loops over joins then end, and list no complaint twice, is only tested, on every way of joining five.
+- Only an editor enters or removes a day with no paper, sets up bureaus, editions and postings, or sets someone else's name.
+- Only an editor approves a wording, sets or moves a deadline, joins or turns down a complaint, or changes its appearances after the first.
+- Only an editor can be saved as an invitation's sender, and nobody can put another's name there.
+- A bureau amends only the complaints that it took, and a complaint never passes to another bureau.
+- Joining a duplicate lists all its appearances on the complaint that it joins. An editor can take them off afterwards.
+- Joins never form a circle (src/joins.stet). That the code which follows them always finishes, and lists no complaint twice, is only tested.
 - A wording is saved with who approved it, and the day. It's never rewritten, and its complaint isn't turned down.
-- No complaint, bureau or edition is deleted. Each change to a complaint adds a line of history in the name of whoever made it, and no line is ever altered. That line has the earlier headline and text, or the appearance or printing that was taken off, with a reason.
+- No complaint, bureau or edition is deleted. Each change to a complaint adds a line of history in the name of whoever made it, and no line is ever altered.
+- The history keeps any earlier headline and text, and any appearance or printing that was taken off, with a reason. That it's the reason which the person typed is only tested.
 
 **That valid requests are accepted** (the claims on each export):
-- A printing is taken exactly when it comes from its edition's bureau, the complaint is neither joined nor turned down, the sender had seen the latest wording, the wording was approved on an earlier day than the printing's date, that date is after one of the edition's errors and not after today, and it isn't recorded already. It's saved as it was entered.
+- A printing is accepted, and saved as it was entered, exactly when all of these hold:
+  - It comes from its edition's bureau, and the sender had seen the latest wording.
+  - The complaint is neither joined nor turned down.
+  - Its date is after its wording's approval and one of the edition's errors, and not after today.
+  - That date and page aren't recorded already.
 - There's an exact condition of the same kind for passing on a complaint, adding a note, listing and unlisting an appearance, approving, extending, turning down, reopening, joining, separating, striking out and moving a corrections page. Noticing that a complaint has changed since an editor read it is only tested.
-- The board, the record, the register and a complaint's file open exactly for editors and for people who are posted to a bureau.
+- Editions, Record, Complaints and a complaint's file open exactly for editors and for people who are posted to a bureau.
 
 **A reader's name and contact details** (src/privacy.stet and src/main.stet):
-- Changing them makes no difference to any reply or refusal that another bureau gets from a query that it may use, or from trying an amendment. Those queries are listed by hand, and the compiler checks that no other code opens a saved reader or indexes one. It wouldn't stop new code from testing an exact guess at one with `==`, which only the tests could catch.
-- Passing on or amending a complaint saves them nowhere but in their private row.
+- Nothing that another bureau reads, and no answer to its try at amending the complaint, depends on them. The queries that a bureau may use are listed by hand for this proof.
+- The compiler checks that no other code opens them. It wouldn't stop new code from testing an exact guess at them.
+- Passing on or amending a complaint keeps them out of its text and its history. Apart from their private row, they're also in an amendment's reply, which the store keeps for a while to answer a repeat. So blanking them doesn't at once erase every copy.
 - A new complaint's reader is open to no bureau but the sender's, and if the sender is an editor, to none unless they say so.
 - This doesn't cover timing, or a name that someone types into a complaint's text or a note. Other bureaus do see that a complaint was amended.
 
 ## What's checked as it runs
 
 - That a story ran only in editions that exist is checked at every change.
-- A new release checks the saved data for that, for circles of joins, for bureaus that don't exist, for deadlines that are too early and for readers filed under the wrong bureau. It doesn't start if it finds one.
+- For data from earlier releases, that a duplicate's marks can be found in the history is checked as its file is opened.
+- A new release checks the saved data for editions that don't exist, for circles of joins, for bureaus that don't exist, for deadlines that are too early and for readers filed under the wrong bureau. It doesn't start if it finds one.
 
 ## What's only tested
 
