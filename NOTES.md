@@ -1,8 +1,7 @@
 # Notes
 
 ## Open questions
-1. **Should a day with no paper that's entered after it's over excuse the deadlines that ended on it?** Any date can be entered, and a deadline on it is to move. But once a deadline has ended, its entry keeps its day, and the edition is shown as overdue. That rule stands for now. So a past day is accepted and listed, but those deadlines stay missed, and their days overdue still count from that day. A flood has to be entered by midnight.
-2. **Should removing a day that's over put its deadlines back on it?** They would end at once, and be entered under a day that they had been moved from in time. The rules below forbid that, so for now they stay where they are.
+None.
 
 ## Rules that always hold
 
