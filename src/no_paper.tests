@@ -1,6 +1,7 @@
 import test_tabs { css }
-import server/scenarios { TestClient, kill, start }
+import server/scenarios { TestClient, kill, start, wait }
 import ../share/due { DaysAllowed }
+import ../share/pages { CorrectionsPage, Move }
 import ./account { signed_in }
 import ./helpers {
   Paper, april, approve, deadlines, enter_day, extend, february, march, pass_on, ran_in, record,
@@ -9,6 +10,7 @@ import ./helpers {
 import ./lateness { on_march, overdue_count, tallies }
 import ./records { entries_of }
 import ./main { play }
+import ./setup
 
 with scenarios
 
@@ -235,6 +237,66 @@ test "a resolved complaint's deadline moves too" {
     enter_day(paper.meera, march(4))
     on_march(6)
     expect entries_of(paper, paper.magadh) == ["5 #1 Gaya met"]
+  })
+}
+
+// ## The corrections page of the next paper
+
+fn move_gaya_to_page_8(paper: Paper, since: Date) {
+  seen = Seen.of(CorrectionsPage { at_first: 6 })
+  paper.meera.send(Server.setup.move_corrections_page(paper.gaya, seen, Move { since, page: 8 }))
+}
+
+// Ravi's desk, the file and its strip of pages all have to give Gaya this corrections page.
+fn expect_gaya_is_told(paper: Paper, page: Int) {
+  for address in ["/", "/complaints/1"] {
+    expect texts_at(paper.ravi, address, ".requirement")[0]
+      == "Has to run on pages 1–3, or the corrections page ({page})"
+  }
+
+  expect texts_at(paper.ravi, "/complaints/1", ".ledger li:first-child .allowed")
+    == ["1", "2", "3", "{page}"]
+}
+
+test "before and on Holi, a bureau is told the corrections page of the day after" with test_tabs {
+  play(() => {
+    paper = approved_after([2], 1)
+    move_gaya_to_page_8(paper, march(3))
+    expect_gaya_is_told(paper, 8)
+    on_march(2)
+    expect_gaya_is_told(paper, 8)
+
+    on_march(3)
+    record(paper.ravi, 1, paper.gaya, 8, march(3))
+    expect standings(paper, 1).has("Gaya corrected")
+    on_march(4)
+    expect tallies(paper)[1] == "Magadh 1, 1, 0"
+    expect entries_of(paper, paper.magadh) == ["3 #1 Gaya met", "3 #1 Nawada missed"]
+  })
+}
+
+test "the corrections page follows the days with no paper, but a special issue has its own"
+    with test_tabs {
+  play(() => {
+    paper = approved_after([2, 3])
+    move_gaya_to_page_8(paper, march(4))
+    expect_gaya_is_told(paper, 8)
+    remove_day(paper.meera, march(3))
+    expect_gaya_is_told(paper, 6)
+
+    on_march(2)
+    enter_day(paper.meera, march(3))
+    tab = paper.ravi.open_tab("/")
+    tab.click("Record #1 in Gaya")
+    tab.type("Page", "8")
+    warning = "Page 8 is too far back. It will be recorded as buried, and Gaya will have to print it again on pages 1–3, or the corrections page"
+    expect tab.texts(css("dialog .alert")) == ["{warning} (8)."]
+    remove_day(paper.meera, march(3))
+    wait(5s)
+    expect tab.texts(css("dialog .alert")) == ["{warning} (6)."]
+    tab.type("Page", "6")
+    tab.click("Record it")
+    expect standings(paper, 1).has("Gaya corrected")
   })
 }
 
