@@ -5,6 +5,7 @@ import ../share/advice { Advice, Yardstick }
 import ../share/days
 import ../share/pages { CorrectionsPage, Page }
 import ./access { Viewer }
+import ./calendar
 import ./complaint { Complaint, Printing, Verdict }
 import ./ledger
 import ./printings { Run }
@@ -91,7 +92,8 @@ pub proof fn named_pages_count(
   }
 }
 
-// An edition that owes is told of exactly the pages in tomorrow's paper that would settle it.
+// An edition that owes is told of exactly the pages that would settle it in its next paper, which
+// is on the first day after today that has one.
 pub proof fn advised_pages_settle_it(
   db: State,
   viewer: Viewer,
@@ -100,7 +102,8 @@ pub proof fn advised_pages_settle_it(
   printing: Printing,
   later: Complaint,
 ) {
-  require printing.date == days.date_at(now + 24h) and complaint.is_current(printing.version)
+  require calendar.is_next_paper(db.no_paper_days, days.date_at(now + 24h), printing.date)
+  require complaint.is_current(printing.version)
   require printing.corrections_page
     == db.editions.row(printing.edition_id)?.corrections_page.on(printing.date)
 
