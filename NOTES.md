@@ -34,6 +34,7 @@ None.
 - An editor can mark a mistaken complaint "not upheld", with a reason. It's never called resolved.
 - Once a wording is approved, the complaint can't be turned down, and that wording is never rewritten. A change is a new wording.
 - No printing is accepted for a paper that's dated in the future, or on or before the day its wording was approved. A correction that ran by then can't be recorded, so the edition still owes one. A printing that's already saved with the day of approval keeps its verdict.
+- The pages that a bureau is told to use are exactly those that would settle the correction in its next paper, which is on the first day after today that has one.
 - What a bureau is told before it saves a printing is the verdict that the printing then gets. So that advice goes by the date, page and wording that are entered, and names no pages for a date that saving would refuse.
 - A joined complaint takes no printings or strikings out, and nor does an edition that's off the list. A printing on the main complaint doesn't meet a duplicate's entry.
 - No complaint is ever deleted. Every change to one is in its history, with who made it, and nobody can alter that.
@@ -78,7 +79,6 @@ None.
 - A new wording, or a newly listed appearance, reopens a resolved complaint. Going back to earlier words makes their printings count again.
 - On the day that a wording is approved, the bureau's desk and the file name the next day that has a paper as the first that can carry it. They don't if the complaint is resolved, as when the editor has gone back to words that every edition has printed.
 - In the form for a printing, the wording that's chosen stays chosen if another is approved meanwhile.
-- A bureau is told the corrections page of tomorrow's paper, since today's has been printed.
 - A corrections page moves from tomorrow's paper, unless the editor enters a later day. A move replaces any other from its day on.
 - If an edition moves to another bureau, what it owes goes with it.
 - A joined complaint shares the fate of the one that it joined. Its own wording and printings no longer count, and one that has a wording can't join one that has none.

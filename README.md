@@ -82,7 +82,7 @@ These limits apply to every rule below:
 - The wordings on a desk and in a file are the approved ones, each with its own number and day of approval.
 - On the day that a wording is approved, if any edition owes it, the file names the first paper that can carry it, skipping days with no paper. It names none on later days. That the desk does the same is only tested.
 - A file has at most 100 lines of history. That the rest can all be read is only tested.
-- The pages that an edition is told to use are exactly those that would settle it in a paper dated tomorrow. **If tomorrow has no paper, the next paper's corrections page may be a different one.**
+- The pages that an edition is told to use are exactly those that would settle it in its next paper, on the first day after today that has one.
 - The advice in the form for a printing matches how the printing is then judged, unless the complaint or the corrections page changes meanwhile. It objects to exactly the dates that saving would refuse, but doesn't warn of a printing that's recorded already. That the form's advice follows its fields is only tested, and it takes today's date from the device's clock.
 
 **Every change that the server can make** (src/rules.stet):

@@ -5,6 +5,7 @@ import ../share/days
 import ../share/due { Due }
 import ../share/pages { Page }
 import ./access { Viewer }
+import ./calendar
 import ./complaint { Appearance, Complaint, Printing, Standing, Verdict }
 import ./extensions
 import ./state { State }
@@ -27,7 +28,7 @@ pub data EditionLine {
   // nothing.
   last_page: Page?,
 
-  // The page that tomorrow's paper will have, since today's has been printed.
+  // The page that the next paper will have. That's the first after today's, which has been printed.
   next_corrections_page: Page?,
   yardstick: Yardstick,
   may_record: Bool,
@@ -65,7 +66,11 @@ pub fn line(db: State, viewer: Viewer, complaint: Complaint, id: Str, now: Momen
   claim result.id == id and result.is_true_of(complaint, days.date_at(now))
   claim db.editions.row(id) is some(own)
     and identical(result.yardstick, complaint.yardstick(id, own.corrections_page))
-    and result.next_corrections_page == own.corrections_page.on(days.date_at(now + 24h))
+    and every day: Date {
+      if calendar.is_next_paper(db.no_paper_days, days.date_at(now + 24h), day) {
+        result.next_corrections_page == own.corrections_page.on(day)
+      }
+    }
   claim (result.last_page is not none) == complaint.is_owed_by(id)
   claim if result.last_page is some(last_page) {
     every page: Page {
@@ -78,6 +83,7 @@ pub fn line(db: State, viewer: Viewer, complaint: Complaint, id: Str, now: Momen
   edition = db.edition(id)
   is_due = complaint.is_due()
   today = days.date_at(now)
+  next_paper = calendar.next_paper(db.no_paper_days, days.date_at(now + 24h))
   EditionLine {
     id,
     name: edition.name,
@@ -88,7 +94,7 @@ pub fn line(db: State, viewer: Viewer, complaint: Complaint, id: Str, now: Momen
     errors: complaint.appearances.filter(it => it.edition_id == id).sorted_by(it => it.date),
     printings: if is_due { judged_printings(complaint, id) } else { [] },
     last_page: if is_due { complaint.unanswered_in(id).map(it => it.page).min() } else { none },
-    next_corrections_page: edition.corrections_page.on(days.date_at(now + 24h)),
+    next_corrections_page: edition.corrections_page.on(next_paper),
     yardstick: complaint.yardstick(id, edition.corrections_page),
     may_record: is_due and viewer.runs(edition),
     may_strike_out: is_due and viewer.may_strike_out(edition),
