@@ -1,10 +1,10 @@
 import tasks
-import test_tabs { css }
+import test_tabs { BrowserTab, css }
 import server/scenarios { wait }
 import ./account { signed_in }
 import ./helpers {
   Paper, unlist, march, approve, bridge_story, file, join, joining, list, pass_on, ran_in, record,
-  small_paper, standings,
+  small_paper, standings, worded_bridge_story,
 }
 import ./main { play }
 import ./complaint { Appearance }
@@ -135,6 +135,74 @@ test "a duplicate's own printings aren't shown as counting once it's joined" {
     for line in file(paper.ravi, duplicate).editions {
       expect line.printings.is_empty() and line.last_page is none and not line.may_record
     }
+  })
+}
+
+// ## A join that ends a wording
+
+const cost = "The cost is ₹12 crore."
+const engineer = "The engineer is Anil Kumar."
+
+// Meera opens this complaint, and presses the button that joins it to #1.
+fn start_joining(paper: Paper, number: Int) -> BrowserTab {
+  tab = paper.meera.open_tab("/complaints/{number}")
+  tab.click("Join to another")
+  tab.click("Join to #1")
+  tab
+}
+
+fn wordings_shown(tab: BrowserTab) -> List<Text> { tab.texts(css("dialog blockquote")) }
+
+test "a join that would end an unprinted correction shows both wordings, and can be cancelled"
+    with test_tabs {
+  play(() => {
+    paper = small_paper()
+    Paper { meera, ravi, sunita, .. } = paper
+    _ = bridge_story(paper)
+    for id in [paper.gaya, paper.nawada] { record(ravi, 1, id, 1) }
+    record(sunita, 1, paper.patna, 1)
+    approve(meera, pass_on(ravi, "Bridge", ran_in(paper.gaya, 3)), engineer)
+    histories = [1, 2].map(it => file(meera, it).history)
+
+    tab = start_joining(paper, 2)
+    expect wordings_shown(tab) == [engineer, cost]
+    expect tab.is_visible("#2's wording, which will no longer be owed")
+    tab.click(css("dialog dialog button", text: "Cancel"))
+    expect wordings_shown(tab) == [] and [1, 2].map(it => file(meera, it).history) == histories
+    expect ravi.open_tab("/").texts(css(".job blockquote")) == [engineer]
+
+    tab.click("Join to #1")
+    tab.click("Join anyway")
+    expect tab.address() == "/complaints/1"
+    expect ravi.open_tab("/complaints/2").has_text(css(".notice"), "complaint #1. Resolved")
+  })
+}
+
+test "only different words are asked about, and a confirmation is for the words that were shown"
+    with test_tabs {
+  play(() => {
+    paper = small_paper()
+    _ = worded_bridge_story(paper)
+    for _ in 2..=4 { _ = pass_on(paper.ravi, "Bridge", ran_in(paper.gaya, 3)) }
+    approve(paper.meera, 3, cost)
+    approve(paper.meera, 4, engineer)
+    for number in [2, 3] {
+      expect start_joining(paper, number).address() == "/complaints/1"
+      expect file(paper.meera, number).stage is :joined
+    }
+
+    tab = start_joining(paper, 4)
+    approve(signed_in("admin"), 1, "The cost is ₹12.4 crore.")
+    wait(each(0s, 15s))
+    expect wordings_shown(tab) == [engineer, cost]
+    tab.click("Join anyway")
+    expect tab.screen().contains("changed") and file(paper.meera, 4).stage is :being_corrected
+
+    wait(1s)
+    tab.click("Join to #1")
+    expect wordings_shown(tab) == [engineer, "The cost is ₹12.4 crore."]
+    tab.click("Join anyway")
+    expect file(paper.meera, 4).stage is :joined
   })
 }
 
