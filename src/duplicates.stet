@@ -7,14 +7,27 @@ import ./complaint { Appearance, Complaint }
 import ./rulings { Basis }
 import ./state { State }
 
-// The main complaint takes on every appearance of the duplicate, so it may be reopened.
+// A duplicate's current words, which a join ends, and the main complaint's, which take their place.
+pub data Replacement { ended: Text, kept: Text }
+
+// The main complaint takes on every appearance of the duplicate, so it may be reopened. `confirmed`
+// has the words that the editor was shown, if they were asked.
 export mutation join(
   _: Staff,
   edit db: State,
   edit tx: Tx,
   seen_duplicate: Seen<Basis>,
   seen_main: Seen<Basis>,
+  confirmed: Replacement? = none,
 ) {
+  // No approved wording gives way to different words, unless the editor has confirmed both.
+  claim if succeeds
+      and (old db).complaints.row(seen_duplicate.value.number)?.wordings.last() is some(ended) {
+    db.complaints.row(seen_main.value.number)?.wordings.last() is some(kept)
+      and (kept.text == ended.text
+        or confirmed == Replacement { ended: ended.text, kept: kept.text })
+  }
+
   claim if access.by_editor(tx) {
     succeeds
       == (seen_duplicate.value.number != seen_main.value.number

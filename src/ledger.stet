@@ -71,6 +71,7 @@ pub fn line(db: State, viewer: Viewer, complaint: Complaint, id: Str, now: Momen
         result.next_corrections_page == own.corrections_page.on(day)
       }
     }
+
   claim (result.last_page is not none) == complaint.is_owed_by(id)
   claim if result.last_page is some(last_page) {
     every page: Page {
