@@ -30,6 +30,7 @@ None.
 - A complaint always has at least one affected edition.
 - Joining duplicates never lets an edition off: wherever the duplicate ran is listed on the complaint that it joins. An editor can later take it off that list like any other appearance.
 - Every appearance in a duplicate's file is either listed where its joins end, or marked as taken off, with which complaint it was taken off, by whom, when and why. The mark doesn't change the outcome that the duplicate shows.
+- No join ends an approved wording in favor of different words unless an editor has seen both and confirmed it. If either complaint gets a new wording meanwhile, the confirmation is refused. Any other join takes one press.
 - A join never names the complaint itself or forms a circle, so following joins always ends at a complaint that isn't joined. A release doesn't start on data that breaks this.
 - An editor can mark a mistaken complaint "not upheld", with a reason. It's never called resolved.
 - Once a wording is approved, the complaint can't be turned down, and that wording is never rewritten. A change is a new wording.

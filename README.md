@@ -106,6 +106,7 @@ These limits apply to every rule below:
   - Its date is after its wording's approval and one of the edition's errors, and not after today.
   - That date and page aren't recorded already.
 - There's an exact condition of the same kind for passing on a complaint, adding a note, listing and unlisting an appearance, approving, extending, turning down, reopening, joining, separating, striking out and moving a corrections page. Noticing that a complaint has changed since an editor read it is only tested.
+- A join that would end a wording in favor of different words is accepted only if the request confirms both complaints' current words. That the page shows both and asks first is only tested.
 - Editions, Record, Complaints and a complaint's file open exactly for editors and for people who are posted to a bureau.
 
 **A reader's name and contact details** (src/privacy.stet and src/main.stet):

@@ -10,6 +10,12 @@ import ./state { State }
 // A duplicate's current words, which a join ends, and the main complaint's, which take their place.
 pub data Replacement { ended: Text, kept: Text }
 
+// None unless both have a wording, and their current words differ.
+pub fn replacement(duplicate: Complaint, main: Complaint) -> Replacement? {
+  (ended, kept) = (try duplicate.wordings.last()?.text, try main.wordings.last()?.text)
+  if ended == kept { none } else { Replacement { ended, kept } }
+}
+
 // The main complaint takes on every appearance of the duplicate, so it may be reopened. `confirmed`
 // has the words that the editor was shown, if they were asked.
 export mutation join(
@@ -33,7 +39,11 @@ export mutation join(
       == (seen_duplicate.value.number != seen_main.value.number
         and rulings.as_seen(old db, seen_duplicate) is some(joining)
         and rulings.as_seen(old db, seen_main) is some(joined)
-        and (joining.wordings.is_empty() or not joined.wordings.is_empty()))
+        and (joining.wordings.is_empty() or not joined.wordings.is_empty())
+        and if joining.wordings.last()?.text is some(ended)
+            and joined.wordings.last()?.text is some(kept) {
+              ended == kept or confirmed == Replacement { ended, kept }
+            })
   }
 
   claim if succeeds and (old db).complaints.row(seen_duplicate.value.number) is some(was) {
@@ -80,6 +90,12 @@ export mutation join(
   if main.wordings.is_empty() and not duplicate.wordings.is_empty() {
     fail calls.invalid(
       "Only #{duplicate_number} has an approved wording, so open #{main_number} and join it to this one."
+    )
+  }
+
+  if replacement(duplicate, main) is some(needed) and confirmed != needed {
+    fail calls.invalid(
+      "The wordings have changed since you were shown them. Try again, and compare them."
     )
   }
 

@@ -7,7 +7,7 @@ import ./helpers {
   small_paper, standings, worded_bridge_story,
 }
 import ./main { play }
-import ./complaint { Appearance }
+import ./complaint { Appearance, Passage }
 import ./intake
 import ./likeness
 
@@ -203,6 +203,47 @@ test "only different words are asked about, and a confirmation is for the words 
     expect wordings_shown(tab) == [engineer, "The cost is ₹12.4 crore."]
     tab.click("Join anyway")
     expect file(paper.meera, 4).stage is :joined
+  })
+}
+
+test "whatever a complaint's earlier words, a press joins it unasked exactly if none would end"
+    with test_tabs {
+  histories: List<List<Passage>> = [[], [cost], [engineer, cost], [cost, engineer], [" {cost} "]]
+  (main_words, own_words) = (each(histories), each(histories))
+  play(() => {
+    paper = small_paper()
+    for history in [main_words, own_words] {
+      number = pass_on(paper.ravi, "Bridge", ran_in(paper.gaya, 3))
+      for words in history { approve(paper.meera, number, words) }
+    }
+
+    tab = start_joining(paper, 2)
+    current = (own_words.last()?.trim(), main_words.last()?.trim())
+    expect (file(paper.meera, 2).stage is :joined) == (current.0 is none or current.0 == current.1)
+    if current is (some(ended), some(kept)) and ended != kept {
+      expect wordings_shown(tab) == [ended, kept]
+    } else {
+      expect wordings_shown(tab) == []
+    }
+  })
+}
+
+test "a confirmation that races a new wording never joins to words that weren't shown" {
+  play(() => {
+    simulate(only: [], () => {
+      paper = small_paper()
+      for words in [cost, engineer] {
+        approve(paper.meera, pass_on(paper.ravi, "Bridge", ran_in(paper.gaya, 3)), words)
+      }
+
+      revising = Server.rulings.approve(Seen.of(file(paper.meera, 2).basis), "New words", 3)
+      sends = [(paper.meera, joining(paper.meera, 2, 1)), (signed_in("admin"), revising)]
+      replies = tasks.map_index(2, i => sends[i].0.post_call(sends[i].1))
+      expect replies.count(reply => reply.status() == 200) == 1
+
+      duplicate = file(paper.meera, 2)
+      expect (duplicate.stage is :joined) == (duplicate.wordings.last()?.text == engineer)
+    })
   })
 }
 

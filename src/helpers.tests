@@ -16,7 +16,7 @@ import ./people { invited }
 import ./setup { EditionDetails }
 import ./printings { Run }
 import ./rulings
-import ./duplicates
+import ./duplicates { Replacement }
 
 // Meera is the standards editor. Ravi's bureau, Magadh, has the Gaya and Nawada editions, and
 // Sunita's, Capital, has Patna. Gaya's corrections page is 6, Patna's is 2, and Nawada has none.
@@ -150,8 +150,12 @@ pub fn strike_out(
   client.send(Server.printings.strike_out(number, printing, reason))
 }
 
+// This confirms whatever words the two files have.
 pub fn joining(client: TestClient, duplicate: Int, main: Int) -> ExportCall<()> {
-  Server.duplicates.join(Seen.of(file(client, duplicate).basis), Seen.of(file(client, main).basis))
+  (own, other) = (file(client, duplicate), file(client, main))
+  confirmed = own.wordings.last()
+    .map(it => Replacement { ended: it.text, kept: other.wordings.last()?.text else "" })
+  Server.duplicates.join(Seen.of(own.basis), Seen.of(other.basis), confirmed)
 }
 
 pub fn join(client: TestClient, duplicate: Int, main: Int) {

@@ -5,12 +5,20 @@ import ../share/numbers { TypedNumber }
 import ../share/searching { Words }
 import ./access
 import ./complaint { Complaint, Stage }
+import ./duplicates { Replacement }
 import ./history
 import ./rulings { Basis }
 import ./state { State }
 
-// `would_add` has the appearances that joining would add to this candidate's list.
-pub data Candidate { basis: Basis, stage: Stage, is_likely: Bool, would_add: List<Text> }
+// `would_add` has the appearances that joining would add to this candidate's list, and
+// `would_replace` has the words that the editor has to confirm first.
+pub data Candidate {
+  basis: Basis,
+  stage: Stage,
+  is_likely: Bool,
+  would_add: List<Text>,
+  would_replace: Replacement?,
+}
 
 const candidates_shown = 5
 
@@ -36,6 +44,7 @@ export query candidates(staff: Staff, db: State, number: Int, search: Text) -> L
       stage: main.stage(),
       is_likely: percent >= 50,
       would_add: unlisted.map(it => history.place(db, it)),
+      would_replace: duplicates.replacement(duplicate, main),
     }
   })
 }

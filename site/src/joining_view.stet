@@ -3,7 +3,7 @@ import calls
 import icons { Icon }
 import router
 import widgets/dialog
-import ../../src/duplicates
+import ../../src/duplicates { Replacement }
 import ../../src/files { ComplaintFile, Join }
 import ../../src/likeness { Candidate }
 import ../../src/rulings
@@ -53,6 +53,15 @@ view CandidateRow(candidate: Candidate, duplicate: calls.Seen<rulings.Basis>) {
   live main = candidate.basis
   live decision = calls.deciding_on(@main)
 
+  // These stay as they were first shown, so that new words can't slip in under a confirmation.
+  var asking_about: Replacement? = none
+
+  fn join(confirmed: Replacement?) {
+    @asking_about = none
+    await Server.duplicates.join(duplicate, @decision.seen, confirmed)
+    router.push("/complaints/{@main.number}")
+  }
+
   <li>
     <div>
       <b lang={language_of(@main.headline)}>"{@main.headline} "</b>
@@ -69,13 +78,51 @@ view CandidateRow(candidate: Candidate, duplicate: calls.Seen<rulings.Basis>) {
     <button
       class="small"
       on.click={
-        await Server.duplicates.join(duplicate, @decision.seen)
-        router.push("/complaints/{@main.number}")
+        if candidate.would_replace is some(words) {
+          @asking_about = words
+        } else {
+          await join(none)
+        }
       }
     >
       <Icon name={icons.merge}/>"Join to #{@main.number}"
     </button>
+    if @asking_about is some(words) {
+      <ReplacementDialog
+        number={duplicate.value.number}
+        main_number={@main.number}
+        words={words}
+        on.confirm={await join(words)}
+        on.close={@asking_about = none}
+      />
+    }
   </li>
+}
+
+view ReplacementDialog(number: Int, main_number: Int, words: Replacement, on.confirm, on.close) {
+  <FormDialog title="#{number} and #{main_number} have different wordings" on.close={on.close()}>
+    <div class="stack">
+      <CaptionedWords
+        caption="#{number}'s wording, which will no longer be owed"
+        text={words.ended}
+      />
+      <CaptionedWords
+        caption="#{main_number}'s wording, which will stand for both"
+        text={words.kept}
+      />
+      <div class="row">
+        <button class="end" autofocus on.click={on.close()}>"Cancel"</button>
+        <button class="primary" on.click={await on.confirm()}>"Join anyway"</button>
+      </div>
+    </div>
+  </FormDialog>
+}
+
+view CaptionedWords(caption: Str, text: Str) {
+  <figure class="clipping">
+    <figcaption><b>{caption}</b></figcaption>
+    <blockquote class="typed" lang={language_of(text)}>{text}</blockquote>
+  </figure>
 }
 
 pub view JoinedNotice(number: Int, join: Join, may_separate: Bool) {
