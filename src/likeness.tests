@@ -1,4 +1,9 @@
+import calls { Seen }
+import test_tabs { BrowserTab, css }
+import server/scenarios { wait }
 import ./complaint { Headline, complaint_with, ran }
+import ./helpers { Paper, file, join, pass_on, ran_in, small_paper, worded_bridge_story }
+import ./main { play }
 
 fn likeness(first: Str, second: Str) -> Int {
   percent_shared(headline_words(first), headline_words(second))
@@ -32,4 +37,70 @@ test "a complaint is found by its own headline, whatever that begins with" (rest
   start = each("", "#", " #", "#1 ", "#१")
   headline = Headline.of("{start}पुल{rest}") else return
   expect Search(headline).finds(7, headed(headline))
+}
+
+// ## Finding a story by its duplicates
+
+// The bridge story is #1, and these follow it.
+fn paper_with(headlines: [Headline]) -> Paper {
+  paper = small_paper()
+  _ = worded_bridge_story(paper)
+  for headline in headlines { _ = pass_on(paper.sunita, headline, ran_in(paper.patna, 1)) }
+  paper
+}
+
+fn turn_down(paper: Paper, number: Int) {
+  paper.meera.send(Server.rulings.dismiss(Seen.of(file(paper.meera, number).basis), "No error."))
+}
+
+fn rows_found(tab: BrowserTab, search: Str) -> List<Text> {
+  tab.type("Search complaints", search)
+  wait(1s)
+  tab.texts(css(".candidates li"))
+}
+
+fn bridge_found_by(duplicate: Str) -> Text {
+  "Bridge Being corrected The figure is wrong. Found by its duplicate {duplicate}. "
+    + "Joining adds nothing to its list. Join to #1"
+}
+
+test "a duplicate's headline or number leads to the complaint that it joined"
+    with scenarios, test_tabs {
+  play(() => {
+    setu = "Ganga setu cost doubles"
+    paper = paper_with([setu, setu, "Exam", "Flood", "Rally", "Strike", "Budget"])
+    join(paper.meera, 2, 1)
+    tab = paper.meera.open_tab("/complaints/3")
+    expect tab.texts(css(".notice p"))
+      == ["This may be a duplicate of #1, “Bridge”, like #2, “{setu}”."]
+
+    tab.click("Compare")
+    offer = bridge_found_by("#2, “{setu}”")
+    expect tab.texts(css(".candidates li")).first() == offer
+    for search in ["Ganga setu", "#2", "#२"] { expect rows_found(tab, search) == [offer] }
+    tab.click("Join to #1")
+    expect file(paper.meera, 3).joined_to?.number == 1
+  })
+}
+
+test "a chain of joins is offered once, and then a match that was turned down"
+    with scenarios, test_tabs {
+  play(() => {
+    paper = paper_with(["Ganga setu", "Setu cost", "Setu toll", "Exam date"])
+    join(paper.meera, 2, 3)
+    join(paper.meera, 3, 1)
+    turn_down(paper, 4)
+    tab = paper.meera.open_tab("/complaints/5")
+    tab.click("Join to another")
+    turned_down =
+      "Setu toll Not upheld The figure is wrong. #4 was turned down, so nothing can join it."
+    expect rows_found(tab, "setu") == [bridge_found_by("#3, “Setu cost”"), turned_down]
+    expect tab.texts(css(".candidates button")) == ["Join to #1"]
+    expect rows_found(tab, "#4") == [turned_down] and tab.count(css("dialog .empty")) == 0
+    expect rows_found(tab, "").size == 1
+
+    tab.visit("/complaints/1")
+    tab.click("Join to another")
+    expect rows_found(tab, "#2") == [] and tab.is_visible("No other complaint matches.")
+  })
 }
