@@ -104,3 +104,74 @@ test "a chain of joins is offered once, and then a match that was turned down"
     expect rows_found(tab, "#2") == [] and tab.is_visible("No other complaint matches.")
   })
 }
+
+type Word = setu | exam | flood
+type Number = Int where 1 <= it <= 14
+type Step = join(Number, Number) | turn_down(Number)
+type Steps = List<Step> where it.size <= 16
+
+// Each headline is one word, so two are either alike or not at all. `end` is where its joins end.
+data Filed { number: Int, word: Word, end: Int, is_turned_down: Bool = false }
+
+// The five likeliest stories that a search matches, and then five that were turned down.
+fn plain_offers(filed: [Filed], own: Filed, search: Str) -> List<Text> {
+  matches = filed.filter(it => search == "" or search == it.word.name or search == "#{it.number}")
+  stories = filed
+    .filter(main => main.number != own.number and matches.any(it => it.end == main.number))
+    .sorted_by(
+      main => (filed.any(it => it.end == main.number and it.word == own.word), main.number)
+    )
+    .reversed()
+
+  open = stories.filter(it => not it.is_turned_down).map(it => "#{it.number} awaiting_wording")
+  closed =
+    stories.filter(it => it.is_turned_down and search != "").map(it => "#{it.number} not_upheld")
+  open[..min(open.size, 5)] + closed[..min(closed.size, 5)]
+}
+
+test "after any joins and refusals, every search offers what a plain list says" (
+  steps: Steps,
+  own_number: Number,
+) with scenarios {
+  set_time_limit(2m)
+  play(() => {
+    paper = small_paper()
+    var filed = List<Filed>()
+    for i in 0..14 {
+      word = Word.all[i % 3]
+      number = pass_on(paper.ravi, word.name, ran_in(paper.gaya, 3))
+      filed.push(Filed { number, word, end: number })
+    }
+
+    opening: List<Step> = [:join(1, 2), :join(2, 6), :turn_down(14)]
+    for step in opening + steps {
+      {
+        match step {
+          :join(duplicate, main) => {
+            join(paper.meera, duplicate, main)
+            for edit it in filed {
+              if it.end == duplicate { it.end = main }
+            }
+          }
+          :turn_down(number) => {
+            turn_down(paper, number)
+            filed[number - 1].is_turned_down = true
+          }
+        }
+      } catch e {
+        expect e.kind is :invalid
+      }
+    }
+
+    own = filed[filed[own_number - 1].end - 1]
+    for search in [Text("")] + Word.all.map(it => Text(it.name)) + filed.map(it => "#{it.number}") {
+      offers = paper.meera.send(Server.likeness.candidates(own.number, search))
+      expect offers.map(it => "#{it.basis.number} {it.stage.name}")
+        == plain_offers(filed, own, search)
+      for offer in offers {
+        expect offer.is_likely
+          == filed.any(it => it.end == offer.basis.number and it.word == own.word)
+      }
+    }
+  })
+}
