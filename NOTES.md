@@ -84,6 +84,9 @@ None.
 - If an edition moves to another bureau, what it owes goes with it.
 - A joined complaint shares the fate of the one that it joined. Its own wording and printings no longer count, and one that has a wording can't join one that has none.
 - Approving, turning down or joining is refused if the headline or text of the complaint, or of any of its duplicates, has changed since the editor's screen showed it, or if it has a new wording or other duplicates. They can then press again.
+- In "Join to another", a search that matches a duplicate offers the complaint where its joins end, once, and names the matching duplicate with the closest headline. A complaint is never offered to itself.
+- The suggestions and the file's hint compare the open complaint's own headline with each other complaint's, and with those of that one's duplicates.
+- "Join to another" shows the five likeliest matches. A search then shows up to five more that were turned down, which can't be joined. Those are never suggested or hinted at.
 - If a duplicate's appearance was taken off more than once, its mark gives the latest time, from any of the complaints that its joins now lead through.
 - Separating a duplicate leaves its appearances listed on both complaints, and takes its own duplicates with it.
 - Taking an appearance off the list, or striking out a printing, needs a reason, which stays in the history.

@@ -10,43 +10,82 @@ import ./history
 import ./rulings { Basis }
 import ./state { State }
 
+// The duplicate by which a candidate was found.
+pub data Lead { number: Int, headline: Text }
+
 // `would_add` has the appearances that joining would add to this candidate's list, and
 // `would_replace` has the words that the editor has to confirm first.
 pub data Candidate {
   basis: Basis,
   stage: Stage,
   is_likely: Bool,
+  found_by: Lead?,
   would_add: List<Text>,
   would_replace: Replacement?,
 }
 
 const candidates_shown = 5
 
-// The likeliest come first, and then the newest.
+// Each complaint that isn't joined stands for its duplicates too. Those that were turned down only
+// come up in a search, and after the rest.
 export query candidates(staff: Staff, db: State, number: Int, search: Text) -> List<Candidate> {
   duplicate = access.complaint(db, access.viewer(db, User.of_staff(staff)), number)
   words = headline_words(duplicate.report.headline)
-  wanted = Search(search)
-  var ranked = List<(Int, Int)>()
+  wanted = if search.is_blank() { none } else { some(Search(search)) }
+  var active = List<Hit>(), turned_down = List<Hit>()
   for row in db.complaints.all() {
     other = row.value()
-    if row.key() == number or other.handling is not :active { continue }
-    if not wanted.finds(row.key(), other) { continue }
-    ranked.push((percent_shared(words, headline_words(other.report.headline)), row.key()))
+    if row.key() == number or other.handling is :joined(_) { continue }
+    if other.handling is :dismissed(_) and wanted is none { continue }
+    hit = hit_on(db, row.key(), other, wanted, words) else continue
+    if other.handling is :active { active.push(hit) } else { turned_down.push(hit) }
   }
 
-  best = ranked.sorted().reversed()
-  best[..min(best.size, candidates_shown)].map(((percent, main_number)) => {
-    main = db.complaint(main_number)
+  (likeliest(active) + likeliest(turned_down)).map(hit => {
+    main = db.complaint(hit.number)
     unlisted = duplicate.appearances.filter(it => not main.appearances.has(it))
     Candidate {
-      basis: rulings.basis(db, main_number, main),
+      basis: rulings.basis(db, hit.number, main),
       stage: main.stage(),
-      is_likely: percent >= 50,
+      is_likely: hit.percent >= 50,
+      found_by: hit.lead.map(it => Lead { number: it, headline: db.complaint(it).report.headline }),
       would_add: unlisted.map(it => history.place(db, it)),
       would_replace: duplicates.replacement(duplicate, main),
     }
   })
+}
+
+// `percent` is how alike the closest of its headlines is, counting its duplicates'.
+data Hit { number: Int, percent: Int, lead: Int? }
+
+// None if there's a search, and it matches neither `main` nor any of its duplicates. With no
+// search, a duplicate is only named if its headline is closer than `main`'s own.
+fn hit_on(db: State, number: Int, main: Complaint, wanted: Search?, words: Set<Text>) -> Hit? {
+  joined = db.duplicates_of(number)
+  var leads = copy joined
+  if wanted is some(search) {
+    leads.retain(it => search.finds(it, db.complaint(it)))
+    if leads.is_empty() and not search.finds(number, main) { return none }
+  }
+
+  own = percent_shared(words, headline_words(main.report.headline))
+  percents = Map.of(
+    joined,
+    it => (it, percent_shared(words, headline_words(db.complaint(it).report.headline))),
+  )
+  if wanted is none { leads.retain(it => percents[it] > own) }
+  Hit {
+    number,
+    percent: max(own, percents.values().max() else own),
+    lead: leads.max_by(it => (percents[it], it)),
+  }
+}
+
+// Of two that are as likely, the newer comes first.
+fn likeliest(hits: [Hit]) -> List<Hit> {
+  var best = hits.sorted_by(it => (-it.percent, -it.number))
+  best.truncate(candidates_shown)
+  best
 }
 
 // A search such as "#12" finds a complaint by its number. Any other has to have all its words in

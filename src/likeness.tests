@@ -105,6 +105,15 @@ test "a chain of joins is offered once, and then a match that was turned down"
   })
 }
 
+test "a match that was turned down is shown, however many others there are" with scenarios {
+  play(() => {
+    paper = paper_with(List.filled(12, Headline.of("Setu") else never))
+    for number in 8..=13 { turn_down(paper, number) }
+    expect paper.meera.send(Server.likeness.candidates(1, "setu")).map(it => it.basis.number)
+      == [7, 6, 5, 4, 3, 13, 12, 11, 10, 9]
+  })
+}
+
 type Word = setu | exam | flood
 type Number = Int where 1 <= it <= 14
 type Step = join(Number, Number) | turn_down(Number)
@@ -113,9 +122,13 @@ type Steps = List<Step> where it.size <= 16
 // Each headline is one word, so two are either alike or not at all. `end` is where its joins end.
 data Filed { number: Int, word: Word, end: Int, is_turned_down: Bool = false }
 
+fn Filed.is_found_by(self, search: Str) -> Bool {
+  search == "" or search == @word.name or search == "#{@number}"
+}
+
 // The five likeliest stories that a search matches, and then five that were turned down.
 fn plain_offers(filed: [Filed], own: Filed, search: Str) -> List<Text> {
-  matches = filed.filter(it => search == "" or search == it.word.name or search == "#{it.number}")
+  matches = filed.filter(it => it.is_found_by(search))
   stories = filed
     .filter(main => main.number != own.number and matches.any(it => it.end == main.number))
     .sorted_by(
@@ -169,8 +182,15 @@ test "after any joins and refusals, every search offers what a plain list says" 
       expect offers.map(it => "#{it.basis.number} {it.stage.name}")
         == plain_offers(filed, own, search)
       for offer in offers {
-        expect offer.is_likely
-          == filed.any(it => it.end == offer.basis.number and it.word == own.word)
+        story = filed.filter(it => it.end == offer.basis.number)
+        expect offer.is_likely == story.any(it => it.word == own.word)
+
+        leads = story.filter(it => it.number != it.end and it.is_found_by(search))
+        if offer.found_by is some(lead) {
+          expect leads.any(it => it.number == lead.number and it.word.name == lead.headline)
+        } else if search != "" {
+          expect leads.is_empty()
+        }
       }
     }
   })

@@ -16,7 +16,11 @@ pub view DuplicateHint(number: Int, on.compare) {
   likely = (@candidates else []).first_where(it => it.is_likely) else return
 
   <div class="alert warning notice">
-    <p>"This may be a duplicate of #{likely.basis.number}, “{likely.basis.headline}”."</p>
+    <p>
+      "This may be a duplicate of #{likely.basis.number}, “{likely.basis.headline}”"
+      if likely.found_by is some(lead) { ", like #{lead.number}, “{lead.headline}”" }
+      "."
+    </p>
     <button class="small" on.click={on.compare()}>"Compare"</button>
   </div>
 }
@@ -52,6 +56,7 @@ pub view JoinDialog(file: ComplaintFile, on.close) {
 view CandidateRow(candidate: Candidate, duplicate: calls.Seen<rulings.Basis>) {
   live main = candidate.basis
   live decision = calls.deciding_on(@main)
+  live may_join = candidate.stage is not :not_upheld
 
   // These stay as they were first shown, so that new words can't slip in under a confirmation.
   var asking_about: Replacement? = none
@@ -67,26 +72,33 @@ view CandidateRow(candidate: Candidate, duplicate: calls.Seen<rulings.Basis>) {
       <b lang={language_of(@main.headline)}>"{@main.headline} "</b>
       <StageBadge stage={candidate.stage}/>
       <p class="typed">{@main.problem}</p>
+      if candidate.found_by is some(lead) {
+        <p class="typed">"Found by its duplicate #{lead.number}, “{lead.headline}”."</p>
+      }
       <small>
-        if candidate.would_add.is_empty() {
+        if not @may_join {
+          "#{@main.number} was turned down, so nothing can join it."
+        } else if candidate.would_add.is_empty() {
           "Joining adds nothing to its list."
         } else {
           "Joining adds {candidate.would_add.join("; ")}."
         }
       </small>
     </div>
-    <button
-      class="small"
-      on.click={
-        if candidate.would_replace is some(words) {
-          @asking_about = words
-        } else {
-          await join(none)
+    if @may_join {
+      <button
+        class="small"
+        on.click={
+          if candidate.would_replace is some(words) {
+            @asking_about = words
+          } else {
+            await join(none)
+          }
         }
-      }
-    >
-      <Icon name={icons.merge}/>"Join to #{@main.number}"
-    </button>
+      >
+        <Icon name={icons.merge}/>"Join to #{@main.number}"
+      </button>
+    }
     if @asking_about is some(words) {
       <ReplacementDialog
         number={duplicate.value.number}
