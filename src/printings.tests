@@ -5,6 +5,7 @@ import ./helpers {
   Paper, approve, bridge_story, february, file, list, march, pass_on, ran_in, record, small_paper,
   standings, wait_until, worded_bridge_story,
 }
+import ./lateness { tallies }
 import ./main { play }
 import ./setup
 
@@ -300,6 +301,51 @@ test "the advice is about what the form holds after a reload" with test_tabs {
     is_warned = tab.is_visible("Those aren't the current words, so it won't count.")
     tab.click("Record it")
     expect standings(paper, 1).has(if is_warned { "Patna old_wording" } else { "Patna corrected" })
+  })
+}
+
+// ## A verdict that changes under the form
+
+// Ravi has typed this page for Gaya, and his screen has stopped following the server.
+fn typed_before_going_offline(paper: Paper, page: Int) -> BrowserTab {
+  tab = paper.ravi.open_tab("/complaints/1")
+  tab.click("Record #1 in Gaya")
+  tab.type("Page", "{page}")
+  tab.set_network(:offline)
+  tab
+}
+
+fn press_and_come_online(tab: BrowserTab) {
+  tab.click("Record it")
+  tab.set_network(:ok)
+  wait(20s)
+}
+
+test "a page that was said to count isn't saved as a burial until he has been warned"
+    with test_tabs {
+  play(() => {
+    paper = small_paper()
+    _ = bridge_story(paper)
+    tab = typed_before_going_offline(paper, 3)
+    list(paper.meera, 1, ran_in(paper.gaya, 1, february(28)))
+    press_and_come_online(tab)
+    expect standings(paper, 1)[0] == "Gaya owed" and tallies(paper)[1] == "Magadh 0, 0, 0"
+    expect tab.value("Page") == "3" and tab.has_text(css("dialog .alert"), "Page 3 is too far back")
+    expect tab.has_text(css("dialog .form-error"), "Nothing was saved")
+
+    tab.click("Record it")
+    expect standings(paper, 1)[0] == "Gaya buried" and tallies(paper)[1] == "Magadh 0, 0, 1"
+  })
+}
+
+test "a listing in another edition doesn't stop him" with test_tabs {
+  play(() => {
+    paper = small_paper()
+    _ = bridge_story(paper)
+    tab = typed_before_going_offline(paper, 3)
+    list(paper.meera, 1, ran_in(paper.nawada, 1, february(28)))
+    press_and_come_online(tab)
+    expect standings(paper, 1).has("Gaya corrected")
   })
 }
 
