@@ -1,9 +1,10 @@
 import test_tabs { BrowserTab, css }
 import server/scenarios { wait }
 import ../share/pages { CorrectionsPage, Move }
+import ./complaint { Verdict }
 import ./helpers {
   Paper, approve, bridge_story, february, file, list, march, pass_on, ran_in, record, small_paper,
-  standings, wait_until, worded_bridge_story,
+  standings, unlist, wait_until, worded_bridge_story,
 }
 import ./lateness { tallies }
 import ./main { play }
@@ -346,6 +347,75 @@ test "a listing in another edition doesn't stop him" with test_tabs {
     list(paper.meera, 1, ran_in(paper.nawada, 1, february(28)))
     press_and_come_online(tab)
     expect standings(paper, 1).has("Gaya corrected")
+  })
+}
+
+type Meanwhile = listing | unlisting | printing | striking_out | printing_elsewhere
+
+// Gaya ran the story on pages 3 and 5, so these turn a verdict each way, or leave it.
+fn change_meanwhile(paper: Paper, meanwhile: Meanwhile) {
+  match meanwhile {
+    :listing => list(paper.meera, 1, ran_in(paper.gaya, 1, february(28)))
+    :unlisting => unlist(paper.meera, 1, ran_in(paper.gaya, 3), "It didn't run.")
+    :printing => record(paper.ravi, 1, paper.gaya, 2)
+    :striking_out => helpers.strike_out(paper.meera, 1, paper.gaya, 2)
+    :printing_elsewhere => record(paper.ravi, 1, paper.nawada, 2)
+  }
+}
+
+fn gaya_verdict_on(paper: Paper, page: Int) -> Verdict? {
+  gaya = try file(paper.ravi, 1).editions.first_where(it => it.id == paper.gaya)
+  gaya.printings.first_where(it => it.printing.page == page)?.verdict
+}
+
+fn verdict_shown(tab: BrowserTab) -> Verdict {
+  if tab.has_text(css("dialog .alert"), "too far back") { :buried } else { :counts }
+}
+
+test "whatever changes under a form, a printing is only saved with the verdict that it shows"
+    with test_tabs {
+  set_time_limit(2m)
+  (meanwhile, page) = (each(Meanwhile.all), each(3, 5, 6, 9))
+  play(() => {
+    paper = small_paper()
+    list(paper.meera, bridge_story(paper), ran_in(paper.gaya, 5, february(26)))
+    tab = paper.ravi.open_tab("/complaints/1")
+    tab.click("Record #1 in Gaya")
+    tab.type("Page", "{page}")
+    if meanwhile is :striking_out { change_meanwhile(paper, :printing) }
+    wait(5s)
+    tab.set_network(:offline)
+    first_shown = verdict_shown(tab)
+    change_meanwhile(paper, meanwhile)
+    press_and_come_online(tab)
+    if gaya_verdict_on(paper, page) is some(verdict) {
+      expect verdict == first_shown
+    } else {
+      next_shown = verdict_shown(tab)
+      expect next_shown != first_shown and tab.value("Page") == "{page}"
+      tab.click("Record it")
+      expect gaya_verdict_on(paper, page) == next_shown
+    }
+  })
+}
+
+test "a press that's held up past midnight isn't saved with a verdict that he never saw"
+    with test_tabs {
+  play(() => {
+    paper = small_paper()
+    _ = worded_bridge_story(paper)
+    wait_until(march(1), "23:59")
+    tab = typed_before_going_offline(paper, 9)
+    tab.type("Date of the paper", "2027-03-02")
+    wait(50s)
+    expect tab.texts(css("dialog .alert")) == ["That day's paper hasn't come out yet."]
+    tab.click("Record it")
+    wait(15s)
+    tab.set_network(:ok)
+    wait(20s)
+    expect gaya_verdict_on(paper, 9) is none and verdict_shown(tab) is :buried
+    tab.click("Record it")
+    expect gaya_verdict_on(paper, 9) == :buried
   })
 }
 
