@@ -37,6 +37,7 @@ None.
 - No printing is accepted for a paper that's dated in the future, or on or before the day its wording was approved. A correction that ran by then can't be recorded, so the edition still owes one. A printing that's already saved with the day of approval keeps its verdict.
 - The pages that a bureau is told to use are exactly those that would settle the correction in its next paper, which is on the first day after today that has one.
 - What a bureau is told before it saves a printing is the verdict that the printing then gets. So that advice goes by the date, page and wording that are entered, and names no pages for a date that saving would refuse.
+- A printing is never saved with a verdict other than the one that its form last showed. If they'd differ, either way, nothing is saved, and the form keeps what was typed and shows the new advice. A change that leaves the verdict alone doesn't stop it, unless it's a new wording.
 - A joined complaint takes no printings or strikings out, and nor does an edition that's off the list. A printing on the main complaint doesn't meet a duplicate's entry.
 - No complaint is ever deleted. Every change to one is in its history, with who made it, and nobody can alter that.
 

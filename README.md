@@ -83,7 +83,7 @@ These limits apply to every rule below:
 - On the day that a wording is approved, if any edition owes it, the file names the first paper that can carry it, skipping days with no paper. It names none on later days. That the desk does the same is only tested.
 - A file has at most 100 lines of history. That the rest can all be read is only tested.
 - The pages that an edition is told to use are exactly those that would settle it in its next paper, on the first day after today that has one.
-- The advice in the form for a printing matches how the printing is then judged, unless the complaint or the corrections page changes meanwhile. It objects to exactly the dates that saving would refuse, but doesn't warn of a printing that's recorded already. That the form's advice follows its fields is only tested, and it takes today's date from the device's clock.
+- A printing is only saved with the verdict of the advice that's sent with it, and advice that's up to date always has the right verdict. It objects to exactly the dates that saving would refuse, but doesn't warn of a printing that's recorded already. That the form's advice follows its fields, and that the form sends the advice which it shows, is only tested.
 
 **Every change that the server can make** (src/rules.stet):
 - A printing is recorded only by someone posted to its edition's bureau, and struck out only by that bureau or an editor. An editor can post anyone, including themselves.
@@ -105,6 +105,7 @@ These limits apply to every rule below:
   - The complaint is neither joined nor turned down.
   - Its date is after its wording's approval and one of the edition's errors, and not after today.
   - That date and page aren't recorded already.
+  - The advice that the sender was shown has the verdict that it gets.
 - There's an exact condition of the same kind for passing on a complaint, adding a note, listing and unlisting an appearance, approving, extending, turning down, reopening, joining, separating, striking out and moving a corrections page. Noticing that a complaint has changed since an editor read it is only tested.
 - A join that would end a wording in favor of different words is accepted only if the request confirms both complaints' current words. That the page shows both and asks first is only tested.
 - Editions, Record, Complaints and a complaint's file open exactly for editors and for people who are posted to a bureau.

@@ -179,9 +179,7 @@ fn Clerk.extend(edit self, number: Int, edition_id: Str, days_ahead: Int) {
 fn Clerk.record(edit self, number: Int, edition_id: Str, run: Run) {
   (bureau_id, wordings) = (copy @bureau_of[edition_id], copy @cases[number].wordings)
   sender = if bureau_id == @paper.magadh { copy @paper.ravi } else { copy @paper.sunita }
-  sender.send(Server.printings.record(number, edition_id, Seen.of(wordings.size), run)) catch _ {
-    return
-  }
+  sender.send(helpers.recording(sender, number, edition_id, run)) catch _ { return }
 
   print = Print { edition_id, date: run.date, page: run.page, words: wordings[run.version - 1] }
   @cases[number].prints.push(print)

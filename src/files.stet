@@ -31,6 +31,7 @@ pub data Join { number: Int, main_number: Int, stage: Stage }
 
 pub data ComplaintFile {
   number: Int,
+  today: Date,
   stage: Stage,
   letter: Letter,
   duplicates: List<Letter>,
@@ -91,6 +92,7 @@ export query open(user: User, db: State, now: Now, number: Int) -> ComplaintFile
   Stretch { entries, earlier } = history.stretch(db, number)
   ComplaintFile {
     number,
+    today: days.date_at(now),
     stage: complaint.stage(),
     letter: letter(db, viewer, number),
     duplicates: db.duplicates_of(number).map(it => letter(db, viewer, it)),

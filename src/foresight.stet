@@ -1,24 +1,15 @@
 // Proves that what a bureau is told before it prints is borne out once the printing is recorded.
 // Nothing calls this code.
 import time { Date }
-import ../share/advice { Advice, Yardstick }
+import ../share/advice { Yardstick }
 import ../share/days
 import ../share/pages { CorrectionsPage, Page }
 import ./access { Viewer }
 import ./calendar
-import ./complaint { Complaint, Printing, Verdict }
+import ./complaint { Complaint, Printing }
 import ./ledger
-import ./printings { Run }
+import ./printings { Run, foretold }
 import ./state { State }
-
-// None if the form objects to the date before it looks at the errors.
-table foretold(advice: Advice) -> Verdict? {
-  :counts_on(_, _)                => :counts
-  :too_far_back(_)                => :buried
-  :old_wording                    => :old_wording
-  :too_early                      => :too_early
-  :before_wording or :not_out_yet => none
-}
 
 // `later` is `complaint` once the printing has been recorded.
 spec fn is_recorded(complaint: Complaint, printing: Printing, later: Complaint) -> Bool {

@@ -2,6 +2,7 @@
 import calls { Edit, ExportCall, Seen }
 import time { Date }
 import server/scenarios { TestClient, wait }
+import ../share/advice { Advice }
 import ../share/due { DaysAllowed }
 import ../share/pages { Page }
 import ./account { signed_in }
@@ -129,11 +130,23 @@ pub fn bridge_story(paper: Paper) -> Int {
   number
 }
 
+// The call that a form would make, if it were opened now.
+pub fn recording(client: TestClient, number: Int, edition_id: Str, run: Run) -> ExportCall<()> {
+  shown = file(client, number)
+  advice = advice_in(shown, edition_id, run)
+  Server.printings.record(number, edition_id, Seen.of(shown.wordings.size), advice, run)
+}
+
+fn advice_in(shown: ComplaintFile, edition_id: Str, run: Run) -> Advice? {
+  line = try shown.editions.first_where(it => it.id == edition_id)
+  wording = try shown.wordings.get(run.version - 1)
+  line.yardstick.advise(run.date, run.page, run.version, wording.approved_on, shown.today)
+}
+
 // Records a printing of the latest wording.
 pub fn record(client: TestClient, number: Int, edition_id: Str, page: Page, date: Date = march(2)) {
   version = file(client, number).wordings.size
-  run = Run { date, page, version }
-  client.send(Server.printings.record(number, edition_id, Seen.of(version), run))
+  client.send(recording(client, number, edition_id, Run { date, page, version }))
 }
 
 // Strikes out the edition's printing on this page.

@@ -98,7 +98,7 @@ test "a new wording keeps what was missed, which a paper in the old words can st
     expect overdue_count(paper) == 0 and tallies(paper)[1] == "Magadh 0, 2, 0"
 
     on_march(7)
-    paper.ravi.send(Server.printings.record(1, paper.gaya, Seen.of(2), Run {
+    paper.ravi.send(helpers.recording(paper.ravi, 1, paper.gaya, Run {
       date: march(3),
       page: 2,
       version: 1,

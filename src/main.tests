@@ -4,6 +4,7 @@ import tasks
 import test_tabs { css }
 import server/scenarios { kill, move_clock, start, wait }
 import ./account { joined }  // so that stet eval has it
+import ./appearances { EditionPage }
 import ./helpers { Paper, bridge_story, file, march, ran_in, record, small_paper, standings }
 import ./no_paper { NoPaperDay }
 import ./people { invited }
@@ -31,7 +32,7 @@ pub fn play_from(files: [(Str, [u8])], scene: fn()) {
 // ## Between people, and when things go wrong
 
 fn recording(number: Int, edition_id: Str) -> calls.ExportCall<()> {
-  Server.printings.record(number, edition_id, Seen.of(1), Run {
+  Server.printings.record(number, edition_id, Seen.of(1), :counts_on(1, none), Run {
     date: march(2),
     page: 1,
     version: 1,
@@ -80,12 +81,36 @@ test "a revision that races the last printing never leaves it resolved" with sce
   })
 }
 
+test "a listing that races a printing never makes it a burial" with scenarios {
+  play(() => {
+    simulate(only: [], () => {
+      paper = small_paper()
+      number = story_to_race(paper)
+      printing = helpers.recording(paper.ravi, number, paper.gaya, Run {
+        date: march(2),
+        page: 3,
+        version: 1,
+      })
+
+      listing = Server.appearances.list(number, helpers.february(28), [
+        EditionPage { edition_id: paper.gaya, page: 1 },
+      ])
+      sends = [(paper.ravi, printing), (paper.meera, listing)]
+      replies = tasks.map_index(2, i => sends[i].0.post_call(sends[i].1))
+      is_saved = replies[0].status() == 200
+      expect replies[1].status() == 200 and (is_saved or replies[0].contains("advice has changed"))
+      expect file(paper.ravi, number).editions[0].printings.is_empty() == not is_saved
+      expect paper.meera.send(Server.records.bureaus(none)).bureaus.all(it => it.burials == 0)
+    })
+  })
+}
+
 test "a burial that races a change of bureau goes to the bureau that recorded it" with scenarios {
   play(() => {
     simulate(only: [], () => {
       paper = small_paper()
       number = story_to_race(paper)
-      burying = Server.printings.record(number, paper.gaya, Seen.of(1), Run {
+      burying = Server.printings.record(number, paper.gaya, Seen.of(1), :too_far_back(9), Run {
         date: march(2),
         page: 9,
         version: 1,

@@ -2,33 +2,38 @@
 import calls { Seen }
 import time { Date }
 import server/backend { Tx }
+import ../share/advice { Advice }
 import ../share/days { date_text }
 import ../share/pages { Page }
 import ./access
-import ./complaint { Complaint, Passage, Printing }
+import ./complaint { Complaint, Passage, Printing, Verdict }
 import ./state { Burial, State, Strike }
 
 // What the bureau says that it printed, and where. The server looks up the corrections page itself.
 pub data Run { date: Date, page: Page, version: Int }
 
-// `latest` is the newest version that the person had seen. A printing that breaks the policy is
-// saved like any other, since it did happen, and the desk needs to know.
+// None if the form objects to the date before it looks at the errors.
+pub table foretold(advice: Advice) -> Verdict? {
+  :counts_on(_, _)                => :counts
+  :too_far_back(_)                => :buried
+  :old_wording                    => :old_wording
+  :too_early                      => :too_early
+  :before_wording or :not_out_yet => none
+}
+
+// `latest` is the newest version that the person had seen, and `shown` is their form's advice. A
+// printing that breaks the policy is saved like any other, since it did happen, and the desk needs
+// to know.
 export mutation record(
   edit db: State,
   edit tx: Tx,
   number: Int,
   edition_id: Text,
   latest: Seen<Int>,
+  shown: Advice?,
   run: Run,
 ) {
   spec saved = (old db).active(number)
-  claim succeeds
-    == (access.works_on(db, tx, edition_id)
-      and saved is some(was)
-      and latest.value == was.wordings.size
-      and could_have_run(was, edition_id, run, days.date_at(tx.now)))
-
-  // What's saved is what was entered, with the corrections page of that day.
   spec entered = Printing {
     edition_id,
     date: run.date,
@@ -37,6 +42,20 @@ export mutation record(
     corrections_page: (old db).editions.row(edition_id)?.corrections_page.on(run.date),
   }
 
+  claim succeeds
+    == (access.works_on(db, tx, edition_id)
+      and saved is some(was)
+      and latest.value == was.wordings.size
+      and could_have_run(was, edition_id, run, days.date_at(tx.now))
+      and shown is some(advice)
+      and foretold(advice) == was.verdict(entered))
+
+  // No printing gets a verdict that its form didn't show.
+  claim if succeeds {
+    shown is some(advice) and foretold(advice) == db.complaints.row(number)?.verdict(entered)
+  }
+
+  // What's saved is what was entered, with the corrections page of that day.
   claim if succeeds and saved is some(was) {
     db.complaints.row(number)?.printings is some(printings)
       and printings == was.printings + [entered]
@@ -63,7 +82,12 @@ export mutation record(
   printing = Printing { edition_id, date, page, version, corrections_page }
   check_printing(complaint, printing, days.date_at(tx.now))
   complaint.printings.push(printing)
-  if complaint.verdict(printing) is :buried { db.add_burial(number, printing, edition.bureau_id) }
+  verdict = complaint.verdict(printing)
+  if not (shown is some(advice) and foretold(advice) == verdict) {
+    fail calls.invalid("Nothing was saved, since the advice has changed. Read it, and press again.")
+  }
+
+  if verdict is :buried { db.add_burial(number, printing, edition.bureau_id) }
   db.save(tx, number, complaint, :printed(printing))
 }
 

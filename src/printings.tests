@@ -467,7 +467,7 @@ test "the morning's paper has the morning's words, though they're revised at noo
     wait(3h)
     expect record(paper.ravi, number, paper.gaya, 2) fails e and e.field == "date"
     as_first = Run { date: march(2), page: 2, version: 1 }
-    paper.ravi.send(Server.printings.record(number, paper.gaya, Seen.of(2), as_first))
+    paper.ravi.send(helpers.recording(paper.ravi, number, paper.gaya, as_first))
     expect standings(paper, number) == ["Gaya old_wording"]
     approve(paper.meera, number, "First")
     expect file(paper.meera, number).stage is :resolved

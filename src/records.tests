@@ -100,11 +100,7 @@ test "a burial goes by the verdict and the bureau when it was recorded, whatever
     list(meera, number, ran_in(nawada, 1))
     hand_over(meera, gaya, magadh)
     approve(meera, number, "Second")
-    ravi.send(Server.printings.record(number, nawada, Seen.of(2), Run {
-      date: march(3),
-      page: 9,
-      version: 1,
-    }))
+    ravi.send(helpers.recording(ravi, number, nawada, Run { date: march(3), page: 9, version: 1 }))
 
     join(meera, number, worded_bridge_story(paper))
     expect entries_of(paper, capital) == ["2 #1 Gaya buried"] and entries_of(paper, magadh) == []

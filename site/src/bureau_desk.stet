@@ -18,7 +18,7 @@ pub view BureauWork(desk: BureauDesk, today: Date) {
         }
       </div>
       if desk.jobs.is_empty() { <p class="empty">"Your editions owe no corrections."</p> }
-      for job in desk.jobs { <JobCard job={job}/> }
+      for job in desk.jobs { <JobCard job={job} today={today}/> }
     </section>
     <section class="stack" aria-label="From your readers">
       <h2>"From your readers"</h2>
@@ -35,7 +35,7 @@ pub view BureauWork(desk: BureauDesk, today: Date) {
   </div>
 }
 
-view JobCard(job: Job) {
+view JobCard(job: Job, today: Date) {
   <article class="job">
     <h3>
       <HeadlineLink number={job.number} headline={job.headline}/>
@@ -57,7 +57,7 @@ view JobCard(job: Job) {
             }
           </div>
           <div class="outcome">
-            <RecordButton number={job.number} wordings={job.wordings} line={line}/>
+            <RecordButton number={job.number} wordings={job.wordings} line={line} today={today}/>
           </div>
         </li>
       }

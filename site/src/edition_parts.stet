@@ -1,4 +1,5 @@
 // What's shown of one edition's part in a complaint, on its file and on the desk.
+import time { Date }
 import ../../share/due { Due }
 import ../../share/pages
 import ../../src/complaint { Standing }
@@ -36,7 +37,7 @@ pub view Requirement(line: EditionLine) {
   </p>
 }
 
-pub view RecordButton(number: Int, wordings: [ListedWording], line: EditionLine) {
+pub view RecordButton(number: Int, wordings: [ListedWording], line: EditionLine, today: Date) {
   var is_recording = false
 
   // A paper that ran in time can be recorded after a later one has settled it.
@@ -51,7 +52,13 @@ pub view RecordButton(number: Int, wordings: [ListedWording], line: EditionLine)
     </button>
   }
   if @is_recording {
-    <RecordDialog number={number} wordings={wordings} line={line} on.close={@is_recording = false}/>
+    <RecordDialog
+      number={number}
+      wordings={wordings}
+      line={line}
+      today={today}
+      on.close={@is_recording = false}
+    />
   }
 }
 

@@ -62,7 +62,7 @@ view LedgerRow(file: ComplaintFile, line: EditionLine) {
     <div class="outcome">
       if file.is_due { <StandingBadge standing={line.standing}/> }
       <DueNote due={line.due}/>
-      <RecordButton number={file.number} wordings={file.wordings} line={line}/>
+      <RecordButton number={file.number} wordings={file.wordings} line={line} today={file.today}/>
       <ExtendButton number={file.number} line={line}/>
     </div>
   </li>

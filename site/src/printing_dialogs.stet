@@ -13,17 +13,15 @@ import ./layout { Field }
 import ./parts { FormButtons, FormDialog, TextArea }
 import ./words { allowed_pages_text, language_of }
 
-pub view RecordDialog(number: Int, wordings: [ListedWording], line: EditionLine, on.close) {
+// `today` is the server's. By a device's clock that's behind, the advice would never be accepted.
+pub view RecordDialog(
+  number: Int,
+  wordings: [ListedWording],
+  line: EditionLine,
+  today: Date,
+  on.close,
+) {
   live decision = calls.deciding_on(wordings.size)
-
-  // The form may be left open past midnight.
-  var today = days.date_at(Clock.now())
-  task follow_the_day {
-    loop {
-      await sleep(10s)
-      @today = days.date_at(Clock.now())
-    }
-  }
 
   // These follow the fields. A tied field is read just as the form reads it, so the advice is about
   // the printing that will be sent.
@@ -31,12 +29,20 @@ pub view RecordDialog(number: Int, wordings: [ListedWording], line: EditionLine,
   var typed_page: Page? = none
   var chosen_version: Int = wordings.size
 
+  // The server saves nothing unless this is the verdict that the printing gets.
+  live chosen_wording = wordings.get(@chosen_version - 1)
+  live advice: Advice? = if @typed_date is some(date) and @chosen_wording is some(wording) {
+    line.yardstick.advise(date, @typed_page, wording.version, wording.approved_on, today)
+  } else {
+    none
+  }
+
   <FormDialog title="Record a printing in {line.name}" on.close={on.close()}>
     // allow(unchecked-edit): It only adds a printing, and suggests today and the latest wording.
     <form
       key={"{number} {line.id}"}
       on.submit={
-        await Server.printings.record(number, line.id, @decision.seen, form)
+        await Server.printings.record(number, line.id, @decision.seen, @advice, form)
         toasts.show("{line.name}'s printing is recorded.")
         await on.close()
       }
@@ -53,14 +59,8 @@ pub view RecordDialog(number: Int, wordings: [ListedWording], line: EditionLine,
           value={edit @typed_page}
         />
       </div>
-      if @typed_date is some(date) and wordings.get(@chosen_version - 1) is some(wording) {
-        <PrintingAdvice
-          line={line}
-          wording={wording}
-          advice={line.yardstick.advise(
-            date, @typed_page, wording.version, wording.approved_on, @today,
-          )}
-        />
+      if @advice is some(shown) and @chosen_wording is some(wording) {
+        <PrintingAdvice line={line} wording={wording} advice={shown}/>
       }
       if line.has_missed {
         <p class="muted">
