@@ -4,6 +4,8 @@ import server/scenarios { wait }
 import ./helpers { Paper, approve, pass_on, ran_in, record, small_paper, worded_bridge_story }
 import ./lateness { on_march }
 import ./main { play }
+import ./people
+import ./setup
 
 with scenarios
 
@@ -54,5 +56,62 @@ test "People finds a role as it's shown" with test_tabs {
     tab = small_paper().meera.open_tab("/people")
     expect found(tab, "Bureau staff", "tbody small") == ["ravi@example.com", "sunita@example.com"]
     expect found(tab, "Standards editor", "tbody small") == ["meera@example.com"]
+  })
+}
+
+// It has every standing, outcome and role, and a headline that names another complaint's number.
+fn varied_paper() -> Paper {
+  paper = helpers.busy_paper()
+  _ = paper.meera.send(Server.setup.add_edition(paper.capital, "Ara", none))
+  approve(paper.meera, pass_on(paper.sunita, "Ranked #1 in बा\u{95d}", ran_in(paper.patna, 1)))
+  record(paper.ravi, 1, paper.nawada, 9)
+  helpers.strike_out(paper.ravi, 1, paper.nawada, 9, "सड\u{93c}क slip")
+  record(paper.ravi, 1, paper.nawada, 1)
+  paper.meera.send(Server.people.invite("Anil", "anil@example.com", :bureau))
+  paper.meera.send(Server.people.set_disabled(people.invited("Kiran").1, true))
+  on_march(6)
+  paper
+}
+
+type Screen = editions | magadh | capital | people
+
+fn open_screen(screen: Screen) -> BrowserTab {
+  paper = varied_paper()
+  paper.meera.open_tab(match screen {
+    :editions => "/editions"
+    :magadh => "/record/{paper.magadh}"
+    :capital => "/record/{paper.capital}"
+    :people => "/people"
+  })
+}
+
+// The labels are read off the screen, so one that's added later is tried too.
+test "a search for any label in a table finds the whole rows that show its words" with test_tabs {
+  set_time_limit(2m)
+  screen = each(Screen.all)
+  play(() => {
+    tab = open_screen(screen)
+    rows = tab.texts(css("tbody tr"))
+    var labels = tab.texts(css("tbody a, tbody .badge, tbody .status, .struck-out > *"))
+    if screen is :people { labels.append(tab.texts(css("tbody td:nth-child(2)"))) }
+    if screen is :editions { labels.push("overdue") }
+    expect labels.size > 3
+
+    for label in labels {
+      words = label.words().list().map(it => it.lower_ascii())
+      expect found(tab, label, "tbody tr")
+        == rows.filter(row => words.all(word => row.lower_ascii().contains(word)))
+    }
+  })
+}
+
+test "a search for a number finds the whole rows that link to that complaint" with test_tabs {
+  set_time_limit(2m)
+  screen = each(Screen.editions, :magadh, :capital)
+  play(() => {
+    tab = open_screen(screen)
+    linking = List.filled_by(8, it => tab.texts(css("tbody tr:has(a[href='/complaints/{it}'])")))
+    expect linking.count(rows => not rows.is_empty()) > 1
+    for number, rows in linking { expect found(tab, " #{number} ", "tbody tr") == rows }
   })
 }
