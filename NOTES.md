@@ -71,7 +71,8 @@ None.
 ## Other rules that a user would notice
 - The screens are in English. Whatever people type, such as headlines, names and wordings, can be in Hindi.
 - A search finds part of a word, but not part of a letter such as ज़ or ड़. So राज finds राजा, and doesn't find राज़.
-- A search for # and a number, and nothing else, finds the complaint with that number. Any other, such as #MeToo, goes by its words.
+- A search for # and a number, and nothing else, finds the complaint with that number. Any other, such as #MeToo, goes by its words. On Editions and in a bureau's entries, it finds the rows that have exactly that complaint.
+- On Editions, in a bureau's entries and on People, a search also finds a row by any headline, outcome or role that it shows. Outcomes include "overdue", "Nothing owed", who struck a burial out and why, and a person's "Invited" or "Disabled". An edition's row keeps all its stories and counts.
 - Days are India's, wherever the server or the reader is.
 - Pages run from 1 to 99.
 - Where the reader saw the story is the complaint's first appearance.

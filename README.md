@@ -129,7 +129,7 @@ These limits apply to every rule below:
 - Invitations, withdrawing them, roles and signing in. Of withdrawing, it's only proved that the person's name and posting go.
 - That disabling or demoting someone withdraws exactly their open invitations. The compiler checks that no other export disables anyone or gives them a role, apart from inviting them.
 - That an export for editors is refused to everyone else, and that a colleague's email address reaches no bureau.
-- Everything on the screens, with their order, page strips, the ages of errors and other counts. So are which complaints the register and the search find, and the suggested duplicates.
+- Everything on the screens, with their order, page strips, the ages of errors and other counts. So are which rows a table's search finds, and which complaints "Join to another" offers or suggests, including by their duplicates.
 - That a printing which an earlier release saved on its wording's own day still counts.
 - That Bureaus lists every day with no paper, by date.
 - Deadlines, days with no paper and the record from end to end, against a model that writes the record up each night, and across a stopped server.

@@ -2,6 +2,7 @@
 // character or as a letter and a dot, and text is saved as it was typed.
 import text_search
 import unicode
+import ./numbers { TypedNumber }
 
 // NFC splits these into a letter and a dot. They're put together again, or राज would be found in
 // राज़.
@@ -15,6 +16,11 @@ pub fn standard_form(text: Str) -> Text {
   }
 
   standard
+}
+
+// A search for # and a number, and nothing else, is for the complaint with that number.
+pub fn complaint_number(search: Str) -> Int? {
+  TypedNumber.read(try search.trim().strip_prefix("#"))?.value
 }
 
 // A search's words, each once. They're prepared apart from the texts that they're looked for in, so

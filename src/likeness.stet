@@ -1,7 +1,6 @@
 // Finding the complaint that a new one may be a duplicate of.
 import unicode
 import server/backend { Staff, User }
-import ../share/numbers { TypedNumber }
 import ../share/searching { Words }
 import ./access
 import ./complaint { Complaint, Stage }
@@ -93,10 +92,7 @@ fn likeliest(hits: [Hit]) -> List<Hit> {
 pub type Search = by_number(Int) | by_words(Words)
 
 pub fn Search.new(typed: Str) -> Search {
-  if typed.trim().strip_prefix("#") is some(digits) and TypedNumber.read(digits) is some(number) {
-    return :by_number(number.value)
-  }
-
+  if searching.complaint_number(typed) is some(number) { return :by_number(number) }
   :by_words(Words(typed))
 }
 

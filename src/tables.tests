@@ -115,3 +115,39 @@ test "a search for a number finds the whole rows that link to that complaint" wi
     for number, rows in linking { expect found(tab, " #{number} ", "tbody tr") == rows }
   })
 }
+
+test "a search for a number works with the order, the filter, the pages, Reset and Clear"
+    with test_tabs {
+  play(() => {
+    paper = small_paper()
+    _ = worded_bridge_story(paper)
+    for i in 10..40 {
+      edition = paper.meera.send(Server.setup.add_edition(paper.capital, "Town {i}", none))
+      if i < 35 { helpers.list(paper.meera, 1, ran_in(edition, 1)) }
+    }
+
+    (tab, box) = (paper.meera.open_tab("/editions"), css(search_box))
+    expect found(tab, "#१", "tbody b").size == 25
+    tab.click("Edition")
+    tab.click("Next page")
+    expect tab.texts(css("tbody b")) == ["Town 32", "Town 33", "Town 34"] and tab.value(box) == "#१"
+
+    tab.click("Filter by Bureau")
+    tab.click(css("label", text: "Magadh 2"))
+    tab.press("escape")
+    expect tab.texts(css("tbody b")) == ["Gaya", "Nawada"] and tab.value(box) == "#१"
+    expect found(tab, "Gaya", "tbody b") == ["Gaya"] and found(tab, "#2", "tbody b") == []
+    tab.click(each("Reset", "Clear filters"))
+    expect tab.is_visible("1–25 of 33") and tab.value(box) == ""
+  })
+}
+
+test "a story's headline and a striking out's reason are found, typed the other way"
+    with test_tabs {
+  play(() => {
+    paper = varied_paper()
+    expect found(paper.meera.open_tab("/editions"), "बाढ\u{93c}", "tbody b") == ["Patna"]
+    tab = paper.meera.open_tab("/record/{paper.magadh}")
+    expect found(tab, "स\u{95c}क", ".struck-out p") == ["Struck out by Ravi"]
+  })
+}

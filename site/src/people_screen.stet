@@ -1,4 +1,5 @@
 // The editors' list of accounts. For anyone else the query is refused, and they get the error page.
+import fields
 import icons { Icon }
 import extra/data_table
 import widgets/menus
@@ -20,9 +21,9 @@ view PeopleScreen() at "/people" in Shell {
   var posting_id: Text? = none
 
   live columns = [
-    data_table.column("name", "Name", also_shows: ["email"]),
-    data_table.column("role", "Role"),
-    data_table.column("bureau_name", "Bureau", filter: true),
+    data_table.column("person.name", "Name", also_shows: ["person.email", "labels"]),
+    data_table.column("person.role", "Role"),
+    data_table.column("person.bureau_name", "Bureau", filter: true),
     data_table.actions_column("Change"),
   ]
 
@@ -37,18 +38,19 @@ view PeopleScreen() at "/people" in Shell {
     </button>
   </header>
   <SearchableTable
-    rows={@everyone}
-    id_of={person => person.id}
+    rows={@everyone.map(person => PersonRow { person, labels: labels(person) })}
+    id_of={row => row.person.id}
     standardize={standardize}
     columns={@columns}
-    default_sort="name"
+    default_sort="person.name"
     label="People"
   >
-    view cell(person, field) {
+    view cell(row, field) {
+      person = row.person
       match field {
-        "name" => <PersonName person={person}/>
-        "role" => "{role_title(person.role)}"
-        "bureau_name" => "{person.bureau_name}"
+        "person.name" => <PersonName person={person}/>
+        "person.role" => "{role_title(person.role)}"
+        "person.bureau_name" => "{person.bureau_name}"
         else => <PersonMenu person={person} is_admin={@is_admin} on.post={@posting_id = person.id}/>
       }
     }
@@ -61,13 +63,24 @@ view PeopleScreen() at "/people" in Shell {
   }
 }
 
-fn standardize(person: Person) -> Person {
-  Person {
-    ..person,
-    name: standard_form(person.name),
-    email: standard_form(person.email),
-    bureau_name: standard_form(person.bureau_name),
-  }
+// `labels` has the role and the badges as they're drawn, for the search.
+data PersonRow { person: Person, labels: Text }
+
+PersonRow is fields.Fields
+
+fn labels(person: Person) -> Text {
+  var shown: Text = role_title(person.role)
+  if person.is_invited { shown.add(" Invited") }
+  if person.is_disabled { shown.add(" Disabled") }
+  shown
+}
+
+fn standardize(row: PersonRow) -> PersonRow {
+  var standard = copy row
+  standard.person.name = standard_form(row.person.name)
+  standard.person.email = standard_form(row.person.email)
+  standard.person.bureau_name = standard_form(row.person.bureau_name)
+  standard
 }
 
 view PersonName(person: Person) {

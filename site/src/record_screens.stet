@@ -77,7 +77,7 @@ view EntriesScreen(
     data_table.column("date", "Date", searchable: false),
     data_table.column("headline", "Complaint", sortable: false, cell_class: "wrap"),
     data_table.column("edition", "Edition"),
-    data_table.column("outcome", "Outcome", cell_class: "wrap", has_data: false),
+    data_table.column("outcome_text", "Outcome", sortable: false, cell_class: "wrap"),
   ]
 
   <title>"{@record.name} bureau's record"</title>
@@ -92,6 +92,7 @@ view EntriesScreen(
     rows={numbered(@record.entries)}
     id_of={row => "{row.position}"}
     standardize={standardize}
+    complaints_in={complaints_in}
     columns={@columns}
     default_sort="date"
     label="Entries"
@@ -111,7 +112,8 @@ view EntriesScreen(
   </SearchableTable>
 }
 
-// Two entries can be alike in every part, so a row is known by its position.
+// Two entries can be alike in every part, so a row is known by its position. `outcome_text` has
+// the words that `OutcomeNote` draws, for the search.
 data EntryRow {
   position: Int,
   date: time.Date,
@@ -119,6 +121,7 @@ data EntryRow {
   headline: Text,
   edition: Text,
   outcome: Outcome,
+  outcome_text: Text,
 }
 
 EntryRow is fields.Fields
@@ -126,12 +129,34 @@ EntryRow is fields.Fields
 fn numbered(entries: [RecordEntry]) -> List<EntryRow> {
   List.filled_by(entries.size, position => {
     RecordEntry { date, number, headline, edition, outcome } = entries[position]
-    EntryRow { position, date, number, headline, edition, outcome }
+    EntryRow {
+      position,
+      date,
+      number,
+      headline,
+      edition,
+      outcome,
+      outcome_text: outcome_text(outcome),
+    }
   })
 }
 
 fn standardize(row: EntryRow) -> EntryRow {
-  EntryRow { ..row, headline: standard_form(row.headline), edition: standard_form(row.edition) }
+  EntryRow {
+    ..row,
+    headline: standard_form(row.headline),
+    edition: standard_form(row.edition),
+    outcome_text: standard_form(row.outcome_text),
+  }
+}
+
+fn complaints_in(row: EntryRow) -> List<Int> { [row.number] }
+
+table outcome_text(outcome: Outcome) -> Text {
+  :met                     => "Met"
+  :missed                  => "Missed"
+  :buried                  => "Buried"
+  :struck_out(who, reason) => "Buried Struck out by {who} {reason}"
 }
 
 view OutcomeNote(outcome: Outcome) {

@@ -1,10 +1,17 @@
-// A data table whose search doesn't depend on which way a letter was typed.
+// A data table whose search doesn't depend on which way a letter was typed, and can go by a
+// complaint's number.
 import fields
 import extra/data_table { Column, Query, Row }
 import ../../share/searching
 
+// A table's own search would find #12 for #1. So the table is given a search for a number as this
+// filter, and only the rows that have that complaint.
+const by_number = "complaint"
+
+// The search reads a row's fields, and not what `cell` draws, so a badge's words need a field too.
 // `standardize` puts each of a row's searched texts in `searching.standard_form`. The table only
-// searches those copies, and `cell` is given the row as it was saved.
+// searches those copies, and `cell` is given the row as it was saved. `complaints_in` is for
+// rows that have complaints, and gives their numbers.
 pub view SearchableTable<T: fields.Fields + Owned + Copy>(
   rows: List<T>,
   id_of: fn(T) -> Text,
@@ -13,18 +20,27 @@ pub view SearchableTable<T: fields.Fields + Owned + Copy>(
   default_sort: Str,
   label: Str,
   empty: Str = "",
+  complaints_in: (fn(T) -> List<Int>)? = none,
   cell: view(T, Text),
 ) {
   var query = Query {}
   live saved = Map.of(rows, row => (id_of(row), copy row))
   live standard_rows = rows.map(row => standardize(row))
+  live number = if complaints_in is none { none } else { searching.complaint_number(@query.search) }
+  live listed_rows = if @number is some(wanted) and complaints_in is some(numbers_of) {
+    @standard_rows.filter(row => numbers_of(row).has(wanted))
+  } else {
+    @standard_rows
+  }
+
   live table = data_table.table(
-    @standard_rows,
+    @listed_rows,
     id_of,
     columns,
-    Query { ..@query, search: searching.standard_form(@query.search) },
+    for_table(@query, @number),
     default_sort: default_sort,
-    on.query: @query = value,
+    own_filters: [by_number],
+    on.query: @query = from_table(value, @query.search),
   )
 
   // The table's own toolbar would put the standard form in the search box in the middle of a word,
@@ -77,4 +93,15 @@ pub view SearchableTable<T: fields.Fields + Owned + Copy>(
     </data_table.Table>
     <data_table.Footer table={@table}/>
   </div>
+}
+
+fn for_table(query: Query, number: Int?) -> Query {
+  wanted = number else return Query { ..query, search: searching.standard_form(query.search) }
+  Query { ..query, search: "", filter: query.with_filter_value(by_number, "{wanted}").filter }
+}
+
+// A search for a number stays as it was typed, until the table clears its filters.
+fn from_table(query: Query, typed: Str) -> Query {
+  if query.filter_value(by_number).is_empty() { return query }
+  Query { ..query, search: typed, filter: query.with_filter_value(by_number, "").filter }
 }
