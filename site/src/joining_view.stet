@@ -113,7 +113,8 @@ view CandidateRow(candidate: Candidate, duplicate: calls.Seen<rulings.Basis>) {
 
 view ReplacementDialog(number: Int, main_number: Int, words: Replacement, on.confirm, on.close) {
   <FormDialog title="#{number} and #{main_number} have different wordings" on.close={on.close()}>
-    <div class="stack">
+    // With the focus on a button, a long wording would open scrolled past its warning.
+    <div class="stack" tabindex="-1" autofocus>
       <CaptionedWords
         caption="#{number}'s wording, which will no longer be owed"
         text={words.ended}
@@ -123,7 +124,7 @@ view ReplacementDialog(number: Int, main_number: Int, words: Replacement, on.con
         text={words.kept}
       />
       <div class="row">
-        <button class="end" autofocus on.click={on.close()}>"Cancel"</button>
+        <button class="end" on.click={on.close()}>"Cancel"</button>
         <button class="primary" on.click={await on.confirm()}>"Join anyway"</button>
       </div>
     </div>
