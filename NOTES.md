@@ -82,6 +82,7 @@ None.
 - A new wording, or a newly listed appearance, reopens a resolved complaint. Going back to earlier words makes their printings count again.
 - On the day that a wording is approved, the bureau's desk and the file name the next day that has a paper as the first that can carry it. They don't if the complaint is resolved, as when the editor has gone back to words that every edition has printed.
 - In the form for a printing, the wording that's chosen stays chosen if another is approved meanwhile.
+- On a bureau's desk, the form for a printing closes if its edition stops owing meanwhile, as when a colleague records one. What was typed is quoted in a notice.
 - A corrections page moves from tomorrow's paper, unless the editor enters a later day. A move replaces any other from its day on.
 - If an edition moves to another bureau, what it owes goes with it.
 - A joined complaint shares the fate of the one that it joined. Its own wording and printings no longer count, and one that has a wording can't join one that has none.

@@ -82,8 +82,8 @@ These limits apply to every rule below:
 - The wordings on a desk and in a file are the approved ones, each with its own number and day of approval.
 - On the day that a wording is approved, if any edition owes it, the file names the first paper that can carry it, skipping days with no paper. It names none on later days. That the desk does the same is only tested.
 - A file has at most 100 lines of history. That the rest can all be read is only tested.
-- The pages that an edition is told to use are exactly those that would settle it in its next paper, on the first day after today that has one.
-- A printing is only saved with the verdict of the advice that's sent with it, and advice that's up to date always has the right verdict. It objects to exactly the dates that saving would refuse, but doesn't warn of a printing that's recorded already. That the form's advice follows its fields, and that the form sends the advice which it shows, is only tested.
+- The pages that an edition is told to use are exactly those that would settle it in its next paper, on the first day after today that has one. That the desk and the file pass those pages on unchanged is only tested.
+- A printing is only saved with the verdict of the advice that's sent with it, and advice that's up to date always has the right verdict. The advice objects to exactly the dates that saving would refuse, but doesn't warn of a printing that's recorded already. That the form's advice follows its fields, and that the form sends the advice which it shows, is only tested.
 
 **Every change that the server can make** (src/rules.stet):
 - A printing is recorded only by someone posted to its edition's bureau, and struck out only by that bureau or an editor. An editor can post anyone, including themselves.
