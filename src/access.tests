@@ -1,11 +1,13 @@
-import calls { Edit, Seen }
+import calls { Edit }
 import server/access_test { Customer }
 import server/request_search
 import server/scenarios { Reply, TestClient, anonymous, wait }
 import server/two_worlds
 import ../share/days
 import ./account { signed_in }
-import ./helpers { approve, details, extend, file, join, pass_on, ran_in, record, small_paper }
+import ./helpers {
+  approve, details, extend, file, join, pass_on, ran_in, record, small_paper, turn_down,
+}
 import ./main { play }
 import ./people { invited, send_invitation }
 import ./intake { Details, ReaderDetails }
@@ -156,7 +158,7 @@ fn set_up_users(name: Str) -> Customer {
 fn take_every_step(editor: TestClient, reporter: TestClient, edition_id: Str) {
   main = pass_on(reporter, "Bridge", ran_in(edition_id, 3))
   duplicate = pass_on(reporter, "Bridge cost", ran_in(edition_id, 4))
-  editor.send(Server.rulings.dismiss(Seen.of(file(editor, duplicate).basis), "No error."))
+  turn_down(editor, duplicate)
   editor.send(Server.rulings.reopen(duplicate))
   join(editor, duplicate, main)
   editor.send(Server.duplicates.separate(duplicate, main))

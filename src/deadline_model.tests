@@ -248,7 +248,7 @@ fn Clerk.check(self) {
       own = @lines
         .filter(it => it.bureau_id == tally.id and it.date.month == day.month)
         .sorted_by(it => (it.date, it.number, @name(it.edition_id), it.note is :ended(_, _)))
-      expect records.entries_of(@paper, tally.id, day)
+      expect helpers.entries_of(@paper, tally.id, day)
         == own.map(it => "{it.date.day} #{it.number} {@name(it.edition_id)} {@outcome(it)}")
       expect [tally.met, tally.missed, tally.burials][..]
         == ["met", "missed", "buried"].map(word => own.count(it => @outcome(it) == word))

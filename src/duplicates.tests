@@ -3,8 +3,8 @@ import test_tabs { BrowserTab, css }
 import server/scenarios { wait }
 import ./account { signed_in }
 import ./helpers {
-  Paper, unlist, march, approve, bridge_story, file, join, joining, list, pass_on, ran_in, record,
-  small_paper, standings, worded_bridge_story,
+  Paper, approve, bridge_story, file, join, joining, list, march, pass_on, ran_in, record,
+  small_paper, standings, texts_at, unlist, worded_bridge_story,
 }
 import ./main { play }
 import ./complaint { Appearance, Passage }
@@ -251,10 +251,7 @@ test "a confirmation that races a new wording never joins to words that weren't 
 
 // Each error in a file, as Sunita sees it, with its mark if it has one.
 fn errors_shown(paper: Paper, number: Int) -> List<Text> {
-  tab = paper.sunita.open_tab("/complaints/{number}")
-  errors = tab.texts(css(".ledger .fact, .taken-off"))
-  tab.close()
-  errors
+  texts_at(paper.sunita, "/complaints/{number}", ".ledger .fact, .taken-off")
 }
 
 test "a duplicate's file says why its edition never had to print the correction" with test_tabs {

@@ -2,7 +2,9 @@
 import test_tabs { BrowserTab, css }
 import server/scenarios { wait }
 import ./complaint { Headline, Passage, complaint_with, ran }
-import ./helpers { Paper, bridge_story, details, file, ran_in, small_paper, standings }
+import ./helpers {
+  Paper, bridge_story, details, file, found, ran_in, search_box, small_paper, standings,
+}
 import ./intake { Details }
 import ./likeness
 import ./main { play }
@@ -13,15 +15,6 @@ with scenarios
 
 // ## Letters with a dot
 // The two ways of typing one look alike, so they're written here as escapes.
-
-const search_box = "input[type=search]"
-
-// Returns the text of each element that fits `selector`, once the search has been made.
-fn found(tab: BrowserTab, search: Str, selector: Str) -> List<Text> {
-  tab.type(css(search_box), search)
-  wait(1s)
-  tab.texts(css(selector))
-}
 
 fn complaints_found(tab: BrowserTab, search: Str) -> List<Text> {
   found(tab, search, "tbody td:nth-child(2)")

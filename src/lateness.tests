@@ -1,55 +1,26 @@
 // Deadlines and the record together, in the eight cases that the owner gave.
 import calls { Seen }
 import test_tabs { css }
-import time { Date }
 import server/scenarios { kill, move_clock, start }
 import ./account { signed_in }
 import ./board
-import ./desk
 import ./duplicates
 import ./helpers {
-  Paper, april, approve, deadlines, extend, february, file, hand_over, join, list, march, pass_on,
-  ran_in, record, small_paper, standings, strike_out, unlist, wait_until, worded_bridge_story,
+  Paper, approve, april, bridge_paper, deadlines, entries_of, extend, february, file, hand_over,
+  join, list, march, on_march, overdue_count, pass_on, ran_in, ravis_desk, record, standings,
+  strike_out, tallies, unlist, wait_until,
 }
 import ./main { play, play_from }
 import ./people { invited }
 import ./printings { Run }
-import ./records { entries_of }
 import ./setup
 
 with scenarios
 
-fn with_bridge_story() -> Paper {
-  paper = small_paper()
-  _ = worded_bridge_story(paper)
-  paper
-}
-
-pub fn on_march(day: Int) { wait_until(march(day), "10:00") }
-
-// Each bureau's deadlines met, deadlines missed and burials, in the month of this day.
-pub fn tallies(paper: Paper, day: Date = march(1)) -> List<Text> {
-  found = paper.meera.send(Server.records.bureaus(day.year_month()))
-  found.bureaus.map(it => "{it.name} {it.met}, {it.missed}, {it.burials}")
-}
-
-// What Meera's desk counts, which Editions has to agree with.
-pub fn overdue_count(paper: Paper) -> Int {
-  count = paper.meera.send(Server.board.editions()).sum(it => it.overdue)
-  tab = paper.meera.open_tab("/")
-  expect tab.texts(css(".stats > div"))[3] == "Overdue {count}"
-  tab.close()
-  count
-}
-
-fn ravis_desk(paper: Paper) -> List<Int> {
-  paper.ravi.send(Server.desk.mine()).bureau?.jobs.map(it => it.number) else panic("he's posted")
-}
-
 test "deadlines end while the server is stopped, and late printings still resolve it"
     with test_tabs {
   play(() => {
-    paper = with_bridge_story()
+    paper = bridge_paper()
     expect deadlines(paper, 1) == ["Gaya 4/3", "Nawada 4/3", "Patna 4/3"]
     on_march(2)
     record(paper.sunita, 1, paper.patna, 1)
@@ -71,7 +42,7 @@ test "deadlines end while the server is stopped, and late printings still resolv
 
 test "a burial moves no deadline, and counts until it's struck out" {
   play(() => {
-    paper = with_bridge_story()
+    paper = bridge_paper()
     on_march(2)
     record(paper.ravi, 1, paper.gaya, 9)
     expect standings(paper, 1)[0] == "Gaya buried" and deadlines(paper, 1)[0] == "Gaya 4/3"
@@ -91,7 +62,7 @@ test "a burial moves no deadline, and counts until it's struck out" {
 test "a new wording keeps what was missed, which a paper in the old words can still meet"
     with test_tabs {
   play(() => {
-    paper = with_bridge_story()
+    paper = bridge_paper()
     on_march(6)
     approve(paper.meera, 1, "Second", days: 2)
     expect deadlines(paper, 1) == ["Gaya 8/3", "Nawada 8/3", "Patna 8/3"]
@@ -115,7 +86,7 @@ test "a new wording keeps what was missed, which a paper in the old words can st
 
 test "one printing can meet one appearance's deadline, and be buried for another" {
   play(() => {
-    paper = with_bridge_story()
+    paper = bridge_paper()
     on_march(3)
     list(paper.meera, 1, ran_in(paper.gaya, 1, february(28)))
     expect deadlines(paper, 1)[0] == "Gaya 4/3"
@@ -134,7 +105,7 @@ test "one printing can meet one appearance's deadline, and be buried for another
 // extensions.tests has this case's refusals on 4 March, and its history.
 test "an extended deadline is entered in the month that it ends in" {
   play(() => {
-    paper = with_bridge_story()
+    paper = bridge_paper()
     on_march(4)
     extend(paper.meera, 1, paper.nawada, april(3))
     on_march(5)
@@ -151,7 +122,7 @@ test "an extended deadline is entered in the month that it ends in" {
 
 test "entries outlast a change of bureau, a removal, a join and a separation" with test_tabs {
   play(() => {
-    paper = with_bridge_story()
+    paper = bridge_paper()
     Paper { meera, capital, gaya, nawada, patna, .. } = paper
     on_march(3)
     hand_over(meera, nawada, capital)
@@ -175,7 +146,7 @@ test "entries outlast a change of bureau, a removal, a join and a separation" wi
 test "appearances that end together count once, and one that's taken off in time doesn't"
     with test_tabs {
   play(() => {
-    paper = with_bridge_story()
+    paper = bridge_paper()
     Paper { meera, ravi, nawada, .. } = paper
     list(meera, pass_on(ravi, "Exam", ran_in(nawada, 2, february(26))), ran_in(nawada, 2))
     approve(meera, 2, days: 1)

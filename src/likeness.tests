@@ -1,8 +1,7 @@
-import calls { Seen }
-import test_tabs { BrowserTab, css }
-import server/scenarios { wait }
+import test_tabs { css }
+import server/scenarios
 import ./complaint { Headline, complaint_with, ran }
-import ./helpers { Paper, file, join, pass_on, ran_in, small_paper, worded_bridge_story }
+import ./helpers { bridge_paper, file, found, join, pass_on, ran_in, small_paper, turn_down }
 import ./main { play }
 
 fn likeness(first: Str, second: Str) -> Int {
@@ -41,23 +40,7 @@ test "a complaint is found by its own headline, whatever that begins with" (rest
 
 // ## Finding a story by its duplicates
 
-// The bridge story is #1, and these follow it.
-fn paper_with(headlines: [Headline]) -> Paper {
-  paper = small_paper()
-  _ = worded_bridge_story(paper)
-  for headline in headlines { _ = pass_on(paper.sunita, headline, ran_in(paper.patna, 1)) }
-  paper
-}
-
-fn turn_down(paper: Paper, number: Int) {
-  paper.meera.send(Server.rulings.dismiss(Seen.of(file(paper.meera, number).basis), "No error."))
-}
-
-fn rows_found(tab: BrowserTab, search: Str) -> List<Text> {
-  tab.type("Search complaints", search)
-  wait(1s)
-  tab.texts(css(".candidates li"))
-}
+const offer_rows = ".candidates li"
 
 fn bridge_found_by(duplicate: Str) -> Text {
   "Bridge Being corrected The figure is wrong. Found by its duplicate {duplicate}. "
@@ -68,7 +51,7 @@ test "a duplicate's headline or number leads to the complaint that it joined"
     with scenarios, test_tabs {
   play(() => {
     setu = "Ganga setu cost doubles"
-    paper = paper_with([setu, setu, "Exam", "Flood", "Rally", "Strike", "Budget"])
+    paper = bridge_paper(others: [setu, setu, "Exam", "Flood", "Rally", "Strike", "Budget"])
     join(paper.meera, 2, 1)
     tab = paper.meera.open_tab("/complaints/3")
     expect tab.texts(css(".notice p"))
@@ -76,8 +59,8 @@ test "a duplicate's headline or number leads to the complaint that it joined"
 
     tab.click("Compare")
     offer = bridge_found_by("#2, “{setu}”")
-    expect tab.texts(css(".candidates li")).first() == offer
-    for search in ["Ganga setu", "#2", "#२"] { expect rows_found(tab, search) == [offer] }
+    expect tab.texts(css(offer_rows)).first() == offer
+    for search in ["Ganga setu", "#2", "#२"] { expect found(tab, search, offer_rows) == [offer] }
     tab.click("Join to #1")
     expect file(paper.meera, 3).joined_to?.number == 1
   })
@@ -86,29 +69,29 @@ test "a duplicate's headline or number leads to the complaint that it joined"
 test "a chain of joins is offered once, and then a match that was turned down"
     with scenarios, test_tabs {
   play(() => {
-    paper = paper_with(["Ganga setu", "Setu cost", "Setu toll", "Exam date"])
+    paper = bridge_paper(others: ["Ganga setu", "Setu cost", "Setu toll", "Exam date"])
     join(paper.meera, 2, 3)
     join(paper.meera, 3, 1)
-    turn_down(paper, 4)
+    turn_down(paper.meera, 4)
     tab = paper.meera.open_tab("/complaints/5")
     tab.click("Join to another")
     turned_down =
       "Setu toll Not upheld The figure is wrong. #4 was turned down, so nothing can join it."
-    expect rows_found(tab, "setu") == [bridge_found_by("#3, “Setu cost”"), turned_down]
+    expect found(tab, "setu", offer_rows) == [bridge_found_by("#3, “Setu cost”"), turned_down]
     expect tab.texts(css(".candidates button")) == ["Join to #1"]
-    expect rows_found(tab, "#4") == [turned_down] and tab.count(css("dialog .empty")) == 0
-    expect rows_found(tab, "").size == 1
+    expect found(tab, "#4", offer_rows) == [turned_down] and tab.count(css("dialog .empty")) == 0
+    expect found(tab, "", offer_rows).size == 1
 
     tab.visit("/complaints/1")
     tab.click("Join to another")
-    expect rows_found(tab, "#2") == [] and tab.is_visible("No other complaint matches.")
+    expect found(tab, "#2", offer_rows) == [] and tab.is_visible("No other complaint matches.")
   })
 }
 
 test "a match that was turned down is shown, however many others there are" with scenarios {
   play(() => {
-    paper = paper_with(List.filled(12, Headline.of("Setu") else never))
-    for number in 8..=13 { turn_down(paper, number) }
+    paper = bridge_paper(others: List.filled(12, Headline.of("Setu") else never))
+    for number in 8..=13 { turn_down(paper.meera, number) }
     expect paper.meera.send(Server.likeness.candidates(1, "setu")).map(it => it.basis.number)
       == [7, 6, 5, 4, 3, 13, 12, 11, 10, 9]
   })
@@ -167,7 +150,7 @@ test "after any joins and refusals, every search offers what a plain list says" 
             }
           }
           :turn_down(number) => {
-            turn_down(paper, number)
+            turn_down(paper.meera, number)
             filed[number - 1].is_turned_down = true
           }
         }

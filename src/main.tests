@@ -5,7 +5,9 @@ import test_tabs { css }
 import server/scenarios { kill, move_clock, start, wait }
 import ./account { joined }  // so that stet eval has it
 import ./appearances { EditionPage }
-import ./helpers { Paper, bridge_story, file, march, ran_in, record, small_paper, standings }
+import ./helpers {
+  Paper, bridge_story, file, march, ran_in, record, recording, small_paper, standings,
+}
 import ./no_paper { NoPaperDay }
 import ./people { invited }
 import ./printings { Run }
@@ -31,13 +33,7 @@ pub fn play_from(files: [(Str, [u8])], scene: fn()) {
 
 // ## Between people, and when things go wrong
 
-fn recording(number: Int, edition_id: Str) -> calls.ExportCall<()> {
-  Server.printings.record(number, edition_id, Seen.of(1), :counts_on(1, none), Run {
-    date: march(2),
-    page: 1,
-    version: 1,
-  })
-}
+const on_page_1 = Run { date: march(2), page: 1, version: 1 }
 
 // Moving the clock is quicker than waiting a day, so a simulation has time for more orders.
 fn story_to_race(paper: Paper) -> Int {
@@ -58,7 +54,8 @@ test "three editions' printings at once all count, and two colleagues' count onc
         (paper.sunita, paper.patna),
       ]
 
-      replies = tasks.map_index(4, i => senders[i].0.post_call(recording(number, senders[i].1)))
+      printings = senders.map(((client, id)) => recording(client, number, id, on_page_1))
+      replies = tasks.map_index(4, i => senders[i].0.post_call(printings[i]))
       expect replies.count(reply => reply.status() == 200) == 3
       expect replies.count(reply => reply.contains("is recorded already")) == 1
       expect file(paper.meera, number).stage is :resolved
@@ -73,7 +70,8 @@ test "a revision that races the last printing never leaves it resolved" with sce
       number = story_to_race(paper)
       for id in [paper.gaya, paper.nawada] { record(paper.ravi, number, id, 1) }
       revising = Server.rulings.approve(Seen.of(file(paper.meera, number).basis), "New words", 3)
-      sends = [(paper.meera, revising), (paper.sunita, recording(number, paper.patna))]
+      printing = recording(paper.sunita, number, paper.patna, on_page_1)
+      sends = [(paper.meera, revising), (paper.sunita, printing)]
       replies = tasks.map_index(2, i => sends[i].0.post_call(sends[i].1))
       patna = if replies[1].status() == 200 { "Patna old_wording" } else { "Patna owed" }
       expect standings(paper, number) == ["Gaya old_wording", "Nawada old_wording", patna]
@@ -86,11 +84,8 @@ test "a listing that races a printing never makes it a burial" with scenarios {
     simulate(only: [], () => {
       paper = small_paper()
       number = story_to_race(paper)
-      printing = helpers.recording(paper.ravi, number, paper.gaya, Run {
-        date: march(2),
-        page: 3,
-        version: 1,
-      })
+      printing =
+        recording(paper.ravi, number, paper.gaya, Run { date: march(2), page: 3, version: 1 })
 
       listing = Server.appearances.list(number, helpers.february(28), [
         EditionPage { edition_id: paper.gaya, page: 1 },
@@ -180,8 +175,9 @@ test "a printing is saved once, even if the server crashes or its disk fails" wi
     paper = small_paper()
     number = bridge_story(paper)
     same_call = paper.sunita.with_header("idempotency-key", "first-printing")
-    _ = simulate(() => same_call.post_call(recording(number, paper.patna)))
-    same_call.send(recording(number, paper.patna))
+    printing = recording(paper.sunita, number, paper.patna, on_page_1)
+    _ = simulate(() => same_call.post_call(printing))
+    same_call.send(printing)
     expect file(paper.meera, number).history.count(it => it.what.starts_with("recorded")) == 1
   })
 }

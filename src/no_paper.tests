@@ -1,16 +1,13 @@
 import test_tabs { css }
-import server/scenarios { TestClient, kill, start, wait }
-import ../share/due { DaysAllowed }
-import ../share/pages { CorrectionsPage, Move }
+import server/scenarios { kill, start, wait }
 import ./account { signed_in }
 import ./helpers {
-  Paper, april, approve, deadlines, enter_day, extend, february, march, pass_on, ran_in, record,
-  remove_day, small_paper, standings, wait_until, worded_bridge_story,
+  Paper, approve, april, bridge_paper, deadlines, enter_day, entries_of, extend, february, march,
+  move_page, on_march, overdue_count, pass_on, ran_in, record, remove_day, small_paper, standings,
+  tallies, texts_at, wait_until,
 }
-import ./lateness { on_march, overdue_count, tallies }
-import ./records { entries_of }
+import ./lateness
 import ./main { play }
-import ./setup
 
 with scenarios
 
@@ -18,7 +15,7 @@ const rows = "[aria-label='Days with no paper'] li > div"
 
 test "an editor enters each day once and with a name, and they outlast a restart" with test_tabs {
   play(() => {
-    paper = approved_after([])
+    paper = bridge_paper()
     tab = paper.meera.open_tab("/bureaus")
     expect tab.is_visible("No such day has been entered.")
     for date in ["2027-03-09", "2027-03-04", "2027-03-04"] {
@@ -62,25 +59,10 @@ test "an admin enters any date, and removes the one that they were shown" with t
   })
 }
 
-// The bridge story, approved once these days of March have been entered.
-fn approved_after(entered: [Int], days_allowed: DaysAllowed = 3) -> Paper {
-  paper = small_paper()
-  for day in entered { enter_day(paper.meera, march(day)) }
-  _ = worded_bridge_story(paper, days_allowed)
-  paper
-}
-
-fn texts_at(client: TestClient, address: Str, selector: Str) -> List<Text> {
-  tab = client.open_tab(address)
-  texts = tab.texts(css(selector))
-  tab.close()
-  texts
-}
-
 test "every screen and the record go by a deadline that's set for a day with no paper"
     with test_tabs {
   play(() => {
-    paper = approved_after([4])
+    paper = bridge_paper(no_paper: [4])
     for address in ["/complaints/1", "/", "/editions"] {
       expect texts_at(paper.meera, address, ".due") == List.filled(3, Text("Due 5 Mar 2027"))
     }
@@ -101,7 +83,7 @@ test "every screen and the record go by a deadline that's set for a day with no 
 
 test "an extension goes by the moved deadline, and the limit of 30 days applies before a move" {
   play(() => {
-    paper = approved_after([4, 31])
+    paper = bridge_paper(no_paper: [4, 31])
     expect extend(paper.meera, 1, paper.nawada, march(5)) fails e
       and e.message.starts_with("No deadline would move.")
     expect extend(paper.meera, 1, paper.nawada, april(1)) fails e
@@ -117,13 +99,14 @@ test "an extension goes by the moved deadline, and the limit of 30 days applies 
 
 test "the limit of 14 days applies before a move too" {
   play(() => {
-    expect deadlines(approved_after([15, 16], 14), 1) == ["Gaya 17/3", "Nawada 17/3", "Patna 17/3"]
+    expect deadlines(bridge_paper(days: 14, no_paper: [15, 16]), 1)
+      == ["Gaya 17/3", "Nawada 17/3", "Patna 17/3"]
   })
 }
 
 test "a deadline that moves to the day of another makes one entry with it" {
   play(() => {
-    paper = approved_after([4])
+    paper = bridge_paper(no_paper: [4])
     on_march(2)
     helpers.list(paper.meera, 1, ran_in(paper.gaya, 1, february(28)))
     on_march(6)
@@ -135,7 +118,7 @@ test "a deadline that moves to the day of another makes one entry with it" {
 test "the first paper skips these days, but they take a special issue and count as overdue"
     with test_tabs {
   play(() => {
-    paper = approved_after([2, 6], 1)
+    paper = bridge_paper(days: 1, no_paper: [2, 6])
     expect deadlines(paper, 1) == ["Gaya 3/3", "Nawada 3/3", "Patna 3/3"]
     for address in ["/complaints/1", "/"] {
       expect texts_at(paper.ravi, address, ".first-paper")
@@ -158,7 +141,7 @@ fn all_due(day: Str) -> List<Text> { ["Gaya {day}", "Nawada {day}", "Patna {day}
 
 test "deadlines follow the days as they're entered and removed, and the history says so" {
   play(() => {
-    paper = approved_after([])
+    paper = bridge_paper()
     for (day, due) in [(2, "4/3"), (5, "4/3"), (4, "6/3")] {
       enter_day(paper.meera, march(day))
       expect deadlines(paper, 1) == all_due(due)
@@ -180,7 +163,7 @@ test "deadlines follow the days as they're entered and removed, and the history 
 
 test "a flood that's entered on its own evening moves that day's deadlines" with test_tabs {
   play(() => {
-    paper = approved_after([])
+    paper = bridge_paper()
     wait_until(march(4), each("21:00", "23:59"))
     enter_day(paper.meera, march(4), "Flood")
     on_march(5)
@@ -191,7 +174,7 @@ test "a flood that's entered on its own evening moves that day's deadlines" with
 
 test "a day that's entered once it's over leaves the deadlines that ended on it" {
   play(() => {
-    paper = approved_after([])
+    paper = bridge_paper()
     wait_until(march(5), "00:00")
     enter_day(paper.meera, march(4), "Flood")
     expect paper.meera.send(Server.no_paper.list()).map(it => it.date) == [march(4)]
@@ -202,7 +185,7 @@ test "a day that's entered once it's over leaves the deadlines that ended on it"
 
 test "removing a day that's over makes nobody late, and changes no entry" {
   play(() => {
-    paper = approved_after([4, 5, 6])
+    paper = bridge_paper(no_paper: [4, 5, 6])
     on_march(5)
     remove_day(paper.meera, march(4))
     expect deadlines(paper, 1) == all_due("7/3") and entries_of(paper, paper.capital) == []
@@ -218,7 +201,7 @@ test "removing a day that's over makes nobody late, and changes no entry" {
 
 test "removing a day puts back only what it moved, even from another month" {
   play(() => {
-    paper = approved_after([4, 31])
+    paper = bridge_paper(no_paper: [4, 31])
     extend(paper.meera, 1, paper.nawada, march(31))
     extend(paper.meera, 1, paper.patna, march(6))
     approve(paper.meera, pass_on(paper.ravi, "Exam", ran_in(paper.gaya, 3)), days: 4)
@@ -242,11 +225,6 @@ test "a resolved complaint's deadline moves too" {
 
 // ## The corrections page of the next paper
 
-fn move_gaya_to_page_8(paper: Paper, since: Date) {
-  seen = Seen.of(CorrectionsPage { at_first: 6 })
-  paper.meera.send(Server.setup.move_corrections_page(paper.gaya, seen, Move { since, page: 8 }))
-}
-
 // Ravi's desk, the file and its strip of pages all have to give Gaya this corrections page.
 fn expect_gaya_is_told(paper: Paper, page: Int) {
   for address in ["/", "/complaints/1"] {
@@ -260,8 +238,8 @@ fn expect_gaya_is_told(paper: Paper, page: Int) {
 
 test "before and on Holi, a bureau is told the corrections page of the day after" with test_tabs {
   play(() => {
-    paper = approved_after([2], 1)
-    move_gaya_to_page_8(paper, march(3))
+    paper = bridge_paper(days: 1, no_paper: [2])
+    move_page(paper.meera, paper.gaya, from: 6, to: 8, since: march(3))
     expect_gaya_is_told(paper, 8)
     on_march(2)
     expect_gaya_is_told(paper, 8)
@@ -278,8 +256,8 @@ test "before and on Holi, a bureau is told the corrections page of the day after
 test "the corrections page follows the days with no paper, but a special issue has its own"
     with test_tabs {
   play(() => {
-    paper = approved_after([2, 3])
-    move_gaya_to_page_8(paper, march(4))
+    paper = bridge_paper(no_paper: [2, 3])
+    move_page(paper.meera, paper.gaya, from: 6, to: 8, since: march(4))
     expect_gaya_is_told(paper, 8)
     remove_day(paper.meera, march(3))
     expect_gaya_is_told(paper, 6)

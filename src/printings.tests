@@ -1,14 +1,11 @@
 import test_tabs { BrowserTab, css }
 import server/scenarios { wait }
-import ../share/pages { CorrectionsPage, Move }
 import ./complaint { Verdict }
 import ./helpers {
-  Paper, approve, bridge_story, february, file, list, march, pass_on, ran_in, record, small_paper,
-  standings, unlist, wait_until, worded_bridge_story,
+  Paper, approve, bridge_story, february, file, list, march, move_page, pass_on, ran_in, record,
+  small_paper, standings, tallies, texts_at, unlist, wait_until, worded_bridge_story,
 }
-import ./lateness { tallies }
 import ./main { play }
-import ./setup
 
 with scenarios
 
@@ -83,8 +80,8 @@ test "a printing is judged by the corrections page of its own day, and keeps tha
     paper = small_paper()
     number = bridge_story(paper)
     record(paper.sunita, number, paper.patna, 9)
-    move_page(paper, paper.patna, 2, Move { since: march(3), page: 9 })
-    move_page(paper, paper.gaya, 6, Move { since: march(3), page: 8 })
+    move_page(paper.meera, paper.patna, from: 2, to: 9, since: march(3))
+    move_page(paper.meera, paper.gaya, from: 6, to: 8, since: march(3))
     wait(24h)
     record(paper.ravi, number, paper.gaya, 8, march(2))
     record(paper.ravi, number, paper.gaya, 6, march(3))
@@ -94,11 +91,6 @@ test "a printing is judged by the corrections page of its own day, and keeps tha
     record(paper.sunita, number, paper.patna, 9, march(3))
     expect standings(paper, number) == ["Nawada owed", "Gaya corrected", "Patna corrected"]
   })
-}
-
-fn move_page(paper: Paper, edition_id: Str, from: Page, move: Move) {
-  seen = Seen.of(CorrectionsPage { at_first: from })
-  paper.meera.send(Server.setup.move_corrections_page(edition_id, seen, move))
 }
 
 test "a printing is struck out by its own bureau or an editor, and is then owed again" {
@@ -184,7 +176,7 @@ test "the form's advice goes by the corrections page of the day that's entered" 
   play(() => {
     paper = small_paper()
     _ = bridge_story(paper)
-    move_page(paper, paper.patna, 2, Move { since: march(3), page: 8 })
+    move_page(paper.meera, paper.patna, from: 2, to: 8, since: march(3))
     wait(24h)
     tab = paper.sunita.open_tab("/complaints/1")
     tab.click("Record #1 in Patna")
@@ -198,7 +190,7 @@ test "a bureau is told of tomorrow's corrections page, and not today's" with tes
   play(() => {
     paper = small_paper()
     _ = bridge_story(paper)
-    move_page(paper, paper.patna, 2, Move { since: march(3), page: 8 })
+    move_page(paper.meera, paper.patna, from: 2, to: 8, since: march(3))
     expect paper.sunita.open_tab("/")
       .is_visible("Has to run on page 1, or the corrections page (8)")
   })
@@ -254,7 +246,7 @@ test "the warning says where to print it again in tomorrow's paper" with test_ta
   play(() => {
     paper = small_paper()
     _ = bridge_story(paper)
-    move_page(paper, paper.patna, 2, Move { since: march(3), page: 8 })
+    move_page(paper.meera, paper.patna, from: 2, to: 8, since: march(3))
     tab = paper.sunita.open_tab("/complaints/1")
     tab.click("Record #1 in Patna")
     tab.type("Page", "8")
@@ -491,12 +483,7 @@ test "a wording has to be approved by midnight in India for the next morning's p
 
 // What Ravi's desk and the file of #1 say.
 fn first_paper_notices(paper: Paper) -> List<Text> {
-  ["/", "/complaints/1"].flat_map(path => {
-    tab = paper.ravi.open_tab(path)
-    notices = tab.texts(css(".first-paper"))
-    tab.close()
-    notices
-  })
+  ["/", "/complaints/1"].flat_map(address => texts_at(paper.ravi, address, ".first-paper"))
 }
 
 fn on_both_screens(day: Int) -> List<Text> {

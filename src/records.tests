@@ -2,7 +2,7 @@ import calls { Seen }
 import test_tabs { css }
 import server/scenarios { kill, move_clock, start }
 import ./helpers {
-  Paper, approve, deadlines, hand_over, join, list, march, pass_on, ran_in, record, small_paper,
+  Paper, approve, entries_of, hand_over, join, list, march, pass_on, ran_in, record, small_paper,
   strike_out, unlist, wait_until, worded_bridge_story,
 }
 import ./duplicates
@@ -11,19 +11,6 @@ import ./printings { Run }
 import ./setup
 
 with scenarios
-
-// A bureau's entries for the month of this day.
-pub fn entries_of(paper: Paper, bureau_id: Str, day: Date = march(1)) -> List<Text> {
-  found = paper.sunita.send(Server.records.entries(bureau_id, day.year_month()))
-  found.entries.map(it => "{it.date.day} #{it.number} {it.edition} {outcome_word(it.outcome)}")
-}
-
-table outcome_word(outcome: Outcome) -> Text {
-  :met                     => "met"
-  :missed                  => "missed"
-  :buried                  => "buried"
-  :struck_out(who, reason) => "struck out by {who}: {reason}"
-}
 
 test "a deadline is entered against whoever had the edition when its day ended" {
   play(() => {

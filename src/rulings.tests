@@ -3,7 +3,8 @@ import test_tabs { css }
 import server/scenarios { becomes_true }
 import ./account { signed_in }
 import ./helpers {
-  Paper, approve, details, file, join, joining, list, pass_on, ran_in, small_paper,
+  Paper, approve, details, file, join, joining, list, pass_on, ran_in, small_paper, turn_down,
+  turning_down,
 }
 import ./intake { Details }
 import ./main { play }
@@ -88,17 +89,13 @@ test "a complaint can't be turned down unread, by a bureau, or once it has a wor
   play(() => {
     paper = small_paper()
     number = pass_on(paper.ravi, "Bridge", ran_in(paper.gaya, 3))
-    before_the_join = dismissal(paper, number)
+    before_the_join = turning_down(paper.meera, number)
     join(paper.meera, pass_on(paper.sunita, "Bridge", ran_in(paper.patna, 1)), number)
     expect paper.meera.send(before_the_join) fails e and e.code == "changed_elsewhere"
-    expect paper.ravi.send(dismissal(paper, number)) fails e and e.kind is :forbidden
+    expect paper.ravi.send(turning_down(paper.meera, number)) fails e and e.kind is :forbidden
     approve(paper.meera, number)
-    expect paper.meera.send(dismissal(paper, number)) fails e and e.message.contains("stays open")
+    expect turn_down(paper.meera, number) fails e and e.message.contains("stays open")
   })
-}
-
-fn dismissal(paper: Paper, number: Int) -> calls.ExportCall<()> {
-  Server.rulings.dismiss(Seen.of(file(paper.meera, number).basis), "No error.")
 }
 
 test "a complaint isn't turned down if a duplicate has been amended since the editor read it" {
@@ -107,7 +104,7 @@ test "a complaint isn't turned down if a duplicate has been amended since the ed
     number = pass_on(paper.ravi, "Bridge", ran_in(paper.gaya, 3))
     duplicate = pass_on(paper.sunita, "Bridge", ran_in(paper.patna, 1))
     join(paper.meera, duplicate, number)
-    before_the_amendment = dismissal(paper, number)
+    before_the_amendment = turning_down(paper.meera, number)
     amended = Details { ..details("Bridge"), problem: "It also names the wrong contractor." }
     _ = paper.sunita.send(Server.intake.amend(duplicate, Edit.of(details("Bridge"), amended)))
     expect paper.meera.send(before_the_amendment) fails e and e.code == "changed_elsewhere"
@@ -127,7 +124,7 @@ test "a ruling is stopped exactly when the words of a letter in its file have ch
     join(meera, 2, 1)
     ruling = match each(Ruling.all) {
       :approving => Server.rulings.approve(Seen.of(file(meera, 1).basis), "Words", 3)
-      :turning_down => dismissal(paper, 1)
+      :turning_down => turning_down(paper.meera, 1)
       :joining_it => joining(meera, 1, 4)
       :joining_to_it => joining(meera, 4, 1)
     }

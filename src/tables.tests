@@ -1,27 +1,18 @@
 // A table's search finds what its rows show.
 import test_tabs { BrowserTab, css }
-import server/scenarios { wait }
-import ./helpers { Paper, approve, pass_on, ran_in, record, small_paper, worded_bridge_story }
-import ./lateness { on_march }
+import server/scenarios
+import ./helpers {
+  Paper, approve, bridge_paper, found, on_march, pass_on, ran_in, record, search_box, small_paper,
+}
 import ./main { play }
 import ./people
 import ./setup
 
 with scenarios
 
-const search_box = "input[type=search]"
-
-// Returns the text of each element that fits `selector`, once the search has been made.
-fn found(tab: BrowserTab, search: Str, selector: Str) -> List<Text> {
-  tab.type(css(search_box), search)
-  wait(1s)
-  tab.texts(css(selector))
-}
-
 // It's 5 March. Patna has corrected #1, Bridge, and missed #12, Exam.
 fn twelve_complaints() -> Paper {
-  paper = small_paper()
-  _ = worded_bridge_story(paper)
+  paper = bridge_paper()
   for _ in 2..=11 { _ = pass_on(paper.ravi, "Flood", ran_in(paper.gaya, 1)) }
   approve(paper.meera, pass_on(paper.sunita, "Exam", ran_in(paper.patna, 4)))
   on_march(2)
@@ -119,8 +110,7 @@ test "a search for a number finds the whole rows that link to that complaint" wi
 test "a search for a number works with the order, the filter, the pages, Reset and Clear"
     with test_tabs {
   play(() => {
-    paper = small_paper()
-    _ = worded_bridge_story(paper)
+    paper = bridge_paper()
     for i in 10..40 {
       edition = paper.meera.send(Server.setup.add_edition(paper.capital, "Town {i}", none))
       if i < 35 { helpers.list(paper.meera, 1, ran_in(edition, 1)) }
