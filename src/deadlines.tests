@@ -1,9 +1,10 @@
 import calls { Seen }
 import test_tabs { css }
-import server/scenarios { becomes_true }
+import server/scenarios { becomes_true, kill, start }
 import ./helpers {
-  approve, deadlines, february, file, join, list, march, pass_on, ran_in, record, small_paper,
-  unlist, wait_until, worded_bridge_story,
+  approve, bridge_paper, deadlines, entries_of, february, file, join, list, march, on_march,
+  overdue_count, pass_on, ran_in, record, small_paper, standings, tallies, unlist, wait_until,
+  worded_bridge_story,
 }
 import ./duplicates
 import ./main { play }
@@ -111,5 +112,46 @@ test "a clock that's set back makes no deadline too early to meet" {
     scenarios.move_clock(-24h)
     list(paper.meera, number, ran_in(paper.patna, 1))
     expect deadlines(paper, number) == ["Gaya 6/3", "Patna 5/3"]
+  })
+}
+
+test "deadlines end while the server is stopped, and late printings still resolve it"
+    with test_tabs {
+  play(() => {
+    paper = bridge_paper()
+    expect deadlines(paper, 1) == ["Gaya 4/3", "Nawada 4/3", "Patna 4/3"]
+    on_march(2)
+    record(paper.sunita, 1, paper.patna, 1)
+    wait_until(march(4), "23:59")
+    expect overdue_count(paper) == 0 and tallies(paper) == ["Capital 0, 0, 0", "Magadh 0, 0, 0"]
+
+    kill()
+    on_march(5)
+    start([])
+    expect deadlines(paper, 1) == ["Gaya 4/3 +1", "Nawada 4/3 +1"] and overdue_count(paper) == 2
+    expect tallies(paper) == ["Capital 1, 0, 0", "Magadh 0, 2, 0"]
+
+    on_march(6)
+    record(paper.ravi, 1, paper.gaya, 6, march(6))
+    record(paper.ravi, 1, paper.nawada, 5, march(6))
+    expect file(paper.meera, 1).stage is :resolved and tallies(paper)[1] == "Magadh 0, 2, 0"
+  })
+}
+
+test "one printing can meet one appearance's deadline, and be buried for another" {
+  play(() => {
+    paper = bridge_paper()
+    on_march(3)
+    list(paper.meera, 1, ran_in(paper.gaya, 1, february(28)))
+    expect deadlines(paper, 1)[0] == "Gaya 4/3"
+    on_march(4)
+    record(paper.ravi, 1, paper.gaya, 3, march(4))
+    expect standings(paper, 1)[0] == "Gaya buried" and deadlines(paper, 1)[0] == "Gaya 6/3"
+    on_march(5)
+    expect deadlines(paper, 1)[0] == "Gaya 6/3"
+    on_march(7)
+    expect deadlines(paper, 1)[0] == "Gaya 6/3 +1"
+    expect entries_of(paper, paper.magadh).filter(it => it.contains("Gaya"))
+      == ["4 #1 Gaya buried", "4 #1 Gaya met", "6 #1 Gaya missed"]
   })
 }

@@ -1,8 +1,8 @@
 import test_tabs { css }
 import server/scenarios
 import ./helpers {
-  Paper, april, deadlines, february, file, join, list, march, pass_on, ran_in, record, small_paper,
-  wait_until, worded_bridge_story,
+  Paper, april, bridge_paper, deadlines, file, join, list, march, on_march, pass_on, ran_in, record,
+  small_paper, tallies, wait_until, worded_bridge_story,
 }
 import ./main { play }
 
@@ -75,5 +75,22 @@ test "there's nothing to extend without a wording, in another edition, or once i
     join(meera, number, main)
     expect helpers.extend(meera, number, gaya, march(9)) fails e
       and e.message == "Complaint #2 has been joined to #1."
+  })
+}
+
+test "an extended deadline is entered in the month that it ends in" {
+  play(() => {
+    paper = bridge_paper()
+    on_march(4)
+    helpers.extend(paper.meera, 1, paper.nawada, april(3))
+    on_march(5)
+    expect helpers.extend(paper.meera, 1, paper.gaya, march(20)) fails e and e.kind is :invalid
+    expect tallies(paper)[1] == "Magadh 0, 1, 0"
+    on_march(10)
+    record(paper.ravi, 1, paper.nawada, 5, march(10))
+
+    wait_until(april(4), "10:00")
+    later = helpers.signed_in_again(paper)
+    expect tallies(later)[1] == "Magadh 0, 1, 0" and tallies(later, april(1))[1] == "Magadh 1, 0, 0"
   })
 }

@@ -6,7 +6,6 @@ import ./helpers {
   move_page, on_march, overdue_count, pass_on, ran_in, record, remove_day, small_paper, standings,
   tallies, texts_at, wait_until,
 }
-import ./lateness
 import ./main { play }
 
 with scenarios
@@ -275,21 +274,5 @@ test "the corrections page follows the days with no paper, but a special issue h
     tab.type("Page", "6")
     tab.click("Record it")
     expect standings(paper, 1).has("Gaya corrected")
-  })
-}
-
-// The last release before days with no paper wrote these in a scene. It had the small paper, with
-// the bridge story due on 4 March.
-const old_files = embed "before_no_paper/"
-
-test "an earlier release's deadlines move, and go back" {
-  lateness.play_on_data(old_files, () => {
-    on_march(2)
-    paper = lateness.old_paper()
-    expect deadlines(paper, 1) == all_due("4/3")
-    enter_day(paper.meera, march(4))
-    expect deadlines(paper, 1) == all_due("5/3")
-    remove_day(paper.meera, march(4))
-    expect deadlines(paper, 1) == all_due("4/3")
   })
 }

@@ -186,7 +186,7 @@ test "the form's advice goes by the corrections page of the day that's entered" 
   })
 }
 
-test "a bureau is told of tomorrow's corrections page, and not today's" with test_tabs {
+test "a bureau is told of its next paper's corrections page, and not today's" with test_tabs {
   play(() => {
     paper = small_paper()
     _ = bridge_story(paper)
@@ -242,7 +242,7 @@ test "the warning goes by the errors that came before the printing" with test_ta
   })
 }
 
-test "the warning says where to print it again in tomorrow's paper" with test_tabs {
+test "the warning says where to print it again in the next paper" with test_tabs {
   play(() => {
     paper = small_paper()
     _ = bridge_story(paper)

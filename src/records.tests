@@ -1,16 +1,20 @@
-import calls { Seen }
 import test_tabs { css }
-import server/scenarios { kill, move_clock, start }
+import server/scenarios
 import ./helpers {
-  Paper, approve, entries_of, hand_over, join, list, march, pass_on, ran_in, record, small_paper,
-  strike_out, unlist, wait_until, worded_bridge_story,
+  Paper, approve, bridge_paper, deadlines, entries_of, february, hand_over, join, list, march,
+  on_march, overdue_count, pass_on, ran_in, ravis_desk, record, small_paper, standings, strike_out,
+  tallies, unlist, wait_until, worded_bridge_story,
 }
+import ./board
 import ./duplicates
 import ./main { play }
+import ./people { invited }
 import ./printings { Run }
 import ./setup
 
 with scenarios
+
+// ## Deadlines met and missed
 
 test "a deadline is entered against whoever had the edition when its day ended" {
   play(() => {
@@ -69,6 +73,102 @@ test "appearances that end together are met only if all are put right, in that d
   })
 }
 
+test "appearances that end together count once, and one that's taken off in time doesn't"
+    with test_tabs {
+  play(() => {
+    paper = bridge_paper()
+    Paper { meera, ravi, nawada, .. } = paper
+    list(meera, pass_on(ravi, "Exam", ran_in(nawada, 2, february(26))), ran_in(nawada, 2))
+    approve(meera, 2, days: 1)
+    expect ravis_desk(paper) == [2, 1]
+
+    on_march(3)
+    expect deadlines(paper, 2) == ["Nawada 2/3 +1"] and tallies(paper)[1] == "Magadh 0, 1, 0"
+    expect ravi.send(Server.board.editions()).map(it => "{it.name} {it.owed} {it.overdue}")
+      == ["Gaya 1 0", "Nawada 2 1", "Patna 1 0"]
+    unlist(meera, 1, ran_in(paper.patna, 1), "It didn't run.")
+
+    on_march(5)
+    expect tallies(paper) == ["Capital 0, 0, 0", "Magadh 0, 3, 0"]
+    expect paper.sunita.open_tab("/record/{paper.magadh}").count(css("tbody tr")) == 3
+    newcomer = invited("Nitin").0
+    for address in ["/record", "/record/{paper.magadh}"] {
+      tab = newcomer.open_tab(address)
+      expect tab.has_text(css("h1"), "You aren't posted to a bureau yet.")
+        and not tab.is_visible("Record")
+    }
+  })
+}
+
+test "a new wording keeps what was missed, which a paper in the old words can still meet"
+    with test_tabs {
+  play(() => {
+    paper = bridge_paper()
+    on_march(6)
+    approve(paper.meera, 1, "Second", days: 2)
+    expect deadlines(paper, 1) == ["Gaya 8/3", "Nawada 8/3", "Patna 8/3"]
+    expect overdue_count(paper) == 0 and tallies(paper)[1] == "Magadh 0, 2, 0"
+
+    on_march(7)
+    paper.ravi.send(helpers.recording(paper.ravi, 1, paper.gaya, Run {
+      date: march(3),
+      page: 2,
+      version: 1,
+    }))
+
+    expect tallies(paper)[1] == "Magadh 1, 1, 0"
+    expect standings(paper, 1)[0] == "Gaya old_wording" and deadlines(paper, 1)[0] == "Gaya 8/3"
+    strike_out(paper.ravi, 1, paper.gaya, 2)
+    expect tallies(paper)[1] == "Magadh 0, 2, 0"
+    on_march(9)
+    expect tallies(paper)[1] == "Magadh 0, 4, 0"
+  })
+}
+
+test "entries outlast a change of bureau, a removal, a join and a separation" with test_tabs {
+  play(() => {
+    paper = bridge_paper()
+    Paper { meera, capital, gaya, nawada, patna, .. } = paper
+    on_march(3)
+    hand_over(meera, nawada, capital)
+    on_march(5)
+    expect tallies(paper) == ["Capital 0, 2, 0", "Magadh 0, 1, 0"]
+
+    hand_over(meera, gaya, capital)
+    unlist(meera, 1, ran_in(patna, 1), "It didn't run.")
+    approve(meera, pass_on(paper.ravi, "Bridge cost", ran_in(gaya, 3)), days: 5)
+    join(meera, 1, 2)
+    expect tallies(paper) == ["Capital 0, 2, 0", "Magadh 0, 1, 0"] and overdue_count(paper) == 0
+    expect deadlines(paper, 1) == [] and deadlines(paper, 2) == ["Gaya 10/3", "Nawada 10/3"]
+
+    on_march(8)
+    meera.send(Server.duplicates.separate(1, 2))
+    expect deadlines(paper, 1) == ["Gaya 11/3", "Nawada 11/3"]
+    expect tallies(paper) == ["Capital 0, 2, 0", "Magadh 0, 1, 0"]
+  })
+}
+
+// ## Burials
+
+test "a burial moves no deadline, and counts until it's struck out" {
+  play(() => {
+    paper = bridge_paper()
+    on_march(2)
+    record(paper.ravi, 1, paper.gaya, 9)
+    expect standings(paper, 1)[0] == "Gaya buried" and deadlines(paper, 1)[0] == "Gaya 4/3"
+    on_march(4)
+    record(paper.ravi, 1, paper.gaya, 2, march(4))
+
+    on_march(5)
+    expect tallies(paper)[1] == "Magadh 1, 1, 1"
+    expect entries_of(paper, paper.magadh)
+      == ["2 #1 Gaya buried", "4 #1 Gaya met", "4 #1 Nawada missed"]
+    strike_out(paper.ravi, 1, paper.gaya, 9, "Typing slip")
+    expect tallies(paper)[1] == "Magadh 1, 1, 0"
+    expect entries_of(paper, paper.magadh)[0] == "2 #1 Gaya struck out by Ravi: Typing slip"
+  })
+}
+
 test "a burial goes by the verdict and the bureau when it was recorded, whatever follows" {
   play(() => {
     paper = small_paper()
@@ -115,6 +215,8 @@ test "striking out marks only that printing's burial, and one recorded again is 
     expect ravi.send(Server.records.bureaus(none)).bureaus.map(it => it.burials) == [0, 3]
   })
 }
+
+// ## The screens
 
 test "the record opens on this month, and leads to any other, to entries and to their files"
     with test_tabs {
@@ -164,6 +266,8 @@ test "any month can be entered, and the same month of another year is another mo
     expect tab.texts(css("tbody tr")) == ["Capital 0 0 0", "Magadh 0 0 0"]
   })
 }
+
+// ## Recording a paper long after it ran
 
 test "a paper that ran in time can still be recorded once a late one has settled it"
     with test_tabs {
