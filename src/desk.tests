@@ -2,7 +2,8 @@ import test_tabs { css }
 import server/scenarios { becomes_true, wait }
 import ./account { signed_in }
 import ./helpers {
-  Paper, approve, busy_paper, list, march, pass_on, ran_in, record, small_paper, wait_until,
+  Paper, approve, bridge_paper, busy_paper, extend, join, list, march, on_march, pass_on, ran_in,
+  record, small_paper, turn_down, wait_until,
 }
 import ./main { play }
 import ./people { invited }
@@ -90,6 +91,48 @@ test "a bureau's desk goes by the earliest deadline that its own editions have y
     for number in [4, 5, 6] { list(meera, number, ran_in(nawada, 1)) }
     record(ravi, 4, gaya, 3)
     expect ravi.send(Server.desk.mine()).bureau?.jobs.map(it => it.number) == [5, 2, 1, 3, 4, 6]
+  })
+}
+
+test "a bureau's desk has its readers' eight latest complaints, and how each has turned out"
+    with test_tabs {
+  play(() => {
+    paper = small_paper()
+    for _ in 1..=10 { _ = pass_on(paper.ravi, "Story", ran_in(paper.gaya, 3)) }
+    approve(paper.meera, 1)
+    join(paper.meera, 10, 1)
+    turn_down(paper.meera, 9)
+
+    tab = paper.ravi.open_tab("/")
+    waiting = [8, 7, 6, 5, 4, 3].map(it => "Story #{it} · Magadh bureau · today Awaiting wording")
+    expect tab.texts(css("[aria-label='From your readers'] li"))
+      == [
+        "Story #10 · Magadh bureau · today Being corrected as #1",
+        "Story #9 · Magadh bureau · today Not upheld",
+      ] + waiting
+    expect tab.texts(css("[aria-label='For your next paper'] h3")) == ["Story #1"]
+  })
+}
+
+test "the editor's desk and Editions go by each edition's own deadline" with test_tabs {
+  play(() => {
+    paper = bridge_paper()
+    extend(paper.meera, 1, paper.nawada, march(6))
+    approve(paper.meera, pass_on(paper.sunita, "Exam", ran_in(paper.patna, 4)), days: 1)
+    on_march(5)
+    tab = paper.meera.open_tab("/")
+    expect tab.texts(css(".stats > div"))[1..4]
+      == ["Printings owed 4", "Of those, buried 0", "Overdue 3"]
+    expect tab.texts(css(".chips")) == [
+      "Gaya: owed 1 day overdue Nawada: owed Due 6 Mar 2027 Patna: owed 1 day overdue",
+      "Patna: owed 3 days overdue",
+    ]
+
+    tab.click("Editions")
+    tab.click("Overdue")
+    expect tab.texts(css("tbody b")) == ["Nawada", "Gaya", "Patna"]
+    tab.click("Overdue")
+    expect tab.texts(css("tbody b")) == ["Patna", "Gaya", "Nawada"]
   })
 }
 

@@ -3,8 +3,8 @@ import test_tabs { BrowserTab, css }
 import server/scenarios { wait }
 import ./account { signed_in }
 import ./helpers {
-  Paper, approve, bridge_story, file, join, joining, list, march, pass_on, ran_in, record,
-  small_paper, standings, texts_at, unlist, worded_bridge_story,
+  Paper, approve, bridge_story, deadlines, entries_of, file, join, joining, list, march, on_march,
+  pass_on, ran_in, record, small_paper, standings, texts_at, unlist, worded_bridge_story,
 }
 import ./main { play }
 import ./complaint { Appearance, Passage }
@@ -203,6 +203,28 @@ test "only different words are asked about, and a confirmation is for the words 
     expect wordings_shown(tab) == [engineer, "The cost is ₹12.4 crore."]
     tab.click("Join anyway")
     expect file(paper.meera, 4).stage is :joined
+  })
+}
+
+test "two resolved complaints with the same words join in one press, and the paper is recorded again"
+    with test_tabs {
+  play(() => {
+    paper = small_paper()
+    Paper { meera, ravi, sunita, gaya, patna, .. } = paper
+    approve(meera, pass_on(ravi, "Bridge", ran_in(gaya, 3)), cost)
+    approve(meera, pass_on(sunita, "Bridge", ran_in(patna, 1)), cost)
+    on_march(2)
+    record(ravi, 1, gaya, 3)
+    record(sunita, 2, patna, 1)
+    for number in [1, 2] { expect file(meera, number).stage is :resolved }
+
+    expect start_joining(paper, 2).address() == "/complaints/1"
+    expect standings(paper, 1) == ["Patna owed", "Gaya corrected"]
+    expect deadlines(paper, 1) == ["Patna 5/3"]
+    record(sunita, 1, patna, 1)
+    expect file(meera, 1).stage is :resolved
+    on_march(6)
+    expect entries_of(paper, paper.capital) == ["5 #1 Patna met"]
   })
 }
 

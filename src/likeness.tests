@@ -1,7 +1,9 @@
 import test_tabs { css }
 import server/scenarios
 import ./complaint { Headline, complaint_with, ran }
-import ./helpers { bridge_paper, file, found, join, pass_on, ran_in, small_paper, turn_down }
+import ./helpers {
+  Paper, bridge_paper, file, found, join, pass_on, ran_in, small_paper, texts_at, turn_down,
+}
 import ./main { play }
 
 fn likeness(first: Str, second: Str) -> Int {
@@ -85,6 +87,32 @@ test "a chain of joins is offered once, and then a match that was turned down"
     tab.visit("/complaints/1")
     tab.click("Join to another")
     expect found(tab, "#2", offer_rows) == [] and tab.is_visible("No other complaint matches.")
+  })
+}
+
+test "a story that was turned down is found by its duplicate, and offered once it's reopened"
+    with scenarios, test_tabs {
+  play(() => {
+    paper = bridge_paper()
+    Paper { meera, ravi, sunita, gaya, patna, .. } = paper
+    setu = pass_on(ravi, "Setu toll", ran_in(gaya, 3))
+    join(meera, pass_on(sunita, "Toll rises", ran_in(patna, 1)), setu)
+    turn_down(meera, setu)
+    expect texts_at(sunita, "/", ".summaries li")
+      == ["Toll rises #3 · Capital bureau · today Not upheld as #2"]
+
+    tab = meera.open_tab("/complaints/{pass_on(sunita, "Toll rises", ran_in(patna, 1))}")
+    expect tab.count(css(".notice")) == 0
+    tab.click("Join to another")
+    lead = "The figure is wrong. Found by its duplicate #3, “Toll rises”."
+    expect found(tab, "rises", offer_rows)
+      == ["Setu toll Not upheld {lead} #2 was turned down, so nothing can join it."]
+
+    meera.send(Server.rulings.reopen(setu))
+    expect found(tab, "rises", offer_rows)
+      == ["Setu toll Awaiting wording {lead} Joining adds nothing to its list. Join to #2"]
+    expect texts_at(meera, "/complaints/4", ".notice p")
+      == ["This may be a duplicate of #2, “Setu toll”, like #3, “Toll rises”."]
   })
 }
 

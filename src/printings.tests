@@ -2,8 +2,9 @@ import test_tabs { BrowserTab, css }
 import server/scenarios { wait }
 import ./complaint { Verdict }
 import ./helpers {
-  Paper, approve, bridge_story, february, file, list, march, move_page, pass_on, ran_in, record,
-  small_paper, standings, tallies, texts_at, unlist, wait_until, worded_bridge_story,
+  Paper, approve, bridge_paper, bridge_story, february, file, list, march, move_page, on_march,
+  pass_on, ran_in, record, small_paper, standings, tallies, texts_at, unlist, wait_until,
+  worded_bridge_story,
 }
 import ./main { play }
 
@@ -408,6 +409,21 @@ test "a press that's held up past midnight isn't saved with a verdict that he ne
     expect gaya_verdict_on(paper, 9) is none and verdict_shown(tab) is :buried
     tab.click("Record it")
     expect gaya_verdict_on(paper, 9) == :buried
+  })
+}
+
+test "a form on the desk closes once its edition stops owing, and a notice quotes what was typed"
+    with test_tabs {
+  play(() => {
+    paper = bridge_paper()
+    on_march(2)
+    tab = paper.ravi.open_tab("/")
+    tab.click("Record #1 in Gaya")
+    tab.type("Page", "9")
+    record(paper.ravi, 1, paper.gaya, 2)
+    wait(5s)
+    expect tab.count(css("dialog")) == 0 and tab.has_text(css("[role=alert]"), "You had typed: “9”")
+    expect tab.texts(css(".job h4")) == ["Nawada"] and tallies(paper)[1] == "Magadh 0, 0, 0"
   })
 }
 

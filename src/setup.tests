@@ -2,8 +2,8 @@ import test_tabs { css }
 import server/scenarios { wait }
 import ./account { signed_in }
 import ./helpers {
-  Paper, approve, file, march, pass_on, ran_in, record, small_paper, standings, wait_until,
-  worded_bridge_story,
+  Paper, approve, bridge_paper, deadlines, entries_of, file, march, on_march, pass_on, ran_in,
+  record, small_paper, standings, tallies, wait_until, worded_bridge_story,
 }
 import ./printings
 import ./main { play }
@@ -164,5 +164,23 @@ test "not even an admin can move a day's page once it has begun in India" with s
     second = Move { ..first, page: 9 }
     expect admin.send(Server.setup.move_corrections_page(paper.gaya, moved, second)) fails e
       and e.field == "since"
+  })
+}
+
+test "a new name shows in the record and the history, and moves no deadline" with scenarios {
+  play(() => {
+    paper = bridge_paper()
+    Paper { meera, magadh, gaya, .. } = paper
+    on_march(5)
+    _ = meera.send(Server.setup.rename_bureau(magadh, Edit.of("Magadh", "South Bihar")))
+    was = EditionDetails { name: "Gaya", bureau_id: magadh }
+    renaming = Edit.of(was, EditionDetails { ..was, name: "Sherghati" })
+    _ = meera.send(Server.setup.edit_edition(gaya, renaming))
+
+    expect tallies(paper) == ["Capital 0, 1, 0", "South Bihar 0, 2, 0"]
+    expect entries_of(paper, magadh) == ["4 #1 Nawada missed", "4 #1 Sherghati missed"]
+    expect file(meera, 1).history[0].what
+      == "passed it on. The reader saw it in Sherghati, page 3, 27 Feb 2027"
+    expect deadlines(paper, 1) == ["Nawada 4/3 +1", "Patna 4/3 +1", "Sherghati 4/3 +1"]
   })
 }

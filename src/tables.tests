@@ -2,7 +2,8 @@
 import test_tabs { BrowserTab, css }
 import server/scenarios
 import ./helpers {
-  Paper, approve, bridge_paper, found, on_march, pass_on, ran_in, record, search_box, small_paper,
+  Paper, approve, bridge_paper, found, march, on_march, pass_on, ran_in, record, search_box,
+  small_paper, strike_out, tallies,
 }
 import ./main { play }
 import ./people
@@ -42,6 +43,46 @@ test "a bureau's entries are found by their numbers or their outcomes" with test
   })
 }
 
+test "a number is read by its value, and words are found across a row's cells" with test_tabs {
+  play(() => {
+    paper = bridge_paper()
+    on_march(5)
+    tab = paper.meera.open_tab("/editions")
+    expect found(tab, "#01", "tbody b") == ["Gaya", "Nawada", "Patna"]
+    expect found(tab, "bridge gaya", "tbody b") == ["Gaya"]
+    expect found(tab, "Magadh", "tbody b") == ["Gaya", "Nawada"]
+    expect found(tab, "#0", "tbody b") == []
+
+    tab.visit("/record/{paper.magadh}")
+    expect found(tab, "#01", "tbody td:nth-child(3)") == ["Gaya", "Nawada"]
+    expect found(tab, "bridge gaya", "tbody td:nth-child(3)") == ["Gaya"]
+  })
+}
+
+test "a burial that's struck out is found as a burial, and by who struck it out and why"
+    with test_tabs {
+  play(() => {
+    paper = bridge_paper()
+    on_march(4)
+    for page in [9, 8] { record(paper.ravi, 1, paper.gaya, page, march(4)) }
+    strike_out(paper.ravi, 1, paper.gaya, 9, "Typing slip")
+    on_march(5)
+    expect tallies(paper)[1] == "Magadh 0, 2, 1"
+
+    tab = paper.meera.open_tab("/record/{paper.magadh}")
+    rows = tab.texts(css("tbody tr"))
+    expect rows == [
+      "4 Mar 2027 Bridge #1 Gaya Buried Struck out by Ravi Typing slip",
+      "4 Mar 2027 Bridge #1 Gaya Buried",
+      "4 Mar 2027 Bridge #1 Gaya Missed",
+      "4 Mar 2027 Bridge #1 Nawada Missed",
+    ]
+
+    expect found(tab, "Buried", "tbody tr") == rows[..2]
+    for search in ["Ravi", "slip"] { expect found(tab, search, "tbody tr") == rows[..1] }
+  })
+}
+
 test "People finds a role as it's shown" with test_tabs {
   play(() => {
     tab = small_paper().meera.open_tab("/people")
@@ -56,7 +97,7 @@ fn varied_paper() -> Paper {
   _ = paper.meera.send(Server.setup.add_edition(paper.capital, "Ara", none))
   approve(paper.meera, pass_on(paper.sunita, "Ranked #1 in बा\u{95d}", ran_in(paper.patna, 1)))
   record(paper.ravi, 1, paper.nawada, 9)
-  helpers.strike_out(paper.ravi, 1, paper.nawada, 9, "सड\u{93c}क slip")
+  strike_out(paper.ravi, 1, paper.nawada, 9, "सड\u{93c}क slip")
   record(paper.ravi, 1, paper.nawada, 1)
   paper.meera.send(Server.people.invite("Anil", "anil@example.com", :bureau))
   paper.meera.send(Server.people.set_disabled(people.invited("Kiran").1, true))
