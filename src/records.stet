@@ -83,6 +83,8 @@ fn tally(db: State, id: Str, marks: [Mark]) -> Tally {
 // A mark as it's shown.
 pub data RecordEntry { date: Date, number: Int, headline: Text, edition: Text, outcome: Outcome }
 
+pub RecordEntry is fields.Fields
+
 pub data BureauRecord { month: YearMonth, name: Text, entries: List<RecordEntry> }
 
 // By date, complaint number and edition name. A day's burials come before its deadline.

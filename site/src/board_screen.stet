@@ -1,25 +1,23 @@
 // Which editions still owe a correction, and which have buried one.
-import fields
 import extra/data_table
-import ../../share/searching { standard_form }
 import ../../src/board { Debt, EditionAccount }
 import ./edition_parts { DueNote, StandingBadge, standing_look }
-import ./searchable_table { SearchableTable }
+import ./searchable_table { RowWords, SearchableTable }
 import ./shell { Shell }
 import ./summary_parts { HeadlineLink }
-import ./words { days_ago_text }
+import ./words { days_ago_text, overdue }
 
 view BoardScreen() at "/editions" in Shell {
   live accounts = await Server.board.editions()
   live owing = @accounts.count(account => account.owed > 0)
   live columns = [
-    data_table.column("account.name", "Edition"),
-    data_table.column("account.bureau", "Bureau", filter: true),
-    data_table.column("account.owed", "Owed"),
-    data_table.column("account.buried", "Of those, buried"),
-    data_table.column("account.overdue", "Overdue"),
-    data_table.column("account.longest_days", "Oldest error"),
-    data_table.column("stories", "Stories", sortable: false, cell_class: "wrap"),
+    data_table.column("title", "Edition"),
+    data_table.column("place", "Bureau", filter: true),
+    data_table.column("record.owed", "Owed"),
+    data_table.column("record.buried", "Of those, buried"),
+    data_table.column("record.overdue", "Overdue"),
+    data_table.column("record.longest_days", "Oldest error"),
+    data_table.column("labels", "Stories", sortable: false, cell_class: "wrap"),
   ]
 
   <title>"Editions"</title>
@@ -30,56 +28,45 @@ view BoardScreen() at "/editions" in Shell {
     </hgroup>
   </header>
   <SearchableTable
-    rows={@accounts.map(account => AccountRow { account, stories: stories_text(account.debts) })}
-    id_of={row => row.account.id}
-    standardize={standardize}
+    rows={@accounts}
+    id_of={(account, _) => account.id}
+    words_of={words_of}
     complaints_in={complaints_in}
     columns={@columns}
-    default_sort="-account.longest_days"
+    default_sort="-record.longest_days"
     label="Editions"
     empty="No editions have been set up yet."
   >
-    view cell(row, field) { <AccountCell account={row.account} field={field}/> }
+    view cell(account, field) { <AccountCell account={account} field={field}/> }
   </SearchableTable>
 }
 
-// `stories` has the headlines and outcomes that `Debts` draws, for the search.
-data AccountRow { account: EditionAccount, stories: Text }
-
-AccountRow is fields.Fields
+fn complaints_in(account: EditionAccount) -> List<Int> { account.debts.map(it => it.number) }
 
 const nothing_owed = "Nothing owed"
 
-fn stories_text(debts: [Debt]) -> Text {
-  if debts.is_empty() { return nothing_owed }
-  stories = debts.map(debt => {
-    lateness = if debt.due?.is_overdue() == true { "overdue" } else { "" }
-    "{standing_look(debt.standing).0} {lateness} {debt.headline}"
-  })
+fn words_of(account: EditionAccount) -> RowWords {
+  var labels = List<Text>()
+  if account.debts.is_empty() { labels.push(nothing_owed) }
+  if account.overdue > 0 { labels.push(overdue) }
+  for debt in account.debts {
+    labels.push(standing_look(debt.standing).0)
+    labels.push(debt.headline)
+  }
 
-  stories.join(" ")
+  RowWords { title: account.name, place: account.bureau, labels }
 }
-
-fn standardize(row: AccountRow) -> AccountRow {
-  var standard = copy row
-  standard.account.name = standard_form(row.account.name)
-  standard.account.bureau = standard_form(row.account.bureau)
-  standard.stories = standard_form(row.stories)
-  standard
-}
-
-fn complaints_in(row: AccountRow) -> List<Int> { row.account.debts.map(it => it.number) }
 
 view AccountCell(account: EditionAccount, field: Str) {
   match field {
-    "account.name" => <b>{account.name}</b>
-    "account.bureau" => "{account.bureau}"
-    "account.owed" => <span class.muted={account.owed == 0}>"{account.owed}"</span>
-    "account.buried" => <span class.muted={account.buried == 0}>"{account.buried}"</span>
-    "account.overdue" => <span class={if account.overdue == 0 { "muted" } else { "danger" }}>
+    "title" => <b>{account.name}</b>
+    "place" => "{account.bureau}"
+    "record.owed" => <span class.muted={account.owed == 0}>"{account.owed}"</span>
+    "record.buried" => <span class.muted={account.buried == 0}>"{account.buried}"</span>
+    "record.overdue" => <span class={if account.overdue == 0 { "muted" } else { "danger" }}>
       "{account.overdue}"
     </span>
-    "account.longest_days" => if account.longest_days is some(days) { "{days_ago_text(days)}" }
+    "record.longest_days" => if account.longest_days is some(days) { "{days_ago_text(days)}" }
     else => <Debts debts={account.debts}/>
   }
 }

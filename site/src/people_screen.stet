@@ -1,15 +1,13 @@
 // The editors' list of accounts. For anyone else the query is refused, and they get the error page.
-import fields
 import icons { Icon }
 import extra/data_table
 import widgets/menus
-import ../../share/searching { standard_form }
 import ../../src/account
 import ../../src/people { Person }
 import ../../src/roles { Role }
 import ../../src/setup { ListedBureau }
 import ./people_dialogs { InviteDialog, PostingDialog }
-import ./searchable_table { SearchableTable }
+import ./searchable_table { RowWords, SearchableTable }
 import ./shell { Shell, role_title }
 
 view PeopleScreen() at "/people" in Shell {
@@ -21,9 +19,9 @@ view PeopleScreen() at "/people" in Shell {
   var posting_id: Text? = none
 
   live columns = [
-    data_table.column("person.name", "Name", also_shows: ["person.email", "labels"]),
-    data_table.column("person.role", "Role"),
-    data_table.column("person.bureau_name", "Bureau", filter: true),
+    data_table.column("title", "Name", also_shows: ["labels"]),
+    data_table.column("record.role", "Role"),
+    data_table.column("place", "Bureau", filter: true),
     data_table.actions_column("Change"),
   ]
 
@@ -38,19 +36,18 @@ view PeopleScreen() at "/people" in Shell {
     </button>
   </header>
   <SearchableTable
-    rows={@everyone.map(person => PersonRow { person, labels: labels(person) })}
-    id_of={row => row.person.id}
-    standardize={standardize}
+    rows={@everyone}
+    id_of={(person, _) => person.id}
+    words_of={words_of}
     columns={@columns}
-    default_sort="person.name"
+    default_sort="title"
     label="People"
   >
-    view cell(row, field) {
-      person = row.person
+    view cell(person, field) {
       match field {
-        "person.name" => <PersonName person={person}/>
-        "person.role" => "{role_title(person.role)}"
-        "person.bureau_name" => "{person.bureau_name}"
+        "title" => <PersonName person={person}/>
+        "record.role" => "{role_title(person.role)}"
+        "place" => "{person.bureau_name}"
         else => <PersonMenu person={person} is_admin={@is_admin} on.post={@posting_id = person.id}/>
       }
     }
@@ -63,32 +60,29 @@ view PeopleScreen() at "/people" in Shell {
   }
 }
 
-// `labels` has the role and the badges as they're drawn, for the search.
-data PersonRow { person: Person, labels: Text }
-
-PersonRow is fields.Fields
-
-fn labels(person: Person) -> Text {
-  var shown: Text = role_title(person.role)
-  if person.is_invited { shown.add(" Invited") }
-  if person.is_disabled { shown.add(" Disabled") }
-  shown
+fn words_of(person: Person) -> RowWords {
+  var labels: List<Text> = [person.email, role_title(person.role)]
+  for badge in badges(person) { labels.push(badge.title) }
+  RowWords { title: person.name, place: person.bureau_name, labels }
 }
 
-fn standardize(row: PersonRow) -> PersonRow {
-  var standard = copy row
-  standard.person.name = standard_form(row.person.name)
-  standard.person.email = standard_form(row.person.email)
-  standard.person.bureau_name = standard_form(row.person.bureau_name)
-  standard
+table Badge | title: Str | class: Literal {
+  invited   | "Invited"  | "badge"
+  disabled  | "Disabled" | "badge danger"
+}
+
+fn badges(person: Person) -> List<Badge> {
+  Badge.all.filter(badge => match badge {
+    :invited => person.is_invited
+    :disabled => person.is_disabled
+  })
 }
 
 view PersonName(person: Person) {
   <div class="two-lines">
     <span>
       "{person.name} "
-      if person.is_invited { <span class="badge">"Invited"</span> }
-      if person.is_disabled { <span class="badge danger">"Disabled"</span> }
+      for badge in badges(person) key badge { <span class={badge.class}>{badge.title}</span> }
     </span>
     <small>{person.email}</small>
   </div>

@@ -1,12 +1,10 @@
 // Each bureau's record for a month, and the entries behind it.
-import fields
 import icons { Icon }
 import time { YearMonth }
 import extra/data_table
 import ../../share/days { date_text, month_text }
-import ../../share/searching { standard_form }
 import ../../src/records { Outcome, RecordEntry, Tally }
-import ./searchable_table { SearchableTable }
+import ./searchable_table { RowWords, SearchableTable }
 import ./shell { Shell }
 import ./summary_parts { HeadlineLink }
 import ./words { language_of }
@@ -14,10 +12,10 @@ import ./words { language_of }
 view RecordScreen(edit month: YearMonth? = none) at "/record" in Shell {
   live record = await Server.records.bureaus(@month)
   live columns = [
-    data_table.column("name", "Bureau"),
-    data_table.column("met", "Deadlines met"),
-    data_table.column("missed", "Deadlines missed"),
-    data_table.column("burials", "Burials"),
+    data_table.column("title", "Bureau"),
+    data_table.column("record.met", "Deadlines met"),
+    data_table.column("record.missed", "Deadlines missed"),
+    data_table.column("record.burials", "Burials"),
   ]
 
   <title>"Record"</title>
@@ -30,20 +28,20 @@ view RecordScreen(edit month: YearMonth? = none) at "/record" in Shell {
   </header>
   <SearchableTable
     rows={@record.bureaus}
-    id_of={tally => tally.id}
-    standardize={tally => Tally { ..tally, name: standard_form(tally.name) }}
+    id_of={(tally, _) => tally.id}
+    words_of={tally => RowWords { title: tally.name }}
     columns={@columns}
-    default_sort="name"
+    default_sort="title"
     label="Bureaus"
     empty="No bureaus have been set up yet."
   >
     view cell(tally, field) {
       match field {
-        "name" => <a class="row-link" href="/record/{tally.id}?month={@record.month}">
+        "title" => <a class="row-link" href="/record/{tally.id}?month={@record.month}">
           {tally.name}
         </a>
-        "met" => <Count count={tally.met}/>
-        "missed" => <Count count={tally.missed}/>
+        "record.met" => <Count count={tally.met}/>
+        "record.missed" => <Count count={tally.missed}/>
         else => <Count count={tally.burials}/>
       }
     }
@@ -74,10 +72,10 @@ view EntriesScreen(
 ) at "/record/{bureau_id}" in Shell {
   live record = await Server.records.entries(bureau_id, @month)
   live columns = [
-    data_table.column("date", "Date", searchable: false),
-    data_table.column("headline", "Complaint", sortable: false, cell_class: "wrap"),
-    data_table.column("edition", "Edition"),
-    data_table.column("outcome_text", "Outcome", sortable: false, cell_class: "wrap"),
+    data_table.column("record.date", "Date", searchable: false),
+    data_table.column("title", "Complaint", sortable: false, cell_class: "wrap"),
+    data_table.column("place", "Edition"),
+    data_table.column("labels", "Outcome", sortable: false, cell_class: "wrap"),
   ]
 
   <title>"{@record.name} bureau's record"</title>
@@ -88,88 +86,59 @@ view EntriesScreen(
     </hgroup>
     <MonthPicker month={@record.month} on.choose={@month = value}/>
   </header>
+
+  // Two entries can be alike in every part, so a row is known by its position.
   <SearchableTable
-    rows={numbered(@record.entries)}
-    id_of={row => "{row.position}"}
-    standardize={standardize}
+    rows={@record.entries}
+    id_of={(_, position) => "{position}"}
+    words_of={words_of}
     complaints_in={complaints_in}
     columns={@columns}
-    default_sort="date"
+    default_sort="record.date"
     label="Entries"
     empty="There are no entries for this month."
   >
-    view cell(row, field) {
+    view cell(entry, field) {
       match field {
-        "date" => "{date_text(row.date)}"
-        "headline" => {
-          <HeadlineLink number={row.number} headline={row.headline}/>
-          <small class="muted">" #{row.number}"</small>
+        "record.date" => "{date_text(entry.date)}"
+        "title" => {
+          <HeadlineLink number={entry.number} headline={entry.headline}/>
+          <small class="muted">" #{entry.number}"</small>
         }
-        "edition" => "{row.edition}"
-        else => <OutcomeNote outcome={row.outcome}/>
+        "place" => "{entry.edition}"
+        else => <OutcomeNote outcome={entry.outcome}/>
       }
     }
   </SearchableTable>
 }
 
-// Two entries can be alike in every part, so a row is known by its position. `outcome_text` has
-// the words that `OutcomeNote` draws, for the search.
-data EntryRow {
-  position: Int,
-  date: time.Date,
-  number: Int,
-  headline: Text,
-  edition: Text,
-  outcome: Outcome,
-  outcome_text: Text,
+fn complaints_in(entry: RecordEntry) -> List<Int> { [entry.number] }
+
+fn words_of(entry: RecordEntry) -> RowWords {
+  var labels: List<Text> = [outcome_look(entry.outcome).0]
+  if entry.outcome is :struck_out(who, reason) { labels.append([struck_out_text(who), reason]) }
+  RowWords { title: entry.headline, place: entry.edition, labels }
 }
 
-EntryRow is fields.Fields
-
-fn numbered(entries: [RecordEntry]) -> List<EntryRow> {
-  List.filled_by(entries.size, position => {
-    RecordEntry { date, number, headline, edition, outcome } = entries[position]
-    EntryRow {
-      position,
-      date,
-      number,
-      headline,
-      edition,
-      outcome,
-      outcome_text: outcome_text(outcome),
-    }
-  })
+table outcome_look(outcome: Outcome) -> (Str, Literal) {
+  :met              => ("Met", "success")
+  :missed           => ("Missed", "danger")
+  :buried           => ("Buried", "warning")
+  :struck_out(_, _) => ("Buried", "neutral")
 }
 
-fn standardize(row: EntryRow) -> EntryRow {
-  EntryRow {
-    ..row,
-    headline: standard_form(row.headline),
-    edition: standard_form(row.edition),
-    outcome_text: standard_form(row.outcome_text),
-  }
-}
-
-fn complaints_in(row: EntryRow) -> List<Int> { [row.number] }
-
-table outcome_text(outcome: Outcome) -> Text {
-  :met                     => "Met"
-  :missed                  => "Missed"
-  :buried                  => "Buried"
-  :struck_out(who, reason) => "Buried Struck out by {who} {reason}"
-}
+fn struck_out_text(who: Str) -> Text { "Struck out by {who}" }
 
 view OutcomeNote(outcome: Outcome) {
-  match outcome {
-    :met => <span class="badge success">"Met"</span>
-    :missed => <span class="badge danger">"Missed"</span>
-    :buried => <span class="badge warning">"Buried"</span>
-    :struck_out(who, reason) => {
-      <span class="badge neutral"><s>"Buried"</s></span>
-      <div class="struck-out">
-        <p>"Struck out by {who}"</p>
-        <blockquote class="typed" lang={language_of(reason)}>{reason}</blockquote>
-      </div>
-    }
+  (title, tone) = outcome_look(outcome)
+
+  if outcome is :struck_out(who, reason) {
+    <span class="badge {tone}"><s>{title}</s></span>
+    <div class="struck-out">
+      <p>"{struck_out_text(who)}"</p>
+      <blockquote class="typed" lang={language_of(reason)}>{reason}</blockquote>
+    </div>
+  } else {
+    <span class="badge {tone}">{title}</span>
   }
 }

@@ -1,21 +1,35 @@
 // A data table whose search doesn't depend on which way a letter was typed, and can go by a
 // complaint's number.
 import fields
-import extra/data_table { Column, Query, Row }
-import ../../share/searching
+import extra/data_table { Column, Query }
+import ../../share/searching { standard_form }
 
-// A table's own search would find #12 for #1. So the table is given a search for a number as this
-// filter, and only the rows that have that complaint.
-const by_number = "complaint"
+// The words by which a row is found. `place` is its bureau or its edition, and `labels` are the
+// rest, such as badges. Take them from whatever its cells take them from, so that the two agree.
+pub data RowWords { title: Text, place: Text = "", labels: List<Text> = [] }
 
-// The search reads a row's fields, and not what `cell` draws, so a badge's words need a field too.
-// `standardize` puts each of a row's searched texts in `searching.standard_form`. The table only
-// searches those copies, and `cell` is given the row as it was saved. `complaints_in` is for
-// rows that have complaints, and gives their numbers.
+// What the data table sorts, filters and searches. The texts are in their standard form. So a
+// column names one of those, or else a number, a date or a case in the record, as in "record.owed".
+data Listed<T: Owned> { id: Text, record: T, title: Text, place: Text, labels: Text }
+
+Listed<T: fields.Fields + Owned> is fields.Fields
+
+fn listed<T: Owned>(id: Str, take record: T, words: RowWords) -> Listed<T> {
+  Listed {
+    id,
+    record,
+    title: standard_form(words.title),
+    place: standard_form(words.place),
+    labels: standard_form(words.labels.join(" ")),
+  }
+}
+
+// `id_of` is given a row and its position. `complaints_in` is for rows that have
+// complaints, and gives their numbers.
 pub view SearchableTable<T: fields.Fields + Owned + Copy>(
   rows: List<T>,
-  id_of: fn(T) -> Text,
-  standardize: fn(T) -> T,
+  id_of: fn(T, Int) -> Text,
+  words_of: fn(T) -> RowWords,
   columns: [Column],
   default_sort: Str,
   label: Str,
@@ -24,23 +38,28 @@ pub view SearchableTable<T: fields.Fields + Owned + Copy>(
   cell: view(T, Text),
 ) {
   var query = Query {}
-  live saved = Map.of(rows, row => (id_of(row), copy row))
-  live standard_rows = rows.map(row => standardize(row))
-  live number = if complaints_in is none { none } else { searching.complaint_number(@query.search) }
-  live listed_rows = if @number is some(wanted) and complaints_in is some(numbers_of) {
-    @standard_rows.filter(row => numbers_of(row).has(wanted))
+  live search = standard_form(@query.search)
+  live all_rows =
+    List.filled_by(rows.size, i => listed(id_of(rows[i], i), rows[i], words_of(rows[i])))
+
+  // The table's own search would find #12 for #1. So it only gets the rows that have the complaint,
+  // each labelled with the number as it was typed.
+  live searched_rows = if complaints_in is some(numbers_of)
+      and searching.complaint_number(@search) is some(number) {
+    @all_rows
+      .filter(row => numbers_of(row.record).has(number))
+      .map(row => Listed { ..row, labels: @search })
   } else {
-    @standard_rows
+    @all_rows
   }
 
   live table = data_table.table(
-    @listed_rows,
-    id_of,
+    @searched_rows,
+    row => row.id,
     columns,
-    for_table(@query, @number),
+    Query { ..@query, search: @search },
     default_sort: default_sort,
-    own_filters: [by_number],
-    on.query: @query = from_table(value, @query.search),
+    on.query: @query = value,
   )
 
   // The table's own toolbar would put the standard form in the search box in the middle of a word,
@@ -81,27 +100,13 @@ pub view SearchableTable<T: fields.Fields + Owned + Copy>(
       view body() {
         <data_table.Rows table={@table}>
           view row(index, row) {
-            <data_table.TableRow
-              table={@table}
-              index={index}
-              row={Row { ..row, record: @saved[row.id] }}
-              cell={cell}
-            />
+            <data_table.TableRow table={@table} index={index} row={row}>
+              view cell(shown, field) { cell(shown.record, field) }
+            </data_table.TableRow>
           }
         </data_table.Rows>
       }
     </data_table.Table>
     <data_table.Footer table={@table}/>
   </div>
-}
-
-fn for_table(query: Query, number: Int?) -> Query {
-  wanted = number else return Query { ..query, search: searching.standard_form(query.search) }
-  Query { ..query, search: "", filter: query.with_filter_value(by_number, "{wanted}").filter }
-}
-
-// A search for a number stays as it was typed, until the table clears its filters.
-fn from_table(query: Query, typed: Str) -> Query {
-  if query.filter_value(by_number).is_empty() { return query }
-  Query { ..query, search: typed, filter: query.with_filter_value(by_number, "").filter }
 }

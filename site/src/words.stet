@@ -23,9 +23,11 @@ pub table days_ago_text(days: Int) -> Text {
   else => "{days} days ago"
 }
 
+pub const overdue = "overdue"
+
 pub fn due_text(due: Due) -> Text {
   if due.is_overdue() {
-    "{due.days_overdue.with_noun("day", "days")} overdue"
+    "{due.days_overdue.with_noun("day", "days")} {overdue}"
   } else {
     "Due {date_text(due.day)}"
   }
