@@ -40,7 +40,7 @@ export mutation list(
         deadlines: now.deadlines,
       })
       and now.has_started_only_new(was, db.no_paper_days, days.date_at(tx.now))
-      and now.keeps_deadlines_of(was, db.no_paper_days, days.date_at(tx.now))
+      and now.keeps_deadline_rules(was, db.no_paper_days, days.date_at(tx.now))
       and every it: Appearance {
         now.appearances.has(it) == (was.appearances.has(it) or entered.has(it))
       }
@@ -86,7 +86,7 @@ export mutation unlist(
     db.complaints.row(number) is some(now)
       and now.appearances == was.appearances.filter(it => it != appearance)
       and (every it in now.appearances { now.deadline_of(it) == was.deadline_of(it) })
-      and now.keeps_deadlines_of(was, db.no_paper_days, days.date_at(tx.now))
+      and now.keeps_deadline_rules(was, db.no_paper_days, days.date_at(tx.now))
       and db.has_saved(old db, number, Complaint {
         ..was,
         appearances: now.appearances,

@@ -68,7 +68,9 @@ pub fn Complaint.wording(self, version: Int) -> Wording? {
 }
 
 // Whether its editions have been asked to print a wording.
-pub fn Complaint.is_due(self) -> Bool { @handling is :active and not @wordings.is_empty() }
+pub fn Complaint.has_wording_in_force(self) -> Bool {
+  @handling is :active and not @wordings.is_empty()
+}
 
 pub fn Complaint.ran_in(self, edition_id: Str) -> Bool {
   @appearances.any(appearance => appearance.edition_id == edition_id)
@@ -102,7 +104,7 @@ pub fn Complaint.add_appearances(
     == any given in more { not (old @appearances).has(given) }
   claim identical(self, Complaint { ..old self, appearances: @appearances, deadlines: @deadlines })
   claim @has_started_only_new(old self, no_paper, today)
-  claim if @handling is :active { @keeps_deadlines_of(old self, no_paper, today) }
+  claim if @handling is :active { @keeps_deadline_rules(old self, no_paper, today) }
 
   listed_before = @appearances.size
   for appearance in more {

@@ -32,6 +32,26 @@ pub fn Complaint.ended_deadlines(self, today: Date) -> List<Deadline> {
   @deadlines.filter(it => it.has_ended(today))
 }
 
+// Dropping deadlines that are still running, or moving them, leaves the ended ones as they were.
+proof fn spares_the_ended(
+  deadlines: [Deadline],
+  today: Date,
+  stays: fn(Deadline) -> Bool,
+  moved: fn(Deadline) -> Deadline,
+) {
+  require every it in deadlines {
+    if it.has_ended(today) { stays(it) and moved(it) == it } else { not moved(it).has_ended(today) }
+  }
+
+  spec ended = deadlines.filter(it => it.has_ended(today))
+  claim deadlines.filter(stays).filter(it => it.has_ended(today)) == ended
+  claim deadlines.map(moved).filter(it => it.has_ended(today)) == ended
+
+  if deadlines.size > 0 {
+    spares_the_ended(deadlines[..deadlines.size - 1], today, stays, moved)
+  }
+}
+
 // Each is late enough for a paper that comes after both its error and its wording's approval.
 pub fn Complaint.has_fair_deadlines(self) -> Bool {
   @deadlines.all(it => {
@@ -47,7 +67,9 @@ pub fn Complaint.has_fair_deadlines(self) -> Bool {
 pub spec fn Complaint.has_no_stray_deadline(self, today: Date) -> Bool {
   every it in @deadlines {
     it.day < today
-      or (@is_due() and it.version == @wordings.size and @appearances.has(it.appearance))
+      or (@has_wording_in_force()
+        and it.version == @wordings.size
+        and @appearances.has(it.appearance))
   }
 }
 
@@ -62,7 +84,8 @@ pub spec fn Complaint.deadlines_fit(self, no_paper: NoPaperDays, today: Date) ->
 }
 
 // What any change to its deadlines has to keep true, while the days with no paper stay the same.
-pub spec fn Complaint.keeps_deadlines_of(
+// Only those that have ended have to stay, so a change also claims what becomes of the rest.
+pub spec fn Complaint.keeps_deadline_rules(
   self,
   was: Complaint,
   no_paper: NoPaperDays,
@@ -126,7 +149,7 @@ pub fn Complaint.edition_deadline(self, edition_id: Str) -> Date? {
     (result is some(earliest) and earliest <= day) == @owes_by(edition_id, day)
   }
 
-  if not @is_due() { return none }
+  if not @has_wording_in_force() { return none }
   @unanswered_in(edition_id).filter_map(error => @deadline_of(error)).min()
 }
 
@@ -182,7 +205,15 @@ pub fn Complaint.stop_deadlines(edit self, today: Date) {
 
 pub fn Complaint.stop_deadline_of(edit self, error: Appearance, today: Date) {
   claim identical(self, Complaint { ..old self, deadlines: @deadlines })
-  claim @ended_deadlines(today) == (old self).ended_deadlines(today)
+  claim @ended_deadlines(today) == (old self).ended_deadlines(today) by {
+    spares_the_ended(
+      old @deadlines,
+      today,
+      stays: it => it.has_ended(today) or it.appearance != error,
+      moved: it => it,
+    )
+  }
+
   claim every it in @deadlines {
     (old @deadlines).has(it) and (it.day < today or it.appearance != error)
   }
@@ -192,18 +223,6 @@ pub fn Complaint.stop_deadline_of(edit self, error: Appearance, today: Date) {
   }
 
   @deadlines.retain(it => it.has_ended(today) or it.appearance != error)
-  proof stopping_spares_the_ended(old @deadlines, error, today)
-}
-
-proof fn stopping_spares_the_ended(deadlines: [Deadline], error: Appearance, today: Date) {
-  claim deadlines
-      .filter(it => it.has_ended(today) or it.appearance != error)
-      .filter(it => it.has_ended(today))
-    == deadlines.filter(it => it.has_ended(today))
-
-  if deadlines.size > 0 {
-    stopping_spares_the_ended(deadlines[..deadlines.size - 1], error, today)
-  }
 }
 
 pub fn Complaint.restart_deadlines(edit self, no_paper: NoPaperDays, today: Date) {
@@ -268,34 +287,15 @@ pub fn Complaint.extend(
   today: Date,
 ) {
   claim identical(self, Complaint { ..old self, deadlines: @deadlines })
-  claim @keeps_deadlines_of(old self, no_paper, today)
+  claim @keeps_deadline_rules(old self, no_paper, today)
   claim @has_extended(old self, edition_id, until, no_paper, today)
 
   next_paper = calendar.next_paper(no_paper, until)
   @deadlines = @deadlines.map(it => it.extended(edition_id, until, next_paper, today))
-  proof extending_spares_the_ended(old @deadlines, edition_id, until, next_paper, today)
-}
-
-proof fn extending_spares_the_ended(
-  deadlines: [Deadline],
-  edition_id: Str,
-  until: Date,
-  next_paper: Date,
-  today: Date,
-) {
-  require until <= next_paper
-  claim deadlines
-      .map(it => it.extended(edition_id, until, next_paper, today))
-      .filter(it => it.has_ended(today))
-    == deadlines.filter(it => it.has_ended(today))
-
-  if deadlines.size > 0 {
-    extending_spares_the_ended(
-      deadlines[..deadlines.size - 1],
-      edition_id,
-      until,
-      next_paper,
-      today,
-    )
-  }
+  proof spares_the_ended(
+    old @deadlines,
+    today,
+    stays: _ => true,
+    moved: it => it.extended(edition_id, until, next_paper, today),
+  )
 }

@@ -46,7 +46,7 @@ spec fn BureauDesk.is_true_of(self, db: State, bureau_id: Str, today: Date) -> B
     and (every job in @jobs { job.is_true_of(db, bureau_id, today) })
     and every number: Int {
       every id: Text {
-        if is_due_from(db, bureau_id, number, id) {
+        if is_owed_at(db, bureau_id, number, id) {
           any job in @jobs { job.number == number }
         }
       }
@@ -55,7 +55,7 @@ spec fn BureauDesk.is_true_of(self, db: State, bureau_id: Str, today: Date) -> B
 
 spec fn Job.is_true_of(self, db: State, bureau_id: Str, today: Date) -> Bool {
   (every id: Text {
-    @lines.any(it => it.id == id) == is_due_from(db, bureau_id, @number, id)
+    @lines.any(it => it.id == id) == is_owed_at(db, bureau_id, @number, id)
   })
     and @lines.all_distinct(it => it.id)
     and not @lines.is_empty()
@@ -64,7 +64,7 @@ spec fn Job.is_true_of(self, db: State, bureau_id: Str, today: Date) -> Bool {
     and every line in @lines { line.is_true_of(complaint, today) }
 }
 
-spec fn is_due_from(db: State, bureau_id: Str, number: Int, edition_id: Str) -> Bool {
+spec fn is_owed_at(db: State, bureau_id: Str, number: Int, edition_id: Str) -> Bool {
   db.is_owed(number, edition_id) and db.editions.row(edition_id)?.bureau_id == bureau_id
 }
 
@@ -123,7 +123,7 @@ fn job(db: State, viewer: Viewer, number: Int, now: Moment) -> Job? {
     if result is some(job) {
       job.number == number and job.is_true_of(db, bureau_id, days.date_at(now))
     } else {
-      every id: Text { not is_due_from(db, bureau_id, number, id) }
+      every id: Text { not is_owed_at(db, bureau_id, number, id) }
     }
   }
 

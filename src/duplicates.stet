@@ -48,7 +48,7 @@ export mutation join(
 
   claim if succeeds and (old db).complaints.row(seen_duplicate.value.number) is some(was) {
     db.complaints.row(seen_duplicate.value.number) is some(now)
-      and now.keeps_deadlines_of(was, db.no_paper_days, days.date_at(tx.now))
+      and now.keeps_deadline_rules(was, db.no_paper_days, days.date_at(tx.now))
       and now
         == Complaint { ..was, handling: :joined(seen_main.value.number), deadlines: now.deadlines }
   }
@@ -60,7 +60,7 @@ export mutation join(
     db.complaints.row(seen_main.value.number) is some(now)
       and now == Complaint { ..was, appearances: now.appearances, deadlines: now.deadlines }
       and now.has_started_only_new(was, db.no_paper_days, days.date_at(tx.now))
-      and now.keeps_deadlines_of(was, db.no_paper_days, days.date_at(tx.now))
+      and now.keeps_deadline_rules(was, db.no_paper_days, days.date_at(tx.now))
       and every it: Appearance {
         now.appearances.has(it) == (was.appearances.has(it) or joining.appearances.has(it))
       }
@@ -116,7 +116,7 @@ export mutation separate(_: Staff, edit db: State, edit tx: Tx, number: Int, mai
       and (every error in now.appearances {
         now.has_fresh_deadline(error, db.no_paper_days, days.date_at(tx.now))
       })
-      and now.keeps_deadlines_of(was, db.no_paper_days, days.date_at(tx.now))
+      and now.keeps_deadline_rules(was, db.no_paper_days, days.date_at(tx.now))
       and db.has_saved(old db, number, Complaint {
         ..was,
         handling: :active,

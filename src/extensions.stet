@@ -32,7 +32,7 @@ export mutation extend(
   claim if succeeds and saved is some(was) {
     db.complaints.row(number) is some(now)
       and now.has_extended(was, edition_id, until, db.no_paper_days, day_now)
-      and now.keeps_deadlines_of(was, db.no_paper_days, day_now)
+      and now.keeps_deadline_rules(was, db.no_paper_days, day_now)
       and db.has_saved(old db, number, Complaint { ..was, deadlines: now.deadlines })
       and db.history.row((number, (old db).history.count_under(number)))?.deed
         == :extended(edition_id, until, reason)

@@ -50,7 +50,7 @@ pub data ComplaintFile {
   earlier_lines: Int,
 
   // Whether its editions have been asked to print a wording.
-  is_due: Bool,
+  has_wording_in_force: Bool,
 
   // Whether the viewer is an editor, and the complaint is neither joined nor turned down.
   may_rule: Bool,
@@ -105,7 +105,7 @@ export query open(user: User, db: State, now: Now, number: Int) -> ComplaintFile
     taken_off: removals.of(db, number),
     history: entries,
     earlier_lines: earlier,
-    is_due: complaint.is_due(),
+    has_wording_in_force: complaint.has_wording_in_force(),
     may_rule: viewer.is_editor and complaint.handling is :active,
   }
 }

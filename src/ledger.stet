@@ -43,7 +43,7 @@ pub spec fn EditionLine.is_true_of(self, complaint: Complaint, today: Date) -> B
     and @due == complaint.due(@id, today)
     and is_permutation(@errors, complaint.appearances.filter(it => it.edition_id == @id))
     and (every judged in @printings { judged.verdict == complaint.verdict(judged.printing) })
-    and if complaint.is_due() {
+    and if complaint.has_wording_in_force() {
       is_permutation(
         @printings.map(it => it.printing),
         complaint.printings.filter(it => it.edition_id == @id),
@@ -82,7 +82,7 @@ pub fn line(db: State, viewer: Viewer, complaint: Complaint, id: Str, now: Momen
   }
 
   edition = db.edition(id)
-  is_due = complaint.is_due()
+  is_in_force = complaint.has_wording_in_force()
   today = days.date_at(now)
   next_paper = calendar.next_paper(db.no_paper_days, days.date_at(now + 24h))
   EditionLine {
@@ -93,13 +93,17 @@ pub fn line(db: State, viewer: Viewer, complaint: Complaint, id: Str, now: Momen
     due: complaint.due(id, today),
     has_missed: complaint.has_missed(id, today),
     errors: complaint.appearances.filter(it => it.edition_id == id).sorted_by(it => it.date),
-    printings: if is_due { judged_printings(complaint, id) } else { [] },
-    last_page: if is_due { complaint.unanswered_in(id).map(it => it.page).min() } else { none },
+    printings: if is_in_force { judged_printings(complaint, id) } else { [] },
+    last_page: if is_in_force {
+      complaint.unanswered_in(id).map(it => it.page).min()
+    } else {
+      none
+    },
     next_corrections_page: edition.corrections_page.on(next_paper),
     yardstick: complaint.yardstick(id, edition.corrections_page),
-    may_record: is_due and viewer.runs(edition),
-    may_strike_out: is_due and viewer.may_strike_out(edition),
-    may_extend: is_due and viewer.is_editor and extensions.is_possible(complaint, id, today),
+    may_record: is_in_force and viewer.runs(edition),
+    may_strike_out: is_in_force and viewer.may_strike_out(edition),
+    may_extend: is_in_force and viewer.is_editor and extensions.is_possible(complaint, id, today),
   }
 }
 

@@ -18,7 +18,7 @@ export mutation enter(_: Staff, edit db: State, edit tx: Tx, date: Date, name: D
   claim succeeds == ((old db).no_paper_days.row(date) is none)
   claim if succeeds { db.no_paper_days.row(date) == name }
   claim db.no_paper_days.differs_only_at((old db).no_paper_days, date)
-  claim if succeeds { have_shifted(old db, db, date, days.date_at(tx.now)) }
+  claim if succeeds { saves_every_shift(old db, db, date, days.date_at(tx.now)) }
 
   // No bureau has less time than it had before.
   claim every number: Int {
@@ -42,7 +42,7 @@ export mutation remove(_: Staff, edit db: State, edit tx: Tx, seen: Seen<NoPaper
   claim if succeeds { db.no_paper_days.row(seen.value.date) is none }
   claim db.no_paper_days.differs_only_at((old db).no_paper_days, seen.value.date)
   claim if succeeds {
-    have_shifted(old db, db, seen.value.date, days.date_at(tx.now))
+    saves_every_shift(old db, db, seen.value.date, days.date_at(tx.now))
   }
 
   date = seen.value.date
@@ -53,11 +53,11 @@ export mutation remove(_: Staff, edit db: State, edit tx: Tx, seen: Seen<NoPaper
 }
 
 // Exactly the deadlines that this day moves have moved, and each such complaint's history says so.
-spec fn have_shifted(before: State, after: State, date: Date, today: Date) -> Bool {
-  every number: Int { has_shifted(before, after, number, date, today) }
+spec fn saves_every_shift(before: State, after: State, date: Date, today: Date) -> Bool {
+  every number: Int { saves_shift_of(before, after, number, date, today) }
 }
 
-spec fn has_shifted(before: State, after: State, number: Int, date: Date, today: Date) -> Bool {
+spec fn saves_shift_of(before: State, after: State, number: Int, date: Date, today: Date) -> Bool {
   was = before.complaints.row(number) else return after.complaints.row(number) is none
   after.complaints.row(number) is some(now)
     and now.has_shifted(was, date, after.no_paper_days, today)
@@ -68,7 +68,7 @@ spec fn has_shifted(before: State, after: State, number: Int, date: Date, today:
 // Call this once the day has been entered or removed.
 fn shift_deadlines(edit db: State, tx: Tx, date: Date) {
   claim identical(db, State { ..old db, complaints: db.complaints, history: db.history })
-  claim have_shifted(old db, db, date, days.date_at(tx.now))
+  claim saves_every_shift(old db, db, date, days.date_at(tx.now))
   claim db.only_adds_lines(old db, tx.user_id)
 
   // The record for a day that's over is closed, so no deadline leaves it or goes back to it.
@@ -89,7 +89,7 @@ fn shift_deadlines(edit db: State, tx: Tx, date: Date) {
     invariant db.only_adds_lines(old db, tx.user_id)
     invariant every other: Int {
       if numbers[..at].has(other) {
-        has_shifted(old db, db, other, date, days.date_at(tx.now))
+        saves_shift_of(old db, db, other, date, days.date_at(tx.now))
       } else {
         db.complaints.row(other) == (old db).complaints.row(other)
           and db.history.count_in(:under(other)) >= (old db).history.count_in(:under(other))
@@ -103,7 +103,7 @@ fn shift_deadlines(edit db: State, tx: Tx, date: Date) {
 fn shift_complaint(edit db: State, tx: Tx, number: Int, shift: Shift) {
   proved require shift.suits(db.no_paper_days) and shift.date() >= days.date_at(tx.now)
   claim identical(db, State { ..old db, complaints: db.complaints, history: db.history })
-  claim has_shifted(old db, db, number, shift.date(), days.date_at(tx.now))
+  claim saves_shift_of(old db, db, number, shift.date(), days.date_at(tx.now))
   claim db.complaints.differs_only_at((old db).complaints, number)
   claim db.only_adds_lines(old db, tx.user_id)
   claim every other: Int {

@@ -104,7 +104,7 @@ pub fn Complaint.debtors(self) -> List<Text> {
   claim every id: Text { result.has(id) == @is_owed_by(id) }
   claim result.all_distinct(it => it)
 
-  if not @is_due() { return [] }
+  if not @has_wording_in_force() { return [] }
   @editions().filter(id => @standing(id) is not :corrected)
 }
 

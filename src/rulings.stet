@@ -80,7 +80,7 @@ export mutation approve(
       and (every error in now.appearances {
         now.has_fresh_deadline(error, db.no_paper_days, days.date_at(tx.now))
       })
-      and now.keeps_deadlines_of(was, db.no_paper_days, days.date_at(tx.now))
+      and now.keeps_deadline_rules(was, db.no_paper_days, days.date_at(tx.now))
       and db.has_saved(old db, seen.value.number, Complaint {
         ..was,
         wordings: now.wordings,

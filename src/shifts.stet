@@ -24,22 +24,22 @@ pub spec fn Complaint.has_shifted(
     and @ended_deadlines(today) == was.ended_deadlines(today)
     and (if was.has_fair_deadlines() { @has_fair_deadlines() })
     and @deadlines.size == was.deadlines.size
-    and every i, it in was.deadlines { @deadlines[i].has_shifted(it, date, no_paper, today) }
+    and every i, it in was.deadlines {
+      if it.has_to_move(date, no_paper, today) {
+        @deadlines[i].appearance == it.appearance
+          and @deadlines[i].version == it.version
+          and @deadlines[i].set_for() == it.set_for()
+          and calendar.is_next_paper(no_paper, date, @deadlines[i].day)
+      } else {
+        @deadlines[i] == it
+      }
+    }
 }
 
-spec fn Deadline.has_shifted(
-  self,
-  was: Deadline,
-  date: Date,
-  no_paper: NoPaperDays,
-  today: Date,
-) -> Bool {
-  moves = if no_paper.row(date) is none { was.set_for() <= date < was.day } else { was.day == date }
-  if date < today or not moves { return self == was }
-  @appearance == was.appearance
-    and @version == was.version
-    and @set_for() == was.set_for()
-    and calendar.is_next_paper(no_paper, date, @day)
+// It's on a day that has been entered, or was moved off or past one that has been removed.
+spec fn Deadline.has_to_move(self, date: Date, no_paper: NoPaperDays, today: Date) -> Bool {
+  today <= date
+    and if no_paper.row(date) is none { @set_for() <= date < @day } else { @day == date }
 }
 
 pub spec fn Shift.date(self) -> Date {
@@ -65,22 +65,7 @@ pub proof fn shift_moves_its_own(was: Complaint, shift: Shift, no_paper: NoPaper
   require shift.suits(no_paper) and today <= shift.date()
   claim if was.shifted(shift) returns now { now.has_shifted(was, shift.date(), no_paper, today) }
 
-  shifting_spares_the_ended(was.deadlines, shift, no_paper, today)
-}
-
-proof fn shifting_spares_the_ended(
-  deadlines: [Deadline],
-  shift: Shift,
-  no_paper: NoPaperDays,
-  today: Date,
-) {
-  require shift.suits(no_paper) and today <= shift.date()
-  claim deadlines.map(it => it.shifted(shift)).filter(it => it.has_ended(today))
-    == deadlines.filter(it => it.has_ended(today))
-
-  if deadlines.size > 0 {
-    shifting_spares_the_ended(deadlines[..deadlines.size - 1], shift, no_paper, today)
-  }
+  spares_the_ended(was.deadlines, today, stays: _ => true, moved: it => it.shifted(shift))
 }
 
 // rules.stet has it proved that no change stops a complaint's deadlines from fitting. Those of an

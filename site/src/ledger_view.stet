@@ -22,7 +22,11 @@ pub view Ledger(file: ComplaintFile) {
     <div class="row">
       <h2>"Where it ran"</h2>
       <p class="muted tally">
-        if file.is_due { "{@corrected} of {@editions} corrected" } else { "{@editions}" }
+        if file.has_wording_in_force {
+          "{@corrected} of {@editions} corrected"
+        } else {
+          "{@editions}"
+        }
       </p>
       if file.may_rule {
         <button class="small end" on.click={@is_listing = true}>
@@ -33,7 +37,7 @@ pub view Ledger(file: ComplaintFile) {
     <ul class="ledger" tabindex="-1">
       for line in file.editions { <LedgerRow file={file} line={line}/> }
     </ul>
-    if file.is_due { <PageStripKey/> }
+    if file.has_wording_in_force { <PageStripKey/> }
     if @is_listing {
       <ListAppearancesDialog file={file} on.close={@is_listing = false}/>
     }
@@ -60,7 +64,7 @@ view LedgerRow(file: ComplaintFile, line: EditionLine) {
       <Requirement line={line}/>
     </div>
     <div class="outcome">
-      if file.is_due { <StandingBadge standing={line.standing}/> }
+      if file.has_wording_in_force { <StandingBadge standing={line.standing}/> }
       <DueNote due={line.due}/>
       <RecordButton number={file.number} wordings={file.wordings} line={line} today={file.today}/>
       <ExtendButton number={file.number} line={line}/>
