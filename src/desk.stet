@@ -10,7 +10,7 @@ import ./files { ListedWording }
 import ./ledger { EditionLine }
 import ./roles { Role }
 import ./state { State }
-import ./summaries { Summary, summary }
+import ./summaries { Chase, Summary, chase, summary }
 
 // One correction, and those of the viewer's editions that owe it.
 pub data Job {
@@ -32,7 +32,7 @@ pub data BureauDesk { jobs: List<Job>, passed_on: List<Summary> }
 
 pub data StandardsDesk {
   awaiting_wording: List<Summary>,
-  being_corrected: List<Summary>,
+  being_corrected: List<Chase>,
   resolved_count: Int,
   has_editions: Bool,
 }
@@ -69,9 +69,10 @@ spec fn is_owed_at(db: State, bureau_id: Str, number: Int, edition_id: Str) -> B
 }
 
 // It has exactly the complaints that are open, each with the editions that owe.
-spec fn StandardsDesk.is_true_of(self, db: State) -> Bool {
+spec fn StandardsDesk.is_true_of(self, db: State, today: Date) -> Bool {
   lists_all_at(db, :awaiting_wording, @awaiting_wording)
-    and lists_all_at(db, :being_corrected, @being_corrected)
+    and lists_all_at(db, :being_corrected, @being_corrected.map(it => it.summary))
+    and every it in @being_corrected { it.is_true_of(db, today) }
 }
 
 spec fn lists_all_at(db: State, stage: Stage, summaries: [Summary]) -> Bool {
@@ -93,7 +94,7 @@ export query mine(user: User, db: State, now: Now) -> Desk {
 
   claim succeeds
     and if user.role >= Role.editor.rank() {
-      result.standards is some(desk) and desk.is_true_of(db)
+      result.standards is some(desk) and desk.is_true_of(db, days.date_at(now))
     } else {
       result.standards is none
     }
@@ -101,7 +102,7 @@ export query mine(user: User, db: State, now: Now) -> Desk {
   var desk = Desk { today: days.date_at(now) }
   viewer = access.viewer(db, user) catch _ { return desk }
   if viewer.bureau_id is some(id) { desk.bureau = bureau_desk(db, viewer, id, now) }
-  if viewer.is_editor { desk.standards = standards_desk(db, viewer) }
+  if viewer.is_editor { desk.standards = standards_desk(db, viewer, desk.today) }
   desk
 }
 
@@ -155,12 +156,13 @@ fn job(db: State, viewer: Viewer, number: Int, now: Moment) -> Job? {
   }
 }
 
-fn standards_desk(db: State, viewer: Viewer) -> StandardsDesk {
-  claim result.is_true_of(db)
+fn standards_desk(db: State, viewer: Viewer, today: Date) -> StandardsDesk {
+  claim result.is_true_of(db, today)
 
+  open = access.numbers_at(db, viewer, :being_corrected)
   StandardsDesk {
     awaiting_wording: access.numbers_at(db, viewer, :awaiting_wording).map(it => summary(db, it)),
-    being_corrected: access.numbers_at(db, viewer, :being_corrected).map(it => summary(db, it)),
+    being_corrected: open.map(it => chase(db, it, today)),
     resolved_count: access.numbers_at(db, viewer, :resolved).size,
     has_editions: db.editions.size() > 0,
   }

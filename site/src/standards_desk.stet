@@ -1,14 +1,12 @@
 // An editor's work: complaints to rule on, and editions to chase.
 import time { Date }
-import ../../share/due { Due }
 import ../../src/desk { StandardsDesk }
 import ./summary_parts { Debtors, Progress, SummaryTitle }
 
 pub view StandardsWork(desk: StandardsDesk, today: Date) {
-  live debtors = desk.being_corrected.flat_map(summary => copy summary.debtors)
+  live debtors = desk.being_corrected.flat_map(chase => copy chase.debtors)
   live buried = @debtors.count(debtor => debtor.standing is :buried)
-  live overdue =
-    @debtors.count(debtor => debtor.deadline is some(day) and Due(day, today).is_overdue())
+  live overdue = @debtors.count(debtor => debtor.due?.is_overdue() == true)
 
   if not desk.has_editions {
     <div class="alert notice">
@@ -32,11 +30,11 @@ pub view StandardsWork(desk: StandardsDesk, today: Date) {
         <p class="empty">"No edition owes a correction."</p>
       } else {
         <ul class="summaries">
-          for summary in desk.being_corrected {
+          for chase in desk.being_corrected key chase.summary.number {
             <li>
-              <SummaryTitle summary={summary} today={today}/>
-              <Progress summary={summary}/>
-              <Debtors summary={summary} today={today}/>
+              <SummaryTitle summary={chase.summary} today={today}/>
+              <Progress summary={chase.summary}/>
+              <Debtors debtors={chase.debtors}/>
             </li>
           }
         </ul>

@@ -1,7 +1,6 @@
 // The pieces of a complaint's row in a list.
 import time { Date }
-import ../../share/due { Due }
-import ../../src/summaries { Summary }
+import ../../src/summaries { Debtor, Summary }
 import ./edition_parts { DueNote, standing_look }
 import ./parts { StageBadge }
 import ./words { days_ago_text, language_of }
@@ -33,7 +32,7 @@ pub view Outcome(summary: Summary) {
 }
 
 pub view Progress(summary: Summary) {
-  live corrected = summary.edition_count - summary.debtors.size
+  live corrected = summary.edition_count - summary.debtor_count
 
   <p class="progress">
     <progress
@@ -45,13 +44,13 @@ pub view Progress(summary: Summary) {
   </p>
 }
 
-pub view Debtors(summary: Summary, today: Date) {
+pub view Debtors(debtors: [Debtor]) {
   <p class="chips">
-    for debtor in summary.debtors {
+    for debtor in debtors {
       (title, tone) = standing_look(debtor.standing)
       <span class="standing">
         <span class="badge {tone}">"{debtor.name}: {title.lower_ascii()}"</span>
-        <DueNote due={debtor.deadline.map(day => Due(day, today))}/>
+        <DueNote due={debtor.due}/>
       </span>
     }
   </p>
