@@ -1,5 +1,6 @@
 // An editor joins complaints that are about the same error, and separates them again.
 import calls { Seen }
+import time { Date }
 import server/backend { Staff, Tx }
 import ../share/days
 import ./access
@@ -26,51 +27,29 @@ export mutation join(
   seen_main: Seen<Basis>,
   confirmed: Replacement? = none,
 ) {
-  // No approved wording gives way to different words, unless the editor has confirmed both.
-  claim if succeeds
-      and (old db).complaints.row(seen_duplicate.value.number)?.wordings.last() is some(ended) {
-    db.complaints.row(seen_main.value.number)?.wordings.last() is some(kept)
-      and (kept.text == ended.text
-        or confirmed == Replacement { ended: ended.text, kept: kept.text })
-  }
+  spec from = seen_duplicate.value.number
+  spec into = seen_main.value.number
+  spec both_as_seen = (rulings.as_seen(old db, seen_duplicate), rulings.as_seen(old db, seen_main))
+  spec is_valid = from != into
+    and both_as_seen is (some(old_duplicate), some(old_main))
+    and ends_no_wording_unconfirmed(old_duplicate, old_main, confirmed)
 
-  claim if access.by_editor(tx) {
-    succeeds
-      == (seen_duplicate.value.number != seen_main.value.number
-        and rulings.as_seen(old db, seen_duplicate) is some(joining)
-        and rulings.as_seen(old db, seen_main) is some(joined)
-        and (joining.wordings.is_empty() or not joined.wordings.is_empty())
-        and if joining.wordings.last()?.text is some(ended)
-            and joined.wordings.last()?.text is some(kept) {
-              ended == kept or confirmed == Replacement { ended, kept }
-            })
-  }
+  // Only a valid join is accepted, and an editor's always is.
+  claim if succeeds { is_valid }
+  claim if is_valid and access.by_editor(tx) { succeeds }
 
-  claim if succeeds and (old db).complaints.row(seen_duplicate.value.number) is some(was) {
-    db.complaints.row(seen_duplicate.value.number) is some(now)
-      and now.keeps_deadline_rules(was, db.no_paper_days, days.date_at(tx.now))
-      and now
-        == Complaint { ..was, handling: :joined(seen_main.value.number), deadlines: now.deadlines }
-  }
-
-  // The main complaint gains the duplicate's appearances, with deadlines, and nothing else.
-  claim if succeeds
-      and (old db).complaints.row(seen_duplicate.value.number) is some(joining)
-      and (old db).complaints.row(seen_main.value.number) is some(was) {
-    db.complaints.row(seen_main.value.number) is some(now)
-      and now == Complaint { ..was, appearances: now.appearances, deadlines: now.deadlines }
-      and now.has_started_only_new(was, db.no_paper_days, days.date_at(tx.now))
-      and now.keeps_deadline_rules(was, db.no_paper_days, days.date_at(tx.now))
-      and every it: Appearance {
-        now.appearances.has(it) == (was.appearances.has(it) or joining.appearances.has(it))
-      }
+  // The duplicate is joined, and the main complaint takes on its appearances.
+  spec day_now = days.date_at((old tx).now)
+  claim if succeeds and both_as_seen is (some(old_duplicate), some(old_main)) {
+    has_joined(db, from, old_duplicate, into, day_now)
+      and has_taken_on(db, into, old_main, old_duplicate.appearances, day_now)
   }
 
   // Both files say so in their history, and no other complaint changes.
   claim db.only_adds_lines(old db, tx.user_id)
   claim if succeeds {
     every number: Int {
-      if number == seen_duplicate.value.number or number == seen_main.value.number {
+      if number == from or number == into {
         db.history.count_under(number) > (old db).history.count_under(number)
       } else {
         db.complaints.row(number) == (old db).complaints.row(number)
@@ -105,6 +84,42 @@ export mutation join(
   duplicate.handling = :joined(main_number)
   db.save(tx, main_number, main, :took_in(duplicate_number))
   db.save(tx, duplicate_number, duplicate, :joined_to(main_number))
+}
+
+// The duplicate's wording, if it has one, gives way to the same words, or to others that the editor
+// has confirmed.
+spec fn ends_no_wording_unconfirmed(
+  duplicate: Complaint,
+  main: Complaint,
+  confirmed: Replacement?,
+) -> Bool {
+  ended = duplicate.wordings.last()?.text else return true
+  kept = main.wordings.last()?.text else return false
+  ended == kept or confirmed == Replacement { ended, kept }
+}
+
+// The duplicate is as it `was`, apart from its join and its running deadlines.
+spec fn has_joined(db: State, number: Int, was: Complaint, main_number: Int, today: Date) -> Bool {
+  db.complaints.row(number) is some(now)
+    and now == Complaint { ..was, handling: :joined(main_number), deadlines: now.deadlines }
+    and now.keeps_deadline_rules(was, db.no_paper_days, today)
+}
+
+// The main complaint has gained these appearances, with deadlines, and nothing else.
+spec fn has_taken_on(
+  db: State,
+  number: Int,
+  was: Complaint,
+  gained: [Appearance],
+  today: Date,
+) -> Bool {
+  db.complaints.row(number) is some(now)
+    and now == Complaint { ..was, appearances: now.appearances, deadlines: now.deadlines }
+    and now.has_started_only_new(was, db.no_paper_days, today)
+    and now.keeps_deadline_rules(was, db.no_paper_days, today)
+    and every it: Appearance {
+      now.appearances.has(it) == (was.appearances.has(it) or gained.has(it))
+    }
 }
 
 // The main complaint keeps the appearances that it gained, since the editor may have checked them.
