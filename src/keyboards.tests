@@ -2,11 +2,11 @@
 import test_tabs { BrowserTab, css }
 import server/scenarios { wait }
 import ./complaint { Headline, Passage, complaint_with, ran }
+import ./complaint_search { Search }
 import ./helpers {
   Paper, bridge_story, details, file, found, ran_in, search_box, small_paper, standings,
 }
 import ./intake { Details }
-import ./likeness
 import ./main { play }
 import ./people
 import ./setup
@@ -134,7 +134,7 @@ test "a search matches a complaint exactly when a reader would see it there" (
 ) {
   var complaint = complaint_with([ran("gaya", 1)])
   complaint.report.problem = "({typed(letter, text)})"
-  expect likeness.Search(typed(letter, search)).finds(1, complaint) == is_seen_in(search, text)
+  expect Search(typed(letter, search)).finds(1, complaint) == is_seen_in(search, text)
 }
 
 // Each field is written in a letter of its own, so that one can't make up for another.
@@ -304,8 +304,8 @@ test "a search for a number goes by its value, whichever way each digit is typed
   }
 
   complaint = complaint_with([ran("gaya", 1)])
-  expect likeness.Search(search).finds(number, complaint) == not digits.is_empty()
-  expect not likeness.Search(search).finds(number + 1, complaint)
+  expect Search(search).finds(number, complaint) == not digits.is_empty()
+  expect not Search(search).finds(number + 1, complaint)
 }
 
 test "every other place that takes a page or a complaint's number reads Hindi digits"

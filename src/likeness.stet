@@ -1,9 +1,9 @@
 // Finding the complaint that a new one may be a duplicate of.
 import unicode
 import server/backend { Staff, User }
-import ../share/searching { Words }
 import ./access
 import ./complaint { Complaint, Stage }
+import ./complaint_search { Search }
 import ./duplicates { Replacement }
 import ./history
 import ./rulings { Basis }
@@ -25,8 +25,8 @@ pub data Candidate {
 
 const candidates_shown = 5
 
-// Each complaint that isn't joined stands for its duplicates too. Those that were turned down only
-// come up in a search, and after the rest.
+// Each complaint that isn't joined stands for its duplicates too. Those that were turned down come
+// after the rest.
 export query candidates(staff: Staff, db: State, number: Int, search: Text) -> List<Candidate> {
   duplicate = access.complaint(db, access.viewer(db, User.of_staff(staff)), number)
   words = headline_words(duplicate.report.headline)
@@ -35,8 +35,12 @@ export query candidates(staff: Staff, db: State, number: Int, search: Text) -> L
   for row in db.complaints.all() {
     other = row.value()
     if row.key() == number or other.handling is :joined(_) { continue }
-    if other.handling is :dismissed(_) and wanted is none { continue }
-    hit = hit_on(db, row.key(), other, wanted, words) else continue
+    found = match wanted {
+      some(typed) => search_hit(db, row.key(), other, words, typed)
+      none => suggestion(db, row.key(), other, words)
+    }
+
+    hit = found else continue
     if other.handling is :active { active.push(hit) } else { turned_down.push(hit) }
   }
 
@@ -57,50 +61,49 @@ export query candidates(staff: Staff, db: State, number: Int, search: Text) -> L
 // `percent` is how alike the closest of its headlines is, counting its duplicates'.
 data Hit { number: Int, percent: Int, lead: Int? }
 
-// None if there's a search, and it matches neither `main` nor any of its duplicates. With no
-// search, a duplicate is only named if its headline is closer than `main`'s own.
-fn hit_on(db: State, number: Int, main: Complaint, wanted: Search?, words: Set<Text>) -> Hit? {
+// None if it was turned down. A duplicate is only named if its headline is closer than `main`'s
+// own.
+fn suggestion(db: State, number: Int, main: Complaint, words: Set<Text>) -> Hit? {
+  if main.handling is :dismissed(_) { return none }
   joined = db.duplicates_of(number)
-  var leads = copy joined
-  if wanted is some(search) {
-    leads.retain(it => search.finds(it, db.complaint(it)))
-    if leads.is_empty() and not search.finds(number, main) { return none }
-  }
+  scores = Scores(db, main, joined, words)
+  closer = joined.filter(it => scores.duplicates[it] > scores.own)
+  Hit { number, percent: scores.best(), lead: scores.closest_of(closer) }
+}
 
-  own = percent_shared(words, headline_words(main.report.headline))
-  percents = Map.of(
-    joined,
-    it => (it, percent_shared(words, headline_words(db.complaint(it).report.headline))),
-  )
-  if wanted is none { leads.retain(it => percents[it] > own) }
-  Hit {
-    number,
-    percent: max(own, percents.values().max() else own),
-    lead: leads.max_by(it => (percents[it], it)),
+// None unless the search finds `main` or one of its duplicates. Only one that it finds is named.
+fn search_hit(db: State, number: Int, main: Complaint, words: Set<Text>, search: Search) -> Hit? {
+  joined = db.duplicates_of(number)
+  found = joined.filter(it => search.finds(it, db.complaint(it)))
+  if found.is_empty() and not search.finds(number, main) { return none }
+  scores = Scores(db, main, joined, words)
+  Hit { number, percent: scores.best(), lead: scores.closest_of(found) }
+}
+
+// How alike a complaint's headline is to the open one's, and each of its duplicates', in percent.
+data Scores { own: Int, duplicates: Map<Int, Int> }
+
+fn Scores.new(db: State, main: Complaint, joined: [Int], words: Set<Text>) -> Scores {
+  Scores {
+    own: score(main, words),
+    duplicates: Map.of(joined, it => (it, score(db.complaint(it), words))),
   }
 }
+
+fn score(complaint: Complaint, words: Set<Text>) -> Int {
+  percent_shared(words, headline_words(complaint.report.headline))
+}
+
+fn Scores.best(self) -> Int { max(@own, @duplicates.values().max() else @own) }
+
+// Of two duplicates that are as close, it's the newer.
+fn Scores.closest_of(self, numbers: [Int]) -> Int? { numbers.max_by(it => (@duplicates[it], it)) }
 
 // Of two that are as likely, the newer comes first.
 fn likeliest(hits: [Hit]) -> List<Hit> {
   var best = hits.sorted_by(it => (-it.percent, -it.number))
   best.truncate(candidates_shown)
   best
-}
-
-// A search such as "#12" finds a complaint by its number. Any other has to have all its words in
-// the headline or in what the reader said.
-pub type Search = by_number(Int) | by_words(Words)
-
-pub fn Search.new(typed: Str) -> Search {
-  if searching.complaint_number(typed) is some(number) { return :by_number(number) }
-  :by_words(Words(typed))
-}
-
-pub fn Search.finds(self, number: Int, complaint: Complaint) -> Bool {
-  match self {
-    :by_number(wanted) => wanted == number
-    :by_words(words) => words.are_all_in("{complaint.report.headline} {complaint.report.problem}")
-  }
 }
 
 // Nearly every headline has one of these, so they say nothing about which story it is.

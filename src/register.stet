@@ -3,7 +3,7 @@ import extra/data_table { Query, ServerPage }
 import server/backend { User }
 import ./access
 import ./complaint { Stage }
-import ./likeness { Search }
+import ./complaint_search { Search }
 import ./state { State }
 import ./summaries { Summary, summary }
 
