@@ -3,7 +3,7 @@ import calls { Seen }
 import tasks
 import test_tabs { css }
 import server/scenarios { kill, move_clock, start, wait }
-import ./account { joined }  // so that stet eval has it
+import ./account { signed_in }
 import ./appearances { EditionPage }
 import ./helpers {
   Paper, bridge_story, file, march, ran_in, record, recording, small_paper, standings,
@@ -138,7 +138,7 @@ test "days that are entered and removed during an approval move its deadlines, i
     simulate(only: [], () => {
       paper = small_paper()
       (number, admin) =
-        (helpers.pass_on(paper.ravi, "Bridge", ran_in(paper.gaya, 3)), account.signed_in("admin"))
+        (helpers.pass_on(paper.ravi, "Bridge", ran_in(paper.gaya, 3)), signed_in("admin"))
       helpers.enter_day(admin, march(6))
       sends = [
         (paper.meera, Server.rulings.approve(Seen.of(file(paper.meera, number).basis), "Words", 3)),

@@ -221,16 +221,19 @@ test "an invitation's link doesn't work once its account is disabled, or after a
   })
 }
 
-// The starter's test of joining follows `anyone_may_join`, so it would pass if that were turned on.
 test "nobody gets in without an invitation" with scenarios {
   play(() => {
-    expect anonymous()
-        .send(Server.account.join("ann", "ann@example.com", "a-password", none)) fails e
-      and e.message == "You need an invitation to join."
     since = checkpoint()
+    for code in [none, some(Text("")), some(Text("123456"))] {
+      signing_up = Server.account.join("ann", "ann@example.com", "a-password", code)
+      expect anonymous().send(signing_up) fails e
+        and e.kind is :forbidden
+        and e.message == "You need an invitation to join."
+    }
+
     anonymous().send(Server.reset.send_link("ann@example.com"))
     wait(1m)
-    expect since.outgoing_calls("MAIL ann@example.com").is_empty()
+    expect since.outgoing_calls("MAIL ann@example.com").is_empty() and not can_sign_in("ann")
     expect emails(signed_in("admin")) == ["admin@example.com"]
   })
 }
