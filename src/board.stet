@@ -1,4 +1,4 @@
-// What each edition owes, across all the complaints.
+// The Editions screen, or "the board": what each edition owes, across all the complaints.
 import fields
 import time { Date }
 import server/backend { Now, User }

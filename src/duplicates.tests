@@ -271,7 +271,7 @@ test "a confirmation that races a new wording never joins to words that weren't 
 
 // ## An appearance that's taken off the main complaint
 
-// Each error in a file, as Sunita sees it, with its mark if it has one.
+// Each error in a file, as Sunita sees it, with its removal if it has one.
 fn errors_shown(paper: Paper, number: Int) -> List<Text> {
   texts_at(paper.sunita, "/complaints/{number}", ".ledger .fact, .taken-off")
 }
@@ -288,17 +288,17 @@ test "a duplicate's file says why its edition never had to print the correction"
     wait(24h)
     record(paper.ravi, main, paper.gaya, 2)
 
-    marked: List<Text> = [
+    explained: List<Text> = [
       "Error on page 4, 27 Feb 2027",
       "Taken off #1 by Meera on 1 Mar 2027, 14:30 Patna ran a different story",
     ]
     expect paper.sunita.open_tab("/complaints/2").has_text(css(".notice"), "complaint #1. Resolved")
-    expect errors_shown(paper, duplicate) == marked
+    expect errors_shown(paper, duplicate) == explained
     for i in 0..150 { paper.ravi.send(Server.intake.add_note(main, "{i}")) }
-    expect errors_shown(paper, duplicate) == marked
+    expect errors_shown(paper, duplicate) == explained
 
     list(paper.meera, main, in_patna)
-    expect errors_shown(paper, duplicate) == marked[..1]
+    expect errors_shown(paper, duplicate) == explained[..1]
     expect standings(paper, main) == ["Patna owed", "Gaya corrected"]
 
     unlist(signed_in("admin"), main, in_patna, "Meera was right")
@@ -307,7 +307,7 @@ test "a duplicate's file says why its edition never had to print the correction"
   })
 }
 
-test "the mark names the complaint in a chain that it was taken off, until it's separated"
+test "a removal names the complaint in a chain that it was taken off, until it's separated"
     with test_tabs {
   play(() => {
     paper = small_paper()
@@ -338,7 +338,9 @@ type Steps = List<Step> where it.size <= 40
 
 // Each of four complaints starts on all three pages, and the drawn steps follow a chain of joins.
 // Steps that are refused change nothing. The reason for each removal is its place in `removed`.
-test "after any joins and removals, every file marks what a plain log says" (steps: Steps) {
+test "after any joins and removals, every file shows the removals that a plain log says" (
+  steps: Steps,
+) {
   set_time_limit(2m)
   play(() => {
     paper = small_paper()
@@ -378,9 +380,9 @@ test "after any joins and removals, every file marks what a plain log says" (ste
 
         gone = own.editions[0].errors.filter(it => not files[last - 1].editions[0].errors.has(it))
         expect own.taken_off.map(it => it.appearance) == gone
-        for mark in own.taken_off {
-          latest = removed.find_last_where(it => chain.has(it.0) and it.1 == mark.appearance)
-          expect latest is some(i) and mark.number == removed[i].0 and mark.reason == "{i}"
+        for removal in own.taken_off {
+          latest = removed.find_last_where(it => chain.has(it.0) and it.1 == removal.appearance)
+          expect latest is some(i) and removal.number == removed[i].0 and removal.reason == "{i}"
         }
       }
     }

@@ -5,7 +5,7 @@ import ../share/days
 import ./access { Viewer }
 import ./account
 import ./complaint { Complaint, Headline, Passage, Stage }
-import ./history { Entry, Stretch }
+import ./history { HistoryLine, Stretch }
 import ./intake { ReaderDetails }
 import ./ledger { EditionLine }
 import ./removals { Removal }
@@ -46,7 +46,7 @@ pub data ComplaintFile {
   taken_off: List<Removal>,
 
   // The latest lines, oldest first, and how many come before them.
-  history: List<Entry>,
+  history: List<HistoryLine>,
   earlier_lines: Int,
 
   // Whether its editions have been asked to print a wording.
@@ -89,7 +89,7 @@ export query open(user: User, db: State, now: Now, number: Int) -> ComplaintFile
 
   viewer = access.viewer(db, user)
   complaint = access.complaint(db, viewer, number)
-  Stretch { entries, earlier } = history.stretch(db, number)
+  Stretch { lines, earlier } = history.stretch(db, number)
   ComplaintFile {
     number,
     today: days.date_at(now),
@@ -103,7 +103,7 @@ export query open(user: User, db: State, now: Now, number: Int) -> ComplaintFile
     first_paper: complaint.first_paper(db.no_paper_days, days.date_at(now)),
     editions: ledger.lines(db, viewer, complaint, now),
     taken_off: removals.of(db, number),
-    history: entries,
+    history: lines,
     earlier_lines: earlier,
     has_wording_in_force: complaint.has_wording_in_force(),
     may_rule: viewer.is_editor and complaint.handling is :active,

@@ -25,26 +25,29 @@ pub type Deed =
 pub data Event { by: Text, at: Moment, deed: Deed }
 
 // An event as it's shown. `quote` is whatever the person wrote, such as a reason.
-pub data Entry { who: Text, at: Moment, what: Text, quote: Text? }
+pub data HistoryLine { who: Text, at: Moment, what: Text, quote: Text? }
 
 // Some lines of a history, oldest first. `earlier` is how many come before them.
-pub data Stretch { entries: List<Entry>, earlier: Int }
+pub data Stretch { lines: List<HistoryLine>, earlier: Int }
 
 // A history only grows, and any bureau can add to it, so it's never sent whole.
 const lines_at_once = 100
 
 // The last lines of the first `count`, or of the whole history if it has no more than that.
 pub fn stretch(db: State, number: Int, count: Int = Int.max_value()) -> Stretch {
-  claim result.entries.size <= 100
+  claim result.lines.size <= 100
 
   end = max(0, min(count, db.history.count_under(number)))
   earlier = max(0, end - lines_at_once)
-  Stretch { entries: List.filled_by(end - earlier, i => entry(db, number, earlier + i)), earlier }
+  Stretch {
+    lines: List.filled_by(end - earlier, i => history_line(db, number, earlier + i)),
+    earlier,
+  }
 }
 
-fn entry(db: State, number: Int, line: Int) -> Entry {
+fn history_line(db: State, number: Int, line: Int) -> HistoryLine {
   event = db.history.get((number, line)) else panic("a history's lines are numbered from 0")
-  Entry {
+  HistoryLine {
     who: account.name_of(db, event.by),
     at: event.at,
     what: sentence(db, event.deed),

@@ -44,7 +44,7 @@ test "every line of a long history can be read, once, even as more are added" wi
       == ["Ravi passed it on. The reader saw it in Gaya, page 3, 27 Feb 2027."]
 
     for (count, size) in [(Int.min_value(), 0), (0, 0), (Int.max_value(), 100)] {
-      expect paper.ravi.send(Server.files.earlier_history(number, count)).entries.size == size
+      expect paper.ravi.send(Server.files.earlier_history(number, count)).lines.size == size
     }
   })
 }

@@ -17,9 +17,9 @@ import ./roles { Role }
 import ./state { State }
 
 // A refusal could give a reader away too, so it's compared like any reply.
-type Outcome<T, E> = replied(T) | refused(E)
+type Answer<T, E> = replied(T) | refused(E)
 
-fn outcome<T, E>(call: fn() -> T fails E) -> Outcome<T, E> {
+fn answer_to<T, E>(call: fn() -> T fails E) -> Answer<T, E> {
   :replied(call() catch refusal { return :refused(refusal) })
 }
 
@@ -42,8 +42,8 @@ pub fn no_file_tells(db: State, user: User, now: Now, number: Int, swap: Swap) -
   claim result
 
   swapped = swap.hidden_from(db, user.id, user.role) else return proof_only(true)
-  first = outcome(() => files.open(user, db, now, number))
-  second = outcome(() => files.open(user, swapped, now, number))
+  first = answer_to(() => files.open(user, db, now, number))
+  second = answer_to(() => files.open(user, swapped, now, number))
   proof_only(identical(first, second))
 }
 
@@ -82,7 +82,7 @@ pub fn no_other_query_tells(
 }
 
 fn agree<T, E>(db: State, swapped: State, ask: fn(State) -> T fails E) -> ProofOnly<Bool> {
-  (first, second) = (outcome(() => ask(db)), outcome(() => ask(swapped)))
+  (first, second) = (answer_to(() => ask(db)), answer_to(() => ask(swapped)))
   proof_only(identical(first, second))
 }
 
@@ -104,10 +104,10 @@ pub fn no_amendment_tells(
     return proof_only(true)
   }
 
-  first = outcome(() => intake.amend(edit db, edit tx, number, change))
+  first = answer_to(() => intake.amend(edit db, edit tx, number, change))
 
   // allow(lost-edit): Only the reply is compared. `amend` claims what it saves.
-  second = outcome(() => intake.amend(edit swapped, edit tx, number, change))
+  second = answer_to(() => intake.amend(edit swapped, edit tx, number, change))
   proof_only(identical(first, second))
 }
 
@@ -139,10 +139,11 @@ pub fn passing_on_makes_no_copy(
 
   var swapped = copy db
   other_details = Details { ..details, reader: other }
-  first = outcome(() => intake.pass_on(edit db, edit tx, details, seen, is_for_bureau))
+  first = answer_to(() => intake.pass_on(edit db, edit tx, details, seen, is_for_bureau))
 
   // allow(lost-edit): It's compared below.
-  second = outcome(() => intake.pass_on(edit swapped, edit tx, other_details, seen, is_for_bureau))
+  second =
+    answer_to(() => intake.pass_on(edit swapped, edit tx, other_details, seen, is_for_bureau))
   proof_only(
     identical(first, second)
       and identical(swapped, State { ..db, readers: swapped.readers })

@@ -12,17 +12,17 @@ import ./state { Burial, State }
 pub type Outcome = met | missed | buried | struck_out(who: Text, reason: Text)
 
 // One entry in a bureau's record.
-pub data Mark { bureau_id: Text, date: Date, number: Int, edition_id: Text, outcome: Outcome }
+pub data Entry { bureau_id: Text, date: Date, number: Int, edition_id: Text, outcome: Outcome }
 
 // Deadlines ended on its day, when its bureau had its edition, and they had its outcome.
-pub spec fn Mark.is_for_deadlines(self, db: State, today: Date) -> Bool {
+pub spec fn Entry.is_for_deadlines(self, db: State, today: Date) -> Bool {
   db.complaints.row(@number) is some(complaint)
     and complaint.result_among(complaint.deadlines, @edition_id, @date, today) is some(is_met)
     and @outcome == (if is_met { Outcome.met } else { :missed })
     and db.editions.row(@edition_id)?.bureau_on(@date) == @bureau_id
 }
 
-spec fn Mark.is_for(self, db: State, number: Int, burial: Burial) -> Bool {
+spec fn Entry.is_for(self, db: State, number: Int, burial: Burial) -> Bool {
   @number == number
     and @bureau_id == burial.bureau_id
     and @date == burial.printing.date
@@ -37,8 +37,8 @@ pub data Tally { key id: Text, name: Text, met: Int, missed: Int, burials: Int }
 
 pub Tally is fields.Fields
 
-spec fn Tally.adds_up(self, marks: [Mark]) -> Bool {
-  own = marks.filter(it => it.bureau_id == @id)
+spec fn Tally.adds_up(self, all_entries: [Entry]) -> Bool {
+  own = all_entries.filter(it => it.bureau_id == @id)
   @met == own.count(it => it.outcome is :met)
     and @missed == own.count(it => it.outcome is :missed)
     and @burials == own.count(it => it.outcome is :buried)
@@ -54,23 +54,23 @@ export query bureaus(user: User, db: State, now: Now, chosen: YearMonth?) -> Mon
       and (every id: Text {
         result.bureaus.any(it => it.id == id) == (db.bureaus.row(id) is not none)
       })
-      and every it in result.bureaus { it.adds_up(marks_in(db, result.month, days.date_at(now))) }
+      and every it in result.bureaus { it.adds_up(entries_in(db, result.month, days.date_at(now))) }
   }
 
   _ = access.viewer(db, user)
   today = days.date_at(now)
   month = chosen else today.year_month()
-  marks = marks_in(db, month, today)
+  all_entries = entries_in(db, month, today)
   MonthRecord {
     month,
-    bureaus: db.bureaus.all_by(it => it.name).keys().map(id => tally(db, id, marks)),
+    bureaus: db.bureaus.all_by(it => it.name).keys().map(id => tally(db, id, all_entries)),
   }
 }
 
-fn tally(db: State, id: Str, marks: [Mark]) -> Tally {
-  claim result.id == id and result.adds_up(marks)
+fn tally(db: State, id: Str, all_entries: [Entry]) -> Tally {
+  claim result.id == id and result.adds_up(all_entries)
 
-  own = marks.filter(it => it.bureau_id == id)
+  own = all_entries.filter(it => it.bureau_id == id)
   Tally {
     id,
     name: db.bureau_name(id),
@@ -80,12 +80,12 @@ fn tally(db: State, id: Str, marks: [Mark]) -> Tally {
   }
 }
 
-// A mark as it's shown.
-pub data RecordEntry { date: Date, number: Int, headline: Text, edition: Text, outcome: Outcome }
+// An entry as it's shown.
+pub data ListedEntry { date: Date, number: Int, headline: Text, edition: Text, outcome: Outcome }
 
-pub RecordEntry is fields.Fields
+pub ListedEntry is fields.Fields
 
-pub data BureauRecord { month: YearMonth, name: Text, entries: List<RecordEntry> }
+pub data BureauRecord { month: YearMonth, name: Text, entries: List<ListedEntry> }
 
 // By date, complaint number and edition name. A day's burials come before its deadline.
 export query entries(
@@ -100,9 +100,9 @@ export query entries(
     result.month == (chosen else days.date_at(now).year_month())
       and is_permutation(
         result.entries,
-        marks_in(db, result.month, days.date_at(now))
+        entries_in(db, result.month, days.date_at(now))
           .filter(it => it.bureau_id == bureau_id)
-          .map(mark => entry(db, mark)),
+          .map(entry => listed_entry(db, entry)),
       )
   }
 
@@ -110,8 +110,8 @@ export query entries(
   name = access.bureau(db, bureau_id).name
   today = days.date_at(now)
   month = chosen else today.year_month()
-  own = marks_in(db, month, today).filter(it => it.bureau_id == bureau_id)
-  listed = own.map(mark => entry(db, mark))
+  own = entries_in(db, month, today).filter(it => it.bureau_id == bureau_id)
+  listed = own.map(entry => listed_entry(db, entry))
   BureauRecord {
     month,
     name,
@@ -119,36 +119,38 @@ export query entries(
   }
 }
 
-fn entry(db: State, mark: Mark) -> RecordEntry {
-  claim result.date == mark.date and result.number == mark.number and result.outcome == mark.outcome
-  claim db.editions.row(mark.edition_id)?.name == result.edition
+fn listed_entry(db: State, entry: Entry) -> ListedEntry {
+  claim result.date == entry.date
+    and result.number == entry.number
+    and result.outcome == entry.outcome
+  claim db.editions.row(entry.edition_id)?.name == result.edition
 
-  Mark { date, number, edition_id, outcome, .. } = mark
+  Entry { date, number, edition_id, outcome, .. } = entry
   headline =
     db.complaints.read(number, it => copy it.report.headline) else panic("no complaint is deleted")
-  RecordEntry { date, number, headline, edition: db.edition(edition_id).name, outcome }
+  ListedEntry { date, number, headline, edition: db.edition(edition_id).name, outcome }
 }
 
-fn marks_in(db: State, month: YearMonth, today: Date) -> List<Mark> {
-  burial_marks(db, month) + deadline_marks(db, month, today)
+fn entries_in(db: State, month: YearMonth, today: Date) -> List<Entry> {
+  burial_entries(db, month) + deadline_entries(db, month, today)
 }
 
-fn burial_marks(db: State, month: YearMonth) -> List<Mark> {
-  claim every mark: Mark {
-    result.has(mark)
-      == (mark.date.year_month() == month and any key: (Int, Int) {
-        db.burials.row(key) is some(burial) and mark.is_for(db, key.0, burial)
+fn burial_entries(db: State, month: YearMonth) -> List<Entry> {
+  claim every entry: Entry {
+    result.has(entry)
+      == (entry.date.year_month() == month and any key: (Int, Int) {
+        db.burials.row(key) is some(burial) and entry.is_for(db, key.0, burial)
       })
   }
 
   found = db.burials.all_with_key(it => it.printed_in, (month.year, month.month)).to_list()
-  found.map(((key, burial)) => burial_mark(db, key.0, burial))
+  found.map(((key, burial)) => burial_entry(db, key.0, burial))
 }
 
-fn burial_mark(db: State, number: Int, burial: Burial) -> Mark {
+fn burial_entry(db: State, number: Int, burial: Burial) -> Entry {
   claim result.is_for(db, number, burial)
 
-  Mark {
+  Entry {
     bureau_id: burial.bureau_id,
     date: burial.printing.date,
     number,
@@ -160,41 +162,41 @@ fn burial_mark(db: State, number: Int, burial: Burial) -> Mark {
   }
 }
 
-fn deadline_marks(db: State, month: YearMonth, today: Date) -> List<Mark> {
-  claim every mark: Mark {
-    result.has(mark) == (mark.date.year_month() == month and mark.is_for_deadlines(db, today))
+fn deadline_entries(db: State, month: YearMonth, today: Date) -> List<Entry> {
+  claim every entry: Entry {
+    result.has(entry) == (entry.date.year_month() == month and entry.is_for_deadlines(db, today))
   }
 
   claim result.all_distinct(it => it)
 
   numbers = db.complaints.all_with_key(it => it.due_in, (month.year, month.month)).keys()
-  var marks = List<Mark>()
+  var found = List<Entry>()
   for at, number in numbers {
-    invariant marks.all_distinct(it => it)
-    invariant every mark: Mark {
-      marks.has(mark)
-        == (numbers[..at].has(mark.number)
-          and mark.date.year_month() == month
-          and mark.is_for_deadlines(db, today))
+    invariant found.all_distinct(it => it)
+    invariant every entry: Entry {
+      found.has(entry)
+        == (numbers[..at].has(entry.number)
+          and entry.date.year_month() == month
+          and entry.is_for_deadlines(db, today))
     }
 
-    marks.extend(marks_on(db, number, month, today))
+    found.extend(entries_on(db, number, month, today))
   }
 
-  marks
+  found
 }
 
-fn marks_on(db: State, number: Int, month: YearMonth, today: Date) -> List<Mark> {
-  claim every mark: Mark {
-    result.has(mark)
-      == (mark.number == number
-        and mark.date.year_month() == month
-        and mark.is_for_deadlines(db, today))
+fn entries_on(db: State, number: Int, month: YearMonth, today: Date) -> List<Entry> {
+  claim every entry: Entry {
+    result.has(entry)
+      == (entry.number == number
+        and entry.date.year_month() == month
+        and entry.is_for_deadlines(db, today))
   }
 
   claim result.all_distinct(it => it)
 
-  db.complaint(number).results(month, today).map(((edition_id, date), is_met) => Mark {
+  db.complaint(number).results(month, today).map(((edition_id, date), is_met) => Entry {
     bureau_id: db.edition(edition_id).bureau_on(date),
     date,
     number,

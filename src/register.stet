@@ -1,4 +1,4 @@
-// Every complaint that the paper has had, to search and filter.
+// The Complaints screen, or "the register": every complaint, to search and filter.
 import extra/data_table { Query, ServerPage }
 import server/backend { User }
 import ./access

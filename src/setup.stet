@@ -1,4 +1,4 @@
-// An editor sets up the paper's bureaus and editions.
+// The Bureaus screen, on which an editor sets up the paper's bureaus and editions.
 import calls { Edit, Seen }
 import time { Date }
 import unicode

@@ -1,4 +1,4 @@
-// Which editions still owe a correction, and which have buried one.
+// The Editions screen: which editions still owe a correction, and which have buried one.
 import extra/data_table
 import ../../src/board { Debt, EditionAccount }
 import ./edition_parts { DueNote, StandingBadge, standing_look }

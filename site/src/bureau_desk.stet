@@ -3,7 +3,7 @@ import time { Date }
 import ../../share/days { date_text }
 import ../../src/desk { BureauDesk, Job }
 import ./edition_parts { DueNote, RecordButton, Requirement, StandingBadge }
-import ./summary_parts { HeadlineLink, Outcome, SummaryTitle }
+import ./summary_parts { HeadlineLink, StageNote, SummaryTitle }
 import ./wording_view { Clipping }
 
 pub view BureauWork(desk: BureauDesk, today: Date) {
@@ -27,7 +27,7 @@ pub view BureauWork(desk: BureauDesk, today: Date) {
       } else {
         <ul class="summaries">
           for summary in desk.passed_on {
-            <li><SummaryTitle summary={summary} today={today}/><Outcome summary={summary}/></li>
+            <li><SummaryTitle summary={summary} today={today}/><StageNote summary={summary}/></li>
           }
         </ul>
       }

@@ -2,7 +2,7 @@
 import calls
 import ../../share/days { moment_text }
 import ../../src/files { ComplaintFile }
-import ../../src/history { Entry }
+import ../../src/history { HistoryLine }
 import ../../src/intake
 
 pub view History(file: ComplaintFile) {
@@ -25,18 +25,18 @@ pub view History(file: ComplaintFile) {
       </div>
       <button class="small">"Add note"</button>
     </form>
-    <Entries entries={file.history}/>
+    <Lines lines={file.history}/>
     <EarlierHistory number={file.number} count={file.earlier_lines}/>
   </section>
 }
 
-view Entries(entries: [Entry]) {
+view Lines(lines: [HistoryLine]) {
   <ol class="history">
-    for i, entry in entries.reversed() key i {
+    for i, line in lines.reversed() key i {
       <li>
-        <p><b>{entry.who}</b> " {entry.what}."</p>
-        if entry.quote is some(quote) { <blockquote class="typed">{quote}</blockquote> }
-        <small class="muted">{moment_text(entry.at)}</small>
+        <p><b>{line.who}</b> " {line.what}."</p>
+        if line.quote is some(quote) { <blockquote class="typed">{quote}</blockquote> }
+        <small class="muted">{moment_text(line.at)}</small>
       </li>
     }
   </ol>
@@ -59,7 +59,7 @@ view EarlierStretch(number: Int, count: Int) {
   live shown = calls.keep_previous(@latest)
 
   if @shown.value is some(stretch) {
-    <Entries entries={stretch.entries}/>
+    <Lines lines={stretch.lines}/>
     <EarlierHistory number={number} count={stretch.earlier}/>
   }
 }

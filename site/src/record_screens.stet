@@ -3,7 +3,7 @@ import icons { Icon }
 import time { YearMonth }
 import extra/data_table
 import ../../share/days { date_text, month_text }
-import ../../src/records { Outcome, RecordEntry, Tally }
+import ../../src/records { ListedEntry, Outcome, Tally }
 import ./searchable_table { RowWords, SearchableTable }
 import ./shell { Shell }
 import ./summary_parts { HeadlineLink }
@@ -112,9 +112,9 @@ view EntriesScreen(
   </SearchableTable>
 }
 
-fn complaints_in(entry: RecordEntry) -> List<Int> { [entry.number] }
+fn complaints_in(entry: ListedEntry) -> List<Int> { [entry.number] }
 
-fn words_of(entry: RecordEntry) -> RowWords {
+fn words_of(entry: ListedEntry) -> RowWords {
   var labels: List<Text> = [outcome_look(entry.outcome).0]
   if entry.outcome is :struck_out(who, reason) { labels.append([struck_out_text(who), reason]) }
   RowWords { title: entry.headline, place: entry.edition, labels }

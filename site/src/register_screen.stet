@@ -1,11 +1,12 @@
-// Every complaint, to search and filter. The address keeps the search, so it can be shared.
+// The Complaints screen: every complaint, to search and filter. The address keeps the search, so it
+// can be shared.
 import icons { Icon }
 import extra/data_table { DataTable, FilterOption, Query }
 import ../../share/days { date_text }
 import ../../src/complaint { Stage }
 import ../../src/register
 import ./shell { Shell }
-import ./summary_parts { HeadlineLink, Outcome, Progress }
+import ./summary_parts { HeadlineLink, Progress, StageNote }
 import ./words { stage_title }
 
 view RegisterScreen(
@@ -55,7 +56,7 @@ view RegisterScreen(
       match field {
         "headline" => <HeadlineLink number={summary.number} headline={summary.headline}/>
         "number" => "#{summary.number}"
-        "stage" => <Outcome summary={summary}/>
+        "stage" => <StageNote summary={summary}/>
         "progress" => if summary.stage is :being_corrected | :resolved {
           <Progress summary={summary}/>
         }

@@ -24,8 +24,8 @@ fn listed<T: Owned>(id: Str, take record: T, words: RowWords) -> Listed<T> {
   }
 }
 
-// `id_of` is given a row and its position. `complaints_in` is for rows that have
-// complaints, and gives their numbers.
+// `id_of` is given a row and its position, and `cell` is given the row as it was saved.
+// `complaints_in` is for rows that have complaints, and gives their numbers.
 pub view SearchableTable<T: fields.Fields + Owned + Copy>(
   rows: List<T>,
   id_of: fn(T, Int) -> Text,

@@ -1,4 +1,5 @@
-// The paper's bureaus, editions and days with no paper, which an editor sets up.
+// The Bureaus screen: the paper's bureaus, editions and days with no paper, which an editor sets
+// up.
 import icons { Icon }
 import widgets/menus
 import ../../share/days { date_text }

@@ -18,9 +18,9 @@ pub view SummaryTitle(summary: Summary, today: Date) {
   </div>
 }
 
-// How the complaint has turned out so far. A duplicate shares the outcome of the one that it
+// How the complaint has turned out so far. A duplicate shows the stage of the one that it
 // joined.
-pub view Outcome(summary: Summary) {
+pub view StageNote(summary: Summary) {
   <p class="row">
     if summary.main is some((number, stage)) {
       <StageBadge stage={stage}/>
