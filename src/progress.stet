@@ -105,7 +105,7 @@ pub fn Complaint.debtors(self) -> List<Text> {
   claim result.all_distinct(it => it)
 
   if not @has_wording_in_force() { return [] }
-  @editions().filter(id => @standing(id) is not :corrected)
+  @editions().filter(id => @appearances.any(it => it.edition_id == id and not @is_answered(it)))
 }
 
 pub fn Complaint.verdict(self, printing: Printing) -> Verdict {
