@@ -60,7 +60,6 @@ None.
 - Pages run from 1 to 99.
 - Where the reader saw the story is the complaint's first appearance.
 - A story can have several appearances in one edition. One printing can answer all those from earlier days' papers, and no others.
-- A printing that's too far back is still recorded, and shown as buried. The edition owes the correction until it prints it again.
 - An edition can't have two printings of one correction on the same date and page. Striking one out needs a reason.
 - A new wording, or a newly listed appearance, reopens a resolved complaint. Going back to earlier words makes their printings count again.
 - Once an edition's last appearance is taken off the list, its printings show only in the history. They count again if it's listed again.
@@ -70,7 +69,7 @@ None.
 - A file shows the latest 100 lines of its history, and earlier ones on request.
 
 ### Joins
-- A joined complaint shares the fate of the one that it joined, and its own wording and printings no longer count.
+- A joined complaint shares the fate of the one that it joined, and its own wording is no longer owed.
 - Separating a duplicate leaves its appearances listed on both complaints, and takes its own duplicates with it.
 - If a duplicate's appearance was taken off more than once, its file shows the latest removal, from any of the complaints that its joins now lead through.
 - "Join to another" shows the five likeliest matches, and never the complaint itself. Those and the file's hint compare the open complaint's own headline with each other complaint's, and with those of that one's duplicates.
@@ -93,6 +92,6 @@ None.
 
 ### Setting up
 - Two bureaus can't have the same name, and nor can two editions. They can be renamed, but not deleted. To rename a day with no paper, remove it and enter it again.
-- A corrections page moves from tomorrow's paper, unless the editor enters a later day. A move replaces any other from its day on.
+- A move of a corrections page replaces any other from its day on.
 - If an edition moves to another bureau, what it owes goes with it.
 - Withdrawing an invitation ends its link, frees the address, and takes away the role and the posting. Inviting someone again replaces all three. Neither can be done once they've accepted, and only an admin can do either to an editor or an admin.

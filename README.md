@@ -1,148 +1,111 @@
 # Correct It Where It Ran
 
-A complaints desk for a Hindi daily. It follows an error into every district edition that printed it, and stays open until each has carried the correction.
+This is a complaints desk for a Hindi daily. A story often runs in several district editions, on a different page in each. When a reader finds an error in one, the desk follows it into every edition that printed it, and keeps the complaint open until each has carried the correction.
 
-A bureau passes on a reader's complaint. The standards editor lists where the story ran, joins duplicates and approves a wording. Each bureau then sees what its editions owe and which pages would count, and records the date and page where it printed the correction. The Editions screen shows who still owes one, who buried it and who is overdue. The Record screen shows each bureau's deadlines met, deadlines missed and burials for any month. NOTES.md has the rules.
-
-Wordings that were approved before the app had deadlines have none, even for appearances that are listed later, and come last on a bureau's desk. To give such a complaint deadlines, approve a different wording. Printings that were recorded before then make no burials in the record.
-
-Under Bureaus, an editor enters the days with no paper, such as the morning after Holi. A deadline that falls on one moves to the next day that has a paper, and goes back if the day is removed. **Enter a flood or a strike by midnight.** A day that's over can still be entered or removed, but that moves no deadline, since the record for that day is closed. Deadlines that were missed on it stay missed, and their editions stay overdue.
-
-Deadlines end by the server's clock. If that's set back past a midnight, the deadlines that ended then are running again until it catches up, even if their day has since been entered as having no paper. One that's replaced or moved meanwhile loses that entry in the record for good.
-
-A printing has to be dated after the day on which its wording was approved. So a wording that's approved after midnight can't be recorded in that same morning's paper, even if it did make the press. The edition has to print it again.
-
-A move of a corrections page starts with tomorrow's paper or a later one. So a page that was set up wrongly can only be put right from tomorrow, and papers up to today's are still judged by the wrong one.
-
-Every search box treats a letter such as ड़ alike, whether it was typed as one character or as a letter and a dot. Spellings that look different, such as जिला and ज़िला, or गांव and गाँव, don't match each other. Nor does text that Unicode counts as different, such as a word with a zero-width joiner in it and the same word without.
-
-## Recording a paper for a joined complaint, or an edition that's off the list
-
-Neither takes printings. If such a paper ran in time, an editor can still have it recorded, so that its missed deadline becomes met:
-- **A joined complaint.** Open the duplicate's file and separate it. Have the bureau record the printing there, and not on the main complaint. Then join it again. That lists all its appearances on the main complaint, so take off any that had been taken off before.
-- **An edition that's off the list.** Under "List more editions", list the appearance again, with the same date and page. Have the bureau record the printing, and then remove the appearance again.
-
-Separating and listing both start new deadlines. Finish before those end, or they're entered in the record too.
+A district bureau passes on the reader's complaint. The standards editor lists where the story ran, joins any duplicates and approves the correction's wording. Each bureau then records where it printed those words. A correction has to run no farther back than the error did, or else on the edition's corrections page. Anywhere else it's *buried*, and the edition still owes it. The Editions screen shows who owes a correction, who buried one and who is overdue, and Record counts each bureau's deadlines met, deadlines missed and burials by the month.
 
 ## Starting it
 
     ADMIN_EMAIL=you@example.com ADMIN_PASSWORD=a-long-password stet run --watch
 
-Open http://127.0.0.1:8081 and sign in. Add bureaus and their editions under Bureaus, and invite people under People. Nobody can join uninvited, and with no mail settings each invitation's link is printed in the terminal. To try it alone, post yourself to a bureau, and complain about a paper from before today. Admins give roles, and any admin can demote or disable another.
+Open http://127.0.0.1:8081, and sign in with that address and password. `--watch` needs Node 22.15 or later.
 
-Disabling someone, or lowering their role, withdraws the invitations that they sent and that haven't been accepted. Invitations from before the app recorded their senders aren't withdrawn that way, and last their week. They show as Invited under People, where they can be withdrawn by hand.
+## From an empty desk to a resolved complaint
 
-`stet prove` and `stet test` check it. The tests and `--watch` need Node 22.15 or later, and the test of the month field needs Chromium.
+You can try this alone, since an admin can do an editor's work and can also be posted to a bureau. **It takes two days, because the printing has to wait for the next day's paper.**
+
+1. Under **Bureaus**, press **New bureau**, and add `Magadh`. Press **Add an edition**, and add `Gaya` with corrections page `6`. Add `Nawada` in the same way, with no corrections page.
+2. Under **People**, open the menu at the end of your own row, and choose **Post to a bureau**. Choose Magadh, and save.
+3. Under **Desk**, press **New complaint**. Enter the headline `Bridge` and page `3`, and leave the edition as Gaya and the date as today. Say that `The cost is wrong.`, and press **Pass it on**. This opens the complaint's own screen, which is called its *file*.
+4. Press **List more editions**, enter page `5` for Nawada, and press **Add to the list**.
+5. Enter the wording `The bridge cost 12 crore.`, and press **Approve wording**. The complaint is now "Being corrected", and both editions owe the correction within 3 days.
+6. Wait until after midnight in India. Today's paper is already out, so the desk won't accept a printing in it.
+7. Open the complaint from your **Desk**. Beside Gaya, press **Record printing**, enter page `6`, and press **Record it**. That's its corrections page, so Gaya is "Corrected".
+8. Do the same for Nawada with page `2`, which is ahead of its error. The complaint is now "Resolved".
+
+At a real paper, invite the editors and each bureau's staff under People, since nobody can sign up. With no mail settings, each invitation's link is printed in the terminal. Admins give out roles, and any admin can demote or disable another. Under Bureaus, an editor also enters the days with no paper, such as the morning after Holi, and a deadline that falls on one moves to the next paper. NOTES.md has the rules in full.
+
+## Limits, and the ways round them
+
+**Dates**
+- A printing has to be dated after the day of its wording's approval. Words that are approved after midnight can't be recorded in that morning's paper, even if they made the press, so the edition has to print them again.
+- A form's suggested date can be wrong. In "Where else did it run?" it changes if a colleague lists an earlier paper meanwhile, and in a form that's left open past midnight it's yesterday's. Check the date before you save. One that you've typed yourself doesn't change.
+- A corrections page can only move from tomorrow's paper or a later one. If it was set up wrongly, papers up to today's are still judged by the wrong page.
+
+**Deadlines**
+- Enter a flood or a strike by midnight. Entering or removing a day that's over moves no deadline, so those that were missed on it stay missed, and their editions stay overdue.
+- Removing a day with no paper can undo part of an extension. A deadline that the day had already moved far enough wasn't extended, and so it goes back. Extend the edition again before that deadline ends.
+- Deadlines end by the server's clock, so never set it back past a midnight. The deadlines that ended then would run again until it caught up, even on a day that has since been entered as having no paper. One that's replaced or moved meanwhile loses its entry in the record for good.
+
+**A bureau's record**
+- The desk takes a bureau's word for what it printed.
+- A burial can depend on the order of typing. If an edition ran the error on pages 1 and 5 and corrects it on both, recording page 5 first makes a burial. Record the page nearest the front first, or else strike the burial out and record it again.
+- An editor's slip in an error's page stays on the bureau's record after the list is put right. Striking out the printing and recording it again takes the burial out of the count, but a missed deadline stays missed.
+- After an edition is handed to another bureau, only the new bureau can record its papers, even those that answer the old one's deadlines. Record them before the handover, or ask the new bureau to.
+- A joined complaint takes no printings. To record a paper that met its deadline, separate it, have the bureau record the printing there, and join it again. That lists all its appearances on the main complaint, so remove any that had been removed before.
+- An edition that's off the list takes no printings either. List it again with the same date and page, have the bureau record the printing, and remove it again. Listing and separating both start new deadlines, so finish before those end.
+
+**Complaints**
+- Joining can make an edition print the same words again, since a duplicate's printings stop counting. Where you can, keep the complaint that has been printed as the main one. A paper that's dated after the main complaint's wording was approved can also be recorded again there.
+- Amending a resolved complaint alerts no editor. If the reader has found another error, pass it on as a new complaint.
+- A search treats a letter such as ड़ alike however it was typed, but spellings that look different don't match, such as जिला and ज़िला, or गांव and गाँव. Nor does a word with a zero-width joiner match the same word without. Try each spelling, or another word.
+- Every bureau can read a complaint's text and notes, so keep the reader's name out of them. Blanking a reader's details doesn't erase every copy at once, since the server keeps its reply to an amendment for a while.
+
+**People**
+- "Invited" outlasts the link, which ends after a week or when the account is disabled. It's also shown if the mail was refused. Enable the account if it's disabled, and invite the person again.
+- Disabling or demoting someone withdraws the invitations that they sent, but a disabled admin's promotions stand. Check everyone's role under People afterwards.
+- Two people can have one name, and the history shows only names. Give each a different name when you invite them.
+
+**Data from earlier releases**
+- A wording from before there were deadlines has none, even for editions that are listed later, and comes last on a bureau's desk. Approve a different wording to give it deadlines. Printings from that time make no burials.
+- A printing that was saved on its wording's own day still counts, and a move of a corrections page that was backdated still stands.
+- Invitations from before the desk recorded their senders last their week, whatever happens to the sender. Withdraw them by hand under People.
 
 ## What's proved
 
-Here an *appearance* is one place where the story ran, a *printing* is one place where its correction ran, and a complaint's *file* is its own screen. "An editor" includes an admin.
+`stet prove` shows that the server keeps these rules for every input. An *appearance* is one place where the story ran, and "an editor" includes an admin.
 
-These limits apply to every rule below:
-- The proofs trust Stet's store, and that its sign-in says who is asking. They don't rule out a call that fails by a panic or a full disk.
-- They stop at what the server sends. How the screens draw it is only tested, and so are the names, headlines and readers' words beside each result.
-- The rules about deadlines and past days assume that the server's clock is never set back past a midnight.
+- **Resolving.** A complaint that's neither joined nor turned down is resolved exactly when every appearance has been put right. That takes a printing of the current words in a later paper of that edition, no farther back than the error or on that day's corrections page. Nothing is called buried unless it ran farther back than an error, on another page than that one.
+- **Who does what.** Only an edition's own bureau records its printings, and only that bureau or an editor strikes one out. Only an editor sets up the paper, approves a wording, moves a deadline, joins or turns down a complaint, or changes where it ran.
+- **Valid requests are accepted.** Passing on, listing, unlisting, approving, extending, turning down, reopening, joining, separating, recording and striking out each succeed whenever the conditions in their claims are met, so the rules aren't kept by refusing everything. A call to sign up is always refused.
+- **Advice.** The pages that are worked out for an edition are exactly those that would settle its correction in its next paper. A printing is only saved with the verdict of the advice that's sent with it, and advice that's up to date has the right verdict.
+- **Deadlines.** Approving, listing, joining, separating and extending set the deadlines that NOTES.md says. A day with no paper moves exactly the deadlines that it should, and none that's still running falls on such a day. An edition is overdue exactly when it owes a correction whose deadline has ended.
+- **The record.** A deadline's entry is met exactly when it was put right in time. Once it has ended, the entry never goes or changes its day or bureau. A burial is saved exactly when a printing is buried as it's recorded, and can then only be struck out.
+- **Joins.** Joining lists all of a duplicate's appearances on the main complaint, and never forms a circle. It ends a wording in favor of different words only if the request confirms both.
+- **What's sent to the screens.** The editor's desk, Editions and a file say exactly which editions owe, with their true deadlines and days overdue, and so does a bureau's desk for its own. A duplicate has its main complaint's stage, and its file says who removed any appearance that's missing there, and why.
+- **The past.** No complaint is deleted, and no wording or line of history is rewritten. Each change to a complaint adds a line in the name of whoever made it. No corrections page changes for a day that has begun.
+- **Readers.** No answer that another bureau gets from a query, or from trying to amend a complaint, depends on the reader's name or contact details. The queries are listed by hand for this proof, and it doesn't cover timing.
 
-**The policy** (src/progress.stet and share/):
-- A complaint that's neither joined nor turned down is resolved exactly when every listed appearance has been put right. That takes a printing of the current words in a later paper of the same edition, on a page no later than the error's or on that day's corrections page.
-- Once it has a wording, and unless it's joined, the editions that owe are exactly those with an appearance that hasn't been put right.
-- A printing counts exactly when it puts an error right, and leaves none from its edition's earlier papers still owed. Nothing is called buried unless it ran farther back than an error, and not on the corrections page.
-- A new edition has the corrections page that it was given. A move sets the page from its day on, and changes no earlier day, no other edition and no recorded printing. Renaming an edition or handing it to another bureau leaves its page alone.
-- A day begins at midnight in India.
-
-**Deadlines** (src/deadlines.stet, and the claims on each export):
-- Approving a wording makes every appearance due in the days that it allows, or in the next paper if that day has none. Separating a duplicate does the same for its own. Listing or joining gives those days to the new appearances, and the others on the list keep theirs.
-- An extension moves exactly that edition's deadlines that are earlier than its day and haven't ended. They go to that day, or to the next paper if it has none, and its reason is in the history.
-- Recording or striking out a printing moves no deadline.
-- An edition's deadline is the earliest among the appearances that it hasn't put right. It's overdue exactly when it owes a correction for an appearance whose deadline has ended, and by the days since then.
-- A deadline is always after the day of its error, and after the day of its wording's approval.
-
-**Days with no paper** (src/calendar.stet, src/shifts.stet and src/no_paper.stet):
-- An editor can enter any date that isn't listed, and remove any that's still listed as they saw it. No other day changes.
-- Entering today or a later day moves exactly the deadlines that fall on it, to the next day that has a paper. Removing such a day brings back exactly those that had been moved off it or past it. Nothing else in a complaint changes, and each one that's affected gets a line of history.
-- Entering or removing a day that's over moves nothing.
-- Entering a day makes no deadline earlier.
-- A deadline that hasn't ended is never on a day with no paper, and is moved no farther than it has to be. An overdue edition may have been due on such a day, and that it's shown with no date is only tested.
-
-**Each bureau's record** (src/results.stet, src/records.stet and src/lasting.stet):
-- Deadlines that ended in a month make exactly one entry for each complaint, edition and day. It's met exactly when printings dated by then put all its appearances right, in the words that were current then.
-- No deadline is left running for an earlier wording, an appearance that's off the list or a joined complaint.
-- Once a deadline has ended, no change removes its entry, or alters its day or its bureau. Whether it was met only changes when that complaint's printings do. That the bureau is the one that had the edition that night is only tested.
-- Recording a printing saves a burial, against the sender's bureau, exactly when the printing is buried. Striking it out marks that burial with who and why. Nothing else alters or removes a burial.
-- Every burial in a month makes an entry. Putting those and the deadlines' entries into one list, with each just once, is only tested.
-- The record has every bureau, and each one's counts are those of its entries, leaving out the burials that are struck out.
-
-**What people are told** (src/board.stet, src/desk.stet, src/files.stet and src/foresight.stet):
-- The file, a bureau's desk and Editions have each edition's true deadline and days overdue. The editor's desk has the true deadlines, but what it calls overdue is only tested.
-- Editions has every edition, and lists and counts exactly the corrections that each owes, and which of those are buried or overdue.
-- A bureau's desk has exactly what its own editions owe, each once. An editor's has exactly the open complaints, each with the editions that owe.
-- A file has the complaint's true stage, such as Resolved, and every affected edition, with whether it owes. Once there's a wording, and unless the complaint is joined, it has every printing of those editions, with whether it counts.
-- A duplicate shows the stage of its main complaint, which is the last in its chain of joins. A file lists exactly the complaints that are joined to it, directly or through others.
-- A duplicate's file marks exactly those of its appearances that aren't listed on its main complaint. Each mark has who last took it off, when and why, as the history has them. No change can leave a mark without those.
-- The wordings on a desk and in a file are the approved ones, each with its own number and day of approval.
-- On the day that a wording is approved, if any edition owes it, the file names the first paper that can carry it, skipping days with no paper. It names none on later days. That the desk does the same is only tested.
-- A file has at most 100 lines of history. That the rest can all be read is only tested.
-- The pages that an edition is told to use are exactly those that would settle it in its next paper, on the first day after today that has one. That the desk and the file pass those pages on unchanged is only tested.
-- A printing is only saved with the verdict of the advice that's sent with it, and advice that's up to date always has the right verdict. The advice objects to exactly the dates that saving would refuse, but doesn't warn of a printing that's recorded already. That the form's advice follows its fields, and that the form sends the advice which it shows, is only tested.
-
-**Every change that the server can make** (src/rules.stet):
-- A printing is recorded only by someone posted to its edition's bureau, and struck out only by that bureau or an editor. An editor can post anyone, including themselves.
-- A new printing is dated after the day of its wording's approval, and not after today. It's saved with its edition's corrections page for that day.
-- Once a day has begun, no edition's corrections page for that day changes.
-- Only an editor enters or removes a day with no paper, sets up bureaus, editions and postings, or sets someone else's name.
-- Only an editor approves a wording, sets or moves a deadline, joins or turns down a complaint, or changes its appearances after the first.
-- Only an editor can be saved as an invitation's sender, and nobody can put another's name there.
-- A bureau amends only the complaints that it took, and a complaint never passes to another bureau.
-- Joining a duplicate lists all its appearances on the complaint that it joins. An editor can take them off afterwards.
-- Joins never form a circle (src/joins.stet). That the code which follows them always finishes, and lists no complaint twice, is only tested.
-- A wording is saved with who approved it, and the day. It's never rewritten, and its complaint isn't turned down.
-- No complaint, bureau or edition is deleted. Each change to a complaint adds a line of history in the name of whoever made it, and no line is ever altered.
-- The history keeps any earlier headline and text, and any appearance or printing that was taken off, with a reason. That it's the reason which the person typed is only tested.
-
-**That valid requests are accepted** (the claims on each export):
-- A printing is accepted, and saved as it was entered, exactly when all of these hold:
-  - It comes from its edition's bureau, and the sender had seen the latest wording.
-  - The complaint is neither joined nor turned down.
-  - Its date is after its wording's approval and one of the edition's errors, and not after today.
-  - That date and page aren't recorded already.
-  - The advice that the sender was shown has the verdict that it gets.
-- There's an exact condition of the same kind for passing on a complaint, adding a note, listing and unlisting an appearance, approving, extending, turning down, reopening, joining, separating, striking out and moving a corrections page. Noticing that a complaint has changed since an editor read it is only tested.
-- A join that would end a wording in favor of different words is accepted only if the request confirms both complaints' current words. That the page shows both and asks first is only tested.
-- Editions, Record, Complaints and a complaint's file open exactly for editors and for people who are posted to a bureau.
-
-**A reader's name and contact details** (src/privacy.stet and src/main.stet):
-- Nothing that another bureau reads, and no answer to its try at amending the complaint, depends on them. The queries that a bureau may use are listed by hand for this proof.
-- The compiler checks that no other code opens them. It wouldn't stop new code from testing an exact guess at them.
-- Passing on or amending a complaint keeps them out of its text and its history. Apart from their private row, they're also in an amendment's reply, which the store keeps for a while to answer a repeat. So blanking them doesn't at once erase every copy.
-- A new complaint's reader is open to no bureau but the sender's, and if the sender is an editor, to none unless they say so.
-- This doesn't cover timing, or a name that someone types into a complaint's text or a note. Other bureaus do see that a complaint was amended.
-
-## What's checked as it runs
-
-- That a story ran only in editions that exist is checked at every change.
-- For data from earlier releases, that a duplicate's marks can be found in the history is checked as its file is opened.
-- A new release checks the saved data for editions that don't exist, for circles of joins, for bureaus that don't exist, for deadlines that are too early and for readers filed under the wrong bureau. It doesn't start if it finds one.
+The proofs trust Stet's store and its sign-in, and assume that the clock is never set back past a midnight. They don't rule out a call that fails by a panic or a full disk, or one that never ends.
 
 ## What's only tested
 
-- That amendments, the rest of the paper's set-up and changes to people are accepted when they should be, and the words of refusals and of the history.
-- Invitations, withdrawing them, roles and signing in. Of withdrawing, it's only proved that the person's name and posting go.
-- That disabling or demoting someone withdraws exactly their open invitations. The compiler checks that no other export disables anyone or gives them a role, apart from inviting them.
-- That an export for editors is refused to everyone else, and that a colleague's email address reaches no bureau.
-- Everything on the screens, with their order, page strips, the ages of errors and other counts. So are which rows a table's search finds, and which complaints "Join to another" offers or suggests, including by their duplicates.
-- That a printing which an earlier release saved on its wording's own day still counts.
-- That Bureaus lists every day with no paper, by date.
-- Deadlines, days with no paper and the record from end to end, against a model that writes the record up each night, and across a stopped server.
-- That the wordings and printings in an earlier release's data make no deadlines or burials, and that the deadlines in it move like any others.
-- That a long search doesn't tie the server up.
-- That no search depends on which way a letter was typed, and that Hindi digits work as 0 to 9 do.
-- Screens that are out of date, people acting at once, lost replies, crashes and restarts.
+`stet test` covers the rest. It needs Node too, and Chromium for one test.
 
-The app takes a bureau's word for what it printed. Hindi text is tested as data, but hasn't been seen drawn, since the machine that this was built on has no Devanagari font.
+- Everything that the screens draw and send is only tested. That includes the example above, the counts on the editor's desk, the pages and advice that a bureau is shown, the question before a join, and the names, headlines and messages beside each result.
+- So are all the searches and suggested duplicates, and that Hindi letters and digits work however they're typed. Nobody has seen Hindi drawn, since the machine that this was built on has no Devanagari font.
+- So are signing in, invitations, roles, and that an editor's screens and a colleague's email address are closed to bureaus.
+- So is the acceptance of amendments, of changes to people, and of new or edited bureaus and editions.
+- So are putting a month's entries into one list, and that each missed or met deadline goes to the bureau that had the edition that night. These are compared with a model that writes up the record every midnight.
+- So are screens that are out of date, people acting at once, lost replies, crashes, long searches and earlier releases' data.
+
+That a story ran only in editions that exist is checked at every change. A new release also checks the saved data, and won't start if it finds a missing edition or bureau, a circle of joins, a deadline that's too early or a reader under the wrong bureau.
 
 ## Reading the code
 
-Start with src/complaint.stet and src/progress.stet, which have the data and the policy. src/deadlines.stet and src/results.stet add when a correction is due, and whether it came in time, and src/shifts.stet moves it for a day with no paper. src/rules.stet has what no change may break, and src/access.stet says who may see and do what. Most other files in src/ export what the screens in site/src/ call. share/ has what both sides need. src/foresight.stet, src/lasting.stet, src/privacy.stet and src/join_lemmas.stet are only proofs.
+Start with src/complaint.stet and src/progress.stet, which have the data and the policy. src/deadlines.stet and src/results.stet add when a correction is due and whether it came in time, and src/shifts.stet moves it for a day with no paper. src/rules.stet has what no change may break, and src/access.stet says who may see and do what. src/foresight.stet, src/lasting.stet, src/privacy.stet and src/join_lemmas.stet are only proofs. share/ has what both the server and the page need.
+
+Most other files in src/ export what a screen calls, and three of them go by another name than their screen's.
+
+| Screen | In src/ | In site/src/ |
+|-|-|-|
+| Desk | desk.stet | desk_screen.stet |
+| Complaints | register.stet | register_screen.stet |
+| A complaint's file | files.stet | complaint_screen.stet |
+| Editions | board.stet | board_screen.stet |
+| Record | records.stet | record_screens.stet |
+| Bureaus | setup.stet | setup_screen.stet |
+| People | people.stet | people_screen.stet |
 
 The page uses Stet's look, data tables, diff view, dialogs, menus, toasts, icons and avatars. It leaves out three parts that might have fitted:
 - **The combobox.** Editions are a plain select with the bureau's own first. A possible duplicate has to be read in full before it's joined, which an option in a list doesn't allow.
